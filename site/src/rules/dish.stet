@@ -1,0 +1,132 @@
+// A dish, its steps and their times. Every time is in minutes from dinner, so dinner is at 0 and
+// half an hour before it is -30. Changing the time of dinner then moves the whole plan.
+import json { Json }
+import ./heat { Range }
+
+// A plan reaches back a week at most, which is enough to thaw a turkey.
+pub const longest_plan = 7 * 24 * 60
+
+pub type Minutes = Int where 1 <= it <= longest_plan, "Enter whole minutes, from 1 up to a week."
+pub type Wait = Int where 0 <= it <= longest_plan
+
+// Room in the oven is counted in half shelves, since two small dishes can sit side by side.
+pub table Room  | halves: Size | label: Str {
+  half_shelf    | 1            | "half a shelf"
+  one_shelf     | 2            | "one shelf"
+  two_shelves   | 4            | "two shelves"
+  three_shelves | 6            | "three shelves"
+}
+
+pub type Place = counter | burner | oven(range: Range, room: Room)
+
+// `can_wait` is how long the result keeps before the next step, or before dinner if this is the
+// last. It's none for something that keeps as long as you like.
+pub data Step {
+  name: Text,
+  minutes: Minutes,
+  needs_hands: Bool = false,
+  place: Place = :counter,
+  can_wait: Wait? = none,
+}
+
+pub type Dish {
+  pub readonly name: Text,
+  pub readonly emoji: Text,
+  pub readonly steps: List<Step>,
+  pub readonly starts: List<Int>,
+}
+  claim not @steps.is_empty() and are_in_order(@steps, @starts)
+
+pub Room is Json
+pub Place is Json
+pub Step is Json
+pub Dish is Json
+
+// Each step ends before any later one starts, and all of them end by dinner.
+fn are_in_order(steps: [Step], starts: [Int]) -> Bool {
+  claim result
+    == (starts.size == steps.size and every i in 0..steps.size {
+      -longest_plan <= starts[i]
+        and starts[i] + steps[i].minutes <= 0
+        and every later in i + 1..steps.size { starts[i] + steps[i].minutes <= starts[later] }
+    })
+
+  if starts.size != steps.size { return false }
+  for i, step in steps {
+    if not (-longest_plan <= starts[i] <= -step.minutes) { return false }
+    for later in i + 1..steps.size {
+      if starts[later] < starts[i] + step.minutes { return false }
+    }
+  }
+
+  true
+}
+
+// Lays the steps out backward from dinner. Returns none if there are no steps, or if they take
+// longer than a plan can be.
+pub fn Dish.new(name: Str, emoji: Str, steps: [Step]) -> Dish? {
+  starts = pulled_back(steps, List.filled(steps.size, 0))
+  if steps.is_empty() or not are_in_order(steps, starts) { return none }
+  Dish { name, emoji, steps, starts }
+}
+
+// Works back from dinner, and starts each step earlier than was wished if it wouldn't end in time.
+fn pulled_back(steps: [Step], take starts: List<Int>) -> List<Int> {
+  require starts.size == steps.size
+
+  var deadline = 0
+  for i in reverse 0..steps.size {
+    starts[i] = min(starts[i], deadline - steps[i].minutes)
+    deadline = starts[i]
+  }
+
+  starts
+}
+
+pub fn Dish.end(self, index: Size) -> Int { @starts[index] + @steps[index].minutes }
+
+// How long a step's result sits before the next step, or before dinner.
+pub fn Dish.wait_after(self, index: Size) -> Int {
+  claim result >= 0
+
+  (@starts.get(index + 1) else 0) - @end(index)
+}
+
+// By how many minutes a step's result outstays the time that it can wait.
+pub fn Dish.overdue(self, index: Size) -> Int {
+  limit = @steps[index].can_wait else return 0
+  max(0, @wait_after(index) - limit)
+}
+
+// Gives the steps new times, unless those would put them out of order.
+pub fn Dish.retime(edit self, starts: [Int]) -> ignorable Bool {
+  claim result == are_in_order(@steps, starts)
+  claim identical(self, Dish { ..old self, starts: @starts })
+  claim @starts == if result { starts } else { old @starts }
+
+  if not are_in_order(@steps, starts) { return false }
+  @starts = starts
+  true
+}
+
+// Moves a step as near to `start` as dinner allows, pushing along any steps in its way. A move
+// that would reach back further than a plan can is ignored.
+pub fn Dish.move_step(edit self, index: Size, start: Int) {
+  require index < @steps.size
+  claim @steps == old @steps
+
+  var wished = copy @starts
+  wished[index] = start
+  for later in index + 1..@steps.size {
+    wished[later] = max(wished[later], wished[later - 1] + @steps[later - 1].minutes)
+  }
+
+  @retime(pulled_back(@steps, wished))
+}
+
+// Takes out every wait, so that the dish is ready just as dinner is served.
+pub fn Dish.close_up(edit self) {
+  claim @steps == old @steps
+
+  @move_step(0, 0)
+}
