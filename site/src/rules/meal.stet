@@ -1,0 +1,72 @@
+// A whole plan, which is what the page saves, and its steps seen as bookings of the kitchen.
+import json { Json }
+import ./dish { Dish, Place }
+import ./kitchen { Kitchen, Resource }
+
+pub const minutes_in_day = 24 * 60
+
+pub type MinuteOfDay = Int where 0 <= it < minutes_in_day
+
+pub data Meal {
+  title: Text = "Dinner",
+  served_at: MinuteOfDay = 18 * 60,
+  kitchen: Kitchen = Kitchen {},
+  dishes: List<Dish> = [],
+}
+
+pub Meal is Json
+
+// A step's dish in the meal, and its place in that dish.
+pub data StepId { dish: Size, step: Size }
+
+// A step holds what it needs from `start` up to `end`, when another step may take it over.
+pub data Booking { id: StepId, start: Int, end: Int, needs_hands: Bool, place: Place }
+
+pub fn Booking.demand(self, resource: Resource) -> Size {
+  match resource {
+    :hands => if @needs_hands { 1 } else { 0 }
+    :burners => if @place is :burner { 1 } else { 0 }
+    :shelves => if @place is :oven(_, room) { room.halves } else { 0 }
+  }
+}
+
+pub fn Booking.demand_at(self, resource: Resource, minute: Int) -> Size {
+  if @start <= minute < @end { @demand(resource) } else { 0 }
+}
+
+pub fn Meal.has(self, id: StepId) -> Bool {
+  id.dish < @dishes.size and id.step < @dishes[id.dish].steps.size
+}
+
+pub fn Meal.booking(self, id: StepId) -> Booking {
+  require @has(id)
+
+  dish = @dishes[id.dish]
+  step = dish.steps[id.step]
+  (start, end) = (dish.starts[id.step], dish.end(id.step))
+  Booking { id, start, end, needs_hands: step.needs_hands, place: step.place }
+}
+
+pub fn Meal.step_ids(self) -> List<StepId> {
+  claim every id: StepId { result.count(listed => listed == id) == Int(@has(id)) }
+  claim every id: StepId { result.has(id) == @has(id) }
+
+  var ids = List<StepId>()
+  for dish in 0..@dishes.size {
+    invariant every id: StepId {
+      ids.count(listed => listed == id) == Int(@has(id) and id.dish < dish)
+    }
+
+    for step in 0..@dishes[dish].steps.size {
+      invariant every id: StepId {
+        ids.count(listed => listed == id) == Int(@has(id) and (id.dish, id.step) < (dish, step))
+      }
+
+      ids.push(StepId { dish, step })
+    }
+  }
+
+  ids
+}
+
+pub fn Meal.bookings(self) -> List<Booking> { @step_ids().map(id => @booking(id)) }
