@@ -4,7 +4,7 @@ import ./heat { Range }
 import ./meal { Meal }
 
 // Temperatures here are in Fahrenheit.
-pub fn oven(low: Int, high: Int, room: Room = :one_shelf) -> Place {
+pub fn oven_at(low: Int, high: Int, room: Room = :one_shelf) -> Place {
   :oven(Range { low: (low - 200) / 25, high: (high - 200) / 25 }, room)
 }
 

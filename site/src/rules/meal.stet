@@ -69,4 +69,14 @@ pub fn Meal.step_ids(self) -> List<StepId> {
   ids
 }
 
-pub fn Meal.bookings(self) -> List<Booking> { @step_ids().map(id => @booking(id)) }
+pub fn Meal.bookings(self) -> List<Booking> {
+  claim @is_all_in(result)
+
+  @step_ids().map(id => @booking(id))
+}
+
+pub spec fn Meal.is_all_in(self, bookings: [Booking]) -> Bool {
+  every id: StepId {
+    if @has(id) { bookings.has(@booking(id)) }
+  }
+}

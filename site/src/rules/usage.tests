@@ -1,12 +1,12 @@
-import ./examples { oven, single }
+import ./examples { oven_at, single }
 import ./meal { Meal }
 
 test "the oven's load follows what goes in and comes out" {
   dishes = [
-    single(-90, -50, oven(350, 350, :two_shelves)),
-    single(-60, -40, oven(350, 350, :half_shelf)),
+    single(-90, -50, oven_at(350, 350, :two_shelves)),
+    single(-60, -40, oven_at(350, 350, :half_shelf)),
     single(-55, -5, :burner),
-    single(-20, 0, oven(350, 350)),
+    single(-20, 0, oven_at(350, 350)),
   ]
 
   found = stretches(Meal { dishes }.bookings(), :shelves)

@@ -1,0 +1,70 @@
+// What must never happen to a cook who's told that her plan has no clashes. These claims are worded
+// from the dishes as she entered them, so they don't share a slip in the rules' own helpers.
+import ./clashes
+import ./dish { Step }
+import ./meal { Booking, Meal, StepId }
+import ./usage { load_at }
+
+// `Meal.bookings` claims the first half, and `clashes.find` claims the second if it finds nothing.
+spec fn is_cleared(meal: Meal, bookings: [Booking]) -> Bool {
+  meal.is_all_in(bookings) and clashes.is_workable(bookings, meal.kitchen)
+}
+
+spec fn step(meal: Meal, id: StepId) -> Step {
+  require meal.has(id)
+
+  meal.dishes[id.dish].steps[id.step]
+}
+
+spec fn is_under_way(meal: Meal, id: StepId, minute: Int) -> Bool {
+  meal.has(id) and 0 <= minute - meal.dishes[id.dish].starts[id.step] < step(meal, id).minutes
+}
+
+pub proof fn never_two_jobs_at_once(
+  meal: Meal,
+  bookings: [Booking],
+  a: StepId,
+  b: StepId,
+  at: Int,
+) {
+  require is_cleared(meal, bookings)
+  require a != b and is_under_way(meal, a, at) and is_under_way(meal, b, at)
+  claim not (step(meal, a).needs_hands and step(meal, b).needs_hands)
+
+  i = bookings.find(meal.booking(a)) else return
+  j = bookings.find(meal.booking(b)) else return
+  prove clashes.always_fits(bookings, meal.kitchen, :hands)
+  load_counts_both(bookings, min(i, j), max(i, j), at)
+}
+
+proof fn load_counts_both(bookings: [Booking], i: Int, j: Int, at: Int) {
+  require 0 <= i < j < bookings.size
+  claim load_at(bookings, :hands, at)
+    >= bookings[i].demand_at(:hands, at) + bookings[j].demand_at(:hands, at)
+
+  sum_without(bookings, j, it => it.demand_at(:hands, at))
+  sum_without(bookings.without(j), i, it => it.demand_at(:hands, at))
+}
+
+// Take any minute of a cooler bake and any minute of a hotter one. They're never the same minute,
+// and the oven never has to get from one to the other faster than it can.
+pub proof fn never_rushes_the_oven(
+  meal: Meal,
+  bookings: [Booking],
+  cool: StepId,
+  hot: StepId,
+  cool_at: Int,
+  hot_at: Int,
+) {
+  require is_cleared(meal, bookings)
+  require is_under_way(meal, cool, cool_at) and is_under_way(meal, hot, hot_at)
+  claim if step(meal, cool).place is :oven(lower, _)
+      and step(meal, hot).place is :oven(higher, _)
+      and lower.high < higher.low {
+    hot_at - cool_at > (higher.low - lower.high) * meal.kitchen.warming
+      or cool_at - hot_at > (higher.low - lower.high) * meal.kitchen.cooling
+  }
+
+  prove bookings.has(meal.booking(cool)) and bookings.has(meal.booking(hot))
+  prove clashes.heats_agree(meal.kitchen, meal.booking(cool), meal.booking(hot))
+}
