@@ -21,6 +21,7 @@ pub data StepId { dish: Size, step: Size }
 
 // A step holds what it needs from `start` up to `end`, when another step may take it over.
 pub data Booking { id: StepId, start: Int, end: Int, needs_hands: Bool, place: Place }
+  where start < end
 
 pub fn Booking.demand(self, resource: Resource) -> Size {
   match resource {

@@ -4,7 +4,7 @@ import ./kitchen { Kitchen }
 import ./meal { Booking }
 
 // A time for which the oven has to stay within a range.
-pub data Bake { start: Int, end: Int, range: Range }
+pub data Bake { start: Int, end: Int, range: Range } where start <= end
 
 pub fn Bake.of(booking: Booking) -> Bake? {
   :oven(range, _) = booking.place else return none
