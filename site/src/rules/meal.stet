@@ -1,6 +1,6 @@
 // A whole plan, which is what the page saves, and its steps seen as bookings of the kitchen.
 import json { Json }
-import ./dish { Dish, Place }
+import ./dish { Dish, Place, Step }
 import ./kitchen { Kitchen, Resource }
 
 pub const minutes_in_day = 24 * 60
@@ -38,6 +38,8 @@ pub fn Booking.demand_at(self, resource: Resource, minute: Int) -> Size {
 pub fn Meal.has(self, id: StepId) -> Bool {
   id.dish < @dishes.size and id.step < @dishes[id.dish].steps.size
 }
+
+pub fn Meal.step(self, id: StepId) -> read Step { @dishes[id.dish].steps[id.step] }
 
 pub fn Meal.booking(self, id: StepId) -> Booking {
   require @has(id)

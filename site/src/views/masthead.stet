@@ -1,0 +1,29 @@
+// The top of the page, with the meal's name and time.
+import icons { Icon }
+import ../plan
+import ../words
+
+pub view Masthead() {
+  <header class="masthead">
+    <h1><Icon name={icons.utensils}/>"Dinner Ready Together"</h1>
+    <div class="occasion">
+      <input
+        class="meal-title"
+        aria-label="Name of the meal"
+        placeholder="Name this meal"
+        maxlength="60"
+        value={plan.shown.title}
+        on.change={plan.change(meal => meal.title = value.trim())}
+      />
+      <label class="served-at">
+        "on the table at"
+        <input
+          type="time"
+          required
+          value={words.time_of_day(plan.shown, 0)}
+          on.change={plan.change(meal => meal.served_at = words.minute_of_day(value))}
+        />
+      </label>
+    </div>
+  </header>
+}

@@ -1,0 +1,62 @@
+// The dishes' steps, laid out along the hours before dinner.
+import icons { Icon }
+import ../plan
+import ../rules/axis { Axis }
+import ../words
+import ./dish_row { DishRow }
+
+const closest_view = 45
+
+// How many minutes fit across the window. A longer plan scrolls.
+var zoom = if is_narrow() { 90 } else { 330 }
+
+live span = Axis.around(plan.shown)
+live in_view = min(@zoom, @span.minutes)
+
+fn is_narrow() -> Bool { Window.size().0 < 700 }
+
+pub view Timeline() {
+  var most_ticks = if is_narrow() { 3 } else { 11 }
+
+  live ticks = @span.ticks(plan.shown.served_at, @in_view, @most_ticks)
+
+  <section class="timeline" aria-label="Timeline">
+    <div class="chart" style.--stretch={F64(@span.minutes) / F64(@in_view)}>
+      <div class="lane times">
+        <div class="lane-label"><ZoomButtons/></div>
+        <div class="track">
+          for at in @ticks {
+            <span class="tick" style.left="{@span.left(at)}%">{words.clock(plan.shown, at)}</span>
+          }
+          <span class="dinner-flag">"Dinner"</span>
+        </div>
+      </div>
+      <div class="backdrop">
+        for at in @ticks { <div class="gridline" style.left="{@span.left(at)}%"></div> }
+        <div class="dinner-line"></div>
+      </div>
+      for index, dish in plan.shown.dishes key index {
+        <DishRow index={index} dish={dish} span={@span}/>
+      }
+    </div>
+  </section>
+}
+
+view ZoomButtons() {
+  <button
+    class="ghost icon small"
+    aria-label="Zoom out"
+    disabled={@in_view == @span.minutes}
+    on.click={@zoom = @in_view * 2}
+  >
+    <Icon name={icons.zoom_out}/>
+  </button>
+  <button
+    class="ghost icon small"
+    aria-label="Zoom in"
+    disabled={@in_view <= closest_view}
+    on.click={@zoom = max(closest_view, @in_view.ceil_div(2))}
+  >
+    <Icon name={icons.zoom_in}/>
+  </button>
+}

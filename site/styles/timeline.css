@@ -1,0 +1,127 @@
+/* The reversed row keeps the dinner end in view when the chart is wider than the window. */
+.timeline {
+  --label: 11.5rem;
+  --tail: 2.1rem;
+  container-type: inline-size;
+  display: flex;
+  flex-direction: row-reverse;
+  overflow-x: auto;
+  scroll-padding-left: var(--label);
+  border: 1px solid var(--line);
+  border-radius: 14px;
+  background: var(--sheet);
+  user-select: none;
+  isolation: isolate;
+}
+
+.chart {
+  position: relative;
+  flex: none;
+  width: calc(var(--label) + var(--tail) + (100cqw - var(--label) - var(--tail)) * var(--stretch));
+  overflow: clip;
+}
+
+.lane { display: grid; grid-template-columns: var(--label) 1fr var(--tail); height: 3.1rem }
+.lane.times { height: 2.25rem; border-bottom: 1px solid var(--line) }
+.track { position: relative }
+
+.lane-label {
+  position: sticky;
+  left: 0;
+  z-index: 3;
+  display: flex;
+  align-items: center;
+  min-height: 0;
+  padding: 0 0.5rem;
+  border-right: 1px solid var(--line);
+  background: var(--sheet);
+}
+
+.backdrop { position: absolute; inset: 2.25rem var(--tail) 0 var(--label); pointer-events: none }
+.backdrop > * { position: absolute; top: 0; bottom: 0 }
+.gridline { border-left: 1px solid var(--line); opacity: 0.7 }
+.dinner-line { left: 100%; width: var(--tail); border-left: 2px solid var(--primary-text); background: var(--selected) }
+
+.tick, .dinner-flag { position: absolute; top: 50%; translate: -50% -50%; font-size: 0.75rem; white-space: nowrap }
+.tick { color: var(--muted-foreground) }
+
+.dinner-flag {
+  left: 100%;
+  padding: 0.15rem 0.5rem;
+  border-radius: 1rem;
+  background: var(--primary);
+  color: var(--primary-foreground);
+  font-weight: 700;
+}
+
+.dish-name { display: flex; align-items: center; gap: 0.5rem; width: 100%; font-size: 0.875rem; font-weight: 600; line-height: 1.15 }
+.dish-name > span:not(.emoji) { flex: 1; max-height: 2.3em; overflow: hidden; overflow-wrap: anywhere }
+
+.emoji {
+  display: grid;
+  flex: none;
+  place-items: center;
+  width: 2rem;
+  height: 2rem;
+  border-radius: 50%;
+  background: var(--fill);
+  font-size: 1.1rem;
+}
+
+.step {
+  position: absolute;
+  top: 0.3rem;
+  bottom: 0.3rem;
+  z-index: 1;
+  display: flex;
+  flex-direction: column;
+  align-items: stretch;
+  justify-content: center;
+  gap: 1px;
+  min-width: 4px;
+  min-height: 0;
+  padding: 0;
+  overflow: clip;
+  border: 1px solid var(--edge);
+  border-radius: 7px;
+  background: var(--fill);
+  color: var(--ink);
+  font-size: 0.75rem;
+  line-height: 1.15;
+  text-align: left;
+  white-space: nowrap;
+}
+
+.step.unattended { border-style: dashed; background: var(--wash) }
+.step > span { margin-left: min(0.4rem, 8%) }
+.step-name { overflow: hidden; font-weight: 700; text-overflow: ellipsis }
+.step-needs { display: flex; align-items: center; gap: 3px; font-size: 0.7rem }
+.step-needs svg, .wait svg { flex: none; width: 0.8rem; height: 0.8rem }
+
+.wait { position: absolute; top: 50%; translate: 0 -50%; border-top: 2px dotted var(--edge) }
+
+.wait.cold {
+  container-type: inline-size;
+  display: flex;
+  align-items: center;
+  justify-content: center;
+  gap: 0.25rem;
+  height: 1.25rem;
+  border: 1px solid var(--ice);
+  border-radius: 1rem;
+  background: var(--ice-soft);
+  color: var(--ice);
+  font-size: 0.7rem;
+  font-weight: 600;
+  white-space: nowrap;
+}
+
+@container (max-width: 8rem) {
+  .wait.cold span { display: none }
+}
+
+@media (max-width: 699px) {
+  .timeline { --label: 5.25rem }
+  .dish-name { font-size: 0.75rem }
+  .dish-name .emoji { display: none }
+}
