@@ -1,5 +1,7 @@
 @import "stet/look";
 @import "./styles/page.css";
 @import "./styles/timeline.css";
+@import "./styles/kitchen_lanes.css";
+@import "./styles/problems.css";
 
 @palette { color: #2f6146; gray: warm }

@@ -51,5 +51,24 @@ pub fn needs(step: Step, scale: Scale) -> Text {
   parts.join(" · ")
 }
 
+pub fn patience(can_wait: Int?) -> Text {
+  minutes = can_wait else return "keeps for any time"
+  if minutes == 0 { "can't wait" } else { "can wait {length(minutes)}" }
+}
+
+// What becomes of a step's result, as in "It waits 5 min for dinner, and can wait 10 min."
+pub fn waiting(meal: Meal, id: StepId) -> Text {
+  dish = meal.dishes[id.dish]
+  next = dish.steps.get(id.step + 1).map(step => "“{step.name}”") else "dinner"
+  minutes = dish.wait_after(id.step)
+  fate = if minutes == 0 {
+    "goes straight on to {next}"
+  } else {
+    "waits {length(minutes)} for {next}"
+  }
+
+  "It {fate}, and {patience(meal.step(id).can_wait)}."
+}
+
 expect [0, 59, 60, 150].map(length) == ["0 min", "59 min", "1 h", "2 h 30 min"]
 expect [-60, -61, -1500, -1501].map(at => days_before(Meal { served_at: 60 }, at)) == [0, 1, 1, 2]

@@ -70,6 +70,16 @@ html, body { background: var(--paper) }
   white-space: nowrap;
 }
 
+.status-bar { display: flex; flex-wrap: wrap; align-items: center; gap: 0.5rem }
+.below { display: grid; grid-template-columns: minmax(0, 2fr) minmax(0, 3fr); align-items: start; gap: 0.75rem }
+.side-panels { display: grid; grid-template-columns: minmax(0, 1fr); gap: 0.75rem }
+.panel { padding: 1rem 1.25rem; border: 1px solid var(--line); border-radius: 14px; background: var(--sheet) }
+.panel h2 { margin: 0; font: 700 1.3rem var(--font-heading) }
+
+@media screen and (max-width: 899px) {
+  .below { grid-template-columns: minmax(0, 1fr) }
+}
+
 @media screen and (max-width: 699px) {
   .page { padding: 0.75rem 0.75rem 2rem }
   .occasion input { font-size: 1.5rem }

@@ -40,6 +40,7 @@
 .backdrop { position: absolute; inset: 2.25rem var(--tail) 0 var(--label); pointer-events: none }
 .backdrop > * { position: absolute; top: 0; bottom: 0 }
 .gridline { border-left: 1px solid var(--line); opacity: 0.7 }
+.clash-band { min-width: 2px; background: color-mix(in srgb, var(--clash) 13%, transparent) }
 .dinner-line { left: 100%; width: var(--tail); border-left: 2px solid var(--primary-text); background: var(--selected) }
 
 .tick, .dinner-flag { position: absolute; top: 50%; translate: -50% -50%; font-size: 0.75rem; white-space: nowrap }
@@ -93,6 +94,7 @@
 }
 
 .step.unattended { border-style: dashed; background: var(--wash) }
+.step.clashing { border-color: var(--clash); box-shadow: inset 0 0 0 1px var(--clash) }
 .step > span { margin-left: min(0.4rem, 8%) }
 .step-name { overflow: hidden; font-weight: 700; text-overflow: ellipsis }
 .step-needs { display: flex; align-items: center; gap: 3px; font-size: 0.7rem }

@@ -83,3 +83,20 @@ pub spec fn Meal.is_all_in(self, bookings: [Booking]) -> Bool {
     if @has(id) { bookings.has(@booking(id)) }
   }
 }
+
+// The steps whose results are left for longer than they can wait.
+pub fn Meal.going_cold(self) -> List<StepId> {
+  claim every id: StepId {
+    result.has(id) == (@has(id) and is_left_too_long(@dishes[id.dish], id.step))
+  }
+
+  @step_ids().filter(id => @dishes[id.dish].overdue(id.step) > 0)
+}
+
+spec fn is_left_too_long(dish: Dish, index: Size) -> Bool {
+  require index < dish.steps.size
+
+  step = dish.steps[index]
+  wanted_at = if index == dish.steps.size - 1 { 0 } else { dish.starts[index + 1] }
+  step.can_wait is some(limit) and dish.starts[index] + step.minutes + limit < wanted_at
+}

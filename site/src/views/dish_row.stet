@@ -29,6 +29,7 @@ view Block(id: StepId, dish: Dish, span: Axis) {
   <button
     class="plain step"
     class.unattended={@step.place is :counter and not @step.needs_hands}
+    class.clashing={plan.clashes.any(clash => clash.steps.has(id))}
     id="step-{id.dish}-{id.step}"
     style.left="{span.left(@start)}%"
     style.width="{span.width(@step.minutes)}%"

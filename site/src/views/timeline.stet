@@ -4,6 +4,7 @@ import ../plan
 import ../rules/axis { Axis }
 import ../words
 import ./dish_row { DishRow }
+import ./kitchen_lanes { KitchenLanes }
 
 const closest_view = 45
 
@@ -33,11 +34,19 @@ pub view Timeline() {
       </div>
       <div class="backdrop">
         for at in @ticks { <div class="gridline" style.left="{@span.left(at)}%"></div> }
+        for i, clash in plan.clashes key i {
+          <div
+            class="clash-band"
+            style.left="{@span.left(clash.from)}%"
+            style.width="{@span.width(clash.to - clash.from)}%"
+          ></div>
+        }
         <div class="dinner-line"></div>
       </div>
       for index, dish in plan.shown.dishes key index {
         <DishRow index={index} dish={dish} span={@span}/>
       }
+      <KitchenLanes span={@span}/>
     </div>
   </section>
 }

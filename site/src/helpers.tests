@@ -1,0 +1,24 @@
+// What the page tests share.
+import json
+import test_tabs { BrowserTab, css, open_blank_tab }
+import ./rules/meal { Meal }
+
+pub fn open_with(meal: Meal) -> BrowserTab {
+  tab = open_blank_tab()
+  tab.store(:local, "meal", json.encode(meal))
+  tab.visit("/")
+  tab
+}
+
+pub fn verdict(tab: BrowserTab) -> List<Text> { tab.texts(css(".verdict .pill")) }
+
+// Measures where things are drawn on a timeline of this many minutes, and gives their times.
+pub fn drawn_times(tab: BrowserTab, selector: Str, minutes: F64 = 240.0) -> List<(Int, Int)> {
+  track = tab.bounding_box(css(".times .track"))
+  tab.bounding_boxes(css(selector)).map(box => {
+    start = (box.x - track.x - track.width) * minutes / track.width
+    (rounded(start), rounded(start + box.width * minutes / track.width))
+  })
+}
+
+fn rounded(number: F64) -> Int { number.round().to_int() else panic("it isn't a number") }

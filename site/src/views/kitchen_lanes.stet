@@ -1,0 +1,81 @@
+// The lanes under the dishes, which show how they add up in the kitchen.
+import icons { Icon }
+import ../plan
+import ../rules/axis { Axis }
+import ../rules/dial { Firing }
+import ../rules/heat { Heat }
+import ../rules/kitchen { Resource }
+import ../rules/usage
+
+pub view KitchenLanes(span: Axis) {
+  kitchen = plan.shown.kitchen
+
+  <div class="kitchen-lanes">
+    <UsageLane resource={:hands} span={span}><Icon name={icons.hand}/>"Your hands"</UsageLane>
+    <UsageLane resource={:burners} span={span}>
+      <Icon name={icons.flame}/>{kitchen.burners.with_noun("burner", "burners")}
+    </UsageLane>
+    <UsageLane resource={:shelves} span={span}>
+      <Icon name={icons.microwave}/>{kitchen.shelves.with_noun("oven shelf", "oven shelves")}
+    </UsageLane>
+    <HeatLane span={span}/>
+  </div>
+}
+
+// Each dish fills its share of the lane's height, so a full lane is a resource that's used up.
+view UsageLane(resource: Resource, span: Axis, children: view()) {
+  capacity = plan.shown.kitchen.capacity(resource)
+
+  <div class="lane usage-{resource.name}">
+    <div class="lane-label">children()</div>
+    <div class="track">
+      for i, stretch in usage.stretches(plan.bookings, resource) key i {
+        <div
+          class="stretch"
+          class.crowded={stretch.load > capacity}
+          style.left="{span.left(stretch.from)}%"
+          style.width="{span.width(stretch.to - stretch.from)}%"
+        >
+          for id in stretch.steps key id.dish {
+            share = F64(plan.shown.booking(id).demand(resource)) / F64(max(capacity, stretch.load))
+            <div class="color-{id.dish % 8}" style.height="{100.0 * share}%"></div>
+          }
+        </div>
+      }
+    </div>
+  </div>
+}
+
+view HeatLane(span: Axis) {
+  <div class="lane heat">
+    <div class="lane-label"><Icon name={icons.thermometer}/>"Oven heat"</div>
+    <div class="track">
+      <svg
+        viewBox="{-span.minutes} 0 {span.minutes} {chart_height}"
+        preserveAspectRatio="none"
+        aria-hidden="true"
+      >
+        for i, firing in plan.firings key i { <polyline points={outline(firing)}/> }
+      </svg>
+      for i, hold in plan.firings.flat_map(firing => firing.holds) key i {
+        <div
+          class="hold"
+          style.left="{span.left(hold.start)}%"
+          style.width="{span.width(hold.end - hold.start)}%"
+        >
+          <span>{plan.shown.kitchen.scale.show(hold.heat)}</span>
+        </div>
+      }
+    </div>
+  </div>
+}
+
+// The chart is drawn in marks of the dial, and a cold oven is five below the lowest.
+const chart_height = 18
+
+fn level(heat: Heat) -> Int { chart_height - 5 - heat }
+
+fn outline(firing: Firing) -> Text {
+  held = firing.holds.map(hold => "{hold.start},{level(hold.heat)} {hold.end},{level(hold.heat)}")
+  "{firing.on_at},{chart_height} {held.join(" ")} {firing.off_at},{chart_height}"
+}

@@ -1,0 +1,59 @@
+import test_tabs { css, open_tab }
+import ../helpers { open_with, verdict }
+import ../recipes
+import ../rules/examples { oven_at, single }
+import ../rules/kitchen { Kitchen }
+
+with test_tabs
+
+test "the sample's problems are each explained, with the steps to blame" {
+  tab = open_tab("/")
+  expect verdict(tab) == ["3 clashes", "1 going cold"]
+  expect tab.texts(css(".problems strong")) == [
+    "The oven is too full",
+    "No time to change the heat",
+    "Not enough hands",
+    "Stuffing will go cold",
+  ]
+  expect tab.texts(css(".problems li p")) == [
+    "For 15 min from 3:00 PM, you need 2½ shelves and have 2.",
+    "Going from 325–350°F to 400–450°F by 4:15 PM takes 6 min, and the oven has 0 min.",
+    "For 15 min from 4:45 PM, you have 2 jobs at once.",
+    "It waits 1 h 25 min for dinner, and can wait 30 min.",
+  ]
+  expect tab.texts(css(".culprit")) == [
+    "Turkey: Roast",
+    "Stuffing: Bake",
+    "Pumpkin pie: Bake",
+    "Turkey: Roast",
+    "Roast potatoes: Roast",
+    "Turkey: Carve",
+    "Gravy: Whisk",
+    "Stuffing: Bake",
+  ]
+}
+
+test "too many pans, and two temperatures at once, are explained" {
+  dishes = [
+    single(-90, -60, :burner),
+    single(-70, -50, :burner),
+    single(-40, 0, oven_at(425, 425)),
+    single(-50, -15, oven_at(300, 350)),
+  ]
+
+  tab = open_with(Meal { dishes, kitchen: Kitchen { burners: 1, scale: :celsius } })
+  expect verdict(tab) == ["2 clashes", "Nothing goes cold"]
+  expect tab.texts(css(".problems li p")) == [
+    "For 10 min from 4:50 PM, you need 2 burners and have 1.",
+    "For 25 min from 5:20 PM, it has to be at both 150–180°C and 220°C.",
+  ]
+}
+
+test "something raw that's left between steps waits too long, and doesn't go cold" {
+  var turkey = recipes.all[0]
+  turkey.move_step(0, -241)
+  tab = open_with(Meal { dishes: [turkey] })
+  expect verdict(tab) == ["No clashes", "1 going cold"]
+  expect tab.texts(css(".chill strong, .chill p"))
+    == ["Turkey will wait too long", "It waits 31 min for “Roast”, and can wait 30 min."]
+}

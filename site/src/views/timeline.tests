@@ -1,0 +1,39 @@
+import test_tabs { css, open_tab }
+import ../helpers { drawn_times }
+
+with test_tabs
+
+test "steps, waits and clashes are drawn at their times" {
+  tab = open_tab("/")
+  expect drawn_times(tab, ".color-2 .step") == [(-150, -135), (-135, -120), (-120, -85)]
+  expect drawn_times(tab, ".color-2 .wait") == [(-85, -55), (-55, 0)]
+  expect tab.texts(css(".wait.cold")) == ["55 min too long"]
+  expect drawn_times(tab, ".clash-band") == [(-120, -105), (-45, -39), (-15, 0)]
+  expect tab.texts(css(".step.clashing .step-name"))
+    == ["Roast", "Carve", "Roast", "Bake", "Whisk", "Bake"]
+  expect tab.texts(css(".tick"))[1] == "2:00 PM" and drawn_times(tab, ".gridline")[1].0 == -180
+}
+
+test "the kitchen's lanes add the dishes up" {
+  tab = open_tab("/")
+  expect drawn_times(tab, ".usage-hands .crowded") == [(-15, 0)]
+  expect drawn_times(tab, ".usage-shelves .crowded") == [(-120, -105)]
+  expect drawn_times(tab, ".usage-burners .stretch")
+    == [(-150, -135), (-75, -60), (-60, -45), (-45, -15), (-15, 0)]
+  expect tab.count(css(".usage-burners .crowded")) == 0
+  expect tab.texts(css(".hold")) == ["350°F", "400°F"]
+  expect tab.attribute(css(".heat .track polyline"), "points")
+    == "-210,18 -195,7 -51,7 -45,5 0,5 0,18"
+}
+
+test "zooming in doubles the scale, and keeps dinner in view" {
+  tab = open_tab("/")
+  before = tab.bounding_box(css("#step-0-3"))
+  expect tab.is_disabled("Zoom out")
+  tab.click("Zoom in")
+  after = tab.bounding_box(css("#step-0-3"))
+  expect (after.width - 2.0 * before.width).abs() < 1.0
+  expect (after.x + after.width - before.x - before.width).abs() < 1.0
+  tab.click("Zoom out")
+  expect tab.bounding_box(css("#step-0-3")) == before
+}
