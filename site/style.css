@@ -2,6 +2,7 @@
 @import "./styles/page.css";
 @import "./styles/timeline.css";
 @import "./styles/kitchen_lanes.css";
+@import "./styles/step_bar.css";
 @import "./styles/problems.css";
 
 @palette { color: #2f6146; gray: warm }

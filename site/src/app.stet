@@ -1,14 +1,37 @@
+import widgets/shortcuts { Command }
 import widgets/tooltips
+import ./plan
 import ./views/masthead { Masthead }
 import ./views/problems { Problems, Verdict }
+import ./views/step_bar { StepBar }
 import ./views/timeline { Timeline }
 
+type Shortcut = undo | redo | let_go
+
+const commands = [
+  Command { id: Shortcut.undo, label: "Undo", keys: "mod+z" },
+  Command { id: Shortcut.redo, label: "Redo", keys: "mod+shift+z" },
+  Command { id: Shortcut.let_go, label: "Let go of the step", keys: "escape" },
+]
+
 view Page() {
-  <div class="page">
+  var listener = shortcuts.Listener()
+
+  fn hear_key(event: KeyEvent) {
+    pressed = @listener.press(event, commands) else return
+    match pressed {
+      :undo => plan.undo_change()
+      :redo => plan.redo_change()
+      :let_go => plan.let_go()
+    }
+  }
+
+  <div class="page" on.keydown={hear_key(event)}>
     <Masthead/>
     <main>
       <div class="status-bar"><Verdict/></div>
       <Timeline/>
+      <StepBar/>
       <div class="below">
         <div class="side-panels"><Problems/></div>
       </div>

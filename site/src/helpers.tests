@@ -22,3 +22,11 @@ pub fn drawn_times(tab: BrowserTab, selector: Str, minutes: F64 = 240.0) -> List
 }
 
 fn rounded(number: F64) -> Int { number.round().to_int() else panic("it isn't a number") }
+
+// When each step of a dish starts, going by the timeline's labels.
+pub fn start_times(tab: BrowserTab, dish: Int) -> List<Text> {
+  List.filled_by(tab.count(css("[id^=step-{dish}-]")), step => {
+    label = tab.name_of(css("#step-{dish}-{step}"))
+    Text(label.cut_last(',').1?.trim() else "")
+  })
+}

@@ -1,22 +1,86 @@
-// The plan that's on the page. It's saved in the browser, and only `change` alters it.
+// The plan that's on the page. It's saved in the browser, and every change to it can be undone.
 import storage
+import extra/undo { History }
 import ./recipes
 import ./rules/clashes { find }
 import ./rules/dial
-import ./rules/meal { Meal }
+import ./rules/meal { Meal, StepId }
 
-live store = storage.slot("meal", recipes.sample_meal())
+live store = storage.slot("meal", recipes.sample_meal(), on.outside_change: start_afresh())
 
-pub live shown: Meal = @store.value
+var history = History<Meal>.new(max_steps: 200)
+
+// The step that's being dragged, and where it would start. Nothing is saved until it's dropped.
+pub var dragged: (StepId, Int)? = none
+var last_chosen: StepId? = none
+
+pub live saved: Meal = @store.value
+pub live shown = if @dragged is some((id, start)) { @saved.with_step_at(id, start) } else { @saved }
+pub live chosen: StepId? = if @last_chosen is some(id) and @shown.has(id) { id } else { none }
+
 pub live bookings = @shown.bookings()
 pub live clashes = find(@bookings, @shown.kitchen)
 pub live going_cold = @shown.going_cold()
 pub live firings = dial.firings(@bookings, @shown.kitchen)
+pub live can_undo = @history.can_undo()
+pub live can_redo = @history.can_redo()
 
 pub fn change(make_change: fn(edit Meal)) {
-  // A tab that was asleep may have missed another tab's work, and mustn't save over it.
+  var next = latest()
+  @history.change(edit next, make_change)
+  save(next)
+}
+
+pub fn undo_change() {
+  var next = latest()
+  if @history.undo(edit next) { save(next) }
+}
+
+pub fn redo_change() {
+  var next = latest()
+  if @history.redo(edit next) { save(next) }
+}
+
+pub fn choose(id: StepId) { @last_chosen = id }
+
+pub fn move_step(id: StepId, start: Int) { change(meal => meal = meal.with_step_at(id, start)) }
+
+pub fn nudge(id: StepId, minutes: Int) { move_step(id, @saved.booking(id).start + minutes) }
+
+pub fn lift(id: StepId) {
+  if not @saved.has(id) { return }
+  choose(id)
+  @dragged = (id, @saved.booking(id).start)
+}
+
+pub fn drag_to(start: Int) {
+  if @dragged is some((id, _)) { @dragged = (id, start) }
+}
+
+pub fn put_down() {
+  if @dragged is some((id, start)) { move_step(id, start) }
+}
+
+pub fn let_go() {
+  @dragged = none
+  @last_chosen = none
+}
+
+// A tab that was asleep may have missed another tab's work, and mustn't save over it.
+fn latest() -> Meal {
   @store.read_again()
-  var next = copy @store.value
-  make_change(edit next)
+  @store.value
+}
+
+fn save(next: Meal) {
+  // A step is known by its position, which means something else once steps have come or gone.
+  if next.step_ids() != @saved.step_ids() { let_go() }
+  @dragged = none
   @store.set(next)
+}
+
+// Undo would erase another tab's work, so the history ends when that arrives.
+fn start_afresh() {
+  @history.clear()
+  let_go()
 }

@@ -41,7 +41,7 @@
 .backdrop > * { position: absolute; top: 0; bottom: 0 }
 .gridline { border-left: 1px solid var(--line); opacity: 0.7 }
 .clash-band { min-width: 2px; background: color-mix(in srgb, var(--clash) 13%, transparent) }
-.dinner-line { left: 100%; width: var(--tail); border-left: 2px solid var(--primary-text); background: var(--selected) }
+.dinner-line { left: 100%; width: var(--tail); border-left: 2px solid var(--primary-text); background: color-mix(in srgb, var(--primary) 9%, transparent) }
 
 .tick, .dinner-flag { position: absolute; top: 50%; translate: -50% -50%; font-size: 0.75rem; white-space: nowrap }
 .tick { color: var(--muted-foreground) }
@@ -90,15 +90,34 @@
   font-size: 0.75rem;
   line-height: 1.15;
   text-align: left;
+  cursor: grab;
   white-space: nowrap;
 }
 
 .step.unattended { border-style: dashed; background: var(--wash) }
 .step.clashing { border-color: var(--clash); box-shadow: inset 0 0 0 1px var(--clash) }
+.step:hover { filter: brightness(1.04) }
+.step:active { cursor: grabbing }
+.step[aria-pressed="true"] { z-index: 2; outline: 2px solid var(--foreground); outline-offset: 0; touch-action: none }
 .step > span { margin-left: min(0.4rem, 8%) }
 .step-name { overflow: hidden; font-weight: 700; text-overflow: ellipsis }
 .step-needs { display: flex; align-items: center; gap: 3px; font-size: 0.7rem }
 .step-needs svg, .wait svg { flex: none; width: 0.8rem; height: 0.8rem }
+
+.start-flag {
+  position: absolute;
+  top: -0.75rem;
+  z-index: 2;
+  padding: 0 0.35rem;
+  border-radius: 4px 4px 0 0;
+  background: var(--foreground);
+  color: var(--sheet);
+  font-size: 0.7rem;
+  font-weight: 700;
+  line-height: 1rem;
+  white-space: nowrap;
+  pointer-events: none;
+}
 
 .wait { position: absolute; top: 50%; translate: 0 -50%; border-top: 2px dotted var(--edge) }
 

@@ -1,4 +1,5 @@
 // The time before dinner that the timeline shows, and where each minute falls across it.
+import ./dish { Dish }
 import ./meal { Meal }
 
 pub data Axis { minutes: Int } where minutes > 0
@@ -12,6 +13,13 @@ pub fn Axis.around(meal: Meal) -> Axis {
 // These two are percentages of the timeline's width.
 pub fn Axis.width(self, minutes: Int) -> F64 { 100.0 * F64(minutes) / F64(@minutes) }
 pub fn Axis.left(self, at: Int) -> F64 { @width(at + @minutes) }
+
+// Where a dragged step starts. That's on a multiple of five minutes, and leaves room on the axis
+// for the steps that it pushes ahead of it.
+pub fn Axis.landing(self, dish: Dish, step: Size, wished: Int) -> Int {
+  earliest = dish.steps[..step].sum(before => before.minutes) - @minutes
+  max(earliest, (wished + 2).floor_div(5) * 5)
+}
 
 // Round times on the clock, spaced so that at most `most` of them are within `in_view` minutes.
 // They stop short of dinner, which has a label of its own.

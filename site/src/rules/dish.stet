@@ -118,10 +118,21 @@ pub fn Dish.move_step(edit self, index: Size, start: Int) {
   var wished = copy @starts
   wished[index] = start
   for later in index + 1..@steps.size {
-    wished[later] = max(wished[later], wished[later - 1] + @steps[later - 1].minutes)
+    ready = wished[later - 1] + @steps[later - 1].minutes
+    wished[later] = if @is_coupled(later - 1) { ready } else { max(wished[later], ready) }
+  }
+
+  // A step that wishes to start at dinner is pulled back until it just meets the next.
+  for earlier in 0..index {
+    if @is_coupled(earlier) { wished[earlier] = 0 }
   }
 
   @retime(pulled_back(@steps, wished))
+}
+
+// A step whose result can't wait at all moves as one with the step that follows it.
+fn Dish.is_coupled(self, index: Size) -> Bool {
+  @steps[index].can_wait == 0 and @wait_after(index) == 0
 }
 
 // Takes out every wait, so that the dish is ready just as dinner is served.

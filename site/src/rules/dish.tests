@@ -36,6 +36,20 @@ test "moving a step later pushes the steps after it, and stops at dinner" {
   expect dish == mash()
 }
 
+test "a step that can't wait moves together with the next, whichever of them is moved" {
+  steps = [
+    Step { name: "Roast", minutes: 60, can_wait: 0 },
+    Step { name: "Rest", minutes: 20 },
+    Step { name: "Carve", minutes: 10 },
+  ]
+
+  var dish = Dish("Chicken", "", steps) else panic("the steps fit")
+  dish.move_step(0, -120)
+  expect dish.starts == [-120, -60, -10]
+  dish.move_step(1, -45)
+  expect dish.starts == [-105, -45, -10]
+}
+
 test "a move that reaches back over a week is ignored" {
   var dish = mash()
   dish.move_step(1, -longest_plan)

@@ -41,6 +41,12 @@ pub fn Meal.has(self, id: StepId) -> Bool {
 
 pub fn Meal.step(self, id: StepId) -> read Step { @dishes[id.dish].steps[id.step] }
 
+// A step that isn't in the meal can't be moved, so that gives the meal as it is.
+pub fn Meal.with_step_at(take self, id: StepId, start: Int) -> Meal {
+  if @has(id) { @dishes[id.dish].move_step(id.step, start) }
+  self
+}
+
 pub fn Meal.booking(self, id: StepId) -> Booking {
   require @has(id)
 

@@ -1,5 +1,7 @@
 // One dish's lane of the timeline.
 import icons { Icon }
+import page
+import extra/sortable/dragging
 import ../plan
 import ../rules/axis { Axis }
 import ../rules/dish { Dish, Step }
@@ -7,7 +9,39 @@ import ../rules/meal { StepId }
 import ../words
 
 pub view DishRow(index: Size, dish: Dish, span: Axis) {
-  <div class="lane dish color-{index % 8}">
+  // How many minutes into its step the pointer took hold.
+  var grip = 0
+
+  live drag = dragging.drag<StepId>(
+    on.lift: lift(value),
+    on.follow: follow(),
+    on.drop: plan.put_down(),
+    on.cancel: plan.let_go(),
+  )
+
+  fn grab(id: StepId, event: PointerEvent) {
+    // A finger has to rest on a step to lift it, unless that step is already chosen.
+    if @drag.begin(id, event.handle, on_handle: plan.chosen == id) {
+      @grip = minute_at(event.client_x, span) - dish.starts[id.step]
+    }
+  }
+
+  fn lift(id: StepId) {
+    plan.lift(id)
+    follow()
+  }
+
+  fn follow() {
+    (id, _) = plan.dragged else return
+    if id.dish == index {
+      plan.drag_to(span.landing(dish, id.step, minute_at(@drag.pointer.x, span) - @grip))
+    }
+  }
+
+  <div
+    class="lane dish color-{index % 8}"
+    on.touchmove={if @drag.is_lifted { event.prevent_default() }}
+  >
     <div class="lane-label">
       <span class="dish-name">
         <span class="emoji" aria-hidden="true">{dish.emoji}</span><span>{dish.name}</span>
@@ -15,14 +49,33 @@ pub view DishRow(index: Size, dish: Dish, span: Axis) {
     </div>
     <div class="track">
       for step in 0..dish.steps.size {
+        id = StepId { dish: index, step }
         <Waiting dish={dish} step={step} span={span}/>
-        <Block id={StepId { dish: index, step }} dish={dish} span={span}/>
+        <Block id={id} dish={dish} span={span} on.pointerdown={grab(id, event)}/>
       }
     </div>
   </div>
 }
 
-view Block(id: StepId, dish: Dish, span: Axis) {
+fn minute_at(client_x: F64, span: Axis) -> Int {
+  track = page.rect(".times .track") else panic("the timeline is drawn")
+  minute = ((client_x - track.x) / track.width - 1.0) * F64(span.minutes)
+  minute.round().to_int_clamped(-2 * span.minutes, span.minutes)
+}
+
+fn minutes_for_key(event: KeyEvent) -> Int? {
+  if event.alt or event.ctrl or event.meta { return none }
+  stride = if event.shift { 1 } else { 5 }
+  match event.key {
+    "ArrowLeft" => -stride
+    "ArrowRight" => stride
+    "PageUp" => -60
+    "PageDown" => 60
+    else => none
+  }
+}
+
+view Block(id: StepId, dish: Dish, span: Axis, ...button) {
   live step = dish.steps[id.step]
   live start = dish.starts[id.step]
 
@@ -35,10 +88,24 @@ view Block(id: StepId, dish: Dish, span: Axis) {
     style.width="{span.width(@step.minutes)}%"
     aria-label="{dish.name}: {@step.name}, {words.moment(plan.shown, @start)}"
     data-tip="{@step.name} · {words.needs(@step, plan.shown.kitchen.scale)}"
+    aria-pressed={plan.chosen == id}
+    on.click={plan.choose(id)}
+    on.keydown={
+      minutes = minutes_for_key(event) else return
+      event.prevent_default()
+      plan.choose(id)
+      plan.nudge(id, minutes)
+    }
+    ...
   >
     <span class="step-name">{@step.name}</span>
     <Needs step={@step}/>
   </button>
+  if plan.chosen == id {
+    <span class="start-flag" aria-hidden="true" style.left="{span.left(@start)}%">
+      {words.clock(plan.shown, @start)}
+    </span>
+  }
 }
 
 view Needs(step: Step) {

@@ -58,7 +58,15 @@ pub view Problems() {
 }
 
 view Culprit(id: StepId) {
-  <span class="culprit color-{id.dish % 8}">{words.step_name(plan.shown, id)}</span>
+  <button
+    class="plain culprit color-{id.dish % 8}"
+    on.click={
+      plan.choose(id)
+      Window.focus("step-{id.dish}-{id.step}")
+    }
+  >
+    {words.step_name(plan.shown, id)}
+  </button>
 }
 
 // A dish that hasn't been heated yet can't go cold, but it can still spoil.

@@ -11,7 +11,8 @@ const closest_view = 45
 // How many minutes fit across the window. A longer plan scrolls.
 var zoom = if is_narrow() { 90 } else { 330 }
 
-live span = Axis.around(plan.shown)
+// This goes by the saved plan, so that the scale holds still during a drag.
+live span = Axis.around(plan.saved)
 live in_view = min(@zoom, @span.minutes)
 
 fn is_narrow() -> Bool { Window.size().0 < 700 }
