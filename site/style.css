@@ -4,5 +4,6 @@
 @import "./styles/kitchen_lanes.css";
 @import "./styles/step_bar.css";
 @import "./styles/problems.css";
+@import "./styles/timed_list.css";
 
 @palette { color: #2f6146; gray: warm }

@@ -4,6 +4,7 @@ import ./plan
 import ./views/masthead { Masthead }
 import ./views/problems { Problems, Verdict }
 import ./views/step_bar { StepBar }
+import ./views/timed_list { TimedList }
 import ./views/timeline { Timeline }
 
 type Shortcut = undo | redo | let_go
@@ -34,6 +35,7 @@ view Page() {
       <StepBar/>
       <div class="below">
         <div class="side-panels"><Problems/></div>
+        <TimedList/>
       </div>
     </main>
     <tooltips.Tooltips/>

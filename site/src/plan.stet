@@ -25,6 +25,8 @@ pub live firings = dial.firings(@bookings, @shown.kitchen)
 pub live can_undo = @history.can_undo()
 pub live can_redo = @history.can_redo()
 
+pub fn is_clashing(id: StepId) -> Bool { @clashes.any(clash => clash.steps.has(id)) }
+
 pub fn change(make_change: fn(edit Meal)) {
   var next = latest()
   @history.change(edit next, make_change)

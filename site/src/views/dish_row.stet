@@ -82,7 +82,7 @@ view Block(id: StepId, dish: Dish, span: Axis, ...button) {
   <button
     class="plain step"
     class.unattended={@step.place is :counter and not @step.needs_hands}
-    class.clashing={plan.clashes.any(clash => clash.steps.has(id))}
+    class.clashing={plan.is_clashing(id)}
     id="step-{id.dish}-{id.step}"
     style.left="{span.left(@start)}%"
     style.width="{span.width(@step.minutes)}%"

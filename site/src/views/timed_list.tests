@@ -1,0 +1,64 @@
+import test_tabs { css, open_tab }
+import ../helpers { open_with }
+import ../recipes
+import ../rules/examples { oven_at, single }
+
+with test_tabs
+
+test "the list merges the dishes and the oven's dial" {
+  var meal = Meal { title: "Sunday lunch", served_at: 13 * 60, dishes: recipes.all[..2] }
+  meal.dishes[0].move_step(1, -205)
+  tab = open_with(meal)
+  expect tab.texts(css(".timed-list h2, .summary"))
+    == ["Sunday lunch, step by step", "7 steps from 9:20 AM, with 50 min of hands-on work."]
+  expect tab.texts(css(".line time, .line .what")).chunks(2).map(pair => pair.join(" ")) == [
+    "9:20 AM Preheat the oven to 350°F",
+    "9:20 AM Turkey: Season 15 min · your hands",
+    "9:35 AM Turkey: Roast 2 h 30 min · one shelf at 325–350°F",
+    "11:40 AM Roast potatoes: Peel 20 min · your hands",
+    "12:00 PM Roast potatoes: Parboil 15 min · a burner",
+    "12:05 PM Turkey out of the oven",
+    "12:05 PM Turkey: Rest 30 min",
+    "12:09 PM Turn the oven up to 400°F",
+    "12:15 PM Roast potatoes off the heat",
+    "12:15 PM Roast potatoes: Roast 45 min · one shelf at 400–450°F",
+    "12:45 PM Turkey: Carve 15 min · your hands",
+    "1:00 PM Roast potatoes out of the oven",
+    "1:00 PM Switch the oven off",
+    "1:00 PM Dinner is served",
+  ]
+  expect tab.count(css(".warning-line, .flag")) == 0
+}
+
+test "a plan that crosses midnight has a heading for each day" {
+  dishes = [single(-1600, -1560, oven_at(400, 400)), single(-1540, -1520, oven_at(325, 325))]
+  tab = open_with(Meal { served_at: 120, dishes })
+  expect tab.texts(css(".day, .order")) == [
+    "2 days before",
+    "Preheat the oven to 400°F",
+    "Dish: Cook",
+    "the day before",
+    "Dish out of the oven",
+    "Turn the oven down to 325°F",
+    "Dish: Cook",
+    "Dish out of the oven",
+    "Switch the oven off",
+    "on the day",
+    "Dinner is served",
+  ]
+}
+
+test "the printout has every step once, at the time on the timeline, and owns up to its problems" {
+  tab = open_tab("/")
+  tab.press_in(css("#step-3-0"), "shift+left")
+  on_timeline =
+    recipes.sample_meal().step_ids().map(id => tab.name_of(css("#step-{id.dish}-{id.step}")))
+  tab.set_printing(true)
+  printed =
+    tab.texts(css(".begin time, .begin .order")).chunks(2).map(pair => "{pair[1]}, {pair[0]}")
+  expect printed.size == 17 and printed.sorted() == on_timeline.sorted()
+  expect tab.is_visible("This plan still has 3 clashes, so it can't be cooked as it's written.")
+  expect tab.texts(css(".flag.clashing")).size == 6
+  expect tab.texts(css(".flag.chilly")) == ["Waits 55 min too long"]
+  expect not tab.is_visible(css(".timeline"))
+}
