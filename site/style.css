@@ -5,5 +5,6 @@
 @import "./styles/step_bar.css";
 @import "./styles/problems.css";
 @import "./styles/timed_list.css";
+@import "./styles/dialogs.css";
 
 @palette { color: #2f6146; gray: warm }

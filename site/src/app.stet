@@ -1,8 +1,10 @@
 import widgets/shortcuts { Command }
 import widgets/tooltips
 import ./plan
+import ./views/dialogs { Dialogs }
 import ./views/masthead { Masthead }
-import ./views/problems { Problems, Verdict }
+import ./views/problems { Problems }
+import ./views/status_bar { StatusBar }
 import ./views/step_bar { StepBar }
 import ./views/timed_list { TimedList }
 import ./views/timeline { Timeline }
@@ -30,7 +32,7 @@ view Page() {
   <div class="page" on.keydown={hear_key(event)}>
     <Masthead/>
     <main>
-      <div class="status-bar"><Verdict/></div>
+      <StatusBar/>
       <Timeline/>
       <StepBar/>
       <div class="below">
@@ -38,6 +40,7 @@ view Page() {
         <TimedList/>
       </div>
     </main>
+    <Dialogs/>
     <tooltips.Tooltips/>
   </div>
 }

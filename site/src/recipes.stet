@@ -15,6 +15,7 @@ pub const all: List<Dish> = [
   sprouts,
   rolls,
   cranberries,
+  yams,
 ]
 
 // The first screen. It's nearly worked out, and has one of each common problem left to try.
@@ -91,6 +92,11 @@ const rolls = recipe("Dinner rolls", "🥖", [
 const cranberries = recipe("Cranberry sauce", "🍒", [
   left("Simmer", 20, :burner, can_wait: 30),
   left("Chill", 90, :counter),
+])
+
+const yams = recipe("Sweet potatoes", "🍠", [
+  by_hand("Slice", 15, can_wait: 120),
+  left("Bake", 50, oven_at(325, 400, :half_shelf), can_wait: 45),
 ])
 
 fn recipe(name: Str, emoji: Str, steps: [Step]) -> Dish {

@@ -29,6 +29,14 @@ html, body { background: var(--paper) }
   --ink: light-dark(oklch(0.32 0.07 var(--hue)), oklch(0.95 0.04 var(--hue)));
 }
 
+/* The look's gray buttons are hard to see against the paper. */
+:is(.tools, .status-bar, .step-bar) button:not(.primary, .ghost, [role="menuitem"]) {
+  border: 1px solid var(--line);
+  background: var(--sheet);
+
+  &:hover { border-color: var(--input) }
+}
+
 .page { max-width: 100rem; margin: 0 auto; padding: 1rem 1.5rem 3rem }
 .page > main { display: grid; grid-template-columns: minmax(0, 1fr); gap: 0.75rem }
 
@@ -44,6 +52,7 @@ html, body { background: var(--paper) }
   color: var(--primary-text);
 }
 
+.tools { grid-area: 1 / 2 / 3; display: flex; gap: 0.35rem }
 .occasion { grid-column: 1; display: flex; flex-wrap: wrap; align-items: baseline; gap: 0 0.6rem }
 
 .occasion input {
@@ -82,5 +91,7 @@ html, body { background: var(--paper) }
 
 @media screen and (max-width: 699px) {
   .page { padding: 0.75rem 0.75rem 2rem }
+  .tools { grid-area: 1 / 2 }
+  .occasion { grid-column: 1 / 3 }
   .occasion input { font-size: 1.5rem }
 }

@@ -57,6 +57,11 @@
 
 .dish-name { display: flex; align-items: center; gap: 0.5rem; width: 100%; font-size: 0.875rem; font-weight: 600; line-height: 1.15 }
 .dish-name > span:not(.emoji) { flex: 1; max-height: 2.3em; overflow: hidden; overflow-wrap: anywhere }
+.dish-name > svg { width: 0.8rem; color: var(--muted-foreground) }
+.dish-name:hover > span:not(.emoji) { text-decoration: underline }
+
+.no-dishes { height: 8rem }
+.no-dishes p { position: sticky; right: var(--tail); place-self: center; max-width: 60cqw; margin: 0; font: italic 1.15rem var(--font-heading) }
 
 .emoji {
   display: grid;

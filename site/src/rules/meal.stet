@@ -106,3 +106,13 @@ spec fn is_left_too_long(dish: Dish, index: Size) -> Bool {
   wanted_at = if index == dish.steps.size - 1 { 0 } else { dish.starts[index + 1] }
   step.can_wait is some(limit) and dish.starts[index] + step.minutes + limit < wanted_at
 }
+
+// A dish is found by its name, since another tab may have moved it while it was being edited.
+pub fn Meal.put_dish(edit self, dish: Dish, replacing: Text? = none) {
+  match @dishes.find_where(other => other.name == replacing) {
+    some(index) => @dishes[index] = dish
+    none => @dishes.push(dish)
+  }
+}
+
+pub fn Meal.remove_dish(edit self, name: Str) { @dishes.retain(dish => dish.name != name) }

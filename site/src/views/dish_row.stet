@@ -7,6 +7,7 @@ import ../rules/axis { Axis }
 import ../rules/dish { Dish, Step }
 import ../rules/meal { StepId }
 import ../words
+import ./dialogs
 
 pub view DishRow(index: Size, dish: Dish, span: Axis) {
   // How many minutes into its step the pointer took hold.
@@ -43,9 +44,13 @@ pub view DishRow(index: Size, dish: Dish, span: Axis) {
     on.touchmove={if @drag.is_lifted { event.prevent_default() }}
   >
     <div class="lane-label">
-      <span class="dish-name">
-        <span class="emoji" aria-hidden="true">{dish.emoji}</span><span>{dish.name}</span>
-      </span>
+      <button
+        class="plain dish-name"
+        aria-label="Change {dish.name}"
+        on.click={dialogs.open(:dish(dish))}
+      >
+        <span class="emoji">{dish.emoji}</span><span>{dish.name}</span><Icon name={icons.pencil}/>
+      </button>
     </div>
     <div class="track">
       for step in 0..dish.steps.size {

@@ -47,6 +47,12 @@ pub view Timeline() {
       for index, dish in plan.shown.dishes key index {
         <DishRow index={index} dish={dish} span={@span}/>
       }
+      if plan.shown.dishes.is_empty() {
+        <div class="lane no-dishes">
+          <div class="lane-label"></div>
+          <p>"Nothing is cooking yet. Add a dish, and it's laid out backward from dinner."</p>
+        </div>
+      }
       <KitchenLanes span={@span}/>
     </div>
   </section>

@@ -1,0 +1,21 @@
+// Which dialog is open. They're drawn here, so that one outlasts the button or the lane that
+// opened it.
+import widgets/dialog
+import ../rules/dish { Dish }
+import ./dish_editor { DishEditor }
+import ./recipe_picker { RecipePicker }
+
+pub type Topic = recipes | dish(Dish?)
+
+var topic: Topic? = none
+
+pub fn open(next: Topic) { @topic = next }
+
+pub view Dialogs() {
+  match @topic {
+    none => {}
+    some(:recipes) => <RecipePicker on.write_own={open(:dish(none))} on.close={@topic = none}/>
+    some(:dish(original)) => <DishEditor original={original} on.close={@topic = none}/>
+  }
+  <dialog.ConfirmDialog/>
+}
