@@ -19,3 +19,5 @@ dialog h2 { font: 700 1.4rem var(--font-heading) }
 .step-fields .step-hands { gap: 0.4rem; padding-bottom: 0.4rem }
 .oven-fields { display: flex; flex: 1 0 100%; flex-wrap: wrap; gap: 0.5rem 1rem }
 .oven-fields label { display: flex; align-items: center; gap: 0.5rem; color: var(--ember); white-space: nowrap }
+
+.kitchen-fields { display: grid; grid-template-columns: repeat(2, minmax(0, 1fr)); align-items: end; gap: 0.75rem }

@@ -3,9 +3,10 @@
 import widgets/dialog
 import ../rules/dish { Dish }
 import ./dish_editor { DishEditor }
+import ./kitchen_editor { KitchenEditor }
 import ./recipe_picker { RecipePicker }
 
-pub type Topic = recipes | dish(Dish?)
+pub type Topic = recipes | dish(Dish?) | kitchen
 
 var topic: Topic? = none
 
@@ -16,6 +17,7 @@ pub view Dialogs() {
     none => {}
     some(:recipes) => <RecipePicker on.write_own={open(:dish(none))} on.close={@topic = none}/>
     some(:dish(original)) => <DishEditor original={original} on.close={@topic = none}/>
+    some(:kitchen) => <KitchenEditor on.close={@topic = none}/>
   }
   <dialog.ConfirmDialog/>
 }

@@ -2,6 +2,7 @@
 import icons { Icon }
 import ../plan
 import ../words
+import ./dialogs
 
 pub view Masthead() {
   <header class="masthead">
@@ -44,6 +45,7 @@ pub view Masthead() {
       >
         <Icon name={icons.redo_2}/>
       </button>
+      <button on.click={dialogs.open(:kitchen)}><Icon name={icons.microwave}/>"Kitchen"</button>
     </div>
   </header>
 }

@@ -1,0 +1,50 @@
+// The form for the size of the cook's stove, and how quick her oven is.
+import widgets/dialog
+import ../plan
+import ../rules/heat { Scale }
+
+pub view KitchenEditor(on.close) {
+  var entry = plan.saved.kitchen
+
+  live one_mark = if @entry.scale is :fahrenheit { "25°F" } else { "about 15°C" }
+
+  fn save() {
+    kitchen = @entry
+    plan.change(meal => meal.kitchen = kitchen)
+    on.close()
+  }
+
+  <dialog.Dialog class="kitchen-editor" aria-labelledby="kitchen-title" on.close={on.close()}>
+    <form on.submit={save()}>
+      <h2 id="kitchen-title">"Your kitchen"</h2>
+      <div class="kitchen-fields">
+        <label>
+          "Oven shelves" <input required inputmode="numeric" value={edit @entry.shelves}/>
+        </label>
+        <label>"Burners" <input required inputmode="numeric" value={edit @entry.burners}/></label>
+        <label>
+          "Temperatures in"
+          <select value={edit @entry.scale}>
+            for scale in Scale.all { <option value={scale.name}>{scale.symbol}</option> }
+          </select>
+        </label>
+        <label>
+          "Minutes to preheat from cold"
+          <input required inputmode="numeric" value={edit @entry.preheating}/>
+        </label>
+        <label>
+          "Minutes to warm by {@one_mark}"
+          <input required inputmode="numeric" value={edit @entry.warming}/>
+        </label>
+        <label>
+          "Minutes to cool by {@one_mark}"
+          <input required inputmode="numeric" value={edit @entry.cooling}/>
+        </label>
+      </div>
+      <footer>
+        <button type="button" on.click={on.close()}>"Cancel"</button>
+        <button class="primary">"Save kitchen"</button>
+      </footer>
+    </form>
+  </dialog.Dialog>
+}
