@@ -1,4 +1,5 @@
 import widgets/shortcuts { Command }
+import widgets/toasts
 import widgets/tooltips
 import ./plan
 import ./views/dialogs { Dialogs }
@@ -41,6 +42,7 @@ view Page() {
       </div>
     </main>
     <Dialogs/>
+    <toasts.ToastList/>
     <tooltips.Tooltips/>
   </div>
 }

@@ -21,6 +21,7 @@ pub live chosen: StepId? = if @last_chosen is some(id) and @shown.has(id) { id }
 pub live bookings = @shown.bookings()
 pub live clashes = find(@bookings, @shown.kitchen)
 pub live going_cold = @shown.going_cold()
+pub live is_all_clear = @clashes.is_empty() and @going_cold.is_empty()
 pub live firings = dial.firings(@bookings, @shown.kitchen)
 pub live can_undo = @history.can_undo()
 pub live can_redo = @history.can_redo()

@@ -109,6 +109,11 @@
 .step-needs { display: flex; align-items: center; gap: 3px; font-size: 0.7rem }
 .step-needs svg, .wait svg { flex: none; width: 0.8rem; height: 0.8rem }
 
+/* Steps glide to a new layout, but one that's being dragged keeps up with the pointer. */
+@media (prefers-reduced-motion: no-preference) {
+  .settled :is(.step, .start-flag, .wait) { transition: left 0.25s, width 0.25s }
+}
+
 .start-flag {
   position: absolute;
   top: -0.75rem;

@@ -11,7 +11,7 @@ pub table Spot | label: Str {
 // The oven's fields are kept whatever the spot, so that trying another spot doesn't lose them.
 // `wait` isn't edited. It carries the cook's layout through an edit.
 pub data DraftStep {
-  id: Int,
+  key id: Int,
   name: Text = "",
   minutes: Minutes? = 10,
   needs_hands: Bool = false,

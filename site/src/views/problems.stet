@@ -29,7 +29,7 @@ pub view Problems() {
 
   <section class="panel problems" aria-label="To sort out">
     <h2>"To sort out"</h2>
-    if plan.clashes.is_empty() and plan.going_cold.is_empty() {
+    if plan.is_all_clear {
       <p class="all-clear">
         <Icon name={icons.party_popper}/>"Nothing. It all reaches the table together."
       </p>

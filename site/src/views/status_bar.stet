@@ -1,5 +1,9 @@
 // The row above the timeline, with how the plan stands and the main things to do next.
 import icons { Icon }
+import widgets/toasts
+import ../plan
+import ../rules/meal { Meal }
+import ../rules/untangle { untangled }
 import ./dialogs
 import ./problems { Verdict }
 
@@ -8,6 +12,35 @@ pub view StatusBar() {
     <Verdict/>
     <div class="row">
       <button on.click={dialogs.open(:recipes)}><Icon name={icons.plus}/>"Add a dish"</button>
+      <button class="primary" disabled={plan.is_all_clear} on.click={sort_out()}>
+        <Icon name={icons.wand_sparkles}/>"Sort it out for me"
+      </button>
     </div>
   </div>
+}
+
+// Each press searches differently, so a second one may find what the first missed.
+fn sort_out() {
+  before = copy plan.saved
+  seed = u64(Random.below(1_000_000))
+  plan.change(meal => meal = untangled(meal, seed))
+  toasts.show(outcome(before, plan.saved))
+}
+
+fn outcome(before: Meal, after: Meal) -> Text {
+  as_they_were = before.bookings()
+  moved = after.bookings().count(booking => not as_they_were.has(booking))
+  done = if moved == 0 {
+    "No better layout was found."
+  } else {
+    "Moved {moved.with_noun("step", "steps")}."
+  }
+
+  too_big =
+    after.bookings().first_where(it => it.demand(:shelves) > after.kitchen.capacity(:shelves))
+  if too_big is some(it) {
+    return "{done} {after.dishes[it.id.dish].name} is too big for your oven."
+  }
+
+  if after.going_cold().is_empty() { done } else { "{done} Something still has to wait too long." }
 }

@@ -23,7 +23,11 @@ pub view Timeline() {
   live ticks = @span.ticks(plan.shown.served_at, @in_view, @most_ticks)
 
   <section class="timeline" aria-label="Timeline">
-    <div class="chart" style.--stretch={F64(@span.minutes) / F64(@in_view)}>
+    <div
+      class="chart"
+      class.settled={plan.dragged is none}
+      style.--stretch={F64(@span.minutes) / F64(@in_view)}
+    >
       <div class="lane times">
         <div class="lane-label"><ZoomButtons/></div>
         <div class="track">

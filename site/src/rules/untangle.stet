@@ -1,0 +1,86 @@
+// Searches for a layout with no clashes, in which as little as possible waits too long, and which
+// stays close to the cook's own. It may miss a better one, but what it finds is checked.
+import random
+import ./clashes
+import ./meal { Meal }
+import ./placing { Starts, Strategy, place_all }
+
+// `effort` is roughly how many steps get placed in all, so a large meal has fewer tries.
+pub fn untangled(meal: Meal, seed: u64, effort: Int = 300_000) -> Meal {
+  claim result.dishes.size == meal.dishes.size
+  claim every i, dish in meal.dishes { result.dishes[i].steps == dish.steps }
+
+  if trouble(meal) == (0, 0) { return meal }
+  starts = search(meal, seed, effort / meal.step_ids().size)
+  var proposed = meal
+  for i in 0..meal.dishes.size { proposed.dishes[i].retime(starts[i]) }
+  if trouble(proposed) < trouble(meal) { proposed } else { meal }
+}
+
+// The number of clashes, and then the minutes by which things wait too long.
+fn trouble(meal: Meal) -> (Int, Int) {
+  overdue = meal.step_ids().sum(id => meal.dishes[id.dish].overdue(id.step))
+  (clashes.find(meal.bookings(), meal.kitchen).size, overdue)
+}
+
+// A minute of going cold is as bad as moving steps by this many minutes.
+const cold_weight = 200
+const rounds = 6
+
+// Each round starts by accepting changes for the worse, to get out of a rut, and grows stricter.
+fn search(meal: Meal, seed: u64, tries: Int) -> Starts {
+  var dice = random.new(seed)
+  var best = as_it_stands(meal)
+  var best_cost = cost(meal, place_all(meal, best))
+  for _ in 0..rounds {
+    var current = best, current_cost = best_cost
+    for left in reverse 0..tries / rounds {
+      next = varied(meal, current, edit dice)
+      next_cost = cost(meal, place_all(meal, next))
+      tolerance = 40 * cold_weight * left * left / (tries / rounds).pow(2)
+      if next_cost > current_cost + dice.below(tolerance + 1) { continue }
+      (current, current_cost) = (next, next_cost)
+      if current_cost < best_cost { (best, best_cost) = (current, current_cost) }
+    }
+  }
+
+  place_all(meal, best)
+}
+
+fn as_it_stands(meal: Meal) -> Strategy {
+  turns = meal.bookings().sorted_by(booking => -booking.end).map(booking => booking.id.dish)
+  Strategy { turns, wishes: meal.dishes.map(dish => dish.starts) }
+}
+
+fn cost(meal: Meal, starts: Starts) -> Int {
+  var total = 0
+  for d, dish in meal.dishes {
+    for s, step in dish.steps {
+      wait = (starts[d].get(s + 1) else 0) - starts[d][s] - step.minutes
+      if step.can_wait is some(limit) { total += cold_weight * max(0, wait - limit) }
+      total += (starts[d][s] - dish.starts[s]).abs()
+    }
+  }
+
+  total
+}
+
+// Makes one small change, at random.
+fn varied(meal: Meal, take strategy: Strategy, edit dice: random.Rng) -> Strategy {
+  turn = dice.below(strategy.turns.size)
+  dish = strategy.turns[turn]
+  step = dice.below(meal.dishes[dish].steps.size)
+  match dice.below(8) {
+    0 => strategy.wishes[dish] = meal.dishes[dish].starts
+    1 => strategy.wishes[dish].fill(0)
+    2 => strategy.wishes[dish][step] = 0
+    3 => strategy.wishes[dish][step] = meal.dishes[dish].starts[step] + 5 * (dice.below(25) - 12)
+    4 => strategy.wishes[dish][step] = meal.dishes[dish].starts[step]
+    else => {
+      _ = strategy.turns.remove(turn)
+      strategy.turns.insert(dice.below(strategy.turns.size + 1), dish)
+    }
+  }
+
+  strategy
+}

@@ -1,0 +1,25 @@
+import ../recipes
+import ./examples { Sketch, oven_at, single, sketched }
+import ./kitchen { Kitchen }
+
+test "all twelve recipes get through two shelves, with nothing left too long" {
+  expect trouble(untangled(Meal { dishes: recipes.all }, 0)) == (0, 0)
+}
+
+test "a dish that's in nobody's way stays where the cook put it" {
+  var meal = recipes.sample_meal()
+  meal.dishes[5].move_step(2, -1200)
+  sorted_out = untangled(meal, 0)
+  expect trouble(sorted_out) == (0, 0) and sorted_out.dishes[5] == meal.dishes[5]
+}
+
+test "a dish that's too big for the oven doesn't stop the other clashes from being cleared" {
+  by_hand = single(-10, 0, needs_hands: true)
+  meal = Meal { dishes: [single(-60, 0, oven_at(350, 350, :three_shelves)), by_hand, by_hand] }
+  expect trouble(meal) == (2, 0) and trouble(untangled(meal, 0, effort: 500)) == (1, 0)
+}
+
+test "every clash is cleared if each dish fits by itself" (dishes: List<List<Sketch>>, seed: u64) {
+  meal = Meal { ..sketched(dishes), kitchen: Kitchen { shelves: 3, burners: 2 } }
+  expect trouble(untangled(meal, seed, effort: 200)).0 == 0
+}
