@@ -71,4 +71,6 @@ pub fn waiting(meal: Meal, id: StepId) -> Text {
 }
 
 expect [0, 59, 60, 150].map(length) == ["0 min", "59 min", "1 h", "2 h 30 min"]
-expect [-60, -61, -1500, -1501].map(at => days_before(Meal { served_at: 60 }, at)) == [0, 1, 1, 2]
+
+expect [-60, -61, -1500, -1501].map(at => days_before(Meal { served_at: 60, dishes: [] }, at))
+  == [0, 1, 1, 2]

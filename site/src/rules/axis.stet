@@ -31,6 +31,6 @@ pub fn Axis.ticks(self, served_at: Int, in_view: Int, most: Int) -> List<Int> {
   found
 }
 
-expect Axis.around(Meal {}) == Axis { minutes: 120 }
+expect Axis.around(Meal { dishes: [] }) == Axis { minutes: 120 }
 expect Axis { minutes: 200 }.left(-150) == 25.0
 expect Axis { minutes: 120 }.ticks(17 * 60 + 10, 120, 5) == [-100, -70, -40]

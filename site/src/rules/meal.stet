@@ -7,11 +7,12 @@ pub const minutes_in_day = 24 * 60
 
 pub type MinuteOfDay = Int where 0 <= it < minutes_in_day
 
+// `dishes` has no default, or any JSON file at all would open as an empty meal.
 pub data Meal {
   title: Text = "Dinner",
   served_at: MinuteOfDay = 18 * 60,
   kitchen: Kitchen = Kitchen {},
-  dishes: List<Dish> = [],
+  dishes: List<Dish>,
 }
 
 pub Meal is Json

@@ -5,7 +5,7 @@ import ../rules/meal { Meal }
 with test_tabs
 
 test "a cook writes a dish, and it's laid out backward from dinner" {
-  tab = open_with(Meal {})
+  tab = open_with(Meal { dishes: [] })
   expect tab.is_visible(css(".no-dishes"))
   tab.click("Add a dish")
   tab.click("Write your own dish")

@@ -3,6 +3,7 @@ import icons { Icon }
 import ../plan
 import ../words
 import ./dialogs
+import ./meal_menu { MealMenu }
 
 pub view Masthead() {
   <header class="masthead">
@@ -46,6 +47,7 @@ pub view Masthead() {
         <Icon name={icons.redo_2}/>
       </button>
       <button on.click={dialogs.open(:kitchen)}><Icon name={icons.microwave}/>"Kitchen"</button>
+      <MealMenu/>
     </div>
   </header>
 }
