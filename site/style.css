@@ -4,6 +4,7 @@
 @import "./styles/kitchen_lanes.css";
 @import "./styles/step_bar.css";
 @import "./styles/problems.css";
+@import "./styles/stove.css";
 @import "./styles/timed_list.css";
 @import "./styles/dialogs.css";
 

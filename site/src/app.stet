@@ -7,6 +7,7 @@ import ./views/masthead { Masthead }
 import ./views/problems { Problems }
 import ./views/status_bar { StatusBar }
 import ./views/step_bar { StepBar }
+import ./views/stove { Rehearsal }
 import ./views/timed_list { TimedList }
 import ./views/timeline { Timeline }
 
@@ -37,7 +38,7 @@ view Page() {
       <Timeline/>
       <StepBar/>
       <div class="below">
-        <div class="side-panels"><Problems/></div>
+        <div class="side-panels"><Problems/><Rehearsal/></div>
         <TimedList/>
       </div>
     </main>

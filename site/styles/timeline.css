@@ -41,6 +41,7 @@
 .backdrop > * { position: absolute; top: 0; bottom: 0 }
 .gridline { border-left: 1px solid var(--line); opacity: 0.7 }
 .clash-band { min-width: 2px; background: color-mix(in srgb, var(--clash) 13%, transparent) }
+.playhead { z-index: 2; border-left: 2px solid var(--ember) }
 .dinner-line { left: 100%; width: var(--tail); border-left: 2px solid var(--primary-text); background: color-mix(in srgb, var(--primary) 9%, transparent) }
 
 .tick, .dinner-flag { position: absolute; top: 50%; translate: -50% -50%; font-size: 0.75rem; white-space: nowrap }

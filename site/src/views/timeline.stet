@@ -1,6 +1,7 @@
 // The dishes' steps, laid out along the hours before dinner.
 import icons { Icon }
 import ../plan
+import ../rehearsal
 import ../rules/axis { Axis }
 import ../words
 import ./dish_row { DishRow }
@@ -45,6 +46,9 @@ pub view Timeline() {
             style.left="{@span.left(clash.from)}%"
             style.width="{@span.width(clash.to - clash.from)}%"
           ></div>
+        }
+        if rehearsal.picked is not none {
+          <div class="playhead" style.left="{@span.left(rehearsal.minute)}%"></div>
         }
         <div class="dinner-line"></div>
       </div>
