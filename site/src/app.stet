@@ -34,6 +34,11 @@ view Page() {
   <div class="page" on.keydown={hear_key(event)}>
     <Masthead/>
     <main>
+      if plan.is_unreadable {
+        <p class="alert warning" role="alert">
+          "Your saved plan couldn't be read, so this is the sample dinner."
+        </p>
+      }
       <StatusBar/>
       <Timeline/>
       <StepBar/>

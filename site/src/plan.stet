@@ -23,6 +23,7 @@ pub live clashes = find(@bookings, @shown.kitchen)
 pub live going_cold = @shown.going_cold()
 pub live is_all_clear = @clashes.is_empty() and @going_cold.is_empty()
 pub live firings = dial.firings(@bookings, @shown.kitchen)
+pub live is_unreadable = @store.is_unreadable
 pub live can_undo = @history.can_undo()
 pub live can_redo = @history.can_redo()
 

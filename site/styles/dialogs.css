@@ -17,6 +17,7 @@ dialog h2 { font: 700 1.4rem var(--font-heading) }
 .step-minutes { flex: 0 0 4.25rem }
 .step-title input, .step-minutes input { width: 100%; min-width: 0 }
 .step-fields .step-hands { gap: 0.4rem; padding-bottom: 0.4rem }
+.step-fields > button { margin-left: auto }
 .oven-fields { display: flex; flex: 1 0 100%; flex-wrap: wrap; gap: 0.5rem 1rem }
 .oven-fields label { display: flex; align-items: center; gap: 0.5rem; color: var(--ember); white-space: nowrap }
 

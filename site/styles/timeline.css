@@ -45,7 +45,8 @@
 .dinner-line { left: 100%; width: var(--tail); border-left: 2px solid var(--primary-text); background: color-mix(in srgb, var(--primary) 9%, transparent) }
 
 .tick, .dinner-flag { position: absolute; top: 50%; translate: -50% -50%; font-size: 0.75rem; white-space: nowrap }
-.tick { color: var(--muted-foreground) }
+.tick { color: var(--muted-foreground); line-height: 1.1; text-align: center }
+.tick small { display: block; font-size: 0.65rem }
 
 .dinner-flag {
   left: 100%;
@@ -76,13 +77,14 @@
 }
 
 .step {
+  container-type: inline-size;
   position: absolute;
   top: 0.3rem;
   bottom: 0.3rem;
   z-index: 1;
   display: flex;
   flex-direction: column;
-  align-items: stretch;
+  align-items: start;
   justify-content: center;
   gap: 1px;
   min-width: 4px;
@@ -105,7 +107,9 @@
 .step:hover { filter: brightness(1.04) }
 .step:active { cursor: grabbing }
 .step[aria-pressed="true"] { z-index: 2; outline: 2px solid var(--foreground); outline-offset: 0; touch-action: none }
-.step > span { margin-left: min(0.4rem, 8%) }
+
+/* A long step keeps its name in view when its start has scrolled away. */
+.step > span { position: sticky; left: calc(var(--label) + 0.3rem); max-width: 94%; margin-left: min(0.4rem, 6%) }
 .step-name { overflow: hidden; font-weight: 700; text-overflow: ellipsis }
 .step-needs { display: flex; align-items: center; gap: 3px; font-size: 0.7rem }
 .step-needs svg, .wait svg { flex: none; width: 0.8rem; height: 0.8rem }
@@ -148,6 +152,15 @@
   white-space: nowrap;
 }
 
+/* Half a temperature would mislead, so a narrow step leaves that to its tooltip. */
+@container (max-width: 5rem) {
+  .step-needs > span { display: none }
+}
+
+@container (max-width: 1.25rem) {
+  .step > span { display: none }
+}
+
 @container (max-width: 8rem) {
   .wait.cold span { display: none }
 }
@@ -155,5 +168,5 @@
 @media (max-width: 699px) {
   .timeline { --label: 5.25rem }
   .dish-name { font-size: 0.75rem }
-  .dish-name .emoji { display: none }
+  .dish-name .emoji, .dish-name > svg { display: none }
 }

@@ -13,8 +13,8 @@ pub data Firing { on_at: Int, off_at: Int, holds: List<Hold> }
 pub fn firings(bookings: [Booking], kitchen: Kitchen) -> List<Firing> {
   spells(bookings.filter_map(booking => Bake.of(booking)), kitchen).filter_map(spell => {
     found = holds(spell, kitchen)
-    (first, last) = (try found.first(), try found.last())
-    Firing { on_at: first.start - kitchen.preheating, off_at: last.end, holds: found }
+    on_at = (try found.first()).start - kitchen.preheating
+    Firing { on_at, off_at: try spell.map(bake => bake.end).max(), holds: found }
   })
 }
 

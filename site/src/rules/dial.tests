@@ -33,6 +33,14 @@ test "the oven is off between a morning's baking and the evening's" {
   expect fired(dishes).map(it => (it.on_at, it.off_at)) == [(-615, -540), (-45, 0)]
 }
 
+test "the oven goes off with the last dish, even if a clash means that it's still heating up" {
+  dishes = [
+    single(-14, -12, oven_at(500, 500)), single(-10, -8, oven_at(450, 450)),
+    single(-2, -1, oven_at(200, 200)), single(-1, 0, oven_at(500, 500)),
+  ]
+  expect fired(dishes).map(it => it.off_at) == [0]
+}
+
 test "the reading says where the oven is heading" {
   all = fired([single(-60, -40, oven_at(400, 400)), single(-20, 0, oven_at(350, 350))])
   expect [-76, -75, -60, -31, -30, -20, 0].map(minute => reading(all, minute))

@@ -108,6 +108,10 @@ spec fn is_left_too_long(dish: Dish, index: Size) -> Bool {
   step.can_wait is some(limit) and dish.starts[index] + step.minutes + limit < wanted_at
 }
 
+pub fn Meal.has_distinct_names(self) -> Bool {
+  Set.of(@dishes.map(dish => dish.name)).size == @dishes.size
+}
+
 // A dish is found by its name, since another tab may have moved it while it was being edited.
 pub fn Meal.put_dish(edit self, dish: Dish, replacing: Text? = none) {
   match @dishes.find_where(other => other.name == replacing) {

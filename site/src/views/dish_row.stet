@@ -121,7 +121,7 @@ view Needs(step: Step) {
       :burner => <Icon name={icons.flame}/>
       :oven(range, _) => {
         <Icon name={icons.microwave}/>
-        {plan.shown.kitchen.scale.show_range(range)}
+        <span>{plan.shown.kitchen.scale.show_range(range)}</span>
       }
     }
   </span>

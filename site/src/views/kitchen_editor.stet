@@ -29,7 +29,7 @@ pub view KitchenEditor(on.close) {
           </select>
         </label>
         <label>
-          "Minutes to preheat from cold"
+          "Minutes to preheat"
           <input required inputmode="numeric" value={edit @entry.preheating}/>
         </label>
         <label>

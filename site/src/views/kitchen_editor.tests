@@ -7,7 +7,7 @@ test "the clashes follow the kitchen" {
   tab.click("Kitchen")
   tab.type("Oven shelves", "3")
   tab.type("Burners", "1")
-  tab.type("Minutes to preheat from cold", "40")
+  tab.type("Minutes to preheat", "40")
   tab.type("Minutes to warm by 25°F", "4")
   tab.type("Temperatures in", "°C")
   tab.click("Save kitchen")

@@ -53,7 +53,9 @@ action open_file(file: File) {
 
   text = await Files.read_text(file)
   @files_read += 1
-  if text is some(read) and json.try_decode<Meal>(read) is some(opened) {
+  if text is some(read)
+      and json.try_decode<Meal>(read) is some(opened)
+      and opened.has_distinct_names() {
     plan.change(meal => meal = opened)
   } else {
     toasts.show("That file isn't a dinner plan, so nothing has changed.", kind: :error)

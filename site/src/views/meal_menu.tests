@@ -35,13 +35,14 @@ test "a plan goes to another device by a file" {
   expect start_times(phone, 2) == ["2:30 PM", "2:45 PM", "3:05 PM"]
 }
 
-test "a file that isn't a plan, or has steps out of order, changes nothing" {
+test "a file that isn't a plan, or breaks a plan's rules, changes nothing" {
   out_of_order = json.encode(recipes.sample_meal()).replace("-210", "-200")
+  two_turkeys = json.encode(recipes.sample_meal()).replace("Gravy", "Turkey")
   tab = open_tab("/")
   tab.add_file(
     "other.json",
     "application/json",
-    each(Text("soup"), `{"name":"other"}`, out_of_order).bytes,
+    each(Text("soup"), `{"name":"other"}`, out_of_order, two_turkeys).bytes,
   )
   tab.type("File to open", "other.json")
   expect tab.has_text(css(".toast"), "That file isn't a dinner plan") and tab.is_disabled("Undo")

@@ -29,7 +29,9 @@ pub view Problems() {
 
   <section class="panel problems" aria-label="To sort out">
     <h2>"To sort out"</h2>
-    if plan.is_all_clear {
+    if meal.dishes.is_empty() {
+      <p class="muted">"Any clashes, and anything that will go cold, will show here."</p>
+    } else if plan.is_all_clear {
       <p class="all-clear">
         <Icon name={icons.party_popper}/>"Nothing. It all reaches the table together."
       </p>

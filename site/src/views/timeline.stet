@@ -33,7 +33,11 @@ pub view Timeline() {
         <div class="lane-label"><ZoomButtons/></div>
         <div class="track">
           for at in @ticks {
-            <span class="tick" style.left="{@span.left(at)}%">{words.clock(plan.shown, at)}</span>
+            days = words.days_before(plan.shown, at)
+            <span class="tick" style.left="{@span.left(at)}%">
+              {words.clock(plan.shown, at)}
+              if days > 0 { <small>{words.day(days)}</small> }
+            </span>
           }
           <span class="dinner-flag">"Dinner"</span>
         </div>

@@ -37,3 +37,10 @@ test "zooming in doubles the scale, and keeps dinner in view" {
   tab.click("Zoom out")
   expect tab.bounding_box(css("#step-0-3")) == before
 }
+
+test "times before midnight say which day they're on" {
+  tab = open_tab("/")
+  tab.type("on the table at", "03:00")
+  tab.press("enter")
+  expect tab.texts(css(".tick"))[..2] == ["11:30 PM the day before", "12:00 AM"]
+}
