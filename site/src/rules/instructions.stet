@@ -76,6 +76,8 @@ fn reminders(meal: Meal) -> List<Instruction> {
 
 // A dish stays where it is if its next step goes straight on in the same place.
 fn removal(meal: Meal, id: StepId) -> Instruction? {
+  claim if result is some(line) { line.action is not :begin(_) }
+
   booking = meal.booking(id)
   next = StepId { ..id, step: id.step + 1 }
   goes_on = meal.has(next) and meal.booking(next).start == booking.end
@@ -90,6 +92,8 @@ fn removal(meal: Meal, id: StepId) -> Instruction? {
 }
 
 fn dial_turns(firing: Firing) -> List<Instruction> {
+  claim every line in result { line.action is not :begin(_) }
+
   var lines = List<Instruction>()
   for i, hold in firing.holds {
     if i == 0 {

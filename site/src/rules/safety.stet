@@ -46,6 +46,20 @@ proof fn load_counts_both(bookings: [Booking], i: Int, j: Int, at: Int) {
   sum_without(bookings.without(j), i, it => it.demand_at(:hands, at))
 }
 
+// Whichever dishes are in the oven at one minute, they take up no more shelves than it has.
+pub proof fn never_overfills_the_oven(meal: Meal, bookings: [Booking], at: Int) {
+  require is_cleared(meal, bookings)
+  claim bookings.sum(it => halves_taken(it, at)) <= 2 * meal.kitchen.shelves
+
+  prove clashes.always_fits(bookings, meal.kitchen, :shelves)
+  prove bookings.sum(it => halves_taken(it, at)) == load_at(bookings, :shelves, at)
+}
+
+spec fn halves_taken(booking: Booking, at: Int) -> Int {
+  :oven(_, room) = booking.place else return 0
+  if at < booking.start or at >= booking.end { 0 } else { room.halves }
+}
+
 // Take any minute of a cooler bake and any minute of a hotter one. They're never the same minute,
 // and the oven never has to get from one to the other faster than it can.
 pub proof fn never_rushes_the_oven(

@@ -12,7 +12,7 @@ pub fn untangled(meal: Meal, seed: u64, effort: Int = 300_000) -> Meal {
 
   if trouble(meal) == (0, 0) { return meal }
   starts = search(meal, seed, effort / meal.step_ids().size)
-  var proposed = meal
+  var proposed = copy meal
   for i in 0..meal.dishes.size { proposed.dishes[i].retime(starts[i]) }
   if trouble(proposed) < trouble(meal) { proposed } else { meal }
 }
