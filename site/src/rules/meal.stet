@@ -63,10 +63,6 @@ pub fn Meal.step_ids(self) -> List<StepId> {
 
   var ids = List<StepId>()
   for dish in 0..@dishes.size {
-    invariant every id: StepId {
-      ids.count(listed => listed == id) == Int(@has(id) and id.dish < dish)
-    }
-
     for step in 0..@dishes[dish].steps.size {
       invariant every id: StepId {
         ids.count(listed => listed == id) == Int(@has(id) and (id.dish, id.step) < (dish, step))

@@ -33,7 +33,6 @@ pub proof fn never_two_jobs_at_once(
 
   i = bookings.find(meal.booking(a)) else return
   j = bookings.find(meal.booking(b)) else return
-  prove clashes.always_fits(bookings, meal.kitchen, :hands)
   load_counts_both(bookings, min(i, j), max(i, j), at)
 }
 
@@ -41,9 +40,6 @@ proof fn load_counts_both(bookings: [Booking], i: Int, j: Int, at: Int) {
   require 0 <= i < j < bookings.size
   claim load_at(bookings, :hands, at)
     >= bookings[i].demand_at(:hands, at) + bookings[j].demand_at(:hands, at)
-
-  sum_without(bookings, j, it => it.demand_at(:hands, at))
-  sum_without(bookings.without(j), i, it => it.demand_at(:hands, at))
 }
 
 // Whichever dishes are in the oven at one minute, they take up no more shelves than it has.
@@ -51,7 +47,6 @@ pub proof fn never_overfills_the_oven(meal: Meal, bookings: [Booking], at: Int) 
   require is_cleared(meal, bookings)
   claim bookings.sum(it => halves_taken(it, at)) <= 2 * meal.kitchen.shelves
 
-  prove clashes.always_fits(bookings, meal.kitchen, :shelves)
   prove bookings.sum(it => halves_taken(it, at)) == load_at(bookings, :shelves, at)
 }
 
@@ -78,7 +73,4 @@ pub proof fn never_rushes_the_oven(
     hot_at - cool_at > (higher.low - lower.high) * meal.kitchen.warming
       or cool_at - hot_at > (higher.low - lower.high) * meal.kitchen.cooling
   }
-
-  prove bookings.has(meal.booking(cool)) and bookings.has(meal.booking(hot))
-  prove clashes.heats_agree(meal.kitchen, meal.booking(cool), meal.booking(hot))
 }

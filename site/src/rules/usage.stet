@@ -21,7 +21,6 @@ pub fn stretches(bookings: [Booking], resource: Resource) -> List<Stretch> {
   var found = List<Stretch>()
   var from = bookings.map(booking => booking.start).min() else return found
   while next_change(bookings, resource, from) is some(to) {
-    invariant every stretch in found { is_accurate(stretch, bookings, resource) }
     invariant every minute: Int {
       if minute < from and load_at(bookings, resource, minute) > 0 {
         any stretch in found { stretch.from <= minute < stretch.to }
@@ -53,10 +52,7 @@ fn next_change(bookings: [Booking], resource: Resource, after: Int) -> Int? {
   claim every booking in bookings { is_steady(booking, resource, after, result) }
 
   var first: Int? = none
-  for done, booking in bookings {
-    invariant if first is some(change) { change > after }
-    invariant every earlier in bookings[..done] { is_steady(earlier, resource, after, first) }
-
+  for booking in bookings {
     if booking.demand(resource) == 0 or booking.end <= after { continue }
     change = if booking.start > after { booking.start } else { booking.end }
     first = min(change, first else change)
