@@ -88,3 +88,23 @@ test "a ready-made dish is added once, even by a double click" {
   tab.click("Done")
   expect tab.count(css(".dish")) == 7 and start_times(tab, 6) == ["4:40 PM", "4:50 PM"]
 }
+
+test "a dish can't be saved with all of its steps removed" {
+  tab = open_tab("/")
+  tab.click("Change Gravy")
+  tab.click("Remove step 2")
+  tab.click("Remove step 1")
+  tab.click("Save dish")
+  expect tab.texts(role(:alert)) == ["A dish needs at least one step."]
+}
+
+test "a dish is saved in its own place, though another tab removed the one above it" {
+  (first, second) = (open_tab("/"), open_tab("/"))
+  first.click("Change Gravy")
+  first.type("Name of the dish", "Sauce")
+  second.click("Change Turkey")
+  second.click("Remove dish")
+  first.click("Save dish")
+  expect first.count(css(".dish")) == 5
+    and first.name_of(css("#step-3-1")) == "Sauce: Whisk, 4:45 PM"
+}
