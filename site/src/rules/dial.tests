@@ -33,6 +33,13 @@ test "the oven is off between a morning's baking and the evening's" {
   expect fired(dishes).map(it => (it.on_at, it.off_at)) == [(-615, -540), (-45, 0)]
 }
 
+test "the oven stays on through a long roast, while short bakes come and go" {
+  dishes = [(-400, -30), (-390, -380), (-60, -50)].map(
+    ((start, end)) => single(start, end, oven_at(325, 325))
+  )
+  expect fired(dishes).map(it => (it.on_at, it.off_at)) == [(-415, -30)]
+}
+
 test "the oven goes off with the last dish, even if a clash means that it's still heating up" {
   dishes = [
     single(-14, -12, oven_at(500, 500)), single(-10, -8, oven_at(450, 450)),

@@ -26,6 +26,13 @@ test "the kitchen's lanes add the dishes up" {
     == "-210,18 -195,7 -51,7 -45,5 0,5 0,18"
 }
 
+test "one pan fills a quarter of a lane of four burners" {
+  tab = open_tab("/")
+  lane = tab.bounding_boxes(css(".usage-burners .stretch"))[0]
+  pan = tab.bounding_box(css(".usage-burners .color-2"))
+  expect (4.0 * pan.height - lane.height).abs() < 1.0
+}
+
 test "zooming in doubles the scale, and keeps dinner in view" {
   tab = open_tab("/")
   before = tab.bounding_box(css("#step-0-3"))
