@@ -24,7 +24,7 @@ A step also moves by the left and right arrows (5 minutes, or 1 with Shift), by 
 | Rule | Proved, for every plan | Only tested |
 |-|-|-|
 | A dish's steps stay in order. | No dish has a step that starts before an earlier one ends, or that ends after dinner. New times are checked on every change, and refused if they'd break that. | That a step lands where it's put, and pushes the others no more than it must. That a saved dish which is out of order isn't read. |
-| Dishes share the oven only when they fit and their ranges overlap, with time to change the heat. | No clash is found exactly when the hands, burners and shelves are enough at every minute, and every two oven steps share a temperature or have time between them to change it. A plan with no clash never gives you two jobs at once, overfills the oven, or needs it to heat or cool faster than it can. | How much room each size of dish counts for, that a pan counts as one burner, and the times and steps that each clash names. |
+| Dishes share the oven only when they fit and their ranges overlap, with time to change the heat. | A plan in which no clash is found never gives you two jobs at once, or needs more burners or shelves than you have. It never has two dishes in the oven with no temperature in common, or needs the oven to heat or cool faster than it can. | That there are no false alarms. How much room each size of dish counts for, that a pan counts as one burner, and the times and steps that each clash names. |
 | The oven's settings suit what's in it. | Within one spell with the oven on, and if no temperatures clash, each setting is within a dish's range or far enough from it in time to change the heat. | Splitting the day into spells, preheating, and turning the settings into lines of the list. A pretend oven plays generated plans minute by minute. |
 | The list has every step exactly once, at its time. | The list that the page is given has each step once, at that step's start, and is in order of time. | That the page and its printout show that list, with the same clock times as the timeline. |
 | It shows what will go cold. | A step is reported exactly when its result sits for longer than it can wait. | The minutes and the sentences that are shown. |

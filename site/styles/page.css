@@ -91,6 +91,7 @@ html, body { background: var(--paper) }
 
 @media screen and (max-width: 699px) {
   .page { padding: 0.75rem 0.75rem 2rem }
+  .masthead h1 svg { display: none }
   .tools { grid-area: 1 / 2 }
   .occasion { grid-column: 1 / 3 }
   .occasion input { font-size: 1.5rem }

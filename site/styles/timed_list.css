@@ -25,6 +25,7 @@
 .serve .order, .serve .emblem { color: var(--primary-text); font: italic 700 1.2rem/1.5rem var(--font-heading) }
 
 @media print {
+  :root { color-scheme: only light !important }
   html, body { background: none }
   .page { padding: 0 }
   .page > main, .below { display: block }
