@@ -5,5 +5,4 @@
 .step-facts { flex: 1 1 16rem; overflow-wrap: anywhere }
 .start-form { display: flex; flex-flow: row wrap; align-items: center; gap: 0.35rem }
 .start-form > * { width: auto; height: 2rem; min-height: 0; padding-block: 0 }
-.start-form select { flex: 1; width: clamp(7rem, 30vw, 9rem) }
 .step-bar button { height: 2rem }
