@@ -12,6 +12,11 @@ pub fn open_with(meal: Meal) -> BrowserTab {
 
 pub fn verdict(tab: BrowserTab) -> List<Text> { tab.texts(css(".verdict .pill")) }
 
+// The list's lines, each with its time.
+pub fn orders(tab: BrowserTab) -> List<Text> {
+  tab.texts(css(".line time, .line .order")).chunks(2).map(pair => pair.join(" "))
+}
+
 // Measures where things are drawn on a timeline of this many minutes, and gives their times.
 pub fn drawn_times(tab: BrowserTab, selector: Str, minutes: F64 = 240.0) -> List<(Int, Int)> {
   track = tab.bounding_box(css(".times .track"))

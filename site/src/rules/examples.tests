@@ -1,5 +1,5 @@
 // Short ways to write the meals that tests use.
-import ./dish { Dish, Minutes, Place, Room, Step }
+import ./dish { Dish, Minutes, Place, Room, Step, Wait }
 import ./heat { Range }
 import ./meal { Meal }
 
@@ -14,6 +14,29 @@ pub fn single(start: Int, end: Int, place: Place = :counter, needs_hands: Bool =
   var dish = Dish("Dish", "", [step]) else panic("the step fits")
   dish.move_step(0, start)
   dish
+}
+
+// It starts hot and finishes low. Laid out from dinner, its steps start at -205, -180, -165
+// and -120.
+pub fn two_heat_pie(hot_can_wait: Wait = 0) -> Dish {
+  steps = [
+    Step { name: "Roll", minutes: 25, needs_hands: true, can_wait: 30 },
+    Step { name: "Bake hot", minutes: 15, place: oven_at(425, 425), can_wait: hot_can_wait },
+    Step { name: "Bake low", minutes: 45, place: oven_at(350, 350), can_wait: 0 },
+    Step { name: "Cool", minutes: 120 },
+  ]
+
+  Dish("Pie", "🥧", steps) else panic("the steps fit")
+}
+
+// The usual oven takes 12 minutes to get from its first heat to its second.
+pub fn ham(glazing: Minutes = 20) -> Dish {
+  steps = [
+    Step { name: "Bake", minutes: 60, place: oven_at(325, 325), can_wait: 15 },
+    Step { name: "Glaze", minutes: glazing, place: oven_at(425, 425) },
+  ]
+
+  Dish("Ham", "🍖", steps) else panic("the steps fit")
 }
 
 type Short = Int where 1 <= it <= 30

@@ -1,5 +1,5 @@
 import ../recipes
-import ./examples { Sketch, oven_at, single, sketched }
+import ./examples { Sketch, ham, oven_at, single, sketched, two_heat_pie }
 import ./kitchen { Kitchen }
 
 test "all twelve recipes get through two shelves, with nothing left too long" {
@@ -11,6 +11,13 @@ test "a dish that's in nobody's way stays where the cook put it" {
   meal.dishes[5].move_step(2, -1200)
   sorted_out = untangled(meal, 0)
   expect trouble(sorted_out) == (0, 0) and sorted_out.dishes[5] == meal.dishes[5]
+}
+
+test "a dish with two heats is left in the oven while other clashes are cleared" {
+  by_hand = single(-10, 0, needs_hands: true)
+  meal = Meal { dishes: [each(two_heat_pie(), ham()), by_hand, by_hand] }
+  sorted_out = untangled(meal, 0, effort: 2000)
+  expect trouble(sorted_out) == (0, 0) and sorted_out.dishes[0] == meal.dishes[0]
 }
 
 test "a dish that's too big for the oven doesn't stop the other clashes from being cleared" {
