@@ -1,0 +1,140 @@
+// A pretend oven, which goes minute by minute. It reads the dishes as the cook entered them, and
+// uses none of the rules' helpers.
+import ./clashes
+import ./dish { Dish }
+import ./examples { Sketch, sketched }
+import ./heat { Heat, hottest }
+import ./instructions
+import ./meal { Meal }
+
+type Rate = Int where 1 <= it <= 6
+type Length = Int where 1 <= it <= 30
+type Spread = Int where 0 <= it <= 3
+
+data Speeds { preheating: Rate, warming: Rate, cooling: Rate }
+
+// Ranges are narrow, and many steps have no pause, so that a dish often changes heat in the oven.
+data Baking { minutes: Length, pause: Length?, low: Heat, spread: Spread }
+type Bakings = List<Baking> where it.size <= 3
+
+// Adds the dishes one at a time, and leaves out any that `keeps` turns down.
+fn baked(dishes: [Bakings], speeds: Speeds, keeps: fn(Meal) -> Bool) -> Meal {
+  Speeds { preheating, warming, cooling } = speeds
+  var meal = Meal { dishes: [], kitchen: Kitchen { shelves: 6, preheating, warming, cooling } }
+  for dish in sketched(dishes.map(steps => steps.map(sketch))).dishes {
+    meal.dishes.push(dish)
+    if not keeps(meal) { _ = meal.dishes.pop() }
+  }
+
+  meal
+}
+
+fn sketch(baking: Baking) -> Sketch {
+  range = Range { low: baking.low, high: min(hottest, baking.low + baking.spread) }
+  Sketch {
+    minutes: baking.minutes,
+    pause: baking.pause else 0,
+    can_wait: none,
+    needs_hands: false,
+    place: :oven(range, :half_shelf),
+  }
+}
+
+// In these units the oven gains `cooling` a minute, or loses `warming`, with no fractions.
+fn warmth_of(heat: Heat, kitchen: Kitchen) -> Int { heat * kitchen.warming * kitchen.cooling }
+
+// The range that a step needs at a moment, from its very start to its very end.
+fn need(dish: Dish, index: Size, kitchen: Kitchen, moment: Int) -> Range? {
+  step = dish.steps[index]
+  :oven(range, _) = step.place else return none
+  so_far = moment - dish.starts[index]
+  if not (0 <= so_far <= step.minutes) { return none }
+  if index > 0
+      and dish.steps[index - 1].place is :oven(before, _)
+      and dish.starts[index - 1] + dish.steps[index - 1].minutes == dish.starts[index] {
+    up = (range.low - before.high) * kitchen.warming
+    down = (before.low - range.high) * kitchen.cooling
+    if so_far < max(up, down) <= step.minutes { return none }
+  }
+
+  range
+}
+
+fn needs(meal: Meal, moment: Int) -> List<Range> {
+  meal.step_ids().filter_map(id => need(meal.dishes[id.dish], id.step, meal.kitchen, moment))
+}
+
+// Follows the least and the most warmth that any turns of the dial could give, if all is well so
+// far.
+fn can_be_baked(meal: Meal) -> Bool {
+  kitchen = meal.kitchen
+  var least = 0, most = warmth_of(hottest, kitchen)
+  for moment in (meal.dishes.map(dish => dish.starts[0]).min() else 0)..=0 {
+    least -= kitchen.warming
+    most += kitchen.cooling
+    for range in needs(meal, moment) {
+      least = max(least, warmth_of(range.low, kitchen))
+      most = min(most, warmth_of(range.high, kitchen))
+    }
+
+    if least > most { return false }
+  }
+
+  true
+}
+
+fn do_heats_clash(meal: Meal) -> Bool {
+  clashes.find(meal.bookings(), meal.kitchen).any(clash => clash.cause is not :crowding(_, _))
+}
+
+test "heats clash just when no turns of the dial could suit every dish" (
+  dishes: List<Bakings>,
+  speeds: Speeds,
+) {
+  _ = baked(dishes, speeds, meal => {
+    is_possible = can_be_baked(meal)
+    expect do_heats_clash(meal) == not is_possible
+    is_possible
+  })
+}
+
+// Does what the list says, and returns the moments at which a dish is in an oven that's off, still
+// preheating or out of its range.
+fn spoiled_moments(meal: Meal) -> List<Int> {
+  (kitchen, lines) = (meal.kitchen, instructions.list(meal))
+  var spoiled = List<Int>(), inside = Set<Size>()
+  var warmth = 0, setting = 0, ready_at: Int? = none
+  for moment in lines[0].at..=0 {
+    for line in lines.filter(it => it.at == moment) {
+      match line.action {
+        :begin(id) => if meal.step(id).place is :oven(_, _) { _ = inside.add(id.dish) }
+        :take_out(id) => _ = inside.swap_remove(id.dish)
+        :preheat(heat) => {
+          setting = warmth_of(heat, kitchen)
+          warmth = setting
+          ready_at = moment + kitchen.preheating
+        }
+        :turn_up(heat) | :turn_down(heat) => setting = warmth_of(heat, kitchen)
+        :switch_off => ready_at = none
+        :take_off(_) | :serve => {}
+      }
+    }
+
+    is_ready = ready_at is some(at) and at <= moment
+    is_in_range = needs(meal, moment).all(range => {
+      warmth_of(range.low, kitchen) <= warmth <= warmth_of(range.high, kitchen)
+    })
+
+    if not (is_in_range and (is_ready or inside.is_empty())) { spoiled.push(moment) }
+    warmth += (setting - warmth).clamp(-kitchen.warming, kitchen.cooling)
+  }
+
+  spoiled
+}
+
+test "if no heats clash, a cook who follows the list spoils nothing" (
+  dishes: List<Bakings>,
+  speeds: Speeds,
+) {
+  expect spoiled_moments(baked(dishes, speeds, meal => not do_heats_clash(meal))).is_empty()
+}
