@@ -24,14 +24,25 @@ A step also moves by the left and right arrows (5 minutes, or 1 with Shift), by 
 | Rule | Proved, for every plan | Only tested |
 |-|-|-|
 | A dish's steps stay in order. | No dish has a step that starts before an earlier one ends, or that ends after dinner. New times are checked on every change, and refused if they'd break that. | That a step lands where it's put, and pushes the others no more than it must. That a saved dish which is out of order isn't read. |
-| Dishes share the oven only when they fit and their ranges overlap, with time to change the heat. | A plan in which no clash is found never gives you two jobs at once, or needs more burners or shelves than you have. It never has two dishes in the oven with no temperature in common, or needs the oven to heat or cool faster than it can. | That there are no false alarms. How much room each size of dish counts for, that a pan counts as one burner, and the times and steps that each clash names. |
-| The oven's settings suit what's in it. | Within one spell with the oven on, and if no temperatures clash, each setting is within a dish's range or far enough from it in time to change the heat. | Splitting the day into spells, preheating, and turning the settings into lines of the list. A pretend oven plays generated plans minute by minute. |
+| Dishes share the oven only when they fit and their ranges overlap, with time to change the heat. | A plan in which no clash is found never gives you two jobs at once, or needs more burners or shelves than you have. It never needs two ranges at once that have no temperature in common, or needs the oven to heat or cool faster than it can. That counts every moment of every oven step, apart from the change between two of a dish's own steps. | That there are no false alarms: on generated plans, heats clash just when no turns of the dial could suit every dish. How much room each size of dish counts for, that a pan counts as one burner, and the times and steps that each clash names. |
+| The oven's settings suit what's in it. | Within one spell with the oven on, and if no temperatures clash, each setting is within a step's range, or far enough from when that range is needed to change the heat. | Splitting the day into spells, preheating, and turning the settings into lines of the list. So it's only tested that following the list gives every dish its range, by a pretend oven that follows it minute by minute for generated plans and kitchens. |
 | The list has every step exactly once, at its time. | The list that the page is given has each step once, at that step's start, and is in order of time. | That the page and its printout show that list, with the same clock times as the timeline. |
 | It shows what will go cold. | A step is reported exactly when its result sits for longer than it can wait. | The minutes and the sentences that are shown. |
 
 **Sort it out for me** is proved to leave what each step is and needs as it was. That it clears the clashes, when each dish fits the oven by itself, is only tested. It's a search, so it can leave something waiting where a better layout exists, and a second press may find that.
 
 The proofs are about calls that return. The drawing, dragging, forms, Undo and saving are only tested.
+
+## A dish that's baked at two heats
+
+When an oven step goes straight on to the same dish's next oven step, and their ranges have no temperature in common, the dish stays in and the list says when to turn the dial.
+
+- The first step has its range right to its end. The heat changes in the opening minutes of the second, which needs its range once there's been time to go between the nearest ends of the two ranges.
+- If that takes longer than the whole second step, it's a clash.
+- No other dish gets this allowance. One that's in during the change, or follows it, needs its own range throughout.
+- With any wait between the two steps, the dish comes out, and the whole change has to fit in the wait.
+- With three heats in a row, the oven also needs time to cross the middle step's range before that step ends.
+- **Sort it out for me** leaves the dish in if it can't wait for as long as the change takes, unless leaving it in is a clash in itself.
 
 ## Where the brief was silent
 

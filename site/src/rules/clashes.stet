@@ -18,7 +18,7 @@ pub spec fn always_fits(bookings: [Booking], kitchen: Kitchen, resource: Resourc
 }
 
 pub spec fn heats_agree(kitchen: Kitchen, a: Booking, b: Booking) -> Bool {
-  if Bake.of(a) is some(first) and Bake.of(b) is some(second) {
+  if Bake.of(a, kitchen) is some(first) and Bake.of(b, kitchen) is some(second) {
     get_along(kitchen, first, second)
   } else {
     true
@@ -84,26 +84,32 @@ fn add_or_join(edit clashes: List<Clash>, take next: Clash) {
   }
 }
 
-fn heat_clashes(bookings: [Booking], kitchen: Kitchen) -> List<Clash> {
+pub fn heat_clashes(bookings: [Booking], kitchen: Kitchen) -> List<Clash> {
   claim result.is_empty() == all_heats_agree(bookings, kitchen)
 
   var found = List<Clash>()
   for i, b in bookings {
     for a in bookings[..i] {
-      clash = if a.start <= b.start { heat_clash(kitchen, a, b) } else { heat_clash(kitchen, b, a) }
-      if clash is some(it) { found.push(it) }
+      if heat_clash(kitchen, a, b) is some(clash) { found.push(clash) }
     }
   }
 
   found
 }
 
-fn heat_clash(kitchen: Kitchen, earlier: Booking, later: Booking) -> Clash? {
-  claim (result is none) == heats_agree(kitchen, earlier, later)
+fn heat_clash(kitchen: Kitchen, a: Booking, b: Booking) -> Clash? {
+  claim (result is none) == heats_agree(kitchen, a, b)
 
-  (first, second) = (try Bake.of(earlier), try Bake.of(later))
-  if get_along(kitchen, first, second) { return none }
-  steps: List<StepId> = [earlier.id, later.id]
+  (of_a, of_b) = (try Bake.of(a, kitchen), try Bake.of(b, kitchen))
+  if get_along(kitchen, of_a, of_b) { return none }
+  if of_a.start <= of_b.start {
+    clash_between(kitchen, of_a, of_b, [a.id, b.id])
+  } else {
+    clash_between(kitchen, of_b, of_a, [b.id, a.id])
+  }
+}
+
+fn clash_between(kitchen: Kitchen, first: Bake, second: Bake, steps: [StepId]) -> Clash {
   if second.start < first.end {
     return Clash {
       cause: :different_heats,

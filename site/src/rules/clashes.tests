@@ -1,4 +1,4 @@
-import ./dish { Dish }
+import ./dish { Dish, Step }
 import ./examples { Sketch, oven_at, single, sketched }
 import ./meal { Meal }
 
@@ -58,6 +58,18 @@ test "an easygoing dish in between doesn't hide a change of heat" {
   ]
 
   expect found_in(dishes) == [(:short_changeover(18, 5), -20, -7)]
+}
+
+test "a wide range between two of a dish's own heats doesn't hide the time to cross it" {
+  middle = each(24, 25)
+  steps = [
+    Step { name: "Sear", minutes: 10, place: oven_at(425, 425) },
+    Step { name: "Roast", minutes: middle, place: oven_at(300, 350) },
+    Step { name: "Keep warm", minutes: 30, place: oven_at(200, 200) },
+  ]
+
+  expect found_in([Dish("Beef", "", steps) else panic("the steps fit")]).is_empty()
+    == (middle == 25)
 }
 
 test "crowding is reported for just the minutes that are crowded" (dishes: List<List<Sketch>>) {

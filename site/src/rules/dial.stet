@@ -11,7 +11,7 @@ pub data Hold { start: Int, end: Int, heat: Heat } where start <= end
 pub data Firing { on_at: Int, off_at: Int, holds: List<Hold> }
 
 pub fn firings(bookings: [Booking], kitchen: Kitchen) -> List<Firing> {
-  spells(bookings.filter_map(booking => Bake.of(booking)), kitchen).filter_map(spell => {
+  spells(bookings, kitchen).filter_map(spell => {
     found = holds(spell, kitchen)
     on_at = (try found.first()).start - kitchen.preheating
     Firing { on_at, off_at: try spell.map(bake => bake.end).max(), holds: found }
@@ -29,12 +29,14 @@ pub fn reading(all: [Firing], minute: Int) -> Reading {
   if is_cooling { :cooling(hold.heat) } else { :warming(hold.heat) }
 }
 
-// Splits the bakes wherever the oven is idle for long enough to go right down and heat up again.
-fn spells(bakes: [Bake], kitchen: Kitchen) -> List<List<Bake>> {
+// Splits the bakes wherever the oven is empty for long enough to go right down and heat up again.
+// Each spell has them in the order that they need their heats.
+fn spells(bookings: [Booking], kitchen: Kitchen) -> List<List<Bake>> {
   long_idle = kitchen.minutes_to_change(hottest, 0) + kitchen.preheating
   var found = List<List<Bake>>(), busy_until = 0
-  for bake in bakes.sorted_by(bake => bake.start) {
-    if found.is_empty() or bake.start - busy_until >= long_idle {
+  for booking in bookings.sorted_by(booking => booking.start) {
+    bake = Bake.of(booking, kitchen) else continue
+    if found.is_empty() or booking.start - busy_until >= long_idle {
       found.push([])
       busy_until = bake.end
     }
@@ -43,7 +45,7 @@ fn spells(bakes: [Bake], kitchen: Kitchen) -> List<List<Bake>> {
     busy_until = max(busy_until, bake.end)
   }
 
-  found
+  found.map(spell => spell.sorted_by(bake => bake.start))
 }
 
 // The heat is changed as late and as little as it can be. If the bakes clash, no settings suit them

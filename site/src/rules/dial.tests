@@ -1,6 +1,6 @@
 import ./clashes
 import ./dish { Dish }
-import ./examples { oven_at, single }
+import ./examples { ham, oven_at, single }
 import ./meal { Meal }
 
 fn fired(dishes: List<Dish>) -> List<Firing> { firings(Meal { dishes }.bookings(), Kitchen {}) }
@@ -38,6 +38,12 @@ test "the oven stays on through a long roast, while short bakes come and go" {
     ((start, end)) => single(start, end, oven_at(325, 325))
   )
   expect fired(dishes).map(it => (it.on_at, it.off_at)) == [(-415, -30)]
+}
+
+test "the oven stays on while a dish is in it, however slowly it changes heat" {
+  kitchen = Kitchen { warming: 10, cooling: 1 }
+  all = firings(Meal { dishes: [ham(glazing: 50)] }.bookings(), kitchen)
+  expect all.map(in_fahrenheit) == [[(-110, -50, 325), (-10, 0, 425)]]
 }
 
 test "the oven goes off with the last dish, even if a clash means that it's still heating up" {
@@ -80,7 +86,7 @@ test "with no clashes, an oven that follows the dial is always in range" (
   }
 
   all = fired(dishes)
-  for bake in Meal { dishes }.bookings().filter_map(it => Bake.of(it)) {
+  for bake in Meal { dishes }.bookings().filter_map(it => Bake.of(it, Kitchen {})) {
     for minute in bake.start..=bake.end {
       warmth = warmth_at(all, minute) else panic("the oven is cold at {minute}")
       expect 15 * bake.range.low <= warmth <= 15 * bake.range.high

@@ -92,6 +92,13 @@ pub fn Dish.wait_after(self, index: Size) -> Int {
   (@starts.get(index + 1) else 0) - @end(index)
 }
 
+// The range of the step before, if that's in the oven and goes straight on to this one.
+pub fn Dish.straight_from(self, index: Size) -> Range? {
+  if index == 0 or @wait_after(index - 1) > 0 { return none }
+  :oven(range, _) = @steps[index - 1].place else return none
+  range
+}
+
 // By how many minutes a step's result outstays the time that it can wait.
 pub fn Dish.overdue(self, index: Size) -> Int {
   limit = @steps[index].can_wait else return 0

@@ -1,6 +1,7 @@
 // A whole plan, which is what the page saves, and its steps seen as bookings of the kitchen.
 import json { Json }
 import ./dish { Dish, Place, Step }
+import ./heat { Range }
 import ./kitchen { Kitchen, Resource }
 
 pub const minutes_in_day = 24 * 60
@@ -21,8 +22,15 @@ pub Meal is Json
 pub data StepId { dish: Size, step: Size }
 
 // A step holds what it needs from `start` up to `end`, when another step may take it over.
-pub data Booking { id: StepId, start: Int, end: Int, needs_hands: Bool, place: Place }
-  where start < end
+// `straight_from` is the range that its dish was baking in right up to `start`, if any.
+pub data Booking {
+  id: StepId,
+  start: Int,
+  end: Int,
+  needs_hands: Bool,
+  place: Place,
+  straight_from: Range?,
+} where start < end
 
 pub fn Booking.demand(self, resource: Resource) -> Size {
   match resource {
@@ -54,7 +62,8 @@ pub fn Meal.booking(self, id: StepId) -> Booking {
   dish = @dishes[id.dish]
   step = dish.steps[id.step]
   (start, end) = (dish.starts[id.step], dish.end(id.step))
-  Booking { id, start, end, needs_hands: step.needs_hands, place: step.place }
+  straight_from = dish.straight_from(id.step)
+  Booking { id, start, end, needs_hands: step.needs_hands, place: step.place, straight_from }
 }
 
 pub fn Meal.step_ids(self) -> List<StepId> {

@@ -6,9 +6,12 @@ import ./meal { Booking }
 // A time for which the oven has to stay within a range.
 pub data Bake { start: Int, end: Int, range: Range } where start <= end
 
-pub fn Bake.of(booking: Booking) -> Bake? {
+// A dish that stays in from its last step needs the new range only once the oven has had time to
+// get there. A step that would be over by then gets no such allowance.
+pub fn Bake.of(booking: Booking, kitchen: Kitchen) -> Bake? {
   :oven(range, _) = booking.place else return none
-  Bake { start: booking.start, end: booking.end, range }
+  ready = booking.start + changeover(kitchen, booking.straight_from else range, range)
+  Bake { start: if ready <= booking.end { ready } else { booking.start }, end: booking.end, range }
 }
 
 // The least time that the oven needs to get from one range to another.

@@ -6,6 +6,7 @@ import ./examples { Sketch, sketched }
 import ./heat { Heat, hottest }
 import ./instructions
 import ./meal { Meal }
+import ./untangle { untangled }
 
 type Rate = Int where 1 <= it <= 6
 type Length = Int where 1 <= it <= 30
@@ -137,4 +138,12 @@ test "if no heats clash, a cook who follows the list spoils nothing" (
   speeds: Speeds,
 ) {
   expect spoiled_moments(baked(dishes, speeds, meal => not do_heats_clash(meal))).is_empty()
+}
+
+test "one press leaves any dishes so that they can be baked" (
+  dishes: List<Bakings>,
+  speeds: Speeds,
+  seed: u64,
+) {
+  expect can_be_baked(untangled(baked(dishes, speeds, _ => true), seed, effort: 200))
 }

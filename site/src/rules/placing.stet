@@ -1,4 +1,6 @@
 // Lays a meal out backward, one step at a time, with each step fitted around those before it.
+import ./clashes { heat_clashes }
+import ./dish { Step }
 import ./kitchen { Kitchen, Resource }
 import ./meal { Booking, Meal, StepId }
 import ./oven { Bake, changeover, get_along }
@@ -16,37 +18,76 @@ pub fn place_all(meal: Meal, strategy: Strategy) -> Starts {
   var remaining: List<Int> = meal.dishes.map(dish => dish.steps.size)
   var placed = List<Booking>()
   for dish in strategy.turns {
-    remaining[dish] -= 1
-    step = remaining[dish]
-    booking = meal.booking(StepId { dish, step })
-    deadline = starts[dish].get(step + 1) else 0
-    wished_end = starts[dish][step] + booking.end - booking.start
-    fitted = fit(ending_at(booking, min(wished_end, deadline)), placed, meal.kitchen)
-    starts[dish][step] = fitted.start
-    placed.push(fitted)
+    if remaining[dish] == 0 { continue }
+    last = StepId { dish, step: remaining[dish] - 1 }
+    run = fit(run_up_to(meal, last, starts[dish]), placed, meal.kitchen)
+    remaining[dish] -= run.size
+    for booking in take run {
+      starts[dish][booking.id.step] = booking.start
+      placed.push(booking)
+    }
   }
 
   starts
 }
 
-fn ending_at(booking: Booking, end: Int) -> Booking {
-  Booking { ..booking, start: booking.start + end - booking.end, end }
+// A step at its wished time, after any steps from which its dish should stay in the oven through a
+// change of heat. Those are placed as one, since the least wait between them would be a clash.
+fn run_up_to(meal: Meal, last: StepId, starts: [Int]) -> List<Booking> {
+  (kitchen, steps) = (meal.kitchen, meal.dishes[last.dish].steps[..])
+  deadline = starts.get(last.step + 1) else 0
+  wished_end = starts[last.step] + steps[last.step].minutes
+  var run: List<Booking> = [alone(meal, last, min(wished_end, deadline))]
+  for step in reverse 0..last.step {
+    :oven(from, _) = steps[step].place else break
+    :oven(to, _) = steps[step + 1].place else break
+    change = changeover(kitchen, from, to)
+    wishes_to_wait = starts[step] + steps[step].minutes < run[0].start
+    can_wait_it_out = (steps[step].can_wait else change) >= change
+    if change == 0 or (wishes_to_wait and can_wait_it_out) { break }
+
+    var longer = [alone(meal, StepId { ..last, step }, run[0].start)] + run
+    longer[1].straight_from = from
+    if not heat_clashes(longer, kitchen).is_empty() { break }
+    run = longer
+  }
+
+  run
 }
 
-// Slides a step earlier until nothing is in its way.
-fn fit(take booking: Booking, placed: [Booking], kitchen: Kitchen) -> Booking {
-  while earlier_end(booking, placed, kitchen) is some(end) { booking = ending_at(booking, end) }
-  booking
+// Books a step up to `end`, without counting on the step before to go straight on to it.
+fn alone(meal: Meal, id: StepId, end: Int) -> Booking {
+  Step { minutes, needs_hands, place, .. } = meal.step(id)
+  Booking { id, start: end - minutes, end, needs_hands, place, straight_from: none }
+}
+
+// Slides steps earlier together, until nothing is in the way of any of them.
+fn fit(take run: List<Booking>, placed: [Booking], kitchen: Kitchen) -> List<Booking> {
+  while overrun(run, placed, kitchen) is some(minutes) {
+    for edit booking in run {
+      booking = Booking { ..booking, start: booking.start - minutes, end: booking.end - minutes }
+    }
+  }
+
+  run
+}
+
+fn overrun(run: [Booking], placed: [Booking], kitchen: Kitchen) -> Int? {
+  for booking in run {
+    if earlier_end(booking, placed, kitchen) is some(end) { return booking.end - end }
+  }
+
+  none
 }
 
 // If a placed step is in the way, returns when this one would have to end to get past it.
 fn earlier_end(booking: Booking, placed: [Booking], kitchen: Kitchen) -> Int? {
-  bake = Bake.of(booking)
+  bake = Bake.of(booking, kitchen)
   for other in placed {
     if bake is some(mine)
-        and Bake.of(other) is some(theirs)
+        and Bake.of(other, kitchen) is some(theirs)
         and not get_along(kitchen, mine, theirs) {
-      return other.start - changeover(kitchen, mine.range, theirs.range)
+      return theirs.start - changeover(kitchen, mine.range, theirs.range)
     }
 
     if other.end <= booking.start or booking.end <= other.start { continue }

@@ -55,8 +55,30 @@ spec fn halves_taken(booking: Booking, at: Int) -> Int {
   if at < booking.start or at >= booking.end { 0 } else { room.halves }
 }
 
-// Take any minute of a cooler bake and any minute of a hotter one. They're never the same minute,
-// and the oven never has to get from one to the other faster than it can.
+// The opening minutes of a step in which the oven is on its way from the same dish's last step.
+spec fn own_change(meal: Meal, id: StepId) -> Int {
+  require meal.has(id)
+
+  if id.step == 0 { return 0 }
+  dish = meal.dishes[id.dish]
+  before = dish.steps[id.step - 1]
+  :oven(from, _) = before.place else return 0
+  :oven(to, _) = step(meal, id).place else return 0
+  up = (to.low - from.high) * meal.kitchen.warming
+  down = (from.low - to.high) * meal.kitchen.cooling
+  stays_in = dish.starts[id.step - 1] + before.minutes == dish.starts[id.step]
+  if stays_in and 0 < max(up, down) <= step(meal, id).minutes { max(up, down) } else { 0 }
+}
+
+spec fn needs_its_range(meal: Meal, id: StepId, moment: Int) -> Bool {
+  meal.has(id)
+    and own_change(meal, id)
+      <= moment - meal.dishes[id.dish].starts[id.step]
+      <= step(meal, id).minutes
+}
+
+// Take any moment of a cooler bake and any moment of a hotter one, right to their ends, but outside
+// their own changes of heat. The oven never has to get from one to the other faster than it can.
 pub proof fn never_rushes_the_oven(
   meal: Meal,
   bookings: [Booking],
@@ -66,11 +88,11 @@ pub proof fn never_rushes_the_oven(
   hot_at: Int,
 ) {
   require is_cleared(meal, bookings)
-  require is_under_way(meal, cool, cool_at) and is_under_way(meal, hot, hot_at)
+  require needs_its_range(meal, cool, cool_at) and needs_its_range(meal, hot, hot_at)
   claim if step(meal, cool).place is :oven(lower, _)
       and step(meal, hot).place is :oven(higher, _)
       and lower.high < higher.low {
-    hot_at - cool_at > (higher.low - lower.high) * meal.kitchen.warming
-      or cool_at - hot_at > (higher.low - lower.high) * meal.kitchen.cooling
+    hot_at - cool_at >= (higher.low - lower.high) * meal.kitchen.warming
+      or cool_at - hot_at >= (higher.low - lower.high) * meal.kitchen.cooling
   }
 }

@@ -76,7 +76,7 @@ const chart_height = 18
 fn level(heat: Heat) -> Int { chart_height - 5 - heat }
 
 fn outline(firing: Firing) -> Text {
-  reached = firing.holds.filter(hold => hold.start < firing.off_at)
+  reached = firing.holds.filter(hold => hold.start <= firing.off_at)
   held = reached.map(hold => "{hold.start},{level(hold.heat)} {hold.end},{level(hold.heat)}")
   "{firing.on_at},{chart_height} {held.join(" ")} {firing.off_at},{chart_height}"
 }

@@ -89,7 +89,10 @@ fn headline(clash: Clash) -> Str {
 
 fn explanation(meal: Meal, clash: Clash) -> Text {
   start = words.moment(meal, clash.from)
-  during = "For {words.length(clash.to - clash.from)} from {start}"
+  minutes = clash.to - clash.from
+
+  // A step that's all spent in changing the heat needs its range only as it ends.
+  during = if minutes == 0 { "At {start}" } else { "For {words.length(minutes)} from {start}" }
   ranges = clash.steps.filter_map(id => range_of(meal, id))
   match clash.cause {
     :crowding(:hands, peak) => "{during}, you have {peak} jobs at once."

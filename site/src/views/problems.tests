@@ -1,7 +1,7 @@
 import test_tabs { css, open_tab }
 import ../helpers { open_with, verdict }
 import ../recipes
-import ../rules/examples { oven_at, single }
+import ../rules/examples { ham, oven_at, single }
 import ../rules/kitchen { Kitchen }
 
 with test_tabs
@@ -47,6 +47,13 @@ test "too many pans, and two temperatures at once, are explained" {
     "For 10 min from 4:50 PM, you need 2 burners and have 1.",
     "For 25 min from 5:20 PM, it has to be at both 150–180°C and 220°C.",
   ]
+}
+
+test "a heat that's needed for just a moment is explained by that moment" {
+  var early_ham = ham(glazing: 12)
+  early_ham.move_step(1, -22)
+  tab = open_with(Meal { dishes: [early_ham, single(-40, 0, oven_at(325, 325))] })
+  expect tab.texts(css(".clash p")) == ["At 5:50 PM, it has to be at both 325°F and 425°F."]
 }
 
 test "something raw that's left between steps waits too long, and doesn't go cold" {

@@ -28,8 +28,8 @@ fn sort_out() {
 }
 
 fn outcome(before: Meal, after: Meal) -> Text {
-  as_they_were = before.bookings()
-  moved = after.bookings().count(booking => not as_they_were.has(booking))
+  as_they_were = before.bookings().map(booking => (booking.id, booking.start))
+  moved = after.bookings().count(booking => not as_they_were.has((booking.id, booking.start)))
   done = if moved == 0 {
     "No better layout was found."
   } else {

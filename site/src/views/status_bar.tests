@@ -1,7 +1,7 @@
 import test_tabs { css, open_tab }
 import ../helpers { open_with, start_times, verdict }
 import ../rules/dish { Dish, Step }
-import ../rules/examples { oven_at, single }
+import ../rules/examples { oven_at, single, two_heat_pie }
 
 with test_tabs
 
@@ -21,6 +21,15 @@ test "it says so when something has to go cold" {
   tab.click("Sort it out for me")
   expect (start_times(tab, 0) + start_times(tab, 1)).sorted() == ["5:50 PM", "5:55 PM"]
   expect tab.has_text(css(".toast"), "Moved 1 step. Something still has to wait too long.")
+}
+
+test "a half-baked pie is put back in the oven, and only the step that moved is counted" {
+  var pie = two_heat_pie()
+  expect pie.retime([-220, -195, -165, -120])
+  tab = open_with(Meal { dishes: [pie] })
+  tab.click("Sort it out for me")
+  expect start_times(tab, 0) == ["2:20 PM", "3:00 PM", "3:15 PM", "4:00 PM"]
+  expect tab.has_text(css(".toast"), "Moved 1 step.")
 }
 
 test "it says so when a dish can never fit" {

@@ -1,5 +1,7 @@
 import test_tabs { css, open_tab }
-import ../helpers { drawn_times }
+import ../helpers { drawn_times, open_with }
+import ../rules/examples { ham }
+import ../rules/meal { Meal }
 
 with test_tabs
 
@@ -24,6 +26,11 @@ test "the kitchen's lanes add the dishes up" {
   expect tab.texts(css(".hold")) == ["350°F", "400°F"]
   expect tab.attribute(css(".heat .track polyline"), "points")
     == "-210,18 -195,7 -51,7 -45,5 0,5 0,18"
+}
+
+test "the heat lane climbs to a heat that's reached just as the dish comes out" {
+  tab = open_with(Meal { dishes: [ham(glazing: 12)] })
+  expect tab.attribute(css(".heat .track polyline"), "points") == "-87,18 -72,8 -12,8 0,4 0,4 0,18"
 }
 
 test "one pan fills a quarter of a lane of four burners" {
