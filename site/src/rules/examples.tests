@@ -1,4 +1,5 @@
 // Short ways to write the meals that tests use.
+import ../recipes
 import ./dish { Dish, Minutes, Place, Room, Step, Wait }
 import ./heat { Range }
 import ./meal { Meal }
@@ -37,6 +38,13 @@ pub fn ham(glazing: Minutes = 20) -> Dish {
   ]
 
   Dish("Ham", "🍖", steps) else panic("the steps fit")
+}
+
+// The ready-made turkey, grown to fill the usual oven.
+pub fn big_turkey() -> Dish {
+  var steps = copy recipes.all[0].steps
+  steps[1].place = oven_at(325, 350, :two_shelves)
+  Dish("Turkey", "🦃", steps) else panic("the steps fit")
 }
 
 type Short = Int where 1 <= it <= 30

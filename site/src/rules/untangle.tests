@@ -1,5 +1,5 @@
 import ../recipes
-import ./examples { Sketch, ham, oven_at, single, sketched, two_heat_pie }
+import ./examples { Sketch, big_turkey, ham, oven_at, single, sketched, two_heat_pie }
 import ./kitchen { Kitchen }
 
 test "all twelve recipes get through two shelves, with nothing left too long" {
@@ -18,6 +18,11 @@ test "a dish with two heats is left in the oven while other clashes are cleared"
   meal = Meal { dishes: [each(two_heat_pie(), ham()), by_hand, by_hand] }
   sorted_out = untangled(meal, 0, effort: 2000)
   expect trouble(sorted_out) == (0, 0) and sorted_out.dishes[0] == meal.dishes[0]
+}
+
+test "a pie is baked before a turkey that fills the oven, whatever the seed" {
+  meal = Meal { dishes: [big_turkey(), each(recipes.all[5], two_heat_pie())] }
+  expect trouble(untangled(meal, u64(each(0..5)))) == (0, 0)
 }
 
 test "a dish that's too big for the oven doesn't stop the other clashes from being cleared" {

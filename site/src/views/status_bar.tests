@@ -1,7 +1,8 @@
 import test_tabs { css, open_tab }
-import ../helpers { open_with, start_times, verdict }
+import ../helpers { open_with, orders, start_times, verdict }
+import ../recipes
 import ../rules/dish { Dish, Step }
-import ../rules/examples { oven_at, single, two_heat_pie }
+import ../rules/examples { big_turkey, oven_at, single, two_heat_pie }
 
 with test_tabs
 
@@ -14,13 +15,22 @@ test "one press sorts out the sample, and one Undo brings it back" {
   expect verdict(tab) == ["3 clashes", "1 going cold"]
 }
 
-test "it says so when something has to go cold" {
-  fry = Step { name: "Fry", minutes: 5, needs_hands: true, place: :burner, can_wait: 0 }
+test "one press sorts out a pie and a turkey that fills the oven" {
+  pie = each(recipes.all[5], two_heat_pie())
+  tab = open_with(Meal { served_at: 15 * 60, dishes: [big_turkey(), pie] })
+  tab.click("Sort it out for me")
+  expect verdict(tab) == ["No clashes", "Nothing goes cold"]
+  expect orders(tab).count(line => line.ends_with("{pie.name} out of the oven")) == 1
+}
+
+test "it says so when something still goes cold" {
+  fry = Step { name: "Fry", minutes: 10, needs_hands: true, place: :burner, can_wait: 0 }
   omelette = Dish("Omelette", "", [fry]) else panic("the step fits")
   tab = open_with(Meal { dishes: [omelette, omelette] })
   tab.click("Sort it out for me")
-  expect (start_times(tab, 0) + start_times(tab, 1)).sorted() == ["5:50 PM", "5:55 PM"]
-  expect tab.has_text(css(".toast"), "Moved 1 step. Something still has to wait too long.")
+  expect (start_times(tab, 0) + start_times(tab, 1)).sorted() == ["5:40 PM", "5:50 PM"]
+  expect verdict(tab) == ["No clashes", "1 going cold"]
+  expect tab.has_text(css(".toast"), "Moved 1 step. Something still waits too long.")
 }
 
 test "a half-baked pie is put back in the oven, and only the step that moved is counted" {
