@@ -3,12 +3,16 @@
 import random
 import ./clashes
 import ./meal { Meal }
+import ./one_drag { can_be_cured, is_all_clear }
 import ./placing { Starts, Strategy, place_all }
 
 // `effort` is roughly how many steps get placed in all, so a large meal has fewer tries.
 pub fn untangled(meal: Meal, seed: u64, effort: Int = 300_000) -> Meal {
   claim result.dishes.size == meal.dishes.size
   claim every i, dish in meal.dishes { result.dishes[i].steps == dish.steps }
+
+  // If trouble is left, no one drag would cure it, either in the cook's layout or in the new one.
+  claim is_all_clear(result) or not (can_be_cured(meal) or can_be_cured(result))
 
   if trouble(meal) == (0, 0) { return meal }
   starts = search(meal, seed, effort / meal.step_ids().size)

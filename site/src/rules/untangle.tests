@@ -35,3 +35,25 @@ test "every clash is cleared if each dish fits by itself" (dishes: List<List<Ske
   meal = Meal { ..sketched(dishes), kitchen: Kitchen { shelves: 3, burners: 2 } }
   expect trouble(untangled(meal, seed, effort: 200)).0 == 0
 }
+
+// The search is given no effort, so that it misses as much as it can.
+test "an all-clear plan that's spoiled by a drag is cleared again, if dragging back would do it" (
+  dishes: List<List<Sketch>>,
+  drags: List<(u8, u8)>,
+) {
+  var clear = Meal { dishes: [] }
+  for dish in sketched(dishes).dishes {
+    clear.dishes.push(dish)
+    if trouble(clear) != (0, 0) { _ = clear.dishes.pop() }
+  }
+
+  bookings = clear.bookings()
+  if bookings.is_empty() { return }
+  for (pick, before_dinner) in drags {
+    dragged = bookings[Int(pick) % bookings.size]
+    spoiled = clear.with_step_at(dragged.id, -Int(before_dinner))
+    if trouble(spoiled.with_step_at(dragged.id, dragged.start)) == (0, 0) {
+      expect trouble(untangled(spoiled, 0, effort: 0)) == (0, 0)
+    }
+  }
+}
