@@ -29,7 +29,9 @@ A step also moves by the left and right arrows (5 minutes, or 1 with Shift), by 
 | The list has every step exactly once, at its time. | The list that the page is given has each step once, at that step's start, and is in order of time. | That the page and its printout show that list, with the same clock times as the timeline. |
 | It shows what will go cold. | A step is reported exactly when its result sits for longer than it can wait. | The minutes and the sentences that are shown. |
 
-**Sort it out for me** is proved to leave what each step is and needs as it was. That it clears the clashes, when each dish fits the oven by itself, is only tested. It's a search, so it can leave something waiting where a better layout exists, and a second press may find that.
+**Sort it out for me** never leaves you one drag away from an all-clear plan. If moving one step to any minute of the week, and pushing its dish along as a drag does, would leave no clash and nothing waiting too long, then one press leaves the plan all clear. That goes for the layout that you had, and for the one that its search ends on. This is proved, and so is that it leaves what each step is and needs as it was.
+
+The promise stops at one drag. Where it would take two or more, the search can leave something waiting although a better layout exists, and a second press may find that. That it clears the clashes, when each dish fits the oven by itself, is only tested.
 
 The proofs are about calls that return. The drawing, dragging, forms, Undo and saving are only tested.
 

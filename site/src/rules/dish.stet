@@ -3,6 +3,8 @@
 import json { Json }
 import ./heat { Range }
 
+part proofs/dish
+
 // A plan reaches back a week at most, which is enough to thaw a turkey.
 pub const longest_plan = 7 * 24 * 60
 
@@ -53,10 +55,12 @@ fn are_in_order(steps: [Step], starts: [Int]) -> Bool {
 
   if starts.size != steps.size { return false }
   for i, step in steps {
-    if not (-longest_plan <= starts[i] <= -step.minutes) { return false }
-    for later in i + 1..steps.size {
-      if starts[later] < starts[i] + step.minutes { return false }
+    invariant every later in 0..i {
+      every earlier in 0..later { starts[earlier] + steps[earlier].minutes <= starts[later] }
     }
+
+    if not (-longest_plan <= starts[i] <= -step.minutes) { return false }
+    if i > 0 and starts[i] < starts[i - 1] + steps[i - 1].minutes { return false }
   }
 
   true
@@ -73,9 +77,18 @@ pub fn Dish.new(name: Str, emoji: Str, steps: [Step]) -> Dish? {
 // Works back from dinner, and starts each step earlier than was wished if it wouldn't end in time.
 fn pulled_back(steps: [Step], take starts: List<Int>) -> List<Int> {
   require starts.size == steps.size
+  claim result.size == steps.size
+  claim every i, step in steps {
+    result[i] == min(old starts[i], (result.get(i + 1) else 0) - step.minutes)
+  }
 
   var deadline = 0
   for i in reverse 0..steps.size {
+    invariant deadline == (starts.get(i) else 0) and starts[..i] == (old starts)[..i]
+    invariant every done in i..steps.size {
+      starts[done] == min((old starts)[done], (starts.get(done + 1) else 0) - steps[done].minutes)
+    }
+
     starts[i] = min(starts[i], deadline - steps[i].minutes)
     deadline = starts[i]
   }
@@ -120,11 +133,18 @@ pub fn Dish.retime(edit self, starts: [Int]) -> ignorable Bool {
 // that would reach back further than a plan can is ignored.
 pub fn Dish.move_step(edit self, index: Size, start: Int) {
   require index < @steps.size
-  claim @steps == old @steps
+  claim identical(self, Dish { ..old self, starts: @starts })
+  claim if start <= old @starts[0] { is_taken_ahead(self, old self, index, start) }
 
   var wished = copy @starts
   wished[index] = start
   for later in index + 1..@steps.size {
+    invariant if start <= @starts[0] {
+      every i in index..later {
+        wished[i] == @start_ahead(index, start, i) and wished[i] <= @starts[i]
+      }
+    }
+
     ready = wished[later - 1] + @steps[later - 1].minutes
     wished[later] = if @is_coupled(later - 1) { ready } else { max(wished[later], ready) }
   }
@@ -134,7 +154,46 @@ pub fn Dish.move_step(edit self, index: Size, start: Int) {
     if @is_coupled(earlier) { wished[earlier] = 0 }
   }
 
-  @retime(pulled_back(@steps, wished))
+  spec wishes = wished
+  starts = pulled_back(@steps, wished)
+  prove if start <= @starts[0] {
+    every i in 0..@steps.size { starts[i] == @start_ahead(index, start, i) }
+  } by {
+    lands_ahead(self, index, start, wishes, starts, 0)
+  }
+
+  @retime(starts)
+}
+
+// A step that's moved ahead of its whole dish takes along those before it and those coupled to it.
+pub spec fn Dish.is_taken_along(self, moved: Size, other: Int) -> Bool {
+  require other < @steps.size
+
+  every i in moved..other { @is_coupled(i) }
+}
+
+// Where that leaves another step. Those that are taken along have no waits between them.
+pub spec fn Dish.start_ahead(self, moved: Size, start: Int, other: Int) -> Int {
+  require moved < @steps.size and 0 <= other < @steps.size
+
+  if @is_taken_along(moved, other) {
+    start + @work_before(other) - @work_before(moved)
+  } else {
+    @starts[other]
+  }
+}
+
+pub spec fn Dish.work_before(self, index: Int) -> Int {
+  require 0 <= index <= @steps.size
+
+  @steps[..index].sum(step => step.minutes)
+}
+
+pub spec fn is_taken_ahead(after: Dish, before: Dish, moved: Size, start: Int) -> Bool {
+  require moved < before.steps.size and after.steps == before.steps
+
+  if start - before.work_before(moved) < -longest_plan { return after.starts == before.starts }
+  every i in 0..before.steps.size { after.starts[i] == before.start_ahead(moved, start, i) }
 }
 
 // A step whose result can't wait at all moves as one with the step that follows it.

@@ -1,7 +1,12 @@
 // Whether moving a single step would leave a plan with no clash, and nothing waiting too long.
 import ./clashes
-import ./dish { longest_plan }
-import ./meal { Meal, StepId }
+import ./dish { is_taken_ahead, longest_plan }
+import ./heat { hottest }
+import ./kitchen { Kitchen, Resource }
+import ./meal { Booking, Meal, StepId }
+import ./usage { load_at }
+
+part proofs/one_drag
 
 pub fn is_all_clear(meal: Meal) -> Bool {
   meal.going_cold().is_empty() and clashes.find(meal.bookings(), meal.kitchen).is_empty()
@@ -10,6 +15,135 @@ pub fn is_all_clear(meal: Meal) -> Bool {
 // This covers the keys and a typed time too, which can put a step on any minute.
 pub spec fn can_be_cured(meal: Meal) -> Bool {
   any id: StepId {
-    meal.has(id) and any start in -longest_plan..=0 { is_all_clear(meal.with_step_at(id, start)) }
+    meal.has(id) and any start in -longest_plan..=0 { not leaves_trouble(meal, id, start) }
   }
+}
+
+spec fn leaves_trouble(meal: Meal, id: StepId, start: Int) -> Bool {
+  if meal.with_step_at(id, start) returns moved and is_all_clear(moved) returns is_clear {
+    not is_clear
+  }
+}
+
+// Makes the shortest move that leaves the plan all clear, if there is one.
+pub fn cured(meal: Meal) -> Meal? {
+  claim if result is some(it) {
+    is_all_clear(it) and has_same_steps(it, meal)
+  } else {
+    not can_be_cured(meal)
+  }
+
+  if is_all_clear(meal) { return copy meal }
+  cures = meal.step_ids().filter_map(id => (id, try curing_start(meal, id)))
+  (id, start) = try cures.min_by(((step, to)) => (to - meal.booking(step).start).abs())
+  (copy meal).with_step_at(id, start)
+}
+
+pub spec fn has_same_steps(a: Meal, b: Meal) -> Bool {
+  a.dishes.size == b.dishes.size and every i, dish in b.dishes { a.dishes[i].steps == dish.steps }
+}
+
+// Tries every minute that could help, nearest first.
+fn curing_start(meal: Meal, id: StepId) -> Int? {
+  require meal.has(id)
+  claim if result is some(start) { is_all_clear(meal.with_step_at(id, start)) }
+  claim if result is none and is_all_clear(meal) returns false {
+    every start in -longest_plan..=0 { leaves_trouble(meal, id, start) }
+  }
+
+  if not are_other_dishes_clear(meal, id) { return none }
+
+  // What spoiled one minute mostly spoils the next, and those few steps are quick to look at.
+  var suspects = List<StepId>()
+  var moved = copy meal
+  earliest = max(-longest_plan, out_of_the_way(meal, id))
+  starts = nearest_first(meal.booking(id).start, earliest + 1)
+  for done, start in starts {
+    invariant every tried in starts[..done] { leaves_trouble(meal, id, tried) }
+    invariant are_some_of(meal, suspects)
+    invariant differs_only_in(id.dish, moved, meal)
+
+    moved.dishes[id.dish] = copy meal.dishes[id.dish]
+    moved = moved.with_step_at(id, start)
+    if not are_clear(moved, suspects) { continue }
+    if is_all_clear(moved) { return start }
+    suspects = culprits(moved)
+  }
+
+  furthest = (copy meal).with_step_at(id, earliest)
+  if is_all_clear(furthest) { return earliest }
+  prove every start in -longest_plan..earliest {
+    if is_all_clear(meal) returns false { leaves_trouble(meal, id, start) }
+  } by {
+    no_cure_further_back(meal, id, earliest, furthest, start)
+  }
+
+  none
+}
+
+// A drag moves just one dish, so it can't help if the others are in trouble among themselves.
+fn are_other_dishes_clear(meal: Meal, id: StepId) -> Bool {
+  claim result or every start in -longest_plan..=0 { leaves_trouble(meal, id, start) }
+
+  others = meal.step_ids().filter(other => other.dish != id.dish)
+  is_clear = are_clear(meal, others)
+  prove every start in -longest_plan..=0 { is_clear or leaves_trouble(meal, id, start) } by {
+    if meal.with_step_at(id, start) returns moved { others_stay(meal, moved, others) }
+  }
+
+  is_clear
+}
+
+// The steps that wait too long, or else those that start the first clash.
+fn culprits(meal: Meal) -> List<StepId> {
+  claim are_some_of(meal, result)
+
+  cold = meal.going_cold()
+  if not cold.is_empty() { return cold }
+  found = clashes.find(meal.bookings(), meal.kitchen)
+  clash = found.first() else return []
+  meal.step_ids().filter(id => clash.steps.has(id) and meal.booking(id).start <= clash.from)
+}
+
+// From here a step, with all that it takes along, is clear of everything else by the longest change
+// of heat. Going back any further only makes for a longer wait.
+fn out_of_the_way(meal: Meal, id: StepId) -> Int {
+  require meal.has(id)
+  claim is_out_of_the_way(meal, id, result)
+
+  first = meal.dishes.map(dish => dish.starts[0]).min() else 0
+  first
+    - meal.dishes[id.dish].steps[id.step..].sum(step => step.minutes)
+    - longest_change(meal.kitchen)
+}
+
+spec fn is_out_of_the_way(meal: Meal, id: StepId, start: Int) -> Bool {
+  require meal.has(id)
+
+  end = start + meal.dishes[id.dish].steps[id.step..].sum(step => step.minutes)
+  every dish in meal.dishes { end + longest_change(meal.kitchen) <= dish.starts[0] }
+}
+
+fn longest_change(kitchen: Kitchen) -> Int { hottest * max(kitchen.warming, kitchen.cooling) }
+
+fn nearest_first(from: Int, earliest: Int) -> List<Int> {
+  claim every minute in earliest..=0 { result.has(minute) }
+
+  minutes = List.filled_by(1 - earliest, i => earliest + i)
+  prove every minute in earliest..=0 { minutes[minute - earliest] == minute }
+  minutes.sorted_by(minute => (minute - from).abs())
+}
+
+// Whether these steps would be all clear if they had the kitchen to themselves.
+fn are_clear(meal: Meal, ids: [StepId]) -> Bool {
+  proved require are_some_of(meal, ids)
+  claim result or not is_all_clear(meal)
+
+  proof part_is_workable(meal, ids)
+  ids.all(id => meal.dishes[id.dish].overdue(id.step) == 0)
+    and clashes.find(ids.map(id => meal.booking(id)), meal.kitchen).is_empty()
+}
+
+spec fn are_some_of(meal: Meal, ids: [StepId]) -> Bool {
+  every id: StepId { ids.count(listed => listed == id) <= Int(meal.has(id)) }
 }

@@ -1,9 +1,10 @@
 // Searches for a layout with no clashes, in which as little as possible waits too long, and which
-// stays close to the cook's own. It may miss a better one, but what it finds is checked.
+// stays close to the cook's own. It may miss a better one, but what it finds is checked, and if
+// that isn't all clear, every single drag is tried.
 import random
 import ./clashes
 import ./meal { Meal }
-import ./one_drag { can_be_cured, is_all_clear }
+import ./one_drag { can_be_cured, cured, is_all_clear }
 import ./placing { Starts, Strategy, place_all }
 
 // `effort` is roughly how many steps get placed in all, so a large meal has fewer tries.
@@ -14,7 +15,12 @@ pub fn untangled(meal: Meal, seed: u64, effort: Int = 300_000) -> Meal {
   // If trouble is left, no one drag would cure it, either in the cook's layout or in the new one.
   claim is_all_clear(result) or not (can_be_cured(meal) or can_be_cured(result))
 
-  if trouble(meal) == (0, 0) { return meal }
+  if is_all_clear(meal) { return meal }
+  best = improved(meal, seed, effort)
+  if is_all_clear(best) { best } else { cured(meal) else cured(best) else best }
+}
+
+fn improved(meal: Meal, seed: u64, effort: Int) -> Meal {
   starts = search(meal, seed, effort / meal.step_ids().size)
   var proposed = copy meal
   for i in 0..meal.dishes.size { proposed.dishes[i].retime(starts[i]) }

@@ -25,6 +25,12 @@ test "a pie is baked before a turkey that fills the oven, whatever the seed" {
   expect trouble(untangled(meal, u64(each(0..5)))) == (0, 0)
 }
 
+test "a layout that the search leaves one drag short is finished off" {
+  by_hand = single(-100, -90, needs_hands: true)
+  meal = Meal { dishes: [big_turkey(), recipes.all[5], by_hand, by_hand] }
+  expect cured(meal) is none and trouble(untangled(meal, 0, effort: 0)) == (0, 0)
+}
+
 test "a dish that's too big for the oven doesn't stop the other clashes from being cleared" {
   by_hand = single(-10, 0, needs_hands: true)
   meal = Meal { dishes: [single(-60, 0, oven_at(350, 350, :three_shelves)), by_hand, by_hand] }
@@ -33,7 +39,7 @@ test "a dish that's too big for the oven doesn't stop the other clashes from bei
 
 test "every clash is cleared if each dish fits by itself" (dishes: List<List<Sketch>>, seed: u64) {
   meal = Meal { ..sketched(dishes), kitchen: Kitchen { shelves: 3, burners: 2 } }
-  expect trouble(untangled(meal, seed, effort: 200)).0 == 0
+  expect is_all_clear(meal) or trouble(improved(meal, seed, 200)).0 == 0
 }
 
 // The search is given no effort, so that it misses as much as it can.

@@ -42,5 +42,5 @@ fn outcome(before: Meal, after: Meal) -> Text {
     return "{done} {after.dishes[it.id.dish].name} is too big for your oven."
   }
 
-  if after.going_cold().is_empty() { done } else { "{done} Something still has to wait too long." }
+  if after.going_cold().is_empty() { done } else { "{done} Something still waits too long." }
 }

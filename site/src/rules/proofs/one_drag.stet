@@ -1,0 +1,182 @@
+// Why the minutes that the search for a drag skips can't hold a cure.
+part of one_drag
+
+spec fn differs_only_in(dish: Size, a: Meal, b: Meal) -> Bool {
+  identical(a, Meal { ..b, dishes: a.dishes })
+    and a.dishes.size == b.dishes.size
+    and every i, other in b.dishes { i == dish or identical(a.dishes[i], other) }
+}
+
+proof fn others_stay(meal: Meal, moved: Meal, others: [StepId]) {
+  require are_some_of(meal, others)
+    and has_same_steps(moved, meal)
+    and moved.kitchen == meal.kitchen
+  require every other in others { moved.dishes[other.dish] == meal.dishes[other.dish] }
+  claim if is_all_clear(moved) returns true and are_clear(meal, others) returns is_clear {
+    is_clear
+  }
+
+  part_is_workable(moved, others)
+  prove others.map(other => moved.booking(other)) == others.map(other => meal.booking(other))
+}
+
+// Leaving steps out never makes a clash.
+proof fn part_is_workable(meal: Meal, ids: [StepId]) {
+  require are_some_of(meal, ids)
+  claim if clashes.is_workable(meal.bookings(), meal.kitchen) {
+    clashes.is_workable(ids.map(id => meal.booking(id)), meal.kitchen)
+  }
+
+  prove every resource: Resource {
+    every minute: Int {
+      load_at(ids.map(id => meal.booking(id)), resource, minute)
+        <= load_at(meal.bookings(), resource, minute)
+    }
+  } by {
+    part_needs_less(ids.map(id => meal.booking(id)), meal.bookings(), resource, minute)
+  }
+}
+
+proof fn part_needs_less(part: [Booking], whole: [Booking], resource: Resource, minute: Int) {
+  require part.all_distinct(booking => booking.id) and every booking in part { whole.has(booking) }
+  claim load_at(part, resource, minute) <= load_at(whole, resource, minute)
+
+  if part.is_empty() { return }
+  at = whole.find(part[0]) else return
+  part_needs_less(part.without(0), whole.without(at), resource, minute)
+}
+
+proof fn no_cure_further_back(meal: Meal, id: StepId, near_start: Int, near: Meal, start: Int) {
+  require meal.has(id)
+    and -longest_plan <= start < near_start
+    and is_out_of_the_way(meal, id, near_start)
+  require is_moved_ahead(near, meal, id, near_start)
+  claim if is_all_clear(meal) returns false and is_all_clear(near) returns false {
+    leaves_trouble(meal, id, start)
+  }
+
+  if meal.with_step_at(id, start) returns far {
+    dish = meal.dishes[id.dish]
+    prove is_moved_ahead(far, meal, id, start)
+    if start - dish.work_before(id.step) < -longest_plan {
+      prove identical(far, meal)
+    } else {
+      cut = near_start
+        + dish.steps[id.step..].sum(step => step.minutes)
+        + longest_change(meal.kitchen)
+      prove every i, step in dish.steps {
+        dish.work_before(i) + step.minutes
+          <= dish.work_before(id.step) + dish.steps[id.step..].sum(it => it.minutes)
+      }
+
+      shifted_stays_clear(far, near, cut, near_start - start)
+    }
+  }
+}
+
+spec fn is_moved_ahead(moved: Meal, meal: Meal, id: StepId, start: Int) -> Bool {
+  meal.has(id)
+    and differs_only_in(id.dish, moved, meal)
+    and has_same_steps(moved, meal)
+    and is_taken_ahead(moved.dishes[id.dish], meal.dishes[id.dish], id.step, start)
+}
+
+// The steps before `cut` all come `shift` minutes later, and still end well before it.
+proof fn shifted_stays_clear(far: Meal, near: Meal, cut: Int, shift: Int) {
+  require has_same_steps(near, far) and near.kitchen == far.kitchen and shift > 0
+  require every d, dish in far.dishes {
+    every i, step in dish.steps {
+      is_shifted(dish.starts[i], near.dishes[d].starts[i], step.minutes, far.kitchen, cut, shift)
+    }
+  }
+
+  claim if is_all_clear(far) returns true and is_all_clear(near) returns is_clear { is_clear }
+
+  ids = near.step_ids()
+  part_is_workable(far, ids)
+  prove every id in ids {
+    near.booking(id).straight_from == far.booking(id).straight_from
+  }
+
+  prove every id in ids {
+    near.dishes[id.dish].wait_after(id.step) <= far.dishes[id.dish].wait_after(id.step)
+  }
+
+  shifted_is_workable(ids.map(id => far.booking(id)), near.bookings(), far.kitchen, cut, shift)
+}
+
+spec fn is_shifted(
+  far: Int,
+  near: Int,
+  minutes: Int,
+  kitchen: Kitchen,
+  cut: Int,
+  shift: Int,
+) -> Bool {
+  if far >= cut {
+    near == far
+  } else {
+    near == far + shift and near + minutes + longest_change(kitchen) <= cut
+  }
+}
+
+proof fn shifted_is_workable(
+  far: [Booking],
+  near: [Booking],
+  kitchen: Kitchen,
+  cut: Int,
+  shift: Int,
+) {
+  require far.size == near.size and shift > 0 and every it in far { it.start >= -longest_plan }
+  require every i in 0..far.size { is_shifted_booking(far[i], near[i], kitchen, cut, shift) }
+  claim if clashes.is_workable(far, kitchen) { clashes.is_workable(near, kitchen) }
+
+  prove every resource: Resource {
+    every minute: Int {
+      load_at(near, resource, minute)
+        == if minute >= cut {
+          load_at(far, resource, minute)
+        } else if minute - shift >= -longest_plan {
+          load_at(far, resource, minute - shift)
+        } else {
+          0
+        }
+    }
+  }
+
+  prove every i in 0..far.size {
+    every j in 0..i {
+      if clashes.heats_agree(kitchen, far[j], far[i]) {
+        clashes.heats_agree(kitchen, near[j], near[i])
+      }
+    }
+  } by {
+    shifted_heats_agree(far[j], near[j], far[i], near[i], kitchen, cut, shift)
+  }
+}
+
+spec fn is_shifted_booking(
+  far: Booking,
+  near: Booking,
+  kitchen: Kitchen,
+  cut: Int,
+  shift: Int,
+) -> Bool {
+  near == Booking { ..far, start: near.start, end: near.end }
+    and near.end - near.start == far.end - far.start
+    and is_shifted(far.start, near.start, far.end - far.start, kitchen, cut, shift)
+}
+
+proof fn shifted_heats_agree(
+  a: Booking,
+  new_a: Booking,
+  b: Booking,
+  new_b: Booking,
+  kitchen: Kitchen,
+  cut: Int,
+  shift: Int,
+) {
+  require is_shifted_booking(a, new_a, kitchen, cut, shift)
+    and is_shifted_booking(b, new_b, kitchen, cut, shift)
+  claim if clashes.heats_agree(kitchen, a, b) { clashes.heats_agree(kitchen, new_a, new_b) }
+}
