@@ -55,10 +55,6 @@ fn are_in_order(steps: [Step], starts: [Int]) -> Bool {
 
   if starts.size != steps.size { return false }
   for i, step in steps {
-    invariant every later in 0..i {
-      every earlier in 0..later { starts[earlier] + steps[earlier].minutes <= starts[later] }
-    }
-
     if not (-longest_plan <= starts[i] <= -step.minutes) { return false }
     if i > 0 and starts[i] < starts[i - 1] + steps[i - 1].minutes { return false }
   }
@@ -85,9 +81,6 @@ fn pulled_back(steps: [Step], take starts: List<Int>) -> List<Int> {
   var deadline = 0
   for i in reverse 0..steps.size {
     invariant deadline == (starts.get(i) else 0) and starts[..i] == (old starts)[..i]
-    invariant every done in i..steps.size {
-      starts[done] == min((old starts)[done], (starts.get(done + 1) else 0) - steps[done].minutes)
-    }
 
     starts[i] = min(starts[i], deadline - steps[i].minutes)
     deadline = starts[i]

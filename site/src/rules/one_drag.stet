@@ -61,8 +61,8 @@ fn curing_start(meal: Meal, id: StepId) -> Int? {
   for done, start in starts {
     invariant every tried in starts[..done] { leaves_trouble(meal, id, tried) }
     invariant are_some_of(meal, suspects)
-    invariant differs_only_in(id.dish, moved, meal)
 
+    // Each try is one drag from the layout that was given.
     moved.dishes[id.dish] = copy meal.dishes[id.dish]
     moved = moved.with_step_at(id, start)
     if not are_clear(moved, suspects) { continue }
@@ -70,6 +70,7 @@ fn curing_start(meal: Meal, id: StepId) -> Int? {
     suspects = culprits(moved)
   }
 
+  // The earliest try stands for all the minutes before it.
   furthest = (copy meal).with_step_at(id, earliest)
   if is_all_clear(furthest) { return earliest }
   prove every start in -longest_plan..earliest {

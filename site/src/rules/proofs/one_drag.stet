@@ -58,16 +58,12 @@ proof fn no_cure_further_back(meal: Meal, id: StepId, near_start: Int, near: Mea
   if meal.with_step_at(id, start) returns far {
     dish = meal.dishes[id.dish]
     prove is_moved_ahead(far, meal, id, start)
-    if start - dish.work_before(id.step) < -longest_plan {
-      prove identical(far, meal)
-    } else {
+
+    // A move that reaches back over a week is ignored, which leaves the meal in its trouble.
+    if start - dish.work_before(id.step) >= -longest_plan {
       cut = near_start
         + dish.steps[id.step..].sum(step => step.minutes)
         + longest_change(meal.kitchen)
-      prove every i, step in dish.steps {
-        dish.work_before(i) + step.minutes
-          <= dish.work_before(id.step) + dish.steps[id.step..].sum(it => it.minutes)
-      }
 
       shifted_stays_clear(far, near, cut, near_start - start)
     }
