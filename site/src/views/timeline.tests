@@ -1,4 +1,4 @@
-import test_tabs { css, open_tab }
+import test_tabs { BrowserTab, css, open_blank_tab, open_tab }
 import ../helpers { drawn_times, open_with }
 import ../rules/examples { ham }
 import ../rules/meal { Meal }
@@ -57,4 +57,23 @@ test "times before midnight say which day they're on" {
   tab.type("on the table at", "03:00")
   tab.press("enter")
   expect tab.texts(css(".tick"))[..2] == ["11:30 PM the day before", "12:00 AM"]
+}
+
+// How many of the labels above the timeline come within a few pixels of the one before.
+fn crowded_labels(tab: BrowserTab) -> Int {
+  boxes = tab.bounding_boxes(css(".tick, .dinner-flag"))
+  var crowded = 0
+  for i in 1..boxes.size {
+    if boxes[i].x < boxes[i - 1].x + boxes[i - 1].width + 2.0 { crowded += 1 }
+  }
+
+  crowded
+}
+
+test "the times stay apart when a phone is turned upright" {
+  tab = open_blank_tab()
+  tab.resize(844, 390)
+  tab.visit("/")
+  tab.resize(390, 844)
+  expect crowded_labels(tab) == 0 and tab.count(css(".tick")) >= 2
 }
