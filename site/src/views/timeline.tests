@@ -1,6 +1,6 @@
 import test_tabs { BrowserTab, css, open_blank_tab, open_tab }
 import ../helpers { drawn_times, open_with }
-import ../rules/examples { ham }
+import ../rules/examples { ham, single }
 import ../rules/meal { Meal }
 
 with test_tabs
@@ -76,4 +76,22 @@ test "the times stay apart when a phone is turned upright" {
   tab.visit("/")
   tab.resize(390, 844)
   expect crowded_labels(tab) == 0 and tab.count(css(".tick")) >= 2
+}
+
+// A dinner just after midnight has the widest labels, which name their day.
+test "the times stay apart at any width and zoom, in a short plan or a long one" {
+  set_time_limit(120s)
+  (first_start, served_at) = each((-210, 17 * 60), (-300, 10), (-1500, 20), (-10_080, 17 * 60))
+  tab = open_with(Meal { served_at, dishes: [single(first_start, 0)] })
+  while not tab.is_disabled("Zoom out") { tab.click("Zoom out") }
+  loop {
+    for width in [320, 390, 560, 699, 700, 844, 1000, 1280, 1920] {
+      tab.resize(width, 800)
+      expect (width, crowded_labels(tab)) == (width, 0)
+      expect tab.count(css(".tick")) > 0
+    }
+
+    if tab.is_disabled("Zoom in") { break }
+    tab.click("Zoom in")
+  }
 }
