@@ -54,11 +54,12 @@ When an oven step goes straight on to the same dish's next oven step, and their 
 - Room in the oven is counted in half shelves, and dishes are assumed to be movable between shelves.
 - Putting a dish in, taking it out and turning the dial take no time, and don't tie up your hands.
 - A step whose result can't wait at all moves together with the next one.
+- The times above the timeline thin out to stay apart at any width. Its scale follows the window too, until you zoom.
 - A plan reaches back a week at most. It has no date, so it doesn't know if the clocks change overnight.
 
 ## The code
 
-site/src/rules has the rules and their claims, with no vars or views, and safety.stet there has the harms that must never happen. plan.stet and rehearsal.stet hold the state, views/ draws it, and site/styles styles it.
+site/src/rules has the rules and their claims, with no vars or views. safety.stet there has the harms that must never happen, and its proofs/ has the longer lemmas. plan.stet and rehearsal.stet hold the state, views/ draws it, and site/styles styles it.
 
 It uses Stet's look, icons, dialogs, menus, toasts, tooltips, shortcuts, extra/undo, and extra/sortable with its dragging. These parts were left:
 

@@ -1,6 +1,6 @@
 // The time before dinner that the timeline shows, and where each minute falls across it.
 import ./dish { Dish }
-import ./meal { Meal }
+import ./meal { Meal, minutes_in_day }
 
 pub data Axis { minutes: Int } where minutes > 0
 
@@ -21,16 +21,18 @@ pub fn Axis.landing(self, dish: Dish, step: Size, wished: Int) -> Int {
   max(earliest, (wished + 2).floor_div(5) * 5)
 }
 
-// Round times on the clock, spaced so that at most `most` of them are within `in_view` minutes.
-// They stop short of dinner, which has a label of its own.
-pub fn Axis.ticks(self, served_at: Int, in_view: Int, most: Int) -> List<Int> {
-  spacing = [15, 30, 60, 120, 240, 360, 720, 1440].first_where(it => it * most >= in_view) else 2880
+// Round times on the clock, which are at least `apart` minutes from each other and from dinner,
+// since that has a label of its own.
+pub fn Axis.ticks(self, served_at: Int, apart: Int) -> List<Int> {
+  whole_days = apart.ceil_div(minutes_in_day) * minutes_in_day
+  spacing = [15, 30, 60, 120, 240, 360, 720].first_where(it => it >= apart) else whole_days
   first = (served_at - @minutes + spacing / 2).ceil_div(spacing) * spacing - served_at
   var found = List<Int>()
-  for at in first..-spacing * 2 / 3 by spacing { found.push(at) }
+  for at in first..min(-spacing * 2 / 3, 1 - apart) by spacing { found.push(at) }
   found
 }
 
 expect Axis.around(Meal { dishes: [] }) == Axis { minutes: 120 }
 expect Axis { minutes: 200 }.left(-150) == 25.0
-expect Axis { minutes: 120 }.ticks(17 * 60 + 10, 120, 5) == [-100, -70, -40]
+expect Axis { minutes: 120 }.ticks(17 * 60 + 10, 24) == [-100, -70, -40]
+expect Axis { minutes: 120 }.ticks(17 * 60 + 23, 24) == [-83, -53]

@@ -1,5 +1,6 @@
 // The dishes' steps, laid out along the hours before dinner.
 import icons { Icon }
+import viewport
 import ../plan
 import ../rehearsal
 import ../rules/axis { Axis }
@@ -9,19 +10,31 @@ import ./kitchen_lanes { KitchenLanes }
 
 const closest_view = 45
 
-// How many minutes fit across the window. A longer plan scrolls.
-var zoom = if is_narrow() { 90 } else { 330 }
+// How many minutes fit across the window, once the cook has zoomed. A longer plan scrolls.
+var zoom: Int? = none
+
+// These two follow the style sheets. The hours get what the margins and the dishes' names leave.
+live is_narrow = viewport.width < 700
+
+live pixels_in_view = if @is_narrow {
+  max(1, viewport.width - 144)
+} else {
+  min(viewport.width, 1600) - 268
+}
 
 // This goes by the saved plan, so that the scale holds still during a drag.
 live span = Axis.around(plan.saved)
-live in_view = min(@zoom, @span.minutes)
+live in_view = min(@zoom else (if @is_narrow { 90 } else { 330 }), @span.minutes)
 
-fn is_narrow() -> Bool { Window.size().0 < 700 }
+// A time needs more room if it has its day under it.
+fn minutes_between_ticks() -> Int {
+  label_pixels = if words.days_before(plan.shown, -@span.minutes) > 0 { 80 } else { 64 }
+  most_ticks = if @is_narrow { 3 } else { 11 }
+  max(@in_view.ceil_div(most_ticks), (@in_view * label_pixels).ceil_div(@pixels_in_view))
+}
 
 pub view Timeline() {
-  var most_ticks = if is_narrow() { 3 } else { 11 }
-
-  live ticks = @span.ticks(plan.shown.served_at, @in_view, @most_ticks)
+  live ticks = @span.ticks(plan.shown.served_at, minutes_between_ticks())
 
   <section class="timeline" aria-label="Timeline">
     <div

@@ -95,3 +95,13 @@ test "the times stay apart at any width and zoom, in a short plan or a long one"
     tab.click("Zoom in")
   }
 }
+
+test "the scale suits the window, until the cook has zoomed" {
+  tab = open_tab("/")
+  tab.resize(390, 844)
+  expect not tab.is_disabled("Zoom out")
+  for _ in 0..2 { tab.click("Zoom out") }
+  tab.resize(844, 390)
+  tab.resize(390, 844)
+  expect tab.is_disabled("Zoom out")
+}
