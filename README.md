@@ -44,7 +44,7 @@ When an oven step goes straight on to the same dish's next oven step, and their 
 - No other dish gets this allowance. One that's in during the change, or follows it, needs its own range throughout.
 - With any wait between the two steps, the dish comes out, and the whole change has to fit in the wait.
 - With three heats in a row, the oven also needs time to cross the middle step's range before that step ends.
-- **Sort it out for me** leaves the dish in if it can't wait for as long as the change takes, unless leaving it in is a clash in itself.
+- **Sort it out for me** doesn't take the dish out if it can't wait for as long as the change takes, unless leaving it in is a clash in itself.
 
 ## Where the brief was silent
 

@@ -11,6 +11,7 @@ pub type Starts = List<List<Int>>
 
 // `turns` names each dish once for each of its steps, and says in what order they get to choose. On
 // its turn a dish places the last of its remaining steps, as late as it can up to that step's wish.
+// A dish that places several steps on one turn has nothing to do on its last turns.
 pub data Strategy { turns: List<Size>, wishes: Starts }
 
 pub fn place_all(meal: Meal, strategy: Strategy) -> Starts {
