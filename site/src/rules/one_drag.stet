@@ -4,7 +4,7 @@ import ./dish { is_taken_ahead, longest_plan }
 import ./heat { hottest }
 import ./kitchen { Kitchen, Resource }
 import ./meal { Booking, Meal, StepId }
-import ./usage { load_at }
+import ./usage { load_at, part_needs_less }
 
 part proofs/one_drag
 

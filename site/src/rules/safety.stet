@@ -3,7 +3,7 @@
 import ./clashes
 import ./dish { Step }
 import ./meal { Booking, Meal, StepId }
-import ./usage { load_at }
+import ./usage { load_at, part_needs_less }
 
 // `Meal.bookings` claims the first half, and `clashes.find` claims the second if it finds nothing.
 spec fn is_cleared(meal: Meal, bookings: [Booking]) -> Bool {
@@ -42,17 +42,31 @@ proof fn load_counts_both(bookings: [Booking], i: Int, j: Int, at: Int) {
     >= bookings[i].demand_at(:hands, at) + bookings[j].demand_at(:hands, at)
 }
 
-// Whichever dishes are in the oven at one minute, they take up no more shelves than it has.
-pub proof fn never_overfills_the_oven(meal: Meal, bookings: [Booking], at: Int) {
-  require is_cleared(meal, bookings)
-  claim bookings.sum(it => halves_taken(it, at)) <= 2 * meal.kitchen.shelves
-
-  prove bookings.sum(it => halves_taken(it, at)) == load_at(bookings, :shelves, at)
+spec fn are_under_way(meal: Meal, ids: [StepId], minute: Int) -> Bool {
+  ids.all_distinct(id => id) and every id in ids { is_under_way(meal, id, minute) }
 }
 
-spec fn halves_taken(booking: Booking, at: Int) -> Int {
-  :oven(_, room) = booking.place else return 0
-  if at < booking.start or at >= booking.end { 0 } else { room.halves }
+// Whichever pans are on the heat at one minute, there's a burner for each.
+pub proof fn never_runs_out_of_burners(meal: Meal, bookings: [Booking], pans: [StepId], at: Int) {
+  require is_cleared(meal, bookings) and are_under_way(meal, pans, at)
+  require every pan in pans { step(meal, pan).place is :burner }
+  claim pans.size <= meal.kitchen.burners
+
+  part_needs_less(pans.map(pan => meal.booking(pan)), bookings, :burners, at)
+}
+
+// Whichever dishes are in the oven at one minute, they take up no more shelves than it has.
+pub proof fn never_overfills_the_oven(meal: Meal, bookings: [Booking], trays: [StepId], at: Int) {
+  require is_cleared(meal, bookings) and are_under_way(meal, trays, at)
+  claim trays.sum(tray => halves_taken(step(meal, tray))) <= 2 * meal.kitchen.shelves
+
+  part_needs_less(trays.map(tray => meal.booking(tray)), bookings, :shelves, at)
+  prove trays.sum(tray => halves_taken(step(meal, tray)))
+    == load_at(trays.map(tray => meal.booking(tray)), :shelves, at)
+}
+
+spec fn halves_taken(tray: Step) -> Int {
+  if tray.place is :oven(_, room) { room.halves } else { 0 }
 }
 
 // The opening minutes of a step in which the oven is on its way from the same dish's last step.

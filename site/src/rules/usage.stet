@@ -9,6 +9,15 @@ pub fn load_at(bookings: [Booking], resource: Resource, minute: Int) -> Int {
   bookings.sum(booking => booking.demand_at(resource, minute))
 }
 
+pub proof fn part_needs_less(part: [Booking], whole: [Booking], resource: Resource, minute: Int) {
+  require part.all_distinct(booking => booking.id) and every booking in part { whole.has(booking) }
+  claim load_at(part, resource, minute) <= load_at(whole, resource, minute)
+
+  if part.is_empty() { return }
+  at = whole.find(part[0]) else return
+  part_needs_less(part.without(0), whole.without(at), resource, minute)
+}
+
 // Returns the stretches in order, and leaves out the times when the resource is idle.
 pub fn stretches(bookings: [Booking], resource: Resource) -> List<Stretch> {
   claim every stretch in result { is_accurate(stretch, bookings, resource) }

@@ -37,15 +37,6 @@ proof fn part_is_workable(meal: Meal, ids: [StepId]) {
   }
 }
 
-proof fn part_needs_less(part: [Booking], whole: [Booking], resource: Resource, minute: Int) {
-  require part.all_distinct(booking => booking.id) and every booking in part { whole.has(booking) }
-  claim load_at(part, resource, minute) <= load_at(whole, resource, minute)
-
-  if part.is_empty() { return }
-  at = whole.find(part[0]) else return
-  part_needs_less(part.without(0), whole.without(at), resource, minute)
-}
-
 proof fn no_cure_further_back(meal: Meal, id: StepId, near_start: Int, near: Meal, start: Int) {
   require meal.has(id)
     and -longest_plan <= start < near_start
