@@ -111,10 +111,14 @@ pub fn Dish.overdue(self, index: Size) -> Int {
   max(0, @wait_after(index) - limit)
 }
 
+pub spec fn Dish.is_retiming_of(self, other: Dish) -> Bool {
+  @steps == other.steps and identical(self, Dish { ..other, starts: @starts })
+}
+
 // Gives the steps new times, unless those would put them out of order.
 pub fn Dish.retime(edit self, starts: [Int]) -> ignorable Bool {
   claim result == are_in_order(@steps, starts)
-  claim identical(self, Dish { ..old self, starts: @starts })
+  claim @is_retiming_of(old self)
   claim @starts == if result { starts } else { old @starts }
 
   if not are_in_order(@steps, starts) { return false }
@@ -126,7 +130,7 @@ pub fn Dish.retime(edit self, starts: [Int]) -> ignorable Bool {
 // that would reach back further than a plan can is ignored.
 pub fn Dish.move_step(edit self, index: Size, start: Int) {
   require index < @steps.size
-  claim identical(self, Dish { ..old self, starts: @starts })
+  claim @is_retiming_of(old self)
   claim if start <= old @starts[0] { is_taken_ahead(self, old self, index, start) }
 
   var wished = copy @starts

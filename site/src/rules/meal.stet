@@ -50,6 +50,14 @@ pub fn Meal.has(self, id: StepId) -> Bool {
 
 pub fn Meal.step(self, id: StepId) -> read Step { @dishes[id.dish].steps[id.step] }
 
+// Only the steps' times differ. The kitchen, the time of dinner and all the names are the same, and
+// so is what each step is and needs.
+pub spec fn Meal.is_retiming_of(self, other: Meal) -> Bool {
+  identical(self, Meal { ..other, dishes: @dishes })
+    and @dishes.size == other.dishes.size
+    and every i, dish in other.dishes { @dishes[i].is_retiming_of(dish) }
+}
+
 // A step that isn't in the meal can't be moved, so that gives the meal as it is.
 pub fn Meal.with_step_at(take self, id: StepId, start: Int) -> Meal {
   if @has(id) { @dishes[id.dish].move_step(id.step, start) }

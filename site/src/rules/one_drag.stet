@@ -28,7 +28,7 @@ spec fn leaves_trouble(meal: Meal, id: StepId, start: Int) -> Bool {
 // Makes the shortest move that leaves the plan all clear, if there is one.
 pub fn cured(meal: Meal) -> Meal? {
   claim if result is some(it) {
-    is_all_clear(it) and has_same_steps(it, meal)
+    is_all_clear(it) and it.is_retiming_of(meal)
   } else {
     not can_be_cured(meal)
   }
@@ -37,10 +37,6 @@ pub fn cured(meal: Meal) -> Meal? {
   cures = meal.step_ids().filter_map(id => (id, try curing_start(meal, id)))
   (id, start) = try cures.min_by(((step, to)) => (to - meal.booking(step).start).abs())
   (copy meal).with_step_at(id, start)
-}
-
-pub spec fn has_same_steps(a: Meal, b: Meal) -> Bool {
-  a.dishes.size == b.dishes.size and every i, dish in b.dishes { a.dishes[i].steps == dish.steps }
 }
 
 // Tries every minute that could help, nearest first.

@@ -9,8 +9,10 @@ import ./placing { Starts, Strategy, place_all }
 
 // `effort` is roughly how many steps get placed in all, so a large meal has fewer tries.
 pub fn untangled(meal: Meal, seed: u64, effort: Int = 300_000) -> Meal {
-  claim result.dishes.size == meal.dishes.size
-  claim every i, dish in meal.dishes { result.dishes[i].steps == dish.steps }
+  claim result.is_retiming_of(meal)
+
+  // The cook's layout is only ever changed for a better one.
+  claim identical(result, meal) or is_better(result, meal)
 
   // If trouble is left, no one drag would cure it, either in the cook's layout or in the new one.
   claim is_all_clear(result) or not (can_be_cured(meal) or can_be_cured(result))
@@ -20,7 +22,23 @@ pub fn untangled(meal: Meal, seed: u64, effort: Int = 300_000) -> Meal {
   if is_all_clear(best) { best } else { cured(meal) else cured(best) else best }
 }
 
+// It has fewer clashes, or as many and fewer minutes of waiting too long.
+spec fn is_better(after: Meal, before: Meal) -> Bool {
+  left = clashes.find(after.bookings(), after.kitchen).size
+  had = clashes.find(before.bookings(), before.kitchen).size
+  left < had or (left == had and minutes_overdue(after) < minutes_overdue(before))
+}
+
+spec fn minutes_overdue(meal: Meal) -> Int {
+  claim result >= 0 and (result == 0) == meal.going_cold().is_empty()
+
+  meal.step_ids().sum(id => meal.dishes[id.dish].overdue(id.step))
+}
+
 fn improved(meal: Meal, seed: u64, effort: Int) -> Meal {
+  claim result.is_retiming_of(meal)
+  claim identical(result, meal) or is_better(result, meal)
+
   starts = search(meal, seed, effort / meal.step_ids().size)
   var proposed = copy meal
   for i in 0..meal.dishes.size { proposed.dishes[i].retime(starts[i]) }

@@ -1,6 +1,10 @@
 // Why the minutes that the search for a drag skips can't hold a cure.
 part of one_drag
 
+spec fn has_same_steps(a: Meal, b: Meal) -> Bool {
+  a.dishes.size == b.dishes.size and every i, dish in b.dishes { a.dishes[i].steps == dish.steps }
+}
+
 spec fn differs_only_in(dish: Size, a: Meal, b: Meal) -> Bool {
   identical(a, Meal { ..b, dishes: a.dishes })
     and a.dishes.size == b.dishes.size
