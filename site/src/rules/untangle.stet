@@ -3,6 +3,7 @@
 // that isn't all clear, every single drag is tried.
 import random
 import ./clashes
+import ./dish { longest_plan }
 import ./meal { Meal }
 import ./one_drag { can_be_cured, cured, is_all_clear }
 import ./placing { Starts, Strategy, place_all }
@@ -14,6 +15,11 @@ pub fn untangled(meal: Meal, seed: u64, effort: Int = 300_000) -> Meal {
   // The cook's layout is only ever changed for a better one.
   claim identical(result, meal) or is_better(result, meal)
 
+  // If the search clears the clashes, they stay cleared. That it does is only tested.
+  claim if improved(meal, seed, effort) returns searched and clash_count(searched) == 0 {
+    clash_count(result) == 0
+  }
+
   // If trouble is left, no one drag would cure it, either in the cook's layout or in the new one.
   claim is_all_clear(result) or not (can_be_cured(meal) or can_be_cured(result))
 
@@ -24,10 +30,11 @@ pub fn untangled(meal: Meal, seed: u64, effort: Int = 300_000) -> Meal {
 
 // It has fewer clashes, or as many and fewer minutes of waiting too long.
 spec fn is_better(after: Meal, before: Meal) -> Bool {
-  left = clashes.find(after.bookings(), after.kitchen).size
-  had = clashes.find(before.bookings(), before.kitchen).size
+  (left, had) = (clash_count(after), clash_count(before))
   left < had or (left == had and minutes_overdue(after) < minutes_overdue(before))
 }
+
+spec fn clash_count(meal: Meal) -> Int { clashes.find(meal.bookings(), meal.kitchen).size }
 
 spec fn minutes_overdue(meal: Meal) -> Int {
   claim result >= 0 and (result == 0) == meal.going_cold().is_empty()
@@ -58,7 +65,7 @@ const rounds = 6
 // Each round starts by accepting changes for the worse, to get out of a rut, and grows stricter.
 fn search(meal: Meal, seed: u64, tries: Int) -> Starts {
   var dice = random.new(seed)
-  var best = as_it_stands(meal)
+  var best = first_strategy(meal)
   var best_cost = cost(meal, place_all(meal, best))
   for _ in 0..rounds {
     var current = best, current_cost = best_cost
@@ -66,7 +73,7 @@ fn search(meal: Meal, seed: u64, tries: Int) -> Starts {
       next = varied(meal, current, edit dice)
       next_cost = cost(meal, place_all(meal, next))
       tolerance = 40 * cold_weight * left * left / (tries / rounds).pow(2)
-      if next_cost > current_cost + dice.below(tolerance + 1) { continue }
+      if next_cost > (current_cost.0, current_cost.1 + dice.below(tolerance + 1)) { continue }
       (current, current_cost) = (next, next_cost)
       if current_cost < best_cost { (best, best_cost) = (current, current_cost) }
     }
@@ -75,12 +82,22 @@ fn search(meal: Meal, seed: u64, tries: Int) -> Starts {
   place_all(meal, best)
 }
 
-fn as_it_stands(meal: Meal) -> Strategy {
+// The cook's own layout. Steps give way by going earlier, so if that runs out of week, they all
+// start again from dinner.
+fn first_strategy(meal: Meal) -> Strategy {
   turns = meal.bookings().sorted_by(booking => -booking.end).map(booking => booking.id.dish)
-  Strategy { turns, wishes: meal.dishes.map(dish => dish.starts) }
+  var strategy = Strategy { turns, wishes: meal.dishes.map(dish => dish.starts) }
+  if minutes_over_a_week(place_all(meal, strategy)) > 0 {
+    for edit wishes in strategy.wishes { wishes.fill(0) }
+  }
+
+  strategy
 }
 
-fn cost(meal: Meal, starts: Starts) -> Int {
+fn minutes_over_a_week(starts: Starts) -> Int { starts.sum(it => max(0, -longest_plan - it[0])) }
+
+// A layout that's longer than a week can't be used at all, so that counts before anything else.
+fn cost(meal: Meal, starts: Starts) -> (Int, Int) {
   var total = 0
   for d, dish in meal.dishes {
     for s, step in dish.steps {
@@ -90,7 +107,7 @@ fn cost(meal: Meal, starts: Starts) -> Int {
     }
   }
 
-  total
+  (minutes_over_a_week(starts), total)
 }
 
 // Makes one small change, at random.

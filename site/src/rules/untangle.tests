@@ -1,5 +1,7 @@
 import ../recipes
+import ./dish { Dish, Wait }
 import ./examples { Sketch, big_turkey, ham, oven_at, single, sketched, two_heat_pie }
+import ./heat { hottest }
 import ./kitchen { Kitchen }
 
 test "all twelve recipes get through two shelves, with nothing left too long" {
@@ -37,9 +39,64 @@ test "a dish that's too big for the oven doesn't stop the other clashes from bei
   expect trouble(meal) == (2, 0) and trouble(untangled(meal, 0, effort: 500)) == (1, 0)
 }
 
-test "every clash is cleared if each dish fits by itself" (dishes: List<List<Sketch>>, seed: u64) {
+test "steps that clash at the very start of the week are moved later" {
+  by_hand = single(-longest_plan, 10 - longest_plan, needs_hands: true)
+  meal = Meal { dishes: [by_hand, by_hand, by_hand] }
+  expect trouble(untangled(meal, u64(each(0..3)), effort: each(0, 2000))) == (0, 0)
+}
+
+test "a wait for dinner is given up if the work needs the whole week" {
+  by_hand = single(-100 - longest_plan / 3, -100, needs_hands: true)
+  expect trouble(untangled(Meal { dishes: [by_hand, by_hand, by_hand] }, 0, effort: 0)) == (0, 0)
+}
+
+test "more work than a week can hold is left as it is" {
+  by_hand = single(-6000, 0, needs_hands: true)
+  meal = Meal { dishes: [by_hand, by_hand] }
+  expect untangled(meal, 0, effort: 200) == meal
+}
+
+// Trying every drag is slow for hundreds of steps, so the whole button gets meals of a usual size.
+type FewSteps = List<Sketch> where it.size <= 6
+type FewDishes = List<FewSteps> where it.size <= 8
+
+fn fits_by_itself(dish: Dish, kitchen: Kitchen) -> Bool {
+  not dish.steps.any(step => step.place is :oven(_, room) and room.halves > 2 * kitchen.shelves)
+}
+
+test "every clash is cleared if each dish fits by itself" (
+  dishes: FewDishes,
+  kitchen: Kitchen,
+  minutes_ahead: Wait,
+  seed: u64,
+) {
+  var fitting = sketched(dishes).dishes.filter(dish => fits_by_itself(dish, kitchen))
+  for edit dish in fitting {
+    shift = min(minutes_ahead, dish.starts[0] + longest_plan)
+    expect dish.retime(dish.starts.map(start => start - shift))
+  }
+
+  sorted_out = untangled(Meal { kitchen, dishes: fitting }, seed, effort: 200)
+  expect clashes.find(sorted_out.bookings(), kitchen).is_empty()
+}
+
+// How long the steps take one after another, with the longest change of heat before each bake.
+fn minutes_in_turn(meal: Meal) -> Int {
+  change = hottest * max(meal.kitchen.warming, meal.kitchen.cooling)
+  steps = meal.dishes.flat_map(dish => dish.steps)
+  steps.sum(step => step.minutes) + change * steps.count(step => step.place is :oven(_, _))
+}
+
+// By its claim, `untangled` then leaves no clash in these meals either.
+test "the search clears every clash, however many steps there are" (
+  dishes: List<List<Sketch>>,
+  seed: u64,
+) {
   meal = Meal { ..sketched(dishes), kitchen: Kitchen { shelves: 3, burners: 2 } }
-  expect is_all_clear(meal) or trouble(improved(meal, seed, 200)).0 == 0
+  expect is_all_clear(meal)
+    or trouble(improved(meal, seed, 200)).0 == 0
+    or (minutes_in_turn(meal) > longest_plan
+      and minutes_over_a_week(search(meal, seed, 200 / meal.step_ids().size)) > 0)
 }
 
 // The search is given no effort, so that it misses as much as it can.
