@@ -131,16 +131,14 @@ pub fn Dish.retime(edit self, starts: [Int]) -> ignorable Bool {
 pub fn Dish.move_step(edit self, index: Size, start: Int) {
   require index < @steps.size
   claim @is_retiming_of(old self)
-  claim if start <= old @starts[0] { is_taken_ahead(self, old self, index, start) }
+  claim is_dragged(self, old self, index, start)
 
   var wished = copy @starts
   wished[index] = start
   for later in index + 1..@steps.size {
-    invariant if start <= @starts[0] {
-      every i in index..later {
-        wished[i] == @start_ahead(index, start, i) and wished[i] <= @starts[i]
-      }
-    }
+    invariant wished[index] == start and every i in 0..index { wished[i] == @starts[i] }
+    invariant every i in later..@steps.size { wished[i] == @starts[i] }
+    invariant every i in index + 1..later { wished[i] == @start_after(i, wished[i - 1]) }
 
     ready = wished[later - 1] + @steps[later - 1].minutes
     wished[later] = if @is_coupled(later - 1) { ready } else { max(wished[later], ready) }
@@ -153,13 +151,40 @@ pub fn Dish.move_step(edit self, index: Size, start: Int) {
 
   spec wishes = wished
   starts = pulled_back(@steps, wished)
-  prove if start <= @starts[0] {
-    every i in 0..@steps.size { starts[i] == @start_ahead(index, start, i) }
-  } by {
-    lands_ahead(self, index, start, wishes, starts, 0)
-  }
-
+  proof lands(self, index, start, wishes, starts)
   @retime(starts)
+}
+
+// Where a drag leaves every step. The one that's dragged lands where it's put, or else as late as
+// the rest of the dish allows, and each of the others goes by its neighbor on that side.
+pub spec fn is_dragged(after: Dish, before: Dish, moved: Size, start: Int) -> Bool {
+  require moved < before.steps.size and after.steps == before.steps
+
+  if start - before.work_before(moved) < -longest_plan { return after.starts == before.starts }
+  before.is_laid_around(after.starts, moved, start)
+}
+
+spec fn Dish.is_laid_around(self, starts: [Int], moved: Size, start: Int) -> Bool {
+  require moved < @steps.size and starts.size == @steps.size
+
+  starts[moved] == min(start, @work_before(moved) - @work_before(@steps.size))
+    and every i in 0..moved { starts[i] == @start_before(i, starts[i + 1]) }
+    and every i in moved + 1..@steps.size { starts[i] == @start_after(i, starts[i - 1]) }
+}
+
+// A step stays where it was, unless the next one runs into it or it's coupled to that.
+spec fn Dish.start_before(self, index: Size, next_start: Int) -> Int {
+  require index < @steps.size
+
+  touching = next_start - @steps[index].minutes
+  if @is_coupled(index) { touching } else { min(@starts[index], touching) }
+}
+
+spec fn Dish.start_after(self, index: Size, last_start: Int) -> Int {
+  require 0 < index < @steps.size
+
+  touching = last_start + @steps[index - 1].minutes
+  if @is_coupled(index - 1) { touching } else { max(@starts[index], touching) }
 }
 
 // A step that's moved ahead of its whole dish takes along those before it and those coupled to it.
@@ -193,14 +218,17 @@ pub spec fn is_taken_ahead(after: Dish, before: Dish, moved: Size, start: Int) -
   every i in 0..before.steps.size { after.starts[i] == before.start_ahead(moved, start, i) }
 }
 
-// A step whose result can't wait at all moves as one with the step that follows it.
+// A step whose result can't wait at all moves as one with the next, unless they're apart already.
 fn Dish.is_coupled(self, index: Size) -> Bool {
+  claim result == (@steps[index].can_wait == 0 and @overdue(index) == 0)
+
   @steps[index].can_wait == 0 and @wait_after(index) == 0
 }
 
 // Takes out every wait, so that the dish is ready just as dinner is served.
 pub fn Dish.close_up(edit self) {
-  claim @steps == old @steps
+  claim @is_retiming_of(old self)
+  claim every i in 0..@steps.size { @wait_after(i) == 0 }
 
   @move_step(0, 0)
 }

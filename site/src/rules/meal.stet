@@ -1,6 +1,6 @@
 // A whole plan, which is what the page saves, and its steps seen as bookings of the kitchen.
 import json { Json }
-import ./dish { Dish, Place, Step }
+import ./dish { Dish, Place, Step, is_dragged }
 import ./heat { Range }
 import ./kitchen { Kitchen, Resource }
 
@@ -60,6 +60,15 @@ pub spec fn Meal.is_retiming_of(self, other: Meal) -> Bool {
 
 // A step that isn't in the meal can't be moved, so that gives the meal as it is.
 pub fn Meal.with_step_at(take self, id: StepId, start: Int) -> Meal {
+  claim result.is_retiming_of(old self)
+  claim every i, dish in old @dishes {
+    if i == id.dish and id.step < dish.steps.size {
+      is_dragged(result.dishes[i], dish, id.step, start)
+    } else {
+      identical(result.dishes[i], dish)
+    }
+  }
+
   if @has(id) { @dishes[id.dish].move_step(id.step, start) }
   self
 }

@@ -1,6 +1,6 @@
 // Whether moving a single step would leave a plan with no clash, and nothing waiting too long.
 import ./clashes
-import ./dish { is_taken_ahead, longest_plan }
+import ./dish { is_dragged, lands_ahead, longest_plan }
 import ./heat { hottest }
 import ./kitchen { Kitchen, Resource }
 import ./meal { Booking, Meal, StepId }

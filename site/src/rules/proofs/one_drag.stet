@@ -45,14 +45,16 @@ proof fn no_cure_further_back(meal: Meal, id: StepId, near_start: Int, near: Mea
   require meal.has(id)
     and -longest_plan <= start < near_start
     and is_out_of_the_way(meal, id, near_start)
-  require is_moved_ahead(near, meal, id, near_start)
+  require is_moved(near, meal, id, near_start)
   claim if is_all_clear(meal) returns false and is_all_clear(near) returns false {
     leaves_trouble(meal, id, start)
   }
 
   if meal.with_step_at(id, start) returns far {
     dish = meal.dishes[id.dish]
-    prove is_moved_ahead(far, meal, id, start)
+    prove is_moved(far, meal, id, start)
+    lands_ahead(near.dishes[id.dish], dish, id.step, near_start)
+    lands_ahead(far.dishes[id.dish], dish, id.step, start)
 
     // A move that reaches back over a week is ignored, which leaves the meal in its trouble.
     if start - dish.work_before(id.step) >= -longest_plan {
@@ -65,11 +67,11 @@ proof fn no_cure_further_back(meal: Meal, id: StepId, near_start: Int, near: Mea
   }
 }
 
-spec fn is_moved_ahead(moved: Meal, meal: Meal, id: StepId, start: Int) -> Bool {
+spec fn is_moved(moved: Meal, meal: Meal, id: StepId, start: Int) -> Bool {
   meal.has(id)
     and differs_only_in(id.dish, moved, meal)
     and has_same_steps(moved, meal)
-    and is_taken_ahead(moved.dishes[id.dish], meal.dishes[id.dish], id.step, start)
+    and is_dragged(moved.dishes[id.dish], meal.dishes[id.dish], id.step, start)
 }
 
 // The steps before `cut` all come `shift` minutes later, and still end well before it.
