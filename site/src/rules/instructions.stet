@@ -1,5 +1,6 @@
 // The one merged list of what to do, and when.
 import ./dial { Firing }
+import ./dish { Place }
 import ./heat { Heat }
 import ./meal { Meal, StepId }
 
@@ -17,25 +18,102 @@ pub data Instruction { at: Int, action: Action }
 
 pub fn list(meal: Meal) -> List<Instruction> {
   // Every step is listed exactly once, and at its own time.
-  claim every id: StepId {
-    result.count(line => line.action == :begin(id)) == Int(meal.has(id))
+  claim every id: StepId { times_listed(result, :begin(id)) == Int(meal.has(id)) }
+
+  // So is each time that a dish comes out of the oven, or off the heat.
+  claim has_each_removal(meal, result)
+  claim every line in result { is_on_time(meal, line) }
+  claim are_in_order(result)
+
+  in_order(meal, all_lines(meal))
+}
+
+// They go by time, and within a minute, dishes come out before any step begins.
+spec fn are_in_order(lines: [Instruction]) -> Bool {
+  every j, later in lines {
+    every i in 0..j {
+      if lines[i].action is :begin(_) and later.action is :take_out(_) | :take_off(_) {
+        lines[i].at < later.at
+      } else {
+        lines[i].at <= later.at
+      }
+    }
+  }
+}
+
+spec fn times_listed(lines: [Instruction], action: Action) -> Int {
+  lines.count(line => line.action == action)
+}
+
+spec fn is_on_time(meal: Meal, line: Instruction) -> Bool {
+  match line.action {
+    :begin(id) => meal.has(id) and line.at == meal.dishes[id.dish].starts[id.step]
+    :take_out(id) | :take_off(id) => meal.has(id)
+      and line.at
+        == meal.dishes[id.dish].starts[id.step] + meal.dishes[id.dish].steps[id.step].minutes
+    else => true
+  }
+}
+
+spec fn has_each_removal(meal: Meal, lines: [Instruction]) -> Bool {
+  every id: StepId {
+    times_listed(lines, :take_out(id)) == Int(comes_out(meal, id))
+      and times_listed(lines, :take_off(id)) == Int(comes_off(meal, id))
+  }
+}
+
+spec fn comes_out(meal: Meal, id: StepId) -> Bool {
+  journey(meal, id) is some((:oven(_, _), :counter | :burner))
+}
+
+spec fn comes_off(meal: Meal, id: StepId) -> Bool {
+  journey(meal, id) is some((:burner, :counter | :oven(_, _)))
+}
+
+// Where a dish is during a step, and where it is just afterward. It does any waiting on the
+// counter.
+spec fn journey(meal: Meal, id: StepId) -> (Place, Place)? {
+  if not meal.has(id) { return none }
+  dish = meal.dishes[id.dish]
+  step = dish.steps[id.step]
+  goes_on = id.step + 1 < dish.steps.size
+    and dish.starts[id.step + 1] == dish.starts[id.step] + step.minutes
+  (step.place, if goes_on { dish.steps[id.step + 1].place } else { :counter })
+}
+
+fn all_lines(meal: Meal) -> List<Instruction> {
+  claim every id: StepId { times_listed(result, :begin(id)) == Int(meal.has(id)) }
+  claim has_each_removal(meal, result)
+  claim every line in result { is_on_time(meal, line) }
+
+  (begun, removed, turns) = (beginnings(meal), removals(meal), oven_settings(meal))
+  dinner = Instruction { at: 0, action: :serve }
+  prove every action: Action {
+    times_listed(begun + removed + turns + [dinner], action) == match action {
+      :begin(_) => times_listed(begun, action)
+      :take_out(_) | :take_off(_) => times_listed(removed, action)
+      :serve => 1
+      else => times_listed(turns, action)
+    }
   }
 
-  claim every line in result { is_on_time(meal, line) }
-  claim every i in 1..result.size { result[i - 1].at <= result[i].at }
+  begun + removed + turns + [dinner]
+}
 
-  var lines = beginnings(meal) + reminders(meal)
+fn in_order(meal: Meal, take lines: List<Instruction>) -> List<Instruction> {
+  claim is_permutation(result, old lines) and are_in_order(result)
+  claim every action: Action {
+    times_listed(result, action) == times_listed(old lines, action)
+  }
+
   lines.sort_by(line => (line.at, rank(meal, line.action)))
   lines
 }
 
-spec fn is_on_time(meal: Meal, line: Instruction) -> Bool {
-  :begin(id) = line.action else return true
-  meal.has(id) and line.at == meal.dishes[id.dish].starts[id.step]
-}
-
 // Within one minute, room is made first, and a job that ties up the cook's hands comes last.
 fn rank(meal: Meal, action: Action) -> Int {
+  claim result >= 0 and (result == 0) == (action is :take_out(_) | :take_off(_))
+
   match action {
     :take_out(_) | :take_off(_) => 0
     :preheat(_) | :turn_up(_) | :turn_down(_) | :switch_off => 1
@@ -45,17 +123,15 @@ fn rank(meal: Meal, action: Action) -> Int {
 }
 
 fn beginnings(meal: Meal) -> List<Instruction> {
-  claim every id: StepId {
-    result.count(line => line.action == :begin(id)) == Int(meal.has(id))
-  }
+  claim every id: StepId { times_listed(result, :begin(id)) == Int(meal.has(id)) }
 
-  claim every line in result { is_on_time(meal, line) }
+  claim every line in result { line.action is :begin(_) and is_on_time(meal, line) }
 
   ids = meal.step_ids()
   var lines = List<Instruction>()
   for done, next in ids {
     invariant every id: StepId {
-      lines.count(line => line.action == :begin(id)) == ids[..done].count(listed => listed == id)
+      times_listed(lines, :begin(id)) == ids[..done].count(listed => listed == id)
     }
 
     lines.push(Instruction { at: meal.booking(next).start, action: :begin(next) })
@@ -64,20 +140,33 @@ fn beginnings(meal: Meal) -> List<Instruction> {
   lines
 }
 
-// The lines that the cook didn't enter, but which follow from her steps.
-fn reminders(meal: Meal) -> List<Instruction> {
-  claim every line in result { line.action is not :begin(_) }
+fn removals(meal: Meal) -> List<Instruction> {
+  claim has_each_removal(meal, result)
+  claim every line in result {
+    line.action is :take_out(_) | :take_off(_) and is_on_time(meal, line)
+  }
 
-  var lines = meal.step_ids().filter_map(id => removal(meal, id))
-  for firing in dial.firings(meal.bookings(), meal.kitchen) { lines.append(dial_turns(firing)) }
-  lines.push(Instruction { at: 0, action: :serve })
+  ids = meal.step_ids()
+  var lines = List<Instruction>()
+  for done, next in ids {
+    invariant every id: StepId {
+      times_listed(lines, :take_out(id))
+        == if comes_out(meal, id) { ids[..done].count(listed => listed == id) } else { 0 }
+    }
+
+    invariant every id: StepId {
+      times_listed(lines, :take_off(id))
+        == if comes_off(meal, id) { ids[..done].count(listed => listed == id) } else { 0 }
+    }
+
+    if removal(meal, next) is some(line) { lines.push(line) }
+  }
+
   lines
 }
 
 // A dish stays where it is if its next step goes straight on in the same place.
 fn removal(meal: Meal, id: StepId) -> Instruction? {
-  claim if result is some(line) { line.action is not :begin(_) }
-
   booking = meal.booking(id)
   next = StepId { ..id, step: id.step + 1 }
   goes_on = meal.has(next) and meal.booking(next).start == booking.end
@@ -91,8 +180,20 @@ fn removal(meal: Meal, id: StepId) -> Instruction? {
   Instruction { at: booking.end, action }
 }
 
+spec fn Action.is_for_the_dial(self) -> Bool {
+  self is :preheat(_) | :turn_up(_) | :turn_down(_) | :switch_off
+}
+
+fn oven_settings(meal: Meal) -> List<Instruction> {
+  claim every line in result { line.action.is_for_the_dial() }
+
+  var lines = List<Instruction>()
+  for firing in dial.firings(meal.bookings(), meal.kitchen) { lines.append(dial_turns(firing)) }
+  lines
+}
+
 fn dial_turns(firing: Firing) -> List<Instruction> {
-  claim every line in result { line.action is not :begin(_) }
+  claim every line in result { line.action.is_for_the_dial() }
 
   var lines = List<Instruction>()
   for i, hold in firing.holds {

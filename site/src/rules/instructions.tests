@@ -1,5 +1,5 @@
 import ./dish { Dish, Step }
-import ./examples { oven_at, single }
+import ./examples { Sketch, oven_at, single, sketched }
 
 fn listed(dishes: List<Dish>) -> List<(Int, Action)> {
   list(Meal { dishes }).map(line => (line.at, line.action))
@@ -38,4 +38,42 @@ test "a dish stays in the oven between two steps, unless there's a wait" {
   expect listed([dish]).filter(line => line.1 is :take_out(_)).map(line => line.0) == [0]
   dish.move_step(0, -25)
   expect listed([dish]).filter(line => line.1 is :take_out(_)).map(line => line.0) == [-15, 0]
+}
+
+type Spot = counter | burner | oven
+
+table spot_of(place: Place) -> Spot {
+  :counter    => :counter
+  :burner     => :burner
+  :oven(_, _) => :oven
+}
+
+test "a cook who follows the list has each dish just where the timeline shows it" (
+  dishes: List<List<Sketch>>,
+) {
+  meal = sketched(dishes)
+  lines = list(meal)
+  var spots = List.filled(meal.dishes.size, Spot.counter)
+  for i, line in lines {
+    match line.action {
+      :begin(id) => {
+        wanted = spot_of(meal.step(id).place)
+        expect spots[id.dish] == :counter or spots[id.dish] == wanted
+        spots[id.dish] = wanted
+      }
+      :take_out(id) => expect replace(edit spots[id.dish], :counter) == :oven
+      :take_off(id) => expect replace(edit spots[id.dish], :counter) == :burner
+      else => {}
+    }
+
+    for minute in line.at..(lines.get(i + 1)?.at else 1) {
+      expect spots == meal.dishes.map(dish => spot_at(dish, minute))
+    }
+  }
+}
+
+fn spot_at(dish: Dish, minute: Int) -> Spot {
+  index = dish.starts.find_last_where(start => start <= minute) else return :counter
+  step = dish.steps[index]
+  if minute < dish.starts[index] + step.minutes { spot_of(step.place) } else { :counter }
 }
