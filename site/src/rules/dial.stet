@@ -1,8 +1,11 @@
 // Works out what to set the oven to, and when.
+import ./clashes { all_heats_agree }
 import ./heat { Heat, Range, hottest }
 import ./kitchen { Kitchen }
 import ./meal { Booking }
 import ./oven { Bake, get_along }
+
+part proofs/dial
 
 // The oven is steady at `heat` from `start` to `end`, and then changes until the next hold starts.
 pub data Hold { start: Int, end: Int, heat: Heat } where start <= end
@@ -11,11 +14,70 @@ pub data Hold { start: Int, end: Int, heat: Heat } where start <= end
 pub data Firing { on_at: Int, off_at: Int, holds: List<Hold> }
 
 pub fn firings(bookings: [Booking], kitchen: Kitchen) -> List<Firing> {
-  spells(bookings, kitchen).filter_map(spell => {
-    found = holds(spell, kitchen)
-    on_at = (try found.first()).start - kitchen.preheating
-    Firing { on_at, off_at: try spell.map(bake => bake.end).max(), holds: found }
-  })
+  claim if all_heats_agree(bookings, kitchen) { are_right_for(result, bookings, kitchen) }
+
+  all = spells(bookings, kitchen)
+  found = all.map(spell => firing_for(spell, kitchen))
+  prove if all_heats_agree(bookings, kitchen) { are_right_for(found, bookings, kitchen) } by {
+    spell_by_spell(bookings, all, found, kitchen)
+  }
+
+  found
+}
+
+// The oven can do all that's asked of it, and that gives every step its range.
+pub spec fn are_right_for(all: [Firing], bookings: [Booking], kitchen: Kitchen) -> Bool {
+  can_be_followed(all, kitchen) and every booking in bookings {
+    if Bake.of(booking, kitchen) is some(bake) {
+      any j, firing in all {
+        firing.serves(bake, kitchen) and every i in 0..j { all[i].off_at < booking.start }
+      }
+    }
+  }
+}
+
+// Between two firings, the oven has time to go right down.
+pub spec fn can_be_followed(all: [Firing], kitchen: Kitchen) -> Bool {
+  every j, firing in all {
+    firing.is_well_timed(kitchen)
+      and every i in 0..j { all[i].off_at + hottest * kitchen.cooling <= firing.on_at }
+  }
+}
+
+pub spec fn Firing.is_well_timed(self, kitchen: Kitchen) -> Bool {
+  not @holds.is_empty()
+    and @on_at + kitchen.preheating == @holds[0].start
+    and follow_on(@holds, kitchen)
+    and @holds[@holds.size - 1].end == @off_at
+}
+
+pub spec fn Firing.serves(self, bake: Bake, kitchen: Kitchen) -> Bool {
+  @on_at + kitchen.preheating <= bake.start
+    and bake.end <= @off_at
+    and every hold in @holds { hold.suits(bake, kitchen) }
+}
+
+fn firing_for(spell: [Bake], kitchen: Kitchen) -> Firing {
+  proved require not spell.is_empty()
+  claim if all_get_along(spell, kitchen) { is_firing_for(result, spell, kitchen) }
+
+  found = holds(spell.sorted_by(bake => bake.start), kitchen)
+  off_at = spell.map(bake => bake.end).max() else panic("a spell has a bake")
+  Firing { on_at: found[0].start - kitchen.preheating, off_at, holds: found }
+}
+
+// The oven is on for no longer than the spell needs.
+spec fn is_firing_for(firing: Firing, spell: [Bake], kitchen: Kitchen) -> Bool {
+  firing.is_well_timed(kitchen)
+    and every bake in spell { firing.serves(bake, kitchen) }
+    and any bake in spell { bake.start == firing.on_at + kitchen.preheating }
+    and any bake in spell { bake.end == firing.off_at }
+}
+
+spec fn all_get_along(bakes: [Bake], kitchen: Kitchen) -> Bool {
+  every a in bakes {
+    every b in bakes { get_along(kitchen, a, b) }
+  }
 }
 
 pub type Reading = off | warming(to: Heat) | cooling(to: Heat) | steady(at: Heat)
@@ -30,11 +92,21 @@ pub fn reading(all: [Firing], minute: Int) -> Reading {
 }
 
 // Splits the bakes wherever the oven is empty for long enough to go right down and heat up again.
-// Each spell has them in the order that they need their heats.
 fn spells(bookings: [Booking], kitchen: Kitchen) -> List<List<Bake>> {
+  claim are_made_of(result, bookings, kitchen) and are_far_apart(result, kitchen)
+  claim every booking in bookings { has_a_spell(booking, result, kitchen) }
+
   long_idle = kitchen.minutes_to_change(hottest, 0) + kitchen.preheating
   var found = List<List<Bake>>(), busy_until = 0
-  for booking in bookings.sorted_by(booking => booking.start) {
+  by_start = bookings.sorted_by(booking => booking.start)
+  for done, booking in by_start {
+    invariant are_made_of(found, bookings, kitchen) and are_far_apart(found, kitchen)
+    invariant every i in 0..done { has_a_spell(by_start[i], found, kitchen) }
+    invariant are_over_by(found, found.size, busy_until)
+    invariant if done < by_start.size {
+      are_over_by(found, found.size - 1, by_start[done].start - long_idle)
+    }
+
     bake = Bake.of(booking, kitchen) else continue
     if found.is_empty() or booking.start - busy_until >= long_idle {
       found.push([])
@@ -45,16 +117,44 @@ fn spells(bookings: [Booking], kitchen: Kitchen) -> List<List<Bake>> {
     busy_until = max(busy_until, bake.end)
   }
 
-  found.map(spell => spell.sorted_by(bake => bake.start))
+  found
+}
+
+spec fn are_made_of(all: [List<Bake>], bookings: [Booking], kitchen: Kitchen) -> Bool {
+  every spell in all {
+    not spell.is_empty() and every bake in spell {
+      any booking in bookings { Bake.of(booking, kitchen) == bake }
+    }
+  }
+}
+
+spec fn are_far_apart(all: [List<Bake>], kitchen: Kitchen) -> Bool {
+  every j, spell in all {
+    every bake in spell {
+      are_over_by(all, j, bake.start - kitchen.preheating - hottest * kitchen.cooling)
+    }
+  }
+}
+
+// The spells before its own are over when the dish goes in.
+spec fn has_a_spell(booking: Booking, all: [List<Bake>], kitchen: Kitchen) -> Bool {
+  bake = Bake.of(booking, kitchen) else return true
+  any j, spell in all { spell.has(bake) and are_over_by(all, j, booking.start - 1) }
+}
+
+spec fn are_over_by(all: [List<Bake>], count: Int, minute: Int) -> Bool {
+  require count <= all.size
+
+  every i in 0..count {
+    every bake in all[i] { bake.end <= minute }
+  }
 }
 
 // The heat is changed as late and as little as it can be. If the bakes clash, no settings suit them
 // all, and the oven goes to whichever needs it next.
 fn holds(bakes: [Bake], kitchen: Kitchen) -> List<Hold> {
-  spec is_clear = every a in bakes {
-    every b in bakes { get_along(kitchen, a, b) }
-  }
-
+  proved require are_by_start(bakes)
+  spec is_clear = all_get_along(bakes, kitchen)
   claim if is_clear {
     every hold in result { suits(hold, bakes, kitchen) }
   }
@@ -66,12 +166,21 @@ fn holds(bakes: [Bake], kitchen: Kitchen) -> List<Hold> {
       and bake.end <= result[result.size - 1].end
   }
 
+  claim if is_clear and not bakes.is_empty() {
+    any bake in bakes { bake.start == result[0].start }
+      and any bake in bakes { bake.end == result[result.size - 1].end }
+  }
+
   var found = List<Hold>()
   first_in = bakes.map(bake => bake.start).min() else return found
   last_out = bakes.map(bake => bake.end).max() else return found
   var heat = opening_heat(bakes)
   var now = first_in
   if most_urgent(bakes, kitchen, heat, first_in - 1) is some(next) {
+    prove if is_clear { first_in <= turn_by(next, kitchen, heat) } by {
+      opens_in_time(bakes, kitchen, heat, next, first_in)
+    }
+
     now = min(now, turn_by(next, kitchen, heat))
   }
 
@@ -87,6 +196,9 @@ fn holds(bakes: [Bake], kitchen: Kitchen) -> List<Hold> {
     }
 
     invariant (if found.is_empty() { now } else { found[0].start }) <= first_in
+    invariant if is_clear {
+      (if found.is_empty() { now } else { found[0].start }) == first_in and now <= last_out
+    }
 
     end = max(now, turn_by(next, kitchen, heat))
     found.push(Hold { start: now, end, heat })
@@ -101,10 +213,31 @@ fn holds(bakes: [Bake], kitchen: Kitchen) -> List<Hold> {
 
 // The heat that suits the first bake and is nearest to what the later ones will want.
 fn opening_heat(bakes: [Bake]) -> Heat {
+  claim is_as_near_as_can_be(result, bakes, 0)
+
   last = bakes.last() else return 0
   var heat: Heat = (last.range.low + last.range.high) / 2
-  for bake in reverse bakes { heat = bake.range.nearest(heat) }
+  for done, bake in reverse bakes {
+    invariant is_as_near_as_can_be(heat, bakes, done)
+
+    heat = bake.range.nearest(heat)
+  }
+
   heat
+}
+
+// It's too cool or too hot for a bake only where an earlier one holds it back.
+spec fn is_as_near_as_can_be(heat: Heat, bakes: [Bake], from: Size) -> Bool {
+  every j in from..bakes.size {
+    (heat >= bakes[j].range.low or any i in from..j { bakes[i].range.high <= heat })
+      and (heat <= bakes[j].range.high or any i in from..j { bakes[i].range.low >= heat })
+  }
+}
+
+spec fn are_by_start(bakes: [Bake]) -> Bool {
+  every j, later in bakes {
+    every i in 0..j { bakes[i].start <= later.start }
+  }
 }
 
 // The last minute at which the dial can leave `heat`, if the oven is to be ready for this bake.
@@ -128,14 +261,19 @@ fn most_urgent(bakes: [Bake], kitchen: Kitchen, heat: Heat, now: Int) -> Bake? {
 }
 
 // A hold suits a bake if it's within that bake's range, or is far enough off to change in between.
+pub spec fn Hold.suits(self, bake: Bake, kitchen: Kitchen) -> Bool {
+  held = Bake { start: @start, end: @end, range: Range { low: @heat, high: @heat } }
+  get_along(kitchen, held, bake)
+}
+
 spec fn suits(hold: Hold, bakes: [Bake], kitchen: Kitchen) -> Bool {
-  held = Bake { start: hold.start, end: hold.end, range: Range { low: hold.heat, high: hold.heat } }
-  every bake in bakes { get_along(kitchen, held, bake) }
+  every bake in bakes { hold.suits(bake, kitchen) }
 }
 
 // Between two holds there's just the time that the oven takes to get from one to the other.
 spec fn follow_on(all: [Hold], kitchen: Kitchen) -> Bool {
   every i in 1..all.size {
     all[i].start - all[i - 1].end == kitchen.minutes_to_change(all[i - 1].heat, all[i].heat)
+      and all[i].heat != all[i - 1].heat
   }
 }
