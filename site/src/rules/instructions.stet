@@ -25,11 +25,14 @@ pub fn list(meal: Meal) -> List<Instruction> {
   claim every line in result { is_on_time(meal, line) }
   claim are_in_order(result)
 
+  // safety.stet goes on from this, to show that following the list gives every dish its range.
+  claim sets_the_dial(result, dial.firings(meal.bookings(), meal.kitchen))
+
   in_order(meal, all_lines(meal))
 }
 
 // They go by time, and within a minute, dishes come out before any step begins.
-spec fn are_in_order(lines: [Instruction]) -> Bool {
+pub spec fn are_in_order(lines: [Instruction]) -> Bool {
   every j, later in lines {
     every i in 0..j {
       if lines[i].action is :begin(_) and later.action is :take_out(_) | :take_off(_) {
@@ -85,8 +88,10 @@ fn all_lines(meal: Meal) -> List<Instruction> {
   claim every id: StepId { times_listed(result, :begin(id)) == Int(meal.has(id)) }
   claim has_each_removal(meal, result)
   claim every line in result { is_on_time(meal, line) }
+  claim sets_the_dial(result, dial.firings(meal.bookings(), meal.kitchen))
 
-  (begun, removed, turns) = (beginnings(meal), removals(meal), oven_settings(meal))
+  (begun, removed) = (beginnings(meal), removals(meal))
+  turns = oven_settings(dial.firings(meal.bookings(), meal.kitchen))
   dinner = Instruction { at: 0, action: :serve }
   prove every action: Action {
     times_listed(begun + removed + turns + [dinner], action) == match action {
@@ -180,23 +185,61 @@ fn removal(meal: Meal, id: StepId) -> Instruction? {
   Instruction { at: booking.end, action }
 }
 
-spec fn Action.is_for_the_dial(self) -> Bool {
+pub spec fn Action.is_for_the_dial(self) -> Bool {
   self is :preheat(_) | :turn_up(_) | :turn_down(_) | :switch_off
 }
 
-fn oven_settings(meal: Meal) -> List<Instruction> {
+// The lines for the dial are the turns of these firings, with none left out and none added.
+pub spec fn sets_the_dial(lines: [Instruction], firings: [Firing]) -> Bool {
+  every line in lines {
+    if line.action.is_for_the_dial() { is_a_turn(line, firings) }
+  }
+    and every firing in firings {
+      every i in 0..=firing.holds.size { lines.has(turn(firing, i)) }
+    }
+}
+
+pub spec fn is_a_turn(line: Instruction, firings: [Firing]) -> Bool {
+  any firing in firings {
+    any i in 0..=firing.holds.size { line == turn(firing, i) }
+  }
+}
+
+// A firing has a turn of the dial that leads to each hold, and one more to switch off.
+pub spec fn turn(firing: Firing, index: Int) -> Instruction {
+  require 0 <= index <= firing.holds.size
+
+  hold = firing.holds.get(index) else return Instruction { at: firing.off_at, action: :switch_off }
+  if index == 0 {
+    return Instruction { at: firing.on_at, action: :preheat(hold.heat) }
+  }
+
+  before = firing.holds[index - 1]
+  action: Action = if hold.heat > before.heat { :turn_up(hold.heat) } else { :turn_down(hold.heat) }
+  Instruction { at: before.end, action }
+}
+
+fn oven_settings(firings: [Firing]) -> List<Instruction> {
   claim every line in result { line.action.is_for_the_dial() }
+  claim sets_the_dial(result, firings)
 
   var lines = List<Instruction>()
-  for firing in dial.firings(meal.bookings(), meal.kitchen) { lines.append(dial_turns(firing)) }
+  for done, firing in firings {
+    invariant sets_the_dial(lines, firings[..done])
+
+    lines.append(dial_turns(firing))
+  }
+
   lines
 }
 
 fn dial_turns(firing: Firing) -> List<Instruction> {
-  claim every line in result { line.action.is_for_the_dial() }
+  claim result.size == firing.holds.size + 1 and every i, line in result { line == turn(firing, i) }
 
   var lines = List<Instruction>()
   for i, hold in firing.holds {
+    invariant lines.size == i and every done, line in lines { line == turn(firing, done) }
+
     if i == 0 {
       lines.push(Instruction { at: firing.on_at, action: :preheat(hold.heat) })
     } else {

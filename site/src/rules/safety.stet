@@ -1,9 +1,12 @@
 // What must never happen to a cook who's told that her plan has no clashes. These claims are worded
 // from the dishes as she entered them, so they don't share a slip in the rules' own helpers.
 import ./clashes
+import ./dial
 import ./dish { Step }
+import ./instructions { Instruction }
 import ./meal { Booking, Meal, StepId }
 import ./usage { load_at, part_needs_less }
+import ./warmth { is_in_range, warmth_at }
 
 // `Meal.bookings` claims the first half, and `clashes.find` claims the second if it finds nothing.
 spec fn is_cleared(meal: Meal, bookings: [Booking]) -> Bool {
@@ -109,4 +112,64 @@ pub proof fn never_rushes_the_oven(
     hot_at - cool_at >= (higher.low - lower.high) * meal.kitchen.warming
       or cool_at - hot_at >= (higher.low - lower.high) * meal.kitchen.cooling
   }
+}
+
+// The page finds no clash of heats, and these are the lines that it prints.
+spec fn is_printed(meal: Meal, lines: [Instruction]) -> Bool {
+  instructions.list(meal) returns _
+    and lines == instructions.list(meal)
+    and clashes.all_heats_agree(meal.bookings(), meal.kitchen)
+}
+
+// A cook who follows the list has the oven within a step's range at every moment that it's needed.
+pub proof fn never_bakes_at_the_wrong_heat(meal: Meal, lines: [Instruction], id: StepId, at: Int) {
+  require is_printed(meal, lines) and needs_its_range(meal, id, at)
+  claim if step(meal, id).place is :oven(range, _) { is_in_range(lines, meal.kitchen, range, at) }
+
+  (bookings, kitchen) = (meal.bookings(), meal.kitchen)
+  warmth.bakes_in_range(
+    lines,
+    dial.firings(bookings, kitchen),
+    bookings,
+    kitchen,
+    meal.booking(id),
+    at,
+  )
+}
+
+// Even during its own change of heat, a dish is never in an oven that's off or still preheating.
+pub proof fn never_bakes_in_a_cold_oven(meal: Meal, lines: [Instruction], id: StepId, at: Int) {
+  require is_printed(meal, lines) and is_under_way(meal, id, at)
+  require step(meal, id).place is :oven(_, _)
+  claim warmth_at(lines, meal.kitchen, at) is not none
+
+  if needs_its_range(meal, id, at) {
+    never_bakes_at_the_wrong_heat(meal, lines, id, at)
+  } else {
+    (bookings, kitchen) = (meal.bookings(), meal.kitchen)
+    before = meal.booking(StepId { ..id, step: id.step - 1 })
+    warmth.stays_on(
+      lines,
+      dial.firings(bookings, kitchen),
+      bookings,
+      kitchen,
+      before,
+      meal.booking(id),
+      at,
+    )
+  }
+}
+
+// The list never says to do two different things to the dial in one minute.
+pub proof fn never_two_turns_at_once(
+  meal: Meal,
+  lines: [Instruction],
+  a: Instruction,
+  b: Instruction,
+) {
+  require is_printed(meal, lines) and lines.has(a) and lines.has(b)
+  require a.action.is_for_the_dial() and b.action.is_for_the_dial()
+  claim a == b or a.at != b.at
+
+  warmth.one_turn_at_a_time(dial.firings(meal.bookings(), meal.kitchen), meal.kitchen, a, b)
 }
