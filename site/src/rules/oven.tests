@@ -1,6 +1,7 @@
 // A pretend oven, which goes minute by minute. It reads the dishes as the cook entered them, and
 // uses none of the rules' helpers.
 import ./clashes
+import ./dial
 import ./dish { Dish }
 import ./examples { Sketch, sketched }
 import ./heat { Heat, hottest }
@@ -99,38 +100,47 @@ test "heats clash just when no turns of the dial could suit every dish" (
   })
 }
 
-// Does what the list says, and returns the moments at which a dish is in an oven that's off, still
-// preheating or out of its range.
-fn spoiled_moments(meal: Meal) -> List<Int> {
+// The oven once the lines for a moment have been followed. It has no setting while it's off.
+data Oven { moment: Int, setting: Heat?, is_preheated: Bool, warmth: Int, is_empty: Bool }
+
+// Does what the list says, and returns the oven at each moment.
+fn followed(meal: Meal) -> List<Oven> {
   (kitchen, lines) = (meal.kitchen, instructions.list(meal))
-  var spoiled = List<Int>(), inside = Set<Size>()
-  var warmth = 0, setting = 0, ready_at: Int? = none
-  for moment in lines[0].at..=0 {
+  var seen = List<Oven>(), inside = Set<Size>()
+  var warmth = 0, setting: Heat? = none, ready_at: Int? = none
+  for moment in lines[0].at - 1..=0 {
     for line in lines.filter(it => it.at == moment) {
       match line.action {
         :begin(id) => if meal.step(id).place is :oven(_, _) { _ = inside.add(id.dish) }
         :take_out(id) => _ = inside.swap_remove(id.dish)
         :preheat(heat) => {
-          setting = warmth_of(heat, kitchen)
-          warmth = setting
+          setting = heat
+          warmth = warmth_of(heat, kitchen)
           ready_at = moment + kitchen.preheating
         }
-        :turn_up(heat) | :turn_down(heat) => setting = warmth_of(heat, kitchen)
-        :switch_off => ready_at = none
+        :turn_up(heat) | :turn_down(heat) => setting = heat
+        :switch_off => (setting, ready_at) = (none, none)
         :take_off(_) | :serve => {}
       }
     }
 
-    is_ready = ready_at is some(at) and at <= moment
-    is_in_range = needs(meal, moment).all(range => {
-      warmth_of(range.low, kitchen) <= warmth <= warmth_of(range.high, kitchen)
-    })
-
-    if not (is_in_range and (is_ready or inside.is_empty())) { spoiled.push(moment) }
-    warmth += (setting - warmth).clamp(-kitchen.warming, kitchen.cooling)
+    is_preheated = ready_at is some(at) and at <= moment
+    seen.push(Oven { moment, setting, is_preheated, warmth, is_empty: inside.is_empty() })
+    warmth += (warmth_of(setting else 0, kitchen) - warmth).clamp(-kitchen.warming, kitchen.cooling)
   }
 
-  spoiled
+  seen
+}
+
+// The moments at which a dish is in an oven that's off, still preheating or out of its range.
+fn spoiled_moments(meal: Meal) -> List<Int> {
+  followed(meal).filter_map(oven => {
+    is_in_range = needs(meal, oven.moment).all(range => {
+      warmth_of(range.low, meal.kitchen) <= oven.warmth <= warmth_of(range.high, meal.kitchen)
+    })
+
+    if is_in_range and (oven.is_preheated or oven.is_empty) { none } else { oven.moment }
+  })
 }
 
 test "if no heats clash, a cook who follows the list spoils nothing" (
@@ -138,6 +148,23 @@ test "if no heats clash, a cook who follows the list spoils nothing" (
   speeds: Speeds,
 ) {
   expect spoiled_moments(baked(dishes, speeds, meal => not do_heats_clash(meal))).is_empty()
+}
+
+test "if no heats clash, the rehearsal shows the oven that the list gives" (
+  dishes: List<Bakings>,
+  speeds: Speeds,
+) {
+  meal = baked(dishes, speeds, it => not do_heats_clash(it))
+  firings = dial.firings(meal.bookings(), meal.kitchen)
+  for oven in followed(meal) {
+    expect dial.reading(firings, oven.moment) == readout(oven, meal.kitchen)
+  }
+}
+
+fn readout(oven: Oven, kitchen: Kitchen) -> dial.Reading {
+  heat = oven.setting else return :off
+  if not oven.is_preheated or oven.warmth < warmth_of(heat, kitchen) { return :warming(heat) }
+  if oven.warmth > warmth_of(heat, kitchen) { :cooling(heat) } else { :steady(heat) }
 }
 
 test "one press leaves any dishes so that they can be baked" (
