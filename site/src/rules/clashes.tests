@@ -1,4 +1,4 @@
-import ./dish { Dish, Step }
+import ./dish { Dish, Room, Step }
 import ./examples { Sketch, oven_at, single, sketched }
 import ./meal { Meal }
 
@@ -32,6 +32,15 @@ test "two small dishes share a shelf, and a dish can be too big by itself" {
   expect found_in([small, small], kitchen).is_empty()
   expect found_in([small, small, small], kitchen) == [(:crowding(:shelves, 3), -30, 0)]
   expect found_in([turkey], kitchen) == [(:crowding(:shelves, 4), -30, 0)]
+}
+
+test "a dish that takes every shelf fits, but leaves no room for the smallest" {
+  (room, shelves) = each((Room.one_shelf, 1), (Room.two_shelves, 2), (Room.three_shelves, 3))
+  large = single(-30, 0, oven_at(350, 350, room))
+  small = single(-10, 0, oven_at(350, 350, :half_shelf))
+  expect found_in([large], Kitchen { shelves }).is_empty()
+  expect found_in([large, small], Kitchen { shelves })
+    == [(:crowding(:shelves, 2 * shelves + 1), -10, 0)]
 }
 
 test "dishes share the oven if their ranges so much as touch" {

@@ -1,4 +1,7 @@
 import test_tabs { css, open_tab }
+import ../helpers { open_with, orders }
+import ../rules/examples { oven_at, single }
+import ../rules/meal { Meal }
 
 with test_tabs
 
@@ -17,6 +20,27 @@ test "the clashes follow the kitchen" {
     "For 15 min from 4:45 PM, you have 2 jobs at once.",
   ]
   expect tab.texts(css(".line time, .order"))[..2] == ["1:05 PM", "Preheat the oven to 180°C"]
+}
+
+test "the list turns the dial by the kitchen's own speeds, and in its scale" {
+  dishes = [
+    single(-150, -120, oven_at(350, 350)),
+    single(-90, -60, oven_at(425, 425)),
+    single(-20, 0, oven_at(325, 325)),
+  ]
+
+  tab = open_with(Meal { dishes })
+  tab.click("Kitchen")
+  tab.type("Minutes to preheat", "10")
+  tab.type("Minutes to warm by 25°F", "2")
+  tab.type("Minutes to cool by 25°F", "7")
+  tab.type("Temperatures in", "°C")
+  tab.click("Save kitchen")
+  expect orders(tab).filter(line => line.contains("°")) == [
+    "3:20 PM Preheat the oven to 180°C",
+    "4:24 PM Turn the oven up to 220°C",
+    "5:12 PM Turn the oven down to 160°C",
+  ]
 }
 
 test "an impossible kitchen isn't saved, and Cancel leaves the old one" {
