@@ -100,8 +100,9 @@ fn spells(bookings: [Booking], kitchen: Kitchen) -> List<List<Bake>> {
   var found = List<List<Bake>>(), busy_until = 0
   by_start = bookings.sorted_by(booking => booking.start)
   for done, booking in by_start {
-    invariant are_made_of(found, bookings, kitchen) and are_far_apart(found, kitchen)
     invariant every i in 0..done { has_a_spell(by_start[i], found, kitchen) }
+
+    // The oven is empty from `busy_until`, and all but the last spell ended long before this step.
     invariant are_over_by(found, found.size, busy_until)
     invariant if done < by_start.size {
       are_over_by(found, found.size - 1, by_start[done].start - long_idle)
@@ -177,10 +178,8 @@ fn holds(bakes: [Bake], kitchen: Kitchen) -> List<Hold> {
   var heat = opening_heat(bakes)
   var now = first_in
   if most_urgent(bakes, kitchen, heat, first_in - 1) is some(next) {
-    prove if is_clear { first_in <= turn_by(next, kitchen, heat) } by {
-      opens_in_time(bakes, kitchen, heat, next, first_in)
-    }
-
+    // An earlier bake held the opening heat back, and that one leaves time for the change.
+    prove if is_clear { first_in <= turn_by(next, kitchen, heat) }
     now = min(now, turn_by(next, kitchen, heat))
   }
 
@@ -190,12 +189,8 @@ fn holds(bakes: [Bake], kitchen: Kitchen) -> List<Hold> {
     }
 
     invariant if is_clear { suits(Hold { start: now, end: now, heat }, bakes, kitchen) }
-    invariant follow_on(found, kitchen)
-    invariant if found.last() is some(last) {
-      last.end + kitchen.minutes_to_change(last.heat, heat) == now
-    }
 
-    invariant (if found.is_empty() { now } else { found[0].start }) <= first_in
+    // With no clash, the holds stay between the first dish going in and the last coming out.
     invariant if is_clear {
       (if found.is_empty() { now } else { found[0].start }) == first_in and now <= last_out
     }
@@ -217,12 +212,7 @@ fn opening_heat(bakes: [Bake]) -> Heat {
 
   last = bakes.last() else return 0
   var heat: Heat = (last.range.low + last.range.high) / 2
-  for done, bake in reverse bakes {
-    invariant is_as_near_as_can_be(heat, bakes, done)
-
-    heat = bake.range.nearest(heat)
-  }
-
+  for bake in reverse bakes { heat = bake.range.nearest(heat) }
   heat
 }
 

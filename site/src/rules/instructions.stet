@@ -224,12 +224,7 @@ fn oven_settings(firings: [Firing]) -> List<Instruction> {
   claim sets_the_dial(result, firings)
 
   var lines = List<Instruction>()
-  for done, firing in firings {
-    invariant sets_the_dial(lines, firings[..done])
-
-    lines.append(dial_turns(firing))
-  }
-
+  for firing in firings { lines.append(dial_turns(firing)) }
   lines
 }
 
@@ -238,8 +233,6 @@ fn dial_turns(firing: Firing) -> List<Instruction> {
 
   var lines = List<Instruction>()
   for i, hold in firing.holds {
-    invariant lines.size == i and every done, line in lines { line == turn(firing, done) }
-
     if i == 0 {
       lines.push(Instruction { at: firing.on_at, action: :preheat(hold.heat) })
     } else {

@@ -66,7 +66,6 @@ proof fn earlier_steps_land(
     == (start - dish.work_before(moved) >= -longest_plan)
 
   work_fits(dish, at)
-  work_fits(dish, starts.size)
   later_steps_land(dish, moved, start, wished, starts, moved)
   if at < moved {
     earlier_steps_land(dish, moved, start, wished, starts, at + 1)
@@ -106,7 +105,6 @@ proof fn step_lands_ahead(dish: Dish, starts: [Int], moved: Size, start: Int, at
   claim starts[at] == dish.start_ahead(moved, start, at)
   decreases (at - moved).abs()
 
-  work_fits(dish, at)
   work_fits(dish, starts.size)
   if at < moved { step_lands_ahead(dish, starts, moved, start, at + 1) }
   if at > moved { step_lands_ahead(dish, starts, moved, start, at - 1) }

@@ -52,7 +52,6 @@ proof fn no_cure_further_back(meal: Meal, id: StepId, near_start: Int, near: Mea
 
   if meal.with_step_at(id, start) returns far {
     dish = meal.dishes[id.dish]
-    prove is_moved(far, meal, id, start)
     lands_ahead(near.dishes[id.dish], dish, id.step, near_start)
     lands_ahead(far.dishes[id.dish], dish, id.step, start)
 

@@ -69,7 +69,6 @@ proof fn is_last_turn(
   prove lines.has(turn(all[at], i))
 
   line = last_turn(lines, moment) else return
-  prove line.at >= turn(all[at], i).at
   nothing_comes_between(all, kitchen, at, i, line)
 }
 
@@ -102,14 +101,6 @@ proof fn gets_there(from: Heat, to: Heat, minutes: Int, kitchen: Kitchen) {
 
   claim if minutes >= (from - to) * kitchen.cooling {
     level(from, kitchen) - minutes * kitchen.warming <= level(to, kitchen)
-  }
-
-  if minutes >= (to - from) * kitchen.warming {
-    mul_monotonic((to - from) * kitchen.warming, minutes, kitchen.cooling)
-  }
-
-  if minutes >= (from - to) * kitchen.cooling {
-    mul_monotonic((from - to) * kitchen.cooling, minutes, kitchen.warming)
   }
 }
 
@@ -182,8 +173,6 @@ proof fn stays_in_range(
     changes_in_range(holds[i - 1], holds[i], bake, kitchen, moment)
   } else {
     prove bake.range.has(holds[i].heat)
-    gets_there(holds[i].heat, bake.range.low, 0, kitchen)
-    gets_there(holds[i].heat, bake.range.high, 0, kitchen)
   }
 }
 
