@@ -23,15 +23,23 @@ A step also moves by the left and right arrows (5 minutes, or 1 with Shift), by 
 
 | Rule | Proved, for every plan | Only tested |
 |-|-|-|
-| A dish's steps stay in order. | No dish has a step that starts before an earlier one ends, or that ends after dinner. New times are checked on every change, and refused if they'd break that. | That a step lands where it's put, and pushes the others no more than it must. That a saved dish which is out of order isn't read. |
-| Dishes share the oven only when they fit and their ranges overlap, with time to change the heat. | A plan in which no clash is found never gives you two jobs at once, or needs more burners or shelves than you have. It never needs two ranges at once that have no temperature in common, or needs the oven to heat or cool faster than it can. That counts every moment of every oven step, apart from the change between two of a dish's own steps. | That there are no false alarms: on generated plans, heats clash just when no turns of the dial could suit every dish. How much room each size of dish counts for, that a pan counts as one burner, and the times and steps that each clash names. |
-| The oven's settings suit what's in it. | Within one spell with the oven on, and if no temperatures clash, each setting is within a step's range, or far enough from when that range is needed to change the heat. | Splitting the day into spells, preheating, and turning the settings into lines of the list. So it's only tested that following the list gives every dish its range, by a pretend oven that follows it minute by minute for generated plans and kitchens. |
+| A dish's steps stay in order. | No dish has a step that starts before an earlier one ends, or that ends after dinner. New times are checked on every change, and refused if they'd break that. | That a saved dish which is out of order isn't read. |
+| A step lands where it's put. | It does, or else as late as the rest of its dish allows. The dish's other steps move only if they're pushed, or are joined to it by steps that can't wait. Other dishes stay put. A move is ignored just when it would reach back over a week. | Turning a drag, a key or a typed time into a minute. |
+| Dishes share the oven only when they fit and their ranges overlap, with time to change the heat. | A plan in which no clash is found never gives you two jobs at once, or needs more burners or shelves than you have. It never needs two ranges at once that have no temperature in common, or needs the oven to heat or cool faster than it can. That counts every moment of every oven step, apart from the change between two of a dish's own steps. | That there are no false alarms: on generated plans, heats clash just when no turns of the dial could suit every dish. How much room each size of dish counts for, and the times and steps that each clash names. |
+| Following the list gives every dish its range. | If no heats clash and you work the dial as the list says, the oven is within each step's range at every minute of it, apart from the change between two of a dish's own steps. It's never off or still preheating with a dish in it, and the list never gives it two settings in one minute. | That the rehearsal and the heat lane show the same oven, and the degrees that are printed for each mark of the dial. That the oven goes off with the last dish and through a long gap, and isn't turned without need. |
 | The list has every step exactly once, at its time. | The list that the page is given has each step once, at that step's start, and is in order of time. | That the page and its printout show that list, with the same clock times as the timeline. |
+| The list takes each dish out once, on time. | A step in the oven or on a burner has exactly one line that takes the dish out or off, at the step's end and before any step that begins then. It has none if the dish's next step goes straight on in the same place, and no other step has one. | The lines' words, and the order of the other lines within a minute. |
 | It shows what will go cold. | A step is reported exactly when its result sits for longer than it can wait. | The minutes and the sentences that are shown. |
 
-**Sort it out for me** never leaves you one drag away from an all-clear plan. If moving one step to any minute of the week, and pushing its dish along as a drag does, would leave no clash and nothing waiting too long, then one press leaves the plan all clear. That goes for the layout that you had, and for the one that its search ends on. This is proved, and so is that it leaves what each step is and needs as it was.
+The oven in these proofs changes heat at exactly the kitchen's rates. It's ready after the kitchen's preheating time, provided that it hasn't been on yet, or has been off for long enough to fall from 500°F to 200°F. Nothing is promised about its heat while heats clash.
 
-The promise stops at one drag. Where it would take two or more, the search can leave something waiting although a better layout exists, and a second press may find that. That it clears the clashes, when each dish fits the oven by itself, is only tested.
+**Sort it out for me** changes only the steps' times. It keeps the kitchen, the time of dinner, every name, and what each step is and needs. If it changes anything, the plan then has fewer clashes, or as many and fewer minutes of waiting too long, so it may let something go cold to clear a clash. That's proved, though counting those clashes and minutes is only tested.
+
+It never leaves you one drag away from an all-clear plan. If moving one step to any minute of the week, and pushing its dish along as a drag does, would leave no clash and nothing waiting too long, then one press leaves the plan all clear. That goes for the layout that you had, and for the one that its search ends on. This is proved too.
+
+The promise stops at one drag. Where it would take two or more, the search can leave something waiting although a better layout exists, and a second press may find that.
+
+One press clears every clash if each dish fits the oven by itself, and all the steps would fit in a week one after another, with the longest change of heat for each bake. That's only tested: through the button on generated meals of up to 48 steps, and through its search on far larger ones. It's proved that the button leaves no clash if its search left none.
 
 The proofs are about calls that return. The drawing, dragging, forms, Undo and saving are only tested.
 
@@ -59,7 +67,7 @@ When an oven step goes straight on to the same dish's next oven step, and their 
 
 ## The code
 
-site/src/rules has the rules and their claims, with no vars or views. safety.stet there has the harms that must never happen, and its proofs/ has the longer lemmas. plan.stet and rehearsal.stet hold the state, views/ draws it, and site/styles styles it.
+site/src/rules has the rules and their claims, with no vars or views. safety.stet there has the harms that must never happen, warmth.stet has the oven that they speak of, and proofs/ has the longer lemmas. plan.stet and rehearsal.stet hold the state, views/ draws it, and site/styles styles it.
 
 It uses Stet's look, icons, dialogs, menus, toasts, tooltips, shortcuts, extra/undo, and extra/sortable with its dragging. These parts were left:
 
