@@ -39,6 +39,13 @@ test "a dish that's too big for the oven doesn't stop the other clashes from bei
   expect trouble(meal) == (2, 0) and trouble(untangled(meal, 0, effort: 500)) == (1, 0)
 }
 
+test "dishes that share the oven with one that's too big are moved out of its way" {
+  tray = single(-90, -30, oven_at(350, 350, :two_shelves))
+  meal = Meal { dishes: [single(-60, 0, oven_at(350, 350, :three_shelves)), tray, tray] }
+  left = clashes.find(untangled(meal, 0, effort: 500).bookings(), meal.kitchen)
+  expect left.flat_map(clash => clash.steps).map(id => id.dish) == [0]
+}
+
 test "steps that clash at the very start of the week are moved later" {
   by_hand = single(-longest_plan, 10 - longest_plan, needs_hands: true)
   meal = Meal { dishes: [by_hand, by_hand, by_hand] }
