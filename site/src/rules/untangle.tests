@@ -1,5 +1,5 @@
 import ../recipes
-import ./dish { Dish, Wait }
+import ./dish { Dish, Step, Wait }
 import ./examples { Sketch, big_turkey, ham, oven_at, single, sketched, two_heat_pie }
 import ./heat { hottest }
 import ./kitchen { Kitchen }
@@ -67,8 +67,12 @@ test "more work than a week can hold is left as it is" {
 type FewSteps = List<Sketch> where it.size <= 6
 type FewDishes = List<FewSteps> where it.size <= 8
 
+fn is_too_big(step: Step, kitchen: Kitchen) -> Bool {
+  step.place is :oven(_, room) and room.halves > 2 * kitchen.shelves
+}
+
 fn fits_by_itself(dish: Dish, kitchen: Kitchen) -> Bool {
-  not dish.steps.any(step => step.place is :oven(_, room) and room.halves > 2 * kitchen.shelves)
+  not dish.steps.any(step => is_too_big(step, kitchen))
 }
 
 test "every clash is cleared if each dish fits by itself" (
@@ -85,6 +89,17 @@ test "every clash is cleared if each dish fits by itself" (
 
   sorted_out = untangled(Meal { kitchen, dishes: fitting }, seed, effort: 200)
   expect clashes.find(sorted_out.bookings(), kitchen).is_empty()
+}
+
+test "in a small oven, only the steps that are too big for it are left clashing" (
+  dishes: FewDishes,
+  seed: u64,
+) {
+  meal = Meal { ..sketched(dishes), kitchen: Kitchen { shelves: each(1, 2) } }
+  left = clashes.find(untangled(meal, seed, effort: 200).bookings(), meal.kitchen)
+  for id in meal.step_ids() {
+    expect left.any(clash => clash.steps.has(id)) == is_too_big(meal.step(id), meal.kitchen)
+  }
 }
 
 // How long the steps take one after another, with the longest change of heat before each bake.
