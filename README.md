@@ -33,13 +33,13 @@ A step also moves by the left and right arrows (5 minutes, or 1 with Shift), by 
 
 The oven in these proofs changes heat at exactly the kitchen's rates. It's ready after the kitchen's preheating time, provided that it hasn't been on yet, or has been off for long enough to fall from 500°F to 200°F. Nothing is promised about its heat while heats clash.
 
-**Sort it out for me** changes only the steps' times. It keeps the kitchen, the time of dinner, every name, and what each step is and needs. If it changes anything, the plan then has fewer clashes, or as many and fewer minutes of waiting too long, so it may let something go cold to clear a clash. That's proved, though counting those clashes and minutes is only tested.
+**Sort it out for me** changes only the steps' times. It keeps the kitchen, the time of dinner, every name, and what each step is and needs. If it changes anything, the plan then has fewer steps in clashes, or as many and fewer minutes of waiting too long, so it may let something go cold to clear a clash. A step counts once for each clash that it's in. That's proved, though counting those steps and minutes is only tested.
 
 It never leaves you one drag away from an all-clear plan. If moving one step to any minute of the week, and pushing its dish along as a drag does, would leave no clash and nothing waiting too long, then one press leaves the plan all clear. That goes for the layout that you had, and for the one that its search ends on. This is proved too.
 
 The promise stops at one drag. Where it would take two or more, the search can leave something waiting although a better layout exists, and a second press may find that.
 
-One press clears every clash if each dish fits the oven by itself, and all the steps would fit in a week one after another, with the longest change of heat for each bake. That's only tested: through the button on generated meals of up to 48 steps, and through its search on far larger ones. It's proved that the button leaves no clash if its search left none.
+One press leaves only the steps that are too big for the oven in a clash, if all the steps would fit in a week one after another, with the longest change of heat for each bake. That's only tested: through the button on generated meals of up to 48 steps, and through its search on far larger ones. It's proved that the button leaves no clash if its search left none.
 
 The proofs are about calls that return. The drawing, dragging, forms, Undo and saving are only tested.
 

@@ -36,9 +36,14 @@ pub spec fn is_workable(bookings: [Booking], kitchen: Kitchen) -> Bool {
     and every resource: Resource { always_fits(bookings, kitchen, resource) }
 }
 
+pub spec fn each_names_a_step(clashes: [Clash]) -> Bool {
+  every clash in clashes { not clash.steps.is_empty() }
+}
+
 // Returns the clashes, earliest first.
 pub fn find(bookings: [Booking], kitchen: Kitchen) -> List<Clash> {
   claim result.is_empty() == is_workable(bookings, kitchen)
+  claim each_names_a_step(result)
 
   var found = heat_clashes(bookings, kitchen)
   found.append(crowding(bookings, kitchen, :shelves))
@@ -51,6 +56,7 @@ pub fn find(bookings: [Booking], kitchen: Kitchen) -> List<Clash> {
 // An unbroken time of crowding is one clash, even if steps come and go during it.
 fn crowding(bookings: [Booking], kitchen: Kitchen, resource: Resource) -> List<Clash> {
   claim result.is_empty() == always_fits(bookings, kitchen, resource)
+  claim each_names_a_step(result)
 
   var found = List<Clash>()
   busy = stretches(bookings, resource)
@@ -72,6 +78,7 @@ fn crowding(bookings: [Booking], kitchen: Kitchen, resource: Resource) -> List<C
 
 fn add_or_join(edit clashes: List<Clash>, take next: Clash) {
   claim not clashes.is_empty()
+  claim if each_names_a_step(old clashes) and not (old next).steps.is_empty() { each_names_a_step(clashes) }
 
   if edit clashes.last() is some(last) and last.to == next.from {
     last.to = next.to
@@ -86,6 +93,7 @@ fn add_or_join(edit clashes: List<Clash>, take next: Clash) {
 
 pub fn heat_clashes(bookings: [Booking], kitchen: Kitchen) -> List<Clash> {
   claim result.is_empty() == all_heats_agree(bookings, kitchen)
+  claim each_names_a_step(result)
 
   var found = List<Clash>()
   for i, b in bookings {
@@ -99,6 +107,7 @@ pub fn heat_clashes(bookings: [Booking], kitchen: Kitchen) -> List<Clash> {
 
 fn heat_clash(kitchen: Kitchen, a: Booking, b: Booking) -> Clash? {
   claim (result is none) == heats_agree(kitchen, a, b)
+  claim if result is some(clash) { clash.steps.size == 2 }
 
   (of_a, of_b) = (try Bake.of(a, kitchen), try Bake.of(b, kitchen))
   if get_along(kitchen, of_a, of_b) { return none }

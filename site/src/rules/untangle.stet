@@ -28,13 +28,21 @@ pub fn untangled(meal: Meal, seed: u64, effort: Int = 300_000) -> Meal {
   if is_all_clear(best) { best } else { cured(meal) else cured(best) else best }
 }
 
-// It has fewer clashes, or as many and fewer minutes of waiting too long.
+// It has fewer steps in clashes, or as many and fewer minutes of waiting too long. The number of
+// clashes wouldn't do, since crowding that goes on unbroken is one clash however bad it is.
 spec fn is_better(after: Meal, before: Meal) -> Bool {
-  (left, had) = (clash_count(after), clash_count(before))
+  (left, had) = (steps_in_clashes(after), steps_in_clashes(before))
   left < had or (left == had and minutes_overdue(after) < minutes_overdue(before))
 }
 
 spec fn clash_count(meal: Meal) -> Int { clashes.find(meal.bookings(), meal.kitchen).size }
+
+// A step counts once for each clash that it's in.
+spec fn steps_in_clashes(meal: Meal) -> Int {
+  claim result >= 0 and (result == 0) == (clash_count(meal) == 0)
+
+  clashes.find(meal.bookings(), meal.kitchen).sum(clash => clash.steps.size)
+}
 
 spec fn minutes_overdue(meal: Meal) -> Int {
   claim result >= 0 and (result == 0) == meal.going_cold().is_empty()
@@ -52,10 +60,10 @@ fn improved(meal: Meal, seed: u64, effort: Int) -> Meal {
   if trouble(proposed) < trouble(meal) { proposed } else { meal }
 }
 
-// The number of clashes, and then the minutes by which things wait too long.
+// The steps in clashes, and then the minutes by which things wait too long.
 fn trouble(meal: Meal) -> (Int, Int) {
   overdue = meal.step_ids().sum(id => meal.dishes[id.dish].overdue(id.step))
-  (clashes.find(meal.bookings(), meal.kitchen).size, overdue)
+  (clashes.find(meal.bookings(), meal.kitchen).sum(clash => clash.steps.size), overdue)
 }
 
 // A minute of going cold is as bad as moving steps by this many minutes.

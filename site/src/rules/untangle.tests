@@ -36,7 +36,7 @@ test "a layout that the search leaves one drag short is finished off" {
 test "a dish that's too big for the oven doesn't stop the other clashes from being cleared" {
   by_hand = single(-10, 0, needs_hands: true)
   meal = Meal { dishes: [single(-60, 0, oven_at(350, 350, :three_shelves)), by_hand, by_hand] }
-  expect trouble(meal) == (2, 0) and trouble(untangled(meal, 0, effort: 500)) == (1, 0)
+  expect trouble(meal) == (3, 0) and trouble(untangled(meal, 0, effort: 500)) == (1, 0)
 }
 
 test "dishes that share the oven with one that's too big are moved out of its way" {

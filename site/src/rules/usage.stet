@@ -21,6 +21,7 @@ pub proof fn part_needs_less(part: [Booking], whole: [Booking], resource: Resour
 // Returns the stretches in order, and leaves out the times when the resource is idle.
 pub fn stretches(bookings: [Booking], resource: Resource) -> List<Stretch> {
   claim every stretch in result { is_accurate(stretch, bookings, resource) }
+  claim every stretch in result { not stretch.steps.is_empty() }
   claim every minute: Int {
     if load_at(bookings, resource, minute) > 0 {
       any stretch in result { stretch.from <= minute < stretch.to }
