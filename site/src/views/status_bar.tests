@@ -48,3 +48,15 @@ test "it says so when a dish can never fit" {
   expect tab.has_text(css(".toast"), "No better layout was found. Dish is too big for your oven.")
   expect tab.is_disabled("Undo")
 }
+
+test "it says so when a clash is left because the week is full" {
+  (smoking, whisking) =
+    (single(-6000, 0, oven_at(200, 200, :two_shelves)), single(-10, 0, needs_hands: true))
+  tab = open_with(Meal { dishes: [smoking, smoking, whisking, whisking] })
+  tab.click("Sort it out for me")
+  expect verdict(tab)[0] == "1 clash"
+  expect tab.has_text(
+    css(".toast"),
+    "Moved 1 step. Something still clashes, and a plan can't be longer than a week.",
+  )
+}
