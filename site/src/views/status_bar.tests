@@ -3,6 +3,7 @@ import ../helpers { open_with, orders, start_times, verdict }
 import ../recipes
 import ../rules/dish { Dish, Step }
 import ../rules/examples { big_turkey, oven_at, single, two_heat_pie }
+import ../rules/kitchen { Kitchen }
 
 with test_tabs
 
@@ -59,4 +60,27 @@ test "it says so when a clash is left because the week is full" {
     css(".toast"),
     "Moved 1 step. Something still clashes, and a plan can't be longer than a week.",
   )
+}
+
+test "the message names each kind of trouble that's left, and no other" {
+  (is_too_big, is_too_long, is_cold) = (each(false, true), each(false, true), each(false, true))
+  var dishes: List<Dish> = [single(-10, 0, :burner), single(-10, 0, :burner)]
+  if is_too_big {
+    dishes.push(single(-60, 0, oven_at(350, 350, :three_shelves)))
+  }
+
+  for _ in 0..2 {
+    boil = Step { name: "Boil", minutes: 5, place: :burner, can_wait: 0 }
+    if is_cold {
+      dishes.push(Dish("Egg", "", [boil]) else panic("the step fits"))
+    }
+
+    if is_too_long { dishes.push(single(-6000, 0, needs_hands: true)) }
+  }
+
+  meal = Meal { dishes, kitchen: Kitchen { burners: 1 } }
+  message = outcome(meal, untangled(meal, 0, effort: 500))
+  expect message.contains("too big") == is_too_big
+  expect message.contains("still clashes") == is_too_long
+  expect message.contains("waits too long") == is_cold
 }
