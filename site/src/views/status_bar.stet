@@ -2,7 +2,8 @@
 import icons { Icon }
 import widgets/toasts
 import ../plan
-import ../rules/meal { Meal }
+import ../rules/clashes
+import ../rules/meal { Meal, StepId }
 import ../rules/untangle { untangled }
 import ./dialogs
 import ./problems { Verdict }
@@ -30,17 +31,25 @@ fn sort_out() {
 fn outcome(before: Meal, after: Meal) -> Text {
   as_they_were = before.bookings().map(booking => (booking.id, booking.start))
   moved = after.bookings().count(booking => not as_they_were.has((booking.id, booking.start)))
-  done = if moved == 0 {
+  var message = if moved == 0 {
     "No better layout was found."
   } else {
     "Moved {moved.with_noun("step", "steps")}."
   }
 
-  too_big =
-    after.bookings().first_where(it => it.demand(:shelves) > after.kitchen.capacity(:shelves))
-  if too_big is some(it) {
-    return "{done} {after.dishes[it.id.dish].name} is too big for your oven."
+  clashing = clashes.find(after.bookings(), after.kitchen).flat_map(clash => clash.steps)
+  if clashing.first_where(id => is_too_big(after, id)) is some(id) {
+    message.add(" {after.dishes[id.dish].name} is too big for your oven.")
   }
 
-  if after.going_cold().is_empty() { done } else { "{done} Something still waits too long." }
+  if clashing.any(id => not is_too_big(after, id)) {
+    message.add(" Something still clashes, and a plan can't be longer than a week.")
+  }
+
+  if not after.going_cold().is_empty() { message.add(" Something still waits too long.") }
+  message
+}
+
+fn is_too_big(meal: Meal, id: StepId) -> Bool {
+  meal.booking(id).demand(:shelves) > meal.kitchen.capacity(:shelves)
 }
