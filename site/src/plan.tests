@@ -60,6 +60,16 @@ test "a finger drags a step that it has rested on, unless the touch is interrupt
   expect start_times(tab, 2)[2] == if is_interrupted { "3:00 PM" } else { "4:00 PM" }
 }
 
+test "a step that a finger only rests on stays where it is" {
+  tab = open_tab("/")
+  tab.press_in(css("#step-2-2"), "shift+right")
+  tab.press("escape")
+  tab.finger_down(css(track), x_of(tab, -110), 25.0)
+  wait(1s)
+  tab.finger_up()
+  expect start_times(tab, 2)[2] == "3:01 PM"
+}
+
 test "the keys alone can clear the sample's problems" {
   tab = open_tab("/")
   tab.press_in(css("#step-2-2"), "pagedown")
