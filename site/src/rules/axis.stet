@@ -17,6 +17,13 @@ pub fn Axis.left(self, at: Int) -> F64 { @width(at + @minutes) }
 // Where a dragged step starts. That's on a multiple of five minutes, and leaves room on the axis
 // for the steps that it pushes ahead of it.
 pub fn Axis.landing(self, dish: Dish, step: Size, wished: Int) -> Int {
+  require step < dish.steps.size
+  spec has_room = wished - dish.work_before(step) >= -@minutes
+  claim if has_room { wished - 2 <= result <= wished + 2 }
+
+  // A step that's put back hasn't moved.
+  claim if has_room and wished == dish.starts[step] { result == wished }
+
   earliest = dish.steps[..step].sum(before => before.minutes) - @minutes
   max(earliest, (wished + 2).floor_div(5) * 5)
 }
