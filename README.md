@@ -17,7 +17,7 @@ It opens on a sample dinner, with three clashes left for you to clear.
 4. **Rehearse** plays the day through on a picture of your stove.
 5. **Print the list**, which merges every step with when to turn the oven up, down and off.
 
-A step also moves by the left and right arrows (5 minutes, or 1 with Shift), by Page Up and Page Down (an hour), or to a time and day that you type. A finger rests on a step to lift it, and Escape gives up a drag. Ctrl+Z undoes a change. The **⋯** menu starts a new meal, and saves or opens a plan as a file.
+A drag goes by 5 minutes, or back to just where the step was. A step also moves by the left and right arrows (5 minutes, or 1 with Shift), by Page Up and Page Down (an hour), or to a time and day that you type. A finger rests on a step to lift it, and Escape gives up a drag. Ctrl+Z undoes a change. The **⋯** menu starts a new meal, and saves or opens a plan as a file.
 
 ## The rules
 

@@ -14,8 +14,8 @@ pub fn Axis.around(meal: Meal) -> Axis {
 pub fn Axis.width(self, minutes: Int) -> F64 { 100.0 * F64(minutes) / F64(@minutes) }
 pub fn Axis.left(self, at: Int) -> F64 { @width(at + @minutes) }
 
-// Where a dragged step starts. That's on a multiple of five minutes, and leaves room on the axis
-// for the steps that it pushes ahead of it.
+// Where a dragged step starts. That's where it was or else on a multiple of five minutes, and
+// leaves room on the axis for the steps that it pushes ahead of it.
 pub fn Axis.landing(self, dish: Dish, step: Size, wished: Int) -> Int {
   require step < dish.steps.size
   spec has_room = wished - dish.work_before(step) >= -@minutes
@@ -24,6 +24,7 @@ pub fn Axis.landing(self, dish: Dish, step: Size, wished: Int) -> Int {
   // A step that's put back hasn't moved.
   claim if has_room and wished == dish.starts[step] { result == wished }
 
+  if (wished - dish.starts[step]).abs() <= 2 { return dish.starts[step] }
   earliest = dish.steps[..step].sum(before => before.minutes) - @minutes
   max(earliest, (wished + 2).floor_div(5) * 5)
 }

@@ -35,7 +35,8 @@ pub view DishRow(index: Size, dish: Dish, span: Axis) {
   fn follow() {
     (id, _) = plan.dragged else return
     if id.dish == index {
-      plan.drag_to(span.landing(dish, id.step, minute_at(@drag.pointer.x, span) - @grip))
+      wished = minute_at(@drag.pointer.x, span) - @grip
+      plan.drag_to(span.landing(plan.saved.dishes[index], id.step, wished))
     }
   }
 
