@@ -1,3 +1,4 @@
+import json
 import test_tabs { BrowserTab, css, open_tab, wait }
 import ./helpers { start_times, verdict }
 
@@ -123,4 +124,40 @@ test "a step that another tab removes during a drag isn't brought back" {
   tab.store(:local, "meal", `{"dishes":[]}`, is_heard: is_heard)
   tab.pointer_up()
   expect tab.count(css(".step")) == 0
+}
+
+// Another tab saves this plan while this one is frozen, and so doesn't hear of it.
+fn save_unheard(tab: BrowserTab, meal: Meal) {
+  tab.store(:local, "meal", json.encode(meal), is_heard: false)
+}
+
+fn beans_for_turkey() -> Meal {
+  var meal = recipes.sample_meal()
+  meal.remove_dish("Turkey")
+  meal.put_dish(recipes.all[7])
+  meal
+}
+
+test "a tab that was asleep doesn't move the carrots when the stuffing is nudged" {
+  tab = open_tab("/")
+  save_unheard(tab, beans_for_turkey())
+  tab.press_in("Stuffing: Sauté, 2:30 PM", "left")
+  expect tab.name_of(css("#step-2-0")) == "Honey carrots: Trim, 4:15 PM"
+}
+
+test "a tab that was asleep doesn't add a dish a second time" {
+  tab = open_tab("/")
+  save_unheard(tab, beans_for_turkey())
+  tab.click("Add a dish")
+  tab.click("Add Green beans")
+  tab.click("Done")
+  expect tab.count("Change Green beans") == 1
+}
+
+test "a tab that wakes shows the plan as it is now" {
+  tab = open_tab("/")
+  tab.hide()
+  save_unheard(tab, beans_for_turkey())
+  tab.show()
+  expect tab.is_visible("Change Green beans") and not tab.is_visible("Change Turkey")
 }
