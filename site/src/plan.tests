@@ -161,3 +161,25 @@ test "a tab that wakes shows the plan as it is now" {
   tab.show()
   expect tab.is_visible("Change Green beans") and not tab.is_visible("Change Turkey")
 }
+
+test "no control changes a plan that the cook hasn't seen" {
+  presses = each(
+    "5 min earlier",
+    "Move",
+    "Sort it out for me",
+    "Add a dish/Add Dinner rolls",
+    "Change Gravy/Remove dish",
+    "More/Start an empty meal",
+    "More/Load the sample dinner",
+    "More/Lay it all out from dinner again",
+  )
+
+  unseen = each(beans_for_turkey(), Meal { dishes: [recipes.all[4]] })
+  tab = open_tab("/")
+  tab.click(css(".chill .culprit"))
+  save_unheard(tab, unseen)
+  for control in presses.split('/') { tab.click(control) }
+  expect tab.stored(:local, "meal") == json.encode(unseen)
+  expect tab.count(css(".step")) == unseen.step_ids().size
+  expect tab.count(css(".toast")) == 1 and tab.has_text(css(".toast"), "Another tab")
+}
