@@ -1,6 +1,8 @@
 // The plan that's on the page. It's saved in the browser, and every change to it can be undone.
 import storage
+import tab as this_tab
 import extra/undo { History }
+import widgets/toasts
 import ./recipes
 import ./rules/clashes { find }
 import ./rules/dial
@@ -29,10 +31,20 @@ pub live can_redo = @history.can_redo()
 
 pub fn is_clashing(id: StepId) -> Bool { @clashes.any(clash => clash.steps.has(id)) }
 
-pub fn change(make_change: fn(edit Meal)) {
-  var next = latest()
+// A change is aimed at the plan on the screen, so it's refused if that turns out to be an old one.
+pub fn change(make_change: fn(edit Meal)) -> ignorable Bool {
+  var next = copy @saved
+  if latest() != next {
+    toasts.show(
+      "Another tab had changed the plan. Have a look, and then try again.",
+      kind: :warning,
+    )
+    return false
+  }
+
   @history.change(edit next, make_change)
   save(next)
+  true
 }
 
 pub fn undo_change() {
@@ -74,6 +86,12 @@ pub fn let_go() {
 fn latest() -> Meal {
   @store.read_again()
   @store.value
+}
+
+task catch_up {
+  run while this_tab.visible
+
+  @store.read_again()
 }
 
 fn save(next: Meal) {

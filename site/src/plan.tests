@@ -183,3 +183,17 @@ test "no control changes a plan that the cook hasn't seen" {
   expect tab.count(css(".step")) == unseen.step_ids().size
   expect tab.count(css(".toast")) == 1 and tab.has_text(css(".toast"), "Another tab")
 }
+
+test "a form that's refused for an old plan stays open, and can be saved again" {
+  (opener, field, button, saved_as) = each(
+    ("Change Gravy", "Name of the dish", "Save dish", "Change 3"),
+    ("Kitchen", "Burners", "Save kitchen", "3 burners"),
+  )
+
+  tab = open_tab("/")
+  tab.click(opener)
+  tab.type(field, "3")
+  save_unheard(tab, beans_for_turkey())
+  for _ in 0..2 { tab.click(button) }
+  expect tab.is_visible(saved_as) and tab.is_visible("Change Green beans")
+}

@@ -28,13 +28,11 @@ pub view DishEditor(original: Dish?, on.close) {
       return
     }
 
-    plan.change(meal => meal.put_dish(finished, replacing: replaced))
-    on.close()
+    if plan.change(meal => meal.put_dish(finished, replacing: replaced)) { on.close() }
   }
 
   fn remove(name: Str) {
-    plan.change(meal => meal.remove_dish(name))
-    on.close()
+    if plan.change(meal => meal.remove_dish(name)) { on.close() }
   }
 
   action leave() {

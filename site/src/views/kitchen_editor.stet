@@ -10,8 +10,7 @@ pub view KitchenEditor(on.close) {
 
   fn save() {
     kitchen = @entry
-    plan.change(meal => meal.kitchen = kitchen)
-    on.close()
+    if plan.change(meal => meal.kitchen = kitchen) { on.close() }
   }
 
   <dialog.Dialog class="kitchen-editor" aria-labelledby="kitchen-title" on.close={on.close()}>

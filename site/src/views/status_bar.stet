@@ -24,8 +24,7 @@ pub view StatusBar() {
 fn sort_out() {
   before = copy plan.saved
   seed = u64(Random.below(1_000_000))
-  plan.change(meal => meal = untangled(meal, seed))
-  toasts.show(outcome(before, plan.saved))
+  if plan.change(meal => meal = untangled(meal, seed)) { toasts.show(outcome(before, plan.saved)) }
 }
 
 fn outcome(before: Meal, after: Meal) -> Text {

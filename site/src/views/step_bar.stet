@@ -56,7 +56,7 @@ view StartForm(id: StepId, start: Int) {
   fn move_step() {
     minute = words.minute_of_day(@starts_at else return)
     plan.move_step(id, minute - @days_before * minutes_in_day - plan.shown.served_at)
-    show_start(plan.shown.booking(id).start)
+    if plan.chosen == id { show_start(plan.shown.booking(id).start) }
   }
 
   <form class="start-form" on.submit={move_step()}>
