@@ -108,3 +108,13 @@ test "a dish is saved in its own place, though another tab removed the one above
   expect first.count(css(".dish")) == 5
     and first.name_of(css("#step-3-1")) == "Sauce: Whisk, 4:45 PM"
 }
+
+test "a form that was left open doesn't quietly erase another tab's change to its dish" {
+  (first, second) = (open_tab("/"), open_tab("/"))
+  first.click("Change Gravy")
+  second.click("Change Gravy")
+  second.type(role(:field, "Step 1"), "Boil the bones")
+  second.click("Save dish")
+  first.click("Save dish")
+  expect second.name_of(css("#step-4-0")) == "Gravy: Boil the bones, 3:45 PM"
+}
