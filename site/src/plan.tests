@@ -184,16 +184,65 @@ test "no control changes a plan that the cook hasn't seen" {
   expect tab.count(css(".toast")) == 1 and tab.has_text(css(".toast"), "Another tab")
 }
 
-test "a form that's refused for an old plan stays open, and can be saved again" {
-  (opener, field, button, saved_as) = each(
-    ("Change Gravy", "Name of the dish", "Save dish", "Change 3"),
-    ("Kitchen", "Burners", "Save kitchen", "3 burners"),
-  )
+// `saved_as` is what the page shows once the form has been saved with a 3 in its field.
+table Form | opener: Str    | field: Str         | button: Str    | saved_as: Str {
+  gravy    | "Change Gravy" | "Name of the dish" | "Save dish"    | "Change 3"
+  kitchen  | "Kitchen"      | "Burners"          | "Save kitchen" | "3 burners"
+}
 
+test "a form that's refused for an old plan stays open, and can be saved again" {
+  form = each(Form.all)
   tab = open_tab("/")
-  tab.click(opener)
-  tab.type(field, "3")
+  tab.click(form.opener)
+  tab.type(form.field, "3")
   save_unheard(tab, beans_for_turkey())
-  for _ in 0..2 { tab.click(button) }
-  expect tab.is_visible(saved_as) and tab.is_visible("Change Green beans")
+  for _ in 0..2 { tab.click(form.button) }
+  expect tab.is_visible(form.saved_as) and tab.is_visible("Change Green beans")
+}
+
+table Meddling  | form: Form? {
+  moves_gravy   | :gravy
+  renames_gravy | :gravy
+  removes_gravy | :gravy
+  adds_a_shelf  | :kitchen
+  moves_turkey  | none
+}
+
+fn meddle(tab: BrowserTab, meddling: Meddling) {
+  match meddling {
+    :moves_gravy => tab.press_in(css("#step-4-0"), "left")
+    :moves_turkey => tab.press_in(css("#step-0-0"), "left")
+    :renames_gravy => {
+      tab.click("Change Gravy")
+      tab.type("Name of the dish", "Sauce")
+      tab.click("Save dish")
+    }
+    :removes_gravy => {
+      tab.click("Change Gravy")
+      tab.click("Remove dish")
+    }
+    :adds_a_shelf => {
+      tab.click("Kitchen")
+      tab.type("Oven shelves", "3")
+      tab.click("Save kitchen")
+    }
+  }
+}
+
+test "a form asks before it's saved just when another tab has changed the same thing" {
+  (form, meddling) = (each(Form.all), each(Meddling.all))
+  (first, second) = (open_tab("/"), open_tab("/"))
+  first.click(form.opener)
+  first.type(form.field, "3")
+  meddle(second, meddling)
+  theirs = second.stored(:local, "meal")
+  first.click(form.button)
+  if meddling.form == form {
+    first.click("Keep editing")
+    expect first.stored(:local, "meal") == theirs and first.value(form.field) == "3"
+    first.click(form.button)
+    first.click("Save mine")
+  }
+
+  expect second.is_visible(form.saved_as) and not first.is_visible(form.button)
 }
