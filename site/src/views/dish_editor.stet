@@ -5,6 +5,7 @@ import widgets/dialog
 import ../plan
 import ../rules/dish { Dish }
 import ../rules/draft { Draft, Mistake }
+import ./questions
 import ./step_fields { StepFields }
 
 const pictures: List<Text> = [
@@ -20,7 +21,15 @@ pub view DishEditor(original: Dish?, on.close) {
   var entry = @untouched
   var mistake: Mistake? = none
 
-  fn save() {
+  action save() {
+    skip if running
+
+    if original is some(opened)
+        and not plan.saved.dishes.has(opened)
+        and not await questions.may_save_over(opened.name) {
+      return
+    }
+
     replaced = @old_name
     others = plan.saved.dishes.map(dish => dish.name).filter(name => name != replaced)
     finished = @entry.finish(others) catch found {
@@ -28,7 +37,7 @@ pub view DishEditor(original: Dish?, on.close) {
       return
     }
 
-    if plan.change(meal => meal.put_dish(finished, replacing: replaced)) { on.close() }
+    if plan.change(meal => meal.put_dish(finished, replacing: replaced)) { await on.close() }
   }
 
   fn remove(name: Str) {

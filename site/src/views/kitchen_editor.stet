@@ -2,15 +2,23 @@
 import widgets/dialog
 import ../plan
 import ../rules/heat { Scale }
+import ./questions
 
 pub view KitchenEditor(on.close) {
+  var original = plan.saved.kitchen
   var entry = plan.saved.kitchen
 
   live one_mark = if @entry.scale is :fahrenheit { "25°F" } else { "about 15°C" }
 
-  fn save() {
+  action save() {
+    skip if running
+
+    if plan.saved.kitchen != @original and not await questions.may_save_over("the kitchen") {
+      return
+    }
+
     kitchen = @entry
-    if plan.change(meal => meal.kitchen = kitchen) { on.close() }
+    if plan.change(meal => meal.kitchen = kitchen) { await on.close() }
   }
 
   <dialog.Dialog class="kitchen-editor" aria-labelledby="kitchen-title" on.close={on.close()}>
