@@ -118,3 +118,12 @@ test "a form that was left open doesn't quietly erase another tab's change to it
   first.click("Save dish")
   expect second.name_of(css("#step-4-0")) == "Gravy: Boil the bones, 3:45 PM"
 }
+
+test "the browser asks before a half-written dish is lost to a reload" {
+  tab = open_tab("/")
+  tab.click("Add a dish")
+  tab.click("Write your own dish")
+  tab.type("Name of the dish", "Gran's trifle")
+  tab.reload()
+  expect tab.browser_messages() == ["Leave site?"]
+}

@@ -53,3 +53,13 @@ test "an impossible kitchen isn't saved, and Cancel leaves the old one" {
   tab.click("Cancel")
   expect tab.is_visible("4 burners") and tab.is_disabled("Undo")
 }
+
+test "a click beside the form doesn't throw away what was typed" {
+  tab = open_tab("/")
+  tab.click("Kitchen")
+  tab.type("Oven shelves", "1")
+  tab.point_at(css(".kitchen-editor"), -20.0, -20.0)
+  tab.pointer_down()
+  tab.pointer_up()
+  expect tab.value("Oven shelves") == "1"
+}
