@@ -246,3 +246,34 @@ test "a form asks before it's saved just when another tab has changed the same t
 
   expect second.is_visible(form.saved_as) and not first.is_visible(form.button)
 }
+
+test "a form asks before it's left just when something has been typed in it" {
+  (form, is_typed_in) = (each(Form.all), each(true, false))
+  tab = open_tab("/")
+  tab.click(form.opener)
+  if is_typed_in { tab.type(form.field, "3") }
+  tab.reload()
+  expect tab.browser_messages().size == Int(is_typed_in)
+
+  tab.click(form.opener)
+  if is_typed_in { tab.type(form.field, "3") }
+  tab.press("escape")
+  if is_typed_in {
+    tab.click("Keep editing")
+    tab.click(form.button)
+  }
+
+  expect not tab.is_visible(form.button) and tab.is_visible(form.saved_as) == is_typed_in
+  tab.reload()
+  expect tab.browser_messages().size == Int(is_typed_in)
+}
+
+test "a new name for the meal is either kept through a reload, or asked about" {
+  is_entered = each(true, false)
+  tab = open_tab("/")
+  tab.type("Name of the meal", " Boxing Day ")
+  if is_entered { tab.press("enter") }
+  tab.reload()
+  expect (tab.value("Name of the meal") == "Boxing Day") == is_entered
+  expect tab.browser_messages().is_empty() == is_entered
+}
