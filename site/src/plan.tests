@@ -277,3 +277,14 @@ test "a new name for the meal is either kept through a reload, or asked about" {
   expect (tab.value("Name of the meal") == "Boxing Day") == is_entered
   expect tab.browser_messages().is_empty() == is_entered
 }
+
+test "a new name is one step to undo and redo, and outlasts another tab's move as it's typed" {
+  (first, second) = (open_tab("/"), open_tab("/"))
+  first.type("Name of the meal", "Boxing Day")
+  meddle(second, :moves_turkey)
+  first.press("enter")
+  first.press_in(css("#step-0-0"), "ctrl+z")
+  expect first.value("Name of the meal") == "Holiday dinner"
+  first.press("ctrl+shift+z")
+  for tab in [first, second] { expect tab.value("Name of the meal") == "Boxing Day" }
+}

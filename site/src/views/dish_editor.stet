@@ -47,17 +47,10 @@ pub view DishEditor(original: Dish?, on.close) {
   action leave() {
     skip if running
 
-    if @entry == @untouched
-        or await dialog.confirm(
-          "Throw away your changes?",
-          accept: "Throw away",
-          decline: "Keep editing",
-          is_destructive: true,
-        ) {
-      await on.close()
-    }
+    if @entry == @untouched or await questions.may_throw_away() { await on.close() }
   }
 
+  if @entry != @untouched { <questions.AskBeforeLeaving/> }
   <dialog.AlertDialog class="dish-editor" aria-labelledby="editor-title" on.close={leave()}>
     <form on.submit={save()} on.input={@mistake = none}>
       <h2 id="editor-title">

@@ -21,7 +21,14 @@ pub view KitchenEditor(on.close) {
     if plan.change(meal => meal.kitchen = kitchen) { await on.close() }
   }
 
-  <dialog.Dialog class="kitchen-editor" aria-labelledby="kitchen-title" on.close={on.close()}>
+  action leave() {
+    skip if running
+
+    if @entry == @original or await questions.may_throw_away() { await on.close() }
+  }
+
+  if @entry != @original { <questions.AskBeforeLeaving/> }
+  <dialog.AlertDialog class="kitchen-editor" aria-labelledby="kitchen-title" on.close={leave()}>
     <form on.submit={save()}>
       <h2 id="kitchen-title">"Your kitchen"</h2>
       <div class="kitchen-fields">
@@ -53,5 +60,5 @@ pub view KitchenEditor(on.close) {
         <button class="primary">"Save kitchen"</button>
       </footer>
     </form>
-  </dialog.Dialog>
+  </dialog.AlertDialog>
 }

@@ -4,19 +4,13 @@ import ../plan
 import ../words
 import ./dialogs
 import ./meal_menu { MealMenu }
+import ./questions
 
 pub view Masthead() {
   <header class="masthead">
     <h1><Icon name={icons.utensils}/>"Dinner Ready Together"</h1>
     <div class="occasion">
-      <input
-        class="meal-title"
-        aria-label="Name of the meal"
-        placeholder="Name this meal"
-        maxlength="60"
-        value={plan.shown.title}
-        on.change={plan.change(meal => meal.title = value.trim())}
-      />
+      <MealTitle/>
       <label class="served-at">
         "on the table at"
         <input
@@ -50,4 +44,32 @@ pub view Masthead() {
       <MealMenu/>
     </div>
   </header>
+}
+
+// The name is saved when the cook leaves its field, so that it's one step to undo.
+view MealTitle() {
+  live saved_title = plan.saved.title
+  var title = @saved_title
+
+  task follow_plan {
+    restart on @saved_title
+
+    @title = @saved_title
+  }
+
+  fn rename() {
+    typed = Text(@title.trim())
+    plan.change(meal => meal.title = typed)
+    @title = @saved_title
+  }
+
+  <input
+    class="meal-title"
+    aria-label="Name of the meal"
+    placeholder="Name this meal"
+    maxlength="60"
+    value={edit @title}
+    on.change={rename()}
+  />
+  if @title != @saved_title { <questions.AskBeforeLeaving/> }
 }

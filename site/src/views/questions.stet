@@ -1,4 +1,5 @@
 // What a form asks before it loses any of the cook's work.
+import router
 import widgets/dialog
 
 pub fn may_save_over(what: Str) -> Bool {
@@ -9,4 +10,18 @@ pub fn may_save_over(what: Str) -> Bool {
     decline: "Keep editing",
     is_destructive: true,
   )
+}
+
+pub fn may_throw_away() -> Bool {
+  await dialog.confirm(
+    "Throw away your changes?",
+    accept: "Throw away",
+    decline: "Keep editing",
+    is_destructive: true,
+  )
+}
+
+// While this is drawn, the browser asks before the tab is reloaded or closed.
+pub view AskBeforeLeaving() {
+  task ask { await router.ask_before_leaving("Throw away your changes?") }
 }
