@@ -78,7 +78,9 @@ fn crowding(bookings: [Booking], kitchen: Kitchen, resource: Resource) -> List<C
 
 fn add_or_join(edit clashes: List<Clash>, take next: Clash) {
   claim not clashes.is_empty()
-  claim if each_names_a_step(old clashes) and not (old next).steps.is_empty() { each_names_a_step(clashes) }
+  claim if each_names_a_step(old clashes) and not (old next).steps.is_empty() {
+    each_names_a_step(clashes)
+  }
 
   if edit clashes.last() is some(last) and last.to == next.from {
     last.to = next.to
