@@ -174,3 +174,30 @@ test "one press leaves any dishes so that they can be baked" (
 ) {
   expect can_be_baked(untangled(baked(dishes, speeds, _ => true), seed, effort: 200))
 }
+
+type FewDishes = List<Bakings> where it.size <= 6
+
+test "even if heats clash, the list leaves the oven empty and off" (
+  dishes: FewDishes,
+  speeds: Speeds,
+) {
+  at_dinner = followed(baked(dishes, speeds, _ => true)).last() else panic("dinner is listed")
+  expect at_dinner.is_empty and at_dinner.setting is none
+}
+
+test "one press never takes out a dish that can't wait between two heats" (
+  dishes: FewDishes,
+  speeds: Speeds,
+  seed: u64,
+) {
+  kitchen = baked([], speeds, _ => true).kitchen
+  hurried = dishes.map(steps => steps.map(it => Sketch { ..sketch(it), pause: 0, can_wait: 0 }))
+  possible = sketched(hurried).dishes.filter(dish => can_be_baked(Meal { kitchen, dishes: [dish] }))
+  for dish in untangled(Meal { kitchen, dishes: possible }, seed, effort: 200).dishes {
+    for i in 1..dish.steps.size {
+      :oven(from, _) = dish.steps[i - 1].place else panic("every step is baked")
+      :oven(to, _) = dish.steps[i].place else panic("every step is baked")
+      expect from.overlaps(to) or dish.wait_after(i - 1) == 0
+    }
+  }
+}
