@@ -19,19 +19,23 @@ It opens on a sample dinner, with three clashes left for you to clear.
 
 A drag goes by 5 minutes, or back to just where the step was. A step also moves by the left and right arrows (5 minutes, or 1 with Shift), by Page Up and Page Down (an hour), or to a time and day that you type. A finger rests on a step to lift it, and Escape gives up a drag. Ctrl+Z undoes a change. The **⋯** menu starts a new meal, and saves or opens a plan as a file.
 
+The browser asks before a reload or a closed tab loses a dish, a kitchen or a meal's name that hasn't been saved, though a phone may not. Starting or opening a meal replaces the one that's there. Undo brings that back only until you reload, or another tab changes the plan.
+
+All of a browser's tabs share one plan. A form asks before it's saved over another tab's change to the same dish, or to the kitchen. A tab that was asleep catches up when it's shown. If it has still missed a change, it refuses your next one, says so, and shows the plan as it is now.
+
 ## The rules
 
 | Rule | Proved, for every plan | Only tested |
 |-|-|-|
 | A dish's steps stay in order. | No dish has a step that starts before an earlier one ends, or that ends after dinner. New times are checked on every change, and refused if they'd break that. | That a saved dish which is out of order isn't read. |
-| A step lands where it's put. | It does, or else as late as the rest of its dish allows. The dish's other steps move only if they're pushed, or are joined to it by steps that can't wait. Other dishes stay put. A move is ignored just when it would reach back over a week. | Turning a drag, a key or a typed time into a minute. |
-| Dishes share the oven only when they fit and their ranges overlap, with time to change the heat. | A plan in which no clash is found never gives you two jobs at once, or needs more burners or shelves than you have. It never needs two ranges at once that have no temperature in common, or needs the oven to heat or cool faster than it can. That counts every moment of every oven step, apart from the change between two of a dish's own steps. | That there are no false alarms: on generated plans, heats clash just when no turns of the dial could suit every dish. How much room each size of dish counts for, and the times and steps that each clash names. |
+| A step lands where it's put. | It does, or else as late as the rest of its dish allows. The dish's other steps move only if they're pushed, or are joined to it by steps that can't wait. Other dishes stay put. A dish ignores a move just when it would reach back over a week. While its dish stays on the timeline, a drag is rounded by two minutes at most, and not at all if the step is put back where it was. | Turning the pointer's place, a key or a typed time into a minute, and that the move goes to the step that you see. |
+| Dishes share the oven only when they fit and their ranges overlap, with time to change the heat. | A plan in which no clash is found never gives you two jobs at once, or needs more burners or shelves than you have. It never needs two ranges at once that have no temperature in common, or needs the oven to heat or cool faster than it can. That counts every moment of every oven step, apart from the change between two of a dish's own steps. Every clash names at least one step. | That there are no false alarms: on generated plans, heats clash just when no turns of the dial could suit every dish. How much room each size of dish counts for, and which times and steps each clash names. |
 | Following the list gives every dish its range. | If no heats clash and you work the dial as the list says, the oven is within each step's range at every minute of it, apart from the change between two of a dish's own steps. It's never off or still preheating with a dish in it, and the list never gives it two settings in one minute. | That the rehearsal and the heat lane show the same oven, and the degrees that are printed for each mark of the dial. That the oven goes off with the last dish and through a long gap, and isn't turned without need. |
 | The list has every step exactly once, at its time. | The list that the page is given has each step once, at that step's start, and is in order of time. | That the page and its printout show that list, with the same clock times as the timeline. |
 | The list takes each dish out once, on time. | A step in the oven or on a burner has exactly one line that takes the dish out or off, at the step's end and before any step that begins then. It has none if the dish's next step goes straight on in the same place, and no other step has one. | The lines' words, and the order of the other lines within a minute. |
 | It shows what will go cold. | A step is reported exactly when its result sits for longer than it can wait. | The minutes and the sentences that are shown. |
 
-The oven in these proofs changes heat at exactly the kitchen's rates. It's ready after the kitchen's preheating time, provided that it hasn't been on yet, or has been off for long enough to fall from 500°F to 200°F. Nothing is promised about its heat while heats clash.
+The oven in these proofs changes heat at exactly the kitchen's rates. It's ready after the kitchen's preheating time, provided that it hasn't been on yet, or has been off for long enough to fall from 500°F to 200°F. Nothing is promised about its heat while heats clash, even for a step that isn't marked as clashing.
 
 **Sort it out for me** changes only the steps' times. It keeps the kitchen, the time of dinner, every name, and what each step is and needs. If it changes anything, the plan then has fewer steps in clashes, or as many and fewer minutes of waiting too long, so it may let something go cold to clear a clash. A step counts once for each clash that it's in. That's proved, though counting those steps and minutes is only tested.
 
@@ -39,7 +43,7 @@ It never leaves you one drag away from an all-clear plan. If moving one step to 
 
 The promise stops at one drag. Where it would take two or more, the search can leave something waiting although a better layout exists, and a second press may find that.
 
-One press leaves only the steps that are too big for the oven in a clash, if all the steps would fit in a week one after another, with the longest change of heat for each bake. That's only tested: through the button on generated meals of up to 48 steps, and through its search on far larger ones. It's proved that the button leaves no clash if its search left none.
+One press gets every step out of its clashes, apart from any that's too big for the oven, if all the steps would fit in a week one after another, with the longest change of heat for each bake. That's only tested: through the button on generated meals of up to 48 steps, and through its search on far larger ones whose dishes all fit. It's proved that the button leaves no clash if its search left none. Its message names each kind of trouble that's left.
 
 The proofs are about calls that return. The drawing, dragging, forms, Undo and saving are only tested.
 
