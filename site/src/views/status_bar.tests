@@ -2,7 +2,7 @@ import test_tabs { css, open_tab }
 import ../helpers { open_with, orders, start_times, verdict }
 import ../recipes
 import ../rules/dish { Dish, Step }
-import ../rules/examples { big_turkey, oven_at, single, two_heat_pie }
+import ../rules/examples { big_turkey, dish_of, oven_at, single, two_heat_pie }
 import ../rules/kitchen { Kitchen }
 
 with test_tabs
@@ -22,6 +22,52 @@ test "one press sorts out a pie and a turkey that fills the oven" {
   tab.click("Sort it out for me")
   expect verdict(tab) == ["No clashes", "Nothing goes cold"]
   expect orders(tab).count(line => line.ends_with("{pie.name} out of the oven")) == 1
+}
+
+const cake_in_oven: List<Step> = [
+  Step { name: "Bake", minutes: 30, place: oven_at(350, 350), can_wait: 0 },
+  Step { name: "Finish", minutes: 20, place: oven_at(350, 350), can_wait: 0 },
+]
+
+test "a half-baked cake isn't taken out to make room for the rolls" {
+  rolls = dish_of("Rolls", [
+    Step { name: "Bake", minutes: 20, place: oven_at(350, 350), can_wait: 0 },
+    Step { name: "Cool", minutes: 20, can_wait: 0 },
+  ])
+
+  dishes = [dish_of("Cake", cake_in_oven), rolls]
+  tab = open_with(Meal { served_at: 15 * 60, kitchen: Kitchen { shelves: 1 }, dishes })
+  tab.click("Sort it out for me")
+  expect orders(tab).filter(line => line.contains("Cake"))
+    == ["2:10 PM Cake: Bake", "2:40 PM Cake: Finish", "3:00 PM Cake out of the oven"]
+  expect start_times(tab, 1) == ["1:50 PM", "2:10 PM"]
+  expect verdict(tab) == ["No clashes", "1 going cold"]
+  expect tab.texts(css(".wait.cold, .culprit")) == ["30 min too long", "Rolls: Cool"]
+}
+
+test "batter that can't wait isn't left standing while the risotto is stirred" {
+  mix = Step { name: "Mix", minutes: 10, needs_hands: true, can_wait: 0 }
+  turn_out = Step { name: "Turn out", minutes: 5, needs_hands: true, can_wait: 0 }
+  stir = Step { name: "Stir", minutes: 60, needs_hands: true, place: :burner, can_wait: 5 }
+  dishes = [dish_of("Cake", [mix] + cake_in_oven + [turn_out]), dish_of("Risotto", [stir])]
+  tab = open_with(Meal { served_at: 15 * 60, dishes })
+  tab.click("Sort it out for me")
+  expect start_times(tab, 0) == ["1:55 PM", "2:05 PM", "2:35 PM", "2:55 PM"]
+  expect verdict(tab) == ["No clashes", "1 going cold"]
+  expect tab.texts(css(".wait.cold, .culprit")) == ["1 h too long", "Risotto: Stir"]
+}
+
+test "a ham that leaves no time for its own change of heat is taken out for just that long" {
+  ham = dish_of("Ham", [
+    Step { name: "Bake", minutes: 60, place: oven_at(325, 325), can_wait: 0 },
+    Step { name: "Glaze", minutes: 11, place: oven_at(425, 425) },
+  ])
+
+  tab = open_with(Meal { served_at: 15 * 60, dishes: [ham] })
+  tab.click("Sort it out for me")
+  expect start_times(tab, 0) == ["1:37 PM", "2:49 PM"]
+  expect verdict(tab) == ["No clashes", "1 going cold"]
+  expect tab.texts(css(".chill p")) == ["It waits 12 min for “Glaze”, and can't wait."]
 }
 
 test "it says so when something still goes cold" {
