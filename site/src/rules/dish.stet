@@ -219,7 +219,7 @@ pub spec fn is_taken_ahead(after: Dish, before: Dish, moved: Size, start: Int) -
 }
 
 // A step whose result can't wait at all moves as one with the next, unless they're apart already.
-fn Dish.is_coupled(self, index: Size) -> Bool {
+pub fn Dish.is_coupled(self, index: Size) -> Bool {
   claim result == (@steps[index].can_wait == 0 and @overdue(index) == 0)
 
   @steps[index].can_wait == 0 and @wait_after(index) == 0

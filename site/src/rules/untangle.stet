@@ -4,6 +4,7 @@
 import random
 import ./clashes
 import ./dish { longest_plan }
+import ./joins { keeps_joins }
 import ./meal { Meal }
 import ./one_drag { can_be_cured, cured, is_all_clear }
 import ./placing { Starts, Strategy, place_all }
@@ -11,6 +12,7 @@ import ./placing { Starts, Strategy, place_all }
 // `effort` is roughly how many steps get placed in all, so a large meal has fewer tries.
 pub fn untangled(meal: Meal, seed: u64, effort: Int = 300_000) -> Meal {
   claim result.is_retiming_of(meal)
+  claim keeps_joins(result, meal)
 
   // The cook's layout is only ever changed for a better one.
   claim identical(result, meal) or is_better(result, meal)

@@ -1,6 +1,6 @@
 import ../recipes
 import ./dish { Dish, Step, Wait }
-import ./examples { Sketch, big_turkey, ham, oven_at, single, sketched, two_heat_pie }
+import ./examples { Sketch, big_turkey, dish_of, ham, oven_at, single, sketched, two_heat_pie }
 import ./heat { hottest }
 import ./kitchen { Kitchen }
 
@@ -99,6 +99,43 @@ test "in a small oven, only the steps that are too big for it are left clashing"
   left = clashes.find(untangled(meal, seed, effort: 200).bookings(), meal.kitchen)
   for id in meal.step_ids() {
     expect left.any(clash => clash.steps.has(id)) == is_too_big(meal.step(id), meal.kitchen)
+  }
+}
+
+// Most of these steps can't wait, and go straight on to the next.
+fn mostly_joined(dishes: FewDishes) -> Meal {
+  sketched(dishes.map(steps => steps.map(it => {
+    if it.pause % 4 == 3 { it } else { Sketch { ..it, pause: 0, can_wait: 0 } }
+  })))
+}
+
+fn is_joined(dish: Dish, step: Int) -> Bool {
+  dish.steps.get(step)?.can_wait == 0 and dish.starts.get(step + 1) == dish.end(step)
+}
+
+// Whether the whole run of joined steps around this one clashes when it's cooked alone.
+fn is_in_rushed_run(dish: Dish, step: Int, kitchen: Kitchen) -> Bool {
+  var first = step, last = step
+  while is_joined(dish, first - 1) { first -= 1 }
+  while is_joined(dish, last) { last += 1 }
+  run = Meal { dishes: [dish_of("Run", dish.steps[first..last + 1])] }
+  not clashes.heat_clashes(run.bookings(), kitchen).is_empty()
+}
+
+test "the clashes are cleared with no joined steps parted, unless their own heats clash" (
+  dishes: FewDishes,
+  kitchen: Kitchen,
+  seed: u64,
+) {
+  fitting = mostly_joined(dishes).dishes.filter(dish => fits_by_itself(dish, kitchen))
+  meal = Meal { kitchen, dishes: fitting }
+  sorted_out = untangled(meal, seed, effort: each(0, 1000))
+  expect trouble(sorted_out).0 == 0 or minutes_in_turn(meal) > longest_plan
+  for id in meal.step_ids() {
+    (before, after) = (meal.dishes[id.dish], sorted_out.dishes[id.dish])
+    if is_joined(before, id.step) {
+      expect is_joined(after, id.step) or is_in_rushed_run(before, id.step, kitchen)
+    }
   }
 }
 
