@@ -39,6 +39,8 @@ The oven in these proofs changes heat at exactly the kitchen's rates. It's ready
 
 **Sort it out for me** changes only the steps' times. It keeps the kitchen, the time of dinner, every name, and what each step is and needs. If it changes anything, the plan then has fewer steps in clashes, or as many and fewer minutes of waiting too long, so it may let something go cold to clear a clash. A step counts once for each clash that it's in. That's proved, though counting those steps and minutes is only tested.
 
+Where a step that can't wait at all ends just as its dish's next step begins, the button leaves them joined, even if more waiting then falls elsewhere. The one exception is a run of joined steps that, cooked alone, leaves no time for its own change of heat. That may be parted, and only between the steps whose heats clash. A dish's last step may still be moved away from dinner. This is proved: each layout that the search proposes is checked, and refused if it parts any others.
+
 It never leaves you one drag away from an all-clear plan. If moving one step to any minute of the week, and pushing its dish along as a drag does, would leave no clash and nothing waiting too long, then one press leaves the plan all clear. That goes for the layout that you had, and for the one that its search ends on. This is proved too.
 
 The promise stops at one drag. Where it would take two or more, the search can leave something waiting although a better layout exists, and a second press may find that.

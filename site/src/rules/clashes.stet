@@ -107,7 +107,7 @@ pub fn heat_clashes(bookings: [Booking], kitchen: Kitchen) -> List<Clash> {
   found
 }
 
-fn heat_clash(kitchen: Kitchen, a: Booking, b: Booking) -> Clash? {
+pub fn heat_clash(kitchen: Kitchen, a: Booking, b: Booking) -> Clash? {
   claim (result is none) == heats_agree(kitchen, a, b)
   claim if result is some(clash) { clash.steps.size == 2 }
 

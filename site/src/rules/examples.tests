@@ -18,7 +18,9 @@ pub fn single(start: Int, end: Int, place: Place = :counter, needs_hands: Bool =
 }
 
 // A dish that's laid out backward from dinner, with no waits.
-pub fn dish_of(name: Str, steps: [Step]) -> Dish { Dish(name, "🍲", steps) else panic("the steps fit") }
+pub fn dish_of(name: Str, steps: [Step]) -> Dish {
+  Dish(name, "🍲", steps) else panic("the steps fit")
+}
 
 // It starts hot and finishes low. Laid out from dinner, its steps start at -205, -180, -165
 // and -120.

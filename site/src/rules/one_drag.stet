@@ -2,6 +2,7 @@
 import ./clashes
 import ./dish { is_dragged, lands_ahead, longest_plan }
 import ./heat { hottest }
+import ./joins { keeps_joins }
 import ./kitchen { Kitchen, Resource }
 import ./meal { Booking, Meal, StepId }
 import ./usage { load_at, part_needs_less }
@@ -28,7 +29,7 @@ spec fn leaves_trouble(meal: Meal, id: StepId, start: Int) -> Bool {
 // Makes the shortest move that leaves the plan all clear, if there is one.
 pub fn cured(meal: Meal) -> Meal? {
   claim if result is some(it) {
-    is_all_clear(it) and it.is_retiming_of(meal)
+    is_all_clear(it) and it.is_retiming_of(meal) and keeps_joins(it, meal)
   } else {
     not can_be_cured(meal)
   }

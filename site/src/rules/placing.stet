@@ -1,5 +1,5 @@
 // Lays a meal out backward, one step at a time, with each step fitted around those before it.
-import ./clashes { heat_clashes }
+import ./clashes { heat_clash }
 import ./dish { Step }
 import ./kitchen { Kitchen, Resource }
 import ./meal { Booking, Meal, StepId }
@@ -9,37 +9,46 @@ import ./usage { load_at }
 // A start for each step of each dish.
 pub type Starts = List<List<Int>>
 
-// `turns` names each dish once for each of its steps, and says in what order they get to choose. On
-// its turn a dish places the last of its remaining steps, as late as it can up to that step's wish.
-// A dish that places several steps on one turn has nothing to do on its last turns.
+// `turns` names each dish once for each step or run of joined steps, and says in what order they
+// get to choose. On its turn a dish places the last that remains, as late as it can up to its wish.
+// A dish that places several on one turn has nothing to do on its last turns.
 pub data Strategy { turns: List<Size>, wishes: Starts }
+
+pub fn has_own_turn(meal: Meal, id: StepId) -> Bool {
+  id.step == 0 or not meal.dishes[id.dish].is_coupled(id.step - 1)
+}
 
 pub fn place_all(meal: Meal, strategy: Strategy) -> Starts {
   var starts = strategy.wishes
   var remaining: List<Int> = meal.dishes.map(dish => dish.steps.size)
   var placed = List<Booking>()
   for dish in strategy.turns {
-    if remaining[dish] == 0 { continue }
-    last = StepId { dish, step: remaining[dish] - 1 }
-    run = fit(run_up_to(meal, last, starts[dish]), placed, meal.kitchen)
-    remaining[dish] -= run.size
-    for booking in take run {
-      starts[dish][booking.id.step] = booking.start
-      placed.push(booking)
+    while remaining[dish] > 0 {
+      last = StepId { dish, step: remaining[dish] - 1 }
+      run = fit(run_up_to(meal, last, starts[dish]), placed, meal.kitchen)
+      remaining[dish] -= run.size
+      for booking in take run {
+        starts[dish][booking.id.step] = booking.start
+        placed.push(booking)
+      }
+
+      // Joined steps that had to be parted still share a turn.
+      if has_own_turn(meal, StepId { dish, step: remaining[dish] }) { break }
     }
   }
 
   starts
 }
 
-// A step at its wished time, after any steps from which its dish should stay in the oven through a
-// change of heat. Those are placed as one, since the least wait between them would be a clash.
+// A step at its wished time, after those that are joined to it, and any from which its dish should
+// stay in the oven through a change of heat. They're placed as one, so that nothing can part them.
 fn run_up_to(meal: Meal, last: StepId, starts: [Int]) -> List<Booking> {
   (kitchen, steps) = (meal.kitchen, meal.dishes[last.dish].steps[..])
   deadline = starts.get(last.step + 1) else 0
   wished_end = starts[last.step] + steps[last.step].minutes
-  var run: List<Booking> = [alone(meal, last, min(wished_end, deadline))]
-  for step in reverse 0..last.step {
+  var run = joined_up_to(meal, last, min(wished_end, deadline))
+  while run[0].id.step > 0 {
+    step = run[0].id.step - 1
     :oven(from, _) = steps[step].place else break
     :oven(to, _) = steps[step + 1].place else break
     change = changeover(kitchen, from, to)
@@ -47,13 +56,35 @@ fn run_up_to(meal: Meal, last: StepId, starts: [Int]) -> List<Booking> {
     can_wait_it_out = (steps[step].can_wait else change) >= change
     if change == 0 or (wishes_to_wait and can_wait_it_out) { break }
 
-    var longer = [alone(meal, StepId { ..last, step }, run[0].start)] + run
-    longer[1].straight_from = from
-    if not heat_clashes(longer, kitchen).is_empty() { break }
-    run = longer
+    before = joined_up_to(meal, StepId { ..last, step }, run[0].start)
+    if not lead_into(edit run, before, kitchen) { break }
   }
 
   run
+}
+
+// A step up to `end`, after the steps that can't wait and that go straight on to it.
+fn joined_up_to(meal: Meal, last: StepId, end: Int) -> List<Booking> {
+  var run: List<Booking> = [alone(meal, last, end)]
+  for step in reverse 0..last.step {
+    if not meal.dishes[last.dish].is_coupled(step) { break }
+    before = alone(meal, StepId { ..last, step }, run[0].start)
+    if not lead_into(edit run, [before], meal.kitchen) { break }
+  }
+
+  run
+}
+
+// Puts steps straight before a run, unless that would leave no time for a change of heat.
+fn lead_into(edit run: List<Booking>, before: [Booking], kitchen: Kitchen) -> Bool {
+  if before.last()?.place is some(:oven(range, _)) { run[0].straight_from = range }
+  if before.any(early => run.any(late => heat_clash(kitchen, early, late) is not none)) {
+    run[0].straight_from = none
+    return false
+  }
+
+  for i, booking in before { run.insert(i, booking) }
+  true
 }
 
 // Books a step up to `end`, without counting on the step before to go straight on to it.

@@ -7,7 +7,7 @@ import ./dish { longest_plan }
 import ./joins { keeps_joins }
 import ./meal { Meal }
 import ./one_drag { can_be_cured, cured, is_all_clear }
-import ./placing { Starts, Strategy, place_all }
+import ./placing { Starts, Strategy, has_own_turn, place_all }
 
 // `effort` is roughly how many steps get placed in all, so a large meal has fewer tries.
 pub fn untangled(meal: Meal, seed: u64, effort: Int = 300_000) -> Meal {
@@ -53,13 +53,13 @@ spec fn minutes_overdue(meal: Meal) -> Int {
 }
 
 fn improved(meal: Meal, seed: u64, effort: Int) -> Meal {
-  claim result.is_retiming_of(meal)
+  claim result.is_retiming_of(meal) and keeps_joins(result, meal)
   claim identical(result, meal) or is_better(result, meal)
 
   starts = search(meal, seed, effort / meal.step_ids().size)
   var proposed = copy meal
   for i in 0..meal.dishes.size { proposed.dishes[i].retime(starts[i]) }
-  if trouble(proposed) < trouble(meal) { proposed } else { meal }
+  if keeps_joins(proposed, meal) and trouble(proposed) < trouble(meal) { proposed } else { meal }
 }
 
 // The steps in clashes, and then the minutes by which things wait too long.
@@ -95,7 +95,8 @@ fn search(meal: Meal, seed: u64, tries: Int) -> Starts {
 // The cook's own layout. Steps give way by going earlier, so if that runs out of week, they all
 // start again from dinner.
 fn first_strategy(meal: Meal) -> Strategy {
-  turns = meal.bookings().sorted_by(booking => -booking.end).map(booking => booking.id.dish)
+  leaders = meal.bookings().filter(booking => has_own_turn(meal, booking.id))
+  turns = leaders.sorted_by(booking => -booking.end).map(booking => booking.id.dish)
   var strategy = Strategy { turns, wishes: meal.dishes.map(dish => dish.starts) }
   if minutes_over_a_week(place_all(meal, strategy)) > 0 {
     for edit wishes in strategy.wishes { wishes.fill(0) }
