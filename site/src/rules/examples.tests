@@ -52,6 +52,52 @@ pub fn big_turkey() -> Dish {
   Dish("Turkey", "🦃", steps) else panic("the steps fit")
 }
 
+fn by_hand(name: Str, minutes: Minutes, can_wait: Wait?, place: Place = :counter) -> Step {
+  Step { name, minutes, needs_hands: true, place, can_wait }
+}
+
+// Eight dishes, laid out from dinner. The turkey fills the oven, and only the pie keeps.
+pub fn feast(thawing: Minutes? = none) -> Meal {
+  var turkey: List<Step> = [
+    by_hand("Season", 20, 60),
+    Step { name: "Roast", minutes: 210, place: oven_at(325, 350, :two_shelves), can_wait: 0 },
+    Step { name: "Rest", minutes: 40, can_wait: 30 },
+    by_hand("Carve", 15, 15),
+  ]
+
+  if thawing is some(minutes) { turkey.insert(0, Step { name: "Thaw", minutes, can_wait: 1440 }) }
+  dishes = [
+    dish_of("Turkey", turkey),
+    dish_of("Stuffing", [
+      by_hand("Saute", 15, 60, place: :burner),
+      by_hand("Mix", 10, 240),
+      Step { name: "Bake", minutes: 40, place: oven_at(350, 375), can_wait: 30 },
+    ]),
+    dish_of("Mash", [
+      by_hand("Peel", 20, 240),
+      Step { name: "Boil", minutes: 25, place: :burner, can_wait: 5 },
+      by_hand("Mash", 10, 30),
+    ]),
+    dish_of("Gravy", [by_hand("Make", 15, 120, place: :burner)]),
+    dish_of("Sprouts", [
+      by_hand("Halve", 15, none),
+      Step { name: "Roast", minutes: 25, place: oven_at(400, 425), can_wait: 10 },
+    ]),
+    dish_of("Yams", [
+      by_hand("Slice", 15, 240),
+      Step { name: "Bake", minutes: 45, place: oven_at(350, 375, :half_shelf), can_wait: 30 },
+    ]),
+    dish_of("Rolls", [
+      by_hand("Knead", 15, 0),
+      Step { name: "Rise", minutes: 90, can_wait: 30 },
+      Step { name: "Bake", minutes: 15, place: oven_at(375, 400, :half_shelf), can_wait: 30 },
+    ]),
+    two_heat_pie(),
+  ]
+
+  Meal { title: "Thanksgiving", served_at: 15 * 60, dishes }
+}
+
 type Short = Int where 1 <= it <= 30
 type Pause = Int where 0 <= it <= 40
 

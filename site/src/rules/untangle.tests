@@ -1,6 +1,8 @@
 import ../recipes
 import ./dish { Dish, Step, Wait }
-import ./examples { Sketch, big_turkey, dish_of, ham, oven_at, single, sketched, two_heat_pie }
+import ./examples {
+  Sketch, big_turkey, dish_of, feast, ham, oven_at, single, sketched, two_heat_pie,
+}
 import ./heat { hottest }
 import ./kitchen { Kitchen }
 
@@ -25,6 +27,20 @@ test "a dish with two heats is left in the oven while other clashes are cleared"
 test "a pie is baked before a turkey that fills the oven, whatever the seed" {
   meal = Meal { dishes: [big_turkey(), each(recipes.all[5], two_heat_pie())] }
   expect trouble(untangled(meal, u64(each(0..5)))) == (0, 0)
+}
+
+// The feast, with a pie that needn't go straight from the oven to cooling.
+fn with_patient_pie(take meal: Meal) -> Meal {
+  var steps = copy two_heat_pie().steps
+  steps[2].can_wait = 15
+  meal.put_dish(dish_of("Pie", steps), replacing: "Pie")
+  meal
+}
+
+// The longest thaw leaves no room in the week to make the pie before it.
+test "the turkey doesn't go cold for a pie that keeps, whatever the seed" {
+  meal = each(feast(), feast(thawing: 4320), feast(thawing: 9700))
+  expect trouble(untangled(each(meal, with_patient_pie(meal)), u64(each(0..3)))) == (0, 0)
 }
 
 test "a layout that the search leaves one drag short is finished off" {

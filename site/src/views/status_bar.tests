@@ -2,7 +2,7 @@ import test_tabs { css, open_tab }
 import ../helpers { open_with, orders, start_times, verdict }
 import ../recipes
 import ../rules/dish { Dish, Step }
-import ../rules/examples { big_turkey, dish_of, oven_at, single, two_heat_pie }
+import ../rules/examples { big_turkey, dish_of, feast, oven_at, single, two_heat_pie }
 import ../rules/kitchen { Kitchen }
 
 with test_tabs
@@ -22,6 +22,12 @@ test "one press sorts out a pie and a turkey that fills the oven" {
   tab.click("Sort it out for me")
   expect verdict(tab) == ["No clashes", "Nothing goes cold"]
   expect orders(tab).count(line => line.ends_with("{pie.name} out of the oven")) == 1
+}
+
+test "one press sorts out a feast whose pie has to be made first" {
+  tab = open_with(each(feast(), feast(thawing: 4320)))
+  tab.click("Sort it out for me")
+  expect verdict(tab) == ["No clashes", "Nothing goes cold"]
 }
 
 const cake_in_oven: List<Step> = [
