@@ -99,7 +99,7 @@ pub fn feast(thawing: Minutes? = none) -> Meal {
 }
 
 type Short = Int where 1 <= it <= 30
-type Pause = Int where 0 <= it <= 40
+pub type Pause = Int where 0 <= it <= 40
 
 // A step for a generated meal. They're short, so that they often meet.
 pub data Sketch { minutes: Short, pause: Pause, can_wait: Pause?, needs_hands: Bool, place: Place }

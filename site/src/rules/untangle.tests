@@ -1,7 +1,7 @@
 import ../recipes
 import ./dish { Dish, Step, Wait }
 import ./examples {
-  Sketch, big_turkey, dish_of, feast, ham, oven_at, single, sketched, two_heat_pie,
+  Pause, Sketch, big_turkey, dish_of, feast, ham, oven_at, single, sketched, two_heat_pie,
 }
 import ./heat { hottest }
 import ./kitchen { Kitchen }
@@ -153,6 +153,35 @@ test "the clashes are cleared with no joined steps parted, unless their own heat
       expect is_joined(after, id.step) or is_in_rushed_run(before, id.step, kitchen)
     }
   }
+}
+
+fn with_last_wait(dishes: FewDishes, can_wait: Pause?) -> List<Dish> {
+  var sketches: List<List<Sketch>> = copy dishes
+  for edit steps in sketches {
+    if edit steps.last() is some(last) { last.can_wait = can_wait }
+  }
+
+  sketched(sketches).dishes
+}
+
+fn can_be_cooked_alone(dish: Dish, kitchen: Kitchen) -> Bool {
+  var closed_up = copy dish
+  closed_up.close_up()
+  [dish, closed_up].any(it => is_all_clear(Meal { kitchen, dishes: [it] }))
+}
+
+// The search has little effort, so that it can't get there by luck.
+test "adding dishes that keep never leaves a meal with more waiting too long" (
+  others: FewDishes,
+  patience: Pause,
+  keepers: FewDishes,
+  seed: u64,
+) {
+  (kitchen, effort) = (Kitchen { shelves: 3, burners: 1 }, each(0, 500))
+  rest = Meal { kitchen, dishes: with_last_wait(others, patience) }
+  added = with_last_wait(keepers, none).filter(dish => can_be_cooked_alone(dish, kitchen))
+  expect trouble(untangled(Meal { kitchen, dishes: added + rest.dishes }, seed, effort: effort))
+    <= trouble(untangled(rest, seed, effort: effort))
 }
 
 // How long the steps take one after another, with the longest change of heat before each bake.
