@@ -43,7 +43,9 @@ Where a step that can't wait at all ends just as its dish's next step begins, th
 
 It never leaves you one drag away from an all-clear plan. If moving one step to any minute of the week, and pushing its dish along as a drag does, would leave no clash and nothing waiting too long, then one press leaves the plan all clear. That goes for the layout that you had, and for the one that its search ends on. This is proved too.
 
-The promise stops at one drag. Where it would take two or more, the search can leave something waiting although a better layout exists, and a second press may find that.
+Before it settles for something waiting too long, it tries making ahead each dish whose last step can wait any time. It sets all of those aside, and sorts the rest as a press would. Then it slides each one earlier, whole, just until nothing is in its way, and takes that layout if it's better. A dish's own waits are closed up first if that leaves less waiting too long, or if it wouldn't fit in the week otherwise. One that still doesn't fit is sorted with the rest, by a shorter search. This can double the time of a press. It's only tested: on generated meals, adding dishes that keep, and that are all clear by themselves, never leaves more waiting too long.
+
+That's the limit. It doesn't try every layout, and only its search can move a dish that won't keep, or part of a dish, by more than one drag. So it can leave something waiting although a better layout exists, and a second press may find that.
 
 One press gets every step out of its clashes, apart from any that's too big for the oven, if all the steps would fit in a week one after another, with the longest change of heat for each bake. That's only tested: through the button on generated meals of up to 48 steps, and through its search on far larger ones whose dishes all fit. It's proved that the button leaves no clash if its search left none. Its message names each kind of trouble that's left.
 

@@ -65,7 +65,10 @@ pub fn feast(thawing: Minutes? = none) -> Meal {
     by_hand("Carve", 15, 15),
   ]
 
-  if thawing is some(minutes) { turkey.insert(0, Step { name: "Thaw", minutes, can_wait: 1440 }) }
+  if thawing is some(minutes) {
+    turkey.insert(0, Step { name: "Thaw", minutes, can_wait: 1440 })
+  }
+
   dishes = [
     dish_of("Turkey", turkey),
     dish_of("Stuffing", [

@@ -4,6 +4,8 @@ import ./meal { Meal, StepId }
 
 // A step that can't wait, and that went straight on to the next, still does.
 pub fn keeps_joins(after: Meal, before: Meal) -> Bool {
+  claim never panics
+
   every dish in 0..before.dishes.size {
     every step in 0..before.dishes[dish].steps.size - 1 {
       not before.dishes[dish].is_coupled(step)

@@ -2,7 +2,6 @@
 import ./clashes
 import ./dish { is_dragged, lands_ahead, longest_plan }
 import ./heat { hottest }
-import ./joins { keeps_joins }
 import ./kitchen { Kitchen, Resource }
 import ./meal { Booking, Meal, StepId }
 import ./usage { load_at, part_needs_less }
@@ -29,9 +28,18 @@ spec fn leaves_trouble(meal: Meal, id: StepId, start: Int) -> Bool {
 // Makes the shortest move that leaves the plan all clear, if there is one.
 pub fn cured(meal: Meal) -> Meal? {
   claim if result is some(it) {
-    is_all_clear(it) and it.is_retiming_of(meal) and keeps_joins(it, meal)
+    is_all_clear(it) and it.is_retiming_of(meal)
   } else {
     not can_be_cured(meal)
+  }
+
+  // A drag parts no joined steps at all.
+  claim if result is some(it) {
+    every d, dish in meal.dishes {
+      every i in 0..dish.steps.size - 1 {
+        not dish.is_coupled(i) or it.dishes[d].wait_after(i) == 0
+      }
+    }
   }
 
   if is_all_clear(meal) { return copy meal }

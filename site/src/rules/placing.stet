@@ -94,7 +94,7 @@ fn alone(meal: Meal, id: StepId, end: Int) -> Booking {
 }
 
 // Slides steps earlier together, until nothing is in the way of any of them.
-fn fit(take run: List<Booking>, placed: [Booking], kitchen: Kitchen) -> List<Booking> {
+pub fn fit(take run: List<Booking>, placed: [Booking], kitchen: Kitchen) -> List<Booking> {
   while overrun(run, placed, kitchen) is some(minutes) {
     for edit booking in run {
       booking = Booking { ..booking, start: booking.start - minutes, end: booking.end - minutes }

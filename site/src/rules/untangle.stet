@@ -1,7 +1,8 @@
 // Searches for a layout with no clashes, in which as little as possible waits too long, and which
 // stays close to the cook's own. It may miss a better one, but what it finds is checked, and if
-// that isn't all clear, every single drag is tried.
+// that isn't all clear, every single drag is tried, and then making the dishes that keep early.
 import random
+import ./ahead { keepers_first }
 import ./clashes
 import ./dish { longest_plan }
 import ./joins { keeps_joins }
@@ -9,7 +10,7 @@ import ./meal { Meal }
 import ./one_drag { can_be_cured, cured, is_all_clear }
 import ./placing { Starts, Strategy, has_own_turn, place_all }
 
-// `effort` is roughly how many steps get placed in all, so a large meal has fewer tries.
+// `effort` is roughly how many steps a search places in all, so a large meal has fewer tries.
 pub fn untangled(meal: Meal, seed: u64, effort: Int = 300_000) -> Meal {
   claim result.is_retiming_of(meal)
   claim keeps_joins(result, meal)
@@ -25,6 +26,14 @@ pub fn untangled(meal: Meal, seed: u64, effort: Int = 300_000) -> Meal {
   // If trouble is left, no one drag would cure it, either in the cook's layout or in the new one.
   claim is_all_clear(result) or not (can_be_cured(meal) or can_be_cured(result))
 
+  best = rearranged(meal, seed, effort)
+  if best.going_cold().is_empty() { return best }
+  early = accepted(meal, keepers_first(meal, seed, effort) else return best)
+  if trouble(early) < trouble(best) { cured(early) else early } else { best }
+}
+
+// One search, which is finished off by a drag if that will leave the plan all clear.
+pub fn rearranged(meal: Meal, seed: u64, effort: Int) -> Meal {
   if is_all_clear(meal) { return meal }
   best = improved(meal, seed, effort)
   if is_all_clear(best) { best } else { cured(meal) else cured(best) else best }
@@ -53,17 +62,21 @@ spec fn minutes_overdue(meal: Meal) -> Int {
 }
 
 fn improved(meal: Meal, seed: u64, effort: Int) -> Meal {
+  accepted(meal, search(meal, seed, effort / meal.step_ids().size))
+}
+
+// Gives the meal the times that were proposed, if they're better and part no joined steps.
+fn accepted(meal: Meal, starts: Starts) -> Meal {
   claim result.is_retiming_of(meal) and keeps_joins(result, meal)
   claim identical(result, meal) or is_better(result, meal)
 
-  starts = search(meal, seed, effort / meal.step_ids().size)
   var proposed = copy meal
   for i in 0..meal.dishes.size { proposed.dishes[i].retime(starts[i]) }
   if keeps_joins(proposed, meal) and trouble(proposed) < trouble(meal) { proposed } else { meal }
 }
 
 // The steps in clashes, and then the minutes by which things wait too long.
-fn trouble(meal: Meal) -> (Int, Int) {
+pub fn trouble(meal: Meal) -> (Int, Int) {
   overdue = meal.step_ids().sum(id => meal.dishes[id.dish].overdue(id.step))
   (clashes.find(meal.bookings(), meal.kitchen).sum(clash => clash.steps.size), overdue)
 }
@@ -77,12 +90,15 @@ fn search(meal: Meal, seed: u64, tries: Int) -> Starts {
   var dice = random.new(seed)
   var best = first_strategy(meal)
   var best_cost = cost(meal, place_all(meal, best))
+
+  // Joined steps leave fewer choices to try, and take longer to find room for.
+  round_length = tries * best.turns.size / meal.step_ids().size / rounds
   for _ in 0..rounds {
     var current = best, current_cost = best_cost
-    for left in reverse 0..tries / rounds {
+    for left in reverse 0..round_length {
       next = varied(meal, current, edit dice)
       next_cost = cost(meal, place_all(meal, next))
-      tolerance = 40 * cold_weight * left * left / (tries / rounds).pow(2)
+      tolerance = 40 * cold_weight * left * left / round_length.pow(2)
       if next_cost > (current_cost.0, current_cost.1 + dice.below(tolerance + 1)) { continue }
       (current, current_cost) = (next, next_cost)
       if current_cost < best_cost { (best, best_cost) = (current, current_cost) }

@@ -43,6 +43,34 @@ test "the turkey doesn't go cold for a pie that keeps, whatever the seed" {
   expect trouble(untangled(each(meal, with_patient_pie(meal)), u64(each(0..3)))) == (0, 0)
 }
 
+test "the pie is made no earlier than it has to be, and a sauce that's in nobody's way stays put" {
+  var meal = with_patient_pie(feast(thawing: 4320))
+  meal.put_dish(recipes.all[10])
+  expect meal.dishes[8].retime([-2000, -1970])
+  sorted_out = untangled(meal, 0)
+  expect trouble(sorted_out) == (0, 0) and sorted_out.dishes[8] == meal.dishes[8]
+  var later = copy sorted_out
+  expect later.dishes[7].retime(sorted_out.dishes[7].starts.map(start => start + 1))
+  expect trouble(later).0 > 0
+}
+
+test "the pie is made early even if another dish that keeps has no room in the week to be" {
+  var meal = with_patient_pie(feast())
+  ferment = Step { name: "Ferment", minutes: longest_plan - 60 }
+  jar = Step { name: "Jar", minutes: 10, needs_hands: true }
+  shred = Step { name: "Shred", minutes: 50, needs_hands: true }
+  meal.dishes.insert(each(0, 8), dish_of("Sauerkraut", [shred, ferment, jar]))
+  expect trouble(untangled(meal, u64(each(0..3)))) == (0, 0)
+}
+
+test "a pie whose pastry was made at the very start of the week can still be baked early" {
+  var meal = with_patient_pie(feast())
+  var pie = dish_of("Pie", [Step { name: "Pastry", minutes: 20 }] + meal.dishes[7].steps)
+  pie.move_step(0, -longest_plan)
+  meal.put_dish(pie, replacing: "Pie")
+  expect trouble(untangled(meal, 0)) == (0, 0)
+}
+
 test "a layout that the search leaves one drag short is finished off" {
   by_hand = single(-100, -90, needs_hands: true)
   meal = Meal { dishes: [big_turkey(), recipes.all[5], by_hand, by_hand] }

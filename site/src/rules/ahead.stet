@@ -1,0 +1,59 @@
+// Proposes a layout in which the dishes that keep are made early, out of the others' way. The
+// search changes one step at a time, and so would seldom get there by itself.
+import ./dish { Dish }
+import ./kitchen { Kitchen }
+import ./meal { Booking, Meal }
+import ./placing { Starts, fit }
+import ./untangle { rearranged, trouble }
+
+// Returns none if no dish keeps, or if the week has no room to make any of them early.
+pub fn keepers_first(meal: Meal, seed: u64, effort: Int) -> Starts? {
+  made_ahead(meal, meal.dishes.map(dish => dish.steps.last()?.can_wait is none), seed, effort)
+}
+
+// The other dishes are sorted out by themselves, and then each early one has to fit around them.
+fn made_ahead(meal: Meal, is_early: [Bool], seed: u64, effort: Int) -> Starts? {
+  if not is_early.has(true) { return none }
+  var rest = Meal { kitchen: meal.kitchen, dishes: [] }
+  for i, dish in meal.dishes {
+    if not is_early[i] { rest.dishes.push(dish) }
+  }
+
+  var laid_out = rearranged(rest, seed, effort)
+  var has_room: List<Bool> = is_early
+  for i, dish in meal.dishes {
+    if not is_early[i] { continue }
+
+    // One dish by itself takes little searching.
+    moved = out_of_the_way(dish, laid_out.bookings(), meal.kitchen, seed, effort / 100)
+    has_room[i] = moved is not none
+    laid_out.dishes.insert(i, moved else dish)
+  }
+
+  if has_room == is_early { return laid_out.dishes.map(dish => dish.starts) }
+
+  // A dish that had no room is sorted with the rest. That search is shorter, to keep a press quick.
+  made_ahead(meal, has_room, seed, effort / 8)
+}
+
+// Slides a whole dish earlier, until nothing is in its way. It starts from the cook's layout,
+// unless closing it up at dinner would leave less waiting too long, or is the only way to fit in
+// the week.
+fn out_of_the_way(
+  dish: Dish,
+  others: [Booking],
+  kitchen: Kitchen,
+  seed: u64,
+  effort: Int,
+) -> Dish? {
+  var closed_up = copy dish
+  closed_up.close_up()
+  var choices = List<Meal>()
+  for layout in [dish, closed_up] {
+    var alone = rearranged(Meal { kitchen, dishes: [layout] }, seed, effort)
+    starts = fit(alone.bookings(), others, kitchen).map(booking => booking.start)
+    if alone.dishes[0].retime(starts) { choices.push(alone) }
+  }
+
+  (try choices.min_by(trouble)).dishes[0]
+}
