@@ -1,4 +1,4 @@
-import test_tabs { BrowserTab, css, open_tab }
+import test_tabs { BrowserTab, css, open_tab, role }
 import ../helpers { open_with, start_times }
 import ../rules/examples { feast }
 import ../rules/kitchen { Kitchen }
@@ -103,4 +103,66 @@ test "the sample is asked about once it's touched, and a yes doesn't cover anoth
   first.click("Replace it")
   expect first.count(css(".dish")) == 7 and first.is_visible("Change Green beans")
   expect first.has_text(css(".toast"), "Another tab had changed the plan.")
+}
+
+// What may have been done to the sample, and whether that makes it a meal of the cook's own.
+table Touch    | makes_it_own: Bool {
+  nothing      | false
+  new_kitchen  | false
+  emptied      | false
+  renamed      | true
+  new_time     | true
+  step_moved   | true
+  dish_added   | true
+  dish_removed | true
+}
+
+fn touched(take meal: Meal, touch: Touch) -> Meal {
+  match touch {
+    :nothing => {}
+    :new_kitchen => meal.kitchen = Kitchen { shelves: 3, scale: :celsius }
+    :emptied => meal.dishes.clear()
+    :renamed => meal.title = "Boxing Day"
+    :new_time => meal.served_at = 12 * 60
+    :step_moved => meal.dishes[0].move_step(0, meal.dishes[0].starts[0] - 1)
+    :dish_added => meal.put_dish(recipes.all[7])
+    :dish_removed => meal.remove_dish("Gravy")
+  }
+
+  meal
+}
+
+test "nothing in the menu loses a meal of the cook's own without an answer" {
+  meal = touched(recipes.sample_meal(), each(Touch.all.filter(it => it.makes_it_own)))
+  tab = open_with(meal)
+  tab.click("More")
+  items = tab.texts(role(:menuitem))
+  tab.press("escape")
+  expect items.has("Start an empty meal")
+  for item in items {
+    pick(tab, item)
+    tab.reload()
+    kept = json.decode<Meal>(tab.stored(:local, "meal") else "")
+    expect (item, kept.title, kept.served_at, kept.dishes.map(dish => dish.name))
+      == (item, meal.title, meal.served_at, meal.dishes.map(dish => dish.name))
+  }
+}
+
+test "each way of replacing the meal asks just when it's the cook's own" {
+  (touch, replacer) = (each(Touch.all), each(Replacer.all))
+  tab = open_with(touched(recipes.sample_meal(), touch))
+  replace_by(tab, replacer)
+  expect tab.is_visible("Replace it") == touch.makes_it_own
+  if touch.makes_it_own { tab.click("Replace it") }
+  expect tab.count(css(".dish")) == replacer.dishes_after
+}
+
+test "a yes replaces nothing if another tab has changed the plan in any way, heard or not" {
+  (touch, replacer) = (each(Touch.all[1..]), each(Replacer.all))
+  tab = open_with(feast())
+  replace_by(tab, replacer)
+  theirs = json.encode(touched(feast(), touch))
+  tab.store(:local, "meal", theirs, is_heard: each(true, false))
+  tab.click("Replace it")
+  expect tab.stored(:local, "meal") == theirs and tab.has_text(css(".toast"), "Another tab")
 }
