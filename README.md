@@ -19,7 +19,9 @@ It opens on a sample dinner, with three clashes left for you to clear.
 
 A drag goes by 5 minutes, or back to just where the step was. A step also moves by the left and right arrows (5 minutes, or 1 with Shift), by Page Up and Page Down (an hour), or to a time and day that you type. A finger rests on a step to lift it, and Escape gives up a drag. Ctrl+Z undoes a change. The **⋯** menu starts a new meal, and saves or opens a plan as a file.
 
-The browser asks before a reload or a closed tab loses a dish, a kitchen or a meal's name that hasn't been saved, though a phone may not. Starting or opening a meal replaces the one that's there. Undo brings that back only until you reload, or another tab changes the plan.
+The browser asks before a reload or a closed tab loses a dish, a kitchen or a meal's name that hasn't been saved, though a phone may not.
+
+Starting an empty meal, loading the sample or opening a file replaces the meal that's there. Each asks first, unless that meal has no dishes, or is the untouched sample in whatever kitchen. A new name or time of dinner counts as touching it. If another tab changes the plan while the question is open, accepting replaces nothing, and the page says why. Undo brings a meal back only until you reload, or another tab changes the plan.
 
 All of a browser's tabs share one plan. A form asks before it's saved over another tab's change to the same dish, or to the kitchen. A tab that was asleep catches up when it's shown. If it has still missed a change, it refuses your next one, says so, and shows the plan as it is now.
 
@@ -49,7 +51,7 @@ That's the limit. It doesn't try every layout, and only its search can move a di
 
 One press gets every step out of its clashes, apart from any that's too big for the oven, if all the steps would fit in a week one after another, with the longest change of heat for each bake. That's only tested: through the button on generated meals of up to 48 steps, and through its search on far larger ones whose dishes all fit. It's proved that the button leaves no clash if its search left none. Its message names each kind of trouble that's left.
 
-The proofs are about calls that return. The drawing, dragging, forms, Undo and saving are only tested.
+The proofs are about calls that return. The drawing, dragging, forms, questions, Undo and saving are only tested.
 
 ## A dish that's baked at two heats
 

@@ -32,8 +32,10 @@ pub live can_redo = @history.can_redo()
 pub fn is_clashing(id: StepId) -> Bool { @clashes.any(clash => clash.steps.has(id)) }
 
 // A change is aimed at the plan on the screen, so it's refused if that turns out to be an old one.
-pub fn change(make_change: fn(edit Meal)) -> ignorable Bool {
-  var next = copy @saved
+pub fn change(make_change: fn(edit Meal)) -> ignorable Bool { change_if_still(@saved, make_change) }
+
+pub fn change_if_still(seen: Meal, make_change: fn(edit Meal)) -> ignorable Bool {
+  var next = copy seen
   if latest() != next {
     toasts.show(
       "Another tab had changed the plan. Have a look, and then try again.",

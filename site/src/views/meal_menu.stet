@@ -7,6 +7,7 @@ import widgets/toasts
 import ../plan
 import ../recipes
 import ../rules/meal { Meal }
+import ./questions
 
 var files_read = 0
 
@@ -44,20 +45,35 @@ pub view MealMenu() {
 }
 
 // A new meal is still cooked in the same kitchen.
-fn start_with(next: Meal) {
-  plan.change(meal => meal = Meal { ..next, kitchen: meal.kitchen })
+action start_with(next: Meal) {
+  skip if running
+
+  await replace_meal(Meal { ..next, kitchen: plan.saved.kitchen })
 }
 
 action open_file(file: File) {
   queue if running
 
   text = await Files.read_text(file)
-  @files_read += 1
   if text is some(read)
       and json.try_decode<Meal>(read) is some(opened)
       and opened.has_distinct_names() {
-    plan.change(meal => meal = opened)
+    await replace_meal(opened)
   } else {
     toasts.show("That file isn't a dinner plan, so nothing has changed.", kind: :error)
   }
+
+  // This comes last, since a question is withdrawn if the field that led to it has been replaced.
+  @files_read += 1
+}
+
+// A yes is about the meal that the question named, so it's void if another tab changes that.
+fn replace_meal(next: Meal) {
+  present = copy plan.saved
+  if is_own_work(present) and not await questions.may_replace(present) { return }
+  plan.change_if_still(present, meal => meal = next)
+}
+
+fn is_own_work(meal: Meal) -> Bool {
+  not meal.dishes.is_empty() and meal != Meal { ..recipes.sample_meal(), kitchen: meal.kitchen }
 }

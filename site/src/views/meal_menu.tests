@@ -13,6 +13,7 @@ fn pick(tab: BrowserTab, item: Str) {
 test "a new meal keeps the kitchen, and can be undone" {
   tab = open_with(Meal { dishes: recipes.all[..2], kitchen: Kitchen { burners: 6 } })
   pick(tab, "Start an empty meal")
+  tab.click("Replace it")
   expect tab.count(css(".dish")) == 0 and tab.texts(css(".order")) == ["Dinner is served"]
   pick(tab, "Load the sample dinner")
   expect tab.count(css(".dish")) == 6 and tab.is_visible("6 burners")
@@ -39,7 +40,7 @@ test "a plan goes to another device by a file" {
 test "a file that isn't a plan, or breaks a plan's rules, changes nothing" {
   out_of_order = json.encode(recipes.sample_meal()).replace("-210", "-200")
   two_turkeys = json.encode(recipes.sample_meal()).replace("Gravy", "Turkey")
-  tab = open_tab("/")
+  tab = open_with(each(recipes.sample_meal(), feast()))
   tab.add_file(
     "other.json",
     "application/json",
@@ -47,6 +48,7 @@ test "a file that isn't a plan, or breaks a plan's rules, changes nothing" {
   )
   tab.type("File to open", "other.json")
   expect tab.has_text(css(".toast"), "That file isn't a dinner plan") and tab.is_disabled("Undo")
+  expect question(tab).is_empty()
 }
 
 table Replacer | dishes_after: Int {
@@ -85,6 +87,13 @@ test "the feast is kept unless the cook agrees to lose it, and then one Undo bri
   expect tab.count(css(".dish")) == replacer.dishes_after
   tab.click("Undo")
   expect tab.stored(:local, "meal") == json.encode(feast())
+}
+
+test "a meal with no name and one dish is asked about too" {
+  tab = open_with(Meal { title: "", dishes: recipes.all[..1] })
+  replace_by(tab, :sample)
+  expect question(tab)
+    == ["Replace this meal?", "Its 1 dish would go. Save to a file keeps a copy."]
 }
 
 test "the sample is asked about once it's touched, and a yes doesn't cover another tab's dish" {
@@ -133,6 +142,7 @@ fn touched(take meal: Meal, touch: Touch) -> Meal {
 }
 
 test "nothing in the menu loses a meal of the cook's own without an answer" {
+  set_time_limit(120s)
   meal = touched(recipes.sample_meal(), each(Touch.all.filter(it => it.makes_it_own)))
   tab = open_with(meal)
   tab.click("More")

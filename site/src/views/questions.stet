@@ -1,6 +1,7 @@
-// What a form asks before it loses any of the cook's work.
+// What the page asks before it loses any of the cook's work.
 import router
 import widgets/dialog
+import ../rules/meal { Meal }
 
 pub fn may_save_over(what: Str) -> Bool {
   await dialog.confirm(
@@ -17,6 +18,16 @@ pub fn may_throw_away() -> Bool {
     "Throw away your changes?",
     accept: "Throw away",
     decline: "Keep editing",
+    is_destructive: true,
+  )
+}
+
+pub fn may_replace(meal: Meal) -> Bool {
+  await dialog.confirm(
+    if meal.title.is_blank() { "Replace this meal?" } else { "Replace “{meal.title}”?" },
+    detail: "Its {meal.dishes.size.with_noun("dish", "dishes")} would go. Save to a file keeps a copy.",
+    accept: "Replace it",
+    decline: "Keep it",
     is_destructive: true,
   )
 }
