@@ -1,6 +1,6 @@
-import test_tabs { BrowserTab, css, open_blank_tab, open_tab }
-import ../helpers { drawn_times, open_with }
-import ../rules/examples { ham, single }
+import test_tabs { BrowserTab, css, open_blank_tab, open_tab, wait }
+import ../helpers { drawn_times, open_with, start_times }
+import ../rules/examples { feast, ham, single }
 import ../rules/meal { Meal }
 
 with test_tabs
@@ -104,4 +104,25 @@ test "the scale suits the window, until the cook has zoomed" {
   tab.resize(844, 390)
   tab.resize(390, 844)
   expect tab.is_disabled("Zoom out")
+}
+
+// Whether a step starts between the dishes' names and the timeline's right edge, once it has
+// glided.
+fn is_start_in_view(tab: BrowserTab, step: Str) -> Bool {
+  wait(300ms)
+  names = tab.bounding_box(css(".times .lane-label"))
+  frame = tab.bounding_box(css(".timeline"))
+  names.x + names.width - 0.5 <= tab.bounding_box(css(step)).x <= frame.x + frame.width - 4.0
+}
+
+test "the gravy can still be seen after it's moved by key, or to a typed time" {
+  tab = open_with(feast())
+  tab.resize(1400, 900)
+  for _ in 0..2 { tab.click("Zoom in") }
+  tab.click(css("#step-3-0"))
+  for _ in 0..2 { tab.press("pageup") }
+  expect start_times(tab, 3) == ["12:45 PM"] and is_start_in_view(tab, "#step-3-0")
+  tab.type("Starts at", "14:45")
+  tab.click("Move")
+  expect start_times(tab, 3) == ["2:45 PM"] and is_start_in_view(tab, "#step-3-0")
 }
