@@ -106,13 +106,16 @@ test "the scale suits the window, until the cook has zoomed" {
   expect tab.is_disabled("Zoom out")
 }
 
-// Whether a step starts between the dishes' names and the timeline's right edge, once it has
-// glided.
+// Whether a place is between the dishes' names and the timeline's right edge.
+fn is_in_view(tab: BrowserTab, x: F64) -> Bool {
+  (names, frame) = (tab.bounding_box(css(".times .lane-label")), tab.bounding_box(css(".timeline")))
+  names.x + names.width <= x <= frame.x + frame.width - 4.0
+}
+
+// A step takes a moment to glide to its place.
 fn is_start_in_view(tab: BrowserTab, step: Str) -> Bool {
   wait(300ms)
-  names = tab.bounding_box(css(".times .lane-label"))
-  frame = tab.bounding_box(css(".timeline"))
-  names.x + names.width - 0.5 <= tab.bounding_box(css(step)).x <= frame.x + frame.width - 4.0
+  is_in_view(tab, tab.bounding_box(css(step)).x)
 }
 
 test "the gravy can still be seen after it's moved by key, or to a typed time" {
@@ -125,4 +128,52 @@ test "the gravy can still be seen after it's moved by key, or to a typed time" {
   tab.type("Starts at", "14:45")
   tab.click("Move")
   expect start_times(tab, 3) == ["2:45 PM"] and is_start_in_view(tab, "#step-3-0")
+}
+
+type Move = by_key(Text) | by_button(Text) | to_day(Text)
+
+// The last two lengthen the timeline and shorten it again, and "Move" alone moves nothing.
+const moves: List<Move> = [
+  :by_key("left"),
+  :by_key("shift+right"),
+  :by_key("pageup"),
+  :by_key("pagedown"),
+  :by_button("5 min earlier"),
+  :by_button("5 min later"),
+  :by_button("Move"),
+  :to_day("6 days before"),
+  :to_day("on the day"),
+]
+
+// Gives a move's control the focus, and returns the key that makes the move.
+fn get_ready(tab: BrowserTab, move: Move) -> Text {
+  match move {
+    :by_key(_) => tab.focus(css(".step"))
+    :by_button(label) => tab.focus(label)
+    :to_day(day) => {
+      tab.type("Day", day)
+      tab.focus("Move")
+    }
+  }
+
+  if move is :by_key(name) { name } else { "enter" }
+}
+
+test "each move without a drag shows the step, and scrolls only sideways and only if it must" {
+  set_time_limit(120s)
+  tab = open_with(Meal { dishes: [single(-200, -100)] })
+  tab.resize(each(390, 1400), 600)
+  while not tab.is_disabled("Zoom in") { tab.click("Zoom in") }
+  looked_away = each(0.0, -150.0, 5000.0, -5000.0)
+  for move in moves {
+    to_press = get_ready(tab, move)
+    tab.scroll_by(css(".timeline"), looked_away, 0.0)
+    before = tab.bounding_box(css(".dinner-line"))
+    tab.press(to_press)
+    expect (move, is_start_in_view(tab, ".step")) == (move, true)
+    after = tab.bounding_box(css(".dinner-line"))
+    unscrolled = tab.bounding_box(css(".step")).x - after.x + before.x
+    expect (move, (after.x - before.x).abs() < 1.0) == (move, is_in_view(tab, unscrolled))
+    expect (move, after.y) == (move, before.y)
+  }
 }
