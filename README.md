@@ -17,7 +17,7 @@ It opens on a sample dinner, with three clashes left for you to clear.
 4. **Rehearse** plays the day through on a picture of your stove.
 5. **Print the list**, which merges every step with when to turn the oven up, down and off.
 
-A drag goes by 5 minutes, or back to just where the step was. A step also moves by the left and right arrows (5 minutes, or 1 with Shift), by Page Up and Page Down (an hour), or to a time and day that you type. A finger rests on a step to lift it, and Escape gives up a drag. Ctrl+Z undoes a change. The **⋯** menu starts a new meal, and saves or opens a plan as a file.
+A drag goes by 5 minutes, or back to just where the step was. A step also moves by the left and right arrows (5 minutes, or 1 with Shift), by Page Up and Page Down (an hour), or to a time and day that you type. The timeline then scrolls sideways to show the step's start, unless that's already in view. A finger rests on a step to lift it, and Escape gives up a drag. Ctrl+Z undoes a change. The **⋯** menu starts a new meal, and saves or opens a plan as a file.
 
 The browser asks before a reload or a closed tab loses a dish, a kitchen or a meal's name that hasn't been saved, though a phone may not.
 
@@ -51,7 +51,7 @@ That's the limit. It doesn't try every layout, and only its search can move a di
 
 One press gets every step out of its clashes, apart from any that's too big for the oven, if all the steps would fit in a week one after another, with the longest change of heat for each bake. That's only tested: through the button on generated meals of up to 48 steps, and through its search on far larger ones whose dishes all fit. It's proved that the button leaves no clash if its search left none. Its message names each kind of trouble that's left.
 
-The proofs are about calls that return. The drawing, dragging, forms, questions, Undo and saving are only tested.
+The proofs are about calls that return. The drawing, dragging, scrolling, forms, questions, Undo and saving are only tested.
 
 ## A dish that's baked at two heats
 

@@ -61,9 +61,9 @@ pub fn redo_change() {
 
 pub fn choose(id: StepId) { @last_chosen = id }
 
-pub fn move_step(id: StepId, start: Int) { change(meal => meal = meal.with_step_at(id, start)) }
-
-pub fn nudge(id: StepId, minutes: Int) { move_step(id, @saved.booking(id).start + minutes) }
+pub fn move_step(id: StepId, start: Int) -> ignorable Bool {
+  change(meal => meal = meal.with_step_at(id, start))
+}
 
 pub fn lift(id: StepId) {
   if not @saved.has(id) { return }

@@ -8,6 +8,7 @@ import ../rules/dish { Dish, Step }
 import ../rules/meal { StepId }
 import ../words
 import ./dialogs
+import ./moves
 
 pub view DishRow(index: Size, dish: Dish, span: Axis) {
   // How many minutes into its step the pointer took hold.
@@ -100,7 +101,7 @@ view Block(id: StepId, dish: Dish, span: Axis, ...button) {
       minutes = minutes_for_key(event) else return
       event.prevent_default()
       plan.choose(id)
-      plan.nudge(id, minutes)
+      moves.nudge(id, minutes)
     }
     ...
   >

@@ -4,6 +4,7 @@ import time { TimeOfDay }
 import ../plan
 import ../rules/meal { StepId, minutes_in_day }
 import ../words
+import ./moves
 
 pub view StepBar() {
   <div class="step-bar">
@@ -18,10 +19,10 @@ pub view StepBar() {
         <p class="muted">{words.waiting(meal, id)}</p>
       </div>
       <div class="row">
-        <button class="small" on.click={plan.nudge(id, -5)}>
+        <button class="small" on.click={moves.nudge(id, -5)}>
           <Icon name={icons.chevron_left}/>"5 min earlier"
         </button>
-        <button class="small" on.click={plan.nudge(id, 5)}>
+        <button class="small" on.click={moves.nudge(id, 5)}>
           "5 min later"<Icon name={icons.chevron_right}/>
         </button>
       </div>
@@ -55,7 +56,7 @@ view StartForm(id: StepId, start: Int) {
 
   fn move_step() {
     minute = words.minute_of_day(@starts_at else return)
-    plan.move_step(id, minute - @days_before * minutes_in_day - plan.shown.served_at)
+    moves.move_step(id, minute - @days_before * minutes_in_day - plan.shown.served_at)
     if plan.chosen == id { show_start(plan.shown.booking(id).start) }
   }
 
