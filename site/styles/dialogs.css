@@ -1,4 +1,4 @@
-dialog h2 { font: 700 1.4rem var(--font-heading) }
+dialog h2 { font: 700 1.4rem var(--font-heading); overflow-wrap: anywhere }
 
 .recipe-picker { width: min(44rem, 100vw - 1.5rem); max-width: none }
 .recipes { display: grid; grid-template-columns: repeat(auto-fill, minmax(8.5rem, 1fr)); gap: 0.5rem }

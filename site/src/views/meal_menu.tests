@@ -96,6 +96,13 @@ test "a meal with no name and one dish is asked about too" {
     == ["Replace this meal?", "Its 1 dish would go. Save to a file keeps a copy."]
 }
 
+test "the question fits a phone, however long the meal's name" {
+  tab = open_with(Meal { ..feast(), title: "W".repeat(60) })
+  tab.resize(360, 740)
+  replace_by(tab, :empty)
+  expect not tab.overflows_horizontally(css("dialog"))
+}
+
 test "the sample is asked about once it's touched, and a yes doesn't cover another tab's dish" {
   first = open_tab("/")
   for replacer in [Replacer.empty, :sample] {
