@@ -43,11 +43,11 @@ The oven in these proofs changes heat at exactly the kitchen's rates. It's ready
 
 Where a step that can't wait at all ends just as its dish's next step begins, the button leaves them joined, even if more waiting then falls elsewhere. The one exception is a run of joined steps that, cooked alone, leaves no time for its own change of heat. That may be parted, and only between the steps whose heats clash. A dish's last step may still be moved away from dinner. This is proved: each layout that the search proposes is checked, and refused if it parts any others.
 
-It never leaves you one drag away from an all-clear plan. If moving one step to any minute of the week, and pushing its dish along as a drag does, would leave no clash and nothing waiting too long, then one press leaves the plan all clear. That goes for the layout that you had, and for the one that its search ends on. This is proved too.
+It never leaves you one drag away from an all-clear plan. If moving one step to any minute of the week, and pushing its dish along as a drag does, would leave no clash and nothing waiting too long, then one press leaves the plan all clear. That goes for the layout that you had, and for the one that it leaves you. This is proved too.
 
-Before it settles for something waiting too long, it tries making ahead each dish whose last step can wait any time. It sets all of those aside, and sorts the rest as a press would. Then it slides each one earlier, whole, just until nothing is in its way, and takes that layout if it's better. A dish's own waits are closed up first if that leaves less waiting too long, or if it wouldn't fit in the week otherwise. One that still doesn't fit is sorted with the rest, by a shorter search. This can double the time of a press. It's only tested: on generated meals, adding dishes that keep, and that are all clear by themselves, never leaves more waiting too long.
+Before it settles for something waiting too long, it tries making ahead each dish whose last step can wait any time. It sets all of those aside, and sorts the rest as a press would. Then it slides each one earlier, whole, just until nothing is in its way, and takes that layout if it's better. A dish's own waits are closed up first if that leaves less waiting too long, or if it wouldn't fit in the week otherwise. One that still doesn't fit is sorted with the rest, by a shorter search. This can double the time of a press. It's all only tested: on generated meals, adding dishes that keep, and that are all clear by themselves, never leaves more waiting too long.
 
-That's the limit. It doesn't try every layout, and only its search can move a dish that won't keep, or part of a dish, by more than one drag. So it can leave something waiting although a better layout exists, and a second press may find that.
+That's the limit of what it's sure to try. Anything else that takes two or more drags, such as making ahead a dish that keeps for only a day, is left to a search that makes small changes at random. So it can leave something waiting although a better layout exists, and a second press may find that.
 
 One press gets every step out of its clashes, apart from any that's too big for the oven, if all the steps would fit in a week one after another, with the longest change of heat for each bake. That's only tested: through the button on generated meals of up to 48 steps, and through its search on far larger ones whose dishes all fit. It's proved that the button leaves no clash if its search left none. Its message names each kind of trouble that's left.
 
@@ -77,7 +77,7 @@ When an oven step goes straight on to the same dish's next oven step, and their 
 
 ## The code
 
-site/src/rules has the rules and their claims, with no vars or views. safety.stet there has the harms that must never happen, warmth.stet has the oven that they speak of, and proofs/ has the longer lemmas. plan.stet and rehearsal.stet hold the state, views/ draws it, and site/styles styles it.
+site/src/rules has the rules and their claims, with no vars or views. untangle.stet there is the button, safety.stet has the harms that must never happen, warmth.stet has the oven that they speak of, and proofs/ has the longer lemmas. plan.stet and rehearsal.stet hold the state, views/ draws it, and site/styles styles it.
 
 It uses Stet's look, icons, dialogs, menus, toasts, tooltips, shortcuts, extra/undo, and extra/sortable with its dragging. These parts were left:
 
