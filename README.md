@@ -19,11 +19,11 @@ It opens on a sample dinner, with three clashes left for you to clear.
 
 A drag goes by 5 minutes, or back to just where the step was. A step also moves by the left and right arrows (5 minutes, or 1 with Shift), by Page Up and Page Down (an hour), or to a time and day that you type. The timeline then scrolls sideways to show the step's start, unless that's already in view. A finger rests on a step to lift it, and Escape gives up a drag. Ctrl+Z undoes a change. The **⋯** menu starts a new meal, and saves or opens a plan as a file.
 
-The browser asks before a reload or a closed tab loses a dish, a kitchen or a meal's name that hasn't been saved, though a phone may not.
+The browser asks before a reload or a closed tab loses a dish, an away time, a kitchen or a meal's name that hasn't been saved, though a phone may not.
 
-Starting an empty meal, loading the sample or opening a file replaces the meal that's there. Each asks first, unless that meal has no dishes, or is the untouched sample in whatever kitchen. A new name or time of dinner counts as touching it. If another tab changes the plan while the question is open, accepting replaces nothing, and the page says why. Undo brings a meal back only until you reload, or another tab changes the plan.
+Starting an empty meal, loading the sample or opening a file replaces the meal that's there. Each asks first, unless that meal has no dishes, or is the untouched sample in whatever kitchen. A new name, a new time of dinner or an away time counts as touching it. If another tab changes the plan while the question is open, accepting replaces nothing, and the page says why. Undo brings a meal back only until you reload, or another tab changes the plan.
 
-All of a browser's tabs share one plan. A form asks before it's saved over another tab's change to the same dish, or to the kitchen. A tab that was asleep catches up when it's shown. If it has still missed a change, it refuses your next one, says so, and shows the plan as it is now.
+All of a browser's tabs share one plan. A form asks before it's saved over another tab's change to the same dish or away time, or to the kitchen. A tab that was asleep catches up when it's shown. If it has still missed a change, it refuses your next one, says so, and shows the plan as it is now.
 
 ## The rules
 
@@ -52,6 +52,24 @@ That's the limit of what it's sure to try. Anything else that takes two or more 
 One press gets every step out of its clashes, apart from any that's too big for the oven, if all the steps would fit in a week one after another, with the longest change of heat for each bake. That's only tested: through the button on generated meals of up to 48 steps, and through its search on far larger ones whose dishes all fit. It's proved that the button leaves no clash if its search left none. Its message names each kind of trouble that's left.
 
 The proofs are about calls that return. The drawing, dragging, scrolling, forms, questions, Undo and saving are only tested.
+
+## Away times
+
+An away time has a name, a time of leaving, a time of return and a day, which is every day or the one that you leave on. A return that's earlier than the leaving is on the next day. It stays at its clock times when dinner moves, and adding one moves no step. A blank name is refused, and so are two equal times.
+
+You can still act in the minute that you leave, and in the minute that you return. It's a clash if:
+
+- a line of the list falls strictly between those two, whether it begins a step, takes a dish out or works the dial. "Dinner is served" never clashes, and nor does another away time's line;
+- a step needs your hands or a burner for any of that time;
+- the oven is on for any of that time, even empty or preheating, unless you've ticked "The oven may stay on".
+
+Each away time is judged by itself, and gives one clash at most each time that you leave. The clash names every step at fault. For the dial or an empty oven that's the next oven step to begin, or all that begin in that minute. Switching off is put down to the dish that comes out then, and not to a later one. The dial's lines stay where they'd be with no away times.
+
+The timeline shades each away time, but doesn't grow to reach one. The rehearsal says that you're away from the minute that you leave, up to the one in which you're back. The list has a line for each leaving from its first minute until before dinner, after that minute's other lines.
+
+**Sort it out for me** clears these clashes too, even if something then waits too long, and never changes an away time. If one is left, its message says that an away time is in the way.
+
+Away times belong to the meal. They're saved with it, go when it's replaced, and are covered by Undo. Older plans and files open with none.
 
 ## A dish that's baked at two heats
 
