@@ -1,8 +1,9 @@
 // Short ways to write the meals that tests use.
 import ../recipes
+import ./away { Away }
 import ./dish { Dish, Minutes, Place, Room, Step, Wait }
 import ./heat { Range }
-import ./meal { Meal }
+import ./meal { Meal, minutes_in_day }
 
 // Temperatures here are in Fahrenheit.
 pub fn oven_at(low: Int, high: Int, room: Room = :one_shelf) -> Place {
@@ -99,6 +100,26 @@ pub fn feast(thawing: Minutes? = none) -> Meal {
   ]
 
   Meal { title: "Thanksgiving", served_at: 15 * 60, dishes }
+}
+
+pub const church = Away {
+  name: "Church",
+  leaves_at: 9 * 60,
+  returns_at: 11 * 60,
+  day: 0,
+  oven_may_stay_on: true,
+}
+
+pub const asleep = Away { name: "Asleep", leaves_at: 23 * 60, returns_at: 7 * 60 + 30, day: none }
+
+// A meal that's served at 1:00 PM.
+pub fn lunch(dishes: List<Dish>, away_times: List<Away>) -> Meal {
+  Meal { served_at: 13 * 60, dishes, away_times }
+}
+
+// A time on the 24-hour clock, in minutes from that meal.
+pub fn at(hour: Int, minute: Int, days_before: Int = 0) -> Int {
+  (hour - 13) * 60 + minute - days_before * minutes_in_day
 }
 
 type Short = Int where 1 <= it <= 30

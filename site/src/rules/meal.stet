@@ -1,5 +1,6 @@
 // A whole plan, which is what the page saves, and its steps seen as bookings of the kitchen.
 import json { Json }
+import ./away { Absence, Away }
 import ./dish { Dish, Place, Step, is_dragged }
 import ./heat { Range }
 import ./kitchen { Kitchen, Resource }
@@ -14,6 +15,7 @@ pub data Meal {
   served_at: MinuteOfDay = 18 * 60,
   kitchen: Kitchen = Kitchen {},
   dishes: List<Dish>,
+  away_times: List<Away> = [],
 }
 
 pub Meal is Json
@@ -111,6 +113,11 @@ pub spec fn Meal.is_all_in(self, bookings: [Booking]) -> Bool {
   every id: StepId {
     if @has(id) { bookings.has(@booking(id)) }
   }
+}
+
+// Each time that the cook goes away, for each of her away times.
+pub fn Meal.absences(self) -> List<Absence> {
+  @away_times.flat_map(away => away.absences(@served_at))
 }
 
 // The steps whose results are left for longer than they can wait.
