@@ -4,7 +4,7 @@ import tab as this_tab
 import extra/undo { History }
 import widgets/toasts
 import ./recipes
-import ./rules/clashes { find }
+import ./rules/clashes { in_meal }
 import ./rules/dial
 import ./rules/meal { Meal, StepId }
 
@@ -21,7 +21,7 @@ pub live shown = if @dragged is some((id, start)) { @saved.with_step_at(id, star
 pub live chosen: StepId? = if @last_chosen is some(id) and @shown.has(id) { id } else { none }
 
 pub live bookings = @shown.bookings()
-pub live clashes = find(@bookings, @shown.kitchen)
+pub live clashes = in_meal(@shown)
 pub live going_cold = @shown.going_cold()
 pub live is_all_clear = @clashes.is_empty() and @going_cold.is_empty()
 pub live firings = dial.firings(@bookings, @shown.kitchen)

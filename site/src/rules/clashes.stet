@@ -1,6 +1,8 @@
 // Finds everything that stops a plan from being cooked as it stands.
+import ./away { Absence }
+import ./away_clashes
 import ./kitchen { Kitchen, Resource }
-import ./meal { Booking, StepId }
+import ./meal { Booking, Meal, StepId }
 import ./oven { Bake, changeover, get_along }
 import ./usage { load_at, stretches }
 
@@ -8,6 +10,7 @@ pub type Cause =
   | crowding(resource: Resource, peak: Int)
   | different_heats
   | short_changeover(needed: Int, allowed: Int)
+  | away(Absence)
 
 pub data Clash { cause: Cause, from: Int, to: Int, steps: List<StepId> }
 
@@ -40,7 +43,21 @@ pub spec fn each_names_a_step(clashes: [Clash]) -> Bool {
   every clash in clashes { not clash.steps.is_empty() }
 }
 
-// Returns the clashes, earliest first.
+// Returns all of a meal's clashes, earliest first.
+pub fn in_meal(meal: Meal) -> List<Clash> {
+  claim result.is_empty()
+    == (is_workable(meal.bookings(), meal.kitchen)
+      and away_clashes.are_all_free(meal.absences(), meal.bookings(), meal.kitchen))
+  claim each_names_a_step(result)
+
+  bookings = meal.bookings()
+  var found = find(bookings, meal.kitchen)
+  found.append(away_clashes.find(meal.absences(), bookings, meal.kitchen))
+  found.sort_by(clash => clash.from)
+  found
+}
+
+// Returns the steps' clashes with each other and with the kitchen, earliest first.
 pub fn find(bookings: [Booking], kitchen: Kitchen) -> List<Clash> {
   claim result.is_empty() == is_workable(bookings, kitchen)
   claim each_names_a_step(result)

@@ -15,6 +15,7 @@ pub data Firing { on_at: Int, off_at: Int, holds: List<Hold> }
 
 pub fn firings(bookings: [Booking], kitchen: Kitchen) -> List<Firing> {
   claim if all_heats_agree(bookings, kitchen) { are_right_for(result, bookings, kitchen) }
+  claim end_with_a_dish(result, bookings)
 
   all = spells(bookings, kitchen)
   found = all.map(spell => firing_for(spell, kitchen))
@@ -33,6 +34,13 @@ pub spec fn are_right_for(all: [Firing], bookings: [Booking], kitchen: Kitchen) 
         firing.serves(bake, kitchen) and every i in 0..j { all[i].off_at < booking.start }
       }
     }
+  }
+}
+
+// Even if heats clash, the oven goes off just as some step in it ends.
+pub spec fn end_with_a_dish(all: [Firing], bookings: [Booking]) -> Bool {
+  every firing in all {
+    any booking in bookings { booking.is_baked() and booking.end == firing.off_at }
   }
 }
 
@@ -60,6 +68,7 @@ pub spec fn Firing.serves(self, bake: Bake, kitchen: Kitchen) -> Bool {
 fn firing_for(spell: [Bake], kitchen: Kitchen) -> Firing {
   proved require not spell.is_empty()
   claim if all_get_along(spell, kitchen) { is_firing_for(result, spell, kitchen) }
+  claim any bake in spell { bake.end == result.off_at }
 
   found = holds(spell.sorted_by(bake => bake.start), kitchen)
   off_at = spell.map(bake => bake.end).max() else panic("a spell has a bake")

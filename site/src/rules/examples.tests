@@ -122,6 +122,22 @@ pub fn at(hour: Int, minute: Int, days_before: Int = 0) -> Int {
   (hour - 13) * 60 + minute - days_before * minutes_in_day
 }
 
+pub fn starting_at(start: Int, name: Str, steps: [Step]) -> Dish {
+  var dish = dish_of(name, steps)
+  dish.move_step(0, start)
+  dish
+}
+
+pub fn baked(start: Int, name: Str, step: Str, minutes: Minutes, fahrenheit: Int) -> Dish {
+  starting_at(start, name, [Step { name: step, minutes, place: oven_at(fahrenheit, fahrenheit) }])
+}
+
+pub fn pork(start: Int) -> Dish { baked(start, "Pork", "Roast", 210, 350) }
+
+pub fn bread(start: Int) -> Dish {
+  starting_at(start, "Bread", [by_hand("Mix", 15, 0), Step { name: "Prove", minutes: 600 }])
+}
+
 type Short = Int where 1 <= it <= 30
 pub type Pause = Int where 0 <= it <= 40
 
@@ -144,4 +160,25 @@ fn sketched_dish(sketches: [Sketch]) -> Dish? {
   var dish = try Dish("Dish", "", steps)
   for i, sketch in reverse sketches { dish.move_step(i, dish.starts[i] - sketch.pause) }
   dish
+}
+
+type Lead = Int where 0 <= it <= 240
+type Span = Int where 1 <= it <= 90
+
+// An away time in the hours before a generated meal, where its steps are.
+pub data Outing { before_dinner: Lead, minutes: Span, is_daily: Bool, oven_may_stay_on: Bool }
+
+pub fn with_outings(take meal: Meal, outings: [Outing]) -> Meal {
+  for outing in outings {
+    leaves = meal.served_at - outing.before_dinner
+    meal.away_times.push(Away {
+      name: "Out",
+      leaves_at: leaves.floor_mod(minutes_in_day),
+      returns_at: (leaves + outing.minutes).floor_mod(minutes_in_day),
+      day: if outing.is_daily { none } else { -leaves.floor_div(minutes_in_day) },
+      oven_may_stay_on: outing.oven_may_stay_on,
+    })
+  }
+
+  meal
 }

@@ -228,7 +228,7 @@ fn oven_settings(firings: [Firing]) -> List<Instruction> {
   lines
 }
 
-fn dial_turns(firing: Firing) -> List<Instruction> {
+pub fn dial_turns(firing: Firing) -> List<Instruction> {
   claim result.size == firing.holds.size + 1 and every i, line in result { line == turn(firing, i) }
 
   var lines = List<Instruction>()

@@ -34,6 +34,8 @@ pub data Booking {
   straight_from: Range?,
 } where start < end
 
+pub fn Booking.is_baked(self) -> Bool { @place is :oven(_, _) }
+
 pub fn Booking.demand(self, resource: Resource) -> Size {
   match resource {
     :hands => if @needs_hands { 1 } else { 0 }

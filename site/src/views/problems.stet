@@ -1,6 +1,8 @@
 // What clashes and what will go cold, in sentences.
 import icons { Icon }
 import ../plan
+import ../rules/away { Absence }
+import ../rules/away_clashes { needs_a_turn, rules_out }
 import ../rules/clashes { Clash }
 import ../rules/meal { Meal, StepId }
 import ../words
@@ -77,13 +79,14 @@ fn fate(meal: Meal, id: StepId) -> Str {
   if is_raw { "wait too long" } else { "go cold" }
 }
 
-fn headline(clash: Clash) -> Str {
+fn headline(clash: Clash) -> Text {
   match clash.cause {
     :crowding(:hands, _) => "Not enough hands"
     :crowding(:burners, _) => "Not enough burners"
     :crowding(:shelves, _) => "The oven is too full"
     :different_heats => "One oven, two temperatures"
     :short_changeover(_, _) => "No time to change the heat"
+    :away(absence) => "You're away: {absence.name}"
   }
 }
 
@@ -105,7 +108,17 @@ fn explanation(meal: Meal, clash: Clash) -> Text {
       change = "Going from {ranges.join(" to ")} by {start}"
       "{change} takes {words.length(needed)}, and the oven has {words.length(allowed)}."
     }
+    :away(absence) => {
+      hours = "From {start} until {words.moment(meal, absence.to)}"
+      "{hours}, you aren't there to {missed_job(absence)}."
+    }
   }
+}
+
+fn missed_job(absence: Absence) -> Str {
+  if plan.bookings.any(booking => rules_out(absence, booking)) { return "see to the cooking" }
+  needs_the_dial = plan.firings.any(firing => needs_a_turn(absence, firing))
+  if needs_the_dial { "work the oven's dial" } else { "mind the oven, which is on" }
 }
 
 fn range_of(meal: Meal, id: StepId) -> Text? {

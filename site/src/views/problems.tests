@@ -1,7 +1,8 @@
 import test_tabs { css, open_tab }
 import ../helpers { open_with, verdict }
 import ../recipes
-import ../rules/examples { ham, oven_at, single }
+import ../rules/away { Away }
+import ../rules/examples { asleep, at, baked, bread, church, ham, lunch, oven_at, pork, single }
 import ../rules/kitchen { Kitchen }
 
 with test_tabs
@@ -63,4 +64,34 @@ test "something raw that's left between steps waits too long, and doesn't go col
   expect verdict(tab) == ["No clashes", "1 going cold"]
   expect tab.texts(css(".chill strong, .chill p"))
     == ["Turkey will wait too long", "It waits 31 min for “Roast”, and can wait 30 min."]
+}
+
+test "a clash with an away time gives its name, its hours and its steps, and is printed" {
+  tab = open_with(lunch([pork(at(8, 30))], [Away { ..church, oven_may_stay_on: false }]))
+  expect verdict(tab) == ["1 clash", "Nothing goes cold"]
+  expect tab.texts(css(".clash strong, .clash p, .culprit")) == [
+    "You're away: Church",
+    "From 9:00 AM until 11:00 AM, you aren't there to see to the cooking.",
+    "Pork: Roast",
+  ]
+  expect tab.texts(css(".flag.clashing")) == ["Clashes"] and tab.count(css(".step.clashing")) == 1
+  tab.set_printing(true)
+  expect tab.is_visible("This plan still has 1 clash, so it can't be cooked as it's written.")
+}
+
+test "a clash in the night says which night" {
+  tab = open_with(lunch([bread(at(22, 46, days_before: 3))], [asleep]))
+  expect tab.texts(css(".clash p, .culprit")) == [
+    "From 11:00 PM 3 days before until 7:30 AM 2 days before, you aren't there to see to the cooking.",
+    "Bread: Mix",
+    "Bread: Prove",
+  ]
+}
+
+test "a clash says so if it's only the oven that needs the cook" {
+  (start, job) =
+    each((at(11, 14), "work the oven's dial"), (at(11, 0), "mind the oven, which is on"))
+  errand = Away { ..church, leaves_at: 10 * 60 + 50, oven_may_stay_on: false }
+  tab = open_with(lunch([baked(start, "Buns", "Bake", 20, 350)], [errand]))
+  expect tab.texts(css(".clash p")) == ["From 10:50 AM until 11:00 AM, you aren't there to {job}."]
 }
