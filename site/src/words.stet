@@ -1,12 +1,17 @@
 // How times, lengths and steps are put into words.
 import locale
 import time { TimeOfDay }
+import ./rules/away { Away }
 import ./rules/dish { Step }
 import ./rules/heat { Scale }
 import ./rules/meal { Meal, MinuteOfDay, StepId, minutes_in_day }
 
 pub fn time_of_day(meal: Meal, at: Int) -> TimeOfDay {
-  TimeOfDay.from_ms_since_midnight((meal.served_at + at).floor_mod(minutes_in_day) * 60_000)
+  on_the_clock((meal.served_at + at).floor_mod(minutes_in_day))
+}
+
+pub fn on_the_clock(minute: MinuteOfDay) -> TimeOfDay {
+  TimeOfDay.from_ms_since_midnight(minute * 60_000)
 }
 
 pub fn minute_of_day(shown: TimeOfDay) -> MinuteOfDay { shown.ms_since_midnight() / 60_000 }
@@ -27,6 +32,12 @@ pub fn day(days_before_dinner: Int) -> Text {
 pub fn moment(meal: Meal, at: Int) -> Text {
   days = days_before(meal, at)
   if days == 0 { clock(meal, at) } else { "{clock(meal, at)} {day(days)}" }
+}
+
+// As in "11:00 PM to 7:30 AM every day".
+pub fn hours(away: Away) -> Text {
+  (leaving, back) = (on_the_clock(away.leaves_at), on_the_clock(away.returns_at))
+  "{locale.time(leaving)} to {locale.time(back)} {away.day.map(day) else "every day"}"
 }
 
 pub fn length(minutes: Int) -> Text {

@@ -7,6 +7,7 @@
   --ice: light-dark(#1662a8, #8ec8ff);
   --ice-soft: light-dark(#dff0ff, #16324b);
   --ember: light-dark(#c2560c, #ffa25c);
+  --away: light-dark(#55556b, #b4b4cf);
 }
 
 html, body { background: var(--paper) }

@@ -40,6 +40,7 @@
 .backdrop { position: absolute; inset: 2.25rem var(--tail) 0 var(--label); pointer-events: none }
 .backdrop > * { position: absolute; top: 0; bottom: 0 }
 .gridline { border-left: 1px solid var(--line); opacity: 0.7 }
+.away-band { min-width: 2px; background: color-mix(in srgb, var(--away) 16%, transparent) }
 .clash-band { min-width: 2px; background: color-mix(in srgb, var(--clash) 13%, transparent) }
 .playhead { z-index: 2; border-left: 2px solid var(--ember) }
 .dinner-line { left: 100%; width: var(--tail); border-left: 2px solid var(--primary-text); background: color-mix(in srgb, var(--primary) 9%, transparent) }
@@ -61,6 +62,14 @@
 .dish-name > span:not(.emoji) { flex: 1; max-height: 2.3em; overflow: hidden; overflow-wrap: anywhere }
 .dish-name > svg { width: 0.8rem; color: var(--muted-foreground) }
 .dish-name:hover > span:not(.emoji) { text-decoration: underline }
+
+.lane.away { height: 1.9rem; color: var(--away); font-size: 0.75rem }
+.away .dish-name { font-size: 0.75rem }
+.away .emoji { height: auto; font-size: inherit }
+.away .track { display: flex; align-items: center; justify-content: end; min-width: 0 }
+.away .track p { position: sticky; right: var(--tail); max-width: calc(100cqw - var(--label) - var(--tail)); margin: 0; padding: 0 0.4rem; font-style: italic; line-height: 1.1 }
+.absence { position: absolute; inset-block: 0.2rem; display: flex; align-items: center; min-width: 2px; overflow: clip; border-radius: 5px; background: var(--away); color: var(--sheet); font-weight: 700 }
+.absence > span { position: sticky; left: var(--label); min-width: 0; padding: 0 0.4rem; overflow: hidden; text-overflow: ellipsis; white-space: nowrap }
 
 .no-dishes { height: 8rem }
 .no-dishes p { position: sticky; right: var(--tail); place-self: center; max-width: 60cqw; margin: 0; font: italic 1.15rem var(--font-heading) }

@@ -14,6 +14,12 @@ pub fn Axis.around(meal: Meal) -> Axis {
 pub fn Axis.width(self, minutes: Int) -> F64 { 100.0 * F64(minutes) / F64(@minutes) }
 pub fn Axis.left(self, at: Int) -> F64 { @width(at + @minutes) }
 
+// As much of a stretch of time as is on the timeline, if any is.
+pub fn Axis.part_shown(self, from: Int, to: Int) -> (Int, Int)? {
+  (start, end) = (max(from, -@minutes), min(to, 0))
+  if start < end { (start, end) } else { none }
+}
+
 // Where a dragged step starts. That's where it was or else on a multiple of five minutes, and
 // leaves room on the axis for the steps that it pushes ahead of it.
 pub fn Axis.landing(self, dish: Dish, step: Size, wished: Int) -> Int {

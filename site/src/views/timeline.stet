@@ -5,6 +5,7 @@ import ../plan
 import ../rehearsal
 import ../rules/axis { Axis }
 import ../words
+import ./away_row { AwayRow }
 import ./dish_row { DishRow }
 import ./kitchen_lanes { KitchenLanes }
 
@@ -56,6 +57,14 @@ pub view Timeline() {
         </div>
       </div>
       <div class="backdrop">
+        for i, absence in plan.shown.absences() key i {
+          (from, to) = @span.part_shown(absence.from, absence.to) else continue
+          <div
+            class="away-band"
+            style.left="{@span.left(from)}%"
+            style.width="{@span.width(to - from)}%"
+          ></div>
+        }
         for at in @ticks { <div class="gridline" style.left="{@span.left(at)}%"></div> }
         for i, clash in plan.clashes key i {
           <div
@@ -69,6 +78,7 @@ pub view Timeline() {
         }
         <div class="dinner-line"></div>
       </div>
+      for index, away in plan.shown.away_times key index { <AwayRow away={away} span={@span}/> }
       for index, dish in plan.shown.dishes key index {
         <DishRow index={index} dish={dish} span={@span}/>
       }
