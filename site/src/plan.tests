@@ -1,6 +1,7 @@
 import json
 import test_tabs { BrowserTab, css, open_tab, wait }
-import ./helpers { start_times, verdict }
+import ./helpers { open_with, start_times, verdict }
+import ./rules/examples { church }
 
 with test_tabs
 
@@ -185,27 +186,34 @@ test "no control changes a plan that the cook hasn't seen" {
 }
 
 // `saved_as` is what the page shows once the form has been saved with a 3 in its field.
-table Form | opener: Str    | field: Str         | button: Str    | saved_as: Str {
-  gravy    | "Change Gravy" | "Name of the dish" | "Save dish"    | "Change 3"
-  kitchen  | "Kitchen"      | "Burners"          | "Save kitchen" | "3 burners"
+table Form | opener: Str    | field: Str         | button: Str      | saved_as: Str {
+  gravy    | "Change Gravy" | "Name of the dish" | "Save dish"      | "Change 3"
+  kitchen  | "Kitchen"      | "Burners"          | "Save kitchen"   | "3 burners"
+  away     | change_church  | "Name"             | "Save away time" | "Change 3, 9:00 AM to 11:00 AM on the day"
 }
+
+const change_church = "Change Church, 9:00 AM to 11:00 AM on the day"
+
+fn with_church(meal: Meal) -> Meal { Meal { ..meal, away_times: [church] } }
 
 test "a form that's refused for an old plan stays open, and can be saved again" {
   form = each(Form.all)
-  tab = open_tab("/")
+  tab = open_with(with_church(recipes.sample_meal()))
   tab.click(form.opener)
   tab.type(form.field, "3")
-  save_unheard(tab, beans_for_turkey())
+  save_unheard(tab, with_church(beans_for_turkey()))
   for _ in 0..2 { tab.click(form.button) }
   expect tab.is_visible(form.saved_as) and tab.is_visible("Change Green beans")
 }
 
-table Meddling  | form: Form? {
-  moves_gravy   | :gravy
-  renames_gravy | :gravy
-  removes_gravy | :gravy
-  adds_a_shelf  | :kitchen
-  moves_turkey  | none
+table Meddling   | form: Form? {
+  moves_gravy    | :gravy
+  renames_gravy  | :gravy
+  removes_gravy  | :gravy
+  adds_a_shelf   | :kitchen
+  extends_church | :away
+  removes_church | :away
+  moves_turkey   | none
 }
 
 fn meddle(tab: BrowserTab, meddling: Meddling) {
@@ -221,6 +229,15 @@ fn meddle(tab: BrowserTab, meddling: Meddling) {
       tab.click("Change Gravy")
       tab.click("Remove dish")
     }
+    :extends_church => {
+      tab.click(change_church)
+      tab.type("I'm back at", "11:30")
+      tab.click("Save away time")
+    }
+    :removes_church => {
+      tab.click(change_church)
+      tab.click("Remove away time")
+    }
     :adds_a_shelf => {
       tab.click("Kitchen")
       tab.type("Oven shelves", "3")
@@ -231,7 +248,7 @@ fn meddle(tab: BrowserTab, meddling: Meddling) {
 
 test "a form asks before it's saved just when another tab has changed the same thing" {
   (form, meddling) = (each(Form.all), each(Meddling.all))
-  (first, second) = (open_tab("/"), open_tab("/"))
+  (first, second) = (open_with(with_church(recipes.sample_meal())), open_tab("/"))
   first.click(form.opener)
   first.type(form.field, "3")
   meddle(second, meddling)
@@ -249,7 +266,7 @@ test "a form asks before it's saved just when another tab has changed the same t
 
 test "a form asks before it's left just when something has been typed in it" {
   (form, is_typed_in) = (each(Form.all), each(true, false))
-  tab = open_tab("/")
+  tab = open_with(with_church(recipes.sample_meal()))
   tab.click(form.opener)
   if is_typed_in { tab.type(form.field, "3") }
   tab.reload()

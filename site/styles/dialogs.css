@@ -9,7 +9,7 @@ dialog h2 { font: 700 1.4rem var(--font-heading); overflow-wrap: anywhere }
 .dish-editor { width: min(56rem, 100vw - 1.5rem); max-width: none }
 .dish-title { display: grid; grid-template-columns: 4.5rem 1fr; gap: 0.5rem }
 .add-step { align-self: start; justify-self: start }
-.remove-dish { margin-right: auto }
+.remove-dish, .remove-away { margin-right: auto }
 
 .step-fields { display: flex; flex: 1; flex-wrap: wrap; align-items: end; gap: 0.5rem; padding: 0.25rem 0 }
 .step-fields label { gap: 0.15rem; margin: 0; font-size: 0.8rem }
@@ -21,4 +21,4 @@ dialog h2 { font: 700 1.4rem var(--font-heading); overflow-wrap: anywhere }
 .oven-fields { display: flex; flex: 1 0 100%; flex-wrap: wrap; gap: 0.5rem 1rem }
 .oven-fields label { display: flex; align-items: center; gap: 0.5rem; color: var(--ember); white-space: nowrap }
 
-.kitchen-fields { display: grid; grid-template-columns: repeat(2, minmax(0, 1fr)); align-items: end; gap: 0.75rem }
+.kitchen-fields, .away-times { display: grid; grid-template-columns: repeat(2, minmax(0, 1fr)); align-items: end; gap: 0.75rem }

@@ -152,3 +152,16 @@ pub fn Meal.put_dish(edit self, dish: Dish, replacing: Text? = none) {
 }
 
 pub fn Meal.remove_dish(edit self, name: Str) { @dishes.retain(dish => dish.name != name) }
+
+// Where one of the away times in an earlier list has got to. If another tab has changed it, it's
+// known by its name, but isn't mixed up with a namesake that was in that list too.
+pub fn Meal.find_away(self, away: Away, among: [Away]) -> Size? {
+  @away_times.find(away) else @away_times.find_where(it => it.name == away.name and not among.has(it))
+}
+
+pub fn Meal.put_away(edit self, away: Away, replacing: Size?) {
+  match replacing {
+    some(index) => @away_times[index] = away
+    none => @away_times.push(away)
+  }
+}

@@ -4,15 +4,22 @@ import ../plan
 import ../rules/away { Away }
 import ../rules/axis { Axis }
 import ../words
+import ./dialogs
 
 pub view AwayRow(away: Away, span: Axis) {
   parts = away.absences(plan.shown.served_at).filter_map(it => span.part_shown(it.from, it.to))
 
   <div class="lane away">
     <div class="lane-label">
-      <span class="dish-name">
-        <span class="emoji"><Icon name={icons.door_open}/></span><span>{away.name}</span>
-      </span>
+      <button
+        class="plain dish-name"
+        aria-label="Change {away.name}, {words.hours(away)}"
+        on.click={dialogs.open(:away(away))}
+      >
+        <span class="emoji"><Icon name={icons.door_open}/></span>
+        <span>{away.name}</span>
+        <Icon name={icons.pencil}/>
+      </button>
     </div>
     <div class="track">
       for (from, to) in parts key from {

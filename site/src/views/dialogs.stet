@@ -1,12 +1,14 @@
 // Which dialog is open. They're drawn here, so that one outlasts the button or the lane that
 // opened it.
 import widgets/dialog
+import ../rules/away { Away }
 import ../rules/dish { Dish }
+import ./away_editor { AwayEditor }
 import ./dish_editor { DishEditor }
 import ./kitchen_editor { KitchenEditor }
 import ./recipe_picker { RecipePicker }
 
-pub type Topic = recipes | dish(Dish?) | kitchen
+pub type Topic = recipes | dish(Dish?) | away(Away?) | kitchen
 
 var topic: Topic? = none
 
@@ -17,6 +19,7 @@ pub view Dialogs() {
     none => {}
     some(:recipes) => <RecipePicker on.write_own={open(:dish(none))} on.close={@topic = none}/>
     some(:dish(original)) => <DishEditor original={original} on.close={@topic = none}/>
+    some(:away(original)) => <AwayEditor original={original} on.close={@topic = none}/>
     some(:kitchen) => <KitchenEditor on.close={@topic = none}/>
   }
   <dialog.ConfirmDialog/>

@@ -1,6 +1,6 @@
 import test_tabs { BrowserTab, css, open_tab, role }
 import ../helpers { open_with, start_times }
-import ../rules/examples { feast }
+import ../rules/examples { church, feast }
 import ../rules/kitchen { Kitchen }
 
 with test_tabs
@@ -131,6 +131,7 @@ table Touch    | makes_it_own: Bool {
   step_moved   | true
   dish_added   | true
   dish_removed | true
+  away_added   | true
 }
 
 fn touched(take meal: Meal, touch: Touch) -> Meal {
@@ -143,6 +144,7 @@ fn touched(take meal: Meal, touch: Touch) -> Meal {
     :step_moved => meal.dishes[0].move_step(0, meal.dishes[0].starts[0] - 1)
     :dish_added => meal.put_dish(recipes.all[7])
     :dish_removed => meal.remove_dish("Gravy")
+    :away_added => meal.away_times.push(church)
   }
 
   meal
@@ -160,8 +162,8 @@ test "nothing in the menu loses a meal of the cook's own without an answer" {
     pick(tab, item)
     tab.reload()
     kept = json.decode<Meal>(tab.stored(:local, "meal") else "")
-    expect (item, kept.title, kept.served_at, kept.dishes.map(dish => dish.name))
-      == (item, meal.title, meal.served_at, meal.dishes.map(dish => dish.name))
+    expect (item, kept.title, kept.served_at, kept.away_times, kept.dishes.map(dish => dish.name))
+      == (item, meal.title, meal.served_at, meal.away_times, meal.dishes.map(dish => dish.name))
   }
 }
 

@@ -13,6 +13,9 @@ pub view StatusBar() {
     <Verdict/>
     <div class="row">
       <button on.click={dialogs.open(:recipes)}><Icon name={icons.plus}/>"Add a dish"</button>
+      <button on.click={dialogs.open(:away(none))}>
+        <Icon name={icons.door_open}/>"Add an away time"
+      </button>
       <button class="primary" disabled={plan.is_all_clear} on.click={sort_out()}>
         <Icon name={icons.wand_sparkles}/>"Sort it out for me"
       </button>

@@ -1,0 +1,117 @@
+// The form for a time when the cook is asleep or out.
+import time { TimeOfDay }
+import widgets/dialog
+import ../plan
+import ../rules/away { Away, DaysBefore }
+import ../words
+import ./questions
+
+// An away time while it's being edited, when it may be half filled in.
+data Entry {
+  name: Text = "",
+  leaves_at: TimeOfDay? = none,
+  returns_at: TimeOfDay? = none,
+  day: DaysBefore? = 0,
+  oven_may_stay_on: Bool = false,
+}
+
+table Mistake | advice: Str {
+  no_name     | "Give this away time a name."
+  no_time     | "Say when you leave, and when you're back."
+  same_times  | "You can't leave and be back at the same time."
+}
+
+fn Entry.of(away: Away) -> Entry {
+  Entry {
+    name: away.name,
+    leaves_at: words.on_the_clock(away.leaves_at),
+    returns_at: words.on_the_clock(away.returns_at),
+    day: away.day,
+    oven_may_stay_on: away.oven_may_stay_on,
+  }
+}
+
+fn Entry.finish(self) -> Away fails Mistake {
+  if @name.is_blank() { fail Mistake.no_name }
+  leaves_at = words.minute_of_day(@leaves_at else fail Mistake.no_time)
+  returns_at = words.minute_of_day(@returns_at else fail Mistake.no_time)
+  if leaves_at == returns_at { fail Mistake.same_times }
+  Away { name: @name.trim(), leaves_at, returns_at, day: @day, oven_may_stay_on: @oven_may_stay_on }
+}
+
+// With no `original`, this makes a new away time.
+pub view AwayEditor(original: Away?, on.close) {
+  live untouched = original.map(away => Entry.of(away)) else Entry {}
+
+  var all_at_first = plan.saved.away_times
+  var entry = @untouched
+  var mistake: Mistake? = none
+
+  live position = original.map(away => plan.saved.find_away(away, among: @all_at_first)) else none
+
+  action save() {
+    skip if running
+
+    finished = @entry.finish() catch found {
+      @mistake = found
+      return
+    }
+
+    if original is some(opened)
+        and not plan.saved.away_times.has(opened)
+        and not await questions.may_save_over(opened.name) {
+      return
+    }
+
+    replaced = @position
+    if plan.change(meal => meal.put_away(finished, replacing: replaced)) { await on.close() }
+  }
+
+  fn remove() {
+    index = @position else return on.close()
+    if plan.change(meal => _ = meal.away_times.remove(index)) { on.close() }
+  }
+
+  action leave() {
+    skip if running
+
+    if @entry == @untouched or await questions.may_throw_away() { await on.close() }
+  }
+
+  if @entry != @untouched { <questions.AskBeforeLeaving/> }
+  <dialog.AlertDialog class="away-editor" aria-labelledby="away-title" on.close={leave()}>
+    <form on.submit={save()} on.input={@mistake = none}>
+      <h2 id="away-title">
+        if original is none { "When are you away?" } else { "Change this away time" }
+      </h2>
+      <label>
+        "Name" <input autofocus placeholder="Asleep, church, the shops…" value={edit @entry.name}/>
+      </label>
+      <div class="away-times">
+        <label>"I leave at" <input type="time" value={edit @entry.leaves_at}/></label>
+        <label>"I'm back at" <input type="time" value={edit @entry.returns_at}/></label>
+      </div>
+      <p class="muted">"If you're back earlier than you leave, that's on the next day."</p>
+      <label>
+        "Day of leaving"
+        <select value={edit @entry.day}>
+          <option value="">"every day"</option>
+          for days in 0..=7 { <option value={days}>{words.day(days)}</option> }
+        </select>
+      </label>
+      <label>
+        <input type="checkbox" checked={edit @entry.oven_may_stay_on}/>"The oven may stay on"
+      </label>
+      if @mistake is some(found) { <p class="alert danger" role="alert">{found.advice}</p> }
+      <footer>
+        if original is not none {
+          <button type="button" class="ghost danger remove-away" on.click={remove()}>
+            "Remove away time"
+          </button>
+        }
+        <button type="button" on.click={leave()}>"Cancel"</button>
+        <button class="primary">"Save away time"</button>
+      </footer>
+    </form>
+  </dialog.AlertDialog>
+}

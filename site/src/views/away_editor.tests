@@ -1,0 +1,111 @@
+import json
+import test_tabs { BrowserTab, css, open_tab, role }
+import ../helpers { open_with, start_times, verdict }
+import ../recipes
+import ../rules/examples { asleep, at, church, lunch, pork }
+import ../rules/meal { Meal }
+
+with test_tabs
+
+fn fill_in(tab: BrowserTab, name: Str, leaves_at: Str, returns_at: Str) {
+  tab.click("Add an away time")
+  tab.type("Name", name)
+  tab.type("I leave at", leaves_at)
+  tab.type("I'm back at", returns_at)
+}
+
+fn stored(tab: BrowserTab) -> Meal { json.decode<Meal>(tab.stored(:local, "meal") else "") }
+
+fn names(tab: BrowserTab) -> List<Text> { tab.texts(css(".lane.away .dish-name")) }
+
+fn pick(tab: BrowserTab, item: Str) {
+  tab.click("More")
+  tab.click(item)
+}
+
+test "adding Church to the sample moves nothing, can be undone, and is kept with the meal" {
+  tab = open_tab("/")
+  fill_in(tab, " Church ", "09:00", "11:00")
+  expect not tab.is_checked("The oven may stay on")
+  tab.click("The oven may stay on")
+  tab.click("Save away time")
+  expect stored(tab) == Meal { ..recipes.sample_meal(), away_times: [church] }
+  tab.click("Undo")
+  expect names(tab).is_empty()
+  tab.click("Redo")
+  tab.reload()
+  expect names(tab) == ["Church"]
+
+  pick(tab, "Save to a file")
+  phone = open_tab("/", browser: "phone")
+  phone.add_file("plan.json", "application/json", tab.downloads()[0].body)
+  phone.type("File to open", "plan.json")
+  expect stored(phone) == stored(tab)
+
+  pick(tab, each("Start an empty meal", "Load the sample dinner"))
+  expect tab.texts(css("dialog p"))
+    == ["Its 6 dishes and 1 away time would go. Save to a file keeps a copy."]
+  tab.click("Replace it")
+  expect names(tab).is_empty()
+}
+
+test "a file from before there were away times opens with none" {
+  tab = open_with(lunch([pork(at(8, 30))], [church]))
+  older = `{"title":"Old","served_at":780,"dishes":[{"name":"Salad","emoji":"","steps":[{"name":"Chop","minutes":30}],"starts":[-200]}]}`
+  tab.add_file("old.json", "application/json", older.bytes)
+  tab.type("File to open", "old.json")
+  tab.click("Replace it")
+  expect start_times(tab, 0) == ["9:40 AM"] and names(tab).is_empty()
+}
+
+test "a blank name, a missing time or two equal times is refused with a sentence" {
+  (name, returns_at, sentence) = each(
+    ("", "11:00", "Give this away time a name."),
+    ("  ", "11:00", "Give this away time a name."),
+    ("\u{a0}", "11:00", "Give this away time a name."),
+    ("Church", "", "Say when you leave, and when you're back."),
+    ("Church", "09:00", "You can't leave and be back at the same time."),
+  )
+
+  tab = open_tab("/")
+  fill_in(tab, name, "09:00", returns_at)
+  tab.click("Save away time")
+  expect tab.texts(css("dialog .alert")) == [sentence] and names(tab).is_empty()
+}
+
+test "an away time can be changed and removed, and the clashes follow" {
+  tab = open_with(lunch([pork(at(8, 30))], [church, asleep]))
+  tab.click("Change Church, 9:00 AM to 11:00 AM on the day")
+  tab.click("The oven may stay on")
+  tab.type("Day of leaving", "every day")
+  tab.click("Save away time")
+  expect stored(tab).away_times == [Away { ..church, day: none, oven_may_stay_on: false }, asleep]
+  expect verdict(tab)[0] == "1 clash"
+  tab.click("Change Church, 9:00 AM to 11:00 AM every day")
+  tab.click("Remove away time")
+  expect names(tab) == ["Asleep"] and verdict(tab)[0] == "No clashes"
+}
+
+test "a form that's open in two tabs never takes a namesake for its own away time" {
+  evening = Away { ..church, leaves_at: 18 * 60, returns_at: 19 * 60 }
+  (theirs, mine) = (Away { ..church, day: 1 }, Away { ..church, returns_at: 12 * 60 })
+  tab = open_with(lunch([], [evening, church]))
+  tab.click("Change Church, 9:00 AM to 11:00 AM on the day")
+  tab.type("I'm back at", "12:00")
+  tab.store(:local, "meal", json.encode(lunch([], [evening, theirs][..each(1, 2)])))
+  if each(true, false) {
+    tab.click("Save away time")
+    tab.click("Save mine")
+    expect stored(tab).away_times == [evening, mine]
+  } else {
+    tab.click("Remove away time")
+    expect stored(tab).away_times == [evening]
+  }
+}
+
+test "the form fits a phone" {
+  tab = open_with(lunch([], [church]))
+  tab.resize(360, 740)
+  tab.click("Change Church, 9:00 AM to 11:00 AM on the day")
+  expect not tab.overflows_horizontally(css(".away-editor"))
+}
