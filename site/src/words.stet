@@ -1,7 +1,7 @@
 // How times, lengths and steps are put into words.
 import locale
 import time { TimeOfDay }
-import ./rules/away { Away }
+import ./rules/away { Absence, Away }
 import ./rules/dish { Step }
 import ./rules/heat { Scale }
 import ./rules/meal { Meal, MinuteOfDay, StepId, minutes_in_day }
@@ -38,6 +38,10 @@ pub fn moment(meal: Meal, at: Int) -> Text {
 pub fn hours(away: Away) -> Text {
   (leaving, back) = (on_the_clock(away.leaves_at), on_the_clock(away.returns_at))
   "{locale.time(leaving)} to {locale.time(back)} {away.day.map(day) else "every day"}"
+}
+
+pub fn away_until(meal: Meal, absence: Absence) -> Text {
+  "Away: {absence.name}, until {clock(meal, absence.to)}"
 }
 
 pub fn length(minutes: Int) -> Text {

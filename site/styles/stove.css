@@ -6,6 +6,8 @@
 .scene dl { display: block; margin: 0; overflow-wrap: anywhere }
 .scene dt { margin-top: 0.75rem; font: italic 700 1rem var(--font-heading) }
 .scene dd { margin: 0 }
+.away-now { display: flex; align-items: center; gap: 0.5rem; margin: 0.6rem 0 0; color: var(--away); font-weight: 700; overflow-wrap: anywhere }
+.away-now svg { flex: none }
 
 .stove { --enamel: #37684e; --iron: #2b2622; --brass: #d9b76a }
 .hob { display: flex; align-items: end; gap: 3%; height: 3.25rem; padding: 0 4% }

@@ -22,6 +22,7 @@
 .flag { font-size: 0.8em; font-weight: 700 }
 .flag.clashing { color: var(--clash) }
 .flag.chilly { color: var(--ice) }
+.leave .order, .leave .emblem { color: var(--away); font-style: italic }
 .serve .order, .serve .emblem { color: var(--primary-text); font: italic 700 1.2rem/1.5rem var(--font-heading) }
 
 @media print {

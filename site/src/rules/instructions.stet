@@ -1,4 +1,5 @@
 // The one merged list of what to do, and when.
+import ./away { Absence }
 import ./dial { Firing }
 import ./dish { Place }
 import ./heat { Heat }
@@ -13,6 +14,7 @@ pub type Action =
   | turn_down(Heat)
   | switch_off
   | serve
+  | leave(Absence)
 
 pub data Instruction { at: Int, action: Action }
 
@@ -54,6 +56,7 @@ spec fn is_on_time(meal: Meal, line: Instruction) -> Bool {
     :take_out(id) | :take_off(id) => meal.has(id)
       and line.at
         == meal.dishes[id.dish].starts[id.step] + meal.dishes[id.dish].steps[id.step].minutes
+    :leave(absence) => line.at == absence.from
     else => true
   }
 }
@@ -93,16 +96,18 @@ fn all_lines(meal: Meal) -> List<Instruction> {
   (begun, removed) = (beginnings(meal), removals(meal))
   turns = oven_settings(dial.firings(meal.bookings(), meal.kitchen))
   dinner = Instruction { at: 0, action: :serve }
+  gone = leavings(meal, (begun + turns).map(line => line.at).min() else 0)
   prove every action: Action {
-    times_listed(begun + removed + turns + [dinner], action) == match action {
+    times_listed(begun + removed + turns + [dinner] + gone, action) == match action {
       :begin(_) => times_listed(begun, action)
       :take_out(_) | :take_off(_) => times_listed(removed, action)
       :serve => 1
+      :leave(_) => times_listed(gone, action)
       else => times_listed(turns, action)
     }
   }
 
-  begun + removed + turns + [dinner]
+  begun + removed + turns + [dinner] + gone
 }
 
 fn in_order(meal: Meal, take lines: List<Instruction>) -> List<Instruction> {
@@ -115,7 +120,8 @@ fn in_order(meal: Meal, take lines: List<Instruction>) -> List<Instruction> {
   lines
 }
 
-// Within one minute, room is made first, and a job that ties up the cook's hands comes last.
+// Within one minute, room is made first, and a job that ties up the cook's hands comes after the
+// others. She leaves when they've all been done.
 fn rank(meal: Meal, action: Action) -> Int {
   claim result >= 0 and (result == 0) == (action is :take_out(_) | :take_off(_))
 
@@ -123,7 +129,7 @@ fn rank(meal: Meal, action: Action) -> Int {
     :take_out(_) | :take_off(_) => 0
     :preheat(_) | :turn_up(_) | :turn_down(_) | :switch_off => 1
     :begin(id) => if meal.booking(id).needs_hands { 3 } else { 2 }
-    :serve => 4
+    :serve | :leave(_) => 4
   }
 }
 
@@ -183,6 +189,14 @@ fn removal(meal: Meal, id: StepId) -> Instruction? {
   }
 
   Instruction { at: booking.end, action }
+}
+
+// Each time that the cook leaves, from the list's first minute until before dinner.
+fn leavings(meal: Meal, first: Int) -> List<Instruction> {
+  claim every line in result { line.action is :leave(_) and is_on_time(meal, line) }
+
+  listed = meal.absences().filter(absence => first <= absence.from < 0)
+  listed.map(absence => Instruction { at: absence.from, action: :leave(absence) })
 }
 
 pub spec fn Action.is_for_the_dial(self) -> Bool {

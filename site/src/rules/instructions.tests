@@ -1,5 +1,8 @@
+import ./away { Away }
 import ./dish { Dish, Step }
-import ./examples { Sketch, oven_at, single, sketched }
+import ./examples {
+  Outing, Sketch, at, church, lunch, oven_at, pork, single, sketched, with_outings,
+}
 
 fn listed(dishes: List<Dish>) -> List<(Int, Action)> {
   list(Meal { dishes }).map(line => (line.at, line.action))
@@ -38,6 +41,31 @@ test "a dish stays in the oven between two steps, unless there's a wait" {
   expect listed([dish]).filter(line => line.1 is :take_out(_)).map(line => line.0) == [0]
   dish.move_step(0, -25)
   expect listed([dish]).filter(line => line.1 is :take_out(_)).map(line => line.0) == [-15, 0]
+}
+
+test "a leaving is listed from the list's first minute, and not at dinner" {
+  (hour, minute, is_listed) = each((8, 14, false), (8, 15, true), (12, 59, true), (13, 0, false))
+  out = Away { ..church, leaves_at: hour * 60 + minute, returns_at: 14 * 60 }
+  lines = list(lunch([pork(at(8, 30))], [out]))
+  expect lines.count(line => line.action is :leave(_)) == Int(is_listed)
+  expect lines[0].action is :preheat(_)
+}
+
+test "away times add a line for each leaving, last in its minute, and change no other" (
+  dishes: List<List<Sketch>>,
+  outings: List<Outing>,
+) {
+  at_home = list(sketched(dishes))
+  meal = with_outings(sketched(dishes), outings)
+  var wanted = copy at_home
+  for absence in meal.absences() {
+    if at_home[0].at <= absence.from < 0 {
+      line = Instruction { at: absence.from, action: :leave(absence) }
+      wanted.insert(wanted.count(it => it.at <= line.at), line)
+    }
+  }
+
+  expect list(meal) == wanted
 }
 
 type Spot = counter | burner | oven

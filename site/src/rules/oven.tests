@@ -120,7 +120,7 @@ fn followed(meal: Meal) -> List<Oven> {
         }
         :turn_up(heat) | :turn_down(heat) => setting = heat
         :switch_off => (setting, ready_at) = (none, none)
-        :take_off(_) | :serve => {}
+        :take_off(_) | :serve | :leave(_) => {}
       }
     }
 

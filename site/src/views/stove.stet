@@ -9,6 +9,7 @@ import ../words
 
 pub view Rehearsal() {
   now = words.moment(plan.shown, rehearsal.minute)
+  absences = plan.shown.absences().filter(it => it.from <= rehearsal.minute < it.to)
 
   <section class="panel rehearsal" aria-label="Rehearsal">
     <h2>"Your kitchen at {now}"</h2>
@@ -33,11 +34,18 @@ pub view Rehearsal() {
     <div class="scene">
       <div class="stove" aria-hidden="true"><Hob/><Oven/></div>
       <dl>
-        <Users resource={:hands} label="Your hands" idle="Free"/>
+        <Users
+          resource={:hands}
+          label="Your hands"
+          idle={if absences.is_empty() { "Free" } else { "Away" }}
+        />
         <Users resource={:burners} label="On the burners" idle="Nothing"/>
         <Users resource={:shelves} label="In the oven" idle="Nothing"/>
       </dl>
     </div>
+    for i, absence in absences key i {
+      <p class="away-now"><Icon name={icons.door_open}/>{words.away_until(plan.shown, absence)}</p>
+    }
   </section>
 }
 

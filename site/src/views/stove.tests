@@ -1,5 +1,6 @@
 import test_tabs { css, open_tab, wait }
-import ../helpers { drawn_times }
+import ../helpers { drawn_times, open_with }
+import ../rules/examples { at, church, lunch, pork }
 
 with test_tabs
 
@@ -28,4 +29,18 @@ test "a rehearsal runs from the start, can be paused, and stops at dinner" {
   tab.click("Rehearse")
   wait(16s)
   expect tab.is_visible("Your kitchen at 5:00 PM") and tab.is_visible("Rehearse")
+}
+
+test "the rehearsal says that the cook is away, from her leaving until she's back" {
+  tab = open_with(lunch([pork(at(8, 30))], [church]))
+  for minute in [at(9, 0), at(10, 59)] {
+    tab.type("Time to look at", "{minute}")
+    expect tab.texts(css(".rehearsal dd, .away-now"))
+      == ["Away", "Nothing", "Pork: Roast", "Away: Church, until 11:00 AM"]
+  }
+
+  for minute in [at(8, 59), at(11, 0)] {
+    tab.type("Time to look at", "{minute}")
+    expect tab.texts(css(".rehearsal dd, .away-now")) == ["Free", "Nothing", "Pork: Roast"]
+  }
 }

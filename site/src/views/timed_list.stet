@@ -44,6 +44,7 @@ view Line(line: Instruction, is_new_time: Bool) {
     class.new-time={is_new_time}
     class.begin={line.action is :begin(_)}
     class.serve={line.action is :serve}
+    class.leave={line.action is :leave(_)}
   >
     <time>{words.clock(meal, line.at)}</time>
     <Emblem action={line.action}/>
@@ -74,6 +75,7 @@ view Emblem(action: Action) {
       :take_out(_) | :take_off(_) => <Icon name={icons.timer}/>
       :preheat(_) | :turn_up(_) | :turn_down(_) | :switch_off => <Icon name={icons.thermometer}/>
       :serve => <Icon name={icons.utensils}/>
+      :leave(_) => <Icon name={icons.door_open}/>
     }
   </span>
 }
@@ -89,6 +91,7 @@ fn order(meal: Meal, action: Action) -> Text {
     :turn_down(heat) => "Turn the oven down to {scale.show(heat)}"
     :switch_off => "Switch the oven off"
     :serve => "Dinner is served"
+    :leave(absence) => words.away_until(meal, absence)
   }
 }
 

@@ -1,7 +1,7 @@
 import test_tabs { css, open_tab }
-import ../helpers { open_with }
+import ../helpers { open_with, orders }
 import ../recipes
-import ../rules/examples { oven_at, single }
+import ../rules/examples { asleep, at, bread, church, lunch, oven_at, pork, single }
 
 with test_tabs
 
@@ -61,4 +61,28 @@ test "the printout has every step once, at the time on the timeline, and owns up
   expect tab.texts(css(".flag.clashing")).size == 6
   expect tab.texts(css(".flag.chilly")) == ["Waits 55 min too long"]
   expect not tab.is_visible(css(".timeline"))
+}
+
+test "the list and its printout say when the cook leaves" {
+  tab = open_with(lunch([pork(at(8, 30))], [church, asleep]))
+  tab.set_printing(each(false, true))
+  expect orders(tab) == [
+    "8:15 AM Preheat the oven to 350°F",
+    "8:30 AM Pork: Roast",
+    "9:00 AM Away: Church, until 11:00 AM",
+    "12:00 PM Pork out of the oven",
+    "12:00 PM Switch the oven off",
+    "1:00 PM Dinner is served",
+  ]
+  expect tab.count(css(".warning-line, .flag")) == 0
+}
+
+test "the cook leaves after that minute's other lines" {
+  tab = open_with(lunch([bread(at(22, 45, days_before: 1))], [asleep]))
+  expect orders(tab) == [
+    "10:45 PM Bread: Mix",
+    "11:00 PM Bread: Prove",
+    "11:00 PM Away: Asleep, until 7:30 AM",
+    "1:00 PM Dinner is served",
+  ]
 }
