@@ -1,5 +1,8 @@
 // Whether moving a single step would leave a plan with no clash, and nothing waiting too long.
+import ./away { Absence }
+import ./away_clashes { is_free, rules_out }
 import ./clashes
+import ./dial
 import ./dish { is_dragged, lands_ahead, longest_plan }
 import ./heat { hottest }
 import ./kitchen { Kitchen, Resource }
@@ -9,6 +12,11 @@ import ./usage { load_at, part_needs_less }
 part proofs/one_drag
 
 pub fn is_all_clear(meal: Meal) -> Bool {
+  meal.going_cold().is_empty() and clashes.in_meal(meal).is_empty()
+}
+
+// It would be all clear if the cook never went away.
+fn is_clear_at_home(meal: Meal) -> Bool {
   meal.going_cold().is_empty() and clashes.find(meal.bookings(), meal.kitchen).is_empty()
 }
 
@@ -56,35 +64,51 @@ fn curing_start(meal: Meal, id: StepId) -> Int? {
     every start in -longest_plan..=0 { leaves_trouble(meal, id, start) }
   }
 
-  if not are_other_dishes_clear(meal, id) { return none }
+  if not are_other_dishes_clear(meal, id) or is_another_dish_ruled_out(meal, id) { return none }
 
-  // What spoiled one minute mostly spoils the next, and those few steps are quick to look at.
-  var suspects = List<StepId>()
+  // What spoiled one minute mostly spoils the next, and that's quick to look at.
+  var suspects = List<StepId>(), hurdle: Absence? = none
   var moved = copy meal
-  earliest = max(-longest_plan, out_of_the_way(meal, id))
+  earliest = earliest_to_try(meal, id)
   starts = nearest_first(meal.booking(id).start, earliest + 1)
   for done, start in starts {
     invariant every tried in starts[..done] { leaves_trouble(meal, id, tried) }
     invariant are_some_of(meal, suspects)
+    invariant if hurdle is some(absence) { meal.absences().has(absence) }
 
     // Each try is one drag from the layout that was given.
     moved.dishes[id.dish] = copy meal.dishes[id.dish]
     moved = moved.with_step_at(id, start)
     if not are_clear(moved, suspects) { continue }
+    if hurdle is some(absence) and is_in_the_way(absence, moved, id.dish) { continue }
     if is_all_clear(moved) { return start }
     suspects = culprits(moved)
+    hurdle = first_hurdle(moved)
   }
 
-  // The earliest try stands for all the minutes before it.
+  if is_all_clear((copy meal).with_step_at(id, earliest)) { earliest } else { none }
+}
+
+// The earliest try stands for all the minutes before it. But if only an away time spoils that one,
+// there may be room anywhere in the week.
+fn earliest_to_try(meal: Meal, id: StepId) -> Int {
+  require meal.has(id)
+  claim result >= -longest_plan
+  claim if is_all_clear(meal) returns false and leaves_trouble(meal, id, result) {
+    every start in -longest_plan..result { leaves_trouble(meal, id, start) }
+  }
+
+  earliest = max(-longest_plan, out_of_the_way(meal, id))
   furthest = (copy meal).with_step_at(id, earliest)
   if is_all_clear(furthest) { return earliest }
+  if is_clear_at_home(furthest) { return -longest_plan }
   prove every start in -longest_plan..earliest {
     if is_all_clear(meal) returns false { leaves_trouble(meal, id, start) }
   } by {
     no_cure_further_back(meal, id, earliest, furthest, start)
   }
 
-  none
+  earliest
 }
 
 // A drag moves just one dish, so it can't help if the others are in trouble among themselves.
@@ -98,6 +122,37 @@ fn are_other_dishes_clear(meal: Meal, id: StepId) -> Bool {
   }
 
   is_clear
+}
+
+// Nor can it help if a step of another dish needs the cook while she's away. The dial is a
+// different matter, since any dish can change when that's turned.
+fn is_another_dish_ruled_out(meal: Meal, id: StepId) -> Bool {
+  claim not result or every start in -longest_plan..=0 { leaves_trouble(meal, id, start) }
+
+  others = meal.step_ids().filter(other => other.dish != id.dish)
+  meal.absences().any(absence => others.any(other => rules_out(absence, meal.booking(other))))
+}
+
+fn first_hurdle(meal: Meal) -> Absence? {
+  claim if result is some(absence) { meal.absences().has(absence) }
+
+  if meal.away_times.is_empty() { return none }
+  bookings = meal.bookings()
+  firings = dial.firings(bookings, meal.kitchen)
+  meal.absences().first_where(absence => not is_free(absence, bookings, firings))
+}
+
+// The dish that's being moved is looked at first, since that's much quicker than the dial.
+fn is_in_the_way(absence: Absence, meal: Meal, dish: Size) -> Bool {
+  proved require meal.absences().has(absence) and dish < meal.dishes.size
+  claim not result or not is_all_clear(meal)
+
+  for step in 0..meal.dishes[dish].steps.size {
+    if rules_out(absence, meal.booking(StepId { dish, step })) { return true }
+  }
+
+  bookings = meal.bookings()
+  not is_free(absence, bookings, dial.firings(bookings, meal.kitchen))
 }
 
 // The steps that wait too long, or else those that start the first clash.

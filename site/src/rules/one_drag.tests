@@ -1,5 +1,6 @@
+import ./away { Away }
 import ./dish { Dish, Step }
-import ./examples { oven_at, single }
+import ./examples { asleep, at, baked, church, lunch, oven_at, pork, single }
 
 fn by_hand(start: Int, end: Int) -> Dish { single(start, end, needs_hands: true) }
 
@@ -25,4 +26,23 @@ test "a step is taken back as far as the longest change of heat needs" {
   meringue = Dish("Meringue", "", steps) else panic("the step fits")
   expect cured(Meal { dishes: [meringue, single(-10, 0, oven_at(500, 500))] })
     == Meal { dishes: [meringue, single(-160, -150, oven_at(500, 500))] }
+}
+
+test "a step is taken out of an away time by the shorter way" {
+  expect cured(lunch([by_hand(at(9, 10), at(9, 40))], [church]))
+    == lunch([by_hand(at(8, 30), at(9, 0))], [church])
+}
+
+test "a step is taken back to the one day that has room for it, to the minute" {
+  at_work = Away { ..church, leaves_at: 12 * 60, returns_at: 13 * 60 }
+  away_times = [asleep] + [1, 2, 3, 4, 6].map(day => Away { ..at_work, day })
+  expect cured(lunch([by_hand(-930, 0)], away_times))
+    == lunch([by_hand(at(7, 30, 5), at(23, 0, 5))], away_times)
+  expect cured(lunch([by_hand(-931, 0)], away_times)) is none
+}
+
+test "a dish that's in no clash can be the cure, if it then has the oven on for another" {
+  meal = lunch([pork(at(3, 0)), baked(at(11, 0), "Buns", "Bake", 20, 350)], [church])
+  expect clashes.in_meal(meal).flat_map(clash => clash.steps) == [StepId { dish: 1, step: 0 }]
+  expect curing_start(meal, StepId { dish: 0, step: 0 }) == at(7, 30)
 }

@@ -46,13 +46,13 @@ spec fn is_better(after: Meal, before: Meal) -> Bool {
   left < had or (left == had and minutes_overdue(after) < minutes_overdue(before))
 }
 
-spec fn clash_count(meal: Meal) -> Int { clashes.find(meal.bookings(), meal.kitchen).size }
+spec fn clash_count(meal: Meal) -> Int { clashes.in_meal(meal).size }
 
 // A step counts once for each clash that it's in.
 spec fn steps_in_clashes(meal: Meal) -> Int {
   claim result >= 0 and (result == 0) == (clash_count(meal) == 0)
 
-  clashes.find(meal.bookings(), meal.kitchen).sum(clash => clash.steps.size)
+  clashes.in_meal(meal).sum(clash => clash.steps.size)
 }
 
 spec fn minutes_overdue(meal: Meal) -> Int {
@@ -78,7 +78,7 @@ fn accepted(meal: Meal, starts: Starts) -> Meal {
 // The steps in clashes, and then the minutes by which things wait too long.
 pub fn trouble(meal: Meal) -> (Int, Int) {
   overdue = meal.step_ids().sum(id => meal.dishes[id.dish].overdue(id.step))
-  (clashes.find(meal.bookings(), meal.kitchen).sum(clash => clash.steps.size), overdue)
+  (clashes.in_meal(meal).sum(clash => clash.steps.size), overdue)
 }
 
 // A minute of going cold is as bad as moving steps by this many minutes.

@@ -46,7 +46,7 @@ proof fn no_cure_further_back(meal: Meal, id: StepId, near_start: Int, near: Mea
     and -longest_plan <= start < near_start
     and is_out_of_the_way(meal, id, near_start)
   require is_moved(near, meal, id, near_start)
-  claim if is_all_clear(meal) returns false and is_all_clear(near) returns false {
+  claim if is_all_clear(meal) returns false and is_clear_at_home(near) returns false {
     leaves_trouble(meal, id, start)
   }
 
@@ -82,7 +82,9 @@ proof fn shifted_stays_clear(far: Meal, near: Meal, cut: Int, shift: Int) {
     }
   }
 
-  claim if is_all_clear(far) returns true and is_all_clear(near) returns is_clear { is_clear }
+  claim if is_clear_at_home(far) returns true and is_clear_at_home(near) returns is_clear {
+    is_clear
+  }
 
   ids = near.step_ids()
   part_is_workable(far, ids)
