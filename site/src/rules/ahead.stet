@@ -1,5 +1,6 @@
 // Proposes a layout in which the dishes that keep are made early, out of the others' way. The
 // search changes one step at a time, and so would seldom get there by itself.
+import ./diary { Diary }
 import ./dish { Dish }
 import ./kitchen { Kitchen }
 import ./meal { Booking, Meal }
@@ -14,18 +15,19 @@ pub fn keepers_first(meal: Meal, seed: u64, effort: Int) -> Starts? {
 // The other dishes are sorted out by themselves, and then each early one has to fit around them.
 fn made_ahead(meal: Meal, is_early: [Bool], seed: u64, effort: Int) -> Starts? {
   if not is_early.has(true) { return none }
-  var rest = Meal { kitchen: meal.kitchen, dishes: [] }
+  var rest = Meal { ..copy meal, dishes: [] }
   for i, dish in meal.dishes {
     if not is_early[i] { rest.dishes.push(dish) }
   }
 
   var laid_out = rearranged(rest, seed, effort)
+  diary = Diary.of(meal)
   var has_room: List<Bool> = is_early
   for i, dish in meal.dishes {
     if not is_early[i] { continue }
 
     // One dish by itself takes little searching.
-    moved = out_of_the_way(dish, laid_out.bookings(), meal.kitchen, seed, effort / 100)
+    moved = out_of_the_way(dish, laid_out.bookings(), meal.kitchen, diary, seed, effort / 100)
     has_room[i] = moved is not none
     laid_out.dishes.insert(i, moved else dish)
   }
@@ -43,6 +45,7 @@ fn out_of_the_way(
   dish: Dish,
   others: [Booking],
   kitchen: Kitchen,
+  diary: Diary,
   seed: u64,
   effort: Int,
 ) -> Dish? {
@@ -51,9 +54,22 @@ fn out_of_the_way(
   var choices = List<Meal>()
   for layout in [dish, closed_up] {
     var alone = rearranged(Meal { kitchen, dishes: [layout] }, seed, effort)
-    starts = fit(alone.bookings(), others, kitchen).map(booking => booking.start)
+    starts = slid(alone.bookings(), others, kitchen, diary) else continue
     if alone.dishes[0].retime(starts) { choices.push(alone) }
   }
 
   (try choices.min_by(trouble)).dishes[0]
+}
+
+// Takes the shortest lead with which the dial needs the cook no more than it did.
+fn slid(steps: [Booking], others: [Booking], kitchen: Kitchen, diary: Diary) -> List<Int>? {
+  for lead in diary.leads(kitchen) {
+    var run: List<Booking> = copy steps
+    fit(edit run, others, kitchen, diary, lead)
+    if diary.faults(run + others, kitchen) <= diary.faults(others, kitchen) {
+      return run.map(booking => booking.start)
+    }
+  }
+
+  none
 }

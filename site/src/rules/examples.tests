@@ -117,6 +117,11 @@ pub fn lunch(dishes: List<Dish>, away_times: List<Away>) -> Meal {
   Meal { served_at: 13 * 60, dishes, away_times }
 }
 
+// The feast at 1:00 PM, for a cook who sleeps at night and is at church until 10:30 AM.
+pub fn sunday_feast(oven_may_stay_on: Bool = true) -> Meal {
+  lunch(feast().dishes, [asleep, Away { ..church, returns_at: 10 * 60 + 30, oven_may_stay_on }])
+}
+
 // A time on the 24-hour clock, in minutes from that meal.
 pub fn at(hour: Int, minute: Int, days_before: Int = 0) -> Int {
   (hour - 13) * 60 + minute - days_before * minutes_in_day

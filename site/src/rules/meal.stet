@@ -156,7 +156,8 @@ pub fn Meal.remove_dish(edit self, name: Str) { @dishes.retain(dish => dish.name
 // Where one of the away times in an earlier list has got to. If another tab has changed it, it's
 // known by its name, but isn't mixed up with a namesake that was in that list too.
 pub fn Meal.find_away(self, away: Away, among: [Away]) -> Size? {
-  @away_times.find(away) else @away_times.find_where(it => it.name == away.name and not among.has(it))
+  @away_times.find(away)
+    else @away_times.find_where(it => it.name == away.name and not among.has(it))
 }
 
 pub fn Meal.put_away(edit self, away: Away, replacing: Size?) {

@@ -1,6 +1,7 @@
 // Lays a meal out backward, one step at a time, with each step fitted around those before it.
 import ./clashes { heat_clash }
-import ./dish { Step }
+import ./diary { Diary }
+import ./dish { Step, longest_plan }
 import ./kitchen { Kitchen, Resource }
 import ./meal { Booking, Meal, StepId }
 import ./oven { Bake, changeover, get_along }
@@ -12,20 +13,32 @@ pub type Starts = List<List<Int>>
 // `turns` names each dish once for each step or run of joined steps, and says in what order they
 // get to choose. On its turn a dish places the last that remains, as late as it can up to its wish.
 // A dish that places several on one turn has nothing to do on its last turns.
-pub data Strategy { turns: List<Size>, wishes: Starts }
+// `leads` has one of the diary's for each dish.
+pub data Strategy { turns: List<Size>, wishes: Starts, leads: List<Int> }
+
+// `detours` is how many times a step had to give way to an absence.
+pub data Layout { starts: Starts, bookings: List<Booking>, detours: Int }
 
 pub fn has_own_turn(meal: Meal, id: StepId) -> Bool {
   id.step == 0 or not meal.dishes[id.dish].is_coupled(id.step - 1)
 }
 
-pub fn place_all(meal: Meal, strategy: Strategy) -> Starts {
+pub fn place_all(meal: Meal, diary: Diary, strategy: Strategy) -> Layout {
   var starts = strategy.wishes
   var remaining: List<Int> = meal.dishes.map(dish => dish.steps.size)
-  var placed = List<Booking>()
+  var placed = List<Booking>(), detours = 0
   for dish in strategy.turns {
     while remaining[dish] > 0 {
       last = StepId { dish, step: remaining[dish] - 1 }
-      run = fit(run_up_to(meal, last, starts[dish]), placed, meal.kitchen)
+      var run = run_up_to(meal, last, starts[dish])
+      detours += fit(edit run, placed, meal.kitchen, diary, strategy.leads[dish])
+
+      // Steps that the away times leave no room for are still kept clear of the other steps.
+      if run[0].start < -longest_plan and not diary.is_empty() {
+        run = run_up_to(meal, last, starts[dish])
+        fit(edit run, placed, meal.kitchen, Diary(), 0)
+      }
+
       remaining[dish] -= run.size
       for booking in take run {
         starts[dish][booking.id.step] = booking.start
@@ -37,7 +50,7 @@ pub fn place_all(meal: Meal, strategy: Strategy) -> Starts {
     }
   }
 
-  starts
+  Layout { starts, bookings: placed, detours }
 }
 
 // A step at its wished time, after those that are joined to it, and any from which its dish should
@@ -93,15 +106,17 @@ fn alone(meal: Meal, id: StepId, end: Int) -> Booking {
   Booking { id, start: end - minutes, end, needs_hands, place, straight_from: none }
 }
 
-// Slides steps earlier together, until nothing is in the way of any of them.
-pub fn fit(take run: List<Booking>, placed: [Booking], kitchen: Kitchen) -> List<Booking> {
-  while overrun(run, placed, kitchen) is some(minutes) {
+// Slides steps earlier together, until nothing is in the way of any of them. Returns the detours.
+pub fn fit(edit run: List<Booking>, placed: [Booking], kitchen: Kitchen, diary: Diary, lead: Int) -> ignorable Int {
+  var detours = 0
+  loop {
+    detour = diary.overrun(run, lead, kitchen)
+    if detour is not none { detours += run.size }
+    minutes = detour else overrun(run, placed, kitchen) else return detours
     for edit booking in run {
       booking = Booking { ..booking, start: booking.start - minutes, end: booking.end - minutes }
     }
   }
-
-  run
 }
 
 fn overrun(run: [Booking], placed: [Booking], kitchen: Kitchen) -> Int? {

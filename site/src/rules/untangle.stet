@@ -4,11 +4,12 @@
 import random
 import ./ahead { keepers_first }
 import ./clashes
+import ./diary { Diary }
 import ./dish { longest_plan }
 import ./joins { keeps_joins }
 import ./meal { Meal }
 import ./one_drag { can_be_cured, cured, is_all_clear }
-import ./placing { Starts, Strategy, has_own_turn, place_all }
+import ./placing { Layout, Starts, Strategy, has_own_turn, place_all }
 
 // `effort` is roughly how many steps a search places in all, so a large meal has fewer tries.
 pub fn untangled(meal: Meal, seed: u64, effort: Int = 300_000) -> Meal {
@@ -88,43 +89,67 @@ const rounds = 6
 // Each round starts by accepting changes for the worse, to get out of a rut, and grows stricter.
 fn search(meal: Meal, seed: u64, tries: Int) -> Starts {
   var dice = random.new(seed)
-  var best = first_strategy(meal)
-  var best_cost = cost(meal, place_all(meal, best))
+  diary = Diary.of(meal)
+  leads = diary.leads(meal.kitchen)
+  var best = first_strategy(meal, diary)
+  var best_cost = cost(meal, diary, best)
 
-  // Joined steps leave fewer choices to try, and take longer to find room for.
-  round_length = tries * best.turns.size / meal.step_ids().size / rounds
+  // Joined steps leave fewer choices to try, and take longer to find room for. With away times, a
+  // try also has the dial to work out, and its detours to make.
+  steps = meal.step_ids().size
+  extra = if diary.is_empty() { 0 } else { steps / 2 + place_all(meal, diary, best).detours }
+  round_length = tries * best.turns.size / (steps + extra) / rounds
   for _ in 0..rounds {
     var current = best, current_cost = best_cost
     for left in reverse 0..round_length {
-      next = varied(meal, current, edit dice)
-      next_cost = cost(meal, place_all(meal, next))
+      next = varied(meal, current, leads, edit dice)
+      next_cost = cost(meal, diary, next)
       tolerance = 40 * cold_weight * left * left / round_length.pow(2)
-      if next_cost > (current_cost.0, current_cost.1 + dice.below(tolerance + 1)) { continue }
+      bearable = Cost { ..current_cost, drift: current_cost.drift + dice.below(tolerance + 1) }
+      if next_cost > bearable { continue }
       (current, current_cost) = (next, next_cost)
       if current_cost < best_cost { (best, best_cost) = (current, current_cost) }
     }
   }
 
-  place_all(meal, best)
+  place_all(meal, diary, best).starts
 }
 
-// The cook's own layout. Steps give way by going earlier, so if that runs out of week, they all
-// start again from dinner.
-fn first_strategy(meal: Meal) -> Strategy {
+// The cook's own layout. Steps give way by going earlier, so if that runs out of week, or of time
+// at home, they all start again from dinner.
+fn first_strategy(meal: Meal, diary: Diary) -> Strategy {
   leaders = meal.bookings().filter(booking => has_own_turn(meal, booking.id))
   turns = leaders.sorted_by(booking => -booking.end).map(booking => booking.id.dish)
-  var strategy = Strategy { turns, wishes: meal.dishes.map(dish => dish.starts) }
-  if minutes_over_a_week(place_all(meal, strategy)) > 0 {
-    for edit wishes in strategy.wishes { wishes.fill(0) }
-  }
+  (own, own_cost) = with_best_lead(meal, diary, turns, meal.dishes.map(dish => dish.starts))
+  if own_cost.over_a_week == 0 and own_cost.faults == 0 { return own }
+  at_dinner = meal.dishes.map(dish => List.filled(dish.steps.size, 0))
+  (afresh, its_cost) = with_best_lead(meal, diary, turns, at_dinner)
+  if own_cost.over_a_week > 0 or its_cost < own_cost { afresh } else { own }
+}
 
-  strategy
+fn with_best_lead(meal: Meal, diary: Diary, turns: [Size], wishes: Starts) -> (Strategy, Cost) {
+  tried = diary.leads(meal.kitchen).map(lead => {
+    strategy = Strategy { turns, wishes, leads: List.filled(meal.dishes.size, lead) }
+    (strategy, cost(meal, diary, strategy))
+  })
+
+  tried.min_by(it => it.1) else panic("there's always a lead to try")
+}
+
+// Whether the steps could be laid out in a week, if the cook never went away.
+pub fn fits_in_a_week(meal: Meal) -> Bool {
+  cost(meal, Diary(), first_strategy(meal, Diary())).over_a_week == 0
 }
 
 fn minutes_over_a_week(starts: Starts) -> Int { starts.sum(it => max(0, -longest_plan - it[0])) }
 
 // A layout that's longer than a week can't be used at all, so that counts before anything else.
-fn cost(meal: Meal, starts: Starts) -> (Int, Int) {
+// Then comes needing the cook while she's away, and last, going cold and straying from her layout.
+data Cost { over_a_week: Int, faults: Int, drift: Int }
+Cost is Ordered
+
+fn cost(meal: Meal, diary: Diary, strategy: Strategy) -> Cost {
+  Layout { starts, bookings, .. } = place_all(meal, diary, strategy)
   var total = 0
   for d, dish in meal.dishes {
     for s, step in dish.steps {
@@ -134,20 +159,22 @@ fn cost(meal: Meal, starts: Starts) -> (Int, Int) {
     }
   }
 
-  (minutes_over_a_week(starts), total)
+  faults = diary.faults(bookings, meal.kitchen)
+  Cost { over_a_week: minutes_over_a_week(starts), faults, drift: total }
 }
 
 // Makes one small change, at random.
-fn varied(meal: Meal, take strategy: Strategy, edit dice: random.Rng) -> Strategy {
+fn varied(meal: Meal, take strategy: Strategy, leads: [Int], edit dice: random.Rng) -> Strategy {
   turn = dice.below(strategy.turns.size)
   dish = strategy.turns[turn]
   step = dice.below(meal.dishes[dish].steps.size)
-  match dice.below(8) {
+  match dice.below(if leads.size > 1 { 9 } else { 8 }) {
     0 => strategy.wishes[dish] = meal.dishes[dish].starts
     1 => strategy.wishes[dish].fill(0)
     2 => strategy.wishes[dish][step] = 0
     3 => strategy.wishes[dish][step] = meal.dishes[dish].starts[step] + 5 * (dice.below(25) - 12)
     4 => strategy.wishes[dish][step] = meal.dishes[dish].starts[step]
+    8 => strategy.leads[dish] = leads[dice.below(leads.size)]
     else => {
       _ = strategy.turns.remove(turn)
       strategy.turns.insert(dice.below(strategy.turns.size + 1), dish)

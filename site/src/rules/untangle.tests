@@ -1,7 +1,9 @@
 import ../recipes
+import ./away { Away }
 import ./dish { Dish, Step, Wait }
 import ./examples {
-  Pause, Sketch, big_turkey, dish_of, feast, ham, oven_at, single, sketched, two_heat_pie,
+  Outing, Pause, Sketch, asleep, at, baked, church, lunch, pork, sunday_feast, with_outings,
+  big_turkey, dish_of, feast, ham, oven_at, single, sketched, two_heat_pie,
 }
 import ./heat { hottest }
 import ./kitchen { Kitchen }
@@ -251,4 +253,110 @@ test "an all-clear plan that's spoiled by a drag is cleared again, if dragging b
       expect trouble(untangled(spoiled, 0, effort: 0)) == (0, 0)
     }
   }
+}
+
+test "the Sunday feast is cleared with the pie baked the day before, whatever the seed" {
+  sorted_out = untangled(sunday_feast(), u64(each(0..5)))
+  expect trouble(sorted_out) == (0, 0) and sorted_out.away_times == sunday_feast().away_times
+  expect at(7, 30, days_before: 1) <= sorted_out.dishes[7].starts[1] < at(23, 0, days_before: 1)
+}
+
+test "a layout that needs one dish to have the oven on for another is kept" {
+  by_hand = single(-10, 0, needs_hands: true)
+  buns = baked(at(11, 0), "Buns", "Bake", 90, 350)
+  meal = lunch([pork(at(8, 30)), buns, by_hand, by_hand, by_hand], [church])
+  sorted_out = untangled(meal, u64(each(0..3)), effort: 5000)
+  expect trouble(sorted_out) == (0, 0) and sorted_out.dishes[..2] == meal.dishes[..2]
+}
+
+test "a step that no day has room for doesn't stop the other clashes from being cleared" {
+  var meal = sunday_feast()
+  meal.put_dish(single(-931, 0, each(:burner, oven_at(325, 425, :half_shelf))))
+  meal.kitchen.shelves = 3
+  left = clashes.in_meal(untangled(meal, 0, effort: 20_000))
+  expect not left.is_empty() and left.all(it => it.cause is :away(_))
+  expect left.all(it => it.steps.all(id => id.dish == 8))
+}
+
+test "steps that are in an away time at the very start of the week are moved later" {
+  by_hand = single(-longest_plan, 10 - longest_plan, needs_hands: true)
+  out = Away { ..church, leaves_at: 12 * 60, returns_at: 14 * 60, day: 7 }
+  expect trouble(untangled(lunch([by_hand, by_hand], [out]), 0, effort: 0)) == (0, 0)
+}
+
+// README.md's sum. Each dish counts its steps, and a preheating and the longest change of heat for
+// each bake. Each stretch at home but one loses the longest dish's time.
+fn is_sure_of_room(meal: Meal) -> Bool {
+  needs = meal.dishes.map(dish => {
+    bakes = dish.steps.count(step => step.place is :oven(_, _))
+    minutes_in_turn(Meal { ..meal, dishes: [dish] }) + bakes * meal.kitchen.preheating
+  })
+
+  longest = needs.max() else return true
+  var stretches = List<Int>(), home_from = -longest_plan
+  for absence in meal.absences().sorted_by(it => it.from) {
+    stretches.push(min(absence.from, 0) - home_from)
+    home_from = max(home_from, absence.to)
+  }
+
+  stretches.push(-home_from)
+  usable = stretches.filter(length => length >= longest)
+  not usable.is_empty() and needs.sum() <= longest + usable.sum(length => length - longest)
+}
+
+expect is_sure_of_room(sunday_feast())
+
+expect [930, 931].map(it => is_sure_of_room(lunch([single(-it, 0, :burner)], [asleep])))
+  == [true, false]
+
+type FewOutings = List<Outing> where it.size <= 4
+
+// Dishes are added for as long as the sum allows, and a long night brings it close to its limit.
+test "every clash is cleared if there's room at home, with no joined steps parted" (
+  dishes: FewDishes,
+  outings: FewOutings,
+  kitchen: Kitchen,
+  bedtime: Pause,
+  seed: u64,
+) {
+  night = Away { ..asleep, leaves_at: 8 * 60 + 20 * bedtime }
+  var meal = with_outings(Meal { kitchen, dishes: [], away_times: [night][..each(0, 1)] }, outings)
+  for dish in each(sketched(dishes), mostly_joined(dishes)).dishes {
+    meal.dishes.push(dish)
+    if not (fits_by_itself(dish, kitchen) and is_sure_of_room(meal)) { _ = meal.dishes.pop() }
+  }
+
+  sorted_out = untangled(meal, seed, effort: 200)
+  expect clashes.in_meal(sorted_out).is_empty()
+  for id in meal.step_ids() {
+    (before, after) = (meal.dishes[id.dish], sorted_out.dishes[id.dish])
+    if is_joined(before, id.step) {
+      expect is_joined(after, id.step) or is_in_rushed_run(before, id.step, kitchen)
+    }
+  }
+}
+
+test "the search finds fault with a layout just when it clashes with an away time" (
+  dishes: FewDishes,
+  outings: List<Outing>,
+  kitchen: Kitchen,
+) {
+  meal = with_outings(Meal { ..sketched(dishes), kitchen }, outings)
+  expect (Diary.of(meal).faults(meal.bookings(), kitchen) > 0)
+    == clashes.in_meal(meal).any(clash => clash.cause is :away(_))
+}
+
+test "adding dishes that keep adds no waiting for a cook who goes away, either" (
+  others: FewDishes,
+  patience: Pause,
+  keepers: FewDishes,
+  outings: FewOutings,
+  seed: u64,
+) {
+  kitchen = Kitchen { shelves: 3, burners: 1 }
+  rest = with_outings(Meal { kitchen, dishes: with_last_wait(others, patience) }, outings)
+  added = with_last_wait(keepers, none).filter(dish => can_be_cooked_alone(dish, kitchen))
+  meal = Meal { ..rest, dishes: added + rest.dishes }
+  expect trouble(untangled(meal, seed, effort: 500)) <= trouble(untangled(rest, seed, effort: 500))
+    or not is_sure_of_room(meal)
 }

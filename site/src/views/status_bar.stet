@@ -4,7 +4,7 @@ import widgets/toasts
 import ../plan
 import ../rules/clashes
 import ../rules/meal { Meal, StepId }
-import ../rules/untangle { untangled }
+import ../rules/untangle { fits_in_a_week, untangled }
 import ./dialogs
 import ./problems { Verdict }
 
@@ -44,8 +44,15 @@ fn outcome(before: Meal, after: Meal) -> Text {
     message.add(" {after.dishes[id.dish].name} is too big for your oven.")
   }
 
-  if clashing.any(id => not is_too_big(after, id)) {
+  // Steps can be left clashing with each other because there's no room for them between away times.
+  is_crowded = clashing.any(id => not is_too_big(after, id))
+  is_week_full = is_crowded and (after.away_times.is_empty() or not fits_in_a_week(after))
+  if is_week_full {
     message.add(" Something still clashes, and a plan can't be longer than a week.")
+  }
+
+  if (is_crowded and not is_week_full) or clashes.in_meal(after).any(it => it.cause is :away(_)) {
+    message.add(" An away time is in the way.")
   }
 
   if not after.going_cold().is_empty() { message.add(" Something still waits too long.") }

@@ -1,8 +1,11 @@
 import test_tabs { css, open_tab }
 import ../helpers { open_with, orders, start_times, verdict }
 import ../recipes
+import ../rules/away { Away }
 import ../rules/dish { Dish, Step }
-import ../rules/examples { big_turkey, dish_of, feast, oven_at, single, two_heat_pie }
+import ../rules/examples {
+  asleep, big_turkey, church, lunch, sunday_feast, dish_of, feast, oven_at, single, two_heat_pie,
+}
 import ../rules/kitchen { Kitchen }
 
 with test_tabs
@@ -135,4 +138,48 @@ test "the message names each kind of trouble that's left, and no other" {
   expect message.contains("too big") == is_too_big
   expect message.contains("still clashes") == is_too_long
   expect message.contains("waits too long") == is_cold
+}
+
+test "one press fits the feast around church and a night's sleep" {
+  tab = open_with(sunday_feast())
+  tab.click("Sort it out for me")
+  expect verdict(tab) == ["No clashes", "Nothing goes cold"]
+  expect start_times(tab, 7)[1..3].all(time => time.ends_with("the day before"))
+}
+
+test "the turkey is roasted before the day if the oven can't be left on during church" {
+  tab = open_with(sunday_feast(oven_may_stay_on: false))
+  tab.click("Sort it out for me")
+  expect verdict(tab)[0] == "No clashes" and start_times(tab, 0)[1].ends_with("before")
+  expect tab.has_text(css(".toast"), "steps. Something still waits too long.")
+}
+
+test "a broth that takes a whole waking day is given one, and a longer one can't be" {
+  tab = open_with(lunch([single(-930, 0, :burner)], [asleep]))
+  tab.click("Sort it out for me")
+  expect verdict(tab)[0] == "No clashes" and start_times(tab, 0) == ["7:30 AM the day before"]
+
+  other = open_with(lunch([single(-931, 0, :burner)], [asleep]))
+  other.click("Sort it out for me")
+  expect verdict(other)[0] == "1 clash"
+  expect other.has_text(css(".toast"), "No better layout was found. An away time is in the way.")
+  expect not other.has_text(css(".toast"), "week")
+}
+
+test "the week isn't blamed for two jobs that have to share the only time at home" {
+  trip =
+    List.filled_by(8, day => Away { ..church, leaves_at: 12 * 60, returns_at: 12 * 60 - 1, day })
+  nights = Away { ..asleep, leaves_at: 13 * 60, returns_at: 12 * 60 }
+  away_times = [nights, nights] + trip[1..]
+  meal = lunch([single(-60, 0, needs_hands: true), single(-60, 0, needs_hands: true)], away_times)
+  expect outcome(meal, untangled(meal, 0, effort: 500))
+    == "No better layout was found. An away time is in the way."
+}
+
+test "the week is still blamed if it's full, and an away time only if it's in the way too" {
+  smoking = single(-6000, 0, oven_at(200, 200, :two_shelves))
+  oven_may_stay_on = each(true, false)
+  meal = lunch([smoking, smoking], [Away { ..church, oven_may_stay_on }])
+  message = outcome(meal, untangled(meal, 0, effort: 500))
+  expect message.contains("week") and message.contains("away time") == not oven_may_stay_on
 }
