@@ -2,7 +2,6 @@
 import ./away { Absence }
 import ./clashes { Clash, each_names_a_step }
 import ./dial { Firing, end_with_a_dish }
-import ./instructions { dial_turns }
 import ./kitchen { Kitchen }
 import ./meal { Booking, StepId }
 
@@ -24,12 +23,19 @@ pub fn find(absences: [Absence], bookings: [Booking], kitchen: Kitchen) -> List<
 }
 
 pub spec fn are_all_free(absences: [Absence], bookings: [Booking], kitchen: Kitchen) -> Bool {
-  every absence in absences { is_free(absence, bookings, dial.firings(bookings, kitchen)) }
+  every absence in absences {
+    dial.firings(bookings, kitchen) returns _
+      and is_free(absence, bookings, dial.firings(bookings, kitchen))
+  }
 }
 
 pub fn is_free(absence: Absence, bookings: [Booking], firings: [Firing]) -> Bool {
   not bookings.any(booking => rules_out(absence, booking))
-    and not firings.any(firing => is_left_on(absence, firing) or needs_a_turn(absence, firing))
+    and not is_oven_in_the_way(absence, firings)
+}
+
+pub fn is_oven_in_the_way(absence: Absence, firings: [Firing]) -> Bool {
+  firings.any(firing => is_left_on(absence, firing) or needs_a_turn(absence, firing))
 }
 
 // The step can't be done at this time, whatever else is cooking.
@@ -50,23 +56,37 @@ pub fn is_left_on(absence: Absence, firing: Firing) -> Bool {
 }
 
 pub fn needs_a_turn(absence: Absence, firing: Firing) -> Bool {
-  dial_turns(firing).any(line => absence.has(line.at))
+  absence.has(firing.on_at)
+    or absence.has(firing.off_at)
+    or any i in 1..firing.holds.size { absence.has(firing.holds[i - 1].end) }
 }
 
 fn at_fault(absence: Absence, bookings: [Booking], firings: [Firing]) -> List<StepId> {
   proved require end_with_a_dish(firings, bookings)
-  claim result.is_empty() == is_free(absence, bookings, firings)
+  claim is_free(absence, bookings, firings) or not result.is_empty()
 
-  firsts_in = firings
-    .flat_map(firing => oven_minutes(absence, firing, bookings))
-    .filter_map(minute => next_bake_start(bookings, minute))
+  var minutes = List<Int>()
+  for done, firing in firings {
+    invariant not minutes.is_empty()
+      or not is_oven_in_the_way(absence, firings[..done])
+      or any booking in bookings { rules_out(absence, booking) }
+
+    minutes.append(oven_minutes(absence, firing, bookings))
+  }
+
+  firsts_in = next_bake_starts(bookings, minutes)
   culprits = bookings.filter(booking => {
-    needs_her(absence, booking)
-      or (booking.is_baked() and absence.has(booking.end) and not stays_in(booking, bookings))
-      or (booking.is_baked() and firsts_in.has(booking.start))
+    is_to_blame(absence, booking, bookings) or (booking.is_baked() and firsts_in.has(booking.start))
   })
 
+  prove every booking in bookings { not rules_out(absence, booking) or not culprits.is_empty() }
+  prove minutes.is_empty() or not culprits.is_empty()
   culprits.map(booking => booking.id)
+}
+
+fn is_to_blame(absence: Absence, booking: Booking, bookings: [Booking]) -> Bool {
+  needs_her(absence, booking)
+    or (booking.is_baked() and absence.has(booking.end) and not stays_in(booking, bookings))
 }
 
 fn stays_in(booking: Booking, bookings: [Booking]) -> Bool {
@@ -77,8 +97,17 @@ fn stays_in(booking: Booking, bookings: [Booking]) -> Bool {
 // for the dish that comes out. An empty oven is looked for only at the end, since any bake that
 // begins before then is at fault already.
 fn oven_minutes(absence: Absence, firing: Firing, bookings: [Booking]) -> List<Int> {
-  turns = dial_turns(firing).filter(line => absence.has(line.at) and line.action is not :switch_off)
-  var minutes = turns.map(line => line.at)
+  proved require any booking in bookings { booking.is_baked() and booking.end == firing.off_at }
+  claim if result.is_empty() and (is_left_on(absence, firing) or needs_a_turn(absence, firing)) {
+    any booking in bookings { rules_out(absence, booking) }
+  }
+
+  var minutes = List<Int>()
+  if absence.has(firing.on_at) { minutes.push(firing.on_at) }
+  for i in 1..firing.holds.size {
+    if absence.has(firing.holds[i - 1].end) { minutes.push(firing.holds[i - 1].end) }
+  }
+
   last = min(absence.to, firing.off_at) - 1
   if is_left_on(absence, firing) and bookings.all(it => it.demand_at(:shelves, last) == 0) {
     minutes.push(last)
@@ -88,7 +117,12 @@ fn oven_minutes(absence: Absence, firing: Firing, bookings: [Booking]) -> List<I
 }
 
 // The dial may be turned after the last bake has begun, if that dish stayed in for a new heat.
-fn next_bake_start(bookings: [Booking], minute: Int) -> Int? {
+fn next_bake_starts(bookings: [Booking], minutes: [Int]) -> List<Int> {
+  claim if not minutes.is_empty() and any booking in bookings { booking.is_baked() } {
+    any booking in bookings { booking.is_baked() and result.has(booking.start) }
+  }
+
   starts = bookings.filter(booking => booking.is_baked()).map(booking => booking.start)
-  starts.filter(start => start >= minute).min() else starts.max()
+  last = starts.max() else return []
+  minutes.map(minute => starts.filter(start => start >= minute).min() else last)
 }

@@ -5,6 +5,7 @@ import ./examples {
   with_outings,
 }
 import ./meal { Meal }
+import ./instructions
 
 // The steps that each clash names.
 fn named(meal: Meal) -> List<Text> {

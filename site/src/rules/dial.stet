@@ -16,6 +16,7 @@ pub data Firing { on_at: Int, off_at: Int, holds: List<Hold> }
 pub fn firings(bookings: [Booking], kitchen: Kitchen) -> List<Firing> {
   claim if all_heats_agree(bookings, kitchen) { are_right_for(result, bookings, kitchen) }
   claim end_with_a_dish(result, bookings)
+  claim are_firings_for(result, spells(bookings, kitchen), kitchen)
 
   all = spells(bookings, kitchen)
   found = all.map(spell => firing_for(spell, kitchen))
@@ -24,6 +25,12 @@ pub fn firings(bookings: [Booking], kitchen: Kitchen) -> List<Firing> {
   }
 
   found
+}
+
+spec fn are_firings_for(found: [Firing], all: [List<Bake>], kitchen: Kitchen) -> Bool {
+  found.size == all.size and every j, spell in all {
+    not spell.is_empty() and found[j] == firing_for(spell, kitchen)
+  }
 }
 
 // The oven can do all that's asked of it, and that gives every step its range.
@@ -104,12 +111,20 @@ pub fn reading(all: [Firing], minute: Int) -> Reading {
 fn spells(bookings: [Booking], kitchen: Kitchen) -> List<List<Bake>> {
   claim are_made_of(result, bookings, kitchen) and are_far_apart(result, kitchen)
   claim every booking in bookings { has_a_spell(booking, result, kitchen) }
+  claim result == grouped(in_turn(bookings), kitchen)
 
   long_idle = kitchen.minutes_to_change(hottest, 0) + kitchen.preheating
   var found = List<List<Bake>>(), busy_until = 0
-  by_start = bookings.sorted_by(booking => booking.start)
+  by_start = in_turn(bookings)
   for done, booking in by_start {
     invariant every i in 0..done { has_a_spell(by_start[i], found, kitchen) }
+
+    // proofs/dial.stet goes on from this, to show that early bakes don't affect much later ones.
+    invariant found == grouped(by_start[..done], kitchen)
+    invariant found.is_empty() == every it in by_start[..done] { Bake.of(it, kitchen) is none }
+    invariant every it in by_start[..done] { Bake.of(it, kitchen) is none or it.end <= busy_until }
+    invariant found.is_empty()
+      or any it in by_start[..done] { Bake.of(it, kitchen) is not none and it.end == busy_until }
 
     // The oven is empty from `busy_until`, and all but the last spell ended long before this step.
     invariant are_over_by(found, found.size, busy_until)
@@ -128,6 +143,11 @@ fn spells(bookings: [Booking], kitchen: Kitchen) -> List<List<Bake>> {
   }
 
   found
+}
+
+// Ties go by the meal's order, so the oven's settings don't depend on the order of the bookings.
+fn in_turn(bookings: [Booking]) -> List<Booking> {
+  bookings.sorted_by(booking => (booking.start, booking.id.dish, booking.id.step))
 }
 
 spec fn are_made_of(all: [List<Bake>], bookings: [Booking], kitchen: Kitchen) -> Bool {

@@ -1,6 +1,6 @@
 // Whether moving a single step would leave a plan with no clash, and nothing waiting too long.
 import ./away { Absence }
-import ./away_clashes { is_free, rules_out }
+import ./away_clashes { is_free, is_oven_in_the_way, rules_out }
 import ./clashes
 import ./dial
 import ./dish { is_dragged, lands_ahead, longest_plan }
@@ -73,7 +73,7 @@ fn curing_start(meal: Meal, id: StepId) -> Int? {
   starts = nearest_first(meal.booking(id).start, earliest + 1)
   for done, start in starts {
     invariant every tried in starts[..done] { leaves_trouble(meal, id, tried) }
-    invariant are_some_of(meal, suspects)
+    invariant are_some_of(meal, suspects) and differs_only_in(id.dish, moved, meal)
     invariant if hurdle is some(absence) { meal.absences().has(absence) }
 
     // Each try is one drag from the layout that was given.
@@ -89,8 +89,7 @@ fn curing_start(meal: Meal, id: StepId) -> Int? {
   if is_all_clear((copy meal).with_step_at(id, earliest)) { earliest } else { none }
 }
 
-// The earliest try stands for all the minutes before it. But if only an away time spoils that one,
-// there may be room anywhere in the week.
+// The earliest try stands for all the minutes before it.
 fn earliest_to_try(meal: Meal, id: StepId) -> Int {
   require meal.has(id)
   claim result >= -longest_plan
@@ -101,11 +100,39 @@ fn earliest_to_try(meal: Meal, id: StepId) -> Int {
   earliest = max(-longest_plan, out_of_the_way(meal, id))
   furthest = (copy meal).with_step_at(id, earliest)
   if is_all_clear(furthest) { return earliest }
-  if is_clear_at_home(furthest) { return -longest_plan }
+  if is_clear_at_home(furthest) { return earliest_when_away(meal, id, earliest, furthest) }
   prove every start in -longest_plan..earliest {
     if is_all_clear(meal) returns false { leaves_trouble(meal, id, start) }
   } by {
     no_cure_further_back(meal, id, earliest, furthest, start)
+  }
+
+  earliest
+}
+
+// Only an away time spoils the `near` layout, so there may be room anywhere in the week. But
+// there's none if the steps that stayed put need the cook for the oven, once it has time to go off
+// before them.
+fn earliest_when_away(meal: Meal, id: StepId, near_start: Int, near: Meal) -> Int {
+  proved require is_moved(near, meal, id, near_start)
+  proved require near_start == -longest_plan or is_out_of_the_way(meal, id, near_start)
+  claim result >= -longest_plan
+  claim if is_all_clear(meal) returns false {
+    every start in -longest_plan..result { leaves_trouble(meal, id, start) }
+  }
+
+  cut = near_start
+    + meal.dishes[id.dish].steps[id.step..].sum(step => step.minutes)
+    + longest_change(meal.kitchen)
+  stayed = near.bookings().filter(booking => booking.start >= cut)
+  firings = dial.firings(stayed, meal.kitchen)
+  absence =
+    meal.absences().first_where(it => is_oven_in_the_way(it, firings)) else return -longest_plan
+  earliest = max(-longest_plan, near_start - meal.kitchen.preheating)
+  prove every start in -longest_plan..earliest {
+    if is_all_clear(meal) returns false { leaves_trouble(meal, id, start) }
+  } by {
+    no_cure_for_the_oven(meal, id, near_start, near, start, cut, stayed, absence)
   }
 
   earliest

@@ -46,3 +46,9 @@ test "a dish that's in no clash can be the cure, if it then has the oven on for 
   expect clashes.in_meal(meal).flat_map(clash => clash.steps) == [StepId { dish: 1, step: 0 }]
   expect curing_start(meal, StepId { dish: 0, step: 0 }) == at(7, 30)
 }
+
+test "the week isn't searched for a drag that would leave the oven in the way, as it is now" {
+  dishes = [baked(at(11, 0), "Buns", "Bake", 20, 350), baked(at(12, 0), "Tart", "Bake", 20, 350)]
+  meal = lunch(dishes, [church])
+  expect earliest_to_try(meal, StepId { dish: 1, step: 0 }) == at(11, 0) - 20 - 60 - 15
+}

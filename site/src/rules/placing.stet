@@ -107,7 +107,13 @@ fn alone(meal: Meal, id: StepId, end: Int) -> Booking {
 }
 
 // Slides steps earlier together, until nothing is in the way of any of them. Returns the detours.
-pub fn fit(edit run: List<Booking>, placed: [Booking], kitchen: Kitchen, diary: Diary, lead: Int) -> ignorable Int {
+pub fn fit(
+  edit run: List<Booking>,
+  placed: [Booking],
+  kitchen: Kitchen,
+  diary: Diary,
+  lead: Int,
+) -> ignorable Int {
   var detours = 0
   loop {
     detour = diary.overrun(run, lead, kitchen)

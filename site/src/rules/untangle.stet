@@ -51,13 +51,18 @@ spec fn clash_count(meal: Meal) -> Int { clashes.in_meal(meal).size }
 
 // A step counts once for each clash that it's in.
 spec fn steps_in_clashes(meal: Meal) -> Int {
+  opaque
+
   claim result >= 0 and (result == 0) == (clash_count(meal) == 0)
 
   clashes.in_meal(meal).sum(clash => clash.steps.size)
 }
 
 spec fn minutes_overdue(meal: Meal) -> Int {
-  claim result >= 0 and (result == 0) == meal.going_cold().is_empty()
+  opaque
+
+  claim result >= 0
+  claim if meal.going_cold() returns cold { (result == 0) == cold.is_empty() }
 
   meal.step_ids().sum(id => meal.dishes[id.dish].overdue(id.step))
 }
@@ -78,6 +83,8 @@ fn accepted(meal: Meal, starts: Starts) -> Meal {
 
 // The steps in clashes, and then the minutes by which things wait too long.
 pub fn trouble(meal: Meal) -> (Int, Int) {
+  claim result.0 == steps_in_clashes(meal) and result.1 == minutes_overdue(meal)
+
   overdue = meal.step_ids().sum(id => meal.dishes[id.dish].overdue(id.step))
   (clashes.in_meal(meal).sum(clash => clash.steps.size), overdue)
 }
@@ -97,7 +104,7 @@ fn search(meal: Meal, seed: u64, tries: Int) -> Starts {
   // Joined steps leave fewer choices to try, and take longer to find room for. With away times, a
   // try also has the dial to work out, and its detours to make.
   steps = meal.step_ids().size
-  extra = if diary.is_empty() { 0 } else { steps / 2 + place_all(meal, diary, best).detours }
+  extra = if diary.is_empty() { 0 } else { steps / 3 + place_all(meal, diary, best).detours / 2 }
   round_length = tries * best.turns.size / (steps + extra) / rounds
   for _ in 0..rounds {
     var current = best, current_cost = best_cost

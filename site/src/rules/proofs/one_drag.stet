@@ -66,6 +66,102 @@ proof fn no_cure_further_back(meal: Meal, id: StepId, near_start: Int, near: Mea
   }
 }
 
+proof fn no_cure_for_the_oven(
+  meal: Meal,
+  id: StepId,
+  near_start: Int,
+  near: Meal,
+  start: Int,
+  cut: Int,
+  stayed: [Booking],
+  absence: Absence,
+) {
+  require is_moved(near, meal, id, near_start) and is_out_of_the_way(meal, id, near_start)
+  require -longest_plan <= start < near_start - meal.kitchen.preheating
+  require cut
+    == near_start
+      + meal.dishes[id.dish].steps[id.step..].sum(step => step.minutes)
+      + longest_change(meal.kitchen)
+  require near.bookings() returns _ and stayed == near.bookings().filter(it => it.start >= cut)
+  require meal.absences().has(absence) and is_in_the_way_of(absence, stayed, meal.kitchen)
+  claim if is_all_clear(meal) returns false { leaves_trouble(meal, id, start) }
+
+  if meal.with_step_at(id, start) returns far {
+    dish = meal.dishes[id.dish]
+    lands_ahead(near.dishes[id.dish], dish, id.step, near_start)
+    lands_ahead(far.dishes[id.dish], dish, id.step, start)
+    if start - dish.work_before(id.step) >= -longest_plan {
+      prove far.absences() == meal.absences()
+      shifted_keeps_the_oven(far, near, cut, near_start - start, stayed, absence)
+    }
+  }
+}
+
+spec fn is_in_the_way_of(absence: Absence, bookings: [Booking], kitchen: Kitchen) -> Bool {
+  dial.firings(bookings, kitchen) returns _
+    and is_oven_in_the_way(absence, dial.firings(bookings, kitchen))
+}
+
+proof fn shifted_keeps_the_oven(
+  far: Meal,
+  near: Meal,
+  cut: Int,
+  shift: Int,
+  stayed: [Booking],
+  absence: Absence,
+) {
+  require has_same_steps(near, far) and shift > far.kitchen.preheating
+  require every d, dish in far.dishes {
+    every i, step in dish.steps {
+      is_shifted(dish.starts[i], near.dishes[d].starts[i], step.minutes, far.kitchen, cut, shift)
+    }
+  }
+
+  require near.bookings() returns _ and stayed == near.bookings().filter(it => it.start >= cut)
+  require far.absences().has(absence) and is_in_the_way_of(absence, stayed, far.kitchen)
+  claim if is_all_clear(far) returns is_clear { not is_clear }
+
+  if is_all_clear(far) returns true {
+    same_steps_stay(far, near, cut, shift)
+    dial.later_firings_stay(far.bookings(), stayed, far.kitchen, cut)
+  }
+}
+
+proof fn same_steps_stay(far: Meal, near: Meal, cut: Int, shift: Int) {
+  require has_same_steps(near, far) and shift > 0
+  require every d, dish in far.dishes {
+    every i, step in dish.steps {
+      is_shifted(dish.starts[i], near.dishes[d].starts[i], step.minutes, far.kitchen, cut, shift)
+    }
+  }
+
+  require near.bookings() returns _ and far.bookings() returns _
+  claim is_permutation(
+    near.bookings().filter(it => it.start >= cut),
+    far.bookings().filter(it => it.start >= cut),
+  )
+
+  ids = near.step_ids()
+  prove is_permutation(ids, far.step_ids())
+  prove is_permutation(ids.map(id => far.booking(id)), far.bookings())
+  permutation_filter(ids.map(id => far.booking(id)), far.bookings(), it => it.start >= cut)
+  prove every id in ids {
+    near.booking(id) == far.booking(id)
+      or (near.booking(id).start < cut and far.booking(id).start < cut)
+  }
+
+  prove near.bookings() == ids.map(id => near.booking(id))
+  same_late_ones(near.bookings(), ids.map(id => far.booking(id)), cut)
+}
+
+proof fn same_late_ones(a: [Booking], b: [Booking], cut: Int) {
+  require a.size == b.size
+    and every i in 0..a.size { a[i] == b[i] or (a[i].start < cut and b[i].start < cut) }
+  claim a.filter(it => it.start >= cut) == b.filter(it => it.start >= cut)
+
+  if not a.is_empty() { same_late_ones(a[..a.size - 1], b[..b.size - 1], cut) }
+}
+
 spec fn is_moved(moved: Meal, meal: Meal, id: StepId, start: Int) -> Bool {
   meal.has(id)
     and differs_only_in(id.dish, moved, meal)
