@@ -15,12 +15,15 @@ pub data Firing { on_at: Int, off_at: Int, holds: List<Hold> }
 
 pub fn firings(bookings: [Booking], kitchen: Kitchen) -> List<Firing> {
   claim if all_heats_agree(bookings, kitchen) { are_right_for(result, bookings, kitchen) }
+  claim if all_heats_agree(bookings, kitchen) { begin_with_a_dish(result, bookings, kitchen) }
   claim end_with_a_dish(result, bookings)
   claim are_firings_for(result, spells(bookings, kitchen), kitchen)
 
   all = spells(bookings, kitchen)
   found = all.map(spell => firing_for(spell, kitchen))
-  prove if all_heats_agree(bookings, kitchen) { are_right_for(found, bookings, kitchen) } by {
+  prove if all_heats_agree(bookings, kitchen) {
+    are_right_for(found, bookings, kitchen) and begin_with_a_dish(found, bookings, kitchen)
+  } by {
     spell_by_spell(bookings, all, found, kitchen)
   }
 
@@ -41,6 +44,13 @@ pub spec fn are_right_for(all: [Firing], bookings: [Booking], kitchen: Kitchen) 
         firing.serves(bake, kitchen) and every i in 0..j { all[i].off_at < booking.start }
       }
     }
+  }
+}
+
+// The oven goes on no sooner than it has to for some step.
+pub spec fn begin_with_a_dish(all: [Firing], bookings: [Booking], kitchen: Kitchen) -> Bool {
+  every firing in all {
+    any booking in bookings { booking.start <= firing.on_at + kitchen.preheating }
   }
 }
 

@@ -1,12 +1,16 @@
 // What must never happen to a cook who's told that her plan has no clashes. These claims are worded
 // from the dishes as she entered them, so they don't share a slip in the rules' own helpers.
+import ./away { Absence, Away }
+import ./away_clashes
 import ./clashes
 import ./dial
-import ./dish { Step }
-import ./instructions { Instruction }
+import ./dish { Step, longest_plan }
+import ./instructions { Instruction, turn }
 import ./meal { Booking, Meal, StepId }
 import ./usage { load_at, part_needs_less }
 import ./warmth { is_in_range, warmth_at }
+
+part proofs/safety
 
 // `Meal.bookings` claims the first half, and `clashes.find` claims the second if it finds nothing.
 spec fn is_cleared(meal: Meal, bookings: [Booking]) -> Bool {
@@ -172,4 +176,99 @@ pub proof fn never_two_turns_at_once(
   claim a == b or a.at != b.at
 
   warmth.one_turn_at_a_time(dial.firings(meal.bookings(), meal.kitchen), meal.kitchen, a, b)
+}
+
+// The page finds no clash of any kind, and these are the lines that it prints.
+spec fn is_trusted(meal: Meal, lines: [Instruction]) -> Bool {
+  instructions.list(meal) returns _
+    and lines == instructions.list(meal)
+    and clashes.in_meal(meal) returns _
+    and clashes.in_meal(meal).is_empty()
+}
+
+// She left on this one of an away time's days, and by the clock she's gone for all of this minute.
+spec fn is_out(meal: Meal, away: Away, days_before: Size, minute: Int) -> Bool {
+  since_midnight = days_before * 24 * 60 + meal.served_at + minute
+  back_at = if away.returns_at < away.leaves_at {
+    away.returns_at + 24 * 60
+  } else {
+    away.returns_at
+  }
+
+  meal.away_times.has(away)
+    and (away.day is none or away.day == days_before)
+    and away.leaves_at <= since_midnight < back_at
+}
+
+// The list asks nothing of a cook who has already left, and isn't back yet.
+pub proof fn never_calls_her_back(
+  meal: Meal,
+  lines: [Instruction],
+  away: Away,
+  days_before: Size,
+  line: Instruction,
+) {
+  require is_trusted(meal, lines) and lines.has(line)
+  require is_out(meal, away, days_before, line.at - 1) and is_out(meal, away, days_before, line.at)
+  claim line.action is :serve | :leave(_)
+
+  if line.action is :serve | :leave(_) { return }
+  is_in_the_week(meal, lines, line)
+  has_an_absence(meal, away, days_before, line.at)
+  absence = meal.absences().first_where(it => is_for(it, meal, away, days_before)) else return
+  prove absence.has(line.at)
+  if line.action is :begin(id) | :take_out(id) | :take_off(id) {
+    prove not away_clashes.rules_out(absence, meal.booking(id))
+    prove lines.count(it => it.action == line.action) > 0
+  }
+}
+
+// Whatever goes on while she's out needs neither her hands nor a burner, nor an oven that she
+// hasn't allowed.
+pub proof fn never_leaves_a_pan_on(
+  meal: Meal,
+  lines: [Instruction],
+  away: Away,
+  days_before: Size,
+  id: StepId,
+  at: Int,
+) {
+  require is_trusted(meal, lines)
+    and is_out(meal, away, days_before, at)
+    and is_under_way(meal, id, at)
+  claim not step(meal, id).needs_hands and step(meal, id).place is not :burner
+  claim away.oven_may_stay_on or step(meal, id).place is :counter
+
+  has_an_absence(meal, away, days_before, at)
+  absence = meal.absences().first_where(it => is_for(it, meal, away, days_before)) else return
+  prove not away_clashes.rules_out(absence, meal.booking(id))
+}
+
+// Unless she has allowed it, the last thing that the list had her do to the oven was switch it off.
+pub proof fn never_leaves_the_oven_on(
+  meal: Meal,
+  lines: [Instruction],
+  away: Away,
+  days_before: Size,
+  at: Int,
+) {
+  require is_trusted(meal, lines)
+    and is_out(meal, away, days_before, at)
+    and not away.oven_may_stay_on
+  claim if lines.last_where(it => it.action.is_for_the_dial() and it.at <= at) is some(last) {
+    last.action is :switch_off
+  }
+
+  line = lines.last_where(it => it.action.is_for_the_dial() and it.at <= at) else return
+  is_in_the_week(meal, lines, line)
+  has_an_absence(meal, away, days_before, at)
+  absence = meal.absences().first_where(it => is_for(it, meal, away, days_before)) else return
+  prove every firing in dial.firings(meal.bookings(), meal.kitchen) {
+    every i in 0..firing.holds.size { line != turn(firing, i) }
+  } by {
+    warmth.turns_go_by_time(firing, meal.kitchen, 0, i)
+    warmth.turns_go_by_time(firing, meal.kitchen, i, firing.holds.size)
+    prove lines.has(turn(firing, firing.holds.size))
+    prove not away_clashes.is_left_on(absence, firing)
+  }
 }

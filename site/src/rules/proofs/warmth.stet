@@ -5,7 +5,7 @@ spec fn lists(lines: [Instruction], all: [Firing], kitchen: Kitchen) -> Bool {
   are_in_order(lines) and sets_the_dial(lines, all) and can_be_followed(all, kitchen)
 }
 
-proof fn turns_go_by_time(firing: Firing, kitchen: Kitchen, i: Int, j: Int) {
+pub proof fn turns_go_by_time(firing: Firing, kitchen: Kitchen, i: Int, j: Int) {
   require firing.is_well_timed(kitchen) and 0 <= i <= j <= firing.holds.size
   claim turn(firing, i).at + (j - i) <= turn(firing, j).at
 

@@ -1,0 +1,41 @@
+// Why the absences that are checked cover every time that the cook is out while anything is
+// cooking.
+part of safety
+
+// The oven goes on an hour before the week begins, at the earliest.
+const first_minute = -longest_plan - 60
+
+proof fn is_in_the_week(meal: Meal, lines: [Instruction], line: Instruction) {
+  require is_trusted(meal, lines) and lines.has(line)
+  claim line.action is :serve | :leave(_) or line.at >= first_minute
+
+  prove every booking in meal.bookings() { booking.start >= -longest_plan }
+  prove every firing in dial.firings(meal.bookings(), meal.kitchen) {
+    every i in 0..=firing.holds.size { turn(firing, i).at >= first_minute }
+  } by {
+    warmth.turns_go_by_time(firing, meal.kitchen, 0, i)
+  }
+}
+
+spec fn is_for(absence: Absence, meal: Meal, away: Away, days_before: Size) -> Bool {
+  midnight = -days_before * 24 * 60 - meal.served_at
+  overnight = if away.returns_at < away.leaves_at { 24 * 60 } else { 0 }
+  absence.from == midnight + away.leaves_at
+    and absence.to == midnight + away.returns_at + overnight
+    and absence.oven_may_stay_on == away.oven_may_stay_on
+}
+
+proof fn has_an_absence(meal: Meal, away: Away, days_before: Size, minute: Int) {
+  require meal.absences() returns _
+    and is_out(meal, away, days_before, minute)
+    and minute >= first_minute
+  claim any absence in meal.absences() { is_for(absence, meal, away, days_before) }
+
+  all = away.absences(meal.served_at)
+  prove is_for(
+    all[if away.day is none { all.size - 1 - days_before } else { 0 }],
+    meal,
+    away,
+    days_before,
+  )
+}
