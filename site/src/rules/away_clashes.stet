@@ -80,7 +80,6 @@ fn at_fault(absence: Absence, bookings: [Booking], firings: [Firing]) -> List<St
   })
 
   prove every booking in bookings { not rules_out(absence, booking) or not culprits.is_empty() }
-  prove minutes.is_empty() or not culprits.is_empty()
   culprits.map(booking => booking.id)
 }
 

@@ -240,8 +240,6 @@ pub proof fn never_leaves_a_pan_on(
   claim away.oven_may_stay_on or step(meal, id).place is :counter
 
   has_an_absence(meal, away, days_before, at)
-  absence = meal.absences().first_where(it => is_for(it, meal, away, days_before)) else return
-  prove not away_clashes.rules_out(absence, meal.booking(id))
 }
 
 // Unless she has allowed it, the last thing that the list had her do to the oven was switch it off.

@@ -80,7 +80,6 @@ proof fn late_ones_come_last(all: [Booking], late: [Booking], cut: Int) {
   filter_join(all[..at], all[at..], it => it.start >= cut)
   filter_none(all[..at], it => it.start >= cut)
   filter_all(all[at..], it => it.start >= cut)
-  prove all[..at] + all[at..] == all
   prove all.filter(it => it.start >= cut) == all[at..]
   permutation_sorted(all[at..], late, (a, b) => is_before(a, b))
 }

@@ -144,13 +144,11 @@ proof fn same_steps_stay(far: Meal, near: Meal, cut: Int, shift: Int) {
   ids = near.step_ids()
   prove is_permutation(ids, far.step_ids())
   prove is_permutation(ids.map(id => far.booking(id)), far.bookings())
-  permutation_filter(ids.map(id => far.booking(id)), far.bookings(), it => it.start >= cut)
   prove every id in ids {
     near.booking(id) == far.booking(id)
       or (near.booking(id).start < cut and far.booking(id).start < cut)
   }
 
-  prove near.bookings() == ids.map(id => near.booking(id))
   same_late_ones(near.bookings(), ids.map(id => far.booking(id)), cut)
 }
 
