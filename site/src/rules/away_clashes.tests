@@ -91,15 +91,16 @@ test "dinner can be served while the cook is away" {
 }
 
 // Goes through an absence minute by minute, with the list as it would be with no away times.
+// If heats clash, one spell of the oven can begin before the last is over, so those are counted.
 fn plainly_at_fault(meal: Meal, absence: Absence) -> List<StepId> {
   lines = instructions.list(Meal { ..meal, away_times: [] })
   bakes = meal.bookings().filter(it => it.place is :oven(_, _))
-  var blamed = List<StepId>(), is_on = false
+  var blamed = List<StepId>(), spells_on = 0
   for minute in lines[0].at..absence.to {
     var is_for_next_bake = false
     for line in lines.filter(it => it.at == minute) {
-      if line.action is :preheat(_) { is_on = true }
-      if line.action is :switch_off { is_on = false }
+      if line.action is :preheat(_) { spells_on += 1 }
+      if line.action is :switch_off { spells_on -= 1 }
       if minute <= absence.from { continue }
       match line.action {
         :begin(id) | :take_out(id) | :take_off(id) => blamed.push(id)
@@ -111,7 +112,7 @@ fn plainly_at_fault(meal: Meal, absence: Absence) -> List<StepId> {
     if minute < absence.from { continue }
     busy = meal.bookings().filter(it => it.start <= minute < it.end)
     blamed += busy.filter(it => it.needs_hands or it.place is :burner).map(it => it.id)
-    if is_on and not absence.oven_may_stay_on {
+    if spells_on > 0 and not absence.oven_may_stay_on {
       inside = busy.filter(it => it.place is :oven(_, _))
       blamed += inside.map(it => it.id)
       if inside.is_empty() { is_for_next_bake = true }
