@@ -4,7 +4,7 @@ import ./diary { Diary }
 import ./dish { Dish }
 import ./kitchen { Kitchen }
 import ./meal { Booking, Meal }
-import ./placing { Starts, fit }
+import ./placing { Starts, fit, slide }
 import ./untangle { rearranged, trouble }
 
 // Returns none if no dish keeps, or if the week has no room to make any of them early.
@@ -54,22 +54,20 @@ fn out_of_the_way(
   var choices = List<Meal>()
   for layout in [dish, closed_up] {
     var alone = rearranged(Meal { kitchen, dishes: [layout] }, seed, effort)
-    starts = slid(alone.bookings(), others, kitchen, diary) else continue
+    starts = slid(alone.bookings(), others, kitchen, diary)
     if alone.dishes[0].retime(starts) { choices.push(alone) }
   }
 
   (try choices.min_by(trouble)).dishes[0]
 }
 
-// Takes the shortest lead with which the dial needs the cook no more than it did.
-fn slid(steps: [Booking], others: [Booking], kitchen: Kitchen, diary: Diary) -> List<Int>? {
-  for lead in diary.leads(kitchen) {
-    var run: List<Booking> = copy steps
-    fit(edit run, others, kitchen, diary, lead)
-    if diary.faults(run + others, kitchen) <= diary.faults(others, kitchen) {
-      return run.map(booking => booking.start)
-    }
+// A bake can also have the oven on, or its dial turned, while the cook is away, even if that's for
+// another dish. Then it goes on sliding, a minute at a time.
+fn slid(take run: List<Booking>, others: [Booking], kitchen: Kitchen, diary: Diary) -> List<Int> {
+  faults_before = diary.faults(others, kitchen)
+  loop {
+    fit(edit run, others, kitchen, diary, 0)
+    if diary.faults((copy run) + others, kitchen) <= faults_before { return run.map(it => it.start) }
+    slide(edit run, 1)
   }
-
-  none
 }

@@ -119,9 +119,13 @@ pub fn fit(
     detour = diary.overrun(run, lead, kitchen)
     if detour is not none { detours += run.size }
     minutes = detour else overrun(run, placed, kitchen) else return detours
-    for edit booking in run {
-      booking = Booking { ..booking, start: booking.start - minutes, end: booking.end - minutes }
-    }
+    slide(edit run, minutes)
+  }
+}
+
+pub fn slide(edit run: List<Booking>, minutes: Int) {
+  for edit booking in run {
+    booking = Booking { ..booking, start: booking.start - minutes, end: booking.end - minutes }
   }
 }
 

@@ -346,6 +346,21 @@ test "the search finds fault with a layout just when it clashes with an away tim
     == clashes.in_meal(meal).any(clash => clash.cause is :away(_))
 }
 
+test "a dish that keeps is made early enough for the oven to go off while the cook is out" {
+  souffle = Step { name: "Bake", minutes: 10, place: oven_at(350, 350), can_wait: 0 }
+  out = Away {
+    ..church,
+    leaves_at: 12 * 60 + 30,
+    returns_at: 12 * 60 + 35,
+    oven_may_stay_on: false,
+  }
+
+  meal =
+    lunch([single(-10, 0, oven_at(350, 350, :two_shelves)), dish_of("Souffle", [souffle])], [out])
+  starts = keepers_first(meal, 0, 0) else panic("there's room")
+  expect starts.map(it => it[0]) == [-95, -10]
+}
+
 test "adding dishes that keep adds no waiting for a cook who goes away, either" (
   others: FewDishes,
   patience: Pause,
