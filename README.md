@@ -13,15 +13,16 @@ It opens on a sample dinner, with three clashes left for you to clear.
 
 1. Set the time of dinner, and describe your stove under **Kitchen**.
 2. **Add a dish**, ready-made or your own. Each step says how long it takes, whether it needs your hands, a burner or the oven, and how long its result can wait. Click a dish's name to change it.
-3. Drag steps to clear the clashes, which are red, and the waits that are too long, which are blue. Or press **Sort it out for me**, which keeps close to your layout.
-4. **Rehearse** plays the day through on a picture of your stove.
-5. **Print the list**, which merges every step with when to turn the oven up, down and off.
+3. **Add an away time** for when you're asleep or out. Click its name on the timeline to change or remove it.
+4. Drag steps to clear the clashes, which are red, and the waits that are too long, which are blue. Or press **Sort it out for me**, which keeps close to your layout.
+5. **Rehearse** plays the day through on a picture of your stove.
+6. **Print the list**, which merges every step with when to turn the oven up, down and off.
 
 A drag goes by 5 minutes, or back to just where the step was. A step also moves by the left and right arrows (5 minutes, or 1 with Shift), by Page Up and Page Down (an hour), or to a time and day that you type. The timeline then scrolls sideways to show the step's start, unless that's already in view. A finger rests on a step to lift it, and Escape gives up a drag. Ctrl+Z undoes a change. The **⋯** menu starts a new meal, and saves or opens a plan as a file.
 
 The browser asks before a reload or a closed tab loses a dish, an away time, a kitchen or a meal's name that hasn't been saved, though a phone may not.
 
-Starting an empty meal, loading the sample or opening a file replaces the meal that's there. Each asks first, unless that meal has no dishes, or is the untouched sample in whatever kitchen. A new name, a new time of dinner or an away time counts as touching it. If another tab changes the plan while the question is open, accepting replaces nothing, and the page says why. Undo brings a meal back only until you reload, or another tab changes the plan.
+Starting an empty meal, loading the sample or opening a file replaces the meal that's there. Each asks first, unless that meal has no dishes, or is the untouched sample in whatever kitchen. A new name, a new time of dinner or an away time counts as touching it. A meal with away times but no dishes is still replaced without a question. If another tab changes the plan while the question is open, accepting replaces nothing, and the page says why. Undo brings a meal back only until you reload, or another tab changes the plan.
 
 All of a browser's tabs share one plan. A form asks before it's saved over another tab's change to the same dish or away time, or to the kitchen. A tab that was asleep catches up when it's shown. If it has still missed a change, it refuses your next one, says so, and shows the plan as it is now.
 
@@ -33,23 +34,24 @@ All of a browser's tabs share one plan. A form asks before it's saved over anoth
 | A step lands where it's put. | It does, or else as late as the rest of its dish allows. The dish's other steps move only if they're pushed, or are joined to it by steps that can't wait. Other dishes stay put. A dish ignores a move just when it would reach back over a week. While its dish stays on the timeline, a drag is rounded by two minutes at most, and not at all if the step is put back where it was. | Turning the pointer's place, a key or a typed time into a minute, and that the move goes to the step that you see. |
 | Dishes share the oven only when they fit and their ranges overlap, with time to change the heat. | A plan in which no clash is found never gives you two jobs at once, or needs more burners or shelves than you have. It never needs two ranges at once that have no temperature in common, or needs the oven to heat or cool faster than it can. That counts every moment of every oven step, apart from the change between two of a dish's own steps. Every clash names at least one step. | That there are no false alarms: on generated plans, heats clash just when no turns of the dial could suit every dish. How much room each size of dish counts for, and which times and steps each clash names. |
 | Following the list gives every dish its range. | If no heats clash and you work the dial as the list says, the oven is within each step's range at every minute of it, apart from the change between two of a dish's own steps. It's never off or still preheating with a dish in it, and the list never gives it two settings in one minute. | That the rehearsal and the heat lane show the same oven, and the degrees that are printed for each mark of the dial. That the oven goes off with the last dish and through a long gap, and isn't turned without need. |
+| A plan with no clash never needs you while you're away. | On any day of any away time, no line of the list but dinner and your leavings falls strictly between your leaving and your return. No step needs your hands or a burner then. Unless the oven may stay on, nothing is in it, and the last line for its dial switched it off. Each such clash names at least one step. | That there are no false alarms, and which steps are named: on generated plans, both match a check of the list minute by minute. The shading, the rehearsal and the list's lines for leaving. |
 | The list has every step exactly once, at its time. | The list that the page is given has each step once, at that step's start, and is in order of time. | That the page and its printout show that list, with the same clock times as the timeline. |
 | The list takes each dish out once, on time. | A step in the oven or on a burner has exactly one line that takes the dish out or off, at the step's end and before any step that begins then. It has none if the dish's next step goes straight on in the same place, and no other step has one. | The lines' words, and the order of the other lines within a minute. |
 | It shows what will go cold. | A step is reported exactly when its result sits for longer than it can wait. | The minutes and the sentences that are shown. |
 
 The oven in these proofs changes heat at exactly the kitchen's rates. It's ready after the kitchen's preheating time, provided that it hasn't been on yet, or has been off for long enough to fall from 500°F to 200°F. Nothing is promised about its heat while heats clash, even for a step that isn't marked as clashing.
 
-**Sort it out for me** changes only the steps' times. It keeps the kitchen, the time of dinner, every name, and what each step is and needs. If it changes anything, the plan then has fewer steps in clashes, or as many and fewer minutes of waiting too long, so it may let something go cold to clear a clash. A step counts once for each clash that it's in. That's proved, though counting those steps and minutes is only tested.
+**Sort it out for me** changes only the steps' times. It keeps the kitchen, the time of dinner, the away times, every name, and what each step is and needs. If it changes anything, the plan then has fewer steps in clashes, or as many and fewer minutes of waiting too long, so it may let something go cold to clear a clash. A step counts once for each clash that it's in. That's proved, though counting those steps and minutes is only tested.
 
 Where a step that can't wait at all ends just as its dish's next step begins, the button leaves them joined, even if more waiting then falls elsewhere. The one exception is a run of joined steps that, cooked alone, leaves no time for its own change of heat. That may be parted, and only between the steps whose heats clash. A dish's last step may still be moved away from dinner. This is proved: each layout that the search proposes is checked, and refused if it parts any others.
 
 It never leaves you one drag away from an all-clear plan. If moving one step to any minute of the week, and pushing its dish along as a drag does, would leave no clash and nothing waiting too long, then one press leaves the plan all clear. That goes for the layout that you had, and for the one that it leaves you. This is proved too.
 
-Before it settles for something waiting too long, it tries making ahead each dish whose last step can wait any time. It sets all of those aside, and sorts the rest as a press would. Then it slides each one earlier, whole, just until nothing is in its way, and takes that layout if it's better. A dish's own waits are closed up first if that leaves less waiting too long, or if it wouldn't fit in the week otherwise. One that still doesn't fit is sorted with the rest, by a shorter search. This can double the time of a press. It's all only tested: on generated meals, adding dishes that keep, and that are all clear by themselves, never leaves more waiting too long.
+Before it settles for something waiting too long, it tries making ahead each dish whose last step can wait any time. It sets all of those aside, and sorts the rest as a press would. Then it slides each one earlier, whole, just until nothing is in its way, and takes that layout if it's better. A dish's own waits are closed up first if that leaves less waiting too long, or if it wouldn't fit in the week otherwise. One that still doesn't fit is sorted with the rest, by a shorter search. This can double the time of a press. It's all only tested: on generated meals, adding dishes that keep, and that are all clear by themselves, never leaves more waiting too long, if there's room for them at home.
 
 That's the limit of what it's sure to try. Anything else that takes two or more drags, such as making ahead a dish that keeps for only a day, is left to a search that makes small changes at random. So it can leave something waiting although a better layout exists, and a second press may find that.
 
-One press gets every step out of its clashes, apart from any that's too big for the oven, if all the steps would fit in a week one after another, with the longest change of heat for each bake. That's only tested: through the button on generated meals of up to 48 steps, and through its search on far larger ones whose dishes all fit. It's proved that the button leaves no clash if its search left none. Its message names each kind of trouble that's left.
+With no away times, one press gets every step out of its clashes, apart from any that's too big for the oven, if all the steps would fit in a week one after another, with the longest change of heat for each bake. That's only tested: through the button on generated meals of up to 48 steps, and through its search on far larger ones whose dishes all fit. It's proved that the button leaves no clash if its search left none. Its message names each kind of trouble that's left.
 
 The proofs are about calls that return. The drawing, dragging, scrolling, forms, questions, Undo and saving are only tested.
 
@@ -67,7 +69,17 @@ Each away time is judged by itself, and gives one clash at most each time that y
 
 The timeline shades each away time, but doesn't grow to reach one. The rehearsal says that you're away from the minute that you leave, up to the one in which you're back. The list has a line for each leaving from its first minute until before dinner, after that minute's other lines.
 
-**Sort it out for me** clears these clashes too, even if something then waits too long, and never changes an away time. If one is left, its message says that an away time is in the way.
+**Sort it out for me** clears these clashes too, even if something then waits too long, and never changes an away time. If one is left, its message says that an away time is in the way. It says so too if steps are left clashing with each other, although they'd fit in a week with no away times.
+
+It's sure to clear every clash if each dish fits the oven, and this sum works out:
+
+1. Give each dish the time of its steps. For each bake, add a preheating and the longest change of heat, which come to 75 minutes in the usual kitchen.
+2. Take the stretches at home, in the week before dinner, that are at least as long as the longest dish.
+3. Take that dish's time off all of them but one. What's left has to be enough for all the dishes together.
+
+So with only a night's sleep from 11:00 PM to 7:30 AM, a single dish of up to 15½ hours is sure of room. That's only tested, on generated meals of up to 48 steps. Beyond it the button often finds room, but may not.
+
+With away times the search makes fewer tries, so that a press takes about twice as long at most. One case is slower. If only the dial is in the way, every drag of every dish has to be tried. In a plan of four days with ten bakes that keep, that took four times as long, or 2 seconds.
 
 Away times belong to the meal. They're saved with it, go when it's replaced, and are covered by Undo. Older plans and files open with none.
 
@@ -95,10 +107,10 @@ When an oven step goes straight on to the same dish's next oven step, and their 
 
 ## The code
 
-site/src/rules has the rules and their claims, with no vars or views. untangle.stet there is the button, safety.stet has the harms that must never happen, warmth.stet has the oven that they speak of, and proofs/ has the longer lemmas. plan.stet and rehearsal.stet hold the state, views/ draws it, and site/styles styles it.
+site/src/rules has the rules and their claims, with no vars or views. away_clashes.stet there judges the away times, untangle.stet is the button, safety.stet has the harms that must never happen, warmth.stet has the oven that they speak of, and proofs/ has the longer lemmas. plan.stet and rehearsal.stet hold the state, views/ draws it, and site/styles styles it.
 
 It uses Stet's look, icons, dialogs, menus, toasts, tooltips, shortcuts, extra/undo, and extra/sortable with its dragging. These parts were left:
 
-- extra/data_table, since the instructions are a list in one order that must never be sorted, filtered or paged.
+- extra/data_table, since the instructions are a list in one order that must never be sorted, filtered or paged. The away times aren't a table either, but lanes of the timeline.
 - extra/zoomable, which scales a whole picture and pans by dragging. The timeline stretches only its time, and a drag there moves a step.
 - widgets/range_slider, since the Celsius marks aren't evenly spaced, so its thumbs' values couldn't be the temperatures.
