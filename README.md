@@ -77,9 +77,9 @@ It's sure to clear every clash if each dish fits the oven, and this sum works ou
 2. Take the stretches at home, in the week before dinner, that are at least as long as the longest dish.
 3. Take that dish's time off all of them but one. What's left has to be enough for all the dishes together.
 
-So with only a night's sleep from 11:00 PM to 7:30 AM, a single dish of up to 15½ hours is sure of room. That's only tested, on generated meals of up to 48 steps. Beyond it the button often finds room, but may not.
+So with only a night's sleep from 11:00 PM to 7:30 AM, a single dish is sure of room if its time comes to 15½ hours at most. That's only tested, on generated meals of up to 48 steps. Beyond it the button often finds room, but may not.
 
-With away times the search makes fewer tries, so that a press takes about twice as long at most. One case is slower. If only the dial is in the way, every drag of every dish has to be tried. In a plan of four days with ten bakes that keep, that took four times as long, or 2 seconds.
+With away times the search makes fewer tries, so that a press takes about twice as long at most. One case is slower. If only the dial is in the way, every drag of every dish has to be tried. In a plan of four days with ten bakes that keep, that took three to four times as long, or 2 seconds.
 
 Away times belong to the meal. They're saved with it, go when it's replaced, and are covered by Undo. Older plans and files open with none.
 

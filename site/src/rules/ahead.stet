@@ -67,7 +67,10 @@ fn slid(take run: List<Booking>, others: [Booking], kitchen: Kitchen, diary: Dia
   faults_before = diary.faults(others, kitchen)
   loop {
     fit(edit run, others, kitchen, diary, 0)
-    if diary.faults((copy run) + others, kitchen) <= faults_before { return run.map(it => it.start) }
+    if diary.faults((copy run) + others, kitchen) <= faults_before {
+      return run.map(it => it.start)
+    }
+
     slide(edit run, 1)
   }
 }

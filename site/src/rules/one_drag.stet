@@ -1,6 +1,6 @@
 // Whether moving a single step would leave a plan with no clash, and nothing waiting too long.
 import ./away { Absence }
-import ./away_clashes { is_free, is_oven_in_the_way, rules_out }
+import ./away_clashes { is_oven_in_the_way, rules_out }
 import ./clashes
 import ./dial
 import ./dish { is_dragged, lands_ahead, longest_plan }
@@ -66,24 +66,22 @@ fn curing_start(meal: Meal, id: StepId) -> Int? {
 
   if not are_other_dishes_clear(meal, id) or is_another_dish_ruled_out(meal, id) { return none }
 
-  // What spoiled one minute mostly spoils the next, and that's quick to look at.
-  var suspects = List<StepId>(), hurdle: Absence? = none
+  // What spoiled one minute mostly spoils the next, and those few steps are quick to look at.
+  var suspects = List<StepId>()
   var moved = copy meal
+  absences = meal.absences()
   earliest = earliest_to_try(meal, id)
   starts = nearest_first(meal.booking(id).start, earliest + 1)
   for done, start in starts {
     invariant every tried in starts[..done] { leaves_trouble(meal, id, tried) }
     invariant are_some_of(meal, suspects) and differs_only_in(id.dish, moved, meal)
-    invariant if hurdle is some(absence) { meal.absences().has(absence) }
 
     // Each try is one drag from the layout that was given.
     moved.dishes[id.dish] = copy meal.dishes[id.dish]
     moved = moved.with_step_at(id, start)
-    if not are_clear(moved, suspects) { continue }
-    if hurdle is some(absence) and is_in_the_way(absence, moved, id.dish) { continue }
+    if not are_clear(moved, suspects) or is_any_in_the_way(absences, moved, id.dish) { continue }
     if is_all_clear(moved) { return start }
     suspects = culprits(moved)
-    hurdle = first_hurdle(moved)
   }
 
   if is_all_clear((copy meal).with_step_at(id, earliest)) { earliest } else { none }
@@ -160,26 +158,19 @@ fn is_another_dish_ruled_out(meal: Meal, id: StepId) -> Bool {
   meal.absences().any(absence => others.any(other => rules_out(absence, meal.booking(other))))
 }
 
-fn first_hurdle(meal: Meal) -> Absence? {
-  claim if result is some(absence) { meal.absences().has(absence) }
-
-  if meal.away_times.is_empty() { return none }
-  bookings = meal.bookings()
-  firings = dial.firings(bookings, meal.kitchen)
-  meal.absences().first_where(absence => not is_free(absence, bookings, firings))
-}
-
-// The dish that's being moved is looked at first, since that's much quicker than the dial.
-fn is_in_the_way(absence: Absence, meal: Meal, dish: Size) -> Bool {
-  proved require meal.absences().has(absence) and dish < meal.dishes.size
+// This is much quicker than finding every clash. It looks only at one dish, and then at the oven.
+fn is_any_in_the_way(absences: [Absence], meal: Meal, dish: Size) -> Bool {
+  proved require absences == meal.absences() and dish < meal.dishes.size
   claim not result or not is_all_clear(meal)
 
+  if absences.is_empty() { return false }
   for step in 0..meal.dishes[dish].steps.size {
-    if rules_out(absence, meal.booking(StepId { dish, step })) { return true }
+    booking = meal.booking(StepId { dish, step })
+    if absences.any(absence => rules_out(absence, booking)) { return true }
   }
 
-  bookings = meal.bookings()
-  not is_free(absence, bookings, dial.firings(bookings, meal.kitchen))
+  firings = dial.firings(meal.bookings(), meal.kitchen)
+  absences.any(absence => is_oven_in_the_way(absence, firings))
 }
 
 // The steps that wait too long, or else those that start the first clash.
