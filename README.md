@@ -22,7 +22,7 @@ A drag goes by 5 minutes, or back to just where the step was. A step also moves 
 
 The browser asks before a reload or a closed tab loses a dish, an away time, a kitchen or a meal's name that hasn't been saved, though a phone may not.
 
-Starting an empty meal, loading the sample or opening a file replaces the meal that's there. Each asks first, unless that meal has no dishes, or is the untouched sample in whatever kitchen. A new name, a new time of dinner or an away time counts as touching it. A meal with away times but no dishes is still replaced without a question. If another tab changes the plan while the question is open, accepting replaces nothing, and the page says why. Undo brings a meal back only until you reload, or another tab changes the plan.
+Starting an empty meal, loading the sample or opening a file replaces the meal that's there. Each asks first, unless that meal has neither dishes nor away times, or is the untouched sample in whatever kitchen. A new name, a new time of dinner or an away time counts as touching it. If another tab changes the plan while the question is open, accepting replaces nothing, and the page says why. Undo brings a meal back only until you reload, or another tab changes the plan.
 
 All of a browser's tabs share one plan. A form asks before it's saved over another tab's change to the same dish or away time, or to the kitchen. A tab that was asleep catches up when it's shown. If it has still missed a change, it refuses your next one, says so, and shows the plan as it is now.
 
@@ -82,6 +82,16 @@ So with only a night's sleep from 11:00 PM to 7:30 AM, a single dish is sure of 
 With away times the search makes fewer tries, so that a press takes about twice as long at most. One case is slower. If only the dial is in the way, every drag of every dish has to be tried. In a plan of four days with ten bakes that keep, that took three to four times as long, or 2 seconds.
 
 Away times belong to the meal. They're saved with it, go when it's replaced, and are covered by Undo. Older plans and files open with none.
+
+## Warming the plates
+
+Tick "Warm the plates in the oven" under **Kitchen**. It's kept like the kitchen's other settings, and older plans and files open with it unticked. Ticking or unticking it moves no step.
+
+If the meal's last oven step then ends before dinner, and no more than two hours before, the list says "Set the oven to 200°F to warm the plates" (or 90°C) in place of switching off, even if the oven is at that heat already. It's switched off at dinner, before "Dinner is served". The heat lane and the rehearsal show it falling at the kitchen's rate, and it needn't get all the way down.
+
+Otherwise the tick changes nothing. The oven is never lit just for the plates, and still goes off through a long gap between bakes. The plates have no row, take no shelf and don't tie up your hands.
+
+**Away times count the plates' oven like any other.** It's a clash if you're away while it's on for them, unless it may stay on, or if you aren't there to switch it off at dinner. So ticking can make a clash. That names the step that comes out of the oven last, or all that come out in that minute, and says that the oven is on for the plates. **Sort it out for me** never unticks it. It clears such a clash by moving steps, which can mean baking too early to warm the plates, or leaving something to wait too long.
 
 ## A dish that's baked at two heats
 
