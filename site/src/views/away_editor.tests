@@ -49,6 +49,17 @@ test "adding Church to the sample moves nothing, can be undone, and is kept with
   expect names(tab).is_empty()
 }
 
+test "a meal that has only an away time is asked about before it's replaced" {
+  tab = open_tab("/")
+  pick(tab, "Start an empty meal")
+  fill_in(tab, "Church", "09:00", "11:00")
+  tab.click("Save away time")
+  pick(tab, "Load the sample dinner")
+  expect tab.texts(css("dialog p")) == ["Its 1 away time would go. Save to a file keeps a copy."]
+  tab.click("Keep it")
+  expect names(tab) == ["Church"] and stored(tab).dishes.is_empty()
+}
+
 test "a file from before there were away times opens with none" {
   tab = open_with(lunch([pork(at(8, 30))], [church]))
   older = `{"title":"Old","served_at":780,"dishes":[{"name":"Salad","emoji":"","steps":[{"name":"Chop","minutes":30}],"starts":[-200]}]}`

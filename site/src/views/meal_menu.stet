@@ -75,5 +75,6 @@ fn replace_meal(next: Meal) {
 }
 
 fn is_own_work(meal: Meal) -> Bool {
-  not meal.dishes.is_empty() and meal != Meal { ..recipes.sample_meal(), kitchen: meal.kitchen }
+  is_empty = meal.dishes.is_empty() and meal.away_times.is_empty()
+  not is_empty and meal != Meal { ..recipes.sample_meal(), kitchen: meal.kitchen }
 }

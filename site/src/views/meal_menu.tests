@@ -132,6 +132,7 @@ table Touch    | makes_it_own: Bool {
   dish_added   | true
   dish_removed | true
   away_added   | true
+  only_away    | true
 }
 
 fn touched(take meal: Meal, touch: Touch) -> Meal {
@@ -145,6 +146,7 @@ fn touched(take meal: Meal, touch: Touch) -> Meal {
     :dish_added => meal.put_dish(recipes.all[7])
     :dish_removed => meal.remove_dish("Gravy")
     :away_added => meal.away_times.push(church)
+    :only_away => meal = Meal { ..meal, dishes: [], away_times: [church] }
   }
 
   meal

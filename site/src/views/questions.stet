@@ -23,14 +23,15 @@ pub fn may_throw_away() -> Bool {
 }
 
 pub fn may_replace(meal: Meal) -> Bool {
-  var work = meal.dishes.size.with_noun("dish", "dishes")
+  var work = List<Text>()
+  if not meal.dishes.is_empty() { work.push(meal.dishes.size.with_noun("dish", "dishes")) }
   if not meal.away_times.is_empty() {
-    work.add(" and {meal.away_times.size.with_noun("away time", "away times")}")
+    work.push(meal.away_times.size.with_noun("away time", "away times"))
   }
 
   await dialog.confirm(
     if meal.title.is_blank() { "Replace this meal?" } else { "Replace “{meal.title}”?" },
-    detail: "Its {work} would go. Save to a file keeps a copy.",
+    detail: "Its {work.join(" and ")} would go. Save to a file keeps a copy.",
     accept: "Replace it",
     decline: "Keep it",
     is_destructive: true,
