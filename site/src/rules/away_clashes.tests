@@ -1,8 +1,8 @@
 import ./away { Away }
 import ./dish { Dish, Step }
 import ./examples {
-  Outing, Sketch, asleep, at, baked, bread, church, lunch, oven_at, pork, sketched, starting_at,
-  with_outings,
+  Outing, Sketch, asleep, at, baked, bread, buns, church, lunch, oven_at, pork, sketched,
+  starting_at, with_outings,
 }
 import ./meal { Meal }
 import ./instructions
@@ -15,8 +15,6 @@ fn named(meal: Meal) -> List<Text> {
 }
 
 fn oven_off(away: Away) -> Away { Away { ..away, oven_may_stay_on: false } }
-
-fn buns(start: Int) -> Dish { baked(start, "Buns", "Bake", 20, 350) }
 
 const chop = Step { name: "Chop", minutes: 30, needs_hands: true }
 

@@ -139,6 +139,20 @@ pub fn baked(start: Int, name: Str, step: Str, minutes: Minutes, fahrenheit: Int
 
 pub fn pork(start: Int) -> Dish { baked(start, "Pork", "Roast", 210, 350) }
 
+pub fn buns(start: Int) -> Dish { baked(start, "Buns", "Bake", 20, 350) }
+
+// It's out of the oven at 12:20 PM, and carved just in time for lunch.
+pub fn beef() -> Dish {
+  roast = Step { name: "Roast", minutes: 90, place: oven_at(325, 325) }
+  steps = [roast, Step { name: "Rest", minutes: 30 }, by_hand("Carve", 10, none)]
+  dish_of("Beef", steps)
+}
+
+pub fn with_plates(take meal: Meal) -> Meal {
+  meal.kitchen.warms_plates = true
+  meal
+}
+
 pub fn bread(start: Int) -> Dish {
   starting_at(start, "Bread", [by_hand("Mix", 15, 0), Step { name: "Prove", minutes: 600 }])
 }

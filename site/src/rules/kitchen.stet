@@ -14,6 +14,7 @@ pub data Kitchen {
   warming: Delay = 3,
   cooling: Delay = 5,
   scale: Scale = :fahrenheit,
+  warms_plates: Bool = false,
 }
 
 pub Kitchen is Json

@@ -55,6 +55,9 @@ pub view KitchenEditor(on.close) {
           <input required inputmode="numeric" value={edit @entry.cooling}/>
         </label>
       </div>
+      <label>
+        <input type="checkbox" checked={edit @entry.warms_plates}/>"Warm the plates in the oven"
+      </label>
       <footer>
         <button type="button" on.click={on.close()}>"Cancel"</button>
         <button class="primary">"Save kitchen"</button>

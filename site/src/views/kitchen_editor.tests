@@ -1,6 +1,7 @@
-import test_tabs { css, open_tab }
+import json
+import test_tabs { BrowserTab, css, open_tab }
 import ../helpers { open_with, orders }
-import ../rules/examples { oven_at, single }
+import ../rules/examples { beef, lunch, oven_at, single, with_plates }
 import ../rules/meal { Meal }
 
 with test_tabs
@@ -62,4 +63,52 @@ test "a click beside the form doesn't throw away what was typed" {
   tab.pointer_down()
   tab.pointer_up()
   expect tab.value("Oven shelves") == "1"
+}
+
+const plates_tick = "Warm the plates in the oven"
+
+fn is_ticked(tab: BrowserTab) -> Bool {
+  tab.click("Kitchen")
+  is_checked = tab.is_checked(plates_tick)
+  tab.click("Cancel")
+  is_checked
+}
+
+test "ticking the plates moves no step, can be undone, and is kept with the kitchen" {
+  meal = lunch([beef()], [])
+  tab = open_with(meal)
+  expect not is_ticked(tab)
+  tab.click("Kitchen")
+  tab.click(plates_tick)
+  tab.click("Save kitchen")
+  expect tab.stored(:local, "meal") == json.encode(with_plates(meal))
+  tab.click("Undo")
+  expect not is_ticked(tab) and tab.stored(:local, "meal") == json.encode(meal)
+  tab.click("Redo")
+  tab.reload()
+  expect is_ticked(tab)
+
+  for target in ["More", "Save to a file", "More", "Start an empty meal", "Replace it"] {
+    tab.click(target)
+  }
+
+  expect is_ticked(tab) and tab.count(css(".dish")) == 0
+  phone = open_tab("/", browser: "phone")
+  phone.add_file("plan.json", "application/json", tab.downloads()[0].body)
+  phone.type("File to open", "plan.json")
+  expect is_ticked(phone)
+}
+
+test "a plan or a file from before there were plates to warm opens unticked" {
+  older = `{"title":"Old","served_at":780,"kitchen":{"shelves":2,"burners":6,"preheating":15,"warming":3,"cooling":5,"scale":"fahrenheit"},"dishes":[],"away_times":[]}`
+  tab = open_with(with_plates(lunch([], [])))
+  if each(true, false) {
+    tab.add_file("old.json", "application/json", older.bytes)
+    tab.type("File to open", "old.json")
+  } else {
+    tab.store(:local, "meal", older)
+    tab.reload()
+  }
+
+  expect tab.is_visible("6 burners") and not is_ticked(tab)
 }
