@@ -61,6 +61,13 @@ pub fn needs_a_turn(absence: Absence, firing: Firing) -> Bool {
     or any i in 1..firing.holds.size { absence.has(firing.holds[i - 1].end) }
 }
 
+// She can't leave the oven on for the plates, or isn't there to switch it off after them.
+pub fn rules_out_plates(absence: Absence, firing: Firing) -> Bool {
+  from = firing.plates_at else return false
+  absence.has(firing.off_at)
+    or (not absence.oven_may_stay_on and absence.meets(from, firing.off_at))
+}
+
 fn at_fault(absence: Absence, bookings: [Booking], firings: [Firing]) -> List<StepId> {
   proved require end_with_a_dish(firings, bookings)
   claim is_free(absence, bookings, firings) or not result.is_empty()
@@ -75,8 +82,10 @@ fn at_fault(absence: Absence, bookings: [Booking], firings: [Firing]) -> List<St
   }
 
   firsts_in = next_bake_starts(bookings, minutes)
+  last_out = firings.first_where(firing => rules_out_plates(absence, firing))?.plates_at
   culprits = bookings.filter(booking => {
-    is_to_blame(absence, booking, bookings) or (booking.is_baked() and firsts_in.has(booking.start))
+    is_to_blame(absence, booking, bookings)
+      or (booking.is_baked() and (firsts_in.has(booking.start) or booking.end == last_out))
   })
 
   prove every booking in bookings { not rules_out(absence, booking) or not culprits.is_empty() }
@@ -92,9 +101,9 @@ fn stays_in(booking: Booking, bookings: [Booking]) -> Bool {
   bookings.any(it => it.id.dish == booking.id.dish and it.start == booking.end and it.is_baked())
 }
 
-// The minutes that the next bake has to answer for. Switching off isn't among them, since that's
-// for the dish that comes out. An empty oven is looked for only at the end, since any bake that
-// begins before then is at fault already.
+// The minutes that the next bake has to answer for. Switching off and warming the plates aren't
+// among them, since those are for the dish that comes out. An empty oven is looked for only at the
+// end, since any bake that begins before then is at fault already.
 fn oven_minutes(absence: Absence, firing: Firing, bookings: [Booking]) -> List<Int> {
   proved require any booking in bookings { booking.is_baked() and booking.end == firing.off_at }
   claim if result.is_empty() and (is_left_on(absence, firing) or needs_a_turn(absence, firing)) {
@@ -104,11 +113,14 @@ fn oven_minutes(absence: Absence, firing: Firing, bookings: [Booking]) -> List<I
   var minutes = List<Int>()
   if absence.has(firing.on_at) { minutes.push(firing.on_at) }
   for i in 1..firing.holds.size {
-    if absence.has(firing.holds[i - 1].end) { minutes.push(firing.holds[i - 1].end) }
+    turned_at = firing.holds[i - 1].end
+    if absence.has(turned_at) and not firing.is_for_plates(i) { minutes.push(turned_at) }
   }
 
-  last = min(absence.to, firing.off_at) - 1
-  if is_left_on(absence, firing) and bookings.all(it => it.demand_at(:shelves, last) == 0) {
+  last = min(absence.to, firing.emptied_at()) - 1
+  if is_left_on(absence, firing)
+      and absence.from <= last
+      and bookings.all(it => it.demand_at(:shelves, last) == 0) {
     minutes.push(last)
   }
 

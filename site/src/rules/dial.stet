@@ -10,10 +10,49 @@ part proofs/dial
 // The oven is steady at `heat` from `start` to `end`, and then changes until the next hold starts.
 pub data Hold { start: Int, end: Int, heat: Heat } where start <= end
 
-// One spell with the oven on, from when it's switched on cold.
-pub data Firing { on_at: Int, off_at: Int, holds: List<Hold> }
+// One spell with the oven on, from when it's switched on cold. If it's kept on for the plates, the
+// last dish comes out at `plates_at`, and the last hold is theirs. It may go off before that
+// starts.
+pub data Firing { on_at: Int, off_at: Int, holds: List<Hold>, plates_at: Int? = none }
+
+pub const plates_heat: Heat = 0
+pub const longest_warming = 2 * 60
 
 pub fn firings(bookings: [Booking], kitchen: Kitchen) -> List<Firing> {
+  var found = dish_firings(bookings, kitchen)
+  if edit found.last() is some(last) and is_kept_on(kitchen, last.off_at) {
+    last = kept_on(last, kitchen)
+  }
+
+  found
+}
+
+// Whether the oven stays on for the plates, if the meal's last oven step ends at this minute.
+pub fn is_kept_on(kitchen: Kitchen, last_out: Int) -> Bool {
+  kitchen.warms_plates and -longest_warming <= last_out < 0
+}
+
+fn kept_on(firing: Firing, kitchen: Kitchen) -> Firing {
+  last_out = firing.off_at
+  last = firing.holds.last() else panic("a firing has a hold")
+
+  // If heats clash, the last dish can be out before the oven has got to its heat.
+  cut_short = Hold { start: min(last.start, last_out), end: last_out, heat: last.heat }
+  cooled_at = last_out + kitchen.minutes_to_change(last.heat, plates_heat)
+  plates = Hold { start: cooled_at, end: max(cooled_at, 0), heat: plates_heat }
+  holds = firing.holds[..firing.holds.size - 1] + [cut_short, plates]
+  Firing { on_at: firing.on_at, off_at: 0, holds, plates_at: last_out }
+}
+
+// The minute at which the last dish comes out.
+pub fn Firing.emptied_at(self) -> Int { @plates_at else @off_at }
+
+pub fn Firing.is_for_plates(self, hold: Int) -> Bool {
+  @plates_at is not none and hold == @holds.size - 1
+}
+
+// The firings as they are when no plates are warmed.
+fn dish_firings(bookings: [Booking], kitchen: Kitchen) -> List<Firing> {
   claim if all_heats_agree(bookings, kitchen) { are_right_for(result, bookings, kitchen) }
   claim if all_heats_agree(bookings, kitchen) { begin_with_a_dish(result, bookings, kitchen) }
   claim end_with_a_dish(result, bookings)

@@ -12,6 +12,7 @@ pub type Action =
   | preheat(Heat)
   | turn_up(Heat)
   | turn_down(Heat)
+  | warm_plates
   | switch_off
   | serve
   | leave(Absence)
@@ -129,7 +130,7 @@ fn rank(meal: Meal, action: Action) -> Int {
 
   match action {
     :take_out(_) | :take_off(_) => 0
-    :preheat(_) | :turn_up(_) | :turn_down(_) | :switch_off => 1
+    :preheat(_) | :turn_up(_) | :turn_down(_) | :warm_plates | :switch_off => 1
     :begin(id) => if meal.booking(id).needs_hands { 3 } else { 2 }
     :serve | :leave(_) => 4
   }
@@ -202,7 +203,7 @@ fn leavings(meal: Meal, first: Int) -> List<Instruction> {
 }
 
 pub spec fn Action.is_for_the_dial(self) -> Bool {
-  self is :preheat(_) | :turn_up(_) | :turn_down(_) | :switch_off
+  self is :preheat(_) | :turn_up(_) | :turn_down(_) | :warm_plates | :switch_off
 }
 
 // The lines for the dial are the turns of these firings, with none left out and none added.
@@ -231,6 +232,7 @@ pub spec fn turn(firing: Firing, index: Int) -> Instruction {
   }
 
   before = firing.holds[index - 1]
+  if firing.is_for_plates(index) { return Instruction { at: before.end, action: :warm_plates } }
   action: Action = if hold.heat > before.heat { :turn_up(hold.heat) } else { :turn_down(hold.heat) }
   Instruction { at: before.end, action }
 }
@@ -253,7 +255,9 @@ pub fn dial_turns(firing: Firing) -> List<Instruction> {
       lines.push(Instruction { at: firing.on_at, action: :preheat(hold.heat) })
     } else {
       before = firing.holds[i - 1]
-      action: Action = if hold.heat > before.heat {
+      action: Action = if firing.is_for_plates(i) {
+        :warm_plates
+      } else if hold.heat > before.heat {
         :turn_up(hold.heat)
       } else {
         :turn_down(hold.heat)

@@ -1,8 +1,9 @@
 import ./away { Away }
 import ./dish { Dish, Step }
 import ./examples {
-  Outing, Sketch, at, church, lunch, oven_at, pork, single, sketched, with_outings,
+  Outing, Sketch, at, church, lunch, oven_at, pork, single, sketched, with_outings, with_plates,
 }
+import ./kitchen { Kitchen }
 
 fn listed(dishes: List<Dish>) -> List<(Int, Action)> {
   list(Meal { dishes }).map(line => (line.at, line.action))
@@ -66,6 +67,29 @@ test "away times add a line for each leaving, last in its minute, and change no 
   }
 
   expect list(meal) == wanted
+}
+
+type Early = Int where 0 <= it <= 150
+
+// This goes for plans with clashes too.
+test "the plates take the place of the last switching off, if it's in the last two hours" (
+  dishes: List<List<Sketch>>,
+  kitchen: Kitchen,
+  minutes_early: Early,
+) {
+  var meal = Meal { ..sketched(dishes), kitchen: Kitchen { ..kitchen, warms_plates: false } }
+  for edit dish in meal.dishes { dish.retime(dish.starts.map(start => start - minutes_early)) }
+  var wanted = list(meal)
+  expect wanted.all(line => line.action is not :warm_plates)
+  if meal.bookings().filter(it => it.place is :oven(_, _)).map(it => it.end).max() is some(out)
+      and -120 <= out < 0 {
+    off = wanted.find(Instruction { at: out, action: :switch_off }) else panic("it goes off")
+    wanted[off].action = :warm_plates
+    before_serving = wanted.size - 1
+    wanted.insert(before_serving, Instruction { at: 0, action: :switch_off })
+  }
+
+  expect list(with_plates(meal)) == wanted
 }
 
 type Spot = counter | burner | oven

@@ -13,7 +13,7 @@ type Rate = Int where 1 <= it <= 6
 type Length = Int where 1 <= it <= 30
 type Spread = Int where 0 <= it <= 3
 
-data Speeds { preheating: Rate, warming: Rate, cooling: Rate }
+data Speeds { preheating: Rate, warming: Rate, cooling: Rate, warms_plates: Bool }
 
 // Ranges are narrow, and many steps have no pause, so that a dish often changes heat in the oven.
 data Baking { minutes: Length, pause: Length?, low: Heat, spread: Spread }
@@ -21,8 +21,9 @@ type Bakings = List<Baking> where it.size <= 3
 
 // Adds the dishes one at a time, and leaves out any that `keeps` turns down.
 fn baked(dishes: [Bakings], speeds: Speeds, keeps: fn(Meal) -> Bool) -> Meal {
-  Speeds { preheating, warming, cooling } = speeds
-  var meal = Meal { dishes: [], kitchen: Kitchen { shelves: 6, preheating, warming, cooling } }
+  Speeds { preheating, warming, cooling, warms_plates } = speeds
+  kitchen = Kitchen { shelves: 6, preheating, warming, cooling, warms_plates }
+  var meal = Meal { dishes: [], kitchen }
   for dish in sketched(dishes.map(steps => steps.map(sketch))).dishes {
     meal.dishes.push(dish)
     if not keeps(meal) { _ = meal.dishes.pop() }
@@ -119,6 +120,7 @@ fn followed(meal: Meal) -> List<Oven> {
           ready_at = moment + kitchen.preheating
         }
         :turn_up(heat) | :turn_down(heat) => setting = heat
+        :warm_plates => setting = 0
         :switch_off => (setting, ready_at) = (none, none)
         :take_off(_) | :serve | :leave(_) => {}
       }

@@ -1,6 +1,6 @@
 // How warm the oven is for a cook who does what the list says. This is the oven that the claims
 // speak of. It reads only the list's lines and the kitchen's speeds, and none of the plan.
-import ./dial { Firing, Hold, are_right_for, can_be_followed }
+import ./dial { Firing, Hold, are_right_for, can_be_followed, plates_heat }
 import ./heat { Heat, Range, hottest }
 import ./instructions { Instruction, are_in_order, is_a_turn, sets_the_dial, turn }
 import ./kitchen { Kitchen }
@@ -30,6 +30,7 @@ pub spec fn warmth_at(lines: [Instruction], kitchen: Kitchen, moment: Int) -> In
       min(from + minutes * kitchen.cooling, level(heat, kitchen))
     :turn_down(heat) if from > level(heat, kitchen) =>
       max(from - minutes * kitchen.warming, level(heat, kitchen))
+    :warm_plates => max(from - minutes * kitchen.warming, level(plates_heat, kitchen))
     else => none
   }
 }

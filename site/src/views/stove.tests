@@ -1,6 +1,6 @@
 import test_tabs { css, open_tab, wait }
 import ../helpers { drawn_times, open_with }
-import ../rules/examples { at, church, lunch, pork }
+import ../rules/examples { at, beef, church, lunch, pork, with_plates }
 
 with test_tabs
 
@@ -43,4 +43,16 @@ test "the rehearsal says that the cook is away, from her leaving until she's bac
     tab.type("Time to look at", "{minute}")
     expect tab.texts(css(".rehearsal dd, .away-now")) == ["Free", "Nothing", "Pork: Roast"]
   }
+}
+
+test "the oven cools for the plates and stays on until dinner, with no shelf or hands taken" {
+  tab = open_with(with_plates(lunch([beef()], [])))
+  readouts = [at(12, 19), at(12, 20), at(12, 30), at(12, 44), at(12, 45), at(12, 59), 0].map(it => {
+    tab.type("Time to look at", "{it}")
+    tab.texts(css(".readout"))[0]
+  })
+
+  expect readouts == ["325°F", "↓ 200°F", "↓ 200°F", "↓ 200°F", "200°F", "200°F", "Off"]
+  tab.type("Time to look at", "{at(12, 30)}")
+  expect tab.texts(css(".rehearsal dd")) == ["Free", "Nothing", "Nothing"]
 }

@@ -1,6 +1,7 @@
 // The list of instructions, which is all that gets printed.
 import icons { Icon }
 import ../plan
+import ../rules/dial { plates_heat }
 import ../rules/instructions { Action, Instruction }
 import ../rules/meal { Meal, StepId }
 import ../words
@@ -73,7 +74,9 @@ view Emblem(action: Action) {
         {plan.shown.dishes[id.dish].emoji}
       </span>
       :take_out(_) | :take_off(_) => <Icon name={icons.timer}/>
-      :preheat(_) | :turn_up(_) | :turn_down(_) | :switch_off => <Icon name={icons.thermometer}/>
+      :preheat(_) | :turn_up(_) | :turn_down(_) | :warm_plates | :switch_off => <Icon
+        name={icons.thermometer}
+      />
       :serve => <Icon name={icons.utensils}/>
       :leave(_) => <Icon name={icons.door_open}/>
     }
@@ -89,6 +92,7 @@ fn order(meal: Meal, action: Action) -> Text {
     :preheat(heat) => "Preheat the oven to {scale.show(heat)}"
     :turn_up(heat) => "Turn the oven up to {scale.show(heat)}"
     :turn_down(heat) => "Turn the oven down to {scale.show(heat)}"
+    :warm_plates => "Set the oven to {scale.show(plates_heat)} to warm the plates"
     :switch_off => "Switch the oven off"
     :serve => "Dinner is served"
     :leave(absence) => words.away_until(meal, absence)

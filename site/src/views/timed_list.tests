@@ -1,7 +1,11 @@
 import test_tabs { css, open_tab }
-import ../helpers { open_with, orders }
+import ../helpers { open_with, orders, verdict }
 import ../recipes
-import ../rules/examples { asleep, at, bread, church, lunch, oven_at, pork, single }
+import ../rules/examples {
+  asleep, at, bread, church, lunch, oven_at, pork, single, baked, beef, buns, with_plates,
+}
+import ../rules/dish { Dish }
+import ../rules/heat { Scale }
 
 with test_tabs
 
@@ -85,4 +89,61 @@ test "the cook leaves after that minute's other lines" {
     "11:00 PM Away: Asleep, until 7:30 AM",
     "1:00 PM Dinner is served",
   ]
+}
+
+test "the list and its printout keep the oven on for the plates, if that's ticked" {
+  tab = open_with(with_plates(lunch([beef()], [])))
+  expect verdict(tab)[0] == "No clashes" and tab.count(css(".dish")) == 1
+  tab.set_printing(each(false, true))
+  expect orders(tab) == [
+    "10:35 AM Preheat the oven to 325°F",
+    "10:50 AM Beef: Roast",
+    "12:20 PM Beef out of the oven",
+    "12:20 PM Set the oven to 200°F to warm the plates",
+    "12:20 PM Beef: Rest",
+    "12:50 PM Beef: Carve",
+    "1:00 PM Switch the oven off",
+    "1:00 PM Dinner is served",
+  ]
+  expect orders(open_with(lunch([beef()], []))).filter(it => it.contains(" the oven "))
+    == ["10:35 AM Preheat the oven to 325°F", "12:20 PM Switch the oven off"]
+}
+
+// The lines for the dial, in a plan that has no clash and warms the plates.
+fn dial_lines(dishes: List<Dish>, scale: Scale = :fahrenheit) -> List<Text> {
+  var meal = with_plates(lunch(dishes, []))
+  meal.kitchen.scale = scale
+  tab = open_with(meal)
+  expect verdict(tab)[0] == "No clashes"
+  orders(tab).filter(it => it.contains(" the oven "))
+}
+
+const plates = "Set the oven to 200°F to warm the plates"
+const off = "Switch the oven off"
+
+test "the plates are warmed from two hours before dinner, until a minute before" {
+  expect dial_lines([buns(at(10, 39))])[1..] == ["10:59 AM {off}"]
+  expect dial_lines([buns(at(10, 40))])[1..] == ["11:00 AM {plates}", "1:00 PM {off}"]
+  expect dial_lines([buns(at(12, 39))])[1..] == ["12:59 PM {plates}", "1:00 PM {off}"]
+  expect dial_lines([buns(at(12, 40))])[1..] == ["1:00 PM {off}"]
+}
+
+test "the oven still goes off through a long gap, and isn't lit just for the plates" {
+  expect dial_lines([baked(at(8, 0), "Tart", "Bake", 45, 350), buns(at(12, 10))]) == [
+    "7:45 AM Preheat the oven to 350°F",
+    "8:45 AM {off}",
+    "11:55 AM Preheat the oven to 350°F",
+    "12:30 PM {plates}",
+    "1:00 PM {off}",
+  ]
+  expect dial_lines([buns(at(10, 40)), buns(at(12, 40))])[1..]
+    == ["11:00 AM {off}", "12:25 PM Preheat the oven to 350°F", "1:00 PM {off}"]
+  expect dial_lines([single(-30, 0, needs_hands: true)]).is_empty()
+}
+
+test "the plates' line is the same if the oven is at their heat already, and follows the scale" {
+  meringue = baked(at(11, 0), "Meringue", "Dry", 60, 200)
+  expect dial_lines([meringue])[1] == "12:00 PM {plates}"
+  expect dial_lines([meringue], scale: :celsius)[1]
+    == "12:00 PM Set the oven to 90°C to warm the plates"
 }
