@@ -2,9 +2,9 @@
 import icons { Icon }
 import ../plan
 import ../rules/axis { Axis }
-import ../rules/dial { Firing }
+import ../rules/dial { Firing, Hold }
 import ../rules/heat { Heat }
-import ../rules/kitchen { Resource }
+import ../rules/kitchen { Kitchen, Resource }
 import ../rules/usage
 
 pub view KitchenLanes(span: Axis) {
@@ -55,9 +55,11 @@ view HeatLane(span: Axis) {
         preserveAspectRatio="none"
         aria-hidden="true"
       >
-        for i, firing in plan.firings key i { <polyline points={outline(firing)}/> }
+        for i, firing in plan.firings key i {
+          <polyline points={outline(firing, plan.shown.kitchen)}/>
+        }
       </svg>
-      for i, hold in plan.firings.flat_map(firing => firing.holds) key i {
+      for i, hold in plan.firings.flat_map(reached) key i {
         <div
           class="hold"
           style.left="{span.left(hold.start)}%"
@@ -75,8 +77,21 @@ const chart_height = 18
 
 fn level(heat: Heat) -> Int { chart_height - 5 - heat }
 
-fn outline(firing: Firing) -> Text {
-  reached = firing.holds.filter(hold => hold.start <= firing.off_at)
-  held = reached.map(hold => "{hold.start},{level(hold.heat)} {hold.end},{level(hold.heat)}")
+fn reached(firing: Firing) -> List<Hold> {
+  firing.holds.filter(hold => hold.start <= firing.off_at)
+}
+
+fn outline(firing: Firing, kitchen: Kitchen) -> Text {
+  var held =
+    reached(firing).map(hold => "{hold.start},{level(hold.heat)} {hold.end},{level(hold.heat)}")
+
+  // It may still be on its way down for the plates when it's switched off.
+  if firing.plates_at is not none
+      and firing.holds.last() is some(plates)
+      and plates.start > firing.off_at {
+    marks_to_go = F64(plates.start - firing.off_at) / F64(kitchen.cooling)
+    held.push("{firing.off_at},{(F64(level(plates.heat)) - marks_to_go).to_fixed(2)}")
+  }
+
   "{firing.on_at},{chart_height} {held.join(" ")} {firing.off_at},{chart_height}"
 }
