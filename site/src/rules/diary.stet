@@ -1,7 +1,7 @@
 // The cook's absences as the search sees them. They're merged and in order, so that a step is
 // quickly looked up however many there are. What the search finds is checked by away_clashes.stet.
 import ./away { Absence }
-import ./dial
+import ./dial { is_kept_on, longest_warming }
 import ./heat { hottest }
 import ./instructions { dial_turns }
 import ./kitchen { Kitchen }
@@ -57,6 +57,16 @@ fn Diary.step_overrun(self, booking: Booking, lead: Int, kitchen: Kitchen) -> In
   bake = try Bake.of(booking, kitchen)
   if lead > 0 and overlap(@away, start - lead, bake.start) is some(minutes) { return minutes }
   overlap(@oven_off, start, end) else overlap(@away, end, end)
+}
+
+// If these steps would be the last out of the oven, and an absence would then be in the way of the
+// plates, returns how much earlier they'd have to be for the oven to go off instead.
+pub fn Diary.plates_overrun(self, run: [Booking], placed: [Booking], kitchen: Kitchen) -> Int? {
+  if @is_empty() or not kitchen.warms_plates { return none }
+  out = (try run.last_where(it => it.is_baked())).end
+  if not is_kept_on(kitchen, out) { return none }
+  if overlap(@oven_off, out, 0) is none and overlap(@away, 0, 0) is none { return none }
+  if placed.any(it => it.is_baked() and it.end >= out) { none } else { out + longest_warming + 1 }
 }
 
 // How far `end` is past the start of the first absence that comes between these two minutes.

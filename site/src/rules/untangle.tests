@@ -2,8 +2,9 @@ import ../recipes
 import ./away { Away }
 import ./dish { Dish, Step, Wait }
 import ./examples {
-  Outing, Pause, Sketch, asleep, at, baked, church, lunch, pork, sunday_feast, with_outings,
-  big_turkey, dish_of, feast, ham, oven_at, single, sketched, two_heat_pie,
+  Outing, Pause, Sketch, asleep, at, baked, church, lunch, pork, starting_at, sunday_feast,
+  with_outings, big_turkey, dish_of, feast, ham, oven_at, single, sketched, two_heat_pie,
+  with_plates,
 }
 import ./heat { hottest }
 import ./kitchen { Kitchen }
@@ -284,8 +285,40 @@ test "steps that are in an away time at the very start of the week are moved lat
   expect trouble(untangled(lunch([by_hand, by_hand], [out]), 0, effort: 0)) == (0, 0)
 }
 
+test "a roast comes out too early for the plates, if the cook can't mind them or switch off" {
+  away = each(
+    Away { ..church, leaves_at: 12 * 60 + 30, returns_at: 13 * 60, oven_may_stay_on: false },
+    Away { ..church, leaves_at: 12 * 60 + 30, returns_at: 14 * 60 },
+  )
+
+  roast = Step { name: "Roast", minutes: 60, place: oven_at(350, 350), can_wait: 60 }
+  meal = with_plates(lunch([starting_at(at(11, 0), "Lamb", [roast])], [away]))
+  sorted_out = untangled(meal, 0, effort: each(0, 2000))
+  expect sorted_out.dishes[0].starts == [at(9, 59)] and sorted_out.kitchen.warms_plates
+  expect trouble(sorted_out) == (0, 61)
+}
+
+test "a bake that ends after the cook is back spares the others from giving way to the plates" {
+  errand = Away { ..church, leaves_at: 11 * 60 + 5, returns_at: 12 * 60, oven_may_stay_on: false }
+  by_hand = single(-10, 0, needs_hands: true)
+  dishes = [single(-140, -115, oven_at(350, 350)), single(-30, -10, oven_at(350, 350))]
+  meal = with_plates(lunch(dishes + [by_hand, by_hand, by_hand], [errand]))
+  sorted_out = untangled(meal, 0, effort: each(0, 2000))
+  expect trouble(sorted_out) == (0, 0) and sorted_out.dishes[..2] == meal.dishes[..2]
+}
+
+test "the plates make no difference to a press for a cook who stays at home" (
+  dishes: FewDishes,
+  seed: u64,
+) {
+  meal = sketched(dishes)
+  expect untangled(with_plates(meal), seed, effort: 200)
+    == with_plates(untangled(meal, seed, effort: 200))
+}
+
 // README.md's sum. Each dish counts its steps, and a preheating and the longest change of heat for
-// each bake. Each stretch at home but one loses the longest dish's time.
+// each bake. Each stretch at home but one loses the longest dish's time. If an away time could be
+// in the way of the plates, the stretches stop too early for them to be warmed.
 fn is_sure_of_room(meal: Meal) -> Bool {
   needs = meal.dishes.map(dish => {
     bakes = dish.steps.count(step => step.place is :oven(_, _))
@@ -293,13 +326,18 @@ fn is_sure_of_room(meal: Meal) -> Bool {
   })
 
   longest = needs.max() else return true
+  spoils_plates = meal.absences().any(it => {
+    it.from < 0 and it.to > if it.oven_may_stay_on { 0 } else { -120 }
+  })
+
+  until = if meal.kitchen.warms_plates and spoils_plates { -121 } else { 0 }
   var stretches = List<Int>(), home_from = -longest_plan
   for absence in meal.absences().sorted_by(it => it.from) {
-    stretches.push(min(absence.from, 0) - home_from)
+    stretches.push(min(absence.from, until) - home_from)
     home_from = max(home_from, absence.to)
   }
 
-  stretches.push(-home_from)
+  stretches.push(until - home_from)
   usable = stretches.filter(length => length >= longest)
   not usable.is_empty() and needs.sum() <= longest + usable.sum(length => length - longest)
 }
@@ -308,6 +346,17 @@ expect is_sure_of_room(sunday_feast())
 
 expect [930, 931].map(it => is_sure_of_room(lunch([single(-it, 0, :burner)], [asleep])))
   == [true, false]
+
+test "the last two hours are no room for a bake, if the plates would then be in an away time" {
+  home_at = each(8 * 60, 7 * 60)
+  trip = Away { ..asleep, leaves_at: 12 * 60 + 50, returns_at: home_at }
+  nights =
+    List.filled_by(7, i => Away { ..asleep, leaves_at: home_at, returns_at: 13 * 60, day: i + 1 })
+  meal = lunch([single(-200, -20, oven_at(350, 350))], [trip] + nights)
+  expect is_sure_of_room(meal) and is_all_clear(meal)
+  expect not is_sure_of_room(with_plates(meal))
+  expect is_all_clear(untangled(with_plates(meal), 0, effort: 200)) == (home_at == 7 * 60)
+}
 
 type FewOutings = List<Outing> where it.size <= 4
 
@@ -368,7 +417,7 @@ test "adding dishes that keep adds no waiting for a cook who goes away, either" 
   outings: FewOutings,
   seed: u64,
 ) {
-  kitchen = Kitchen { shelves: 3, burners: 1 }
+  kitchen = Kitchen { shelves: 3, burners: 1, warms_plates: each(false, true) }
   rest = with_outings(Meal { kitchen, dishes: with_last_wait(others, patience) }, outings)
   added = with_last_wait(keepers, none).filter(dish => can_be_cooked_alone(dish, kitchen))
   meal = Meal { ..rest, dishes: added + rest.dishes }
