@@ -70,6 +70,7 @@ pub fn rules_out_plates(absence: Absence, firing: Firing) -> Bool {
 
 fn at_fault(absence: Absence, bookings: [Booking], firings: [Firing]) -> List<StepId> {
   proved require end_with_a_dish(firings, bookings)
+  proved require every firing in firings { firing.is_turned_down_in_time() }
   claim is_free(absence, bookings, firings) or not result.is_empty()
 
   var minutes = List<Int>()
@@ -77,6 +78,7 @@ fn at_fault(absence: Absence, bookings: [Booking], firings: [Firing]) -> List<St
     invariant not minutes.is_empty()
       or not is_oven_in_the_way(absence, firings[..done])
       or any booking in bookings { rules_out(absence, booking) }
+      or any it in firings { rules_out_plates(absence, it) }
 
     minutes.append(oven_minutes(absence, firing, bookings))
   }
@@ -105,9 +107,13 @@ fn stays_in(booking: Booking, bookings: [Booking]) -> Bool {
 // among them, since those are for the dish that comes out. An empty oven is looked for only at the
 // end, since any bake that begins before then is at fault already.
 fn oven_minutes(absence: Absence, firing: Firing, bookings: [Booking]) -> List<Int> {
-  proved require any booking in bookings { booking.is_baked() and booking.end == firing.off_at }
+  proved require any booking in bookings {
+    booking.is_baked() and booking.end == firing.emptied_at()
+  }
+
+  proved require firing.is_turned_down_in_time()
   claim if result.is_empty() and (is_left_on(absence, firing) or needs_a_turn(absence, firing)) {
-    any booking in bookings { rules_out(absence, booking) }
+    rules_out_plates(absence, firing) or any booking in bookings { rules_out(absence, booking) }
   }
 
   var minutes = List<Int>()

@@ -19,12 +19,57 @@ pub const plates_heat: Heat = 0
 pub const longest_warming = 2 * 60
 
 pub fn firings(bookings: [Booking], kitchen: Kitchen) -> List<Firing> {
+  claim if all_heats_agree(bookings, kitchen) { are_right_for(result, bookings, kitchen) }
+  claim if all_heats_agree(bookings, kitchen) { begin_with_a_dish(result, bookings, kitchen) }
+  claim end_with_a_dish(result, bookings)
+  claim warm_the_plates(result, bookings, kitchen)
+  claim dish_firings(bookings, kitchen) returns _
+  claim are_with_plates(result, dish_firings(bookings, kitchen), kitchen)
+
   var found = dish_firings(bookings, kitchen)
   if edit found.last() is some(last) and is_kept_on(kitchen, last.off_at) {
     last = kept_on(last, kitchen)
   }
 
   found
+}
+
+// Only the last firing can differ, and only if it's kept on.
+spec fn are_with_plates(all: [Firing], plain: [Firing], kitchen: Kitchen) -> Bool {
+  all.size == plain.size and every j, firing in plain {
+    if j == plain.size - 1 and is_kept_on(kitchen, firing.off_at) {
+      kept_on(firing, kitchen) returns _ and all[j] == kept_on(firing, kitchen)
+    } else {
+      all[j] == firing
+    }
+  }
+}
+
+// The plates go in just when the last dish comes out in time for them, and stay until dinner.
+pub spec fn warm_the_plates(all: [Firing], bookings: [Booking], kitchen: Kitchen) -> Bool {
+  every firing in all {
+    if firing.plates_at is some(at) {
+      is_kept_on(kitchen, at)
+        and is_last_out(bookings, at)
+        and firing.off_at == 0
+        and firing.is_turned_down_in_time()
+    }
+  }
+    and every booking in bookings {
+      if is_kept_on(kitchen, booking.end) and is_last_out(bookings, booking.end) {
+        all.last()?.plates_at == booking.end
+      }
+    }
+}
+
+// If there are plates, the turn that leads to their hold comes just as they go in.
+pub spec fn Firing.is_turned_down_in_time(self) -> Bool {
+  if @plates_at is some(at) { @holds.size >= 2 and @holds[@holds.size - 2].end == at }
+}
+
+pub spec fn is_last_out(bookings: [Booking], minute: Int) -> Bool {
+  any booking in bookings { booking.is_baked() and booking.end == minute }
+    and every booking in bookings { not booking.is_baked() or booking.end <= minute }
 }
 
 // Whether the oven stays on for the plates, if the meal's last oven step ends at this minute.
@@ -56,10 +101,35 @@ fn dish_firings(bookings: [Booking], kitchen: Kitchen) -> List<Firing> {
   claim if all_heats_agree(bookings, kitchen) { are_right_for(result, bookings, kitchen) }
   claim if all_heats_agree(bookings, kitchen) { begin_with_a_dish(result, bookings, kitchen) }
   claim end_with_a_dish(result, bookings)
+  claim every firing in result { firing.plates_at is none }
+  claim every booking in bookings {
+    if booking.is_baked() { result.last() is some(last) and booking.end <= last.off_at }
+  }
+
+  claim spells(bookings, kitchen) returns _
   claim are_firings_for(result, spells(bookings, kitchen), kitchen)
 
   all = spells(bookings, kitchen)
   found = all.map(spell => firing_for(spell, kitchen))
+  prove every j, spell in all {
+    found[j].plates_at is none and every bake in spell { bake.end <= found[j].off_at }
+  }
+
+  prove every j, spell in all {
+    any bake in spell { bake.end == found[j].off_at }
+  }
+
+  prove every firing in found { firing.off_at <= found[found.size - 1].off_at }
+  prove every booking in bookings {
+    if booking.is_baked() {
+      any firing in found { booking.end <= firing.off_at }
+    }
+  }
+
+  prove every j, spell in all {
+    if all_get_along(spell, kitchen) { is_firing_for(found[j], spell, kitchen) }
+  }
+
   prove if all_heats_agree(bookings, kitchen) {
     are_right_for(found, bookings, kitchen) and begin_with_a_dish(found, bookings, kitchen)
   } by {
@@ -71,7 +141,9 @@ fn dish_firings(bookings: [Booking], kitchen: Kitchen) -> List<Firing> {
 
 spec fn are_firings_for(found: [Firing], all: [List<Bake>], kitchen: Kitchen) -> Bool {
   found.size == all.size and every j, spell in all {
-    not spell.is_empty() and found[j] == firing_for(spell, kitchen)
+    not spell.is_empty()
+      and firing_for(spell, kitchen) returns _
+      and found[j] == firing_for(spell, kitchen)
   }
 }
 
@@ -93,10 +165,10 @@ pub spec fn begin_with_a_dish(all: [Firing], bookings: [Booking], kitchen: Kitch
   }
 }
 
-// Even if heats clash, the oven goes off just as some step in it ends.
+// Even if heats clash, the oven goes off, or down for the plates, just as some step in it ends.
 pub spec fn end_with_a_dish(all: [Firing], bookings: [Booking]) -> Bool {
   every firing in all {
-    any booking in bookings { booking.is_baked() and booking.end == firing.off_at }
+    any booking in bookings { booking.is_baked() and booking.end == firing.emptied_at() }
   }
 }
 
@@ -111,8 +183,22 @@ pub spec fn can_be_followed(all: [Firing], kitchen: Kitchen) -> Bool {
 pub spec fn Firing.is_well_timed(self, kitchen: Kitchen) -> Bool {
   not @holds.is_empty()
     and @on_at + kitchen.preheating == @holds[0].start
-    and follow_on(@holds, kitchen)
-    and @holds[@holds.size - 1].end == @off_at
+    and if @plates_at is some(at) {
+      @leads_to_the_plates(at, kitchen)
+    } else {
+      follow_on(@holds, kitchen) and @holds[@holds.size - 1].end == @off_at
+    }
+}
+
+// The plates' hold may be at the same heat as the one before, and may not be reached.
+spec fn Firing.leads_to_the_plates(self, at: Int, kitchen: Kitchen) -> Bool {
+  if @holds.size < 2 { return false }
+  (before, plates) = (@holds[@holds.size - 2], @holds[@holds.size - 1])
+  every i in 1..@holds.size - 1 { follows(@holds[i - 1], @holds[i], kitchen) }
+    and before.end == at
+    and plates.heat == plates_heat
+    and plates.start - at == kitchen.minutes_to_change(before.heat, plates_heat)
+    and at < @off_at <= plates.end
 }
 
 pub spec fn Firing.serves(self, bake: Bake, kitchen: Kitchen) -> Bool {
@@ -125,6 +211,7 @@ fn firing_for(spell: [Bake], kitchen: Kitchen) -> Firing {
   proved require not spell.is_empty()
   claim if all_get_along(spell, kitchen) { is_firing_for(result, spell, kitchen) }
   claim any bake in spell { bake.end == result.off_at }
+  claim result.plates_at is none and every bake in spell { bake.end <= result.off_at }
 
   found = holds(spell.sorted_by(bake => bake.start), kitchen)
   off_at = spell.map(bake => bake.end).max() else panic("a spell has a bake")
@@ -133,7 +220,8 @@ fn firing_for(spell: [Bake], kitchen: Kitchen) -> Firing {
 
 // The oven is on for no longer than the spell needs.
 spec fn is_firing_for(firing: Firing, spell: [Bake], kitchen: Kitchen) -> Bool {
-  firing.is_well_timed(kitchen)
+  firing.plates_at is none
+    and firing.is_well_timed(kitchen)
     and every bake in spell { firing.serves(bake, kitchen) }
     and any bake in spell { bake.start == firing.on_at + kitchen.preheating }
     and any bake in spell { bake.end == firing.off_at }
@@ -159,6 +247,7 @@ pub fn reading(all: [Firing], minute: Int) -> Reading {
 // Splits the bakes wherever the oven is empty for long enough to go right down and heat up again.
 fn spells(bookings: [Booking], kitchen: Kitchen) -> List<List<Bake>> {
   claim are_made_of(result, bookings, kitchen) and are_far_apart(result, kitchen)
+  claim every booking in bookings { Bake.of(booking, kitchen) returns _ }
   claim every booking in bookings { has_a_spell(booking, result, kitchen) }
   claim result == grouped(in_turn(bookings), kitchen)
 
@@ -166,6 +255,7 @@ fn spells(bookings: [Booking], kitchen: Kitchen) -> List<List<Bake>> {
   var found = List<List<Bake>>(), busy_until = 0
   by_start = in_turn(bookings)
   for done, booking in by_start {
+    invariant every i in 0..done { Bake.of(by_start[i], kitchen) returns _ }
     invariant every i in 0..done { has_a_spell(by_start[i], found, kitchen) }
 
     // proofs/dial.stet goes on from this, to show that early bakes don't affect much later ones.
@@ -340,8 +430,10 @@ spec fn suits(hold: Hold, bakes: [Bake], kitchen: Kitchen) -> Bool {
 
 // Between two holds there's just the time that the oven takes to get from one to the other.
 spec fn follow_on(all: [Hold], kitchen: Kitchen) -> Bool {
-  every i in 1..all.size {
-    all[i].start - all[i - 1].end == kitchen.minutes_to_change(all[i - 1].heat, all[i].heat)
-      and all[i].heat != all[i - 1].heat
-  }
+  every i in 1..all.size { follows(all[i - 1], all[i], kitchen) }
+}
+
+spec fn follows(before: Hold, hold: Hold, kitchen: Kitchen) -> Bool {
+  hold.start - before.end == kitchen.minutes_to_change(before.heat, hold.heat)
+    and hold.heat != before.heat
 }

@@ -3,9 +3,9 @@
 import ./away { Absence, Away }
 import ./away_clashes
 import ./clashes
-import ./dial
+import ./dial { Firing }
 import ./dish { Step, longest_plan }
-import ./instructions { Instruction, turn }
+import ./instructions { Instruction, sets_the_dial, turn }
 import ./meal { Booking, Meal, StepId }
 import ./usage { load_at, part_needs_less }
 import ./warmth { is_in_range, warmth_at }
@@ -176,6 +176,46 @@ pub proof fn never_two_turns_at_once(
   claim a == b or a.at != b.at
 
   warmth.one_turn_at_a_time(dial.firings(meal.bookings(), meal.kitchen), meal.kitchen, a, b)
+}
+
+// An oven step ends in this minute, and none ends any later.
+spec fn ends_the_baking(meal: Meal, minute: Int) -> Bool {
+  any id: StepId { baked_until(meal, id) == minute }
+    and every id: StepId { (baked_until(meal, id) else minute) <= minute }
+}
+
+spec fn baked_until(meal: Meal, id: StepId) -> Int? {
+  if not meal.has(id) or step(meal, id).place is not :oven(_, _) { return none }
+  meal.dishes[id.dish].starts[id.step] + step(meal, id).minutes
+}
+
+// Clash or no clash, the plates are warmed just when she has asked for that, and the last oven step
+// ends in the two hours before dinner. The oven is then switched off at dinner.
+pub proof fn never_warms_plates_unasked(meal: Meal, lines: [Instruction], at: Int) {
+  require instructions.list(meal) returns _ and lines == instructions.list(meal)
+
+  spec is_listed = lines.has(Instruction { at, action: :warm_plates })
+  claim is_listed == (meal.kitchen.warms_plates and -120 <= at < 0 and ends_the_baking(meal, at))
+  claim if is_listed { lines.has(Instruction { at: 0, action: :switch_off }) }
+
+  last_out_ends_the_baking(meal, meal.bookings(), at)
+  plates_have_a_line(lines, dial.firings(meal.bookings(), meal.kitchen), at)
+}
+
+// She never sits down to dinner with the oven on.
+pub proof fn never_forgets_the_oven(meal: Meal, lines: [Instruction]) {
+  require is_printed(meal, lines)
+  claim if lines.last_where(it => it.action.is_for_the_dial()) is some(last) {
+    last.action is :switch_off and last.at <= 0
+  }
+
+  line = lines.last_where(it => it.action.is_for_the_dial()) else return
+  prove every firing in dial.firings(meal.bookings(), meal.kitchen) {
+    every i in 0..firing.holds.size { line != turn(firing, i) }
+  } by {
+    warmth.turns_go_by_time(firing, meal.kitchen, i, firing.holds.size)
+    prove lines.has(turn(firing, firing.holds.size))
+  }
 }
 
 // The page finds no clash of any kind, and these are the lines that it prints.

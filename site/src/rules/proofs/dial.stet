@@ -100,5 +100,8 @@ pub proof fn later_firings_stay(all: [Booking], late: [Booking], kitchen: Kitche
   late_ones_come_last(sorted, sorted_late, cut)
   at = sorted.find_where(it => it.start >= cut) else sorted.size
   grouped_apart(sorted, kitchen, at, cut)
-  prove every spell in spells(late, kitchen) { spells(all, kitchen).has(spell) }
+  skipped = spells(all, kitchen).size - spells(late, kitchen).size
+  prove skipped >= 0
+    and every j, spell in spells(late, kitchen) { spells(all, kitchen)[skipped + j] == spell }
+  prove every j, firing in firings(late, kitchen) { firings(all, kitchen)[skipped + j] == firing }
 }

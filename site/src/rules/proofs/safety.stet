@@ -1,5 +1,5 @@
 // Why the absences that are checked cover every time that the cook is out while anything is
-// cooking.
+// cooking, and why the list's line for the plates comes with the last dish.
 part of safety
 
 // The oven goes on an hour before the week begins, at the earliest.
@@ -38,4 +38,35 @@ proof fn has_an_absence(meal: Meal, away: Away, days_before: Size, minute: Int) 
     away,
     days_before,
   )
+}
+
+proof fn last_out_ends_the_baking(meal: Meal, bookings: [Booking], minute: Int) {
+  require meal.is_all_in(bookings)
+  require every booking in bookings { meal.has(booking.id) and booking == meal.booking(booking.id) }
+  claim dial.is_last_out(bookings, minute) == ends_the_baking(meal, minute)
+
+  prove every booking in bookings {
+    baked_until(meal, booking.id) == if booking.is_baked() { booking.end } else { none }
+  }
+
+  prove every id: StepId {
+    if baked_until(meal, id) is some(end) {
+      bookings.has(meal.booking(id)) and meal.booking(id).is_baked() and meal.booking(id).end == end
+    }
+  }
+}
+
+proof fn plates_have_a_line(lines: [Instruction], all: [Firing], at: Int) {
+  require sets_the_dial(lines, all)
+  require every firing in all { firing.is_turned_down_in_time() }
+  claim lines.has(Instruction { at, action: :warm_plates })
+    == any firing in all { firing.plates_at == at }
+  claim every firing in all {
+    lines.has(Instruction { at: firing.off_at, action: :switch_off })
+  }
+
+  prove every firing in all { lines.has(turn(firing, firing.holds.size)) }
+  prove every firing in all {
+    if firing.plates_at == at { lines.has(turn(firing, firing.holds.size - 1)) }
+  }
 }

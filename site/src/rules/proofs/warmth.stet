@@ -113,7 +113,7 @@ proof fn follows_the_holds(
   moment: Int,
 ) {
   require lists(lines, all, kitchen) and 0 <= at < all.size and 0 <= i < all[at].holds.size
-  require moment <= all[at].holds[i].end
+  require moment <= all[at].holds[i].end and moment <= all[at].off_at
   require if i == 0 { all[at].holds[0].start <= moment } else { all[at].holds[i - 1].end < moment }
 
   spec holds = all[at].holds
