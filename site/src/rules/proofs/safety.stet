@@ -44,16 +44,6 @@ proof fn last_out_ends_the_baking(meal: Meal, bookings: [Booking], minute: Int) 
   require meal.is_all_in(bookings)
   require every booking in bookings { meal.has(booking.id) and booking == meal.booking(booking.id) }
   claim dial.is_last_out(bookings, minute) == ends_the_baking(meal, minute)
-
-  prove every booking in bookings {
-    baked_until(meal, booking.id) == if booking.is_baked() { booking.end } else { none }
-  }
-
-  prove every id: StepId {
-    if baked_until(meal, id) is some(end) {
-      bookings.has(meal.booking(id)) and meal.booking(id).is_baked() and meal.booking(id).end == end
-    }
-  }
 }
 
 proof fn plates_have_a_line(lines: [Instruction], all: [Firing], at: Int) {
@@ -63,10 +53,5 @@ proof fn plates_have_a_line(lines: [Instruction], all: [Firing], at: Int) {
     == any firing in all { firing.plates_at == at }
   claim every firing in all {
     lines.has(Instruction { at: firing.off_at, action: :switch_off })
-  }
-
-  prove every firing in all { lines.has(turn(firing, firing.holds.size)) }
-  prove every firing in all {
-    if firing.plates_at == at { lines.has(turn(firing, firing.holds.size - 1)) }
   }
 }
