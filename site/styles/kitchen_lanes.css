@@ -24,6 +24,7 @@
 }
 
 .hold { container-type: inline-size; position: absolute; bottom: 0; font-size: 0.7rem; font-weight: 700; text-align: center }
+.hold.plates { bottom: 0.6rem }
 
 @container (max-width: 2rem) {
   .hold span { display: none }

@@ -59,14 +59,17 @@ view HeatLane(span: Axis) {
           <polyline points={outline(firing, plan.shown.kitchen)}/>
         }
       </svg>
-      for i, hold in plan.firings.flat_map(reached) key i {
-        <div
-          class="hold"
-          style.left="{span.left(hold.start)}%"
-          style.width="{span.width(hold.end - hold.start)}%"
-        >
-          <span>{plan.shown.kitchen.scale.show(hold.heat)}</span>
-        </div>
+      for j, firing in plan.firings key j {
+        for i, hold in reached(firing) key i {
+          <div
+            class="hold"
+            class.plates={firing.is_for_plates(i)}
+            style.left="{span.left(hold.start)}%"
+            style.width="{span.width(hold.end - hold.start)}%"
+          >
+            <span>{plan.shown.kitchen.scale.show(hold.heat)}</span>
+          </div>
+        }
       }
     </div>
   </div>

@@ -42,7 +42,7 @@ test "the heat lane falls for the plates at the kitchen's rate, as far as it get
 
   tab = open_with(with_plates(lunch([dish], [])))
   expect tab.attribute(css(".heat .track polyline"), "points") == points
-  expect tab.count(css(".hold")) == holds
+  expect tab.count(css(".hold")) == holds and tab.count(css(".hold.plates")) == holds - 1
 }
 
 test "one pan fills a quarter of a lane of four burners" {
