@@ -33,8 +33,9 @@ All of a browser's tabs share one plan. A form asks before it's saved over anoth
 | A dish's steps stay in order. | No dish has a step that starts before an earlier one ends, or that ends after dinner. New times are checked on every change, and refused if they'd break that. | That a saved dish which is out of order isn't read. |
 | A step lands where it's put. | It does, or else as late as the rest of its dish allows. The dish's other steps move only if they're pushed, or are joined to it by steps that can't wait. Other dishes stay put. A dish ignores a move just when it would reach back over a week. While its dish stays on the timeline, a drag is rounded by two minutes at most, and not at all if the step is put back where it was. | Turning the pointer's place, a key or a typed time into a minute, and that the move goes to the step that you see. |
 | Dishes share the oven only when they fit and their ranges overlap, with time to change the heat. | A plan in which no clash is found never gives you two jobs at once, or needs more burners or shelves than you have. It never needs two ranges at once that have no temperature in common, or needs the oven to heat or cool faster than it can. That counts every moment of every oven step, apart from the change between two of a dish's own steps. Every clash names at least one step. | That there are no false alarms: on generated plans, heats clash just when no turns of the dial could suit every dish. How much room each size of dish counts for, and which times and steps each clash names. |
-| Following the list gives every dish its range. | If no heats clash and you work the dial as the list says, the oven is within each step's range at every minute of it, apart from the change between two of a dish's own steps. It's never off or still preheating with a dish in it, and the list never gives it two settings in one minute. | That the rehearsal and the heat lane show the same oven, and the degrees that are printed for each mark of the dial. That the oven goes off with the last dish and through a long gap, and isn't turned without need. |
-| A plan with no clash never needs you while you're away. | On any day of any away time, no line of the list but dinner and your leavings falls strictly between your leaving and your return. No step needs your hands or a burner then. Unless the oven may stay on, nothing is in it, and the last line for its dial switched it off. Each such clash names at least one step. | That there are no false alarms, and which steps are named: on generated plans, both match a check of the list minute by minute. The shading, the rehearsal and the list's lines for leaving. |
+| Following the list gives every dish its range. | If no heats clash and you work the dial as the list says, the oven is within each step's range at every minute of it, apart from the change between two of a dish's own steps. It's never off or still preheating with a dish in it, and the list never gives it two settings in one minute. | That the rehearsal and the heat lane show the same oven, and the degrees that are printed for each mark of the dial. That the oven goes off through a long gap, and with the last dish unless it's kept on for the plates, and isn't turned without need. |
+| The oven stays on for the plates only when it should. | The list has a line for the plates in a minute just when you've ticked them, the last oven step ends in that minute, and that's before dinner by two hours at most. It then switches the oven off at dinner. Ticked or not, if no heats clash, the last line for the dial switches the oven off, by dinner. | That the tick changes no other line and moves no step, the line's words, and that switching off comes before serving. The fall that the heat lane and the rehearsal show. |
+| A plan with no clash never needs you while you're away. | On any day of any away time, no line of the list but dinner and your leavings falls strictly between your leaving and your return. No step needs your hands or a burner then. Unless the oven may stay on, nothing is in it, and the last line for its dial switched it off. That covers the plates too. Each such clash names at least one step. | That there are no false alarms, and which steps are named: on generated plans, both match a check of the list minute by minute. The shading, the rehearsal and the list's lines for leaving. |
 | The list has every step exactly once, at its time. | The list that the page is given has each step once, at that step's start, and is in order of time. | That the page and its printout show that list, with the same clock times as the timeline. |
 | The list takes each dish out once, on time. | A step in the oven or on a burner has exactly one line that takes the dish out or off, at the step's end and before any step that begins then. It has none if the dish's next step goes straight on in the same place, and no other step has one. | The lines' words, and the order of the other lines within a minute. |
 | It shows what will go cold. | A step is reported exactly when its result sits for longer than it can wait. | The minutes and the sentences that are shown. |
@@ -65,7 +66,7 @@ You can still act in the minute that you leave, and in the minute that you retur
 - a step needs your hands or a burner for any of that time;
 - the oven is on for any of that time, even empty or preheating, unless you've ticked "The oven may stay on".
 
-Each away time is judged by itself, and gives one clash at most each time that you leave. The clash names every step at fault. For the dial or an empty oven that's the next oven step to begin, or all that begin in that minute. Switching off is put down to the dish that comes out then, and not to a later one. The dial's lines stay where they'd be with no away times.
+Each away time is judged by itself, and gives one clash at most each time that you leave. The clash names every step at fault. For the dial or an empty oven that's the next oven step to begin, or all that begin in that minute. Switching off is put down to the dish that comes out then, and not to a later one. Anything to do with the plates is put down to the last dish out. The dial's lines stay where they'd be with no away times.
 
 The timeline shades each away time, but doesn't grow to reach one. The rehearsal says that you're away from the minute that you leave, up to the one in which you're back. The list has a line for each leaving from its first minute until before dinner, after that minute's other lines.
 
@@ -74,7 +75,7 @@ The timeline shades each away time, but doesn't grow to reach one. The rehearsal
 It's sure to clear every clash if each dish fits the oven, and this sum works out:
 
 1. Give each dish the time of its steps. For each bake, add a preheating and the longest change of heat, which come to 75 minutes in the usual kitchen.
-2. Take the stretches at home, in the week before dinner, that are at least as long as the longest dish.
+2. Take the stretches at home, in the week before dinner, that are at least as long as the longest dish. If you've ticked the plates, and warming them for the whole two hours would clash with an away time, count only up to 2 hours and 1 minute before dinner.
 3. Take that dish's time off all of them but one. What's left has to be enough for all the dishes together.
 
 So with only a night's sleep from 11:00 PM to 7:30 AM, a single dish is sure of room if its time comes to 15½ hours at most. That's only tested, on generated meals of up to 48 steps. Beyond it the button often finds room, but may not.
