@@ -28,33 +28,46 @@ All of a browser's tabs share one plan. A form asks before it's saved over anoth
 
 ## The rules
 
+The proofs cover how a plan is worked out. What you see and do on the page is only tested: its words, clock times and degrees, the timeline, the rehearsal, the printout, dragging, scrolling, the forms and their questions, Undo and saving. So is that the page always comes to an answer, without stalling or failing.
+
 | Rule | Proved, for every plan | Only tested |
 |-|-|-|
-| A dish's steps stay in order. | No dish has a step that starts before an earlier one ends, or that ends after dinner. New times are checked on every change, and refused if they'd break that. | That a saved dish which is out of order isn't read. |
-| A step lands where it's put. | It does, or else as late as the rest of its dish allows. The dish's other steps move only if they're pushed, or are joined to it by steps that can't wait. Other dishes stay put. A dish ignores a move just when it would reach back over a week. While its dish stays on the timeline, a drag is rounded by two minutes at most, and not at all if the step is put back where it was. | Turning the pointer's place, a key or a typed time into a minute, and that the move goes to the step that you see. |
-| Dishes share the oven only when they fit and their ranges overlap, with time to change the heat. | A plan in which no clash is found never gives you two jobs at once, or needs more burners or shelves than you have. It never needs two ranges at once that have no temperature in common, or needs the oven to heat or cool faster than it can. That counts every moment of every oven step, apart from the change between two of a dish's own steps. Every clash names at least one step. | That there are no false alarms: on generated plans, heats clash just when no turns of the dial could suit every dish. How much room each size of dish counts for, and which times and steps each clash names. |
-| Following the list gives every dish its range. | If no heats clash and you work the dial as the list says, the oven is within each step's range at every minute of it, apart from the change between two of a dish's own steps. It's never off or still preheating with a dish in it, and the list never gives it two settings in one minute. | That the rehearsal and the heat lane show the same oven, and the degrees that are printed for each mark of the dial. That the oven goes off through a long gap, and with the last dish unless it's kept on for the plates, and isn't turned without need. |
-| The oven stays on for the plates only when it should. | The list has a line for the plates in a minute just when you've ticked them, the last oven step ends in that minute, and that's before dinner by two hours at most. It then switches the oven off at dinner. Ticked or not, if no heats clash, the last line for the dial switches the oven off, by dinner. | That the tick changes no other line and moves no step, the line's words, and that switching off comes before serving. The fall that the heat lane and the rehearsal show. |
-| A plan with no clash never needs you while you're away. | On any day of any away time, no line of the list but dinner and your leavings falls strictly between your leaving and your return. No step needs your hands or a burner then. Unless the oven may stay on, nothing is in it, and the last line for its dial switched it off. That covers the plates too. Each such clash names at least one step. | That there are no false alarms, and which steps are named: on generated plans, both match a check of the list minute by minute. The shading, the rehearsal and the list's lines for leaving. |
-| The list has every step exactly once, at its time. | The list that the page is given has each step once, at that step's start, and is in order of time. | That the page and its printout show that list, with the same clock times as the timeline. |
-| The list takes each dish out once, on time. | A step in the oven or on a burner has exactly one line that takes the dish out or off, at the step's end and before any step that begins then. It has none if the dish's next step goes straight on in the same place, and no other step has one. | The lines' words, and the order of the other lines within a minute. |
-| It shows what will go cold. | A step is reported exactly when its result sits for longer than it can wait. | The minutes and the sentences that are shown. |
+| A dish's steps stay in order. | No step starts before an earlier one of its dish ends, or ends after dinner. New times are checked on every change, and refused if they'd break that. | That a saved dish which is out of order isn't read. |
+| A step lands where it's put. | It lands there, or else as late as the rest of its dish allows. The dish's other steps move only if they're pushed, or are joined to it by steps that can't wait. Other dishes stay put. A move is ignored only if it would reach back over a week. A drag that keeps the dish on the timeline is rounded by two minutes at most, and not at all if you put the step back. | That the move goes to the step and the minute that you chose. Where steps go when you change a dish in its form. |
+| Dishes share the oven only when they fit and their ranges overlap, with time to change the heat. | A plan with no clash never gives you two jobs at once, or needs more burners or shelves than you have. It never needs two ranges at once that have no temperature in common, or needs the oven to heat or cool faster than it can. Every clash names at least one step. | How much room each size of dish counts for, and which times and steps a clash names. That heats clash only when an oven that's left on couldn't suit every dish. They can clash although switching off and preheating again would do. |
+| Following the list gives every dish its range. | If no heats clash and you work the dial as the list says, the oven is within each step's range for every minute of it. It's never off or still preheating with a dish in it. The list never gives it two settings in one minute, and leaves it switched off by dinner. | That the dial isn't turned without need. That the oven goes off through a long gap, and with the last dish unless it's kept on for the plates. |
+| The oven stays on for the plates only when it should. | The list has you warm the plates only if you've ticked them, and the last oven step ends before dinner, by two hours at most. Then it always does, as that step ends, and it switches the oven off at dinner. | That the tick changes no other line and moves no step, and that switching off comes before serving. |
+| A plan with no clash never needs you while you're away. | After the minute that you leave and before the one that you're back, the list asks nothing of you, though dinner may fall then. No step needs your hands or a burner while you're gone. Unless the oven may stay on, it's empty and the list has switched it off, even if you've ticked the plates. | That an away time clashes only when it should, and which steps it names. The list's lines for leaving. |
+| The list has every step exactly once, at its time. | Each step is listed once, at its start, and the list is in order of time. | |
+| The list takes each dish out once, on time. | A step in the oven or on a burner has exactly one line that takes the dish out or off. That's at the step's end, before any step that begins then. There's none if the dish's next step goes straight on in the same place, and no other step has one. | The order of the other lines within a minute. |
+| It shows what will go cold. | A step is reported exactly when its result sits for longer than it can wait. | The number of minutes that's reported. |
 
-The oven in these proofs changes heat at exactly the kitchen's rates. It's ready after the kitchen's preheating time, provided that it hasn't been on yet, or has been off for long enough to fall from 500°F to 200°F. Nothing is promised about its heat while heats clash, even for a step that isn't marked as clashing.
+What's proved about the oven's heat has three limits:
 
-**Sort it out for me** changes only the steps' times. It keeps the kitchen, the time of dinner, the away times, every name, and what each step is and needs. If it changes anything, the plan then has fewer steps in clashes, or as many and fewer minutes of waiting too long, so it may let something go cold to clear a clash. A step counts once for each clash that it's in. That's proved, though counting those steps and minutes is only tested.
+- It's about an oven that changes heat at exactly the kitchen's rates. That oven is ready after the preheating time if it hasn't been on yet, or has been off for long enough to fall from 500°F to 200°F.
+- It leaves out the minutes in which a dish stays in while the heat changes between two of its own steps.
+- It promises nothing while any heats clash, even for a step that isn't marked as clashing.
 
-Where a step that can't wait at all ends just as its dish's next step begins, the button leaves them joined, even if more waiting then falls elsewhere. The one exception is a run of joined steps that, cooked alone, leaves no time for its own change of heat. That may be parted, and only between the steps whose heats clash. A dish's last step may still be moved away from dinner. This is proved: each layout that the search proposes is checked, and refused if it parts any others.
+### Sort it out for me
 
-It never leaves you one drag away from an all-clear plan. If moving one step to any minute of the week, and pushing its dish along as a drag does, would leave no clash and nothing waiting too long, then one press leaves the plan all clear. That goes for the layout that you had, and for the one that it leaves you. This is proved too.
+These are proved:
 
-Before it settles for something waiting too long, it tries making ahead each dish whose last step can wait any time. It sets all of those aside, and sorts the rest as a press would. Then it slides each one earlier, whole, just until nothing is in its way, and takes that layout if it's better. A dish's own waits are closed up first if that leaves less waiting too long, or if it wouldn't fit in the week otherwise. One that still doesn't fit is sorted with the rest, by a shorter search. This can double the time of a press. It's all only tested: on generated meals, adding dishes that keep, and that are all clear by themselves, never leaves more waiting too long, if there's room for them at home.
+- **It changes only the steps' times.** It keeps the kitchen, the time of dinner, the away times, every name, and what each step is and needs.
+- **It never makes a plan worse.** If it changes anything, fewer steps are in clashes, or as many with fewer minutes of waiting too long. So it may let something go cold to clear a clash. A step counts once for each clash that it's in. Counting those steps and minutes is only tested.
+- **It never leaves you one drag from all clear.** If moving one step to any minute of the week, as a drag would, leaves no clash and nothing waiting too long, then one press leaves the plan all clear. That goes for the layout that you had, and for the one that it leaves you.
 
-That's the limit of what it's sure to try. Anything else that takes two or more drags, such as making ahead a dish that keeps for only a day, is left to a search that makes small changes at random. So it can leave something waiting although a better layout exists, and a second press may find that.
+This is checked on every press, though the check itself is only tested:
 
-With no away times, one press gets every step out of its clashes, apart from any that's too big for the oven, if all the steps would fit in a week one after another, with the longest change of heat for each bake. That's only tested: through the button on generated meals of up to 48 steps, and through its search on far larger ones whose dishes all fit. It's proved that the button leaves no clash if its search left none. Its message names each kind of trouble that's left.
+- **It leaves joined steps joined.** A step is joined to its dish's next one if it can't wait at all, and ends just as that begins. They stay that way even if more waiting then falls elsewhere. The one exception is a run of joined steps that, cooked alone, leaves no time for its own change of heat. That may be parted, and only between the steps whose heats clash. A dish's last step may still be moved away from dinner.
 
-The proofs are about calls that return. The drawing, dragging, scrolling, forms, questions, Undo and saving are only tested.
+These are only tested:
+
+- **It clears the clashes if there's room.** With no away times, that's when all the steps would fit in a week one after another, with the longest change of heat for each bake. A step that's too big for the oven still clashes. The button is tested on generated meals of up to 48 steps, and its search on far larger ones. For a meal with away times, see below.
+- **It tries making dishes ahead** before it settles for something waiting too long. It sets aside each dish whose last step can wait any time, and sorts the rest. Then it slides each one earlier, whole, just until nothing is in its way, and takes that layout if it's better. A dish's own waits are closed up first if that leaves less waiting too long, or if it wouldn't fit in the week otherwise. One that still doesn't fit is sorted with the rest, by a shorter search. This can double the time of a press.
+- **Adding dishes that keep leaves no more waiting too long,** if each is all clear by itself, and there's room for them while you're at home.
+- **Its message names each kind of trouble that's left.**
+
+Anything else that takes two or more drags, such as making ahead a dish that keeps for only a day, is left to a search that makes small changes at random. So it can leave something waiting although a better layout exists, and a second press may find that.
 
 ## Away times
 
