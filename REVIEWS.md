@@ -39,3 +39,47 @@ These follow README.md, or could be what you want. Each was seen.
 2. **Is the slow press still acceptable when it's this slow?** README.md's example takes 2 seconds, but it grows with the plan. I had 22 dishes over six days, 20 of them three-step bakes that keep, with only the plates in an away time. A press froze the page for 9 to 10 seconds, against under 1 for a like meal with no away times.
 3. **Should switching off count as a way to change the heat?** Say that the oven takes 10 minutes to rise by 25°F, and preheats in 15. One dish comes out of 200°F at 11:20 AM, and another goes in at 450°F at 12:40 PM. The page says "No time to change the heat", and that the plan can't be cooked. Yet its own list switches off at 11:20 AM and preheats at 12:25 PM, which README.md's oven can do. The clash errs on the safe side.
 4. **Should opening a file ask before it replaces the kitchen?** With the untouched sample, set four shelves and tick the plates, and then open a file. Both settings give way to the file's without a word. Undo brings them back, until a reload.
+
+## 2027-01-08, a second look at the same code (8bd5df1)
+
+I found two more bugs, neither in a proved rule. The two above are still open.
+
+### What was tried
+
+All of it was on the built page in Chromium, where the first review hadn't looked.
+
+- Touch, as Chromium emulates it: taps, swipes, resting on a step, a second finger and an interrupted drag. Also double clicks and double taps on dishes' names, at seven sizes of window.
+- Typing the time of dinner and a step's time, Ctrl+Z from those fields and after a button has gone, and adding and lengthening the steps of a dish that's made ahead.
+- 500 random drags, keys, zooms and Undos, with keys pressed during drags. The list, the timeline and the saved plan always agreed.
+- About 1,000 generated meals, with a press for each that had trouble. Some had dishes of up to five heats, ovens that take 1 to 60 minutes for 25°F, and dinner at midnight. Others had a turkey that thaws for days, around sleep and work. The list kept every step, the message named the trouble that was left, and the slowest press took about 2 seconds. No clash was left in the turkey meals, or in any that had no away times and fitted a week.
+- Blocked storage, a restart of the browser, files with odd text or Windows line ends, nine locales, dark mode and its printout, and high contrast.
+
+A real phone and other browsers still haven't been tried.
+
+### Bugs
+
+**1. Lengthening a step throws away all of a dish's times, if the dish begins near the start of the week.**
+
+- Input: dinner is at 1:00 PM, in the usual kitchen, and every step can wait any time. Turkey is Thaw (5760 min) at 1:00 PM 7 days before, Brine (720) at 5:00 PM the day before, and Roast (180, 325°F) at 10:00 AM. Click Turkey, change Roast to 190 minutes, and save.
+- Right answer: Roast starts at 9:50 AM, and the other two stay where the cook put them, since there are five hours free before Roast. If the page can't keep her times, it should say so.
+- What it did: Thaw went to 9:50 PM 5 days before, nearly 57 hours later, and Brine to 9:50 PM the day before. Nothing said that they had moved. Undo brings them back, until a reload. Unlike the first review's bug 1, no step is removed.
+
+**2. Ctrl+Z after typing a time doesn't undo it, and takes back the meal's name instead.**
+
+- Input: in the sample, type "Xmas" over the meal's name and press Enter. Click the pie's "Roll and fill", type 1:00 PM as its start, and press Enter. Press Ctrl+Z once, and then click the page's background.
+- Right answer: the step goes back to 2:00 PM, and the meal is still Xmas. README.md says that Ctrl+Z undoes a change, and the move was the last one.
+- What it did: the step stayed at 1:00 PM. The name went back to "Holiday dinner", and the click saved that. The Undo button brings the name back, until a reload.
+- Typing a new time of dinner does the same. If no name has been typed, Ctrl+Z after the typed move does nothing.
+
+### For the owner to decide
+
+These follow README.md, or could be what you want. Each was seen. Dinner is at 1:00 PM.
+
+1. **Should a backward range be refused?** A new oven step offers "From 350°F, up to 375°F". Set From to 450°F, leave the other, and save. The page swaps them without a word, to 375–450°F, and the list preheats to 400°F for a dish that the cook wanted at 450°F or more.
+2. **Should the page warn of an away time that begins after dinner?** Add Asleep, from 11:00 PM to 7:30 AM, and leave the day as the form offers it, "on the day". That's the night after dinner, so a turkey that goes in at 6:00 AM gets "No clashes". The only hint is "outside the hours shown" in its lane.
+3. **How long may the oven stay on empty?** README.md says that it goes off through a long gap, but "long" grows with the cooling time. With 15 minutes to cool by 25°F, bake a pie from 8:00 AM to 8:45 AM and buns at 11:55 AM, both at 425°F. The list leaves the oven on and empty for over three hours. Church from 9:00 AM to 11:00 AM, with the oven not allowed, then clashes, although switching off would do.
+4. **Should a change to a dish move its earlier steps when there's room?** Take the first review's cake, made from 2:00 PM the day before, and be at work until 2:00 PM that day. Add a last step, Ice (10 min). It goes just before dinner, yet the other three all move 10 minutes earlier, and the plan now clashes with work.
+5. **Should two away times that touch count as one?** One can't last a whole day, so a trip has to be split, say from 9:00 AM the day before until midnight, and from midnight until 11:00 AM. A press then had the cook take a ham out of the fridge at midnight, in the middle of the trip, with "No clashes". That follows your rule about the minutes of leaving and returning.
+6. **Should the timeline follow a drag?** On a phone, drag the sample's carrots left onto the dishes' names. The timeline doesn't scroll, either then or on the drop, so the step lands out of sight. A mouse does the same in a long plan. Your earlier ticket asked for scrolling only after keys, buttons and typed times.
+7. **Is one turn of the dial better than two?** One dish is at 325°F until 11:00 AM, a second at 350–450°F from 11:30 AM, and a third joins it at 425–450°F from 12:30 PM. The list turns up to 350°F and later to 425°F, where one turn would suit them all. README.md says that the dial isn't turned without need.
+8. **Should the page open from a file?** The brief says "with no server". Opening the released index.html directly shows only "This page doesn't run from a file. Put it on a web server." Any host of plain files will do, but README.md doesn't say that one is needed.
