@@ -143,9 +143,50 @@ pub fn buns(start: Int) -> Dish { baked(start, "Buns", "Bake", 20, 350) }
 
 // It's out of the oven at 12:20 PM, and carved just in time for lunch.
 pub fn beef() -> Dish {
-  roast = Step { name: "Roast", minutes: 90, place: oven_at(325, 325) }
-  steps = [roast, Step { name: "Rest", minutes: 30 }, by_hand("Carve", 10, none)]
-  dish_of("Beef", steps)
+  dish_of("Beef", [
+    Step { name: "Roast", minutes: 90, place: oven_at(325, 325), can_wait: 0 },
+    Step { name: "Rest", minutes: 30, can_wait: 15 },
+    by_hand("Carve", 10, 10),
+  ])
+}
+
+// It fills the usual oven.
+pub fn big_pork(start: Int) -> Dish {
+  roast = Step { name: "Roast", minutes: 210, place: oven_at(325, 325, :two_shelves) }
+  starting_at(start, "Pork", [roast])
+}
+
+fn timed(name: Str, plan: [(Int, Step)]) -> Dish {
+  var dish = dish_of(name, plan.map(it => it.1))
+  if not dish.retime(plan.map(it => it.0)) { panic("the steps are in order") }
+  dish
+}
+
+// It's all made on the day before lunch.
+pub fn cake() -> Dish {
+  timed("Cake", [
+    (at(14, 0, days_before: 1), by_hand("Mix", 15, none)),
+    (at(14, 15, days_before: 1), Step { name: "Bake", minutes: 40, place: oven_at(350, 350) }),
+    (at(14, 55, days_before: 1), Step { name: "Cool", minutes: 60 }),
+  ])
+}
+
+// It's begun on the day before, and baked just in time for lunch.
+pub fn tart() -> Dish {
+  timed("Tart", [
+    (at(12, 0, days_before: 1), by_hand("Pastry", 20, none)),
+    (at(12, 20, days_before: 1), Step { name: "Chill", minutes: 30 }),
+    (at(12, 20), Step { name: "Bake", minutes: 40, place: oven_at(350, 350) }),
+  ])
+}
+
+// It begins at the very start of the week.
+pub fn frozen_turkey() -> Dish {
+  timed("Turkey", [
+    (at(13, 0, days_before: 7), Step { name: "Thaw", minutes: 5760 }),
+    (at(17, 0, days_before: 1), Step { name: "Brine", minutes: 720 }),
+    (at(10, 0), Step { name: "Roast", minutes: 180, place: oven_at(325, 325) }),
+  ])
 }
 
 pub fn with_plates(take meal: Meal) -> Meal {

@@ -1,5 +1,7 @@
-import test_tabs { css, in_row, open_tab, role }
-import ../helpers { open_with, start_times }
+import test_tabs { BrowserTab, css, in_row, open_tab, role }
+import ../helpers { open_with, start_times, verdict }
+import ../rules/dish { Dish }
+import ../rules/examples { at, beef, big_pork, cake, frozen_turkey, lunch, tart }
 import ../rules/meal { Meal }
 
 with test_tabs
@@ -68,6 +70,60 @@ test "steps can be removed and put in another order" {
   tab.click("Save dish")
   expect tab.texts(css(".color-0 .step-name")) == ["Roast", "Carve", "Rest"]
   expect start_times(tab, 0) == ["1:45 PM", "4:15 PM", "4:30 PM"]
+}
+
+// Opens a lunch of these dishes, and saves a change to the last of them.
+fn changed(dishes: List<Dish>, make_change: fn(BrowserTab)) -> BrowserTab {
+  tab = open_with(lunch(dishes, []))
+  tab.click("Change {dishes[dishes.size - 1].name}")
+  make_change(tab)
+  tab.click("Save dish")
+  tab
+}
+
+fn set_minutes(tab: BrowserTab, step: Int, minutes: Int) {
+  tab.type(in_row("Step {step}", "Minutes"), "{minutes}")
+}
+
+test "a cake that's made the day before stays there when it loses a step" {
+  (step, times) = each((3, ["2:00 PM", "2:15 PM"]), (2, ["2:40 PM", "2:55 PM"]))
+  tab = changed([big_pork(at(9, 30)), cake()], form => form.click("Remove step {step}"))
+  expect start_times(tab, 1) == times.map(time => "{time} the day before")
+  expect start_times(tab, 0) == ["9:30 AM"] and verdict(tab) == ["No clashes", "Nothing goes cold"]
+}
+
+test "a new last step goes just before dinner, and moves nothing that isn't in its way" {
+  tab = changed([big_pork(at(9, 30)), cake()], form => {
+    form.click("Add a step")
+    form.type(role(:field, "Step 4"), "Ice")
+  })
+
+  expect start_times(tab, 1)
+    == ["2:00 PM the day before", "2:15 PM the day before", "2:55 PM the day before", "12:50 PM"]
+  expect start_times(tab, 0) == ["9:30 AM"]
+}
+
+test "the wait that came after a step outlasts it" {
+  tab = changed([tart()], form => form.click("Remove step 2"))
+  expect start_times(tab, 0) == ["12:00 PM the day before", "12:20 PM"]
+}
+
+test "a longer step pushes only what's in its way, and the week's start holds the first" {
+  (step, minutes, brine, roast) = each(
+    (3, 190, "5:00 PM", "9:50 AM"),
+    (3, 500, "4:40 PM", "4:40 AM"),
+    (1, 5770, "5:00 PM", "10:00 AM"),
+  )
+
+  tab = changed([frozen_turkey()], form => set_minutes(form, step, minutes))
+  expect start_times(tab, 0) == ["1:00 PM 7 days before", "{brine} the day before", roast]
+}
+
+test "a dish with no waits is still ready just at dinner" {
+  expect start_times(changed([beef()], form => set_minutes(form, 3, 5)), 0)
+    == ["10:55 AM", "12:25 PM", "12:55 PM"]
+  expect start_times(changed([beef()], form => form.click("Remove step 2")), 0)
+    == ["11:20 AM", "12:50 PM"]
 }
 
 test "removing a dish lets go of its step, and can be undone" {
