@@ -69,6 +69,17 @@ These are only tested:
 
 Anything else that takes two or more drags, such as making ahead a dish that keeps for only a day, is left to a search that makes small changes at random. So it can leave something waiting although a better layout exists, and a second press may find that.
 
+## Changing a dish
+
+When you add or remove steps, change their minutes or put them in another order, no other dish moves, and:
+
+- A step that led to what now follows it, a step or dinner, with no waiting on the way, still goes straight on to it.
+- Any other step ends when it did, or earlier only as far as the next one pushes it.
+- A new step goes just before what follows it.
+- If the dish would then reach back over a week, it begins at the week's start, and pushes its later steps only as far as it must.
+
+Steps in another order go by the same rules. One that you put ahead of a step that used to come before it didn't lead to that step, so it ends when it did or is pushed earlier.
+
 ## Away times
 
 An away time has a name, a time of leaving, a time of return and a day, which is every day or the one that you leave on. A return that's earlier than the leaving is on the next day. It stays at its clock times when dinner moves, and adding one moves no step. A blank name is refused, and so are two equal times.

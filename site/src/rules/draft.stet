@@ -1,5 +1,5 @@
 // A dish while it's being edited, when it may be half filled in.
-import ./dish { Dish, Minutes, Place, Room, Step, Wait }
+import ./dish { Dish, Minutes, Place, Room, Step, Wait, longest_plan }
 import ./heat { Heat, Range }
 
 pub table Spot | label: Str {
@@ -9,7 +9,7 @@ pub table Spot | label: Str {
 }
 
 // The oven's fields are kept whatever the spot, so that trying another spot doesn't lose them.
-// `wait` isn't edited. It carries the cook's layout through an edit.
+// `origin` isn't edited. It's the step's position in the original dish, or none if it's new.
 pub data DraftStep {
   key id: Int,
   name: Text = "",
@@ -20,10 +20,10 @@ pub data DraftStep {
   high: Heat = 7,
   room: Room = :one_shelf,
   can_wait: Wait? = 15,
-  wait: Int = 0,
+  origin: Size? = none,
 }
 
-pub data Draft { name: Text, emoji: Text, steps: List<DraftStep> }
+pub data Draft { name: Text, emoji: Text, steps: List<DraftStep>, original: Dish? = none }
 
 pub type Mistake = no_name | name_taken | no_steps | unfinished_step(number: Int) | too_long
 
@@ -33,20 +33,12 @@ pub fn Draft.blank() -> Draft {
 
 pub fn Draft.of(dish: Dish) -> Draft {
   steps = List.filled_by(dish.steps.size, index => draft_step(dish, index))
-  Draft { name: dish.name, emoji: dish.emoji, steps }
+  Draft { name: dish.name, emoji: dish.emoji, steps, original: dish }
 }
 
 fn draft_step(dish: Dish, index: Size) -> DraftStep {
   Step { name, minutes, needs_hands, place, can_wait } = dish.steps[index]
-  plain = DraftStep {
-    id: index,
-    name,
-    minutes,
-    needs_hands,
-    can_wait,
-    wait: dish.wait_after(index),
-  }
-
+  plain = DraftStep { id: index, name, minutes, needs_hands, can_wait, origin: index }
   match place {
     :counter => plain
     :burner => DraftStep { ..plain, spot: :burner }
@@ -74,11 +66,31 @@ pub fn Draft.finish(self, other_names: [Text]) -> Dish fails Mistake {
   }
 
   var dish = Dish(name, @emoji, steps) else fail Mistake.too_long
-
-  // If the old waits no longer fit in a week, the dish goes without them.
-  starts = List.filled_by(steps.size, i => dish.starts[i] - @steps[i..].sum(step => step.wait))
-  dish.retime(starts)
+  dish.retime(@kept_starts(steps))
   dish
+}
+
+// Works back from dinner. A step goes straight on to the next unless it keeps its old end, and
+// always leaves room in the week for those before it.
+fn Draft.kept_starts(self, steps: [Step]) -> List<Int> {
+  var starts = List.filled(steps.size, 0)
+  for i, step in reverse steps {
+    deadline = starts.get(i + 1) else 0
+    end = min(@kept_end(i) else deadline, deadline)
+    starts[i] = max(end - step.minutes, steps[..i].sum(it => it.minutes) - longest_plan)
+  }
+
+  starts
+}
+
+// When a step used to end, unless it's new, or led to what now follows it with no waiting.
+fn Draft.kept_end(self, index: Size) -> Int? {
+  (dish, origin) = (try @original, try @steps[index].origin)
+  next: Size? = if index + 1 < @steps.size { @steps[index + 1].origin } else { dish.steps.size }
+  had_no_wait = next is some(to)
+    and origin < to
+    and every i in origin..to { dish.wait_after(i) == 0 }
+  if had_no_wait { none } else { dish.end(origin) }
 }
 
 fn DraftStep.finish(self) -> Step? {

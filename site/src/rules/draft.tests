@@ -1,4 +1,3 @@
-import ./dish { longest_plan }
 import ./examples { Sketch, single, sketched }
 
 test "a dish that's opened and saved is unchanged, times and all" (sketches: List<Sketch>) {
