@@ -45,7 +45,7 @@ pub Step is Json
 pub Dish is Json
 
 // Each step ends before any later one starts, and all of them end by dinner.
-fn are_in_order(steps: [Step], starts: [Int]) -> Bool {
+pub fn are_in_order(steps: [Step], starts: [Int]) -> Bool {
   claim result
     == (starts.size == steps.size and every i in 0..steps.size {
       -longest_plan <= starts[i]
@@ -65,9 +65,15 @@ fn are_in_order(steps: [Step], starts: [Int]) -> Bool {
 // Lays the steps out backward from dinner. Returns none if there are no steps, or if they take
 // longer than a plan can be.
 pub fn Dish.new(name: Str, emoji: Str, steps: [Step]) -> Dish? {
+  claim if result is some(dish) {
+    dish.steps == steps and dish.work_before(steps.size) <= longest_plan
+  }
+
   starts = pulled_back(steps, List.filled(steps.size, 0))
   if steps.is_empty() or not are_in_order(steps, starts) { return none }
-  Dish { name, emoji, steps, starts }
+  dish = Dish { name, emoji, steps, starts }
+  proof work_fits(dish, steps.size)
+  dish
 }
 
 // Works back from dinner, and starts each step earlier than was wished if it wouldn't end in time.

@@ -1,5 +1,5 @@
 // A dish while it's being edited, when it may be half filled in.
-import ./dish { Dish, Minutes, Place, Room, Step, Wait, longest_plan }
+import ./dish { Dish, Minutes, Place, Room, Step, Wait, are_in_order, longest_plan }
 import ./heat { Heat, Range }
 
 pub table Spot | label: Str {
@@ -55,6 +55,11 @@ pub fn Draft.add_step(edit self) -> Int {
 
 // The list tells dishes apart by name, so this one's can't be among `other_names`.
 pub fn Draft.finish(self, other_names: [Text]) -> Dish fails Mistake {
+  claim if succeeds {
+    result.steps.size == @steps.size
+      and every i in 0..@steps.size { @is_in_place(result.steps, result.starts, i) }
+  }
+
   name = @name.trim()
   if name.is_empty() { fail Mistake.no_name }
   if other_names.has(name) { fail Mistake.name_taken }
@@ -70,13 +75,33 @@ pub fn Draft.finish(self, other_names: [Text]) -> Dish fails Mistake {
   dish
 }
 
+// A step is where the rules for changing a dish put it. It ends later than it did only to go
+// straight on, or because the steps before it fill the week right from its start.
+spec fn Draft.is_in_place(self, steps: [Step], starts: [Int], index: Size) -> Bool {
+  require index < @steps.size and @steps.size == steps.size == starts.size
+
+  (end, next_start) = (starts[index] + steps[index].minutes, starts.get(index + 1) else 0)
+  old_end = @end_to_keep(index) else return end == next_start
+  is_pushed = starts[index] == steps[..index].sum(it => it.minutes) - longest_plan
+  end == min(old_end, next_start) or (end > old_end and is_pushed)
+}
+
 // Works back from dinner. A step goes straight on to the next unless it keeps its old end, and
 // always leaves room in the week for those before it.
 fn Draft.kept_starts(self, steps: [Step]) -> List<Int> {
+  proved require steps.size == @steps.size and steps.sum(it => it.minutes) <= longest_plan
+  claim are_in_order(steps, result)
+  claim every i in 0..steps.size { @is_in_place(steps, result, i) }
+
   var starts = List.filled(steps.size, 0)
   for i, step in reverse steps {
+    invariant starts.size == steps.size
+    invariant (starts.get(i) else 0) >= steps[..i].sum(it => it.minutes) - longest_plan
+    invariant every j in i..steps.size { @is_in_place(steps, starts, j) }
+    invariant are_in_order(steps[i..], starts[i..])
+
     deadline = starts.get(i + 1) else 0
-    end = min(@kept_end(i) else deadline, deadline)
+    end = min(@end_to_keep(i) else deadline, deadline)
     starts[i] = max(end - step.minutes, steps[..i].sum(it => it.minutes) - longest_plan)
   }
 
@@ -84,7 +109,7 @@ fn Draft.kept_starts(self, steps: [Step]) -> List<Int> {
 }
 
 // When a step used to end, unless it's new, or led to what now follows it with no waiting.
-fn Draft.kept_end(self, index: Size) -> Int? {
+fn Draft.end_to_keep(self, index: Size) -> Int? {
   (dish, origin) = (try @original, try @steps[index].origin)
   next: Size? = if index + 1 < @steps.size { @steps[index + 1].origin } else { dish.steps.size }
   had_no_wait = next is some(to)

@@ -145,6 +145,8 @@ pub fn Meal.has_distinct_names(self) -> Bool {
 
 // A dish is found by its name, since another tab may have moved it while it was being edited.
 pub fn Meal.put_dish(edit self, dish: Dish, replacing: Text? = none) {
+  claim every i, other in old @dishes { other.name == replacing or identical(@dishes[i], other) }
+
   match @dishes.find_where(other => other.name == replacing) {
     some(index) => @dishes[index] = dish
     none => @dishes.push(dish)
