@@ -110,6 +110,13 @@ pub const church = Away {
   oven_may_stay_on: true,
 }
 
+pub const station = Away {
+  name: "Station",
+  leaves_at: 12 * 60 + 25,
+  returns_at: 12 * 60 + 45,
+  day: 0,
+}
+
 pub const asleep = Away { name: "Asleep", leaves_at: 23 * 60, returns_at: 7 * 60 + 30, day: none }
 
 // A meal that's served at 1:00 PM.

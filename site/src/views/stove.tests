@@ -1,6 +1,6 @@
 import test_tabs { css, open_tab, wait }
 import ../helpers { drawn_times, open_with }
-import ../rules/examples { at, beef, church, lunch, pork, with_plates }
+import ../rules/examples { at, beef, church, lunch, pork, station, with_plates }
 
 with test_tabs
 
@@ -55,4 +55,12 @@ test "the oven cools for the plates and stays on until dinner, with no shelf or 
   expect readouts == ["325°F", "↓ 200°F", "↓ 200°F", "↓ 200°F", "200°F", "200°F", "Off"]
   tab.type("Time to look at", "{at(12, 30)}")
   expect tab.texts(css(".rehearsal dd")) == ["Free", "Nothing", "Nothing"]
+}
+
+test "the oven goes off with the last dish, if the plates give way to an away time" {
+  tab = open_with(with_plates(lunch([beef()], [station])))
+  for minute in [at(12, 20), at(12, 30), at(12, 59)] {
+    tab.type("Time to look at", "{minute}")
+    expect tab.texts(css(".readout")) == ["Off"]
+  }
 }

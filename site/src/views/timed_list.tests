@@ -1,9 +1,10 @@
-import test_tabs { css, open_tab }
+import test_tabs { BrowserTab, css, open_tab }
 import ../helpers { open_with, orders, verdict }
 import ../recipes
 import ../rules/examples {
-  asleep, at, bread, church, lunch, oven_at, pork, single, baked, beef, buns, with_plates,
+  asleep, at, bread, church, lunch, oven_at, pork, single, baked, beef, buns, with_plates, station,
 }
+import ../rules/away { Away }
 import ../rules/dish { Dish }
 import ../rules/heat { Scale }
 
@@ -115,6 +116,10 @@ fn dial_lines(dishes: List<Dish>, scale: Scale = :fahrenheit) -> List<Text> {
   meal.kitchen.scale = scale
   tab = open_with(meal)
   expect verdict(tab)[0] == "No clashes"
+  oven_orders(tab)
+}
+
+fn oven_orders(tab: BrowserTab) -> List<Text> {
   orders(tab).filter(it => it.contains(" the oven "))
 }
 
@@ -146,4 +151,46 @@ test "the plates' line is the same if the oven is at their heat already, and fol
   expect dial_lines([meringue])[1] == "12:00 PM {plates}"
   expect dial_lines([meringue], scale: :celsius)[1]
     == "12:00 PM Set the oven to 90°C to warm the plates"
+}
+
+test "the plates give way to an away time, and the list and its printout say so" {
+  tab = open_with(lunch([beef()], [station]))
+  expect tab.count(css(".cold-plates")) == 0
+  for target in ["Kitchen", "Warm the plates in the oven", "Save kitchen"] { tab.click(target) }
+  expect verdict(tab) == ["No clashes", "Nothing goes cold"]
+  tab.set_printing(each(false, true))
+  expect oven_orders(tab)[1..] == ["12:20 PM {off}"]
+  expect tab.texts(css(".cold-plates, .warning-line, .flag"))
+    == ["The plates aren't warmed, because you're away from 12:25 PM until 12:45 PM: Station."]
+}
+
+test "the plates are warmed while the cook is away, if the oven may stay on" {
+  tab = open_with(with_plates(lunch([beef()], [Away { ..station, oven_may_stay_on: true }])))
+  expect verdict(tab) == ["No clashes", "Nothing goes cold"] and tab.count(css(".cold-plates")) == 0
+  expect oven_orders(tab)[1..] == ["12:20 PM {plates}", "1:00 PM {off}"]
+}
+
+test "the plates are skipped just if the oven can't be left on, or be switched off at dinner" {
+  (from, to, oven_may_stay_on, are_warmed) = each(
+    (at(12, 30), at(13, 20), true, false),
+    (at(12, 59), at(13, 1), true, false),
+    (at(12, 30), at(13, 0), true, true),
+    (at(11, 30), at(11, 31), false, false),
+    (at(12, 59), at(13, 0), false, false),
+    (at(10, 0), at(10, 55), false, true),
+    (at(13, 0), at(13, 30), false, true),
+  )
+
+  away = Away { ..station, leaves_at: 13 * 60 + from, returns_at: 13 * 60 + to, oven_may_stay_on }
+  tab = open_with(with_plates(lunch([buns(at(11, 10))], [asleep, away])))
+  expect verdict(tab) == ["No clashes", "Nothing goes cold"]
+  expect tab.count(css(".cold-plates"), showing: "Station") == Int(not are_warmed)
+  expect oven_orders(tab)[1..]
+    == if are_warmed { ["11:30 AM {plates}", "1:00 PM {off}"] } else { ["11:30 AM {off}"] }
+}
+
+test "no away time is blamed for plates that wouldn't be warmed anyway" {
+  tab = open_with(with_plates(lunch([buns(at(10, 0))], [station])))
+  expect verdict(tab) == ["No clashes", "Nothing goes cold"] and tab.count(css(".cold-plates")) == 0
+  expect oven_orders(tab)[1..] == ["10:20 AM {off}"]
 }

@@ -1,6 +1,6 @@
 import test_tabs { BrowserTab, css, open_blank_tab, open_tab, wait }
 import ../helpers { drawn_times, open_with, start_times }
-import ../rules/examples { at, beef, buns, feast, ham, lunch, single, with_plates }
+import ../rules/examples { at, beef, buns, feast, ham, lunch, single, station, with_plates }
 import ../rules/meal { Meal }
 
 with test_tabs
@@ -43,6 +43,12 @@ test "the heat lane falls for the plates at the kitchen's rate, as far as it get
   tab = open_with(with_plates(lunch([dish], [])))
   expect tab.attribute(css(".heat .track polyline"), "points") == points
   expect tab.count(css(".hold")) == holds and tab.count(css(".hold.plates")) == holds - 1
+}
+
+test "the heat lane ends with the last dish, if the plates give way to an away time" {
+  tab = open_with(with_plates(lunch([beef()], [station])))
+  expect tab.attribute(css(".heat .track polyline"), "points") == "-145,18 -130,8 -40,8 -40,18"
+  expect tab.texts(css(".hold")) == ["325°F"]
 }
 
 test "one pan fills a quarter of a lane of four burners" {
