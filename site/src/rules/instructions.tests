@@ -70,19 +70,29 @@ test "away times add a line for each leaving, last in its minute, and change no 
 }
 
 type Early = Int where 0 <= it <= 150
+type FewOutings = List<Outing> where it.size <= 3
+
+// She's out for a minute of the warming and the oven may not stay on, or on both sides of dinner.
+fn spoils_plates(absence: Absence, last_out: Int) -> Bool {
+  is_out = List.filled_by(1 - last_out, i => absence.from <= -i < absence.to)
+  (is_out[0] and is_out[1]) or (is_out[1..].has(true) and not absence.oven_may_stay_on)
+}
 
 // This goes for plans with clashes too.
-test "the plates take the place of the last switching off, if it's in the last two hours" (
+test "the plates replace a last switching off in the last two hours, unless they give way" (
   dishes: List<List<Sketch>>,
+  outings: FewOutings,
   kitchen: Kitchen,
   minutes_early: Early,
 ) {
   var meal = Meal { ..sketched(dishes), kitchen: Kitchen { ..kitchen, warms_plates: false } }
+  meal = with_outings(meal, each([], outings))
   for edit dish in meal.dishes { dish.retime(dish.starts.map(start => start - minutes_early)) }
   var wanted = list(meal)
   expect wanted.all(line => line.action is not :warm_plates)
   if meal.bookings().filter(it => it.place is :oven(_, _)).map(it => it.end).max() is some(out)
-      and -120 <= out < 0 {
+      and -120 <= out < 0
+      and not meal.absences().any(absence => spoils_plates(absence, out)) {
     off = wanted.find(Instruction { at: out, action: :switch_off }) else panic("it goes off")
     wanted[off].action = :warm_plates
     before_serving = wanted.size - 1

@@ -307,11 +307,13 @@ test "a bake that ends after the cook is back spares the others from giving way 
   expect trouble(sorted_out) == (0, 0) and sorted_out.dishes[..2] == meal.dishes[..2]
 }
 
-test "the plates make no difference to a press for a cook who stays at home" (
+test "the plates make no difference to the clashes, or to a press" (
   dishes: FewDishes,
+  outings: FewOutings,
   seed: u64,
 ) {
-  meal = sketched(dishes)
+  meal = with_outings(sketched(dishes), each([], outings))
+  expect clashes.in_meal(with_plates(meal)) == clashes.in_meal(meal)
   expect untangled(with_plates(meal), seed, effort: 200)
     == with_plates(untangled(meal, seed, effort: 200))
 }
