@@ -91,7 +91,7 @@ You can still act in the minute that you leave, and in the minute that you retur
 - a step needs your hands or a burner for any of that time;
 - the oven is on for any of that time, even empty or preheating, unless you've ticked "The oven may stay on".
 
-Each away time is judged by itself, and gives one clash at most each time that you leave. The clash names every step at fault. For the dial or an empty oven that's the next oven step to begin, or all that begin in that minute. Switching off is put down to the dish that comes out then, and not to a later one. Anything to do with the plates is put down to the last dish out. The dial's lines stay where they'd be with no away times.
+Each away time is judged by itself, and gives one clash at most each time that you leave. The clash names every step at fault. For the dial or an empty oven that's the next oven step to begin, or all that begin in that minute. Switching off is put down to the dish that comes out then, and not to a later one. The dial's lines stay where they'd be with no away times, apart from the plates', which give way.
 
 The timeline shades each away time, but doesn't grow to reach one. The rehearsal says that you're away from the minute that you leave, up to the one in which you're back. The list has a line for each leaving from its first minute until before dinner, after that minute's other lines.
 
@@ -100,7 +100,7 @@ The timeline shades each away time, but doesn't grow to reach one. The rehearsal
 It's sure to clear every clash if each dish fits the oven, and this sum works out:
 
 1. Give each dish the time of its steps. For each bake, add a preheating and the longest change of heat, which come to 75 minutes in the usual kitchen.
-2. Take the stretches at home, in the week before dinner, that are at least as long as the longest dish. If you've ticked the plates, and warming them for the whole two hours would clash with an away time, count only up to 2 hours and 1 minute before dinner.
+2. Take the stretches at home, in the week before dinner, that are at least as long as the longest dish.
 3. Take that dish's time off all of them but one. What's left has to be enough for all the dishes together.
 
 So with only a night's sleep from 11:00 PM to 7:30 AM, a single dish is sure of room if its time comes to 15½ hours at most. That's only tested, on generated meals of up to 48 steps. Beyond it the button often finds room, but may not.
@@ -117,7 +117,7 @@ If the meal's last oven step then ends before dinner, and no more than two hours
 
 Otherwise the tick changes nothing. The oven is never lit just for the plates, and still goes off through a long gap between bakes. The plates have no row, take no shelf and don't tie up your hands.
 
-**Away times count the plates' oven like any other.** It's a clash if you're away while it's on for them, unless it may stay on, or if you aren't there to switch it off at dinner. So ticking can make a clash. That names the step that comes out of the oven last, or all that come out in that minute, and says that the oven is on for the plates. **Sort it out for me** never unticks it. It clears such a clash by moving steps, which can mean baking too early to warm the plates, or leaving something to wait too long.
+**The plates give way to away times.** They're skipped if you'd be away while the oven is on for them and it may not stay on, or if you wouldn't be there to switch it off at dinner. The oven then goes off with the last dish. Above its first line, the list says that the plates aren't warmed and names an away time that's in the way, and so does the printout. It says nothing if they wouldn't have been warmed anyway. So ticking never makes a clash, or changes what **Sort it out for me** does.
 
 ## A dish that's baked at two heats
 

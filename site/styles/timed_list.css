@@ -4,6 +4,7 @@
 .timed-list ol { margin: 0.75rem 0 0; padding: 0; list-style: none }
 .timed-list li { margin: 0 }
 .timed-list .warning-line { margin-top: 0.5rem; color: var(--clash); font-weight: 600 }
+.timed-list .cold-plates { margin-top: 0.5rem; color: var(--away); font-style: italic }
 
 .day { break-after: avoid }
 .day h3 { margin: 0; padding: 0.9rem 0 0.3rem; font: italic 700 1.1rem var(--font-heading) }

@@ -12,7 +12,7 @@ pub fn find(absences: [Absence], bookings: [Booking], kitchen: Kitchen) -> List<
 
   var found = List<Clash>()
   if absences.is_empty() { return found }
-  firings = dial.firings(bookings, kitchen)
+  firings = dial.dish_firings(bookings, kitchen)
   for absence in absences {
     if is_free(absence, bookings, firings) { continue }
     steps = at_fault(absence, bookings, firings)
@@ -24,8 +24,8 @@ pub fn find(absences: [Absence], bookings: [Booking], kitchen: Kitchen) -> List<
 
 pub spec fn are_all_free(absences: [Absence], bookings: [Booking], kitchen: Kitchen) -> Bool {
   every absence in absences {
-    dial.firings(bookings, kitchen) returns _
-      and is_free(absence, bookings, dial.firings(bookings, kitchen))
+    dial.dish_firings(bookings, kitchen) returns _
+      and is_free(absence, bookings, dial.dish_firings(bookings, kitchen))
   }
 }
 
@@ -61,16 +61,8 @@ pub fn needs_a_turn(absence: Absence, firing: Firing) -> Bool {
     or any i in 1..firing.holds.size { absence.has(firing.holds[i - 1].end) }
 }
 
-// She can't leave the oven on for the plates, or isn't there to switch it off after them.
-pub fn rules_out_plates(absence: Absence, firing: Firing) -> Bool {
-  from = firing.plates_at else return false
-  absence.has(firing.off_at)
-    or (not absence.oven_may_stay_on and absence.meets(from, firing.off_at))
-}
-
 fn at_fault(absence: Absence, bookings: [Booking], firings: [Firing]) -> List<StepId> {
   proved require end_with_a_dish(firings, bookings)
-  proved require every firing in firings { firing.is_turned_down_in_time() }
   claim is_free(absence, bookings, firings) or not result.is_empty()
 
   var minutes = List<Int>()
@@ -78,16 +70,13 @@ fn at_fault(absence: Absence, bookings: [Booking], firings: [Firing]) -> List<St
     invariant not minutes.is_empty()
       or not is_oven_in_the_way(absence, firings[..done])
       or any booking in bookings { rules_out(absence, booking) }
-      or any it in firings { rules_out_plates(absence, it) }
 
     minutes.append(oven_minutes(absence, firing, bookings))
   }
 
   firsts_in = next_bake_starts(bookings, minutes)
-  last_out = firings.first_where(firing => rules_out_plates(absence, firing))?.plates_at
   culprits = bookings.filter(booking => {
-    is_to_blame(absence, booking, bookings)
-      or (booking.is_baked() and (firsts_in.has(booking.start) or booking.end == last_out))
+    is_to_blame(absence, booking, bookings) or (booking.is_baked() and firsts_in.has(booking.start))
   })
 
   prove every booking in bookings { not rules_out(absence, booking) or not culprits.is_empty() }
@@ -103,30 +92,23 @@ fn stays_in(booking: Booking, bookings: [Booking]) -> Bool {
   bookings.any(it => it.id.dish == booking.id.dish and it.start == booking.end and it.is_baked())
 }
 
-// The minutes that the next bake has to answer for. Switching off and warming the plates aren't
-// among them, since those are for the dish that comes out. An empty oven is looked for only at the
-// end, since any bake that begins before then is at fault already.
+// The minutes that the next bake has to answer for. Switching off isn't among them, since that's
+// for the dish that comes out. An empty oven is looked for only at the end, since any bake that
+// begins before then is at fault already.
 fn oven_minutes(absence: Absence, firing: Firing, bookings: [Booking]) -> List<Int> {
-  proved require any booking in bookings {
-    booking.is_baked() and booking.end == firing.emptied_at()
-  }
-
-  proved require firing.is_turned_down_in_time()
+  proved require any booking in bookings { booking.is_baked() and booking.end == firing.off_at }
   claim if result.is_empty() and (is_left_on(absence, firing) or needs_a_turn(absence, firing)) {
-    rules_out_plates(absence, firing) or any booking in bookings { rules_out(absence, booking) }
+    any booking in bookings { rules_out(absence, booking) }
   }
 
   var minutes = List<Int>()
   if absence.has(firing.on_at) { minutes.push(firing.on_at) }
   for i in 1..firing.holds.size {
-    turned_at = firing.holds[i - 1].end
-    if absence.has(turned_at) and not firing.is_for_plates(i) { minutes.push(turned_at) }
+    if absence.has(firing.holds[i - 1].end) { minutes.push(firing.holds[i - 1].end) }
   }
 
-  last = min(absence.to, firing.emptied_at()) - 1
-  if is_left_on(absence, firing)
-      and absence.from <= last
-      and bookings.all(it => it.demand_at(:shelves, last) == 0) {
+  last = min(absence.to, firing.off_at) - 1
+  if is_left_on(absence, firing) and bookings.all(it => it.demand_at(:shelves, last) == 0) {
     minutes.push(last)
   }
 

@@ -92,49 +92,44 @@ fn out(from: Int, to: Int) -> Away {
   Away { ..church, name: "Out", leaves_at: 13 * 60 + from, returns_at: 13 * 60 + to }
 }
 
-test "the oven can't be left on for the plates unless it's allowed" {
+test "the plates never clash with an errand, whether or not the oven may stay on" {
   errand = each(out(at(12, 20), at(12, 21)), out(at(12, 25), at(12, 50)))
-  expect named(lunch([beef()], [oven_off(errand)])).is_empty()
-  expect named(with_plates(lunch([beef()], [oven_off(errand)]))) == ["Beef: Roast"]
-  expect named(with_plates(lunch([beef()], [errand]))).is_empty()
+  expect named(with_plates(lunch([beef()], [each(errand, oven_off(errand))]))).is_empty()
 }
 
-test "the cook has to be there at dinner to switch off after the plates" {
-  (from, to, count) = each((-30, 0, 0), (-30, 1, 1), (-1, 30, 1), (0, 30, 0))
-  expect named(with_plates(lunch([buns(at(11, 0))], [out(from, to)]))).size == count
-  expect named(with_plates(lunch([buns(at(10, 39))], [out(from, to)]))).is_empty()
+test "the plates never need the cook to be there at dinner" {
+  (from, to) = each((-30, 0), (-30, 1), (-1, 30), (0, 30))
+  expect named(with_plates(lunch([buns(each(at(11, 0), at(10, 39)))], [out(from, to)]))).is_empty()
 }
 
-test "the plates are put down to what comes out last, and not to what goes in last" {
-  away = each(oven_off(out(at(12, 30), at(12, 40))), out(at(11, 59), at(12, 10)), out(-10, 10))
-  expect named(with_plates(lunch([pork(at(8, 30)), buns(at(10, 0))], [away]))) == ["Pork: Roast"]
-  expect named(with_plates(lunch([pork(at(8, 30)), buns(at(11, 40))], [out(-10, 10)])))
-    == ["Pork: Roast, Buns: Bake"]
+test "with the plates ticked, the last dish out is blamed only for its own clash" {
+  (away, blamed) = each(
+    (oven_off(out(at(12, 30), at(12, 40))), 0),
+    (out(at(11, 59), at(12, 10)), 1),
+    (out(-10, 10), 0),
+  )
+
+  expect named(with_plates(lunch([pork(at(8, 30)), buns(at(10, 0))], [away])))
+    == List.filled(blamed, Text("Pork: Roast"))
 }
 
-// Goes through an absence minute by minute, with the list as it would be with no away times.
-// If heats clash, one spell of the oven can begin before the last is over, so those are counted.
+// Goes through an absence minute by minute, with the list as it would be with no away times or
+// plates. If heats clash, one spell of the oven can begin before the last is over, so those are
+// counted.
 fn plainly_at_fault(meal: Meal, absence: Absence) -> List<StepId> {
-  lines = instructions.list(Meal { ..meal, away_times: [] })
+  kitchen = Kitchen { ..meal.kitchen, warms_plates: false }
+  lines = instructions.list(Meal { ..meal, kitchen, away_times: [] })
   bakes = meal.bookings().filter(it => it.place is :oven(_, _))
   var blamed = List<StepId>(), spells_on = 0
-
-  // Once the plates are warming, these are the steps that came out last.
-  var last_out = List<StepId>()
   for minute in lines[0].at..absence.to {
     var is_for_next_bake = false
     for line in lines.filter(it => it.at == minute) {
       if line.action is :preheat(_) { spells_on += 1 }
       if line.action is :switch_off { spells_on -= 1 }
-      if line.action is :warm_plates {
-        last_out = bakes.filter(it => it.end == minute).map(it => it.id)
-      }
-
       if minute <= absence.from { continue }
       match line.action {
         :begin(id) | :take_out(id) | :take_off(id) => blamed.push(id)
         :preheat(_) | :turn_up(_) | :turn_down(_) => is_for_next_bake = true
-        :warm_plates | :switch_off => blamed += last_out
         else => {}
       }
     }
@@ -145,8 +140,7 @@ fn plainly_at_fault(meal: Meal, absence: Absence) -> List<StepId> {
     if spells_on > 0 and not absence.oven_may_stay_on {
       inside = busy.filter(it => it.place is :oven(_, _))
       blamed += inside.map(it => it.id)
-      blamed += last_out
-      if inside.is_empty() and last_out.is_empty() { is_for_next_bake = true }
+      if inside.is_empty() { is_for_next_bake = true }
     }
 
     if is_for_next_bake {

@@ -1,8 +1,9 @@
 // Works out what to set the oven to, and when.
+import ./away { Absence }
 import ./clashes { all_heats_agree }
 import ./heat { Heat, Range, hottest }
 import ./kitchen { Kitchen }
-import ./meal { Booking }
+import ./meal { Booking, Meal }
 import ./oven { Bake, get_along }
 
 part proofs/dial
@@ -16,47 +17,52 @@ pub data Hold { start: Int, end: Int, heat: Heat } where start <= end
 pub data Firing { on_at: Int, off_at: Int, holds: List<Hold>, plates_at: Int? = none }
 
 pub const plates_heat: Heat = 0
-pub const longest_warming = 2 * 60
+const longest_warming = 2 * 60
 
-pub fn firings(bookings: [Booking], kitchen: Kitchen) -> List<Firing> {
-  claim if all_heats_agree(bookings, kitchen) { are_right_for(result, bookings, kitchen) }
-  claim if all_heats_agree(bookings, kitchen) { begin_with_a_dish(result, bookings, kitchen) }
-  claim end_with_a_dish(result, bookings)
-  claim warm_the_plates(result, bookings, kitchen)
-  claim dish_firings(bookings, kitchen) returns _
-  claim are_with_plates(result, dish_firings(bookings, kitchen), kitchen)
+// What the cook does with the oven, for the dishes and then for the plates.
+pub fn firings(meal: Meal) -> List<Firing> {
+  claim meal.bookings() returns _ and dish_firings(meal.bookings(), meal.kitchen) returns _
+  claim if all_heats_agree(meal.bookings(), meal.kitchen) {
+    are_right_for(result, meal.bookings(), meal.kitchen)
+      and begin_with_a_dish(result, meal.bookings(), meal.kitchen)
+  }
 
-  var found = dish_firings(bookings, kitchen)
-  if edit found.last() is some(last) and is_kept_on(kitchen, last.off_at) {
-    last = kept_on(last, kitchen)
+  claim end_with_a_dish(result, meal.bookings())
+  claim warm_the_plates(result, meal.bookings(), meal)
+  claim are_with_plates(result, dish_firings(meal.bookings(), meal.kitchen), meal)
+
+  var found = dish_firings(meal.bookings(), meal.kitchen)
+  if edit found.last() is some(last) and is_kept_on(meal, last.off_at) {
+    last = kept_on(last, meal.kitchen)
   }
 
   found
 }
 
 // Only the last firing can differ, and only if it's kept on.
-spec fn are_with_plates(all: [Firing], plain: [Firing], kitchen: Kitchen) -> Bool {
+spec fn are_with_plates(all: [Firing], plain: [Firing], meal: Meal) -> Bool {
   all.size == plain.size and every j, firing in plain {
-    if j == plain.size - 1 and is_kept_on(kitchen, firing.off_at) {
-      kept_on(firing, kitchen) returns _ and all[j] == kept_on(firing, kitchen)
+    if j == plain.size - 1 and is_kept_on(meal, firing.off_at) {
+      kept_on(firing, meal.kitchen) returns _ and all[j] == kept_on(firing, meal.kitchen)
     } else {
       all[j] == firing
     }
   }
 }
 
-// The plates go in just when the last dish comes out in time for them, and stay until dinner.
-pub spec fn warm_the_plates(all: [Firing], bookings: [Booking], kitchen: Kitchen) -> Bool {
+// The plates go in just when the last dish comes out in time for them, unless they give way, and
+// stay until dinner.
+pub spec fn warm_the_plates(all: [Firing], bookings: [Booking], meal: Meal) -> Bool {
   every firing in all {
     if firing.plates_at is some(at) {
-      is_kept_on(kitchen, at)
+      is_kept_on(meal, at)
         and is_last_out(bookings, at)
         and firing.off_at == 0
         and firing.is_turned_down_in_time()
     }
   }
     and every booking in bookings {
-      if is_kept_on(kitchen, booking.end) and is_last_out(bookings, booking.end) {
+      if is_kept_on(meal, booking.end) and is_last_out(bookings, booking.end) {
         all.last()?.plates_at == booking.end
       }
     }
@@ -73,8 +79,25 @@ pub spec fn is_last_out(bookings: [Booking], minute: Int) -> Bool {
 }
 
 // Whether the oven stays on for the plates, if the meal's last oven step ends at this minute.
-pub fn is_kept_on(kitchen: Kitchen, last_out: Int) -> Bool {
+pub fn is_kept_on(meal: Meal, last_out: Int) -> Bool {
+  are_plates_due(meal.kitchen, last_out)
+    and not meal.absences().any(absence => rules_out_plates(absence, last_out))
+}
+
+// An absence that the plates give way to, if they'd be warmed but for the away times.
+pub fn plates_skipped_for(meal: Meal) -> Absence? {
+  last_out = (try dish_firings(meal.bookings(), meal.kitchen).last()).off_at
+  if not are_plates_due(meal.kitchen, last_out) { return none }
+  meal.absences().first_where(absence => rules_out_plates(absence, last_out))
+}
+
+fn are_plates_due(kitchen: Kitchen, last_out: Int) -> Bool {
   kitchen.warms_plates and -longest_warming <= last_out < 0
+}
+
+// She can't leave the oven on for the plates, or isn't there to switch it off at dinner.
+pub fn rules_out_plates(absence: Absence, last_out: Int) -> Bool {
+  absence.has(0) or (not absence.oven_may_stay_on and absence.meets(last_out, 0))
 }
 
 fn kept_on(firing: Firing, kitchen: Kitchen) -> Firing {
@@ -90,14 +113,15 @@ fn kept_on(firing: Firing, kitchen: Kitchen) -> Firing {
 }
 
 // The minute at which the last dish comes out.
-pub fn Firing.emptied_at(self) -> Int { @plates_at else @off_at }
+spec fn Firing.emptied_at(self) -> Int { @plates_at else @off_at }
 
 pub fn Firing.is_for_plates(self, hold: Int) -> Bool {
   @plates_at is not none and hold == @holds.size - 1
 }
 
-// The firings as they are when no plates are warmed.
-fn dish_firings(bookings: [Booking], kitchen: Kitchen) -> List<Firing> {
+// The firings as they are when no plates are warmed. Clashes and the button go by these, since the
+// plates give way to whatever they'd clash with.
+pub fn dish_firings(bookings: [Booking], kitchen: Kitchen) -> List<Firing> {
   claim if all_heats_agree(bookings, kitchen) { are_right_for(result, bookings, kitchen) }
   claim if all_heats_agree(bookings, kitchen) { begin_with_a_dish(result, bookings, kitchen) }
   claim end_with_a_dish(result, bookings)

@@ -3,7 +3,9 @@ import ./dish { Dish }
 import ./examples { ham, oven_at, single }
 import ./meal { Meal }
 
-fn fired(dishes: List<Dish>) -> List<Firing> { firings(Meal { dishes }.bookings(), Kitchen {}) }
+fn fired(dishes: List<Dish>) -> List<Firing> {
+  dish_firings(Meal { dishes }.bookings(), Kitchen {})
+}
 
 fn in_fahrenheit(firing: Firing) -> List<(Int, Int, Int)> {
   firing.holds.map(hold => (hold.start, hold.end, 200 + 25 * hold.heat))
@@ -42,7 +44,7 @@ test "the oven stays on through a long roast, while short bakes come and go" {
 
 test "the oven stays on while a dish is in it, however slowly it changes heat" {
   kitchen = Kitchen { warming: 10, cooling: 1 }
-  all = firings(Meal { dishes: [ham(glazing: 50)] }.bookings(), kitchen)
+  all = dish_firings(Meal { dishes: [ham(glazing: 50)] }.bookings(), kitchen)
   expect all.map(in_fahrenheit) == [[(-110, -50, 325), (-10, 0, 425)]]
 }
 

@@ -1,7 +1,7 @@
 // The cook's absences as the search sees them. They're merged and in order, so that a step is
 // quickly looked up however many there are. What the search finds is checked by away_clashes.stet.
 import ./away { Absence }
-import ./dial { is_kept_on, longest_warming }
+import ./dial
 import ./heat { hottest }
 import ./instructions { dial_turns }
 import ./kitchen { Kitchen }
@@ -59,16 +59,6 @@ fn Diary.step_overrun(self, booking: Booking, lead: Int, kitchen: Kitchen) -> In
   overlap(@oven_off, start, end) else overlap(@away, end, end)
 }
 
-// If these steps would be the last out of the oven, and an absence would then be in the way of the
-// plates, returns how much earlier they'd have to be for the oven to go off instead.
-pub fn Diary.plates_overrun(self, run: [Booking], placed: [Booking], kitchen: Kitchen) -> Int? {
-  if @is_empty() or not kitchen.warms_plates { return none }
-  out = (try run.last_where(it => it.is_baked())).end
-  if not is_kept_on(kitchen, out) { return none }
-  if overlap(@oven_off, out, 0) is none and overlap(@away, 0, 0) is none { return none }
-  if placed.any(it => it.is_baked() and it.end >= out) { none } else { out + longest_warming + 1 }
-}
-
 // How far `end` is past the start of the first absence that comes between these two minutes.
 fn overlap(absences: [Absence], start: Int, end: Int) -> Int? {
   absence = try absences.get(absences.partition_point(it => it.to <= start))
@@ -79,7 +69,7 @@ fn overlap(absences: [Absence], start: Int, end: Int) -> Int? {
 pub fn Diary.faults(self, bookings: [Booking], kitchen: Kitchen) -> Int {
   if @is_empty() { return 0 }
   var count = bookings.count(booking => @step_overrun(booking, 0, kitchen) is not none)
-  for firing in dial.firings(bookings.filter(it => it.is_baked()), kitchen) {
+  for firing in dial.dish_firings(bookings.filter(it => it.is_baked()), kitchen) {
     if overlap(@oven_off, firing.on_at, firing.off_at) is not none { count += 1 }
     count += dial_turns(firing).count(line => overlap(@away, line.at, line.at) is not none)
   }

@@ -29,8 +29,8 @@ pub fn list(meal: Meal) -> List<Instruction> {
   claim are_in_order(result)
 
   // safety.stet goes on from this, to show that following the list gives every dish its range.
-  claim meal.bookings() returns _ and dial.firings(meal.bookings(), meal.kitchen) returns _
-  claim sets_the_dial(result, dial.firings(meal.bookings(), meal.kitchen))
+  claim meal.bookings() returns _ and dial.firings(meal) returns _
+  claim sets_the_dial(result, dial.firings(meal))
 
   in_order(meal, all_lines(meal))
 }
@@ -93,11 +93,11 @@ fn all_lines(meal: Meal) -> List<Instruction> {
   claim every id: StepId { times_listed(result, :begin(id)) == Int(meal.has(id)) }
   claim has_each_removal(meal, result)
   claim every line in result { is_on_time(meal, line) }
-  claim meal.bookings() returns _ and dial.firings(meal.bookings(), meal.kitchen) returns _
-  claim sets_the_dial(result, dial.firings(meal.bookings(), meal.kitchen))
+  claim meal.bookings() returns _ and dial.firings(meal) returns _
+  claim sets_the_dial(result, dial.firings(meal))
 
   (begun, removed) = (beginnings(meal), removals(meal))
-  turns = oven_settings(dial.firings(meal.bookings(), meal.kitchen))
+  turns = oven_settings(dial.firings(meal))
   dinner = Instruction { at: 0, action: :serve }
   gone = leavings(meal, (begun + turns).map(line => line.at).min() else 0)
   prove every action: Action {

@@ -157,7 +157,7 @@ test "if no heats clash, the rehearsal shows the oven that the list gives" (
   speeds: Speeds,
 ) {
   meal = baked(dishes, speeds, it => not do_heats_clash(it))
-  firings = dial.firings(meal.bookings(), meal.kitchen)
+  firings = dial.firings(meal)
   for oven in followed(meal) {
     expect dial.reading(firings, oven.moment) == readout(oven, meal.kitchen)
   }

@@ -116,7 +116,7 @@ pub fn fit(
 ) -> ignorable Int {
   var detours = 0
   loop {
-    detour = diary.overrun(run, lead, kitchen) else diary.plates_overrun(run, placed, kitchen)
+    detour = diary.overrun(run, lead, kitchen)
     if detour is not none { detours += run.size }
     minutes = detour else overrun(run, placed, kitchen) else return detours
     slide(edit run, minutes)

@@ -131,14 +131,7 @@ pub proof fn never_bakes_at_the_wrong_heat(meal: Meal, lines: [Instruction], id:
   claim if step(meal, id).place is :oven(range, _) { is_in_range(lines, meal.kitchen, range, at) }
 
   (bookings, kitchen) = (meal.bookings(), meal.kitchen)
-  warmth.bakes_in_range(
-    lines,
-    dial.firings(bookings, kitchen),
-    bookings,
-    kitchen,
-    meal.booking(id),
-    at,
-  )
+  warmth.bakes_in_range(lines, dial.firings(meal), bookings, kitchen, meal.booking(id), at)
 }
 
 // Even during its own change of heat, a dish is never in an oven that's off or still preheating.
@@ -152,15 +145,7 @@ pub proof fn never_bakes_in_a_cold_oven(meal: Meal, lines: [Instruction], id: St
   } else {
     (bookings, kitchen) = (meal.bookings(), meal.kitchen)
     before = meal.booking(StepId { ..id, step: id.step - 1 })
-    warmth.stays_on(
-      lines,
-      dial.firings(bookings, kitchen),
-      bookings,
-      kitchen,
-      before,
-      meal.booking(id),
-      at,
-    )
+    warmth.stays_on(lines, dial.firings(meal), bookings, kitchen, before, meal.booking(id), at)
   }
 }
 
@@ -175,7 +160,7 @@ pub proof fn never_two_turns_at_once(
   require a.action.is_for_the_dial() and b.action.is_for_the_dial()
   claim a == b or a.at != b.at
 
-  warmth.one_turn_at_a_time(dial.firings(meal.bookings(), meal.kitchen), meal.kitchen, a, b)
+  warmth.one_turn_at_a_time(dial.firings(meal), meal.kitchen, a, b)
 }
 
 // An oven step ends in this minute, and none ends any later.
@@ -199,7 +184,7 @@ pub proof fn never_warms_plates_unasked(meal: Meal, lines: [Instruction], at: In
   claim if is_listed { lines.has(Instruction { at: 0, action: :switch_off }) }
 
   last_out_ends_the_baking(meal, meal.bookings(), at)
-  plates_have_a_line(lines, dial.firings(meal.bookings(), meal.kitchen), at)
+  plates_have_a_line(lines, dial.firings(meal), at)
 }
 
 // She never sits down to dinner with the oven on.
@@ -210,7 +195,7 @@ pub proof fn never_forgets_the_oven(meal: Meal, lines: [Instruction]) {
   }
 
   line = lines.last_where(it => it.action.is_for_the_dial()) else return
-  prove every firing in dial.firings(meal.bookings(), meal.kitchen) {
+  prove every firing in dial.firings(meal) {
     every i in 0..firing.holds.size { line != turn(firing, i) }
   } by {
     warmth.turns_go_by_time(firing, meal.kitchen, i, firing.holds.size)
@@ -301,7 +286,7 @@ pub proof fn never_leaves_the_oven_on(
   is_in_the_week(meal, lines, line)
   has_an_absence(meal, away, days_before, at)
   absence = meal.absences().first_where(it => is_for(it, meal, away, days_before)) else return
-  prove every firing in dial.firings(meal.bookings(), meal.kitchen) {
+  prove every firing in dial.firings(meal) {
     every i in 0..firing.holds.size { line != turn(firing, i) }
   } by {
     warmth.turns_go_by_time(firing, meal.kitchen, 0, i)

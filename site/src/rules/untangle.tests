@@ -285,7 +285,7 @@ test "steps that are in an away time at the very start of the week are moved lat
   expect trouble(untangled(lunch([by_hand, by_hand], [out]), 0, effort: 0)) == (0, 0)
 }
 
-test "a roast comes out too early for the plates, if the cook can't mind them or switch off" {
+test "a roast isn't moved for the plates, though the cook can't mind them or switch off" {
   away = each(
     Away { ..church, leaves_at: 12 * 60 + 30, returns_at: 13 * 60, oven_may_stay_on: false },
     Away { ..church, leaves_at: 12 * 60 + 30, returns_at: 14 * 60 },
@@ -293,12 +293,10 @@ test "a roast comes out too early for the plates, if the cook can't mind them or
 
   roast = Step { name: "Roast", minutes: 60, place: oven_at(350, 350), can_wait: 60 }
   meal = with_plates(lunch([starting_at(at(11, 0), "Lamb", [roast])], [away]))
-  sorted_out = untangled(meal, 0, effort: each(0, 2000))
-  expect sorted_out.dishes[0].starts == [at(9, 59)] and sorted_out.kitchen.warms_plates
-  expect trouble(sorted_out) == (0, 61)
+  expect untangled(meal, 0, effort: each(0, 2000)) == meal and trouble(meal) == (0, 0)
 }
 
-test "a bake that ends after the cook is back spares the others from giving way to the plates" {
+test "bakes on either side of an errand stay put while other steps are sorted out" {
   errand = Away { ..church, leaves_at: 11 * 60 + 5, returns_at: 12 * 60, oven_may_stay_on: false }
   by_hand = single(-10, 0, needs_hands: true)
   dishes = [single(-140, -115, oven_at(350, 350)), single(-30, -10, oven_at(350, 350))]
@@ -319,8 +317,7 @@ test "the plates make no difference to the clashes, or to a press" (
 }
 
 // README.md's sum. Each dish counts its steps, and a preheating and the longest change of heat for
-// each bake. Each stretch at home but one loses the longest dish's time. If an away time could be
-// in the way of the plates, the stretches stop too early for them to be warmed.
+// each bake. Each stretch at home but one loses the longest dish's time.
 fn is_sure_of_room(meal: Meal) -> Bool {
   needs = meal.dishes.map(dish => {
     bakes = dish.steps.count(step => step.place is :oven(_, _))
@@ -328,18 +325,13 @@ fn is_sure_of_room(meal: Meal) -> Bool {
   })
 
   longest = needs.max() else return true
-  spoils_plates = meal.absences().any(it => {
-    it.from < 0 and it.to > if it.oven_may_stay_on { 0 } else { -120 }
-  })
-
-  until = if meal.kitchen.warms_plates and spoils_plates { -121 } else { 0 }
   var stretches = List<Int>(), home_from = -longest_plan
   for absence in meal.absences().sorted_by(it => it.from) {
-    stretches.push(min(absence.from, until) - home_from)
+    stretches.push(min(absence.from, 0) - home_from)
     home_from = max(home_from, absence.to)
   }
 
-  stretches.push(until - home_from)
+  stretches.push(-home_from)
   usable = stretches.filter(length => length >= longest)
   not usable.is_empty() and needs.sum() <= longest + usable.sum(length => length - longest)
 }
@@ -349,15 +341,14 @@ expect is_sure_of_room(sunday_feast())
 expect [930, 931].map(it => is_sure_of_room(lunch([single(-it, 0, :burner)], [asleep])))
   == [true, false]
 
-test "the last two hours are no room for a bake, if the plates would then be in an away time" {
+test "the last two hours are room for a bake, even if an away time is in the plates' way" {
   home_at = each(8 * 60, 7 * 60)
   trip = Away { ..asleep, leaves_at: 12 * 60 + 50, returns_at: home_at }
   nights =
     List.filled_by(7, i => Away { ..asleep, leaves_at: home_at, returns_at: 13 * 60, day: i + 1 })
-  meal = lunch([single(-200, -20, oven_at(350, 350))], [trip] + nights)
-  expect is_sure_of_room(meal) and is_all_clear(meal)
-  expect not is_sure_of_room(with_plates(meal))
-  expect is_all_clear(untangled(with_plates(meal), 0, effort: 200)) == (home_at == 7 * 60)
+  meal = with_plates(lunch([single(-180, 0, oven_at(350, 350))], [trip] + nights))
+  expect is_sure_of_room(meal) and not is_all_clear(meal)
+  expect is_all_clear(untangled(meal, 0, effort: 200))
 }
 
 type FewOutings = List<Outing> where it.size <= 4

@@ -2,7 +2,7 @@
 import icons { Icon }
 import ../plan
 import ../rules/away { Absence }
-import ../rules/away_clashes { needs_a_turn, rules_out, rules_out_plates }
+import ../rules/away_clashes { needs_a_turn, rules_out }
 import ../rules/clashes { Clash }
 import ../rules/meal { Meal, StepId }
 import ../words
@@ -110,9 +110,7 @@ fn explanation(meal: Meal, clash: Clash) -> Text {
     }
     :away(absence) => {
       hours = "From {start} until {words.moment(meal, absence.to)}"
-      sentence = "{hours}, you aren't there to {missed_job(absence)}."
-      if not plan.firings.any(firing => rules_out_plates(absence, firing)) { return sentence }
-      "{sentence} The oven stays on until dinner to warm the plates."
+      "{hours}, you aren't there to {missed_job(absence)}."
     }
   }
 }

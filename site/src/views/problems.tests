@@ -98,25 +98,7 @@ test "a clash says so if it's only the oven that needs the cook" {
   expect tab.texts(css(".clash p")) == ["From 10:50 AM until 11:00 AM, you aren't there to {job}."]
 }
 
-test "a clash says so if the oven is on for the plates, and unticking them clears it" {
-  errand = Away {
-    ..church,
-    leaves_at: 12 * 60 + 25,
-    returns_at: 12 * 60 + 45,
-    oven_may_stay_on: false,
-  }
-
-  tab = open_with(with_plates(lunch([beef()], [errand])))
-  expect tab.texts(css(".clash p, .culprit")) == [
-    "From 12:25 PM until 12:45 PM, you aren't there to mind the oven, which is on. The oven stays on until dinner to warm the plates.",
-    "Beef: Roast",
-  ]
-  expect tab.is_visible("This plan still has 1 clash, so it can't be cooked as it's written.")
-  for target in ["Kitchen", "Warm the plates in the oven", "Save kitchen"] { tab.click(target) }
-  expect verdict(tab) == ["No clashes", "Nothing goes cold"]
-}
-
-test "a clash that has nothing to do with the plates doesn't mention them" {
+test "a clash doesn't mention the plates" {
   tab = open_with(with_plates(lunch([beef()], [church])))
   expect tab.texts(css(".clash p"))
     == ["From 9:00 AM until 11:00 AM, you aren't there to see to the cooking."]

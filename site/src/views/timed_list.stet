@@ -1,7 +1,8 @@
 // The list of instructions, which is all that gets printed.
 import icons { Icon }
 import ../plan
-import ../rules/dial { plates_heat }
+import ../rules/away { Absence }
+import ../rules/dial { plates_heat, plates_skipped_for }
 import ../rules/instructions { Action, Instruction }
 import ../rules/meal { Meal, StepId }
 import ../words
@@ -25,6 +26,9 @@ pub view TimedList() {
       <p class="warning-line">
         "This plan still has {plan.clashes.size.with_noun("clash", "clashes")}, so it can't be cooked as it's written."
       </p>
+    }
+    if plates_skipped_for(meal) is some(absence) {
+      <p class="cold-plates">{why_plates_are_cold(meal, absence)}</p>
     }
     <ol>
       for i, line in @lines key i {
@@ -97,6 +101,11 @@ fn order(meal: Meal, action: Action) -> Text {
     :serve => "Dinner is served"
     :leave(absence) => words.away_until(meal, absence)
   }
+}
+
+fn why_plates_are_cold(meal: Meal, absence: Absence) -> Text {
+  hours = "from {words.moment(meal, absence.from)} until {words.clock(meal, absence.to)}"
+  "The plates aren't warmed, because you're away {hours}: {absence.name}."
 }
 
 fn summary(meal: Meal, first: Int) -> Text {

@@ -92,8 +92,8 @@ pub proof fn later_firings_stay(all: [Booking], late: [Booking], kitchen: Kitche
   }
 
   require every it in all { it.start >= cut or is_long_over(it, kitchen, cut) }
-  require firings(all, kitchen) returns _ and firings(late, kitchen) returns _
-  claim every firing in firings(late, kitchen) { firings(all, kitchen).has(firing) }
+  require dish_firings(all, kitchen) returns _ and dish_firings(late, kitchen) returns _
+  claim every firing in dish_firings(late, kitchen) { dish_firings(all, kitchen).has(firing) }
 
   (sorted, sorted_late) = (in_turn(all), in_turn(late))
   permutation_filter(sorted, all, it => it.start >= cut)
@@ -103,5 +103,7 @@ pub proof fn later_firings_stay(all: [Booking], late: [Booking], kitchen: Kitche
   skipped = spells(all, kitchen).size - spells(late, kitchen).size
   prove skipped >= 0
     and every j, spell in spells(late, kitchen) { spells(all, kitchen)[skipped + j] == spell }
-  prove every j, firing in firings(late, kitchen) { firings(all, kitchen)[skipped + j] == firing }
+  prove every j, firing in dish_firings(late, kitchen) {
+    dish_firings(all, kitchen)[skipped + j] == firing
+  }
 }

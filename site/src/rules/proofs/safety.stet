@@ -10,7 +10,7 @@ proof fn is_in_the_week(meal: Meal, lines: [Instruction], line: Instruction) {
   claim line.action is :serve | :leave(_) or line.at >= first_minute
 
   prove every booking in meal.bookings() { booking.start >= -longest_plan }
-  prove every firing in dial.firings(meal.bookings(), meal.kitchen) {
+  prove every firing in dial.firings(meal) {
     every i in 0..=firing.holds.size { turn(firing, i).at >= first_minute }
   } by {
     warmth.turns_go_by_time(firing, meal.kitchen, 0, i)
