@@ -37,7 +37,7 @@ The proofs cover how a plan is worked out. What you see and do on the page is on
 | Changing a dish keeps your times. | Each step goes straight on, or keeps its end, or is pushed just as far as [the rules for changing a dish](#changing-a-dish) say. Dishes of any other name stay as they are. | Telling which steps are new or led straight on, and when the others ended. |
 | Dishes share the oven only when they fit and their ranges overlap, with time to change the heat. | A plan with no clash never gives you two jobs at once, or needs more burners or shelves than you have. It never needs two ranges at once that have no temperature in common, or needs the oven to heat or cool faster than it can. Every clash names at least one step. | How much room each size of dish counts for, and which times and steps a clash names. That heats clash only when an oven that's left on couldn't suit every dish. They can clash although switching off and preheating again would do. |
 | Following the list gives every dish its range. | If no heats clash and you work the dial as the list says, the oven is within each step's range for every minute of it. It's never off or still preheating with a dish in it. The list never gives it two settings in one minute, and leaves it switched off by dinner. | That the dial isn't turned without need. That the oven goes off through a long gap, and with the last dish unless it's kept on for the plates. |
-| The oven stays on for the plates only when it should. | The list has you warm the plates only if you've ticked them, and the last oven step ends before dinner, by two hours at most. Then it always does, as that step ends, and it switches the oven off at dinner. | That the tick changes no other line and moves no step, and that switching off comes before serving. |
+| The oven stays on for the plates only when it should. | The list has you warm the plates only if you've ticked them, the last oven step ends before dinner by two hours at most, and no away time is in their way. Then it always does, as that step ends, and it switches the oven off at dinner. It says that they aren't warmed just when an away time is all that stops them, and names one that does. | That the tick changes no other line, no clash and nothing that the button does, and moves no step. That switching off comes before serving. |
 | A plan with no clash never needs you while you're away. | After the minute that you leave and before the one that you're back, the list asks nothing of you, though dinner may fall then. No step needs your hands or a burner while you're gone. Unless the oven may stay on, it's empty and the list has switched it off, even if you've ticked the plates. | That an away time clashes only when it should, and which steps it names. The list's lines for leaving. |
 | The list has every step exactly once, at its time. | Each step is listed once, at its start, and the list is in order of time. | |
 | The list takes each dish out once, on time. | A step in the oven or on a burner has exactly one line that takes the dish out or off. That's at the step's end, before any step that begins then. There's none if the dish's next step goes straight on in the same place, and no other step has one. | The order of the other lines within a minute. |

@@ -63,6 +63,7 @@ pub fn needs_a_turn(absence: Absence, firing: Firing) -> Bool {
 
 fn at_fault(absence: Absence, bookings: [Booking], firings: [Firing]) -> List<StepId> {
   proved require end_with_a_dish(firings, bookings)
+  proved require every firing in firings { firing.plates_at is none }
   claim is_free(absence, bookings, firings) or not result.is_empty()
 
   var minutes = List<Int>()

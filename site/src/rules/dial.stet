@@ -21,21 +21,21 @@ const longest_warming = 2 * 60
 
 // What the cook does with the oven, for the dishes and then for the plates.
 pub fn firings(meal: Meal) -> List<Firing> {
-  claim meal.bookings() returns _ and dish_firings(meal.bookings(), meal.kitchen) returns _
-  claim if all_heats_agree(meal.bookings(), meal.kitchen) {
-    are_right_for(result, meal.bookings(), meal.kitchen)
-      and begin_with_a_dish(result, meal.bookings(), meal.kitchen)
-  }
-
-  claim end_with_a_dish(result, meal.bookings())
-  claim warm_the_plates(result, meal.bookings(), meal)
-  claim are_with_plates(result, dish_firings(meal.bookings(), meal.kitchen), meal)
+  spec bookings = meal.bookings()
+  spec kitchen = meal.kitchen
+  claim meal.bookings() returns _ and dish_firings(bookings, kitchen) returns _
+  claim if all_heats_agree(bookings, kitchen) { are_right_for(result, bookings, kitchen) }
+  claim if all_heats_agree(bookings, kitchen) { begin_with_a_dish(result, bookings, kitchen) }
+  claim end_with_a_dish(result, bookings)
+  claim warm_the_plates(result, bookings, meal)
+  claim are_with_plates(result, dish_firings(bookings, kitchen), meal)
 
   var found = dish_firings(meal.bookings(), meal.kitchen)
   if edit found.last() is some(last) and is_kept_on(meal, last.off_at) {
     last = kept_on(last, meal.kitchen)
   }
 
+  proof plates_spoil_nothing(found, dish_firings(bookings, kitchen), bookings, meal)
   found
 }
 

@@ -29,7 +29,7 @@ pub fn list(meal: Meal) -> List<Instruction> {
   claim are_in_order(result)
 
   // safety.stet goes on from this, to show that following the list gives every dish its range.
-  claim meal.bookings() returns _ and dial.firings(meal) returns _
+  claim meal.bookings() returns _ and meal.absences() returns _ and dial.firings(meal) returns _
   claim sets_the_dial(result, dial.firings(meal))
 
   in_order(meal, all_lines(meal))
@@ -93,7 +93,7 @@ fn all_lines(meal: Meal) -> List<Instruction> {
   claim every id: StepId { times_listed(result, :begin(id)) == Int(meal.has(id)) }
   claim has_each_removal(meal, result)
   claim every line in result { is_on_time(meal, line) }
-  claim meal.bookings() returns _ and dial.firings(meal) returns _
+  claim meal.bookings() returns _ and meal.absences() returns _ and dial.firings(meal) returns _
   claim sets_the_dial(result, dial.firings(meal))
 
   (begun, removed) = (beginnings(meal), removals(meal))

@@ -174,17 +174,53 @@ spec fn baked_until(meal: Meal, id: StepId) -> Int? {
   meal.dishes[id.dish].starts[id.step] + step(meal, id).minutes
 }
 
-// Clash or no clash, the plates are warmed just when she has asked for that, and the last oven step
-// ends in the two hours before dinner. The oven is then switched off at dinner.
+// She's out on both sides of dinner, or for some minute from `at` until then with no oven allowed.
+spec fn keeps_her_from_plates(meal: Meal, away: Away, days_before: Size, at: Int) -> Bool {
+  (is_out(meal, away, days_before, -1) and is_out(meal, away, days_before, 0))
+    or (not away.oven_may_stay_on
+      and any minute in at..0 { is_out(meal, away, days_before, minute) })
+}
+
+spec fn cannot_see_to_plates(meal: Meal, at: Int) -> Bool {
+  any away in meal.away_times {
+    any days_before: Size { keeps_her_from_plates(meal, away, days_before, at) }
+  }
+}
+
+spec fn wants_plates_at(meal: Meal, at: Int) -> Bool {
+  meal.kitchen.warms_plates and -120 <= at < 0 and ends_the_baking(meal, at)
+}
+
+// Clash or no clash, the plates are warmed just when she has asked for that, the last oven step
+// ends in the two hours before dinner, and she can see to them. The oven then goes off at dinner.
 pub proof fn never_warms_plates_unasked(meal: Meal, lines: [Instruction], at: Int) {
   require instructions.list(meal) returns _ and lines == instructions.list(meal)
 
   spec is_listed = lines.has(Instruction { at, action: :warm_plates })
-  claim is_listed == (meal.kitchen.warms_plates and -120 <= at < 0 and ends_the_baking(meal, at))
+  claim is_listed == (wants_plates_at(meal, at) and not cannot_see_to_plates(meal, at))
   claim if is_listed { lines.has(Instruction { at: 0, action: :switch_off }) }
 
   last_out_ends_the_baking(meal, meal.bookings(), at)
   plates_have_a_line(lines, dial.firings(meal), at)
+  if -120 <= at < 0 { plates_go_by_the_clock(meal, at) }
+}
+
+// She's told that the plates are skipped just when they are, and never that it's for an away time
+// which isn't in their way.
+pub proof fn never_skips_plates_unsaid(meal: Meal, excuse: Absence?, at: Int) {
+  require dial.plates_skipped_for(meal) returns _ and excuse == dial.plates_skipped_for(meal)
+  claim if wants_plates_at(meal, at) { (excuse is not none) == cannot_see_to_plates(meal, at) }
+  claim if excuse is some(absence) {
+    meal.absences().has(absence) and any out in -120..0 {
+      wants_plates_at(meal, out) and dial.rules_out_plates(absence, out)
+    }
+  }
+
+  last_out_ends_the_baking(meal, meal.bookings(), at)
+  last = dial.dish_firings(meal.bookings(), meal.kitchen).last() else return
+  last_out_ends_the_baking(meal, meal.bookings(), last.off_at)
+  prove ends_the_baking(meal, last.off_at)
+  if wants_plates_at(meal, at) { plates_go_by_the_clock(meal, at) }
 }
 
 // She never sits down to dinner with the oven on.
@@ -195,6 +231,8 @@ pub proof fn never_forgets_the_oven(meal: Meal, lines: [Instruction]) {
   }
 
   line = lines.last_where(it => it.action.is_for_the_dial()) else return
+  prove every booking in meal.bookings() { booking.end <= 0 }
+  prove every firing in dial.firings(meal) { firing.off_at <= 0 }
   prove every firing in dial.firings(meal) {
     every i in 0..firing.holds.size { line != turn(firing, i) }
   } by {

@@ -18,6 +18,21 @@ proof fn spell_by_spell(bookings: [Booking], all: [List<Bake>], found: [Firing],
   prove can_be_followed(found, kitchen)
 }
 
+proof fn plates_spoil_nothing(all: [Firing], plain: [Firing], bookings: [Booking], meal: Meal) {
+  require are_with_plates(all, plain, meal) and every firing in plain { firing.plates_at is none }
+  claim if are_right_for(plain, bookings, meal.kitchen) {
+    are_right_for(all, bookings, meal.kitchen)
+  }
+
+  prove every j, firing in plain {
+    every bake: Bake {
+      if firing.is_well_timed(meal.kitchen) and firing.serves(bake, meal.kitchen) {
+        all[j].serves(bake, meal.kitchen)
+      }
+    }
+  }
+}
+
 pub spec fn is_long_over(booking: Booking, kitchen: Kitchen, minute: Int) -> Bool {
   booking.end + hottest * kitchen.cooling + kitchen.preheating <= minute
 }

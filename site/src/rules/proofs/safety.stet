@@ -55,3 +55,33 @@ proof fn plates_have_a_line(lines: [Instruction], all: [Firing], at: Int) {
     lines.has(Instruction { at: firing.off_at, action: :switch_off })
   }
 }
+
+proof fn plates_go_by_the_clock(meal: Meal, at: Int) {
+  require meal.absences() returns _ and -120 <= at < 0
+  claim cannot_see_to_plates(meal, at)
+    == any absence in meal.absences() { dial.rules_out_plates(absence, at) }
+
+  prove every away in meal.away_times {
+    every days_before: Size {
+      if keeps_her_from_plates(meal, away, days_before, at) {
+        any absence in meal.absences() { dial.rules_out_plates(absence, at) }
+      }
+    }
+  } by {
+    minute = range_list(at, 0).first_where(it => is_out(meal, away, days_before, it))
+    if minute is some(out) { has_an_absence(meal, away, days_before, out) }
+  }
+
+  prove every away in meal.away_times {
+    every i, absence in away.absences(meal.served_at) {
+      if dial.rules_out_plates(absence, at) { cannot_see_to_plates(meal, at) }
+    }
+  } by {
+    days_before = away.day else away.absences(meal.served_at).size - 1 - i
+    prove is_for(absence, meal, away, days_before)
+    prove if absence.meets(at, 0) { is_out(meal, away, days_before, max(at, absence.from)) }
+    prove if dial.rules_out_plates(absence, at) {
+      keeps_her_from_plates(meal, away, days_before, at)
+    }
+  }
+}
