@@ -45,7 +45,7 @@ pub Step is Json
 pub Dish is Json
 
 // Each step ends before any later one starts, and all of them end by dinner.
-pub fn are_in_order(steps: [Step], starts: [Int]) -> Bool {
+fn are_in_order(steps: [Step], starts: [Int]) -> Bool {
   claim result
     == (starts.size == steps.size and every i in 0..steps.size {
       -longest_plan <= starts[i]

@@ -1,5 +1,5 @@
 // A dish while it's being edited, when it may be half filled in.
-import ./dish { Dish, Minutes, Place, Room, Step, Wait, are_in_order, longest_plan }
+import ./dish { Dish, Minutes, Place, Room, Step, Wait, longest_plan }
 import ./heat { Heat, Range }
 
 pub table Spot | label: Str {
@@ -90,15 +90,14 @@ spec fn Draft.is_in_place(self, steps: [Step], starts: [Int], index: Size) -> Bo
 // always leaves room in the week for those before it.
 fn Draft.kept_starts(self, steps: [Step]) -> List<Int> {
   proved require steps.size == @steps.size and steps.sum(it => it.minutes) <= longest_plan
-  claim are_in_order(steps, result)
+  claim result.size == steps.size and fit_from(steps, result, 0)
   claim every i in 0..steps.size { @is_in_place(steps, result, i) }
 
   var starts = List.filled(steps.size, 0)
   for i, step in reverse steps {
-    invariant starts.size == steps.size
+    invariant starts.size == steps.size and fit_from(steps, starts, i)
     invariant (starts.get(i) else 0) >= steps[..i].sum(it => it.minutes) - longest_plan
     invariant every j in i..steps.size { @is_in_place(steps, starts, j) }
-    invariant are_in_order(steps[i..], starts[i..])
 
     deadline = starts.get(i + 1) else 0
     end = min(@end_to_keep(i) else deadline, deadline)
@@ -106,6 +105,16 @@ fn Draft.kept_starts(self, steps: [Step]) -> List<Int> {
   }
 
   starts
+}
+
+// From this one on, the steps are in order, and within the week before dinner.
+spec fn fit_from(steps: [Step], starts: [Int], first: Int) -> Bool {
+  require 0 <= first and starts.size == steps.size
+
+  every i in first..steps.size {
+    -longest_plan <= starts[i] <= -steps[i].minutes
+      and every later in i + 1..steps.size { starts[i] + steps[i].minutes <= starts[later] }
+  }
 }
 
 // When a step used to end, unless it's new, or led to what now follows it with no waiting.
