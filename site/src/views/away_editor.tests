@@ -2,7 +2,7 @@ import json
 import test_tabs { BrowserTab, css, open_tab, role }
 import ../helpers { open_with, start_times, verdict }
 import ../recipes
-import ../rules/examples { asleep, at, church, lunch, pork }
+import ../rules/examples { asleep, at, big_pork, church, lunch, pork }
 import ../rules/meal { Meal }
 
 with test_tabs
@@ -82,6 +82,50 @@ test "a blank name, a missing time or two equal times is refused with a sentence
   fill_in(tab, name, "09:00", returns_at)
   tab.click("Save away time")
   expect tab.texts(css("dialog .alert")) == [sentence] and names(tab).is_empty()
+}
+
+const too_late = "On the day, you'd leave when dinner has been served. Did you mean “the day before” or “every day”?"
+
+test "an away time that leaves at dinner or later is refused, and what was typed is kept" {
+  (leaves_at, is_saved) = each(("23:00", false), ("13:00", false), ("12:59", true))
+  tab = open_with(lunch([big_pork(at(6, 0))], []))
+  fill_in(tab, "Asleep", leaves_at, "07:30")
+  tab.click("Save away time")
+  expect stored(tab).away_times.size == Int(is_saved)
+  if is_saved { return }
+  expect tab.texts(css("dialog .alert")) == [too_late]
+  expect ["Name", "I leave at", "I'm back at"].map(field => tab.value(field))
+    == ["Asleep", leaves_at, "07:30"]
+}
+
+test "a night's sleep that's refused can be put on the day before or every day, and clashes" {
+  tab = open_with(lunch([big_pork(at(6, 0))], []))
+  fill_in(tab, "Asleep", "23:00", "07:30")
+  tab.click("Save away time")
+  tab.type("Day of leaving", each("the day before", "every day"))
+  tab.click("Save away time")
+  expect tab.texts(css(".clash strong, .culprit")) == ["You're away: Asleep", "Pork: Roast"]
+}
+
+test "an away time that dinner is moved ahead of stays, in a file too, and can be removed" {
+  tab = open_with(lunch([big_pork(at(6, 0))], []))
+  fill_in(tab, "Shop", "12:30", "12:45")
+  tab.click("Save away time")
+  tab.type("on the table at", "12:00")
+  tab.press("enter")
+  tab.reload()
+  expect stored(tab).served_at == 12 * 60 and names(tab) == ["Shop"]
+
+  phone = open_tab("/", browser: "phone")
+  phone.add_file("plan.json", "application/json", json.encode(stored(tab)).bytes)
+  phone.type("File to open", "plan.json")
+  expect names(phone) == ["Shop"]
+
+  tab.click("Change Shop, 12:30 PM to 12:45 PM on the day")
+  tab.click("Save away time")
+  expect tab.texts(css("dialog .alert")) == [too_late] and names(tab) == ["Shop"]
+  tab.click("Remove away time")
+  expect stored(tab).away_times.is_empty()
 }
 
 test "an away time can be changed and removed, and the clashes follow" {
