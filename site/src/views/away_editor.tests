@@ -3,7 +3,7 @@ import test_tabs { BrowserTab, css, open_tab, role }
 import ../helpers { open_with, start_times, verdict }
 import ../recipes
 import ../rules/examples { asleep, at, big_pork, church, lunch, pork }
-import ../rules/meal { Meal }
+import ../rules/meal { Meal, MinuteOfDay, minutes_in_day }
 
 with test_tabs
 
@@ -96,6 +96,34 @@ test "an away time that leaves at dinner or later is refused, and what was typed
   expect tab.texts(css("dialog .alert")) == [too_late]
   expect ["Name", "I leave at", "I'm back at"].map(field => tab.value(field))
     == ["Asleep", leaves_at, "07:30"]
+}
+
+type Offset = Int where -720 <= it <= 720
+
+fn typed(minute: MinuteOfDay) -> Text { "{(minute / 60).zero_pad(2)}:{(minute % 60).zero_pad(2)}" }
+
+// One that takes her from none of the time before dinner can only be a mistake.
+test "the form saves an away time just if the cook would be gone before dinner" (
+  served_at: MinuteOfDay,
+  from_dinner: Offset,
+  returns_at: MinuteOfDay,
+  day: DaysBefore?,
+) {
+  leaves_at = (served_at + from_dinner).floor_mod(minutes_in_day)
+  if leaves_at == returns_at { return }
+  wanted = Meal {
+    served_at,
+    dishes: [],
+    away_times: [Away { name: "Out", leaves_at, returns_at, day }],
+  }
+
+  tab = open_with(Meal { served_at, dishes: [] })
+  fill_in(tab, "Out", typed(leaves_at), typed(returns_at))
+  tab.type("Day of leaving", day.map(words.day) else "every day")
+  tab.click("Save away time")
+  is_gone_before = wanted.absences().any(absence => absence.from < 0)
+  expect stored(tab).away_times == wanted.away_times[..Int(is_gone_before)]
+  expect tab.count(css("dialog .alert")) == Int(not is_gone_before)
 }
 
 test "a night's sleep that's refused can be put on the day before or every day, and clashes" {
