@@ -85,6 +85,8 @@ Steps in another order go by the same rules. One that you put ahead of a step th
 
 An away time has a name, a time of leaving, a time of return and a day, which is every day or the one that you leave on. A return that's earlier than the leaving is on the next day. It stays at its clock times when dinner moves, and adding one moves no step. A blank name is refused, and so are two equal times.
 
+The form also refuses one on the day that leaves at dinner or later, and suggests the day before or every day. One that's already in a plan or a file stays, and so does one that you move dinner ahead of. You can remove that, but its form saves it only once it leaves before dinner.
+
 You can still act in the minute that you leave, and in the minute that you return. It's a clash if:
 
 - a line of the list falls strictly between those two, whether it begins a step, takes a dish out or works the dial. "Dinner is served" never clashes, and nor does another away time's line;

@@ -3,6 +3,7 @@ import time { TimeOfDay }
 import widgets/dialog
 import ../plan
 import ../rules/away { Away, DaysBefore }
+import ../rules/meal { MinuteOfDay }
 import ../words
 import ./questions
 
@@ -19,6 +20,7 @@ table Mistake | advice: Str {
   no_name     | "Give this away time a name."
   no_time     | "Say when you leave, and when you're back."
   same_times  | "You can't leave and be back at the same time."
+  too_late    | "On the day, you'd leave when dinner has been served. Did you mean “the day before” or “every day”?"
 }
 
 fn Entry.of(away: Away) -> Entry {
@@ -31,11 +33,12 @@ fn Entry.of(away: Away) -> Entry {
   }
 }
 
-fn Entry.finish(self) -> Away fails Mistake {
+fn Entry.finish(self, served_at: MinuteOfDay) -> Away fails Mistake {
   if @name.is_blank() { fail Mistake.no_name }
   leaves_at = words.minute_of_day(@leaves_at else fail Mistake.no_time)
   returns_at = words.minute_of_day(@returns_at else fail Mistake.no_time)
   if leaves_at == returns_at { fail Mistake.same_times }
+  if @day == 0 and leaves_at >= served_at { fail Mistake.too_late }
   Away { name: @name.trim(), leaves_at, returns_at, day: @day, oven_may_stay_on: @oven_may_stay_on }
 }
 
@@ -52,7 +55,7 @@ pub view AwayEditor(original: Away?, on.close) {
   action save() {
     skip if running
 
-    finished = @entry.finish() catch found {
+    finished = @entry.finish(plan.saved.served_at) catch found {
       @mistake = found
       return
     }
