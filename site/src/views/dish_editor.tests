@@ -1,7 +1,8 @@
+import json
 import test_tabs { BrowserTab, css, in_row, open_tab, role }
-import ../helpers { open_with, start_times, verdict }
+import ../helpers { open_with, orders, start_times, verdict }
 import ../rules/dish { Dish }
-import ../rules/examples { at, beef, big_pork, cake, frozen_turkey, lunch, tart }
+import ../rules/examples { at, beef, big_pork, buns, cake, frozen_turkey, lunch, tart }
 import ../rules/meal { Meal }
 
 with test_tabs
@@ -21,9 +22,8 @@ test "a cook writes a dish, and it's laid out backward from dinner" {
   tab.type(in_row("Step 2", "Minutes"), "42")
   tab.type(in_row("Step 2", "Where"), "In the oven")
   tab.type(in_row("Step 2", "Then it can wait"), "Any time")
-
-  // A range that's entered backward is turned round.
-  tab.type("From", "425°F")
+  tab.type("From", "375°F")
+  tab.type("Up to", "425°F")
   tab.type("It takes up", "half a shelf")
   tab.click("Save dish")
   expect start_times(tab, 0) == ["5:08 PM", "5:18 PM"]
@@ -124,6 +124,30 @@ test "a dish with no waits is still ready just at dinner" {
     == ["10:55 AM", "12:25 PM", "12:55 PM"]
   expect start_times(changed([beef()], form => form.click("Remove step 2")), 0)
     == ["11:20 AM", "12:50 PM"]
+}
+
+// The buns' form, after a try at saving it from 450°F up to 375°F.
+fn backward_buns() -> BrowserTab {
+  changed([buns(at(11, 10))], form => {
+    form.type("Up to", "375°F")
+    form.type("From", "450°F")
+  })
+}
+
+test "a backward range is refused and kept in the form, and equal temperatures are saved" {
+  tab = backward_buns()
+  expect tab.texts(role(:alert)) == ["Step 1 has a “From” that's hotter than its “Up to”."]
+  expect tab.stored(:local, "meal") == json.encode(lunch([buns(at(11, 10))], []))
+  tab.type("Up to", "450°F")
+  tab.click("Save dish")
+  expect orders(tab)[0] == "10:55 AM Preheat the oven to 450°F"
+}
+
+test "a backward range doesn't matter once its step is out of the oven" {
+  tab = backward_buns()
+  tab.type("Where", each("On the counter", "On a burner"))
+  tab.click("Save dish")
+  expect tab.count(css(".dish-editor")) == 0 and orders(tab)[0] == "11:10 AM Buns: Bake"
 }
 
 test "removing a dish lets go of its step, and can be undone" {
