@@ -57,6 +57,11 @@ pub fn Draft.add_step(edit self) -> Int {
 pub fn Draft.finish(self, other_names: [Text]) -> Dish fails Mistake {
   claim if succeeds {
     result.steps.size == @steps.size
+      and every i, step in @steps { step.is_saved_as(result.steps[i]) }
+  }
+
+  claim if succeeds {
+    result.steps.size == @steps.size
       and every i in 0..@steps.size { @is_in_place(result.steps, result.starts, i) }
   }
 
@@ -73,6 +78,20 @@ pub fn Draft.finish(self, other_names: [Text]) -> Dish fails Mistake {
   var dish = Dish(name, @emoji, steps) else fail Mistake.too_long
   dish.retime(@kept_starts(steps))
   dish
+}
+
+// Nothing that the cook entered has been changed for her, but for spaces around the name.
+spec fn DraftStep.is_saved_as(self, step: Step) -> Bool {
+  step.name == @name.trim()
+    and step.minutes == @minutes
+    and step.needs_hands == @needs_hands
+    and step.can_wait == @can_wait
+    and match step.place {
+      :counter => @spot is :counter
+      :burner => @spot is :burner
+      :oven(range, room) =>
+        @spot is :oven and range.low == @low and range.high == @high and room == @room
+    }
 }
 
 // A step is where the rules for changing a dish put it. It ends later than it did only to go
