@@ -34,6 +34,7 @@ The proofs cover how a plan is worked out. What you see and do on the page is on
 |-|-|-|
 | A dish's steps stay in order. | No step starts before an earlier one of its dish ends, or ends after dinner. New times are checked on every change, and refused if they'd break that. | That a saved dish which is out of order isn't read. |
 | A step lands where it's put. | It lands there, or else as late as the rest of its dish allows. The dish's other steps move only if they're pushed, or are joined to it by steps that can't wait. Other dishes stay put. A move is ignored only if it would reach back over a week. A drag that keeps the dish on the timeline is rounded by two minutes at most, and not at all if you put the step back. | That the move goes to the step and the minute that you chose. |
+| A step is saved as you entered it. | If the form saves a dish, each step has the name, minutes, hands, place, range, room and wait that you gave it, but for spaces around the name. So a backward range is never saved. | Which mistake the form names, and that it refuses nothing else. |
 | Changing a dish keeps your times. | Each step goes straight on, or keeps its end, or is pushed just as far as [the rules for changing a dish](#changing-a-dish) say. Dishes of any other name stay as they are. | Telling which steps are new or led straight on, and when the others ended. |
 | Dishes share the oven only when they fit and their ranges overlap, with time to change the heat. | A plan with no clash never gives you two jobs at once, or needs more burners or shelves than you have. It never needs two ranges at once that have no temperature in common, or needs the oven to heat or cool faster than it can. Every clash names at least one step. | How much room each size of dish counts for, and which times and steps a clash names. That heats clash only when an oven that's left on couldn't suit every dish. They can clash although switching off and preheating again would do. |
 | Following the list gives every dish its range. | If no heats clash and you work the dial as the list says, the oven is within each step's range for every minute of it. It's never off or still preheating with a dish in it. The list never gives it two settings in one minute, and leaves it switched off by dinner. | That the dial isn't turned without need. That the oven goes off through a long gap, and with the last dish unless it's kept on for the plates. |
@@ -80,6 +81,8 @@ When you add or remove steps, change their minutes or put them in another order,
 - If the dish would then reach back over a week, it begins at the week's start, and pushes its later steps only as far as it must.
 
 Steps in another order go by the same rules. One that you put ahead of a step that used to come before it didn't lead to that step, so it ends when it did or is pushed earlier.
+
+The form refuses an oven step whose From is hotter than its Up to, and names the step. Equal temperatures are fine.
 
 ## Away times
 

@@ -25,7 +25,13 @@ pub data DraftStep {
 
 pub data Draft { name: Text, emoji: Text, steps: List<DraftStep>, original: Dish? = none }
 
-pub type Mistake = no_name | name_taken | no_steps | unfinished_step(number: Int) | too_long
+pub type Mistake =
+  | no_name
+  | name_taken
+  | no_steps
+  | unfinished_step(number: Int)
+  | backward_range(number: Int)
+  | too_long
 
 pub fn Draft.blank() -> Draft {
   Draft { name: "", emoji: "🍲", steps: [DraftStep { id: 0 }] }
@@ -71,9 +77,7 @@ pub fn Draft.finish(self, other_names: [Text]) -> Dish fails Mistake {
   if @steps.is_empty() { fail Mistake.no_steps }
 
   var steps = List<Step>()
-  for i, step in @steps {
-    steps.push(step.finish() else fail Mistake.unfinished_step(i + 1))
-  }
+  for i, step in @steps { steps.push(step.finish(i + 1)) }
 
   var dish = Dish(name, @emoji, steps) else fail Mistake.too_long
   dish.retime(@kept_starts(steps))
@@ -146,19 +150,15 @@ fn Draft.end_to_keep(self, index: Size) -> Int? {
   if had_no_wait { none } else { dish.end(origin) }
 }
 
-fn DraftStep.finish(self) -> Step? {
-  if @name.is_blank() { return none }
+fn DraftStep.finish(self, number: Int) -> Step fails Mistake {
+  if @name.is_blank() { fail Mistake.unfinished_step(number) }
+  minutes = @minutes else fail Mistake.unfinished_step(number)
   place: Place = match @spot {
     :counter => :counter
     :burner => :burner
-    :oven => :oven(Range { low: min(@low, @high), high: max(@low, @high) }, @room)
+    :oven if @low > @high => fail Mistake.backward_range(number)
+    :oven => :oven(Range { low: @low, high: @high }, @room)
   }
 
-  Step {
-    name: @name.trim(),
-    minutes: try @minutes,
-    needs_hands: @needs_hands,
-    place,
-    can_wait: @can_wait,
-  }
+  Step { name: @name.trim(), minutes, needs_hands: @needs_hands, place, can_wait: @can_wait }
 }

@@ -20,6 +20,9 @@ test "an unfinished draft says what's wrong with it" {
   expect draft.finish([]) fails Mistake.unfinished_step(2)
   draft.steps[1] = DraftStep { id: 1, name: "Simmer", minutes: none }
   expect draft.finish([]) fails Mistake.unfinished_step(2)
+  draft.steps[1] = DraftStep { id: 1, name: "Bake", spot: :oven, low: 8, high: 7 }
+  expect draft.finish([]) fails Mistake.backward_range(2)
+  draft.steps[1].high = 8
   draft.steps[1].minutes = longest_plan
   expect draft.finish([]) fails Mistake.too_long
   draft.steps.clear()

@@ -117,6 +117,7 @@ fn advice(mistake: Mistake) -> Text {
     :name_taken => "Another dish has that name."
     :no_steps => "A dish needs at least one step."
     :unfinished_step(number) => "Step {number} needs a name and a number of minutes."
+    :backward_range(number) => "Step {number} has a “From” that's hotter than its “Up to”."
     :too_long => "These steps add up to more than a week."
   }
 }
