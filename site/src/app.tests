@@ -1,5 +1,5 @@
 import test_tabs { BrowserTab, css, open_blank_tab, open_tab, role }
-import ./helpers { open_with, orders, verdict }
+import ./helpers { open_with, orders, start_times, verdict }
 import ./rules/dish { Dish }
 import ./rules/examples { ham, oven_at, single, two_heat_pie }
 import ./rules/meal { Meal }
@@ -20,6 +20,54 @@ test "a new dinner time moves every step, and is kept" {
   tab.reload()
   expect tab.name_of(css("#step-0-0")) == "Turkey: Season, 10:45 PM the day before"
   expect tab.name_of(css("#step-0-3")) == "Turkey: Carve, 2:00 AM"
+}
+
+// The sample, just after it has been named. Only Chromium has an undo of its own for that typing,
+// and measuring something takes a test there.
+fn named_xmas() -> BrowserTab {
+  tab = open_tab("/")
+  _ = tab.bounding_box(css("h1"))
+  tab.type("Name of the meal", "Xmas")
+  tab.press("enter")
+  tab
+}
+
+test "Ctrl+Z takes back a step's typed start, and not the meal's name" {
+  tab = named_xmas()
+  tab.click("Pumpkin pie: Roll and fill, 2:00 PM")
+  tab.type("Starts at", "13:00")
+  tab.press("enter")
+  tab.press("ctrl+z")
+  expect start_times(tab, 5)[0] == "2:00 PM" and tab.value("Starts at") == "14:00"
+  is_redone = each(false, true)
+  if is_redone { tab.press("ctrl+shift+z") }
+  tab.click(css("h1"))
+  tab.reload()
+  expect start_times(tab, 5)[0] == if is_redone { "1:00 PM" } else { "2:00 PM" }
+  expect tab.value("Name of the meal") == "Xmas"
+}
+
+test "Ctrl+Z takes back a typed hour of dinner, and not the meal's name" {
+  tab = named_xmas()
+  tab.press_in("on the table at", "6")
+  expect orders(tab).last() == "6:00 PM Dinner is served"
+  tab.press("ctrl+z")
+  expect orders(tab).last() == "5:00 PM Dinner is served"
+    and tab.value("on the table at") == "17:00"
+  tab.click(css("h1"))
+  tab.reload()
+  expect tab.value("on the table at") == "17:00" and tab.value("Name of the meal") == "Xmas"
+}
+
+test "while a name is being typed, Ctrl+Z and Ctrl+Shift+Z work on that typing" {
+  tab = named_xmas()
+  tab.press_in("on the table at", "6")
+  tab.press_in("Name of the meal", "end")
+  tab.press("!")
+  tab.press("ctrl+z")
+  expect tab.value("Name of the meal") == "Xmas" and tab.value("on the table at") == "18:00"
+  tab.press("ctrl+shift+z")
+  expect tab.value("Name of the meal") == "Xmas!" and tab.value("on the table at") == "18:00"
 }
 
 test "the page and its editor fit a phone" {
