@@ -59,6 +59,26 @@ test "Ctrl+Z takes back a typed hour of dinner, and not the meal's name" {
   expect tab.value("on the table at") == "17:00" and tab.value("Name of the meal") == "Xmas"
 }
 
+// Tab goes through every control that's on the page, so one that's added later is tried too.
+test "Ctrl+Z and Ctrl+Shift+Z undo and redo from every control but the meal's name" {
+  set_time_limit(120s)
+  tab = named_xmas()
+  before = tab.stored(:local, "meal")
+  tab.click(css("#step-5-0"))
+  tab.type("Starts at", "13:00")
+  tab.press("enter")
+  after = tab.stored(:local, "meal")
+  expect after != before
+  tab.focus("Name of the meal")
+  while not tab.is_focused("Print the list") {
+    tab.press("tab")
+    tab.press("ctrl+z")
+    expect tab.value("Name of the meal") == "Xmas" and tab.stored(:local, "meal") == before
+    tab.press("ctrl+shift+z")
+    expect tab.stored(:local, "meal") == after
+  }
+}
+
 test "while a name is being typed, Ctrl+Z and Ctrl+Shift+Z work on that typing" {
   tab = named_xmas()
   tab.press_in("on the table at", "6")
