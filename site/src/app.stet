@@ -23,7 +23,10 @@ view Page() {
   var listener = shortcuts.Listener()
 
   fn hear_key(event: KeyEvent) {
-    pressed = @listener.press(event, commands) else return
+    // Only a field with text to select has an undo of its own. From a time field, the browser would
+    // take back what was last typed in some other one.
+    key = KeyEvent { ..event, in_text_field: event.selection is not none }
+    pressed = @listener.press(key, commands) else return
     match pressed {
       :undo => plan.undo_change()
       :redo => plan.redo_change()

@@ -1,7 +1,8 @@
 import test_tabs { BrowserTab, css, open_blank_tab, open_tab, role }
 import ./helpers { open_with, orders, start_times, verdict }
+import ./recipes
 import ./rules/dish { Dish }
-import ./rules/examples { ham, oven_at, single, two_heat_pie }
+import ./rules/examples { at, church, ham, lunch, oven_at, pork, single, two_heat_pie }
 import ./rules/meal { Meal }
 
 with test_tabs
@@ -22,10 +23,10 @@ test "a new dinner time moves every step, and is kept" {
   expect tab.name_of(css("#step-0-3")) == "Turkey: Carve, 2:00 AM"
 }
 
-// The sample, just after it has been named. Only Chromium has an undo of its own for that typing,
-// and measuring something takes a test there.
-fn named_xmas() -> BrowserTab {
-  tab = open_tab("/")
+// A meal, just after it has been named. Only Chromium has an undo of its own for that typing, and
+// measuring something takes a test there.
+fn named_xmas(meal: Meal = recipes.sample_meal()) -> BrowserTab {
+  tab = open_with(meal)
   _ = tab.bounding_box(css("h1"))
   tab.type("Name of the meal", "Xmas")
   tab.press("enter")
@@ -59,13 +60,14 @@ test "Ctrl+Z takes back a typed hour of dinner, and not the meal's name" {
   expect tab.value("on the table at") == "17:00" and tab.value("Name of the meal") == "Xmas"
 }
 
-// Tab goes through every control that's on the page, so one that's added later is tried too.
+// Tab goes through every control that's on the page, so one that's added later is tried too. The
+// pork's clash is there throughout, so Undo takes no control away.
 test "Ctrl+Z and Ctrl+Shift+Z undo and redo from every control but the meal's name" {
   set_time_limit(120s)
-  tab = named_xmas()
+  tab = named_xmas(meal: lunch([single(-30, -20), pork(at(7, 29))], [church]))
   before = tab.stored(:local, "meal")
-  tab.click(css("#step-5-0"))
-  tab.type("Starts at", "13:00")
+  tab.click(css("#step-0-0"))
+  tab.type("Starts at", "12:00")
   tab.press("enter")
   after = tab.stored(:local, "meal")
   expect after != before
