@@ -18,7 +18,7 @@ It opens on a sample dinner, with three clashes left for you to clear.
 5. **Rehearse** plays the day through on a picture of your stove.
 6. **Print the list**, which merges every step with when to turn the oven up, down and off.
 
-A drag goes by 5 minutes, or back to just where the step was. A step also moves by the left and right arrows (5 minutes, or 1 with Shift), by Page Up and Page Down (an hour), or to a time and day that you type. The timeline then scrolls sideways to show the step's start, unless that's already in view. A finger rests on a step to lift it, and Escape gives up a drag. Ctrl+Z undoes a change and Ctrl+Shift+Z redoes it, even from a time that you've typed. In a name, they work on your typing. The **⋯** menu starts a new meal, and saves or opens a plan as a file.
+A drag goes by 5 minutes, or back to just where the step was. A step also moves by the left and right arrows (5 minutes, or 1 with Shift), by Page Up and Page Down (an hour), or to a time and day that you type. The timeline then scrolls sideways to show the step's start, unless that's already in view. A finger rests on a step to lift it, and Escape gives up a drag. Ctrl+Z undoes a change and Ctrl+Shift+Z redoes it, even from a time that you've typed. In a name, they work on your typing. If you've typed a step's start and not yet moved it there, Ctrl+Z takes back just that. The **⋯** menu starts a new meal, and saves or opens a plan as a file.
 
 The browser asks before a reload or a closed tab loses a dish, an away time, a kitchen or a meal's name that hasn't been saved, though a phone may not.
 

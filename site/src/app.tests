@@ -48,6 +48,17 @@ test "Ctrl+Z takes back a step's typed start, and not the meal's name" {
   expect tab.value("Name of the meal") == "Xmas"
 }
 
+test "Ctrl+Z takes back a start that hasn't been entered, and leaves the plan alone" {
+  tab = named_xmas()
+  tab.click("Pumpkin pie: Roll and fill, 2:00 PM")
+  before = tab.stored(:local, "meal")
+  tab.press_in("Starts at", each("1", "backspace"))
+  expect tab.value("Starts at") != "14:00"
+  tab.press("ctrl+z")
+  expect tab.value("Starts at") == "14:00" and tab.value("Name of the meal") == "Xmas"
+  expect tab.stored(:local, "meal") == before
+}
+
 test "Ctrl+Z takes back a typed hour of dinner, and not the meal's name" {
   tab = named_xmas()
   tab.press_in("on the table at", "6")
