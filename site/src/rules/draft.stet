@@ -120,7 +120,6 @@ fn Draft.kept_starts(self, steps: [Step]) -> List<Int> {
   for i, step in reverse steps {
     invariant starts.size == steps.size and fit_from(steps, starts, i)
     invariant (starts.get(i) else 0) >= steps[..i].sum(it => it.minutes) - longest_plan
-    invariant every j in i..steps.size { @is_in_place(steps, starts, j) }
 
     deadline = starts.get(i + 1) else 0
     end = min(@end_to_keep(i) else deadline, deadline)

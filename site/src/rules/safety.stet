@@ -219,7 +219,6 @@ pub proof fn never_skips_plates_unsaid(meal: Meal, excuse: Absence?, at: Int) {
   last_out_ends_the_baking(meal, meal.bookings(), at)
   last = dial.dish_firings(meal.bookings(), meal.kitchen).last() else return
   last_out_ends_the_baking(meal, meal.bookings(), last.off_at)
-  prove ends_the_baking(meal, last.off_at)
   if wants_plates_at(meal, at) { plates_go_by_the_clock(meal, at) }
 }
 

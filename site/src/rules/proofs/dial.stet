@@ -116,8 +116,6 @@ pub proof fn later_firings_stay(all: [Booking], late: [Booking], kitchen: Kitche
   at = sorted.find_where(it => it.start >= cut) else sorted.size
   grouped_apart(sorted, kitchen, at, cut)
   skipped = spells(all, kitchen).size - spells(late, kitchen).size
-  prove skipped >= 0
-    and every j, spell in spells(late, kitchen) { spells(all, kitchen)[skipped + j] == spell }
   prove every j, firing in dish_firings(late, kitchen) {
     dish_firings(all, kitchen)[skipped + j] == firing
   }

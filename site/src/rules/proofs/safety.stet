@@ -78,10 +78,6 @@ proof fn plates_go_by_the_clock(meal: Meal, at: Int) {
     }
   } by {
     days_before = away.day else away.absences(meal.served_at).size - 1 - i
-    prove is_for(absence, meal, away, days_before)
     prove if absence.meets(at, 0) { is_out(meal, away, days_before, max(at, absence.from)) }
-    prove if dial.rules_out_plates(absence, at) {
-      keeps_her_from_plates(meal, away, days_before, at)
-    }
   }
 }
