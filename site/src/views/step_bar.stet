@@ -61,7 +61,8 @@ view StartForm(id: StepId, start: Int) {
     if plan.chosen == id { show_start(plan.shown.booking(id).start) }
   }
 
-  // Until it has moved the step, a typed time isn't a change, and Undo would take back an older one.
+  // Until it has moved the step, a typed time isn't a change, and Undo would take back an older
+  // one.
   fn hear_key(event: KeyEvent) {
     if shortcuts.keys_of(event) != "mod+z" or @starts_at == words.time_of_day(plan.shown, start) {
       return
@@ -73,7 +74,13 @@ view StartForm(id: StepId, start: Int) {
   }
 
   <form class="start-form" on.submit={move_step()}>
-    <input type="time" required aria-label="Starts at" value={edit @starts_at} on.keydown={hear_key(event)}/>
+    <input
+      type="time"
+      required
+      aria-label="Starts at"
+      value={edit @starts_at}
+      on.keydown={hear_key(event)}
+    />
     <select aria-label="Day" value={edit @days_before}>
       for days in 0..=7 { <option value={days}>{words.day(days)}</option> }
     </select>
