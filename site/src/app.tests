@@ -2,8 +2,9 @@ import test_tabs { BrowserTab, css, open_blank_tab, open_tab, role }
 import ./helpers { open_with, orders, start_times, verdict }
 import ./recipes
 import ./rules/dish { Dish }
-import ./rules/examples { at, church, ham, lunch, oven_at, pork, single, two_heat_pie }
+import ./rules/examples { at, church, ham, lunch, pork, single, two_heat_pie }
 import ./rules/meal { Meal }
+import ./rules/shorthand { oven_at }
 
 with test_tabs
 

@@ -10,6 +10,19 @@ pub fn open_with(meal: Meal) -> BrowserTab {
   tab
 }
 
+pub fn stored(tab: BrowserTab) -> Meal { json.decode<Meal>(tab.stored(:local, "meal") else "") }
+
+// Chooses an item of the meal's menu.
+pub fn pick(tab: BrowserTab, item: Str) {
+  tab.click("More")
+  tab.click(item)
+}
+
+pub fn open_as_file(tab: BrowserTab, contents: [u8]) {
+  tab.add_file("plan.json", "application/json", contents)
+  tab.type("File to open", "plan.json")
+}
+
 pub fn verdict(tab: BrowserTab) -> List<Text> { tab.texts(css(".verdict .pill")) }
 
 // The list's lines, each with its time.

@@ -1,7 +1,7 @@
 // Dishes to start from. The times are typical ones, which a cook can change to match her own.
-import ./rules/dish { Dish, Minutes, Place, Room, Step, Wait }
-import ./rules/heat { Range }
+import ./rules/dish { Dish }
 import ./rules/meal { Meal }
+import ./rules/shorthand { by_hand, left, oven_at, recipe, timed }
 
 pub const all: List<Dish> = [
   turkey,
@@ -98,25 +98,3 @@ const yams = recipe("Sweet potatoes", "🍠", [
   by_hand("Slice", 15, can_wait: 120),
   left("Bake", 50, oven_at(325, 400, :half_shelf), can_wait: 45),
 ])
-
-fn recipe(name: Str, emoji: Str, steps: [Step]) -> Dish {
-  Dish(name, emoji, steps) else panic("a recipe has steps, and takes under a week")
-}
-
-fn by_hand(name: Str, minutes: Minutes, place: Place = :counter, can_wait: Wait? = none) -> Step {
-  Step { name, minutes, needs_hands: true, place, can_wait }
-}
-
-// A step that can be left to itself.
-fn left(name: Str, minutes: Minutes, place: Place, can_wait: Wait? = none) -> Step {
-  Step { name, minutes, place, can_wait }
-}
-
-fn oven_at(low_fahrenheit: Int, high_fahrenheit: Int, room: Room) -> Place {
-  :oven(Range { low: (low_fahrenheit - 200) / 25, high: (high_fahrenheit - 200) / 25 }, room)
-}
-
-fn timed(take dish: Dish, starts: [Int]) -> Dish {
-  if not dish.retime(starts) { panic("the sample's steps are in order") }
-  dish
-}

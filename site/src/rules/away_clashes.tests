@@ -1,11 +1,12 @@
 import ./away { Away }
 import ./dish { Dish, Step }
 import ./examples {
-  Outing, Sketch, asleep, at, baked, bread, buns, church, lunch, oven_at, pork, sketched,
-  starting_at, with_outings, beef, with_plates,
+  FewDishes, FewOutings, asleep, at, baked, beef, bread, buns, church, lunch, pork, sketched,
+  starting_at, with_outings, with_plates,
 }
-import ./meal { Meal }
 import ./instructions
+import ./meal { Meal }
+import ./shorthand { by_hand, oven_at }
 
 // The steps that each clash names.
 fn named(meal: Meal) -> List<Text> {
@@ -16,7 +17,7 @@ fn named(meal: Meal) -> List<Text> {
 
 fn oven_off(away: Away) -> Away { Away { ..away, oven_may_stay_on: false } }
 
-const chop = Step { name: "Chop", minutes: 30, needs_hands: true }
+const chop = by_hand("Chop", 30)
 
 test "hands and burners can be used up to the minute of leaving, and from the minute of return" {
   step = each(chop, Step { name: "Simmer", minutes: 30, place: :burner })
@@ -152,10 +153,6 @@ fn plainly_at_fault(meal: Meal, absence: Absence) -> List<StepId> {
 
   meal.step_ids().filter(id => blamed.has(id))
 }
-
-type FewSteps = List<Sketch> where it.size <= 4
-type FewDishes = List<FewSteps> where it.size <= 4
-type FewOutings = List<Outing> where it.size <= 4
 
 test "the clashes name just the steps that are found by going through each minute" (
   dishes: FewDishes,

@@ -1,20 +1,19 @@
 import ./dish { Dish, Room, Step }
-import ./examples { Sketch, oven_at, single, sketched }
+import ./examples { Sketch, chore, dish_of, single, sketched }
 import ./meal { Meal }
+import ./shorthand { oven_at }
 
 fn found_in(dishes: List<Dish>, kitchen: Kitchen = Kitchen {}) -> List<(Cause, Int, Int)> {
   find(Meal { dishes }.bookings(), kitchen).map(clash => (clash.cause, clash.from, clash.to))
 }
 
-fn by_hand(start: Int, end: Int) -> Dish { single(start, end, needs_hands: true) }
-
 test "hands can go straight from one step to the next, but can't do both" {
-  expect found_in([by_hand(-20, -10), by_hand(-10, 0)]).is_empty()
-  expect found_in([by_hand(-20, -9), by_hand(-10, 0)]) == [(:crowding(:hands, 2), -10, -9)]
+  expect found_in([chore(-20, -10), chore(-10, 0)]).is_empty()
+  expect found_in([chore(-20, -9), chore(-10, 0)]) == [(:crowding(:hands, 2), -10, -9)]
 }
 
 test "unbroken crowding is one clash, which names each step once" {
-  dishes = [by_hand(-40, 0), by_hand(-30, -15), by_hand(-20, -10), by_hand(-5, 0)]
+  dishes = [chore(-40, 0), chore(-30, -15), chore(-20, -10), chore(-5, 0)]
   expect found_in(dishes) == [(:crowding(:hands, 3), -30, -10), (:crowding(:hands, 2), -5, 0)]
   expect find(Meal { dishes }.bookings(), Kitchen {})[0].steps.map(id => id.dish) == [0, 1, 2]
 }
@@ -77,8 +76,7 @@ test "a wide range between two of a dish's own heats doesn't hide the time to cr
     Step { name: "Keep warm", minutes: 30, place: oven_at(200, 200) },
   ]
 
-  expect found_in([Dish("Beef", "", steps) else panic("the steps fit")]).is_empty()
-    == (middle == 25)
+  expect found_in([dish_of("Beef", steps)]).is_empty() == (middle == 25)
 }
 
 test "crowding is reported for just the minutes that are crowded" (dishes: List<List<Sketch>>) {

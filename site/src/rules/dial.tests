@@ -1,7 +1,8 @@
 import ./clashes
 import ./dish { Dish }
-import ./examples { ham, oven_at, single }
+import ./examples { ham, single }
 import ./meal { Meal }
+import ./shorthand { oven_at }
 
 fn fired(dishes: List<Dish>) -> List<Firing> {
   dish_firings(Meal { dishes }.bookings(), Kitchen {})

@@ -1,4 +1,5 @@
 import json
+import ./examples { dish_of }
 
 fn mash() -> Dish {
   steps = [
@@ -7,7 +8,7 @@ fn mash() -> Dish {
     Step { name: "Mash", minutes: 10, can_wait: 20 },
   ]
 
-  Dish("Mash", "🥔", steps) else panic("the steps fit")
+  dish_of("Mash", steps)
 }
 
 test "a new dish is laid out backward from dinner" { expect mash().starts == [-45, -30, -10] }
@@ -43,7 +44,7 @@ test "a step that can't wait moves together with the next, whichever of them is 
     Step { name: "Carve", minutes: 10 },
   ]
 
-  var dish = Dish("Chicken", "", steps) else panic("the steps fit")
+  var dish = dish_of("Chicken", steps)
   dish.move_step(0, -120)
   expect dish.starts == [-120, -60, -10]
   dish.move_step(1, -45)

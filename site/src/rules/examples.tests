@@ -1,39 +1,34 @@
-// Short ways to write the meals that tests use.
+// The dishes and meals that tests share, both written out and generated.
 import ../recipes
 import ./away { Away }
 import ./dish { Dish, Minutes, Place, Room, Step, Wait }
-import ./heat { Range }
 import ./meal { Meal, minutes_in_day }
+import ./shorthand { by_hand, oven_at, recipe, timed }
 
-// Temperatures here are in Fahrenheit.
-pub fn oven_at(low: Int, high: Int, room: Room = :one_shelf) -> Place {
-  :oven(Range { low: (low - 200) / 25, high: (high - 200) / 25 }, room)
-}
+// A recipe whose picture doesn't matter.
+pub fn dish_of(name: Str, steps: [Step]) -> Dish { recipe(name, "🍲", steps) }
 
 // A dish of one step, from `start` up to `end`.
-pub fn single(start: Int, end: Int, place: Place = :counter, needs_hands: Bool = false) -> Dish {
-  step = Step { name: "Cook", minutes: end - start, place, needs_hands }
-  var dish = Dish("Dish", "", [step]) else panic("the step fits")
-  dish.move_step(0, start)
-  dish
+pub fn single(start: Int, end: Int, place: Place = :counter) -> Dish {
+  starting_at(start, "Dish", [Step { name: "Cook", minutes: end - start, place }])
 }
 
-// A dish that's laid out backward from dinner, with no waits.
-pub fn dish_of(name: Str, steps: [Step]) -> Dish {
-  Dish(name, "🍲", steps) else panic("the steps fit")
+// The same, but it needs the cook's hands.
+pub fn chore(start: Int, end: Int) -> Dish {
+  starting_at(start, "Dish", [by_hand("Cook", end - start)])
 }
 
 // It starts hot and finishes low. Laid out from dinner, its steps start at -205, -180, -165
 // and -120.
 pub fn two_heat_pie(hot_can_wait: Wait = 0) -> Dish {
   steps = [
-    Step { name: "Roll", minutes: 25, needs_hands: true, can_wait: 30 },
+    by_hand("Roll", 25, can_wait: 30),
     Step { name: "Bake hot", minutes: 15, place: oven_at(425, 425), can_wait: hot_can_wait },
     Step { name: "Bake low", minutes: 45, place: oven_at(350, 350), can_wait: 0 },
     Step { name: "Cool", minutes: 120 },
   ]
 
-  Dish("Pie", "🥧", steps) else panic("the steps fit")
+  recipe("Pie", "🥧", steps)
 }
 
 // The usual oven takes 12 minutes to get from its first heat to its second.
@@ -43,27 +38,23 @@ pub fn ham(glazing: Minutes = 20) -> Dish {
     Step { name: "Glaze", minutes: glazing, place: oven_at(425, 425) },
   ]
 
-  Dish("Ham", "🍖", steps) else panic("the steps fit")
+  recipe("Ham", "🍖", steps)
 }
 
 // The ready-made turkey, grown to fill the usual oven.
 pub fn big_turkey() -> Dish {
   var steps = copy recipes.all[0].steps
   steps[1].place = oven_at(325, 350, :two_shelves)
-  Dish("Turkey", "🦃", steps) else panic("the steps fit")
-}
-
-fn by_hand(name: Str, minutes: Minutes, can_wait: Wait?, place: Place = :counter) -> Step {
-  Step { name, minutes, needs_hands: true, place, can_wait }
+  recipe("Turkey", "🦃", steps)
 }
 
 // Eight dishes, laid out from dinner. The turkey fills the oven, and only the pie keeps.
 pub fn feast(thawing: Minutes? = none) -> Meal {
   var turkey: List<Step> = [
-    by_hand("Season", 20, 60),
+    by_hand("Season", 20, can_wait: 60),
     Step { name: "Roast", minutes: 210, place: oven_at(325, 350, :two_shelves), can_wait: 0 },
     Step { name: "Rest", minutes: 40, can_wait: 30 },
-    by_hand("Carve", 15, 15),
+    by_hand("Carve", 15, can_wait: 15),
   ]
 
   if thawing is some(minutes) {
@@ -73,26 +64,26 @@ pub fn feast(thawing: Minutes? = none) -> Meal {
   dishes = [
     dish_of("Turkey", turkey),
     dish_of("Stuffing", [
-      by_hand("Saute", 15, 60, place: :burner),
-      by_hand("Mix", 10, 240),
+      by_hand("Saute", 15, place: :burner, can_wait: 60),
+      by_hand("Mix", 10, can_wait: 240),
       Step { name: "Bake", minutes: 40, place: oven_at(350, 375), can_wait: 30 },
     ]),
     dish_of("Mash", [
-      by_hand("Peel", 20, 240),
+      by_hand("Peel", 20, can_wait: 240),
       Step { name: "Boil", minutes: 25, place: :burner, can_wait: 5 },
-      by_hand("Mash", 10, 30),
+      by_hand("Mash", 10, can_wait: 30),
     ]),
-    dish_of("Gravy", [by_hand("Make", 15, 120, place: :burner)]),
+    dish_of("Gravy", [by_hand("Make", 15, place: :burner, can_wait: 120)]),
     dish_of("Sprouts", [
-      by_hand("Halve", 15, none),
+      by_hand("Halve", 15),
       Step { name: "Roast", minutes: 25, place: oven_at(400, 425), can_wait: 10 },
     ]),
     dish_of("Yams", [
-      by_hand("Slice", 15, 240),
+      by_hand("Slice", 15, can_wait: 240),
       Step { name: "Bake", minutes: 45, place: oven_at(350, 375, :half_shelf), can_wait: 30 },
     ]),
     dish_of("Rolls", [
-      by_hand("Knead", 15, 0),
+      by_hand("Knead", 15, can_wait: 0),
       Step { name: "Rise", minutes: 90, can_wait: 30 },
       Step { name: "Bake", minutes: 15, place: oven_at(375, 400, :half_shelf), can_wait: 30 },
     ]),
@@ -153,7 +144,7 @@ pub fn beef() -> Dish {
   dish_of("Beef", [
     Step { name: "Roast", minutes: 90, place: oven_at(325, 325), can_wait: 0 },
     Step { name: "Rest", minutes: 30, can_wait: 15 },
-    by_hand("Carve", 10, 10),
+    by_hand("Carve", 10, can_wait: 10),
   ])
 }
 
@@ -163,37 +154,41 @@ pub fn big_pork(start: Int) -> Dish {
   starting_at(start, "Pork", [roast])
 }
 
-fn timed(name: Str, plan: [(Int, Step)]) -> Dish {
-  var dish = dish_of(name, plan.map(it => it.1))
-  if not dish.retime(plan.map(it => it.0)) { panic("the steps are in order") }
-  dish
-}
-
 // It's all made on the day before lunch.
 pub fn cake() -> Dish {
-  timed("Cake", [
-    (at(14, 0, days_before: 1), by_hand("Mix", 15, none)),
-    (at(14, 15, days_before: 1), Step { name: "Bake", minutes: 40, place: oven_at(350, 350) }),
-    (at(14, 55, days_before: 1), Step { name: "Cool", minutes: 60 }),
+  steps = [
+    by_hand("Mix", 15),
+    Step { name: "Bake", minutes: 40, place: oven_at(350, 350) },
+    Step { name: "Cool", minutes: 60 },
+  ]
+
+  timed(dish_of("Cake", steps), [
+    at(14, 0, days_before: 1),
+    at(14, 15, days_before: 1),
+    at(14, 55, days_before: 1),
   ])
 }
 
 // It's begun on the day before, and baked just in time for lunch.
 pub fn tart() -> Dish {
-  timed("Tart", [
-    (at(12, 0, days_before: 1), by_hand("Pastry", 20, none)),
-    (at(12, 20, days_before: 1), Step { name: "Chill", minutes: 30 }),
-    (at(12, 20), Step { name: "Bake", minutes: 40, place: oven_at(350, 350) }),
-  ])
+  steps = [
+    by_hand("Pastry", 20),
+    Step { name: "Chill", minutes: 30 },
+    Step { name: "Bake", minutes: 40, place: oven_at(350, 350) },
+  ]
+
+  timed(dish_of("Tart", steps), [at(12, 0, days_before: 1), at(12, 20, days_before: 1), at(12, 20)])
 }
 
 // It begins at the very start of the week.
 pub fn frozen_turkey() -> Dish {
-  timed("Turkey", [
-    (at(13, 0, days_before: 7), Step { name: "Thaw", minutes: 5760 }),
-    (at(17, 0, days_before: 1), Step { name: "Brine", minutes: 720 }),
-    (at(10, 0), Step { name: "Roast", minutes: 180, place: oven_at(325, 325) }),
-  ])
+  steps = [
+    Step { name: "Thaw", minutes: 5760 },
+    Step { name: "Brine", minutes: 720 },
+    Step { name: "Roast", minutes: 180, place: oven_at(325, 325) },
+  ]
+
+  timed(dish_of("Turkey", steps), [at(13, 0, days_before: 7), at(17, 0, days_before: 1), at(10, 0)])
 }
 
 pub fn with_plates(take meal: Meal) -> Meal {
@@ -202,7 +197,10 @@ pub fn with_plates(take meal: Meal) -> Meal {
 }
 
 pub fn bread(start: Int) -> Dish {
-  starting_at(start, "Bread", [by_hand("Mix", 15, 0), Step { name: "Prove", minutes: 600 }])
+  starting_at(start, "Bread", [
+    by_hand("Mix", 15, can_wait: 0),
+    Step { name: "Prove", minutes: 600 },
+  ])
 }
 
 type Short = Int where 1 <= it <= 30
@@ -249,3 +247,9 @@ pub fn with_outings(take meal: Meal, outings: [Outing]) -> Meal {
 
   meal
 }
+
+// Trying every drag, or going through every minute, is slow for hundreds of steps. Tests that do
+// so draw these, which are as large as a real feast.
+type FewSteps = List<Sketch> where it.size <= 6
+pub type FewDishes = List<FewSteps> where it.size <= 8
+pub type FewOutings = List<Outing> where it.size <= 4

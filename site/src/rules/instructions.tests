@@ -1,9 +1,11 @@
 import ./away { Away }
 import ./dish { Dish, Step }
 import ./examples {
-  Outing, Sketch, at, church, lunch, oven_at, pork, single, sketched, with_outings, with_plates,
+  FewOutings, Outing, Sketch, at, chore, church, dish_of, lunch, pork, single, sketched,
+  with_outings, with_plates,
 }
 import ./kitchen { Kitchen }
+import ./shorthand { oven_at }
 
 fn listed(dishes: List<Dish>) -> List<(Int, Action)> {
   list(Meal { dishes }).map(line => (line.at, line.action))
@@ -15,7 +17,7 @@ expect listed([]) == [(0, :serve)]
 
 test "the dishes and the oven's dial are merged into one list" {
   dishes = [
-    single(-20, 0, needs_hands: true),
+    chore(-20, 0),
     single(-20, -5, oven_at(425, 450)),
     single(-90, -29, oven_at(325, 350)),
     single(-35, -20, :burner),
@@ -38,7 +40,7 @@ test "the dishes and the oven's dial are merged into one list" {
 
 test "a dish stays in the oven between two steps, unless there's a wait" {
   bake = Step { name: "Bake", minutes: 10, place: oven_at(350, 350) }
-  var dish = Dish("Gratin", "", [bake, bake]) else panic("the steps fit")
+  var dish = dish_of("Gratin", [bake, bake])
   expect listed([dish]).filter(line => line.1 is :take_out(_)).map(line => line.0) == [0]
   dish.move_step(0, -25)
   expect listed([dish]).filter(line => line.1 is :take_out(_)).map(line => line.0) == [-15, 0]
@@ -70,7 +72,6 @@ test "away times add a line for each leaving, last in its minute, and change no 
 }
 
 type Early = Int where 0 <= it <= 150
-type FewOutings = List<Outing> where it.size <= 3
 
 // She's out for a minute of the warming and the oven may not stay on, or on both sides of dinner.
 fn spoils_plates(absence: Absence, last_out: Int) -> Bool {

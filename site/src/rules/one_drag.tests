@@ -1,44 +1,43 @@
 import ./away { Away }
 import ./dish { Dish, Step }
-import ./examples { asleep, at, baked, church, lunch, oven_at, pork, single }
-
-fn by_hand(start: Int, end: Int) -> Dish { single(start, end, needs_hands: true) }
+import ./examples { asleep, at, baked, chore, church, dish_of, lunch, pork, single }
+import ./shorthand { oven_at }
 
 test "the shortest move that cures a plan is the one that's made" {
-  expect cured(Meal { dishes: [by_hand(-10, 0), by_hand(-38, -7)] })
-    == Meal { dishes: [by_hand(-10, 0), by_hand(-41, -10)] }
+  expect cured(Meal { dishes: [chore(-10, 0), chore(-38, -7)] })
+    == Meal { dishes: [chore(-10, 0), chore(-41, -10)] }
 }
 
 test "a gap is found if it's days away and fits to the minute, but not if it's a minute short" {
-  week: List<Dish> = [by_hand(-longest_plan, -5013), by_hand(-5003, -2000), by_hand(-2000, 0)]
-  expect cured(Meal { dishes: week + [by_hand(-10, 0)] })
-    == Meal { dishes: week + [by_hand(-5013, -5003)] }
-  expect cured(Meal { dishes: week + [by_hand(-11, 0)] }) is none
+  week: List<Dish> = [chore(-longest_plan, -5013), chore(-5003, -2000), chore(-2000, 0)]
+  expect cured(Meal { dishes: week + [chore(-10, 0)] })
+    == Meal { dishes: week + [chore(-5013, -5003)] }
+  expect cured(Meal { dishes: week + [chore(-11, 0)] }) is none
 }
 
 test "two separate clashes take more than one drag" {
-  dishes = [by_hand(-10, 0), by_hand(-10, 0), by_hand(-90, -80), by_hand(-90, -80)]
+  dishes = [chore(-10, 0), chore(-10, 0), chore(-90, -80), chore(-90, -80)]
   expect cured(Meal { dishes }) is none
 }
 
 test "a step is taken back as far as the longest change of heat needs" {
   steps = [Step { name: "Dry", minutes: 90, place: oven_at(200, 200), can_wait: 0 }]
-  meringue = Dish("Meringue", "", steps) else panic("the step fits")
+  meringue = dish_of("Meringue", steps)
   expect cured(Meal { dishes: [meringue, single(-10, 0, oven_at(500, 500))] })
     == Meal { dishes: [meringue, single(-160, -150, oven_at(500, 500))] }
 }
 
 test "a step is taken out of an away time by the shorter way" {
-  expect cured(lunch([by_hand(at(9, 10), at(9, 40))], [church]))
-    == lunch([by_hand(at(8, 30), at(9, 0))], [church])
+  expect cured(lunch([chore(at(9, 10), at(9, 40))], [church]))
+    == lunch([chore(at(8, 30), at(9, 0))], [church])
 }
 
 test "a step is taken back to the one day that has room for it, to the minute" {
   at_work = Away { ..church, leaves_at: 12 * 60, returns_at: 13 * 60 }
   away_times = [asleep] + [1, 2, 3, 4, 6].map(day => Away { ..at_work, day })
-  expect cured(lunch([by_hand(-930, 0)], away_times))
-    == lunch([by_hand(at(7, 30, 5), at(23, 0, 5))], away_times)
-  expect cured(lunch([by_hand(-931, 0)], away_times)) is none
+  expect cured(lunch([chore(-930, 0)], away_times))
+    == lunch([chore(at(7, 30, 5), at(23, 0, 5))], away_times)
+  expect cured(lunch([chore(-931, 0)], away_times)) is none
 }
 
 test "a dish that's in no clash can be the cure, if it then has the oven on for another" {

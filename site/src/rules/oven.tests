@@ -20,7 +20,7 @@ data Baking { minutes: Length, pause: Length?, low: Heat, spread: Spread }
 type Bakings = List<Baking> where it.size <= 3
 
 // Adds the dishes one at a time, and leaves out any that `keeps` turns down.
-fn baked(dishes: [Bakings], speeds: Speeds, keeps: fn(Meal) -> Bool) -> Meal {
+fn oven_meal(dishes: [Bakings], speeds: Speeds, keeps: fn(Meal) -> Bool) -> Meal {
   Speeds { preheating, warming, cooling, warms_plates } = speeds
   kitchen = Kitchen { shelves: 6, preheating, warming, cooling, warms_plates }
   var meal = Meal { dishes: [], kitchen }
@@ -94,7 +94,7 @@ test "heats clash just when no turns of the dial could suit every dish" (
   dishes: List<Bakings>,
   speeds: Speeds,
 ) {
-  _ = baked(dishes, speeds, meal => {
+  _ = oven_meal(dishes, speeds, meal => {
     is_possible = can_be_baked(meal)
     expect do_heats_clash(meal) == not is_possible
     is_possible
@@ -149,14 +149,14 @@ test "if no heats clash, a cook who follows the list spoils nothing" (
   dishes: List<Bakings>,
   speeds: Speeds,
 ) {
-  expect spoiled_moments(baked(dishes, speeds, meal => not do_heats_clash(meal))).is_empty()
+  expect spoiled_moments(oven_meal(dishes, speeds, meal => not do_heats_clash(meal))).is_empty()
 }
 
 test "if no heats clash, the rehearsal shows the oven that the list gives" (
   dishes: List<Bakings>,
   speeds: Speeds,
 ) {
-  meal = baked(dishes, speeds, it => not do_heats_clash(it))
+  meal = oven_meal(dishes, speeds, it => not do_heats_clash(it))
   firings = dial.firings(meal)
   for oven in followed(meal) {
     expect dial.reading(firings, oven.moment) == readout(oven, meal.kitchen)
@@ -174,25 +174,26 @@ test "one press leaves any dishes so that they can be baked" (
   speeds: Speeds,
   seed: u64,
 ) {
-  expect can_be_baked(untangled(baked(dishes, speeds, _ => true), seed, effort: 200))
+  expect can_be_baked(untangled(oven_meal(dishes, speeds, _ => true), seed, effort: 200))
 }
 
-type FewDishes = List<Bakings> where it.size <= 6
+// These have as many dishes as examples.tests' FewDishes, but every step is in the oven.
+type FewBakedDishes = List<Bakings> where it.size <= 8
 
 test "even if heats clash, the list leaves the oven empty and off" (
-  dishes: FewDishes,
+  dishes: FewBakedDishes,
   speeds: Speeds,
 ) {
-  at_dinner = followed(baked(dishes, speeds, _ => true)).last() else panic("dinner is listed")
+  at_dinner = followed(oven_meal(dishes, speeds, _ => true)).last() else panic("dinner is listed")
   expect at_dinner.is_empty and at_dinner.setting is none
 }
 
 test "one press never takes out a dish that can't wait between two heats" (
-  dishes: FewDishes,
+  dishes: FewBakedDishes,
   speeds: Speeds,
   seed: u64,
 ) {
-  kitchen = baked([], speeds, _ => true).kitchen
+  kitchen = oven_meal([], speeds, _ => true).kitchen
   hurried = dishes.map(steps => steps.map(it => Sketch { ..sketch(it), pause: 0, can_wait: 0 }))
   possible = sketched(hurried).dishes.filter(dish => can_be_baked(Meal { kitchen, dishes: [dish] }))
   for dish in untangled(Meal { kitchen, dishes: possible }, seed, effort: 200).dishes {

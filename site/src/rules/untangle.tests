@@ -2,12 +2,14 @@ import ../recipes
 import ./away { Away }
 import ./dish { Dish, Step, Wait }
 import ./examples {
-  Outing, Pause, Sketch, asleep, at, baked, church, lunch, pork, starting_at, sunday_feast,
-  with_outings, big_turkey, dish_of, feast, ham, oven_at, single, sketched, two_heat_pie,
-  with_plates,
+  FewDishes, FewOutings, Outing, Pause, Sketch, asleep, at, baked, big_turkey, chore, church,
+  dish_of, feast, ham, lunch, pork, single, sketched, starting_at, sunday_feast, two_heat_pie,
+  with_outings, with_plates,
 }
 import ./heat { hottest }
 import ./kitchen { Kitchen }
+import ./meal { StepId }
+import ./shorthand { by_hand, oven_at }
 
 test "all twelve recipes get through two shelves, with nothing left too long" {
   expect trouble(untangled(Meal { dishes: recipes.all }, 0)) == (0, 0)
@@ -21,8 +23,8 @@ test "a dish that's in nobody's way stays where the cook put it" {
 }
 
 test "a dish with two heats is left in the oven while other clashes are cleared" {
-  by_hand = single(-10, 0, needs_hands: true)
-  meal = Meal { dishes: [each(two_heat_pie(), ham()), by_hand, by_hand] }
+  job = chore(-10, 0)
+  meal = Meal { dishes: [each(two_heat_pie(), ham()), job, job] }
   sorted_out = untangled(meal, 0, effort: 2000)
   expect trouble(sorted_out) == (0, 0) and sorted_out.dishes[0] == meal.dishes[0]
 }
@@ -60,8 +62,8 @@ test "the pie is made no earlier than it has to be, and a sauce that's in nobody
 test "the pie is made early even if another dish that keeps has no room in the week to be" {
   var meal = with_patient_pie(feast())
   ferment = Step { name: "Ferment", minutes: longest_plan - 60 }
-  jar = Step { name: "Jar", minutes: 10, needs_hands: true }
-  shred = Step { name: "Shred", minutes: 50, needs_hands: true }
+  jar = by_hand("Jar", 10)
+  shred = by_hand("Shred", 50)
   meal.dishes.insert(each(0, 8), dish_of("Sauerkraut", [shred, ferment, jar]))
   expect trouble(untangled(meal, u64(each(0..3)))) == (0, 0)
 }
@@ -75,14 +77,14 @@ test "a pie whose pastry was made at the very start of the week can still be bak
 }
 
 test "a layout that the search leaves one drag short is finished off" {
-  by_hand = single(-100, -90, needs_hands: true)
-  meal = Meal { dishes: [big_turkey(), recipes.all[5], by_hand, by_hand] }
+  job = chore(-100, -90)
+  meal = Meal { dishes: [big_turkey(), recipes.all[5], job, job] }
   expect cured(meal) is none and trouble(untangled(meal, 0, effort: 0)) == (0, 0)
 }
 
 test "a dish that's too big for the oven doesn't stop the other clashes from being cleared" {
-  by_hand = single(-10, 0, needs_hands: true)
-  meal = Meal { dishes: [single(-60, 0, oven_at(350, 350, :three_shelves)), by_hand, by_hand] }
+  job = chore(-10, 0)
+  meal = Meal { dishes: [single(-60, 0, oven_at(350, 350, :three_shelves)), job, job] }
   expect trouble(meal) == (3, 0) and trouble(untangled(meal, 0, effort: 500)) == (1, 0)
 }
 
@@ -94,25 +96,21 @@ test "dishes that share the oven with one that's too big are moved out of its wa
 }
 
 test "steps that clash at the very start of the week are moved later" {
-  by_hand = single(-longest_plan, 10 - longest_plan, needs_hands: true)
-  meal = Meal { dishes: [by_hand, by_hand, by_hand] }
+  job = chore(-longest_plan, 10 - longest_plan)
+  meal = Meal { dishes: [job, job, job] }
   expect trouble(untangled(meal, u64(each(0..3)), effort: each(0, 2000))) == (0, 0)
 }
 
 test "a wait for dinner is given up if the work needs the whole week" {
-  by_hand = single(-100 - longest_plan / 3, -100, needs_hands: true)
-  expect trouble(untangled(Meal { dishes: [by_hand, by_hand, by_hand] }, 0, effort: 0)) == (0, 0)
+  job = chore(-100 - longest_plan / 3, -100)
+  expect trouble(untangled(Meal { dishes: [job, job, job] }, 0, effort: 0)) == (0, 0)
 }
 
 test "more work than a week can hold is left as it is" {
-  by_hand = single(-6000, 0, needs_hands: true)
-  meal = Meal { dishes: [by_hand, by_hand] }
+  job = chore(-6000, 0)
+  meal = Meal { dishes: [job, job] }
   expect untangled(meal, 0, effort: 200) == meal
 }
-
-// Trying every drag is slow for hundreds of steps, so the whole button gets meals of a usual size.
-type FewSteps = List<Sketch> where it.size <= 6
-type FewDishes = List<FewSteps> where it.size <= 8
 
 fn is_too_big(step: Step, kitchen: Kitchen) -> Bool {
   step.place is :oven(_, room) and room.halves > 2 * kitchen.shelves
@@ -169,6 +167,16 @@ fn is_in_rushed_run(dish: Dish, step: Int, kitchen: Kitchen) -> Bool {
   not clashes.heat_clashes(run.bookings(), kitchen).is_empty()
 }
 
+// The steps that were joined to the next and no longer are, though their own heats didn't clash.
+fn wrongly_parted(meal: Meal, sorted_out: Meal) -> List<StepId> {
+  meal.step_ids().filter(id => {
+    (before, after) = (meal.dishes[id.dish], sorted_out.dishes[id.dish])
+    is_joined(before, id.step)
+      and not is_joined(after, id.step)
+      and not is_in_rushed_run(before, id.step, meal.kitchen)
+  })
+}
+
 test "the clashes are cleared with no joined steps parted, unless their own heats clash" (
   dishes: FewDishes,
   kitchen: Kitchen,
@@ -178,12 +186,7 @@ test "the clashes are cleared with no joined steps parted, unless their own heat
   meal = Meal { kitchen, dishes: fitting }
   sorted_out = untangled(meal, seed, effort: each(0, 1000))
   expect trouble(sorted_out).0 == 0 or minutes_in_turn(meal) > longest_plan
-  for id in meal.step_ids() {
-    (before, after) = (meal.dishes[id.dish], sorted_out.dishes[id.dish])
-    if is_joined(before, id.step) {
-      expect is_joined(after, id.step) or is_in_rushed_run(before, id.step, kitchen)
-    }
-  }
+  expect wrongly_parted(meal, sorted_out).is_empty()
 }
 
 fn with_last_wait(dishes: FewDishes, can_wait: Pause?) -> List<Dish> {
@@ -247,8 +250,8 @@ test "an all-clear plan that's spoiled by a drag is cleared again, if dragging b
 
   bookings = clear.bookings()
   if bookings.is_empty() { return }
-  for (pick, before_dinner) in drags {
-    dragged = bookings[Int(pick) % bookings.size]
+  for (choice, before_dinner) in drags {
+    dragged = bookings[Int(choice) % bookings.size]
     spoiled = clear.with_step_at(dragged.id, -Int(before_dinner))
     if trouble(spoiled.with_step_at(dragged.id, dragged.start)) == (0, 0) {
       expect trouble(untangled(spoiled, 0, effort: 0)) == (0, 0)
@@ -263,9 +266,9 @@ test "the Sunday feast is cleared with the pie baked the day before, whatever th
 }
 
 test "a layout that needs one dish to have the oven on for another is kept" {
-  by_hand = single(-10, 0, needs_hands: true)
+  job = chore(-10, 0)
   buns = baked(at(11, 0), "Buns", "Bake", 90, 350)
-  meal = lunch([pork(at(8, 30)), buns, by_hand, by_hand, by_hand], [church])
+  meal = lunch([pork(at(8, 30)), buns, job, job, job], [church])
   sorted_out = untangled(meal, u64(each(0..3)), effort: 5000)
   expect trouble(sorted_out) == (0, 0) and sorted_out.dishes[..2] == meal.dishes[..2]
 }
@@ -280,9 +283,9 @@ test "a step that no day has room for doesn't stop the other clashes from being 
 }
 
 test "steps that are in an away time at the very start of the week are moved later" {
-  by_hand = single(-longest_plan, 10 - longest_plan, needs_hands: true)
+  job = chore(-longest_plan, 10 - longest_plan)
   out = Away { ..church, leaves_at: 12 * 60, returns_at: 14 * 60, day: 7 }
-  expect trouble(untangled(lunch([by_hand, by_hand], [out]), 0, effort: 0)) == (0, 0)
+  expect trouble(untangled(lunch([job, job], [out]), 0, effort: 0)) == (0, 0)
 }
 
 test "a roast isn't moved for the plates, though the cook can't mind them or switch off" {
@@ -298,9 +301,9 @@ test "a roast isn't moved for the plates, though the cook can't mind them or swi
 
 test "bakes on either side of an errand stay put while other steps are sorted out" {
   errand = Away { ..church, leaves_at: 11 * 60 + 5, returns_at: 12 * 60, oven_may_stay_on: false }
-  by_hand = single(-10, 0, needs_hands: true)
+  job = chore(-10, 0)
   dishes = [single(-140, -115, oven_at(350, 350)), single(-30, -10, oven_at(350, 350))]
-  meal = with_plates(lunch(dishes + [by_hand, by_hand, by_hand], [errand]))
+  meal = with_plates(lunch(dishes + [job, job, job], [errand]))
   sorted_out = untangled(meal, 0, effort: each(0, 2000))
   expect trouble(sorted_out) == (0, 0) and sorted_out.dishes[..2] == meal.dishes[..2]
 }
@@ -351,8 +354,6 @@ test "the last two hours are room for a bake, even if an away time is in the pla
   expect is_all_clear(untangled(meal, 0, effort: 200))
 }
 
-type FewOutings = List<Outing> where it.size <= 4
-
 // Dishes are added for as long as the sum allows, and a long night brings it close to its limit.
 test "every clash is cleared if there's room at home, with no joined steps parted" (
   dishes: FewDishes,
@@ -370,12 +371,7 @@ test "every clash is cleared if there's room at home, with no joined steps parte
 
   sorted_out = untangled(meal, seed, effort: 200)
   expect clashes.in_meal(sorted_out).is_empty()
-  for id in meal.step_ids() {
-    (before, after) = (meal.dishes[id.dish], sorted_out.dishes[id.dish])
-    if is_joined(before, id.step) {
-      expect is_joined(after, id.step) or is_in_rushed_run(before, id.step, kitchen)
-    }
-  }
+  expect wrongly_parted(meal, sorted_out).is_empty()
 }
 
 test "the search finds fault with a layout just when it clashes with an away time" (

@@ -1,5 +1,6 @@
-import ./examples { oven_at, single }
+import ./examples { single }
 import ./meal { Meal }
+import ./shorthand { oven_at }
 
 test "the oven's load follows what goes in and comes out" {
   dishes = [

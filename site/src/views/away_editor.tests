@@ -1,6 +1,6 @@
 import json
 import test_tabs { BrowserTab, css, open_tab, role }
-import ../helpers { open_with, start_times, verdict }
+import ../helpers { open_as_file, open_with, pick, start_times, stored, verdict }
 import ../recipes
 import ../rules/examples { asleep, at, big_pork, church, lunch, pork }
 import ../rules/meal { Meal, MinuteOfDay, minutes_in_day }
@@ -14,14 +14,7 @@ fn fill_in(tab: BrowserTab, name: Str, leaves_at: Str, returns_at: Str) {
   tab.type("I'm back at", returns_at)
 }
 
-fn stored(tab: BrowserTab) -> Meal { json.decode<Meal>(tab.stored(:local, "meal") else "") }
-
 fn names(tab: BrowserTab) -> List<Text> { tab.texts(css(".lane.away .dish-name")) }
-
-fn pick(tab: BrowserTab, item: Str) {
-  tab.click("More")
-  tab.click(item)
-}
 
 test "adding Church to the sample moves nothing, can be undone, and is kept with the meal" {
   tab = open_tab("/")
@@ -38,8 +31,7 @@ test "adding Church to the sample moves nothing, can be undone, and is kept with
 
   pick(tab, "Save to a file")
   phone = open_tab("/", browser: "phone")
-  phone.add_file("plan.json", "application/json", tab.downloads()[0].body)
-  phone.type("File to open", "plan.json")
+  open_as_file(phone, tab.downloads()[0].body)
   expect stored(phone) == stored(tab)
 
   pick(tab, each("Start an empty meal", "Load the sample dinner"))
@@ -63,8 +55,7 @@ test "a meal that has only an away time is asked about before it's replaced" {
 test "a file from before there were away times opens with none" {
   tab = open_with(lunch([pork(at(8, 30))], [church]))
   older = `{"title":"Old","served_at":780,"dishes":[{"name":"Salad","emoji":"","steps":[{"name":"Chop","minutes":30}],"starts":[-200]}]}`
-  tab.add_file("old.json", "application/json", older.bytes)
-  tab.type("File to open", "old.json")
+  open_as_file(tab, older)
   tab.click("Replace it")
   expect start_times(tab, 0) == ["9:40 AM"] and names(tab).is_empty()
 }
@@ -145,8 +136,7 @@ test "an away time that dinner is moved ahead of stays, in a file too, and can b
   expect stored(tab).served_at == 12 * 60 and names(tab) == ["Shop"]
 
   phone = open_tab("/", browser: "phone")
-  phone.add_file("plan.json", "application/json", json.encode(stored(tab)).bytes)
-  phone.type("File to open", "plan.json")
+  open_as_file(phone, json.encode(stored(tab)))
   expect names(phone) == ["Shop"]
 
   tab.click("Change Shop, 12:30 PM to 12:45 PM on the day")

@@ -1,8 +1,9 @@
 import json
 import test_tabs { BrowserTab, css, open_tab }
-import ../helpers { open_with, orders }
-import ../rules/examples { beef, lunch, oven_at, single, with_plates }
+import ../helpers { open_as_file, open_with, orders }
+import ../rules/examples { beef, lunch, single, with_plates }
 import ../rules/meal { Meal }
+import ../rules/shorthand { oven_at }
 
 with test_tabs
 
@@ -94,8 +95,7 @@ test "ticking the plates moves no step, can be undone, and is kept with the kitc
 
   expect is_ticked(tab) and tab.count(css(".dish")) == 0
   phone = open_tab("/", browser: "phone")
-  phone.add_file("plan.json", "application/json", tab.downloads()[0].body)
-  phone.type("File to open", "plan.json")
+  open_as_file(phone, tab.downloads()[0].body)
   expect is_ticked(phone)
 }
 
@@ -103,8 +103,7 @@ test "a plan or a file from before there were plates to warm opens unticked" {
   older = `{"title":"Old","served_at":780,"kitchen":{"shelves":2,"burners":6,"preheating":15,"warming":3,"cooling":5,"scale":"fahrenheit"},"dishes":[],"away_times":[]}`
   tab = open_with(with_plates(lunch([], [])))
   if each(true, false) {
-    tab.add_file("old.json", "application/json", older.bytes)
-    tab.type("File to open", "old.json")
+    open_as_file(tab, older)
   } else {
     tab.store(:local, "meal", older)
     tab.reload()

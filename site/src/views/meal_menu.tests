@@ -1,14 +1,9 @@
 import test_tabs { BrowserTab, css, open_tab, role }
-import ../helpers { open_with, start_times }
+import ../helpers { open_as_file, open_with, pick, start_times, stored }
 import ../rules/examples { church, feast }
 import ../rules/kitchen { Kitchen }
 
 with test_tabs
-
-fn pick(tab: BrowserTab, item: Str) {
-  tab.click("More")
-  tab.click(item)
-}
 
 test "a new meal keeps the kitchen, and can be undone" {
   tab = open_with(Meal { dishes: recipes.all[..2], kitchen: Kitchen { burners: 6 } })
@@ -32,8 +27,7 @@ test "a plan goes to another device by a file" {
   laptop.press_in(css("#step-2-2"), "right")
   pick(laptop, "Save to a file")
   phone = open_tab("/", browser: "phone")
-  phone.add_file("plan.json", "application/json", laptop.downloads()[0].body)
-  phone.type("File to open", "plan.json")
+  open_as_file(phone, laptop.downloads()[0].body)
   expect start_times(phone, 2) == ["2:30 PM", "2:45 PM", "3:05 PM"]
 }
 
@@ -41,12 +35,7 @@ test "a file that isn't a plan, or breaks a plan's rules, changes nothing" {
   out_of_order = json.encode(recipes.sample_meal()).replace("-210", "-200")
   two_turkeys = json.encode(recipes.sample_meal()).replace("Gravy", "Turkey")
   tab = open_with(each(recipes.sample_meal(), feast()))
-  tab.add_file(
-    "other.json",
-    "application/json",
-    each(Text("soup"), `{"name":"other"}`, out_of_order, two_turkeys).bytes,
-  )
-  tab.type("File to open", "other.json")
+  open_as_file(tab, each(Text("soup"), `{"name":"other"}`, out_of_order, two_turkeys))
   expect tab.has_text(css(".toast"), "That file isn't a dinner plan") and tab.is_disabled("Undo")
   expect question(tab).is_empty()
 }
@@ -63,8 +52,7 @@ fn replace_by(tab: BrowserTab, replacer: Replacer) {
     :sample => pick(tab, "Load the sample dinner")
     :file => {
       lunch = Meal { title: "Lunch", dishes: recipes.all[6..8] }
-      tab.add_file("lunch.json", "application/json", json.encode(lunch).bytes)
-      tab.type("File to open", "lunch.json")
+      open_as_file(tab, json.encode(lunch))
     }
   }
 }
@@ -163,7 +151,7 @@ test "nothing in the menu loses a meal of the cook's own without an answer" {
   for item in items {
     pick(tab, item)
     tab.reload()
-    kept = json.decode<Meal>(tab.stored(:local, "meal") else "")
+    kept = stored(tab)
     expect (item, kept.title, kept.served_at, kept.away_times, kept.dishes.map(dish => dish.name))
       == (item, meal.title, meal.served_at, meal.away_times, meal.dishes.map(dish => dish.name))
   }

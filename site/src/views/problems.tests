@@ -3,9 +3,10 @@ import ../helpers { open_with, verdict }
 import ../recipes
 import ../rules/away { Away }
 import ../rules/examples {
-  asleep, at, baked, bread, church, ham, lunch, oven_at, pork, single, beef, with_plates,
+  asleep, at, baked, beef, bread, church, ham, lunch, pork, single, with_plates,
 }
 import ../rules/kitchen { Kitchen }
+import ../rules/shorthand { oven_at }
 
 with test_tabs
 

@@ -4,9 +4,10 @@ import ../recipes
 import ../rules/away { Away }
 import ../rules/dish { Dish, Step }
 import ../rules/examples {
-  asleep, big_turkey, church, lunch, sunday_feast, dish_of, feast, oven_at, single, two_heat_pie,
+  asleep, big_turkey, chore, church, dish_of, feast, lunch, single, sunday_feast, two_heat_pie,
 }
 import ../rules/kitchen { Kitchen }
+import ../rules/shorthand { by_hand, oven_at }
 
 with test_tabs
 
@@ -55,9 +56,9 @@ test "a half-baked cake isn't taken out to make room for the rolls" {
 }
 
 test "batter that can't wait isn't left standing while the risotto is stirred" {
-  mix = Step { name: "Mix", minutes: 10, needs_hands: true, can_wait: 0 }
-  turn_out = Step { name: "Turn out", minutes: 5, needs_hands: true, can_wait: 0 }
-  stir = Step { name: "Stir", minutes: 60, needs_hands: true, place: :burner, can_wait: 5 }
+  mix = by_hand("Mix", 10, can_wait: 0)
+  turn_out = by_hand("Turn out", 5, can_wait: 0)
+  stir = by_hand("Stir", 60, place: :burner, can_wait: 5)
   dishes = [dish_of("Cake", [mix] + cake_in_oven + [turn_out]), dish_of("Risotto", [stir])]
   tab = open_with(Meal { served_at: 15 * 60, dishes })
   tab.click("Sort it out for me")
@@ -80,8 +81,8 @@ test "a ham that leaves no time for its own change of heat is taken out for just
 }
 
 test "it says so when something still goes cold" {
-  fry = Step { name: "Fry", minutes: 10, needs_hands: true, place: :burner, can_wait: 0 }
-  omelette = Dish("Omelette", "", [fry]) else panic("the step fits")
+  fry = by_hand("Fry", 10, place: :burner, can_wait: 0)
+  omelette = dish_of("Omelette", [fry])
   tab = open_with(Meal { dishes: [omelette, omelette] })
   tab.click("Sort it out for me")
   expect (start_times(tab, 0) + start_times(tab, 1)).sorted() == ["5:40 PM", "5:50 PM"]
@@ -106,8 +107,7 @@ test "it says so when a dish can never fit" {
 }
 
 test "it says so when a clash is left because the week is full" {
-  (smoking, whisking) =
-    (single(-6000, 0, oven_at(200, 200, :two_shelves)), single(-10, 0, needs_hands: true))
+  (smoking, whisking) = (single(-6000, 0, oven_at(200, 200, :two_shelves)), chore(-10, 0))
   tab = open_with(Meal { dishes: [smoking, smoking, whisking, whisking] })
   tab.click("Sort it out for me")
   expect verdict(tab)[0] == "1 clash"
@@ -126,11 +126,9 @@ test "the message names each kind of trouble that's left, and no other" {
 
   for _ in 0..2 {
     boil = Step { name: "Boil", minutes: 5, place: :burner, can_wait: 0 }
-    if is_cold {
-      dishes.push(Dish("Egg", "", [boil]) else panic("the step fits"))
-    }
+    if is_cold { dishes.push(dish_of("Egg", [boil])) }
 
-    if is_too_long { dishes.push(single(-6000, 0, needs_hands: true)) }
+    if is_too_long { dishes.push(chore(-6000, 0)) }
   }
 
   meal = Meal { dishes, kitchen: Kitchen { burners: 1 } }
@@ -171,7 +169,7 @@ test "the week isn't blamed for two jobs that have to share the only time at hom
     List.filled_by(8, day => Away { ..church, leaves_at: 12 * 60, returns_at: 12 * 60 - 1, day })
   nights = Away { ..asleep, leaves_at: 13 * 60, returns_at: 12 * 60 }
   away_times = [nights, nights] + trip[1..]
-  meal = lunch([single(-60, 0, needs_hands: true), single(-60, 0, needs_hands: true)], away_times)
+  meal = lunch([chore(-60, 0), chore(-60, 0)], away_times)
   expect outcome(meal, untangled(meal, 0, effort: 500))
     == "No better layout was found. An away time is in the way."
 }

@@ -1,12 +1,13 @@
 import test_tabs { BrowserTab, css, open_tab }
 import ../helpers { open_with, orders, verdict }
 import ../recipes
-import ../rules/examples {
-  asleep, at, bread, church, lunch, oven_at, pork, single, baked, beef, buns, with_plates, station,
-}
 import ../rules/away { Away }
 import ../rules/dish { Dish }
+import ../rules/examples {
+  asleep, at, baked, beef, bread, buns, chore, church, lunch, pork, single, station, with_plates,
+}
 import ../rules/heat { Scale }
+import ../rules/shorthand { oven_at }
 
 with test_tabs
 
@@ -143,7 +144,7 @@ test "the oven still goes off through a long gap, and isn't lit just for the pla
   ]
   expect dial_lines([buns(at(10, 40)), buns(at(12, 40))])[1..]
     == ["11:00 AM {off}", "12:25 PM Preheat the oven to 350°F", "1:00 PM {off}"]
-  expect dial_lines([single(-30, 0, needs_hands: true)]).is_empty()
+  expect dial_lines([chore(-30, 0)]).is_empty()
 }
 
 test "the plates' line is the same if the oven is at their heat already, and follows the scale" {
