@@ -12,6 +12,11 @@ pub fn open_with(meal: Meal) -> BrowserTab {
 
 pub fn stored(tab: BrowserTab) -> Meal { json.decode<Meal>(tab.stored(:local, "meal") else "") }
 
+// Another tab saves this plan while this one is frozen, and so doesn't hear of it.
+pub fn save_unheard(tab: BrowserTab, meal: Meal) {
+  tab.store(:local, "meal", json.encode(meal), is_heard: false)
+}
+
 // Chooses an item of the meal's menu.
 pub fn pick(tab: BrowserTab, item: Str) {
   tab.click("More")
@@ -24,6 +29,8 @@ pub fn open_as_file(tab: BrowserTab, contents: [u8]) {
 }
 
 pub fn verdict(tab: BrowserTab) -> List<Text> { tab.texts(css(".verdict .pill")) }
+
+pub fn away_names(tab: BrowserTab) -> List<Text> { tab.texts(css(".lane.away .dish-name")) }
 
 // The list's lines, each with its time.
 pub fn orders(tab: BrowserTab) -> List<Text> {

@@ -93,6 +93,14 @@ pub fn feast(thawing: Minutes? = none) -> Meal {
   Meal { title: "Thanksgiving", served_at: 15 * 60, dishes }
 }
 
+// The sample dinner, with green beans in place of its turkey.
+pub fn beans_for_turkey() -> Meal {
+  var meal = recipes.sample_meal()
+  meal.remove_dish("Turkey")
+  meal.put_dish(recipes.all[7])
+  meal
+}
+
 pub const church = Away {
   name: "Church",
   leaves_at: 9 * 60,

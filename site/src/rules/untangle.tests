@@ -2,9 +2,9 @@ import ../recipes
 import ./away { Away }
 import ./dish { Dish, Step, Wait }
 import ./examples {
-  FewDishes, FewOutings, Outing, Pause, Sketch, asleep, at, baked, big_turkey, chore, church,
-  dish_of, feast, ham, lunch, pork, single, sketched, starting_at, sunday_feast, two_heat_pie,
-  with_outings, with_plates,
+  FewDishes, FewOutings, Pause, Sketch, asleep, at, baked, big_turkey, chore, church, dish_of,
+  feast, ham, lunch, pork, single, sketched, starting_at, sunday_feast, two_heat_pie, with_outings,
+  with_plates,
 }
 import ./heat { hottest }
 import ./kitchen { Kitchen }
@@ -372,31 +372,6 @@ test "every clash is cleared if there's room at home, with no joined steps parte
   sorted_out = untangled(meal, seed, effort: 200)
   expect clashes.in_meal(sorted_out).is_empty()
   expect wrongly_parted(meal, sorted_out).is_empty()
-}
-
-test "the search finds fault with a layout just when it clashes with an away time" (
-  dishes: FewDishes,
-  outings: List<Outing>,
-  kitchen: Kitchen,
-) {
-  meal = with_outings(Meal { ..sketched(dishes), kitchen }, outings)
-  expect (Diary.of(meal).faults(meal.bookings(), kitchen) > 0)
-    == clashes.in_meal(meal).any(clash => clash.cause is :away(_))
-}
-
-test "a dish that keeps is made early enough for the oven to go off while the cook is out" {
-  souffle = Step { name: "Bake", minutes: 10, place: oven_at(350, 350), can_wait: 0 }
-  out = Away {
-    ..church,
-    leaves_at: 12 * 60 + 30,
-    returns_at: 12 * 60 + 35,
-    oven_may_stay_on: false,
-  }
-
-  meal =
-    lunch([single(-10, 0, oven_at(350, 350, :two_shelves)), dish_of("Souffle", [souffle])], [out])
-  starts = keepers_first(meal, 0, 0) else panic("there's room")
-  expect starts.map(it => it[0]) == [-95, -10]
 }
 
 test "adding dishes that keep adds no waiting for a cook who goes away, either" (

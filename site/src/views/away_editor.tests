@@ -1,6 +1,6 @@
 import json
 import test_tabs { BrowserTab, css, open_tab, role }
-import ../helpers { open_as_file, open_with, pick, start_times, stored, verdict }
+import ../helpers { away_names, open_as_file, open_with, pick, stored, verdict }
 import ../recipes
 import ../rules/examples { asleep, at, big_pork, church, lunch, pork }
 import ../rules/meal { Meal, MinuteOfDay, minutes_in_day }
@@ -14,8 +14,6 @@ fn fill_in(tab: BrowserTab, name: Str, leaves_at: Str, returns_at: Str) {
   tab.type("I'm back at", returns_at)
 }
 
-fn names(tab: BrowserTab) -> List<Text> { tab.texts(css(".lane.away .dish-name")) }
-
 test "adding Church to the sample moves nothing, can be undone, and is kept with the meal" {
   tab = open_tab("/")
   fill_in(tab, " Church ", "09:00", "11:00")
@@ -24,40 +22,15 @@ test "adding Church to the sample moves nothing, can be undone, and is kept with
   tab.click("Save away time")
   expect stored(tab) == Meal { ..recipes.sample_meal(), away_times: [church] }
   tab.click("Undo")
-  expect names(tab).is_empty()
+  expect away_names(tab).is_empty()
   tab.click("Redo")
   tab.reload()
-  expect names(tab) == ["Church"]
+  expect away_names(tab) == ["Church"]
 
   pick(tab, "Save to a file")
   phone = open_tab("/", browser: "phone")
   open_as_file(phone, tab.downloads()[0].body)
   expect stored(phone) == stored(tab)
-
-  pick(tab, each("Start an empty meal", "Load the sample dinner"))
-  expect tab.texts(css("dialog p"))
-    == ["Its 6 dishes and 1 away time would go. Save to a file keeps a copy."]
-  tab.click("Replace it")
-  expect names(tab).is_empty()
-}
-
-test "a meal that has only an away time is asked about before it's replaced" {
-  tab = open_tab("/")
-  pick(tab, "Start an empty meal")
-  fill_in(tab, "Church", "09:00", "11:00")
-  tab.click("Save away time")
-  pick(tab, "Load the sample dinner")
-  expect tab.texts(css("dialog p")) == ["Its 1 away time would go. Save to a file keeps a copy."]
-  tab.click("Keep it")
-  expect names(tab) == ["Church"] and stored(tab).dishes.is_empty()
-}
-
-test "a file from before there were away times opens with none" {
-  tab = open_with(lunch([pork(at(8, 30))], [church]))
-  older = `{"title":"Old","served_at":780,"dishes":[{"name":"Salad","emoji":"","steps":[{"name":"Chop","minutes":30}],"starts":[-200]}]}`
-  open_as_file(tab, older)
-  tab.click("Replace it")
-  expect start_times(tab, 0) == ["9:40 AM"] and names(tab).is_empty()
 }
 
 test "a blank name, a missing time or two equal times is refused with a sentence" {
@@ -72,7 +45,7 @@ test "a blank name, a missing time or two equal times is refused with a sentence
   tab = open_tab("/")
   fill_in(tab, name, "09:00", returns_at)
   tab.click("Save away time")
-  expect tab.texts(css("dialog .alert")) == [sentence] and names(tab).is_empty()
+  expect tab.texts(css("dialog .alert")) == [sentence] and away_names(tab).is_empty()
 }
 
 const too_late = "On the day, you'd leave when dinner has been served. Did you mean “the day before” or “every day”?"
@@ -133,15 +106,15 @@ test "an away time that dinner is moved ahead of stays, in a file too, and can b
   tab.type("on the table at", "12:00")
   tab.press("enter")
   tab.reload()
-  expect stored(tab).served_at == 12 * 60 and names(tab) == ["Shop"]
+  expect stored(tab).served_at == 12 * 60 and away_names(tab) == ["Shop"]
 
   phone = open_tab("/", browser: "phone")
   open_as_file(phone, json.encode(stored(tab)))
-  expect names(phone) == ["Shop"]
+  expect away_names(phone) == ["Shop"]
 
   tab.click("Change Shop, 12:30 PM to 12:45 PM on the day")
   tab.click("Save away time")
-  expect tab.texts(css("dialog .alert")) == [too_late] and names(tab) == ["Shop"]
+  expect tab.texts(css("dialog .alert")) == [too_late] and away_names(tab) == ["Shop"]
   tab.click("Remove away time")
   expect stored(tab).away_times.is_empty()
 }
@@ -156,7 +129,7 @@ test "an away time can be changed and removed, and the clashes follow" {
   expect verdict(tab)[0] == "1 clash"
   tab.click("Change Church, 9:00 AM to 11:00 AM every day")
   tab.click("Remove away time")
-  expect names(tab) == ["Asleep"] and verdict(tab)[0] == "No clashes"
+  expect away_names(tab) == ["Asleep"] and verdict(tab)[0] == "No clashes"
 }
 
 test "a form that's open in two tabs never takes a namesake for its own away time" {

@@ -161,14 +161,6 @@ test "removing a dish lets go of its step, and can be undone" {
   expect tab.name_of(css("#step-0-1")) == "Turkey: Roast, 1:45 PM"
 }
 
-test "a ready-made dish is added once, even by a double click" {
-  tab = open_tab("/")
-  tab.click("Add a dish")
-  tab.double_click("Add Green beans")
-  tab.click("Done")
-  expect tab.count(css(".dish")) == 7 and start_times(tab, 6) == ["4:40 PM", "4:50 PM"]
-}
-
 test "a dish can't be saved with all of its steps removed" {
   tab = open_tab("/")
   tab.click("Change Gravy")

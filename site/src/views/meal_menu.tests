@@ -1,6 +1,6 @@
 import test_tabs { BrowserTab, css, open_tab, role }
-import ../helpers { open_as_file, open_with, pick, start_times, stored }
-import ../rules/examples { church, feast }
+import ../helpers { away_names, open_as_file, open_with, pick, start_times, stored }
+import ../rules/examples { at, church, feast, lunch, pork }
 import ../rules/kitchen { Kitchen }
 
 with test_tabs
@@ -40,6 +40,14 @@ test "a file that isn't a plan, or breaks a plan's rules, changes nothing" {
   expect question(tab).is_empty()
 }
 
+test "a file from before there were away times opens with none" {
+  tab = open_with(lunch([pork(at(8, 30))], [church]))
+  older = `{"title":"Old","served_at":780,"dishes":[{"name":"Salad","emoji":"","steps":[{"name":"Chop","minutes":30}],"starts":[-200]}]}`
+  open_as_file(tab, older)
+  tab.click("Replace it")
+  expect start_times(tab, 0) == ["9:40 AM"] and away_names(tab).is_empty()
+}
+
 table Replacer | dishes_after: Int {
   empty        | 0
   sample       | 6
@@ -50,10 +58,7 @@ fn replace_by(tab: BrowserTab, replacer: Replacer) {
   match replacer {
     :empty => pick(tab, "Start an empty meal")
     :sample => pick(tab, "Load the sample dinner")
-    :file => {
-      lunch = Meal { title: "Lunch", dishes: recipes.all[6..8] }
-      open_as_file(tab, json.encode(lunch))
-    }
+    :file => open_as_file(tab, json.encode(Meal { title: "Lunch", dishes: recipes.all[6..8] }))
   }
 }
 
@@ -82,6 +87,23 @@ test "a meal with no name and one dish is asked about too" {
   replace_by(tab, :sample)
   expect question(tab)
     == ["Replace this meal?", "Its 1 dish would go. Save to a file keeps a copy."]
+}
+
+test "the question counts the away times, which go with the meal" {
+  tab = open_with(Meal { ..recipes.sample_meal(), away_times: [church] })
+  replace_by(tab, each(:empty, :sample))
+  expect question(tab)[1..]
+    == ["Its 6 dishes and 1 away time would go. Save to a file keeps a copy."]
+  tab.click("Replace it")
+  expect away_names(tab).is_empty()
+}
+
+test "a meal that has only an away time is asked about before it's replaced" {
+  tab = open_with(Meal { served_at: 17 * 60, dishes: [], away_times: [church] })
+  replace_by(tab, :sample)
+  expect question(tab)[1..] == ["Its 1 away time would go. Save to a file keeps a copy."]
+  tab.click("Keep it")
+  expect away_names(tab) == ["Church"] and stored(tab).dishes.is_empty()
 }
 
 test "the question fits a phone, however long the meal's name" {
