@@ -93,17 +93,17 @@ fn out(from: Int, to: Int) -> Away {
   Away { ..church, name: "Out", leaves_at: 13 * 60 + from, returns_at: 13 * 60 + to }
 }
 
-test "the plates never clash with an errand, whether or not the oven may stay on" {
+test "an errand after the last dish is out is no clash, even with the plates ticked" {
   errand = each(out(at(12, 20), at(12, 21)), out(at(12, 25), at(12, 50)))
   expect named(with_plates(lunch([beef()], [each(errand, oven_off(errand))]))).is_empty()
 }
 
-test "the plates never need the cook to be there at dinner" {
+test "being out at dinner is no clash, even with the plates ticked" {
   (from, to) = each((-30, 0), (-30, 1), (-1, 30), (0, 30))
   expect named(with_plates(lunch([buns(each(at(11, 0), at(10, 39)))], [out(from, to)]))).is_empty()
 }
 
-test "with the plates ticked, the last dish out is blamed only for its own clash" {
+test "the last dish clashes if the cook is out as it's done, and not if she's out for the plates" {
   (away, blamed) = each(
     (oven_off(out(at(12, 30), at(12, 40))), 0),
     (out(at(11, 59), at(12, 10)), 1),

@@ -288,7 +288,8 @@ test "steps that are in an away time at the very start of the week are moved lat
   expect trouble(untangled(lunch([job, job], [out]), 0, effort: 0)) == (0, 0)
 }
 
-test "a roast isn't moved for the plates, though the cook can't mind them or switch off" {
+// The oven can't be left on for them, or else the cook isn't there to switch it off at dinner.
+test "a plan whose plates give way to an away time is all clear, so a press changes nothing" {
   away = each(
     Away { ..church, leaves_at: 12 * 60 + 30, returns_at: 13 * 60, oven_may_stay_on: false },
     Away { ..church, leaves_at: 12 * 60 + 30, returns_at: 14 * 60 },
@@ -299,7 +300,9 @@ test "a roast isn't moved for the plates, though the cook can't mind them or swi
   expect untangled(meal, 0, effort: each(0, 2000)) == meal and trouble(meal) == (0, 0)
 }
 
-test "bakes on either side of an errand stay put while other steps are sorted out" {
+// The oven is off from 11:05 AM until 12:15 PM, so only the three jobs clash. The plates would be
+// warmed after the last bake, and not after the one before the errand.
+test "a press leaves bakes where they are if the oven is off for the errand between them" {
   errand = Away { ..church, leaves_at: 11 * 60 + 5, returns_at: 12 * 60, oven_may_stay_on: false }
   job = chore(-10, 0)
   dishes = [single(-140, -115, oven_at(350, 350)), single(-30, -10, oven_at(350, 350))]
@@ -344,7 +347,9 @@ expect is_sure_of_room(sunday_feast())
 expect [930, 931].map(it => is_sure_of_room(lunch([single(-it, 0, :burner)], [asleep])))
   == [true, false]
 
-test "the last two hours are room for a bake, even if an away time is in the plates' way" {
+// She's home for the whole bake only on the day, until 12:50 PM. The plates can't be warmed after
+// that, but they give way, so the sum allows no time for them.
+test "a press finds the room at home that the sum promises, even with the plates ticked" {
   home_at = each(8 * 60, 7 * 60)
   trip = Away { ..asleep, leaves_at: 12 * 60 + 50, returns_at: home_at }
   nights =

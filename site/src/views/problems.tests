@@ -99,8 +99,9 @@ test "a clash says so if it's only the oven that needs the cook" {
   expect tab.texts(css(".clash p")) == ["From 10:50 AM until 11:00 AM, you aren't there to {job}."]
 }
 
-test "a clash doesn't mention the plates" {
-  tab = open_with(with_plates(lunch([beef()], [church])))
+test "a clash is explained in the same words whether or not the plates are ticked" {
+  meal = lunch([beef()], [church])
+  tab = open_with(each(meal, with_plates(meal)))
   expect tab.texts(css(".clash p"))
     == ["From 9:00 AM until 11:00 AM, you aren't there to see to the cooking."]
 }
