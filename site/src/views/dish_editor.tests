@@ -1,6 +1,6 @@
 import json
 import test_tabs { BrowserTab, css, in_row, open_tab, role }
-import ../helpers { open_with, orders, start_times, verdict }
+import ../helpers { open_with, orders, start_times, stored, verdict }
 import ../rules/dish { Dish }
 import ../rules/examples { at, beef, big_pork, buns, cake, frozen_turkey, lunch, tart }
 import ../rules/meal { Meal }
@@ -60,13 +60,17 @@ test "a renamed dish keeps its place and its times" {
   expect tab.name_of(css("#step-2-2")) == "Dressing: Bake, 3:00 PM"
 }
 
+fn move_last_step_up(tab: BrowserTab) {
+  tab.press_in(css(".dish-editor li:last-child > button"), "space")
+  tab.press("up")
+  tab.press("space")
+}
+
 test "steps can be removed and put in another order" {
   tab = open_tab("/")
   tab.click("Change Turkey")
   tab.click("Remove step 1")
-  tab.press_in(css(".dish-editor li:last-child > button"), "space")
-  tab.press("up")
-  tab.press("space")
+  move_last_step_up(tab)
   tab.click("Save dish")
   expect tab.texts(css(".color-0 .step-name")) == ["Roast", "Carve", "Rest"]
   expect start_times(tab, 0) == ["1:45 PM", "4:15 PM", "4:30 PM"]
@@ -117,6 +121,25 @@ test "a longer step pushes only what's in its way, and the week's start holds th
 
   tab = changed([frozen_turkey()], form => set_minutes(form, step, minutes))
   expect start_times(tab, 0) == ["1:00 PM 7 days before", "{brine} the day before", roast]
+}
+
+test "a first step that outgrows the week's start pushes the next, until the week is full" {
+  (minutes, brine) = each((9000, "7:00 PM"), (9180, "10:00 PM"))
+  tab = changed([frozen_turkey()], form => set_minutes(form, 1, minutes))
+  expect start_times(tab, 0) == ["1:00 PM 7 days before", "{brine} the day before", "10:00 AM"]
+}
+
+test "steps that add up to more than a week are refused, and nothing changes" {
+  tab = changed([frozen_turkey()], form => set_minutes(form, 1, 9181))
+  expect tab.texts(role(:alert)) == ["These steps add up to more than a week."]
+  expect stored(tab) == lunch([frozen_turkey()], [])
+}
+
+test "a step that's put ahead of an earlier one is pushed to just before it" {
+  tab = changed([tart()], form => move_last_step_up(form))
+  expect tab.texts(css(".step-name")) == ["Pastry", "Bake", "Chill"]
+  expect start_times(tab, 0)
+    == ["11:20 AM", "11:40 AM", "12:20 PM"].map(time => "{time} the day before")
 }
 
 test "a dish with no waits is still ready just at dinner" {

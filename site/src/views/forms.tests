@@ -1,15 +1,16 @@
-// What the forms for a dish, an away time and the kitchen all do.
+// What the forms for a dish, an away time and the kitchen all do, and where they differ.
+import json
 import test_tabs { BrowserTab, css, open_tab }
-import ../helpers { open_with, save_unheard }
+import ../helpers { open_with, save_unheard, stored }
 import ../recipes
-import ../rules/examples { beans_for_turkey, church }
+import ../rules/examples { beans_for_turkey, beef, church, lunch, station }
 import ../rules/meal { Meal }
 
 with test_tabs
 
 // `saved_as` is what the page shows once the form has been saved with a 3 in its field.
 table Form | opener: Str    | field: Str         | button: Str      | saved_as: Str {
-  gravy    | "Change Gravy" | "Name of the dish" | "Save dish"      | "Change 3"
+  dish     | "Change Gravy" | "Name of the dish" | "Save dish"      | "Change 3"
   kitchen  | "Kitchen"      | "Burners"          | "Save kitchen"   | "3 burners"
   away     | change_church  | "Name"             | "Save away time" | "Change 3, 9:00 AM to 11:00 AM on the day"
 }
@@ -29,9 +30,9 @@ test "a form that's refused for an old plan stays open, and can be saved again" 
 }
 
 table Meddling   | form: Form? {
-  moves_gravy    | :gravy
-  renames_gravy  | :gravy
-  removes_gravy  | :gravy
+  moves_gravy    | :dish
+  renames_gravy  | :dish
+  removes_gravy  | :dish
   adds_a_shelf   | :kitchen
   extends_church | :away
   removes_church | :away
@@ -84,6 +85,41 @@ test "a form asks before it's saved just when another tab has changed the same t
   }
 
   expect second.is_visible(form.saved_as) and not first.is_visible(form.button)
+}
+
+// A form that has had its name blanked, and is saved after another tab has removed what it's for.
+fn saved_blank_and_removed(opener: Str, form: Form) -> BrowserTab {
+  tab = open_with(lunch([beef()], [station]))
+  tab.click(opener)
+  tab.type(form.field, "")
+  tab.store(:local, "meal", json.encode(lunch([], [])))
+  tab.click(form.button)
+  tab
+}
+
+test "a dish's form asks about another tab before it names a mistake" {
+  tab = saved_blank_and_removed("Change Beef", :dish)
+  expect tab.is_visible("Save yours anyway?") and tab.count(css("dialog .alert")) == 0
+  tab.click("Save mine")
+  expect tab.texts(css("dialog .alert")) == ["Give the dish a name."]
+}
+
+test "an away time's form names a mistake before it asks about another tab" {
+  tab = saved_blank_and_removed("Change Station, 12:25 PM to 12:45 PM on the day", :away)
+  expect tab.texts(css("dialog .alert")) == ["Give this away time a name."]
+  expect not tab.is_visible("Save yours anyway?")
+}
+
+test "Escape asks before it throws typing away, and so does Cancel, except in the kitchen's form" {
+  (form, is_by_escape) = (each(Form.all), each(true, false))
+  tab = open_with(with_church(recipes.sample_meal()))
+  tab.click(form.opener)
+  tab.type(form.field, "3")
+  if is_by_escape { tab.press("escape") } else { tab.click("Cancel") }
+  is_asked = is_by_escape or form is not :kitchen
+  expect tab.is_visible("Throw away your changes?") == is_asked
+  if is_asked { tab.click("Throw away") }
+  expect not tab.is_visible(form.button) and stored(tab) == with_church(recipes.sample_meal())
 }
 
 test "a form asks before it's left just when something has been typed in it" {

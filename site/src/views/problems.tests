@@ -2,8 +2,9 @@ import test_tabs { css, open_tab }
 import ../helpers { open_with, verdict }
 import ../recipes
 import ../rules/away { Away }
+import ../rules/dish { Step }
 import ../rules/examples {
-  asleep, at, baked, beef, bread, church, ham, lunch, pork, single, with_plates,
+  asleep, at, baked, beef, bread, church, ham, lunch, pork, single, starting_at, with_plates,
 }
 import ../rules/kitchen { Kitchen }
 import ../rules/shorthand { oven_at }
@@ -89,6 +90,17 @@ test "a clash in the night says which night" {
     "Bread: Mix",
     "Bread: Prove",
   ]
+}
+
+test "the cook counts as home in the minute where two away times touch" {
+  shop = Away { name: "Shop", leaves_at: 10 * 60, returns_at: 11 * 60, day: 0 }
+  service = Away { name: "Church", leaves_at: 9 * 60, returns_at: 10 * 60, day: 0 }
+  dough = starting_at(at(10, 0), "Dough", [Step { name: "Rise", minutes: 180 }])
+  expect verdict(open_with(lunch([dough], [service, shop]))) == ["No clashes", "Nothing goes cold"]
+
+  tab = open_with(lunch([dough], [Away { ..service, returns_at: 10 * 60 + 1 }, shop]))
+  expect verdict(tab)[0] == "1 clash"
+  expect tab.texts(css(".clash strong, .culprit")) == ["You're away: Church", "Dough: Rise"]
 }
 
 test "a clash says so if it's only the oven that needs the cook" {

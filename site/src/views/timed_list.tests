@@ -93,6 +93,44 @@ test "the cook leaves after that minute's other lines" {
   ]
 }
 
+fn oven_orders(tab: BrowserTab) -> List<Text> {
+  orders(tab).filter(it => it.contains(" the oven "))
+}
+
+const off = "Switch the oven off"
+
+test "the oven stays on, empty, unless it has time to go right down and be preheated again" {
+  (cooling, buns_at, preheated_at) = each<(Int, Int, Text?)>(
+    (5, at(10, 59), none),
+    (5, at(11, 0), "10:45 AM"),
+    (10, at(11, 59), none),
+    (10, at(12, 0), "11:45 AM"),
+  )
+
+  var meal = lunch([baked(at(9, 0), "Pie", "Bake", 45, 350), buns(buns_at)], [])
+  meal.kitchen.cooling = cooling
+  lines = oven_orders(open_with(meal))
+  expect lines[1..lines.size - 1] == match preheated_at {
+    some(time) => ["9:45 AM {off}", "{time} Preheat the oven to 350°F"]
+    none => []
+  }
+}
+
+test "the dial is turned as late and as little as it can be, even if that takes two turns" {
+  dishes = [
+    single(at(10, 0), at(11, 0), oven_at(325, 325)),
+    single(at(11, 30), 0, oven_at(350, 450)),
+    single(at(12, 30), 0, oven_at(425, 450)),
+  ]
+
+  expect oven_orders(open_with(lunch(dishes, []))) == [
+    "9:45 AM Preheat the oven to 325°F",
+    "11:27 AM Turn the oven up to 350°F",
+    "12:21 PM Turn the oven up to 425°F",
+    "1:00 PM {off}",
+  ]
+}
+
 test "the list and its printout keep the oven on for the plates, if that's ticked" {
   tab = open_with(with_plates(lunch([beef()], [])))
   expect verdict(tab)[0] == "No clashes" and tab.count(css(".dish")) == 1
@@ -120,12 +158,7 @@ fn dial_lines(dishes: List<Dish>, scale: Scale = :fahrenheit) -> List<Text> {
   oven_orders(tab)
 }
 
-fn oven_orders(tab: BrowserTab) -> List<Text> {
-  orders(tab).filter(it => it.contains(" the oven "))
-}
-
 const plates = "Set the oven to 200°F to warm the plates"
-const off = "Switch the oven off"
 
 test "the plates are warmed from two hours before dinner, until a minute before" {
   expect dial_lines([buns(at(10, 39))])[1..] == ["10:59 AM {off}"]
@@ -188,6 +221,20 @@ test "the plates are skipped just if the oven can't be left on, or be switched o
   expect tab.count(css(".cold-plates"), showing: "Station") == Int(not are_warmed)
   expect oven_orders(tab)[1..]
     == if are_warmed { ["11:30 AM {plates}", "1:00 PM {off}"] } else { ["11:30 AM {off}"] }
+}
+
+test "of two away times in the plates' way, the list names the one that was added first" {
+  shop = Away { name: "Shop", leaves_at: 12 * 60 + 30, returns_at: 12 * 60 + 40, day: none }
+  (away_times, excuse) = each(
+    ([shop, station], "from 12:30 PM until 12:40 PM: Shop"),
+    ([station, shop], "from 12:25 PM until 12:45 PM: Station"),
+  )
+
+  tab = open_with(with_plates(lunch([beef()], away_times)))
+  expect verdict(tab) == ["No clashes", "Nothing goes cold"]
+  expect oven_orders(tab)[1..] == ["12:20 PM {off}"]
+  expect tab.texts(css(".cold-plates"))
+    == ["The plates aren't warmed, because you're away {excuse}."]
 }
 
 test "no away time is blamed for plates that wouldn't be warmed anyway" {
