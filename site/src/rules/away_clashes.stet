@@ -1,7 +1,7 @@
 // What a plan asks of the cook while she's away, and which steps are to blame for that.
 import ./away { Absence }
 import ./clashes { Clash, each_names_a_step }
-import ./dial { Firing, end_with_a_dish }
+import ./dial { Firing, each_ends_with_a_dish }
 import ./kitchen { Kitchen }
 import ./meal { Booking, StepId }
 
@@ -35,7 +35,7 @@ pub fn is_free(absence: Absence, bookings: [Booking], firings: [Firing]) -> Bool
 }
 
 pub fn is_oven_in_the_way(absence: Absence, firings: [Firing]) -> Bool {
-  firings.any(firing => is_left_on(absence, firing) or needs_a_turn(absence, firing))
+  firings.any(firing => is_left_on(absence, firing) or is_turned_while_out(absence, firing))
 }
 
 // The step can't be done at this time, whatever else is cooking.
@@ -55,14 +55,14 @@ pub fn is_left_on(absence: Absence, firing: Firing) -> Bool {
   not absence.oven_may_stay_on and absence.meets(firing.on_at, firing.off_at)
 }
 
-pub fn needs_a_turn(absence: Absence, firing: Firing) -> Bool {
+pub fn is_turned_while_out(absence: Absence, firing: Firing) -> Bool {
   absence.has(firing.on_at)
     or absence.has(firing.off_at)
     or any i in 1..firing.holds.size { absence.has(firing.holds[i - 1].end) }
 }
 
 fn at_fault(absence: Absence, bookings: [Booking], firings: [Firing]) -> List<StepId> {
-  proved require end_with_a_dish(firings, bookings)
+  proved require each_ends_with_a_dish(firings, bookings)
   proved require every firing in firings { firing.plates_at is none }
   claim is_free(absence, bookings, firings) or not result.is_empty()
 
@@ -98,7 +98,8 @@ fn stays_in(booking: Booking, bookings: [Booking]) -> Bool {
 // begins before then is at fault already.
 fn oven_minutes(absence: Absence, firing: Firing, bookings: [Booking]) -> List<Int> {
   proved require any booking in bookings { booking.is_baked() and booking.end == firing.off_at }
-  claim if result.is_empty() and (is_left_on(absence, firing) or needs_a_turn(absence, firing)) {
+  claim if result.is_empty()
+      and (is_left_on(absence, firing) or is_turned_while_out(absence, firing)) {
     any booking in bookings { rules_out(absence, booking) }
   }
 

@@ -6,6 +6,7 @@ import ./kitchen { Kitchen }
 import ./meal { Booking, Meal }
 import ./oven { Bake, get_along }
 
+part specs/dial
 part proofs/dial
 
 // The oven is steady at `heat` from `start` to `end`, and then changes until the next hold starts.
@@ -25,9 +26,9 @@ pub fn firings(meal: Meal) -> List<Firing> {
   spec kitchen = meal.kitchen
   claim meal.bookings() returns _ and dish_firings(bookings, kitchen) returns _
   claim if all_heats_agree(bookings, kitchen) { are_right_for(result, bookings, kitchen) }
-  claim if all_heats_agree(bookings, kitchen) { begin_with_a_dish(result, bookings, kitchen) }
-  claim end_with_a_dish(result, bookings)
-  claim warm_the_plates(result, bookings, meal)
+  claim if all_heats_agree(bookings, kitchen) { each_begins_with_a_dish(result, bookings, kitchen) }
+  claim each_ends_with_a_dish(result, bookings)
+  claim are_plates_warmed_when_due(result, bookings, meal)
   claim are_with_plates(result, dish_firings(bookings, kitchen), meal)
 
   var found = dish_firings(meal.bookings(), meal.kitchen)
@@ -52,7 +53,7 @@ spec fn are_with_plates(all: [Firing], plain: [Firing], meal: Meal) -> Bool {
 
 // The plates go in just when the last dish comes out in time for them, unless they give way, and
 // stay until dinner.
-pub spec fn warm_the_plates(all: [Firing], bookings: [Booking], meal: Meal) -> Bool {
+pub spec fn are_plates_warmed_when_due(all: [Firing], bookings: [Booking], meal: Meal) -> Bool {
   every firing in all {
     if firing.plates_at is some(at) {
       is_kept_on(meal, at)
@@ -123,8 +124,8 @@ pub fn Firing.is_for_plates(self, hold: Int) -> Bool {
 // plates give way to whatever they'd clash with.
 pub fn dish_firings(bookings: [Booking], kitchen: Kitchen) -> List<Firing> {
   claim if all_heats_agree(bookings, kitchen) { are_right_for(result, bookings, kitchen) }
-  claim if all_heats_agree(bookings, kitchen) { begin_with_a_dish(result, bookings, kitchen) }
-  claim end_with_a_dish(result, bookings)
+  claim if all_heats_agree(bookings, kitchen) { each_begins_with_a_dish(result, bookings, kitchen) }
+  claim each_ends_with_a_dish(result, bookings)
   claim every firing in result { firing.plates_at is none }
   claim every booking in bookings {
     if booking.is_baked() { result.last() is some(last) and booking.end <= last.off_at }
@@ -155,63 +156,12 @@ pub fn dish_firings(bookings: [Booking], kitchen: Kitchen) -> List<Firing> {
   }
 
   prove if all_heats_agree(bookings, kitchen) {
-    are_right_for(found, bookings, kitchen) and begin_with_a_dish(found, bookings, kitchen)
+    are_right_for(found, bookings, kitchen) and each_begins_with_a_dish(found, bookings, kitchen)
   } by {
     spell_by_spell(bookings, all, found, kitchen)
   }
 
   found
-}
-
-spec fn are_firings_for(found: [Firing], all: [List<Bake>], kitchen: Kitchen) -> Bool {
-  found.size == all.size and every j, spell in all {
-    not spell.is_empty()
-      and firing_for(spell, kitchen) returns _
-      and found[j] == firing_for(spell, kitchen)
-  }
-}
-
-// The oven can do all that's asked of it, and that gives every step its range.
-pub spec fn are_right_for(all: [Firing], bookings: [Booking], kitchen: Kitchen) -> Bool {
-  can_be_followed(all, kitchen) and every booking in bookings {
-    if Bake.of(booking, kitchen) is some(bake) {
-      any j, firing in all {
-        firing.serves(bake, kitchen) and every i in 0..j { all[i].off_at < booking.start }
-      }
-    }
-  }
-}
-
-// The oven goes on no sooner than it has to for some step.
-pub spec fn begin_with_a_dish(all: [Firing], bookings: [Booking], kitchen: Kitchen) -> Bool {
-  every firing in all {
-    any booking in bookings { booking.start <= firing.on_at + kitchen.preheating }
-  }
-}
-
-// Even if heats clash, the oven goes off, or down for the plates, just as some step in it ends.
-pub spec fn end_with_a_dish(all: [Firing], bookings: [Booking]) -> Bool {
-  every firing in all {
-    any booking in bookings { booking.is_baked() and booking.end == firing.emptied_at() }
-  }
-}
-
-// Between two firings, the oven has time to go right down.
-pub spec fn can_be_followed(all: [Firing], kitchen: Kitchen) -> Bool {
-  every j, firing in all {
-    firing.is_well_timed(kitchen)
-      and every i in 0..j { all[i].off_at + hottest * kitchen.cooling <= firing.on_at }
-  }
-}
-
-pub spec fn Firing.is_well_timed(self, kitchen: Kitchen) -> Bool {
-  not @holds.is_empty()
-    and @on_at + kitchen.preheating == @holds[0].start
-    and if @plates_at is some(at) {
-      @leads_to_the_plates(at, kitchen)
-    } else {
-      follow_on(@holds, kitchen) and @holds[@holds.size - 1].end == @off_at
-    }
 }
 
 // The plates' hold may be at the same heat as the one before, and may not be reached.
@@ -225,12 +175,6 @@ spec fn Firing.leads_to_the_plates(self, at: Int, kitchen: Kitchen) -> Bool {
     and at < @off_at <= plates.end
 }
 
-pub spec fn Firing.serves(self, bake: Bake, kitchen: Kitchen) -> Bool {
-  @on_at + kitchen.preheating <= bake.start
-    and bake.end <= @off_at
-    and every hold in @holds { hold.suits(bake, kitchen) }
-}
-
 fn firing_for(spell: [Bake], kitchen: Kitchen) -> Firing {
   proved require not spell.is_empty()
   claim if all_get_along(spell, kitchen) { is_firing_for(result, spell, kitchen) }
@@ -240,32 +184,6 @@ fn firing_for(spell: [Bake], kitchen: Kitchen) -> Firing {
   found = holds(spell.sorted_by(bake => bake.start), kitchen)
   off_at = spell.map(bake => bake.end).max() else panic("a spell has a bake")
   Firing { on_at: found[0].start - kitchen.preheating, off_at, holds: found }
-}
-
-// The oven is on for no longer than the spell needs.
-spec fn is_firing_for(firing: Firing, spell: [Bake], kitchen: Kitchen) -> Bool {
-  firing.plates_at is none
-    and firing.is_well_timed(kitchen)
-    and every bake in spell { firing.serves(bake, kitchen) }
-    and any bake in spell { bake.start == firing.on_at + kitchen.preheating }
-    and any bake in spell { bake.end == firing.off_at }
-}
-
-spec fn all_get_along(bakes: [Bake], kitchen: Kitchen) -> Bool {
-  every a in bakes {
-    every b in bakes { get_along(kitchen, a, b) }
-  }
-}
-
-pub type Reading = off | warming(to: Heat) | cooling(to: Heat) | steady(at: Heat)
-
-pub fn reading(all: [Firing], minute: Int) -> Reading {
-  firing = all.first_where(it => it.on_at <= minute < it.off_at) else return :off
-  index = firing.holds.find_where(hold => minute < hold.end) else return :off
-  hold = firing.holds[index]
-  if hold.start <= minute { return :steady(hold.heat) }
-  is_cooling = index > 0 and firing.holds[index - 1].heat > hold.heat
-  if is_cooling { :cooling(hold.heat) } else { :warming(hold.heat) }
 }
 
 // Splits the bakes wherever the oven is empty for long enough to go right down and heat up again.
@@ -311,36 +229,6 @@ fn spells(bookings: [Booking], kitchen: Kitchen) -> List<List<Bake>> {
 // Ties go by the meal's order, so the oven's settings don't depend on the order of the bookings.
 fn in_turn(bookings: [Booking]) -> List<Booking> {
   bookings.sorted_by(booking => (booking.start, booking.id.dish, booking.id.step))
-}
-
-spec fn are_made_of(all: [List<Bake>], bookings: [Booking], kitchen: Kitchen) -> Bool {
-  every spell in all {
-    not spell.is_empty() and every bake in spell {
-      any booking in bookings { Bake.of(booking, kitchen) == bake }
-    }
-  }
-}
-
-spec fn are_far_apart(all: [List<Bake>], kitchen: Kitchen) -> Bool {
-  every j, spell in all {
-    every bake in spell {
-      are_over_by(all, j, bake.start - kitchen.preheating - hottest * kitchen.cooling)
-    }
-  }
-}
-
-// The spells before its own are over when the dish goes in.
-spec fn has_a_spell(booking: Booking, all: [List<Bake>], kitchen: Kitchen) -> Bool {
-  bake = Bake.of(booking, kitchen) else return true
-  any j, spell in all { spell.has(bake) and are_over_by(all, j, booking.start - 1) }
-}
-
-spec fn are_over_by(all: [List<Bake>], count: Int, minute: Int) -> Bool {
-  require count <= all.size
-
-  every i in 0..count {
-    every bake in all[i] { bake.end <= minute }
-  }
 }
 
 // The heat is changed as late and as little as it can be. If the bakes clash, no settings suit them
@@ -408,56 +296,24 @@ fn opening_heat(bakes: [Bake]) -> Heat {
   heat
 }
 
-// It's too cool or too hot for a bake only where an earlier one holds it back.
-spec fn is_as_near_as_can_be(heat: Heat, bakes: [Bake], from: Size) -> Bool {
-  every j in from..bakes.size {
-    (heat >= bakes[j].range.low or any i in from..j { bakes[i].range.high <= heat })
-      and (heat <= bakes[j].range.high or any i in from..j { bakes[i].range.low >= heat })
-  }
-}
-
-spec fn are_by_start(bakes: [Bake]) -> Bool {
-  every j, later in bakes {
-    every i in 0..j { bakes[i].start <= later.start }
-  }
-}
-
 // The last minute at which the dial can leave `heat`, if the oven is to be ready for this bake.
 fn turn_by(bake: Bake, kitchen: Kitchen, heat: Heat) -> Int {
   bake.start - kitchen.minutes_to_change(heat, bake.range.nearest(heat))
 }
 
-fn needs_a_turn(bake: Bake, heat: Heat, now: Int) -> Bool {
+fn wants_another_heat(bake: Bake, heat: Heat, now: Int) -> Bool {
   bake.start > now and not bake.range.has(heat)
 }
 
 fn most_urgent(bakes: [Bake], kitchen: Kitchen, heat: Heat, now: Int) -> Bake? {
-  claim if result is some(next) { bakes.has(next) and needs_a_turn(next, heat, now) }
+  claim if result is some(next) { bakes.has(next) and wants_another_heat(next, heat, now) }
   claim every bake in bakes {
-    if needs_a_turn(bake, heat, now) {
+    if wants_another_heat(bake, heat, now) {
       result is some(next) and turn_by(next, kitchen, heat) <= turn_by(bake, kitchen, heat)
     }
   }
 
-  bakes.filter(bake => needs_a_turn(bake, heat, now)).min_by(bake => turn_by(bake, kitchen, heat))
-}
-
-// A hold suits a bake if it's within that bake's range, or is far enough off to change in between.
-pub spec fn Hold.suits(self, bake: Bake, kitchen: Kitchen) -> Bool {
-  held = Bake { start: @start, end: @end, range: Range { low: @heat, high: @heat } }
-  get_along(kitchen, held, bake)
-}
-
-spec fn suits(hold: Hold, bakes: [Bake], kitchen: Kitchen) -> Bool {
-  every bake in bakes { hold.suits(bake, kitchen) }
-}
-
-// Between two holds there's just the time that the oven takes to get from one to the other.
-spec fn follow_on(all: [Hold], kitchen: Kitchen) -> Bool {
-  every i in 1..all.size { follows(all[i - 1], all[i], kitchen) }
-}
-
-spec fn follows(before: Hold, hold: Hold, kitchen: Kitchen) -> Bool {
-  hold.start - before.end == kitchen.minutes_to_change(before.heat, hold.heat)
-    and hold.heat != before.heat
+  bakes
+    .filter(bake => wants_another_heat(bake, heat, now))
+    .min_by(bake => turn_by(bake, kitchen, heat))
 }

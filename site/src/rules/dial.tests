@@ -57,12 +57,6 @@ test "the oven goes off with the last dish, even if a clash means that it's stil
   expect fired(dishes).map(it => it.off_at) == [0]
 }
 
-test "the reading says where the oven is heading" {
-  all = fired([single(-60, -40, oven_at(400, 400)), single(-20, 0, oven_at(350, 350))])
-  expect [-76, -75, -60, -31, -30, -20, 0].map(minute => reading(all, minute))
-    == [:off, :warming(8), :steady(8), :steady(8), :cooling(6), :steady(6), :off]
-}
-
 type Tens = Int where 1 <= it <= 30
 type Length = Int where 1 <= it <= 60
 

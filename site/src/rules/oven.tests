@@ -7,6 +7,7 @@ import ./examples { Sketch, sketched }
 import ./heat { Heat, hottest }
 import ./instructions
 import ./meal { Meal }
+import ./readout { Reading, reading }
 import ./untangle { untangled }
 
 type Rate = Int where 1 <= it <= 6
@@ -159,11 +160,11 @@ test "if no heats clash, the rehearsal shows the oven that the list gives" (
   meal = oven_meal(dishes, speeds, it => not do_heats_clash(it))
   firings = dial.firings(meal)
   for oven in followed(meal) {
-    expect dial.reading(firings, oven.moment) == readout(oven, meal.kitchen)
+    expect reading(firings, oven.moment) == readout(oven, meal.kitchen)
   }
 }
 
-fn readout(oven: Oven, kitchen: Kitchen) -> dial.Reading {
+fn readout(oven: Oven, kitchen: Kitchen) -> Reading {
   heat = oven.setting else return :off
   if not oven.is_preheated or oven.warmth < warmth_of(heat, kitchen) { return :warming(heat) }
   if oven.warmth > warmth_of(heat, kitchen) { :cooling(heat) } else { :steady(heat) }

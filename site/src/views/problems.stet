@@ -2,7 +2,7 @@
 import icons { Icon }
 import ../plan
 import ../rules/away { Absence }
-import ../rules/away_clashes { needs_a_turn, rules_out }
+import ../rules/away_clashes { is_turned_while_out, rules_out }
 import ../rules/clashes { Clash }
 import ../rules/meal { Meal, StepId }
 import ../words
@@ -117,7 +117,7 @@ fn explanation(meal: Meal, clash: Clash) -> Text {
 
 fn missed_job(absence: Absence) -> Str {
   if plan.bookings.any(booking => rules_out(absence, booking)) { return "see to the cooking" }
-  needs_the_dial = plan.firings.any(firing => needs_a_turn(absence, firing))
+  needs_the_dial = plan.firings.any(firing => is_turned_while_out(absence, firing))
   if needs_the_dial { "work the oven's dial" } else { "mind the oven, which is on" }
 }
 

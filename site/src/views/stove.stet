@@ -2,9 +2,9 @@
 import icons { Icon }
 import ../plan
 import ../rehearsal
-import ../rules/dial
 import ../rules/kitchen { Resource }
 import ../rules/meal { Booking }
+import ../rules/readout
 import ../words
 
 pub view Rehearsal() {
@@ -79,7 +79,7 @@ view Hob() {
 }
 
 view Oven() {
-  reading = dial.reading(plan.firings, rehearsal.minute)
+  reading = readout.reading(plan.firings, rehearsal.minute)
   kitchen = plan.shown.kitchen
 
   <div class="fascia">

@@ -10,7 +10,7 @@ proof fn spell_by_spell(bookings: [Booking], all: [List<Bake>], found: [Firing],
   }
 
   claim are_right_for(found, bookings, kitchen)
-  claim begin_with_a_dish(found, bookings, kitchen)
+  claim each_begins_with_a_dish(found, bookings, kitchen)
 
   // No two bakes of the day clash, so no two in one spell do.
   prove every spell in all { all_get_along(spell, kitchen) }
