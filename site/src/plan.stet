@@ -5,8 +5,8 @@ import extra/undo { History }
 import widgets/toasts
 import ./recipes
 import ./rules/clashes { in_meal }
-import ./rules/dial
 import ./rules/meal { Meal, StepId }
+import ./rules/oven_plan { OvenPlan }
 
 live store = storage.slot("meal", recipes.sample_meal(), on.outside_change: start_afresh())
 
@@ -24,7 +24,7 @@ pub live bookings = @shown.bookings()
 pub live clashes = in_meal(@shown)
 pub live going_cold = @shown.going_cold()
 pub live is_all_clear = @clashes.is_empty() and @going_cold.is_empty()
-pub live firings = dial.firings(@shown)
+pub live oven = OvenPlan.of(@shown)
 pub live is_unreadable = @store.is_unreadable
 pub live can_undo = @history.can_undo()
 pub live can_redo = @history.can_redo()

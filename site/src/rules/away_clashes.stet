@@ -12,7 +12,7 @@ pub fn find(absences: [Absence], bookings: [Booking], kitchen: Kitchen) -> List<
 
   var found = List<Clash>()
   if absences.is_empty() { return found }
-  firings = dial.dish_firings(bookings, kitchen)
+  firings = dial.firings(bookings, kitchen)
   for absence in absences {
     if is_free(absence, bookings, firings) { continue }
     steps = at_fault(absence, bookings, firings)
@@ -24,8 +24,8 @@ pub fn find(absences: [Absence], bookings: [Booking], kitchen: Kitchen) -> List<
 
 pub spec fn are_all_free(absences: [Absence], bookings: [Booking], kitchen: Kitchen) -> Bool {
   every absence in absences {
-    dial.dish_firings(bookings, kitchen) returns _
-      and is_free(absence, bookings, dial.dish_firings(bookings, kitchen))
+    dial.firings(bookings, kitchen) returns _
+      and is_free(absence, bookings, dial.firings(bookings, kitchen))
   }
 }
 
@@ -63,7 +63,6 @@ pub fn is_turned_while_out(absence: Absence, firing: Firing) -> Bool {
 
 fn at_fault(absence: Absence, bookings: [Booking], firings: [Firing]) -> List<StepId> {
   proved require each_ends_with_a_dish(firings, bookings)
-  proved require every firing in firings { firing.plates_at is none }
   claim is_free(absence, bookings, firings) or not result.is_empty()
 
   var minutes = List<Int>()

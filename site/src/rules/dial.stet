@@ -1,9 +1,8 @@
-// Works out what to set the oven to, and when.
-import ./away { Absence }
+// Works out what to set the oven to for the dishes, and when.
 import ./clashes { all_heats_agree }
 import ./heat { Heat, Range, hottest }
 import ./kitchen { Kitchen }
-import ./meal { Booking, Meal }
+import ./meal { Booking }
 import ./oven { Bake, get_along }
 
 part specs/dial
@@ -12,121 +11,14 @@ part proofs/dial
 // The oven is steady at `heat` from `start` to `end`, and then changes until the next hold starts.
 pub data Hold { start: Int, end: Int, heat: Heat } where start <= end
 
-// One spell with the oven on, from when it's switched on cold. If it's kept on for the plates, the
-// last dish comes out at `plates_at`, and the last hold is theirs. It may go off before that
-// starts.
-pub data Firing { on_at: Int, off_at: Int, holds: List<Hold>, plates_at: Int? = none }
+// One spell with the oven on, from when it's switched on cold until its last dish comes out. If
+// heats clash, that can be before the last hold starts.
+pub data Firing { on_at: Int, off_at: Int, holds: List<Hold> }
 
-pub const plates_heat: Heat = 0
-const longest_warming = 2 * 60
-
-// What the cook does with the oven, for the dishes and then for the plates.
-pub fn firings(meal: Meal) -> List<Firing> {
-  spec bookings = meal.bookings()
-  spec kitchen = meal.kitchen
-  claim meal.bookings() returns _ and dish_firings(bookings, kitchen) returns _
+pub fn firings(bookings: [Booking], kitchen: Kitchen) -> List<Firing> {
   claim if all_heats_agree(bookings, kitchen) { are_right_for(result, bookings, kitchen) }
   claim if all_heats_agree(bookings, kitchen) { each_begins_with_a_dish(result, bookings, kitchen) }
   claim each_ends_with_a_dish(result, bookings)
-  claim are_plates_warmed_when_due(result, bookings, meal)
-  claim are_with_plates(result, dish_firings(bookings, kitchen), meal)
-
-  var found = dish_firings(meal.bookings(), meal.kitchen)
-  if edit found.last() is some(last) and is_kept_on(meal, last.off_at) {
-    last = kept_on(last, meal.kitchen)
-  }
-
-  proof plates_spoil_nothing(found, dish_firings(bookings, kitchen), bookings, meal)
-  found
-}
-
-// Only the last firing can differ, and only if it's kept on.
-spec fn are_with_plates(all: [Firing], plain: [Firing], meal: Meal) -> Bool {
-  all.size == plain.size and every j, firing in plain {
-    if j == plain.size - 1 and is_kept_on(meal, firing.off_at) {
-      kept_on(firing, meal.kitchen) returns _ and all[j] == kept_on(firing, meal.kitchen)
-    } else {
-      all[j] == firing
-    }
-  }
-}
-
-// The plates go in just when the last dish comes out in time for them, unless they give way, and
-// stay until dinner.
-pub spec fn are_plates_warmed_when_due(all: [Firing], bookings: [Booking], meal: Meal) -> Bool {
-  every firing in all {
-    if firing.plates_at is some(at) {
-      is_kept_on(meal, at)
-        and is_last_out(bookings, at)
-        and firing.off_at == 0
-        and firing.is_turned_down_in_time()
-    }
-  }
-    and every booking in bookings {
-      if is_kept_on(meal, booking.end) and is_last_out(bookings, booking.end) {
-        all.last()?.plates_at == booking.end
-      }
-    }
-}
-
-// If there are plates, the turn that leads to their hold comes just as they go in.
-pub spec fn Firing.is_turned_down_in_time(self) -> Bool {
-  if @plates_at is some(at) { @holds.size >= 2 and @holds[@holds.size - 2].end == at }
-}
-
-pub spec fn is_last_out(bookings: [Booking], minute: Int) -> Bool {
-  any booking in bookings { booking.is_baked() and booking.end == minute }
-    and every booking in bookings { not booking.is_baked() or booking.end <= minute }
-}
-
-// Whether the oven stays on for the plates, if the meal's last oven step ends at this minute.
-pub fn is_kept_on(meal: Meal, last_out: Int) -> Bool {
-  are_plates_due(meal.kitchen, last_out)
-    and not meal.absences().any(absence => rules_out_plates(absence, last_out))
-}
-
-// An absence that the plates give way to, if they'd be warmed but for the away times.
-pub fn plates_skipped_for(meal: Meal) -> Absence? {
-  last_out = (try dish_firings(meal.bookings(), meal.kitchen).last()).off_at
-  if not are_plates_due(meal.kitchen, last_out) { return none }
-  meal.absences().first_where(absence => rules_out_plates(absence, last_out))
-}
-
-fn are_plates_due(kitchen: Kitchen, last_out: Int) -> Bool {
-  kitchen.warms_plates and -longest_warming <= last_out < 0
-}
-
-// She can't leave the oven on for the plates, or isn't there to switch it off at dinner.
-pub fn rules_out_plates(absence: Absence, last_out: Int) -> Bool {
-  absence.has(0) or (not absence.oven_may_stay_on and absence.meets(last_out, 0))
-}
-
-fn kept_on(firing: Firing, kitchen: Kitchen) -> Firing {
-  last_out = firing.off_at
-  last = firing.holds.last() else panic("a firing has a hold")
-
-  // If heats clash, the last dish can be out before the oven has got to its heat.
-  cut_short = Hold { start: min(last.start, last_out), end: last_out, heat: last.heat }
-  cooled_at = last_out + kitchen.minutes_to_change(last.heat, plates_heat)
-  plates = Hold { start: cooled_at, end: max(cooled_at, 0), heat: plates_heat }
-  holds = firing.holds[..firing.holds.size - 1] + [cut_short, plates]
-  Firing { on_at: firing.on_at, off_at: 0, holds, plates_at: last_out }
-}
-
-// The minute at which the last dish comes out.
-spec fn Firing.emptied_at(self) -> Int { @plates_at else @off_at }
-
-pub fn Firing.is_for_plates(self, hold: Int) -> Bool {
-  @plates_at is not none and hold == @holds.size - 1
-}
-
-// The firings as they are when no plates are warmed. Clashes and the button go by these, since the
-// plates give way to whatever they'd clash with.
-pub fn dish_firings(bookings: [Booking], kitchen: Kitchen) -> List<Firing> {
-  claim if all_heats_agree(bookings, kitchen) { are_right_for(result, bookings, kitchen) }
-  claim if all_heats_agree(bookings, kitchen) { each_begins_with_a_dish(result, bookings, kitchen) }
-  claim each_ends_with_a_dish(result, bookings)
-  claim every firing in result { firing.plates_at is none }
   claim every booking in bookings {
     if booking.is_baked() { result.last() is some(last) and booking.end <= last.off_at }
   }
@@ -137,7 +29,7 @@ pub fn dish_firings(bookings: [Booking], kitchen: Kitchen) -> List<Firing> {
   all = spells(bookings, kitchen)
   found = all.map(spell => firing_for(spell, kitchen))
   prove every j, spell in all {
-    found[j].plates_at is none and every bake in spell { bake.end <= found[j].off_at }
+    every bake in spell { bake.end <= found[j].off_at }
   }
 
   prove every j, spell in all {
@@ -164,22 +56,11 @@ pub fn dish_firings(bookings: [Booking], kitchen: Kitchen) -> List<Firing> {
   found
 }
 
-// The plates' hold may be at the same heat as the one before, and may not be reached.
-spec fn Firing.leads_to_the_plates(self, at: Int, kitchen: Kitchen) -> Bool {
-  if @holds.size < 2 { return false }
-  (before, plates) = (@holds[@holds.size - 2], @holds[@holds.size - 1])
-  every i in 1..@holds.size - 1 { follows(@holds[i - 1], @holds[i], kitchen) }
-    and before.end == at
-    and plates.heat == plates_heat
-    and plates.start - at == kitchen.minutes_to_change(before.heat, plates_heat)
-    and at < @off_at <= plates.end
-}
-
 fn firing_for(spell: [Bake], kitchen: Kitchen) -> Firing {
   proved require not spell.is_empty()
   claim if all_get_along(spell, kitchen) { is_firing_for(result, spell, kitchen) }
   claim any bake in spell { bake.end == result.off_at }
-  claim result.plates_at is none and every bake in spell { bake.end <= result.off_at }
+  claim every bake in spell { bake.end <= result.off_at }
 
   found = holds(spell.sorted_by(bake => bake.start), kitchen)
   off_at = spell.map(bake => bake.end).max() else panic("a spell has a bake")

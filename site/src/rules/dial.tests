@@ -4,9 +4,7 @@ import ./examples { ham, single }
 import ./meal { Meal }
 import ./shorthand { oven_at }
 
-fn fired(dishes: List<Dish>) -> List<Firing> {
-  dish_firings(Meal { dishes }.bookings(), Kitchen {})
-}
+fn fired(dishes: List<Dish>) -> List<Firing> { firings(Meal { dishes }.bookings(), Kitchen {}) }
 
 fn in_fahrenheit(firing: Firing) -> List<(Int, Int, Int)> {
   firing.holds.map(hold => (hold.start, hold.end, 200 + 25 * hold.heat))
@@ -45,7 +43,7 @@ test "the oven stays on through a long roast, while short bakes come and go" {
 
 test "the oven stays on while a dish is in it, however slowly it changes heat" {
   kitchen = Kitchen { warming: 10, cooling: 1 }
-  all = dish_firings(Meal { dishes: [ham(glazing: 50)] }.bookings(), kitchen)
+  all = firings(Meal { dishes: [ham(glazing: 50)] }.bookings(), kitchen)
   expect all.map(in_fahrenheit) == [[(-110, -50, 325), (-10, 0, 425)]]
 }
 

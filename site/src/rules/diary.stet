@@ -69,7 +69,7 @@ fn overlap(absences: [Absence], start: Int, end: Int) -> Int? {
 pub fn Diary.faults(self, bookings: [Booking], kitchen: Kitchen) -> Int {
   if @is_empty() { return 0 }
   var count = bookings.count(booking => @step_overrun(booking, 0, kitchen) is not none)
-  for firing in dial.dish_firings(bookings.filter(it => it.is_baked()), kitchen) {
+  for firing in dial.firings(bookings.filter(it => it.is_baked()), kitchen) {
     if overlap(@oven_off, firing.on_at, firing.off_at) is not none { count += 1 }
     count += dial_turns(firing).count(line => overlap(@away, line.at, line.at) is not none)
   }

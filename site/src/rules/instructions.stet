@@ -4,6 +4,7 @@ import ./dial { Firing }
 import ./dish { Place }
 import ./heat { Heat }
 import ./meal { Meal, StepId }
+import ./oven_plan { OvenPlan }
 
 pub type Action =
   | begin(StepId)
@@ -29,8 +30,8 @@ pub fn list(meal: Meal) -> List<Instruction> {
   claim are_in_order(result)
 
   // safety.stet goes on from this, to show that following the list gives every dish its range.
-  claim meal.bookings() returns _ and meal.absences() returns _ and dial.firings(meal) returns _
-  claim sets_the_dial(result, dial.firings(meal))
+  claim meal.bookings() returns _ and meal.absences() returns _ and OvenPlan.of(meal) returns _
+  claim sets_the_dial(result, OvenPlan.of(meal))
 
   in_order(meal, all_lines(meal))
 }
@@ -93,11 +94,11 @@ fn all_lines(meal: Meal) -> List<Instruction> {
   claim every id: StepId { times_listed(result, :begin(id)) == Int(meal.has(id)) }
   claim has_each_removal(meal, result)
   claim every line in result { is_on_time(meal, line) }
-  claim meal.bookings() returns _ and meal.absences() returns _ and dial.firings(meal) returns _
-  claim sets_the_dial(result, dial.firings(meal))
+  claim meal.bookings() returns _ and meal.absences() returns _ and OvenPlan.of(meal) returns _
+  claim sets_the_dial(result, OvenPlan.of(meal))
 
   (begun, removed) = (beginnings(meal), removals(meal))
-  turns = oven_settings(dial.firings(meal))
+  turns = oven_settings(OvenPlan.of(meal))
   dinner = Instruction { at: 0, action: :serve }
   gone = leavings(meal, (begun + turns).map(line => line.at).min() else 0)
   prove every action: Action {
@@ -206,14 +207,33 @@ pub spec fn Action.is_for_the_dial(self) -> Bool {
   self is :preheat(_) | :turn_up(_) | :turn_down(_) | :warm_plates | :switch_off
 }
 
-// The lines for the dial are the turns of these firings, with none left out and none added.
-pub spec fn sets_the_dial(lines: [Instruction], firings: [Firing]) -> Bool {
+// The lines for the dial are this plan's, with none left out and none added. They're the turns of
+// its firings, except that the plates' two lines stand in for the last switching off.
+pub spec fn sets_the_dial(lines: [Instruction], oven: OvenPlan) -> Bool {
   every line in lines {
-    if line.action.is_for_the_dial() { is_a_turn(line, firings) }
-  }
-    and every firing in firings {
-      every i in 0..=firing.holds.size { lines.has(turn(firing, i)) }
+    if line.action.is_for_the_dial() {
+      (is_a_turn(line, oven.firings) and not is_put_off(line, oven)) or is_for_plates(line, oven)
     }
+  }
+    and every firing in oven.firings {
+      every i in 0..=firing.holds.size {
+        lines.has(turn(firing, i)) or is_put_off(turn(firing, i), oven)
+      }
+    }
+    and if oven.plates.in_at() is some(at) {
+      lines.has(Instruction { at, action: :warm_plates })
+        and lines.has(Instruction { at: 0, action: :switch_off })
+    }
+}
+
+pub spec fn is_put_off(line: Instruction, oven: OvenPlan) -> Bool {
+  line.action is :switch_off and oven.plates.in_at() == line.at
+}
+
+pub spec fn is_for_plates(line: Instruction, oven: OvenPlan) -> Bool {
+  oven.plates.in_at() is some(at)
+    and (line == Instruction { at, action: :warm_plates }
+      or line == Instruction { at: 0, action: :switch_off })
 }
 
 pub spec fn is_a_turn(line: Instruction, firings: [Firing]) -> Bool {
@@ -232,17 +252,22 @@ pub spec fn turn(firing: Firing, index: Int) -> Instruction {
   }
 
   before = firing.holds[index - 1]
-  if firing.is_for_plates(index) { return Instruction { at: before.end, action: :warm_plates } }
   action: Action = if hold.heat > before.heat { :turn_up(hold.heat) } else { :turn_down(hold.heat) }
   Instruction { at: before.end, action }
 }
 
-fn oven_settings(firings: [Firing]) -> List<Instruction> {
+fn oven_settings(oven: OvenPlan) -> List<Instruction> {
   claim every line in result { line.action.is_for_the_dial() }
-  claim sets_the_dial(result, firings)
+  claim sets_the_dial(result, oven)
 
   var lines = List<Instruction>()
-  for firing in firings { lines.append(dial_turns(firing)) }
+  for firing in oven.firings { lines.append(dial_turns(firing)) }
+  if oven.plates.in_at() is some(at) {
+    lines.retain(line => line != Instruction { at, action: :switch_off })
+    lines.push(Instruction { at, action: :warm_plates })
+    lines.push(Instruction { at: 0, action: :switch_off })
+  }
+
   lines
 }
 
@@ -255,9 +280,7 @@ pub fn dial_turns(firing: Firing) -> List<Instruction> {
       lines.push(Instruction { at: firing.on_at, action: :preheat(hold.heat) })
     } else {
       before = firing.holds[i - 1]
-      action: Action = if firing.is_for_plates(i) {
-        :warm_plates
-      } else if hold.heat > before.heat {
+      action: Action = if hold.heat > before.heat {
         :turn_up(hold.heat)
       } else {
         :turn_down(hold.heat)

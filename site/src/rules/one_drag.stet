@@ -123,7 +123,7 @@ fn earliest_when_away(meal: Meal, id: StepId, near_start: Int, near: Meal) -> In
     + meal.dishes[id.dish].steps[id.step..].sum(step => step.minutes)
     + longest_change(meal.kitchen)
   stayed = near.bookings().filter(booking => booking.start >= cut)
-  firings = dial.dish_firings(stayed, meal.kitchen)
+  firings = dial.firings(stayed, meal.kitchen)
   absence =
     meal.absences().first_where(it => is_oven_in_the_way(it, firings)) else return -longest_plan
   earliest = max(-longest_plan, near_start - meal.kitchen.preheating)
@@ -169,7 +169,7 @@ fn is_any_in_the_way(absences: [Absence], meal: Meal, dish: Size) -> Bool {
     if absences.any(absence => rules_out(absence, booking)) { return true }
   }
 
-  firings = dial.dish_firings(meal.bookings(), meal.kitchen)
+  firings = dial.firings(meal.bookings(), meal.kitchen)
   absences.any(absence => is_oven_in_the_way(absence, firings))
 }
 

@@ -1,12 +1,12 @@
 // A pretend oven, which goes minute by minute. It reads the dishes as the cook entered them, and
 // uses none of the rules' helpers.
 import ./clashes
-import ./dial
 import ./dish { Dish }
 import ./examples { Sketch, sketched }
 import ./heat { Heat, hottest }
 import ./instructions
 import ./meal { Meal }
+import ./oven_plan { OvenPlan }
 import ./readout { Reading, reading }
 import ./untangle { untangled }
 
@@ -158,9 +158,9 @@ test "if no heats clash, the rehearsal shows the oven that the list gives" (
   speeds: Speeds,
 ) {
   meal = oven_meal(dishes, speeds, it => not do_heats_clash(it))
-  firings = dial.firings(meal)
+  planned = OvenPlan.of(meal)
   for oven in followed(meal) {
-    expect reading(firings, oven.moment) == readout(oven, meal.kitchen)
+    expect reading(planned, oven.moment) == readout(oven, meal.kitchen)
   }
 }
 

@@ -3,10 +3,11 @@
 import ./away { Absence, Away }
 import ./away_clashes
 import ./clashes
-import ./dial { Firing }
 import ./dish { Step, longest_plan }
-import ./instructions { Instruction, sets_the_dial, turn }
+import ./instructions { Instruction, is_a_turn, sets_the_dial, turn }
 import ./meal { Booking, Meal, StepId }
+import ./oven_plan { OvenPlan }
+import ./plates { is_last_out, rules_out_plates }
 import ./usage { load_at, part_needs_less }
 import ./warmth { is_in_range, warmth_at }
 
@@ -131,7 +132,7 @@ pub proof fn never_bakes_at_the_wrong_heat(meal: Meal, lines: [Instruction], id:
   claim if step(meal, id).place is :oven(range, _) { is_in_range(lines, meal.kitchen, range, at) }
 
   (bookings, kitchen) = (meal.bookings(), meal.kitchen)
-  warmth.bakes_in_range(lines, dial.firings(meal), bookings, kitchen, meal.booking(id), at)
+  warmth.bakes_in_range(lines, OvenPlan.of(meal).firings, bookings, kitchen, meal.booking(id), at)
 }
 
 // Even during its own change of heat, a dish is never in an oven that's off or still preheating.
@@ -145,7 +146,15 @@ pub proof fn never_bakes_in_a_cold_oven(meal: Meal, lines: [Instruction], id: St
   } else {
     (bookings, kitchen) = (meal.bookings(), meal.kitchen)
     before = meal.booking(StepId { ..id, step: id.step - 1 })
-    warmth.stays_on(lines, dial.firings(meal), bookings, kitchen, before, meal.booking(id), at)
+    warmth.stays_on(
+      lines,
+      OvenPlan.of(meal).firings,
+      bookings,
+      kitchen,
+      before,
+      meal.booking(id),
+      at,
+    )
   }
 }
 
@@ -160,7 +169,11 @@ pub proof fn never_two_turns_at_once(
   require a.action.is_for_the_dial() and b.action.is_for_the_dial()
   claim a == b or a.at != b.at
 
-  warmth.one_turn_at_a_time(dial.firings(meal), meal.kitchen, a, b)
+  oven = OvenPlan.of(meal)
+  warmth.switching_off_comes_last(oven.firings, meal.kitchen)
+  if is_a_turn(a, oven.firings) and is_a_turn(b, oven.firings) {
+    warmth.one_turn_at_a_time(oven.firings, meal.kitchen, a, b)
+  }
 }
 
 // An oven step ends in this minute, and none ends any later.
@@ -201,23 +214,26 @@ pub proof fn never_warms_plates_unasked(meal: Meal, lines: [Instruction], at: In
   claim if is_listed { lines.has(Instruction { at: 0, action: :switch_off }) }
 
   last_out_ends_the_baking(meal, meal.bookings(), at)
-  plates_have_a_line(lines, dial.firings(meal), at)
+  plates_have_a_line(lines, OvenPlan.of(meal), at)
   if -120 <= at < 0 { plates_go_by_the_clock(meal, at) }
 }
 
 // She's told that the plates are skipped just when they are, and never that it's for an away time
 // which isn't in their way.
-pub proof fn never_skips_plates_unsaid(meal: Meal, excuse: Absence?, at: Int) {
-  require dial.plates_skipped_for(meal) returns _ and excuse == dial.plates_skipped_for(meal)
-  claim if wants_plates_at(meal, at) { (excuse is not none) == cannot_see_to_plates(meal, at) }
-  claim if excuse is some(absence) {
+pub proof fn never_skips_plates_unsaid(meal: Meal, oven: OvenPlan, at: Int) {
+  require OvenPlan.of(meal) returns _ and oven == OvenPlan.of(meal)
+  claim if wants_plates_at(meal, at) {
+    (oven.plates is :skipped(_)) == cannot_see_to_plates(meal, at)
+  }
+
+  claim if oven.plates is :skipped(absence) {
     meal.absences().has(absence) and any out in -120..0 {
-      wants_plates_at(meal, out) and dial.rules_out_plates(absence, out)
+      wants_plates_at(meal, out) and rules_out_plates(absence, out)
     }
   }
 
   last_out_ends_the_baking(meal, meal.bookings(), at)
-  last = dial.dish_firings(meal.bookings(), meal.kitchen).last() else return
+  last = oven.firings.last() else return
   last_out_ends_the_baking(meal, meal.bookings(), last.off_at)
   if wants_plates_at(meal, at) { plates_go_by_the_clock(meal, at) }
 }
@@ -231,12 +247,12 @@ pub proof fn never_forgets_the_oven(meal: Meal, lines: [Instruction]) {
 
   line = lines.last_where(it => it.action.is_for_the_dial()) else return
   prove every booking in meal.bookings() { booking.end <= 0 }
-  prove every firing in dial.firings(meal) { firing.off_at <= 0 }
-  prove every firing in dial.firings(meal) {
+  prove every firing in OvenPlan.of(meal).firings { firing.off_at <= 0 }
+  prove every firing in OvenPlan.of(meal).firings {
     every i in 0..firing.holds.size { line != turn(firing, i) }
   } by {
     warmth.turns_go_by_time(firing, meal.kitchen, i, firing.holds.size)
-    prove lines.has(turn(firing, firing.holds.size))
+    prove any it in lines { it.action.is_for_the_dial() and it.at == firing.off_at }
   }
 }
 
@@ -323,12 +339,12 @@ pub proof fn never_leaves_the_oven_on(
   is_in_the_week(meal, lines, line)
   has_an_absence(meal, away, days_before, at)
   absence = meal.absences().first_where(it => is_for(it, meal, away, days_before)) else return
-  prove every firing in dial.firings(meal) {
+  prove every firing in OvenPlan.of(meal).firings {
     every i in 0..firing.holds.size { line != turn(firing, i) }
   } by {
     warmth.turns_go_by_time(firing, meal.kitchen, 0, i)
     warmth.turns_go_by_time(firing, meal.kitchen, i, firing.holds.size)
-    prove lines.has(turn(firing, firing.holds.size))
+    prove any it in lines { it.action.is_for_the_dial() and it.at == firing.off_at }
     prove not away_clashes.is_left_on(absence, firing)
   }
 }

@@ -1,11 +1,12 @@
 // How warm the oven is for a cook who does what the list says. This is the oven that the claims
 // speak of. It reads only the list's lines and the kitchen's speeds, and none of the plan.
-import ./dial { Firing, Hold, are_right_for, can_be_followed, plates_heat }
+import ./dial { Firing, Hold, are_right_for, can_be_followed }
 import ./heat { Heat, Range, hottest }
-import ./instructions { Instruction, are_in_order, is_a_turn, sets_the_dial, turn }
+import ./instructions { Instruction, are_in_order, is_a_turn, turn }
 import ./kitchen { Kitchen }
 import ./meal { Booking }
 import ./oven { Bake }
+import ./plates { plates_heat }
 
 part proofs/warmth
 

@@ -117,7 +117,7 @@ fn explanation(meal: Meal, clash: Clash) -> Text {
 
 fn missed_job(absence: Absence) -> Str {
   if plan.bookings.any(booking => rules_out(absence, booking)) { return "see to the cooking" }
-  needs_the_dial = plan.firings.any(firing => is_turned_while_out(absence, firing))
+  needs_the_dial = plan.oven.firings.any(firing => is_turned_while_out(absence, firing))
   if needs_the_dial { "work the oven's dial" } else { "mind the oven, which is on" }
 }
 

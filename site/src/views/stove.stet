@@ -79,7 +79,7 @@ view Hob() {
 }
 
 view Oven() {
-  reading = readout.reading(plan.firings, rehearsal.minute)
+  reading = readout.reading(plan.oven, rehearsal.minute)
   kitchen = plan.shown.kitchen
 
   <div class="fascia">

@@ -2,9 +2,9 @@
 import icons { Icon }
 import ../plan
 import ../rules/away { Absence }
-import ../rules/dial { plates_heat, plates_skipped_for }
 import ../rules/instructions { Action, Instruction }
 import ../rules/meal { Meal, StepId }
+import ../rules/plates { plates_heat }
 import ../words
 
 pub view TimedList() {
@@ -27,7 +27,7 @@ pub view TimedList() {
         "This plan still has {plan.clashes.size.with_noun("clash", "clashes")}, so it can't be cooked as it's written."
       </p>
     }
-    if plates_skipped_for(meal) is some(absence) {
+    if plan.oven.plates is :skipped(absence) {
       <p class="cold-plates">{why_plates_are_cold(meal, absence)}</p>
     }
     <ol>

@@ -158,12 +158,12 @@ fn dial_lines(dishes: List<Dish>, scale: Scale = :fahrenheit) -> List<Text> {
   oven_orders(tab)
 }
 
-const plates = "Set the oven to 200°F to warm the plates"
+const plates_in = "Set the oven to 200°F to warm the plates"
 
 test "the plates are warmed from two hours before dinner, until a minute before" {
   expect dial_lines([buns(at(10, 39))])[1..] == ["10:59 AM {off}"]
-  expect dial_lines([buns(at(10, 40))])[1..] == ["11:00 AM {plates}", "1:00 PM {off}"]
-  expect dial_lines([buns(at(12, 39))])[1..] == ["12:59 PM {plates}", "1:00 PM {off}"]
+  expect dial_lines([buns(at(10, 40))])[1..] == ["11:00 AM {plates_in}", "1:00 PM {off}"]
+  expect dial_lines([buns(at(12, 39))])[1..] == ["12:59 PM {plates_in}", "1:00 PM {off}"]
   expect dial_lines([buns(at(12, 40))])[1..] == ["1:00 PM {off}"]
 }
 
@@ -172,7 +172,7 @@ test "the oven still goes off through a long gap, and isn't lit just for the pla
     "7:45 AM Preheat the oven to 350°F",
     "8:45 AM {off}",
     "11:55 AM Preheat the oven to 350°F",
-    "12:30 PM {plates}",
+    "12:30 PM {plates_in}",
     "1:00 PM {off}",
   ]
   expect dial_lines([buns(at(10, 40)), buns(at(12, 40))])[1..]
@@ -182,7 +182,7 @@ test "the oven still goes off through a long gap, and isn't lit just for the pla
 
 test "the plates' line is the same if the oven is at their heat already, and follows the scale" {
   meringue = baked(at(11, 0), "Meringue", "Dry", 60, 200)
-  expect dial_lines([meringue])[1] == "12:00 PM {plates}"
+  expect dial_lines([meringue])[1] == "12:00 PM {plates_in}"
   expect dial_lines([meringue], scale: :celsius)[1]
     == "12:00 PM Set the oven to 90°C to warm the plates"
 }
@@ -201,7 +201,7 @@ test "the plates give way to an away time, and the list and its printout say so"
 test "the plates are warmed while the cook is away, if the oven may stay on" {
   tab = open_with(with_plates(lunch([beef()], [Away { ..station, oven_may_stay_on: true }])))
   expect verdict(tab) == ["No clashes", "Nothing goes cold"] and tab.count(css(".cold-plates")) == 0
-  expect oven_orders(tab)[1..] == ["12:20 PM {plates}", "1:00 PM {off}"]
+  expect oven_orders(tab)[1..] == ["12:20 PM {plates_in}", "1:00 PM {off}"]
 }
 
 test "the plates are skipped just if the oven can't be left on, or be switched off at dinner" {
@@ -220,7 +220,7 @@ test "the plates are skipped just if the oven can't be left on, or be switched o
   expect verdict(tab) == ["No clashes", "Nothing goes cold"]
   expect tab.count(css(".cold-plates"), showing: "Station") == Int(not are_warmed)
   expect oven_orders(tab)[1..]
-    == if are_warmed { ["11:30 AM {plates}", "1:00 PM {off}"] } else { ["11:30 AM {off}"] }
+    == if are_warmed { ["11:30 AM {plates_in}", "1:00 PM {off}"] } else { ["11:30 AM {off}"] }
 }
 
 test "of two away times in the plates' way, the list names the one that was added first" {

@@ -1,6 +1,6 @@
 import test_tabs { BrowserTab, css, open_blank_tab, open_tab, wait }
 import ../helpers { drawn_times, open_with, start_times }
-import ../rules/examples { at, beef, buns, feast, ham, lunch, single, station, with_plates }
+import ../rules/examples { feast, single }
 import ../rules/meal { Meal }
 
 with test_tabs
@@ -26,29 +26,6 @@ test "the kitchen's lanes add the dishes up" {
   expect tab.texts(css(".hold")) == ["350°F", "400°F"]
   expect tab.attribute(css(".heat .track polyline"), "points")
     == "-210,18 -195,7 -51,7 -45,5 0,5 0,18"
-}
-
-test "the heat lane climbs to a heat that's reached just as the dish comes out" {
-  tab = open_with(Meal { dishes: [ham(glazing: 12)] })
-  expect tab.attribute(css(".heat .track polyline"), "points") == "-87,18 -72,8 -12,8 0,4 0,4 0,18"
-}
-
-test "the heat lane falls for the plates at the kitchen's rate, as far as it gets by dinner" {
-  (dish, points, holds) = each(
-    (beef(), "-145,18 -130,8 -40,8 -15,13 0,13 0,18", 2),
-    (buns(at(12, 10)), "-65,18 -50,7 -30,7 0,13 0,13 0,18", 2),
-    (buns(at(12, 28)), "-47,18 -32,7 -12,7 0,9.40 0,18", 1),
-  )
-
-  tab = open_with(with_plates(lunch([dish], [])))
-  expect tab.attribute(css(".heat .track polyline"), "points") == points
-  expect tab.count(css(".hold")) == holds and tab.count(css(".hold.plates")) == holds - 1
-}
-
-test "the heat lane ends with the last dish, if the plates give way to an away time" {
-  tab = open_with(with_plates(lunch([beef()], [station])))
-  expect tab.attribute(css(".heat .track polyline"), "points") == "-145,18 -130,8 -40,8 -40,18"
-  expect tab.texts(css(".hold")) == ["325°F"]
 }
 
 test "one pan fills a quarter of a lane of four burners" {

@@ -18,21 +18,6 @@ proof fn spell_by_spell(bookings: [Booking], all: [List<Bake>], found: [Firing],
   prove can_be_followed(found, kitchen)
 }
 
-proof fn plates_spoil_nothing(all: [Firing], plain: [Firing], bookings: [Booking], meal: Meal) {
-  require are_with_plates(all, plain, meal) and every firing in plain { firing.plates_at is none }
-  claim if are_right_for(plain, bookings, meal.kitchen) {
-    are_right_for(all, bookings, meal.kitchen)
-  }
-
-  prove every j, firing in plain {
-    every bake: Bake {
-      if firing.is_well_timed(meal.kitchen) and firing.serves(bake, meal.kitchen) {
-        all[j].serves(bake, meal.kitchen)
-      }
-    }
-  }
-}
-
 pub spec fn is_long_over(booking: Booking, kitchen: Kitchen, minute: Int) -> Bool {
   booking.end + hottest * kitchen.cooling + kitchen.preheating <= minute
 }
@@ -107,8 +92,8 @@ pub proof fn later_firings_stay(all: [Booking], late: [Booking], kitchen: Kitche
   }
 
   require every it in all { it.start >= cut or is_long_over(it, kitchen, cut) }
-  require dish_firings(all, kitchen) returns _ and dish_firings(late, kitchen) returns _
-  claim every firing in dish_firings(late, kitchen) { dish_firings(all, kitchen).has(firing) }
+  require firings(all, kitchen) returns _ and firings(late, kitchen) returns _
+  claim every firing in firings(late, kitchen) { firings(all, kitchen).has(firing) }
 
   (sorted, sorted_late) = (in_turn(all), in_turn(late))
   permutation_filter(sorted, all, it => it.start >= cut)
@@ -116,7 +101,5 @@ pub proof fn later_firings_stay(all: [Booking], late: [Booking], kitchen: Kitche
   at = sorted.find_where(it => it.start >= cut) else sorted.size
   grouped_apart(sorted, kitchen, at, cut)
   skipped = spells(all, kitchen).size - spells(late, kitchen).size
-  prove every j, firing in dish_firings(late, kitchen) {
-    dish_firings(all, kitchen)[skipped + j] == firing
-  }
+  prove every j, firing in firings(late, kitchen) { firings(all, kitchen)[skipped + j] == firing }
 }

@@ -98,8 +98,8 @@ proof fn no_cure_for_the_oven(
 }
 
 spec fn is_in_the_way_of(absence: Absence, bookings: [Booking], kitchen: Kitchen) -> Bool {
-  dial.dish_firings(bookings, kitchen) returns _
-    and is_oven_in_the_way(absence, dial.dish_firings(bookings, kitchen))
+  dial.firings(bookings, kitchen) returns _
+    and is_oven_in_the_way(absence, dial.firings(bookings, kitchen))
 }
 
 proof fn shifted_keeps_the_oven(

@@ -10,7 +10,7 @@ proof fn is_in_the_week(meal: Meal, lines: [Instruction], line: Instruction) {
   claim line.action is :serve | :leave(_) or line.at >= first_minute
 
   prove every booking in meal.bookings() { booking.start >= -longest_plan }
-  prove every firing in dial.firings(meal) {
+  prove every firing in OvenPlan.of(meal).firings {
     every i in 0..=firing.holds.size { turn(firing, i).at >= first_minute }
   } by {
     warmth.turns_go_by_time(firing, meal.kitchen, 0, i)
@@ -43,28 +43,23 @@ proof fn has_an_absence(meal: Meal, away: Away, days_before: Size, minute: Int) 
 proof fn last_out_ends_the_baking(meal: Meal, bookings: [Booking], minute: Int) {
   require meal.is_all_in(bookings)
   require every booking in bookings { meal.has(booking.id) and booking == meal.booking(booking.id) }
-  claim dial.is_last_out(bookings, minute) == ends_the_baking(meal, minute)
+  claim is_last_out(bookings, minute) == ends_the_baking(meal, minute)
 }
 
-proof fn plates_have_a_line(lines: [Instruction], all: [Firing], at: Int) {
-  require sets_the_dial(lines, all)
-  require every firing in all { firing.is_turned_down_in_time() }
-  claim lines.has(Instruction { at, action: :warm_plates })
-    == any firing in all { firing.plates_at == at }
-  claim every firing in all {
-    lines.has(Instruction { at: firing.off_at, action: :switch_off })
-  }
+proof fn plates_have_a_line(lines: [Instruction], oven: OvenPlan, at: Int) {
+  require sets_the_dial(lines, oven)
+  claim lines.has(Instruction { at, action: :warm_plates }) == (oven.plates.in_at() == at)
 }
 
 proof fn plates_go_by_the_clock(meal: Meal, at: Int) {
   require meal.absences() returns _ and -120 <= at < 0
   claim cannot_see_to_plates(meal, at)
-    == any absence in meal.absences() { dial.rules_out_plates(absence, at) }
+    == any absence in meal.absences() { rules_out_plates(absence, at) }
 
   prove every away in meal.away_times {
     every days_before: Size {
       if keeps_her_from_plates(meal, away, days_before, at) {
-        any absence in meal.absences() { dial.rules_out_plates(absence, at) }
+        any absence in meal.absences() { rules_out_plates(absence, at) }
       }
     }
   } by {
@@ -74,7 +69,7 @@ proof fn plates_go_by_the_clock(meal: Meal, at: Int) {
 
   prove every away in meal.away_times {
     every i, absence in away.absences(meal.served_at) {
-      if dial.rules_out_plates(absence, at) { cannot_see_to_plates(meal, at) }
+      if rules_out_plates(absence, at) { cannot_see_to_plates(meal, at) }
     }
   } by {
     days_before = away.day else away.absences(meal.served_at).size - 1 - i

@@ -2,7 +2,21 @@
 part of warmth
 
 spec fn lists(lines: [Instruction], all: [Firing], kitchen: Kitchen) -> Bool {
-  are_in_order(lines) and sets_the_dial(lines, all) and can_be_followed(all, kitchen)
+  are_in_order(lines) and has_the_turns(lines, all) and can_be_followed(all, kitchen)
+}
+
+// Until the last dish comes out, the lines for the dial are just the turns of these firings. So
+// whatever is done for the plates after that can't spoil a dish.
+pub spec fn has_the_turns(lines: [Instruction], all: [Firing]) -> Bool {
+  last_out = all.last()?.off_at else 0
+  every line in lines {
+    if line.action.is_for_the_dial() and line.at < last_out { is_a_turn(line, all) }
+  }
+    and every firing in all {
+      every i in 0..=firing.holds.size {
+        lines.has(turn(firing, i)) or turn(firing, i).at == last_out
+      }
+    }
 }
 
 pub proof fn turns_go_by_time(firing: Firing, kitchen: Kitchen, i: Int, j: Int) {
@@ -66,6 +80,13 @@ proof fn is_last_turn(
 
   claim last_turn(lines, moment) == turn(all[at], i)
 
+  last = all.size - 1
+  if i < all[at].holds.size {
+    all_turns_go_by_time(all, kitchen, at, i + 1, last, all[last].holds.size)
+  } else {
+    all_turns_go_by_time(all, kitchen, at + 1, 0, last, all[last].holds.size)
+  }
+
   prove lines.has(turn(all[at], i))
 
   line = last_turn(lines, moment) else return
@@ -79,6 +100,7 @@ proof fn starts_cold(lines: [Instruction], all: [Firing], kitchen: Kitchen, at: 
   if at > 0 {
     is_last_turn(lines, all, kitchen, at - 1, all[at - 1].holds.size, all[at].on_at)
   } else if last_turn(lines, all[0].on_at) is some(line) {
+    all_turns_go_by_time(all, kitchen, 0, 0, all.size - 1, all[all.size - 1].holds.size)
     nothing_comes_between(all, kitchen, 0, 0, line)
   }
 }
@@ -184,7 +206,7 @@ pub proof fn bakes_in_range(
   booking: Booking,
   moment: Int,
 ) {
-  require are_in_order(lines) and sets_the_dial(lines, all)
+  require are_in_order(lines) and has_the_turns(lines, all)
   require are_right_for(all, bookings, kitchen) and bookings.has(booking)
   claim if Bake.of(booking, kitchen) is some(bake) and bake.start <= moment <= bake.end {
     is_in_range(lines, kitchen, bake.range, moment)
@@ -210,7 +232,7 @@ pub proof fn stays_on(
   second: Booking,
   moment: Int,
 ) {
-  require are_in_order(lines) and sets_the_dial(lines, all)
+  require are_in_order(lines) and has_the_turns(lines, all)
   require are_right_for(all, bookings, kitchen) and bookings.has(first) and bookings.has(second)
   require first.end == second.start and second.start <= moment <= second.end
   claim if Bake.of(first, kitchen) is not none and Bake.of(second, kitchen) is not none {
@@ -238,4 +260,24 @@ pub proof fn one_turn_at_a_time(all: [Firing], kitchen: Kitchen, a: Instruction,
   i = range_list(0, all[at].holds.size + 1).first_where(it => a == turn(all[at], it)) else return
   nothing_comes_between(all, kitchen, at, i, b)
   if i < all[at].holds.size { turns_go_by_time(all[at], kitchen, i, i + 1) }
+}
+
+// Every turn but the last switching off comes before the last dish is out.
+pub proof fn switching_off_comes_last(all: [Firing], kitchen: Kitchen) {
+  require can_be_followed(all, kitchen)
+  claim every firing in all {
+    every i in 0..=firing.holds.size {
+      turn(firing, i).at < all[all.size - 1].off_at
+        or turn(firing, i) == Instruction { at: all[all.size - 1].off_at, action: :switch_off }
+    }
+  }
+
+  prove every at, firing in all {
+    every i in 0..=firing.holds.size {
+      turn(firing, i).at < all[all.size - 1].off_at
+        or (at == all.size - 1 and i == firing.holds.size)
+    }
+  } by {
+    all_turns_go_by_time(all, kitchen, at, i, all.size - 1, all[all.size - 1].holds.size)
+  }
 }

@@ -19,10 +19,10 @@ pub spec fn each_begins_with_a_dish(all: [Firing], bookings: [Booking], kitchen:
   }
 }
 
-// Even if heats clash, the oven goes off, or down for the plates, just as some step in it ends.
+// Even if heats clash, the oven goes off just as some step in it ends.
 pub spec fn each_ends_with_a_dish(all: [Firing], bookings: [Booking]) -> Bool {
   every firing in all {
-    any booking in bookings { booking.is_baked() and booking.end == firing.emptied_at() }
+    any booking in bookings { booking.is_baked() and booking.end == firing.off_at }
   }
 }
 
@@ -37,11 +37,8 @@ pub spec fn can_be_followed(all: [Firing], kitchen: Kitchen) -> Bool {
 pub spec fn Firing.is_well_timed(self, kitchen: Kitchen) -> Bool {
   not @holds.is_empty()
     and @on_at + kitchen.preheating == @holds[0].start
-    and if @plates_at is some(at) {
-      @leads_to_the_plates(at, kitchen)
-    } else {
-      follow_on(@holds, kitchen) and @holds[@holds.size - 1].end == @off_at
-    }
+    and follow_on(@holds, kitchen)
+    and @holds[@holds.size - 1].end == @off_at
 }
 
 pub spec fn Firing.serves(self, bake: Bake, kitchen: Kitchen) -> Bool {
@@ -66,8 +63,7 @@ spec fn are_firings_for(found: [Firing], all: [List<Bake>], kitchen: Kitchen) ->
 
 // The oven is on for no longer than the spell needs.
 spec fn is_firing_for(firing: Firing, spell: [Bake], kitchen: Kitchen) -> Bool {
-  firing.plates_at is none
-    and firing.is_well_timed(kitchen)
+  firing.is_well_timed(kitchen)
     and every bake in spell { firing.serves(bake, kitchen) }
     and any bake in spell { bake.start == firing.on_at + kitchen.preheating }
     and any bake in spell { bake.end == firing.off_at }
