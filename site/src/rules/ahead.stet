@@ -1,11 +1,12 @@
 // Proposes a layout in which the dishes that keep are made early, out of the others' way. The
 // search changes one step at a time, and so would seldom get there by itself.
+import ./attempt { after_search_and_drag }
 import ./diary { Diary }
 import ./dish { Dish }
 import ./kitchen { Kitchen }
 import ./meal { Booking, Meal }
 import ./placing { Starts, fit, slide }
-import ./untangle { rearranged, trouble }
+import ./trouble { trouble }
 
 // Returns none if no dish keeps, or if the week has no room to make any of them early.
 pub fn keepers_first(meal: Meal, seed: u64, effort: Int) -> Starts? {
@@ -20,7 +21,7 @@ fn made_ahead(meal: Meal, is_early: [Bool], seed: u64, effort: Int) -> Starts? {
     if not is_early[i] { rest.dishes.push(dish) }
   }
 
-  var laid_out = rearranged(rest, seed, effort)
+  var laid_out = after_search_and_drag(rest, seed, effort)
   diary = Diary.of(meal)
   var has_room: List<Bool> = is_early
   for i, dish in meal.dishes {
@@ -53,7 +54,7 @@ fn out_of_the_way(
   closed_up.close_up()
   var choices = List<Meal>()
   for layout in [dish, closed_up] {
-    var alone = rearranged(Meal { kitchen, dishes: [layout] }, seed, effort)
+    var alone = after_search_and_drag(Meal { kitchen, dishes: [layout] }, seed, effort)
     starts = slid(alone.bookings(), others, kitchen, diary)
     if alone.dishes[0].retime(starts) { choices.push(alone) }
   }

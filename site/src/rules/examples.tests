@@ -2,6 +2,7 @@
 import ../recipes
 import ./away { Away }
 import ./dish { Dish, Minutes, Place, Room, Step, Wait }
+import ./heat { hottest }
 import ./meal { Meal, minutes_in_day }
 import ./shorthand { by_hand, oven_at, recipe, timed }
 
@@ -261,3 +262,10 @@ pub fn with_outings(take meal: Meal, outings: [Outing]) -> Meal {
 type FewSteps = List<Sketch> where it.size <= 6
 pub type FewDishes = List<FewSteps> where it.size <= 8
 pub type FewOutings = List<Outing> where it.size <= 4
+
+// How long the steps take one after another, with the longest change of heat before each bake.
+pub fn minutes_in_turn(meal: Meal) -> Int {
+  change = hottest * max(meal.kitchen.warming, meal.kitchen.cooling)
+  steps = meal.dishes.flat_map(dish => dish.steps)
+  steps.sum(step => step.minutes) + change * steps.count(step => step.place is :oven(_, _))
+}

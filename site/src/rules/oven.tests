@@ -7,8 +7,8 @@ import ./heat { Heat, hottest }
 import ./instructions
 import ./meal { Meal }
 import ./oven_plan { OvenPlan }
+import ./press { after_press }
 import ./readout { Reading, reading }
-import ./untangle { untangled }
 
 type Rate = Int where 1 <= it <= 6
 type Length = Int where 1 <= it <= 30
@@ -175,7 +175,7 @@ test "one press leaves any dishes so that they can be baked" (
   speeds: Speeds,
   seed: u64,
 ) {
-  expect can_be_baked(untangled(oven_meal(dishes, speeds, _ => true), seed, effort: 200))
+  expect can_be_baked(after_press(oven_meal(dishes, speeds, _ => true), seed, effort: 200))
 }
 
 // These have as many dishes as examples.tests' FewDishes, but every step is in the oven.
@@ -197,7 +197,7 @@ test "one press never takes out a dish that can't wait between two heats" (
   kitchen = oven_meal([], speeds, _ => true).kitchen
   hurried = dishes.map(steps => steps.map(it => Sketch { ..sketch(it), pause: 0, can_wait: 0 }))
   possible = sketched(hurried).dishes.filter(dish => can_be_baked(Meal { kitchen, dishes: [dish] }))
-  for dish in untangled(Meal { kitchen, dishes: possible }, seed, effort: 200).dishes {
+  for dish in after_press(Meal { kitchen, dishes: possible }, seed, effort: 200).dishes {
     for i in 1..dish.steps.size {
       :oven(from, _) = dish.steps[i - 1].place else panic("every step is baked")
       :oven(to, _) = dish.steps[i].place else panic("every step is baked")

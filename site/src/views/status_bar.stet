@@ -4,7 +4,8 @@ import widgets/toasts
 import ../plan
 import ../rules/clashes
 import ../rules/meal { Meal, StepId }
-import ../rules/untangle { fits_in_a_week, untangled }
+import ../rules/press { after_press }
+import ../rules/search { fits_in_a_week }
 import ./dialogs
 import ./problems { Verdict }
 
@@ -27,7 +28,9 @@ pub view StatusBar() {
 fn sort_out() {
   before = copy plan.saved
   seed = u64(Random.below(1_000_000))
-  if plan.change(meal => meal = untangled(meal, seed)) { toasts.show(outcome(before, plan.saved)) }
+  if plan.change(meal => meal = after_press(meal, seed)) {
+    toasts.show(outcome(before, plan.saved))
+  }
 }
 
 fn outcome(before: Meal, after: Meal) -> Text {

@@ -132,7 +132,7 @@ test "the message names each kind of trouble that's left, and no other" {
   }
 
   meal = Meal { dishes, kitchen: Kitchen { burners: 1 } }
-  message = outcome(meal, untangled(meal, 0, effort: 500))
+  message = outcome(meal, after_press(meal, 0, effort: 500))
   expect message.contains("too big") == is_too_big
   expect message.contains("still clashes") == is_too_long
   expect message.contains("waits too long") == is_cold
@@ -170,7 +170,7 @@ test "the week isn't blamed for two jobs that have to share the only time at hom
   nights = Away { ..asleep, leaves_at: 13 * 60, returns_at: 12 * 60 }
   away_times = [nights, nights] + trip[1..]
   meal = lunch([chore(-60, 0), chore(-60, 0)], away_times)
-  expect outcome(meal, untangled(meal, 0, effort: 500))
+  expect outcome(meal, after_press(meal, 0, effort: 500))
     == "No better layout was found. An away time is in the way."
 }
 
@@ -178,6 +178,6 @@ test "the week is still blamed if it's full, and an away time only if it's in th
   smoking = single(-6000, 0, oven_at(200, 200, :two_shelves))
   oven_may_stay_on = each(true, false)
   meal = lunch([smoking, smoking], [Away { ..church, oven_may_stay_on }])
-  message = outcome(meal, untangled(meal, 0, effort: 500))
+  message = outcome(meal, after_press(meal, 0, effort: 500))
   expect message.contains("week") and message.contains("away time") == not oven_may_stay_on
 }

@@ -1,100 +1,17 @@
-// Searches for a layout with no clashes, in which as little as possible waits too long, and which
-// stays close to the cook's own. It may miss a better one, but what it finds is checked, and if
-// that isn't all clear, every single drag is tried, and then making the dishes that keep early.
+// A random search for a layout with no clashes, in which as little as possible waits too long, and
+// which stays close to the cook's own. It only proposes times, and may miss better ones.
 import random
-import ./ahead { keepers_first }
-import ./clashes
 import ./diary { Diary }
 import ./dish { longest_plan }
-import ./joins { keeps_joins }
 import ./meal { Meal }
-import ./one_drag { can_be_cured, cured, is_all_clear }
 import ./placing { Layout, Starts, Strategy, has_own_turn, place_all }
-
-// `effort` is roughly how many steps a search places in all, so a large meal has fewer tries.
-pub fn untangled(meal: Meal, seed: u64, effort: Int = 300_000) -> Meal {
-  claim result.is_retiming_of(meal)
-  claim keeps_joins(result, meal)
-
-  // The cook's layout is only ever changed for a better one.
-  claim identical(result, meal) or is_better(result, meal)
-
-  // If the search clears the clashes, they stay cleared. That it does is only tested.
-  claim if improved(meal, seed, effort) returns searched and clash_count(searched) == 0 {
-    clash_count(result) == 0
-  }
-
-  // If trouble is left, no one drag would cure it, either in the cook's layout or in the new one.
-  claim is_all_clear(result) or not (can_be_cured(meal) or can_be_cured(result))
-
-  best = rearranged(meal, seed, effort)
-  if best.going_cold().is_empty() { return best }
-  early = accepted(meal, keepers_first(meal, seed, effort) else return best)
-  if trouble(early) < trouble(best) { cured(early) else early } else { best }
-}
-
-// One search, which is finished off by a drag if that will leave the plan all clear.
-pub fn rearranged(meal: Meal, seed: u64, effort: Int) -> Meal {
-  if is_all_clear(meal) { return meal }
-  best = improved(meal, seed, effort)
-  if is_all_clear(best) { best } else { cured(meal) else cured(best) else best }
-}
-
-// It has fewer steps in clashes, or as many and fewer minutes of waiting too long. The number of
-// clashes wouldn't do, since crowding that goes on unbroken is one clash however bad it is.
-spec fn is_better(after: Meal, before: Meal) -> Bool {
-  (left, had) = (steps_in_clashes(after), steps_in_clashes(before))
-  left < had or (left == had and minutes_overdue(after) < minutes_overdue(before))
-}
-
-spec fn clash_count(meal: Meal) -> Int { clashes.in_meal(meal).size }
-
-// A step counts once for each clash that it's in.
-spec fn steps_in_clashes(meal: Meal) -> Int {
-  opaque
-
-  claim result >= 0 and (result == 0) == (clash_count(meal) == 0)
-
-  clashes.in_meal(meal).sum(clash => clash.steps.size)
-}
-
-spec fn minutes_overdue(meal: Meal) -> Int {
-  opaque
-
-  claim result >= 0
-  claim if meal.going_cold() returns cold { (result == 0) == cold.is_empty() }
-
-  meal.step_ids().sum(id => meal.dishes[id.dish].overdue(id.step))
-}
-
-fn improved(meal: Meal, seed: u64, effort: Int) -> Meal {
-  accepted(meal, search(meal, seed, effort / meal.step_ids().size))
-}
-
-// Gives the meal the times that were proposed, if they're better and part no joined steps.
-fn accepted(meal: Meal, starts: Starts) -> Meal {
-  claim result.is_retiming_of(meal) and keeps_joins(result, meal)
-  claim identical(result, meal) or is_better(result, meal)
-
-  var proposed = copy meal
-  for i in 0..meal.dishes.size { proposed.dishes[i].retime(starts[i]) }
-  if keeps_joins(proposed, meal) and trouble(proposed) < trouble(meal) { proposed } else { meal }
-}
-
-// The steps in clashes, and then the minutes by which things wait too long.
-pub fn trouble(meal: Meal) -> (Int, Int) {
-  claim result.0 == steps_in_clashes(meal) and result.1 == minutes_overdue(meal)
-
-  overdue = meal.step_ids().sum(id => meal.dishes[id.dish].overdue(id.step))
-  (clashes.in_meal(meal).sum(clash => clash.steps.size), overdue)
-}
 
 // A minute of going cold is as bad as moving steps by this many minutes.
 const cold_weight = 200
 const rounds = 6
 
 // Each round starts by accepting changes for the worse, to get out of a rut, and grows stricter.
-fn search(meal: Meal, seed: u64, tries: Int) -> Starts {
+pub fn search(meal: Meal, seed: u64, tries: Int) -> Starts {
   var dice = random.new(seed)
   diary = Diary.of(meal)
   leads = diary.leads(meal.kitchen)
