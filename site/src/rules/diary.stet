@@ -2,7 +2,6 @@
 // quickly looked up however many there are. What the search finds is checked by away_clashes.stet.
 import ./away { Absence }
 import ./dial
-import ./heat { hottest }
 import ./instructions { dial_turns }
 import ./kitchen { Kitchen }
 import ./meal { Booking, Meal }
@@ -37,7 +36,7 @@ pub fn Diary.is_empty(self) -> Bool { @away.is_empty() }
 // needed depends on the other bakes, so these are the leads to try, and the last is always enough.
 pub fn Diary.leads(self, kitchen: Kitchen) -> List<Int> {
   if @is_empty() { return [0] }
-  [0, kitchen.preheating, kitchen.preheating + hottest * max(kitchen.warming, kitchen.cooling)]
+  [0, kitchen.preheating, kitchen.preheating + kitchen.longest_change()]
 }
 
 // If an absence is in the way of some steps, returns how much earlier they'd have to be to pass it.

@@ -1,6 +1,6 @@
 // What the dishes have to share: one cook, a hob and one oven.
 import json { Json }
-import ./heat { Heat, Scale }
+import ./heat { Heat, Scale, hottest }
 
 pub type Shelves = Int where 1 <= it <= 6, "Enter from 1 to 6 shelves."
 pub type Burners = Int where 1 <= it <= 8, "Enter from 1 to 8 burners."
@@ -33,6 +33,9 @@ pub fn Kitchen.capacity(self, resource: Resource) -> Int {
 pub fn Kitchen.minutes_to_change(self, from: Heat, to: Heat) -> Int {
   if to > from { (to - from) * @warming } else { (from - to) * @cooling }
 }
+
+// From one end of the dial to the other, whichever way is slower.
+pub fn Kitchen.longest_change(self) -> Int { hottest * max(@warming, @cooling) }
 
 expect Kitchen {}.minutes_to_change(5, 9) == 12
 expect Kitchen {}.minutes_to_change(9, 5) == 20

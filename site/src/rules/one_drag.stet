@@ -4,7 +4,6 @@ import ./away_clashes { is_oven_in_the_way, rules_out }
 import ./clashes
 import ./dial
 import ./dish { is_dragged, lands_ahead, longest_plan }
-import ./heat { hottest }
 import ./kitchen { Kitchen, Resource }
 import ./meal { Booking, Meal, StepId }
 import ./usage { load_at, part_needs_less }
@@ -121,7 +120,7 @@ fn earliest_when_away(meal: Meal, id: StepId, near_start: Int, near: Meal) -> In
 
   cut = near_start
     + meal.dishes[id.dish].steps[id.step..].sum(step => step.minutes)
-    + longest_change(meal.kitchen)
+    + meal.kitchen.longest_change()
   stayed = near.bookings().filter(booking => booking.start >= cut)
   firings = dial.firings(stayed, meal.kitchen)
   absence =
@@ -193,17 +192,15 @@ fn out_of_the_way(meal: Meal, id: StepId) -> Int {
   first = meal.dishes.map(dish => dish.starts[0]).min() else 0
   first
     - meal.dishes[id.dish].steps[id.step..].sum(step => step.minutes)
-    - longest_change(meal.kitchen)
+    - meal.kitchen.longest_change()
 }
 
 spec fn is_out_of_the_way(meal: Meal, id: StepId, start: Int) -> Bool {
   require meal.has(id)
 
   end = start + meal.dishes[id.dish].steps[id.step..].sum(step => step.minutes)
-  every dish in meal.dishes { end + longest_change(meal.kitchen) <= dish.starts[0] }
+  every dish in meal.dishes { end + meal.kitchen.longest_change() <= dish.starts[0] }
 }
-
-fn longest_change(kitchen: Kitchen) -> Int { hottest * max(kitchen.warming, kitchen.cooling) }
 
 fn nearest_first(from: Int, earliest: Int) -> List<Int> {
   claim every minute in earliest..=0 { result.has(minute) }

@@ -87,22 +87,47 @@ fn cost(meal: Meal, diary: Diary, strategy: Strategy) -> Cost {
   Cost { over_a_week: minutes_over_a_week(starts), faults, drift: total }
 }
 
-// Makes one small change, at random.
+type Change =
+  // These two undo earlier changes, which keeps the layout close to the cook's.
+  | put_dish_back
+  | put_step_back
+  // These two take out waiting, so that less goes cold.
+  | close_up_dish
+  | close_up_step
+  // A step wishes for a time within an hour of the cook's, which may leave a gap for another.
+  | nudge_step
+  // A dish chooses sooner or later, which decides who gives way in a clash.
+  | move_turn
+  // A dish allows more or less time at home before its bakes, to work the dial.
+  | change_lead
+
+// One is drawn from these, so a change that's listed three times is three times as likely. Another
+// order would give another layout for the same seed.
+const changes_at_home: List<Change> = [
+  :put_dish_back, :close_up_dish, :close_up_step, :nudge_step, :put_step_back,
+  :move_turn, :move_turn, :move_turn,
+]
+
+const changes_with_leads: List<Change> = changes_at_home + [Change.change_lead]
+
+// Makes one small change, at random. A step that wishes to start at dinner goes as late as it can.
 fn varied(meal: Meal, take strategy: Strategy, leads: [Int], edit dice: random.Rng) -> Strategy {
   turn = dice.below(strategy.turns.size)
   dish = strategy.turns[turn]
-  step = dice.below(meal.dishes[dish].steps.size)
-  match dice.below(if leads.size > 1 { 9 } else { 8 }) {
-    0 => strategy.wishes[dish] = meal.dishes[dish].starts
-    1 => strategy.wishes[dish].fill(0)
-    2 => strategy.wishes[dish][step] = 0
-    3 => strategy.wishes[dish][step] = meal.dishes[dish].starts[step] + 5 * (dice.below(25) - 12)
-    4 => strategy.wishes[dish][step] = meal.dishes[dish].starts[step]
-    8 => strategy.leads[dish] = leads[dice.below(leads.size)]
-    else => {
+  cooks_starts = meal.dishes[dish].starts
+  step = dice.below(cooks_starts.size)
+  changes = if leads.size > 1 { changes_with_leads } else { changes_at_home }
+  match changes[dice.below(changes.size)] {
+    :put_dish_back => strategy.wishes[dish] = cooks_starts
+    :put_step_back => strategy.wishes[dish][step] = cooks_starts[step]
+    :close_up_dish => strategy.wishes[dish].fill(0)
+    :close_up_step => strategy.wishes[dish][step] = 0
+    :nudge_step => strategy.wishes[dish][step] = cooks_starts[step] + 5 * (dice.below(25) - 12)
+    :move_turn => {
       _ = strategy.turns.remove(turn)
       strategy.turns.insert(dice.below(strategy.turns.size + 1), dish)
     }
+    :change_lead => strategy.leads[dish] = leads[dice.below(leads.size)]
   }
 
   strategy

@@ -59,7 +59,7 @@ proof fn no_cure_further_back(meal: Meal, id: StepId, near_start: Int, near: Mea
     if start - dish.work_before(id.step) >= -longest_plan {
       cut = near_start
         + dish.steps[id.step..].sum(step => step.minutes)
-        + longest_change(meal.kitchen)
+        + meal.kitchen.longest_change()
 
       shifted_stays_clear(far, near, cut, near_start - start)
     }
@@ -81,7 +81,7 @@ proof fn no_cure_for_the_oven(
   require cut
     == near_start
       + meal.dishes[id.dish].steps[id.step..].sum(step => step.minutes)
-      + longest_change(meal.kitchen)
+      + meal.kitchen.longest_change()
   require near.bookings() returns _ and stayed == near.bookings().filter(it => it.start >= cut)
   require meal.absences().has(absence) and is_in_the_way_of(absence, stayed, meal.kitchen)
   claim if is_all_clear(meal) returns false { leaves_trouble(meal, id, start) }
@@ -204,7 +204,7 @@ spec fn is_shifted(
   if far >= cut {
     near == far
   } else {
-    near == far + shift and near + minutes + longest_change(kitchen) <= cut
+    near == far + shift and near + minutes + kitchen.longest_change() <= cut
   }
 }
 
