@@ -2,10 +2,9 @@
 import icons { Icon }
 import widgets/toasts
 import ../plan
-import ../rules/clashes
-import ../rules/meal { Meal, StepId }
+import ../rules/leftovers { Leftovers }
+import ../rules/meal { Meal }
 import ../rules/press { after_press }
-import ../rules/search { fits_in_a_week }
 import ./dialogs
 import ./problems { Verdict }
 
@@ -42,26 +41,16 @@ fn outcome(before: Meal, after: Meal) -> Text {
     "Moved {moved.with_noun("step", "steps")}."
   }
 
-  clashing = clashes.find(after.bookings(), after.kitchen).flat_map(clash => clash.steps)
-  if clashing.first_where(id => is_too_big(after, id)) is some(id) {
-    message.add(" {after.dishes[id.dish].name} is too big for your oven.")
+  left = Leftovers.of(after)
+  if left.too_big is some(dish) {
+    message.add(" {after.dishes[dish].name} is too big for your oven.")
   }
 
-  // Steps can be left clashing with each other because there's no room for them between away times.
-  is_crowded = clashing.any(id => not is_too_big(after, id))
-  is_week_full = is_crowded and (after.away_times.is_empty() or not fits_in_a_week(after))
-  if is_week_full {
+  if left.is_week_full {
     message.add(" Something still clashes, and a plan can't be longer than a week.")
   }
 
-  if (is_crowded and not is_week_full) or clashes.in_meal(after).any(it => it.cause is :away(_)) {
-    message.add(" An away time is in the way.")
-  }
-
-  if not after.going_cold().is_empty() { message.add(" Something still waits too long.") }
+  if left.is_away_time_in_the_way { message.add(" An away time is in the way.") }
+  if left.has_long_wait { message.add(" Something still waits too long.") }
   message
-}
-
-fn is_too_big(meal: Meal, id: StepId) -> Bool {
-  meal.booking(id).demand(:shelves) > meal.kitchen.capacity(:shelves)
 }
