@@ -2,19 +2,14 @@
 import locale
 import time { TimeOfDay }
 import ./rules/away { Absence, Away }
+import ./rules/clock { on_the_clock }
 import ./rules/dish { Step }
 import ./rules/heat { Scale }
-import ./rules/meal { Meal, MinuteOfDay, StepId, minutes_in_day }
+import ./rules/meal { Meal, StepId, minutes_in_day }
 
 pub fn time_of_day(meal: Meal, at: Int) -> TimeOfDay {
   on_the_clock((meal.served_at + at).floor_mod(minutes_in_day))
 }
-
-pub fn on_the_clock(minute: MinuteOfDay) -> TimeOfDay {
-  TimeOfDay.from_ms_since_midnight(minute * 60_000)
-}
-
-pub fn minute_of_day(shown: TimeOfDay) -> MinuteOfDay { shown.ms_since_midnight() / 60_000 }
 
 pub fn clock(meal: Meal, at: Int) -> Text { locale.time(time_of_day(meal, at)) }
 

@@ -1,50 +1,14 @@
 // The form for a time when the cook is asleep or out.
-import time { TimeOfDay }
 import widgets/dialog
 import ../plan
-import ../rules/away { Away, DaysBefore }
-import ../rules/meal { MinuteOfDay }
+import ../rules/away { Away }
+import ../rules/away_draft { AwayDraft, Mistake }
 import ../words
 import ./questions
 
-// An away time while it's being edited, when it may be half filled in.
-data Entry {
-  name: Text = "",
-  leaves_at: TimeOfDay? = none,
-  returns_at: TimeOfDay? = none,
-  day: DaysBefore? = 0,
-  oven_may_stay_on: Bool = false,
-}
-
-table Mistake | advice: Str {
-  no_name     | "Give this away time a name."
-  no_time     | "Say when you leave, and when you're back."
-  same_times  | "You can't leave and be back at the same time."
-  too_late    | "On the day, you'd leave when dinner has been served. Did you mean “the day before” or “every day”?"
-}
-
-fn Entry.of(away: Away) -> Entry {
-  Entry {
-    name: away.name,
-    leaves_at: words.on_the_clock(away.leaves_at),
-    returns_at: words.on_the_clock(away.returns_at),
-    day: away.day,
-    oven_may_stay_on: away.oven_may_stay_on,
-  }
-}
-
-fn Entry.finish(self, served_at: MinuteOfDay) -> Away fails Mistake {
-  if @name.is_blank() { fail Mistake.no_name }
-  leaves_at = words.minute_of_day(@leaves_at else fail Mistake.no_time)
-  returns_at = words.minute_of_day(@returns_at else fail Mistake.no_time)
-  if leaves_at == returns_at { fail Mistake.same_times }
-  if @day == 0 and leaves_at >= served_at { fail Mistake.too_late }
-  Away { name: @name.trim(), leaves_at, returns_at, day: @day, oven_may_stay_on: @oven_may_stay_on }
-}
-
 // With no `original`, this makes a new away time.
 pub view AwayEditor(original: Away?, on.close) {
-  live untouched = original.map(away => Entry.of(away)) else Entry {}
+  live untouched = original.map(away => AwayDraft.of(away)) else AwayDraft {}
 
   var all_at_first = plan.saved.away_times
   var entry = @untouched
@@ -105,7 +69,7 @@ pub view AwayEditor(original: Away?, on.close) {
       <label>
         <input type="checkbox" checked={edit @entry.oven_may_stay_on}/>"The oven may stay on"
       </label>
-      if @mistake is some(found) { <p class="alert danger" role="alert">{found.advice}</p> }
+      if @mistake is some(found) { <p class="alert danger" role="alert">{advice(found)}</p> }
       <footer>
         if original is not none {
           <button type="button" class="ghost danger remove-away" on.click={remove()}>
@@ -117,4 +81,13 @@ pub view AwayEditor(original: Away?, on.close) {
       </footer>
     </form>
   </dialog.AlertDialog>
+}
+
+fn advice(mistake: Mistake) -> Text {
+  match mistake {
+    :no_name => "Give this away time a name."
+    :no_time => "Say when you leave, and when you're back."
+    :same_times => "You can't leave and be back at the same time."
+    :too_late => "On the day, you'd leave when dinner has been served. Did you mean “the day before” or “every day”?"
+  }
 }

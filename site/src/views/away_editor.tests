@@ -2,6 +2,7 @@ import json
 import test_tabs { BrowserTab, css, open_tab, role }
 import ../helpers { away_names, open_as_file, open_with, pick, stored, verdict }
 import ../recipes
+import ../rules/away { DaysBefore }
 import ../rules/examples { asleep, at, big_pork, church, lunch, pork }
 import ../rules/meal { Meal, MinuteOfDay, minutes_in_day }
 

@@ -1,6 +1,7 @@
 // The top of the page, with the meal's name and time.
 import icons { Icon }
 import ../plan
+import ../rules/clock { minute_of_day }
 import ../words
 import ./dialogs
 import ./meal_menu { MealMenu }
@@ -17,7 +18,7 @@ pub view Masthead() {
           type="time"
           required
           value={words.time_of_day(plan.shown, 0)}
-          on.change={plan.change(meal => meal.served_at = words.minute_of_day(value))}
+          on.change={plan.change(meal => meal.served_at = minute_of_day(value))}
         />
       </label>
     </div>

@@ -3,6 +3,7 @@ import icons { Icon }
 import time { TimeOfDay }
 import widgets/shortcuts
 import ../plan
+import ../rules/clock { minute_of_day }
 import ../rules/meal { StepId, minutes_in_day }
 import ../words
 import ./moves
@@ -56,7 +57,7 @@ view StartForm(id: StepId, start: Int) {
   }
 
   fn move_step() {
-    minute = words.minute_of_day(@starts_at else return)
+    minute = minute_of_day(@starts_at else return)
     moves.move_step(id, minute - @days_before * minutes_in_day - plan.shown.served_at)
     if plan.chosen == id { show_start(plan.shown.booking(id).start) }
   }
