@@ -9,7 +9,7 @@ dialog h2 { font: 700 1.4rem var(--font-heading); overflow-wrap: anywhere }
 .dish-editor { width: min(56rem, 100vw - 1.5rem); max-width: none }
 .dish-title { display: grid; grid-template-columns: 4.5rem 1fr; gap: 0.5rem }
 .add-step { align-self: start; justify-self: start }
-.remove-dish, .remove-away { margin-right: auto }
+.remove-button { margin-right: auto }
 
 .step-fields { display: flex; flex: 1; flex-wrap: wrap; align-items: end; gap: 0.5rem; padding: 0.25rem 0 }
 .step-fields label { gap: 0.15rem; margin: 0; font-size: 0.8rem }

@@ -1,11 +1,11 @@
 // The form for a dish and its steps.
 import icons { Icon }
 import extra/sortable { Sortable }
-import widgets/dialog
 import ../plan
 import ../rules/dish { Dish }
 import ../rules/draft { Draft, Mistake }
-import ./questions
+import ./forms { FormDialog }
+import ./questions { may_save }
 import ./step_fields { StepFields }
 
 const pictures: List<Text> = [
@@ -21,15 +21,11 @@ pub view DishEditor(original: Dish?, on.close) {
   var entry = @untouched
   var mistake: Mistake? = none
 
+  // Unlike an away time's form, this asks about another tab before it looks for mistakes.
   action save() {
     skip if running
 
-    if original is some(opened)
-        and not plan.saved.dishes.has(opened)
-        and not await questions.may_save_over(opened.name) {
-      return
-    }
-
+    if not await may_save(original, plan.saved.dishes, @old_name else "") { return }
     replaced = @old_name
     others = plan.saved.dishes.map(dish => dish.name).filter(name => name != replaced)
     finished = @entry.finish(others) catch found {
@@ -40,44 +36,35 @@ pub view DishEditor(original: Dish?, on.close) {
     if plan.change(meal => meal.put_dish(finished, replacing: replaced)) { await on.close() }
   }
 
-  fn remove(name: Str) {
+  fn remove() {
+    name = @old_name else return
     if plan.change(meal => meal.remove_dish(name)) { on.close() }
   }
 
-  action leave() {
-    skip if running
-
-    if @entry == @untouched or await questions.may_throw_away() { await on.close() }
-  }
-
-  if @entry != @untouched { <questions.AskBeforeLeaving/> }
-  <dialog.AlertDialog class="dish-editor" aria-labelledby="editor-title" on.close={leave()}>
-    <form on.submit={save()} on.input={@mistake = none}>
-      <h2 id="editor-title">
-        if original is none { "A dish of your own" } else { "Change this dish" }
-      </h2>
-      <div class="dish-title">
-        <label>
-          "Picture"
-          <select value={edit @entry.emoji}>
-            for picture in pictures { <option value={picture}>{picture}</option> }
-          </select>
-        </label>
-        <label>"Name of the dish" <input autofocus maxlength="60" value={edit @entry.name}/></label>
-      </div>
-      <StepList entry={edit @entry}/>
-      if @mistake is some(found) { <p class="alert danger" role="alert">{advice(found)}</p> }
-      <footer>
-        if @old_name is some(name) {
-          <button type="button" class="ghost danger remove-dish" on.click={remove(name)}>
-            "Remove dish"
-          </button>
-        }
-        <button type="button" on.click={leave()}>"Cancel"</button>
-        <button class="primary">"Save dish"</button>
-      </footer>
-    </form>
-  </dialog.AlertDialog>
+  <FormDialog
+    class="dish-editor"
+    title={if original is none { "A dish of your own" } else { "Change this dish" }}
+    has_changes={@entry != @untouched}
+    cancel_asks_first={true}
+    save_label="Save dish"
+    remove_label={if original is none { none } else { "Remove dish" }}
+    on.edit={@mistake = none}
+    on.save={save()}
+    on.remove={remove()}
+    on.close={on.close()}
+  >
+    <div class="dish-title">
+      <label>
+        "Picture"
+        <select value={edit @entry.emoji}>
+          for picture in pictures { <option value={picture}>{picture}</option> }
+        </select>
+      </label>
+      <label>"Name of the dish" <input autofocus maxlength="60" value={edit @entry.name}/></label>
+    </div>
+    <StepList entry={edit @entry}/>
+    if @mistake is some(found) { <p class="alert danger" role="alert">{advice(found)}</p> }
+  </FormDialog>
 }
 
 view StepList(edit entry: Draft) {

@@ -1,4 +1,3 @@
-// What the forms for a dish, an away time and the kitchen all do, and where they differ.
 import json
 import test_tabs { BrowserTab, css, open_tab }
 import ../helpers { open_with, save_unheard, stored }
@@ -9,10 +8,10 @@ import ../rules/meal { Meal }
 with test_tabs
 
 // `saved_as` is what the page shows once the form has been saved with a 3 in its field.
-table Form | opener: Str    | field: Str         | button: Str      | saved_as: Str {
-  dish     | "Change Gravy" | "Name of the dish" | "Save dish"      | "Change 3"
-  kitchen  | "Kitchen"      | "Burners"          | "Save kitchen"   | "3 burners"
-  away     | change_church  | "Name"             | "Save away time" | "Change 3, 9:00 AM to 11:00 AM on the day"
+table Form | subject: Str  | opener: Str    | field: Str         | button: Str      | saved_as: Str {
+  dish     | "Gravy"       | "Change Gravy" | "Name of the dish" | "Save dish"      | "Change 3"
+  kitchen  | "the kitchen" | "Kitchen"      | "Burners"          | "Save kitchen"   | "3 burners"
+  away     | "Church"      | change_church  | "Name"             | "Save away time" | "Change 3, 9:00 AM to 11:00 AM on the day"
 }
 
 const change_church = "Change Church, 9:00 AM to 11:00 AM on the day"
@@ -78,6 +77,7 @@ test "a form asks before it's saved just when another tab has changed the same t
   theirs = second.stored(:local, "meal")
   first.click(form.button)
   if meddling.form == form {
+    expect first.is_visible("Another tab has changed {form.subject} since you opened this form.")
     first.click("Keep editing")
     expect first.stored(:local, "meal") == theirs and first.value(form.field) == "3"
     first.click(form.button)

@@ -3,10 +3,13 @@ import router
 import widgets/dialog
 import ../rules/meal { Meal }
 
-pub fn may_save_over(what: Str) -> Bool {
+// A form asks only if it was `opened` on something that's no longer `among` the plan's as it was.
+pub fn may_save<T: Equal>(opened: T?, among: [T], name: Str) -> Bool {
+  original = opened else return true
+  if among.has(original) { return true }
   await dialog.confirm(
     "Save yours anyway?",
-    detail: "Another tab has changed {what} since you opened this form.",
+    detail: "Another tab has changed {name} since you opened this form.",
     accept: "Save mine",
     decline: "Keep editing",
     is_destructive: true,
