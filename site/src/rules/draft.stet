@@ -142,11 +142,21 @@ spec fn fit_from(steps: [Step], starts: [Int], first: Int) -> Bool {
 // When a step used to end, unless it's new, or led to what now follows it with no waiting.
 fn Draft.end_to_keep(self, index: Size) -> Int? {
   (dish, origin) = (try @original, try @steps[index].origin)
-  next: Size? = if index + 1 < @steps.size { @steps[index + 1].origin } else { dish.steps.size }
-  had_no_wait = next is some(to)
-    and origin < to
-    and every i in origin..to { dish.wait_after(i) == 0 }
+  had_no_wait = match @follower(index) {
+    :dinner => every i in origin..dish.steps.size { dish.wait_after(i) == 0 }
+    :old_step(next) => origin < next and every i in origin..next { dish.wait_after(i) == 0 }
+    :new_step => false
+  }
+
   if had_no_wait { none } else { dish.end(origin) }
+}
+
+// What comes after a step now. An old step is known by its position in the original dish.
+type Follower = dinner | old_step(Size) | new_step
+
+fn Draft.follower(self, index: Size) -> Follower {
+  next = @steps.get(index + 1) else return :dinner
+  if next.origin is some(origin) { :old_step(origin) } else { :new_step }
 }
 
 fn DraftStep.finish(self, number: Int) -> Step fails Mistake {
