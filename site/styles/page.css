@@ -13,7 +13,7 @@
 html, body { background: var(--paper) }
 
 /* Each dish has a hue, from which its fill, edge and ink are mixed. None is the red of a clash or
-   the blue of food that's going cold. */
+   the blue of food that's going cold. src/views/colors.stet knows how many there are. */
 .color-0 { --hue: 50 }
 .color-1 { --hue: 95 }
 .color-2 { --hue: 145 }

@@ -7,6 +7,7 @@ import ../rules/axis { Axis }
 import ../rules/dish { Dish, Step }
 import ../rules/meal { StepId }
 import ../words
+import ./colors { color_of }
 import ./dialogs
 import ./moves
 
@@ -42,7 +43,7 @@ pub view DishRow(index: Size, dish: Dish, span: Axis) {
   }
 
   <div
-    class="lane dish color-{index % 8}"
+    class="lane dish color-{color_of(index)}"
     on.touchmove={if @drag.is_lifted { event.prevent_default() }}
   >
     <div class="lane-label">

@@ -4,6 +4,7 @@ import ../plan
 import ../rules/axis { Axis }
 import ../rules/kitchen { Resource }
 import ../rules/usage
+import ./colors { color_of }
 import ./heat_lane { HeatLane }
 
 pub view KitchenLanes(span: Axis) {
@@ -37,7 +38,7 @@ view UsageLane(resource: Resource, span: Axis, children: view()) {
         >
           for id in stretch.steps key id.dish {
             share = F64(plan.shown.booking(id).demand(resource)) / F64(max(capacity, stretch.load))
-            <div class="color-{id.dish % 8}" style.height="{100.0 * share}%"></div>
+            <div class="color-{color_of(id.dish)}" style.height="{100.0 * share}%"></div>
           }
         </div>
       }

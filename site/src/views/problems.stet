@@ -6,6 +6,7 @@ import ../rules/away_clashes { is_turned_while_out, rules_out }
 import ../rules/clashes { Clash }
 import ../rules/meal { Meal, StepId }
 import ../words
+import ./colors { color_of }
 
 pub view Verdict() {
   <p class="verdict" role="status">
@@ -63,7 +64,7 @@ pub view Problems() {
 
 view Culprit(id: StepId) {
   <button
-    class="plain culprit color-{id.dish % 8}"
+    class="plain culprit color-{color_of(id.dish)}"
     on.click={
       plan.choose(id)
       Window.focus("step-{id.dish}-{id.step}")

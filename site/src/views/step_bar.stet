@@ -6,13 +6,16 @@ import ../plan
 import ../rules/clock { minute_of_day }
 import ../rules/meal { StepId, minutes_in_day }
 import ../words
+import ./colors { color_of }
 import ./moves
 
 pub view StepBar() {
   <div class="step-bar">
     if plan.chosen is some(id) {
       (meal, start) = (plan.shown, plan.shown.booking(id).start)
-      <span class="emoji color-{id.dish % 8}" aria-hidden="true">{meal.dishes[id.dish].emoji}</span>
+      <span class="emoji color-{color_of(id.dish)}" aria-hidden="true">
+        {meal.dishes[id.dish].emoji}
+      </span>
       <div class="step-facts">
         <p>
           <strong>{words.step_name(meal, id)}</strong>

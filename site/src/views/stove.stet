@@ -6,6 +6,7 @@ import ../rules/kitchen { Resource }
 import ../rules/meal { Booking }
 import ../rules/readout
 import ../words
+import ./colors { color_of }
 
 pub view Rehearsal() {
   now = words.moment(plan.shown, rehearsal.minute)
@@ -71,7 +72,9 @@ view Hob() {
     for burner in 0..plan.shown.kitchen.burners {
       <div class="burner">
         if pans.get(burner) is some(pan) {
-          <div class="pan color-{pan.id.dish % 8}">{plan.shown.dishes[pan.id.dish].emoji}</div>
+          <div class="pan color-{color_of(pan.id.dish)}">
+            {plan.shown.dishes[pan.id.dish].emoji}
+          </div>
         }
       </div>
     }
@@ -97,7 +100,7 @@ view Oven() {
     for tray in using(:shelves).sorted_by(it => -it.demand(:shelves)) key tray.id.dish {
       halves = tray.demand(:shelves)
       <div
-        class="tray color-{tray.id.dish % 8}"
+        class="tray color-{color_of(tray.id.dish)}"
         style.--wide={min(2, halves)}
         style.--tall={halves.ceil_div(2)}
       >

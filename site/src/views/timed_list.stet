@@ -6,6 +6,7 @@ import ../rules/instructions { Action, Instruction }
 import ../rules/meal { Meal, StepId }
 import ../rules/plates { plates_heat }
 import ../words
+import ./colors { color_of }
 
 pub view TimedList() {
   live lines = instructions.list(plan.shown)
@@ -74,7 +75,7 @@ view StepNotes(id: StepId) {
 view Emblem(action: Action) {
   <span class="emblem" aria-hidden="true">
     match action {
-      :begin(id) => <span class="emoji color-{id.dish % 8}">
+      :begin(id) => <span class="emoji color-{color_of(id.dish)}">
         {plan.shown.dishes[id.dish].emoji}
       </span>
       :take_out(_) | :take_off(_) => <Icon name={icons.timer}/>
