@@ -1,12 +1,12 @@
 // The bar under the timeline, which describes the chosen step and moves it without any dragging.
 import icons { Icon }
 import time { TimeOfDay }
-import widgets/shortcuts
 import ../plan
 import ../rules/clock { minute_of_day }
 import ../rules/meal { StepId, minutes_in_day }
 import ../words
 import ./colors { color_of }
+import ./keys
 import ./moves
 
 pub view StepBar() {
@@ -65,13 +65,10 @@ view StartForm(id: StepId, start: Int) {
     if plan.chosen == id { show_start(plan.shown.booking(id).start) }
   }
 
-  // Until it has moved the step, a typed time isn't a change, and Undo would take back an older
-  // one.
-  fn hear_key(event: KeyEvent) {
-    if shortcuts.keys_of(event) != "mod+z" or @starts_at == words.time_of_day(plan.shown, start) {
-      return
-    }
-
+  // Until it has moved the step, a typed time isn't a change. So Ctrl+Z is kept from the page's
+  // Undo in keys.stet, which would take back an older one.
+  fn undo_typing(event: KeyEvent) {
+    if not keys.is_undo(event) or @starts_at == words.time_of_day(plan.shown, start) { return }
     event.prevent_default()
     event.stop_propagation()
     show_start(start)
@@ -83,7 +80,7 @@ view StartForm(id: StepId, start: Int) {
       required
       aria-label="Starts at"
       value={edit @starts_at}
-      on.keydown={hear_key(event)}
+      on.keydown={undo_typing(event)}
     />
     <select aria-label="Day" value={edit @days_before}>
       for days in 0..=7 { <option value={days}>{words.day(days)}</option> }
