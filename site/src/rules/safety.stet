@@ -214,7 +214,6 @@ pub proof fn never_warms_plates_unasked(meal: Meal, lines: [Instruction], at: In
   claim if is_listed { lines.has(Instruction { at: 0, action: :switch_off }) }
 
   last_out_ends_the_baking(meal, meal.bookings(), at)
-  plates_have_a_line(lines, OvenPlan.of(meal), at)
   if -120 <= at < 0 { plates_go_by_the_clock(meal, at) }
 }
 
@@ -338,13 +337,11 @@ pub proof fn never_leaves_the_oven_on(
   line = lines.last_where(it => it.action.is_for_the_dial() and it.at <= at) else return
   is_in_the_week(meal, lines, line)
   has_an_absence(meal, away, days_before, at)
-  absence = meal.absences().first_where(it => is_for(it, meal, away, days_before)) else return
   prove every firing in OvenPlan.of(meal).firings {
     every i in 0..firing.holds.size { line != turn(firing, i) }
   } by {
     warmth.turns_go_by_time(firing, meal.kitchen, 0, i)
     warmth.turns_go_by_time(firing, meal.kitchen, i, firing.holds.size)
     prove any it in lines { it.action.is_for_the_dial() and it.at == firing.off_at }
-    prove not away_clashes.is_left_on(absence, firing)
   }
 }

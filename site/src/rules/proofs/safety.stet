@@ -46,11 +46,6 @@ proof fn last_out_ends_the_baking(meal: Meal, bookings: [Booking], minute: Int) 
   claim is_last_out(bookings, minute) == ends_the_baking(meal, minute)
 }
 
-proof fn plates_have_a_line(lines: [Instruction], oven: OvenPlan, at: Int) {
-  require sets_the_dial(lines, oven)
-  claim lines.has(Instruction { at, action: :warm_plates }) == (oven.plates.in_at() == at)
-}
-
 proof fn plates_go_by_the_clock(meal: Meal, at: Int) {
   require meal.absences() returns _ and -120 <= at < 0
   claim cannot_see_to_plates(meal, at)

@@ -87,8 +87,6 @@ proof fn is_last_turn(
     all_turns_go_by_time(all, kitchen, at + 1, 0, last, all[last].holds.size)
   }
 
-  prove lines.has(turn(all[at], i))
-
   line = last_turn(lines, moment) else return
   nothing_comes_between(all, kitchen, at, i, line)
 }
@@ -193,8 +191,6 @@ proof fn stays_in_range(
   follows_the_holds(lines, all, kitchen, at, i, moment)
   if moment < holds[i].start {
     changes_in_range(holds[i - 1], holds[i], bake, kitchen, moment)
-  } else {
-    prove bake.range.has(holds[i].heat)
   }
 }
 
